@@ -1,0 +1,34 @@
+# Notes
+
+## Open questions
+- **Is a month of 28 or 31 days a possibility?** We take it that it isn't. A possible first day is only paired with a possible last day that makes 29 or 30 days, so confirming the first day can rule out a last day.
+- **May the coordinator change an office's hours?** We take it that they may not, unless they first make themselves one of its editors.
+- **What is a holiday closure?** We take it to be the Eid al-Fitr holiday, counted in days of Ramadan and Shawwal, so it moves with the announcements. Other holidays are entered by their dates. That includes Eid al-Adha, whose own uncertainty isn't modeled.
+
+## Rules that always hold
+Who may do what:
+- Anyone can read the directory, see Ramadan's dates and plan a visit, with no account.
+- Only a coordinator can enter Ramadan's possible dates, confirm one, or take a confirmation back.
+- Only an office's own editors can change its hours.
+- Only a coordinator can add, rename or remove an office, choose its editors, or invite people.
+- Only a coordinator can see people's email addresses, or who edits an office.
+
+What visitors are told:
+- A time is called certain only if every chosen office is open then, under every remaining possible date. Every such time is called certain.
+- A time that works under some of the remaining dates, and not all, is shown separately, with the dates that it needs.
+- Confirming a date never takes away a time that was certain.
+- Nothing is promised for an office that has published no hours or is no longer listed, or around a Ramadan whose possible dates haven't been entered.
+
+Ramadan's dates:
+- Ramadan has 29 or 30 days, and at least one pair of dates always remains possible.
+- A confirmed date is one of the possible ones, and stays until it's taken back.
+- Every change to the dates goes in a public history, which nobody can alter.
+
+## Other rules
+- Dates and times are Riyadh's, wherever the reader is.
+- Nothing is confirmed by the clock. A date stays uncertain until the coordinator confirms it, even once it has passed.
+- The first day is confirmed before the last, and confirmations are taken back in the opposite order.
+- A possible first day is within 3 days of the calculated Islamic calendar's, which catches a mistyped month or year.
+- Opening hours end by midnight. An office that stays open later enters the rest under the next day.
+- An Eid closure ends by 15 Shawwal. Ordinary hours resume after it.
+- Nobody can join by themselves. A coordinator invites each editor.
