@@ -1,0 +1,53 @@
+// Days, Riyadh's clock, and roughly where each Ramadan falls.
+import time
+
+// A day is a count from 1970-01-01, so that the rules can be plain arithmetic.
+pub type Day = time.DayNumber
+
+// The calculated calendar drifts from the moon over the centuries, so it's only trusted for these.
+pub type HijriYear = Int where 1400 <= it <= 1600
+
+pub type Weekday = sunday | monday | tuesday | wednesday | thursday | friday | saturday
+
+// An announced first day is within two days of the calculated one, and this allows one more.
+pub const sighting_margin = 3
+
+// The latest day of Shawwal on which an Eid closure may end.
+pub const longest_eid = 15
+
+pub fn weekday(day: Day) -> Weekday {
+  Weekday.all[(day + Int(Weekday.thursday)).floor_mod(7)]  // Day 0 was a Thursday.
+}
+
+pub fn date_of(day: Day) -> time.Date { time.Date.from_day_number(day) }
+
+// Saudi Arabia is three hours ahead of UTC all year.
+pub fn riyadh_day(now: Moment) -> Day { time.date(now + 3h).day_number() }
+
+pub fn riyadh_minute(now: Moment) -> Int { time.time_of_day(now + 3h).ms_since_midnight() / 60_000 }
+
+// The tabular Islamic calendar has 10,631 days in every 30 years.
+const days_in_cycle = 10_631
+const ramadan_of_year_zero = -492_266
+
+// This is 1 Ramadan by the tabular calendar. It's only used to tell which Ramadan a day is near,
+// and never to promise a time.
+pub fn calculated_first_day(year: HijriYear) -> Day {
+  (days_in_cycle * year + 3).floor_div(30) + ramadan_of_year_zero
+}
+
+// Whether that year's Ramadan or its Eid could fall on this day, whatever is announced.
+pub fn may_affect(year: HijriYear, day: Int) -> Bool {
+  first = calculated_first_day(year)
+  first - sighting_margin <= day < first + sighting_margin + 30 + longest_eid
+}
+
+// The year of the Ramadan that this day may belong to, or else of the next one.
+pub fn year_ahead(day: Day) -> HijriYear? {
+  claim every year: HijriYear {
+    if may_affect(year, day) { result == year }
+  }
+
+  earliest_first = day - sighting_margin - 30 - longest_eid + 1
+  HijriYear.of((30 * (earliest_first - ramadan_of_year_zero) - 3).ceil_div(days_in_cycle))
+}

@@ -1,0 +1,34 @@
+// Tests write their days as dates.
+pub fn on(date: Str) -> Day {
+  (time.Date.parse(date) else panic("not a date")).day_number()
+}
+
+test "a day's weekday agrees with the standard calendar's" (day: Day) {
+  expect Int(weekday(day)) == date_of(day).weekday() % 7
+}
+
+test "Riyadh's day begins at 21:00 UTC" {
+  midnight = date_of(on("2027-02-07")).start_of_day() + 21h
+  expect riyadh_day(midnight - 1s) == on("2027-02-07") and riyadh_minute(midnight - 1s) == 1439
+  expect riyadh_day(midnight) == on("2027-02-08") and riyadh_minute(midnight) == 0
+}
+
+test "the calculated first day is within a day of those that Saudi Arabia has announced" {
+  (year, announced) = each(
+    (1440, "2019-05-06"),
+    (1441, "2020-04-24"),
+    (1442, "2021-04-13"),
+    (1443, "2022-04-02"),
+    (1444, "2023-03-23"),
+    (1445, "2024-03-11"),
+    (1446, "2025-03-01"),
+  )
+  expect (calculated_first_day(year) - on(announced)).abs() <= 1
+}
+
+test "the year ahead moves on once the longest Eid is over" {
+  expect calculated_first_day(1448) == on("2027-02-08")
+  expect year_ahead(on(each("2026-06-01", "2027-01-08", "2027-02-08", "2027-03-27"))) == 1448
+  expect year_ahead(on("2027-03-28")) == 1449
+  expect year_ahead(on(each("0000-01-01", "9999-12-31"))) is none
+}

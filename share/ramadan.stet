@@ -1,0 +1,119 @@
+// What's known about one Ramadan: its possible first and last days, and those that are confirmed.
+import ./calendar { Day, HijriYear }
+
+// A run of possible days, which includes both of its ends.
+pub data Range { earliest: Day, latest: Day }
+
+// One way in which the month could turn out.
+pub data Outcome { first: Day, last: Day }
+
+pub type Confirmed = neither | first(Day) | both(Outcome)
+
+pub data Ramadan { year: HijriYear, first: Range, last: Range, confirmed: Confirmed = :neither }
+  where is_near_calculated(year, first)
+
+pub fn Range.has(self, day: Int) -> Bool { @earliest <= day <= @latest }
+
+pub fn is_near_calculated(year: HijriYear, first: Range) -> Bool {
+  calculated = calendar.calculated_first_day(year)
+  first.earliest >= calculated - calendar.sighting_margin
+    and first.latest <= calculated + calendar.sighting_margin
+}
+
+pub fn Outcome.length(self) -> Int { @last - @first + 1 }
+
+// This defines "every remaining possible date", for the claims here and in availability.stet.
+pub spec fn Ramadan.is_possible(self, outcome: Outcome) -> Bool {
+  @first.earliest <= outcome.first <= @first.latest
+    and @last.earliest <= outcome.last <= @last.latest
+    and (outcome.last == outcome.first + 28 or outcome.last == outcome.first + 29)
+    and match @confirmed {
+      :neither => true
+      :first(day) => outcome.first == day
+      :both(known) => outcome == known
+    }
+}
+
+// The ways in which the month could still turn out, earliest first.
+pub fn Ramadan.outcomes(self) -> List<Outcome> {
+  claim every outcome: Outcome { result.has(outcome) == @is_possible(outcome) }
+
+  var found = List<Outcome>()
+  for first in @first.earliest..=@first.latest {
+    (short, full) = (Outcome { first, last: first + 28 }, Outcome { first, last: first + 29 })
+    if @allows(short) { found.push(short) }
+    if @allows(full) { found.push(full) }
+  }
+
+  found
+}
+
+fn Ramadan.allows(self, outcome: Outcome) -> Bool {
+  @last.has(outcome.last)
+    and (@confirmed_day(:first) else outcome.first) == outcome.first
+    and (@confirmed_day(:last) else outcome.last) == outcome.last
+}
+
+// The month has two ends, and each has its own announcement.
+pub type End = first | last
+
+pub fn Outcome.day(self, end: End) -> Day {
+  if end is :first { @first } else { @last }
+}
+
+pub fn Ramadan.confirmed_day(self, end: End) -> Day? {
+  match @confirmed {
+    :neither => none
+    :first(day) => if end is :first { day } else { none }
+    :both(known) => known.day(end)
+  }
+}
+
+// The days that this end has in any of the outcomes, in order and with no repeats.
+pub fn days_of(outcomes: [Outcome], end: End) -> List<Day> {
+  var days = List<Day>()
+  for outcome in outcomes {
+    if not days.has(outcome.day(end)) { days.push(outcome.day(end)) }
+  }
+
+  days.sorted()
+}
+
+// The announcement that comes next, if any.
+pub fn Ramadan.awaited(self) -> End? {
+  match @confirmed {
+    :neither => :first
+    :first(_) => :last
+    :both(_) => none
+  }
+}
+
+// Returns none unless that end is the awaited one, and the day is still possible for it.
+pub fn Ramadan.confirming(self, end: End, day: Day) -> Ramadan? {
+  claim (result is not none)
+    == (@awaited() == end
+      and any outcome: Outcome { @is_possible(outcome) and outcome.day(end) == day })
+
+  // It rules out the outcomes that contradict the announcement, and no others.
+  claim if result is some(after) {
+    every outcome: Outcome {
+      after.is_possible(outcome) == (@is_possible(outcome) and outcome.day(end) == day)
+    }
+  }
+
+  if @awaited() != end { return none }
+  outcome = try @outcomes().first_where(it => it.day(end) == day)
+  Ramadan { ..self, confirmed: if end is :first { :first(day) } else { :both(outcome) } }
+}
+
+// Takes back the latest confirmation.
+pub fn Ramadan.reopened(self) -> Ramadan {
+  claim every outcome: Outcome {
+    if @is_possible(outcome) { result.is_possible(outcome) }
+  }
+
+  Ramadan {
+    ..self,
+    confirmed: if @confirmed is :both(known) { :first(known.first) } else { :neither },
+  }
+}
