@@ -1,0 +1,75 @@
+import ./calendar { on }
+import ./ramadan { outcome }
+import ./spans { clock, written }
+
+pub const workweek: List<Weekday> = [:sunday, :monday, :tuesday, :wednesday, :thursday]
+
+pub fn shift(id: Int, opens: Str, closes: Str, days: List<Weekday> = workweek) -> Shift {
+  Shift { id, days, opens: clock(opens), closes: clock(closes) }
+}
+
+// It's closed from 25 Ramadan through 5 Shawwal.
+pub fn civil_service() -> Schedule {
+  Schedule {
+    ordinary: [shift(1, "07:30", "14:30")],
+    ramadan: [shift(2, "10:00", "15:00")],
+    eid: EidClosure { from_ramadan_day: 25, through_shawwal_day: 5 },
+  }
+}
+
+// It has a break at noon, opens on Ramadan's evenings, and is closed for three days of Eid.
+pub fn service_desk() -> Schedule {
+  Schedule {
+    ordinary: [shift(1, "08:00", "12:00"), shift(2, "13:00", "16:00")],
+    ramadan: [shift(3, "11:00", "16:00"), shift(4, "21:00", "00:00")],
+    eid: EidClosure { through_shawwal_day: 3 },
+  }
+}
+
+// Ramadan runs for 29 days here, from Monday 8 February to Monday 8 March.
+fn hours_of(schedule: Schedule, date: Str) -> Text {
+  written(schedule.hours(on(date), outcome("2027-02-08", "2027-03-08")))
+}
+
+test "Ramadan hours run from its first day through its last" {
+  expect hours_of(service_desk(), "2027-02-07") == "08:00-12:00 13:00-16:00"
+  expect hours_of(service_desk(), each("2027-02-08", "2027-03-08")) == "11:00-16:00 21:00-24:00"
+  expect hours_of(service_desk(), each("2027-02-12", "2027-02-13")) == ""  // the weekend
+  expect hours_of(Schedule { ..service_desk(), eid: none }, "2027-03-09")
+    == "08:00-12:00 13:00-16:00"
+}
+
+test "the Eid closure includes both of its ends" {
+  expect hours_of(civil_service(), "2027-03-03") == "10:00-15:00"  // 24 Ramadan
+  expect hours_of(civil_service(), "2027-03-04") == ""
+  expect hours_of(service_desk(), each("2027-03-09", "2027-03-11")) == ""
+
+  two_days = Schedule { ..civil_service(), eid: EidClosure { through_shawwal_day: 2 } }
+  expect hours_of(two_days, "2027-03-10") == ""
+    and hours_of(two_days, "2027-03-11") == "07:30-14:30"
+}
+
+test "a closure from 30 Ramadan begins at Eid if the month has 29 days" {
+  schedule = Schedule { ..civil_service(), eid: EidClosure { from_ramadan_day: 30 } }
+  expect hours_of(schedule, "2027-03-08") == "10:00-15:00"
+    and hours_of(schedule, "2027-03-09") == ""
+}
+
+test "a holiday closes the office, in Ramadan or out of it" {
+  (from, through) = (calendar.date_of(on("2027-02-07")), calendar.date_of(on("2027-02-08")))
+  schedule = Schedule {
+    ..civil_service(),
+    holidays: [Holiday { id: 9, reason: "", from, through }],
+  }
+
+  expect hours_of(schedule, each("2027-02-07", "2027-02-08")) == ""
+  expect hours_of(schedule, "2027-02-04") == "07:30-14:30"
+  expect hours_of(schedule, "2027-02-09") == "10:00-15:00"
+}
+
+test "rows overlap only if they share both a day and a minute" {
+  morning = shift(1, "08:00", "12:00")
+  expect have_overlap([morning, shift(2, "11:59", "14:00", days: [:thursday, :friday])])
+  expect not have_overlap([morning, shift(2, "12:00", "14:00")])
+  expect not have_overlap([morning, shift(2, "08:00", "12:00", days: [:saturday])])
+}
