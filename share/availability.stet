@@ -1,0 +1,98 @@
+// When several offices are open together: for certain, or only if the announcements go one way.
+import ./calendar { Day }
+import ./ramadan { Outcome, Ramadan }
+import ./schedule { Schedule }
+import ./spans { Span, covers, minutes_in_day, spans_where }
+
+// The times that are added to the certain ones if Ramadan turns out in any of these ways.
+pub data Branch { outcomes: List<Outcome>, spans: List<Span> }
+
+// `uncertain` has the times that are in any of the branches.
+pub data Availability { certain: List<Span>, uncertain: List<Span>, branches: List<Branch> }
+
+// A schedule is none for an office whose hours aren't known, which is never counted as open.
+pub spec fn all_open(schedules: [Schedule?], day: Day, outcome: Outcome, minute: Int) -> Bool {
+  not schedules.is_empty() and every schedule in schedules {
+    schedule is some(known) and known.is_open(day, outcome, minute)
+  }
+}
+
+// With no outcomes, nothing is known about the day, and so nothing is promised.
+pub fn of(schedules: [Schedule?], day: Day, outcomes: [Outcome]) -> Availability {
+  claim every minute in 0..minutes_in_day {
+    covers(result.certain, minute)
+      == (not outcomes.is_empty()
+        and every outcome in outcomes { all_open(schedules, day, outcome, minute) })
+  }
+
+  claim every minute in 0..minutes_in_day {
+    covers(result.uncertain, minute)
+      == (not covers(result.certain, minute)
+        and any outcome in outcomes { all_open(schedules, day, outcome, minute) })
+  }
+
+  // A branch never offers a time at which one of its own outcomes would close an office.
+  claim every branch in result.branches {
+    every outcome in branch.outcomes {
+      every minute in 0..minutes_in_day {
+        covers(branch.spans, minute)
+          == (all_open(schedules, day, outcome, minute) and not covers(result.certain, minute))
+      }
+    }
+  }
+
+  open = outcomes.map(outcome => open_together(schedules, day, outcome))
+  certain = spans_where(minute => not open.is_empty() and open.all(it => covers(it, minute)))
+  uncertain =
+    spans_where(minute => not covers(certain, minute) and open.any(it => covers(it, minute)))
+
+  var branches = List<Branch>()
+  for i, outcome in outcomes {
+    added = spans_where(minute => covers(open[i], minute) and not covers(certain, minute))
+    if not added.is_empty() { add_to_branch(edit branches, outcome, added) }
+  }
+
+  Availability { certain, uncertain, branches }
+}
+
+fn open_together(schedules: [Schedule?], day: Day, outcome: Outcome) -> List<Span> {
+  claim every minute in 0..minutes_in_day {
+    covers(result, minute) == all_open(schedules, day, outcome, minute)
+  }
+
+  if schedules.is_empty() { return [] }
+  var shared: List<Span> = [Span { from: 0, until: minutes_in_day }]
+  for schedule in schedules {
+    some(known) = schedule else return []
+    shared = spans.intersection(shared, known.hours(day, outcome))
+  }
+
+  shared
+}
+
+// Outcomes that add the same times share a branch.
+fn add_to_branch(edit branches: List<Branch>, outcome: Outcome, added: List<Span>) {
+  if branches.find_where(branch => branch.spans == added) is some(at) {
+    branches[at].outcomes.push(outcome)
+  } else {
+    branches.push(Branch { outcomes: [outcome], spans: added })
+  }
+}
+
+// Whatever the offices' hours, an announcement can't spoil a visit that was planned for a certain
+// time.
+pub proof fn confirming_keeps_certain_times(
+  schedules: [Schedule?],
+  day: Day,
+  before: Ramadan,
+  end: ramadan.End,
+  announced: Day,
+) {
+  claim if before.confirming(end, announced) is some(after) {
+    every minute in 0..minutes_in_day {
+      if covers(of(schedules, day, before.outcomes()).certain, minute) {
+        covers(of(schedules, day, after.outcomes()).certain, minute)
+      }
+    }
+  }
+}
