@@ -1,4 +1,5 @@
 // What's known about one Ramadan: its possible first and last days, and those that are confirmed.
+import json { Json }
 import ./calendar { Day, HijriYear }
 
 // A run of possible days, which includes both of its ends.
@@ -11,6 +12,11 @@ pub type Confirmed = neither | first(Day) | both(Outcome)
 
 pub data Ramadan { year: HijriYear, first: Range, last: Range, confirmed: Confirmed = :neither }
   where is_near_calculated(year, first)
+    and ranges_fit(first, last)
+    and is_listed(confirmed, first, last)
+
+// All of it is public, so the page is sent the saved row.
+pub Ramadan is Json
 
 pub fn Range.has(self, day: Int) -> Bool { @earliest <= day <= @latest }
 
@@ -19,6 +25,24 @@ pub fn is_near_calculated(year: HijriYear, first: Range) -> Bool {
   first.earliest >= calculated - calendar.sighting_margin
     and first.latest <= calculated + calendar.sighting_margin
 }
+
+// Whether each day of either range makes a month of 29 or 30 days with some day of the other.
+pub fn ranges_fit(first: Range, last: Range) -> Bool {
+  first.earliest <= first.latest
+    and last.earliest <= last.latest
+    and Outcome { first: first.earliest, last: last.earliest }.is_lunar()
+    and Outcome { first: first.latest, last: last.latest }.is_lunar()
+}
+
+pub fn is_listed(confirmed: Confirmed, first: Range, last: Range) -> Bool {
+  match confirmed {
+    :neither => true
+    :first(day) => first.has(day)
+    :both(known) => first.has(known.first) and last.has(known.last) and known.is_lunar()
+  }
+}
+
+fn Outcome.is_lunar(self) -> Bool { 29 <= @length() <= 30 }
 
 pub fn Outcome.length(self) -> Int { @last - @first + 1 }
 
@@ -115,5 +139,30 @@ pub fn Ramadan.reopened(self) -> Ramadan {
   Ramadan {
     ..self,
     confirmed: if @confirmed is :both(known) { :first(known.first) } else { :neither },
+  }
+}
+
+pub proof fn an_outcome_always_remains(dates: Ramadan) {
+  claim not dates.outcomes().is_empty()
+
+  prove dates.outcomes().has(match dates.confirmed {
+    :neither => Outcome { first: dates.first.earliest, last: dates.last.earliest }
+    :first(day) => Outcome { first: day, last: max(day + 28, dates.last.earliest) }
+    :both(known) => known
+  })
+}
+
+// No day that the coordinator has listed is ignored for want of a partner.
+pub proof fn each_listed_day_counts(dates: Ramadan, day: Day) {
+  require dates.confirmed is :neither
+  claim if dates.first.has(day) { dates.outcomes().any(outcome => outcome.first == day) }
+  claim if dates.last.has(day) { dates.outcomes().any(outcome => outcome.last == day) }
+
+  if dates.first.has(day) {
+    prove dates.outcomes().has(Outcome { first: day, last: max(day + 28, dates.last.earliest) })
+  }
+
+  if dates.last.has(day) {
+    prove dates.outcomes().has(Outcome { first: max(day - 29, dates.first.earliest), last: day })
   }
 }

@@ -9,7 +9,9 @@ import ./people { invited }
 // finds each export by itself.
 test "each route keeps users apart" with scenarios {
   set_time_limit(5m)
-  access_test.run(play, set_up_users, [:shared("/_calls/reset/*"), :shared("/_calls/offices/list")])
+  access_test.run(play, set_up_users, [
+    :shared("/_calls/reset/*"), :shared("/_calls/offices/list"), :shared("/_calls/dates/of_year"),
+  ])
 }
 
 // This plays a scene twice, changing only a secret, and fails if any route then sends an outsider
@@ -36,7 +38,7 @@ fn set_up_users(name: Str) -> Customer {
   Customer {
     people: [editor],
     staff: [copy coordinator],
-    staff_only: ["/_calls/people/*"],
+    staff_only: ["/_calls/people/*", "/_calls/dates/* except /_calls/dates/of_year"],
     refused: [(signed_out, "/_calls/account/change_password")],
     leavers: [(leaver, coordinator.new_call(Server.people.set_disabled(leaver_id, true)))],
   }

@@ -2,7 +2,9 @@
 import server/members
 import server/saved_state
 import server/store
+import ../share/calendar { Day }
 import ../share/profile { Profile }
+import ../share/ramadan { End, Ramadan, Range }
 import ./roles { Role }
 
 pub type UserName = Text
@@ -10,9 +12,14 @@ pub type UserName = Text
 
 pub data Office { profile: Profile, editor_ids: List<Text> = [] }
 
+pub type Event = entered(first: Range, last: Range) | confirmed(End, Day) | taken_back(End)
+pub data Entry { at: Moment, author_id: Text, event: Event }
+
 pub type State {
-  pub names: store.Table<Text, UserName> = store.Table(),  // by user id
-  pub offices: store.Table<Text, Office> = store.Table(),  // by id
+  pub names: store.Table<Text, UserName> = store.Table(),        // by user id
+  pub offices: store.Table<Text, Office> = store.Table(),        // by id
+  pub ramadans: store.Table<Int, Ramadan> = store.Table(),       // by Hijri year
+  pub history: store.Table<(Int, Text), Entry> = store.Table(),  // by Hijri year, and then id
 }
 
 pub State is store.Tables
@@ -37,7 +44,7 @@ pub State is saved_state.Stored {
   // This runs after every change, whichever mutation made it. If a rule is broken, nothing is
   // saved. Each `proved require` shows that no mutation tries to.
   fn rules(before: State, after: State, edit tx: saved_state.Tx) {
-    State { names, offices } = after
+    State { names, offices, ramadans, history } = after
     is_coordinator = tx.role >= Role.coordinator.rank()
 
     only_own_name = names.all_changes(before.names, (member_id, _, _) => member_id == tx.user_id)
@@ -48,5 +55,46 @@ pub State is saved_state.Stored {
       offices.all_changes(before.offices, (_, _, _) => is_coordinator),
     )
     proved require kept_offices
+
+    kept_dates = tx.keeps_rule(
+      "only a coordinator can enter or confirm Ramadan's dates",
+      ramadans.all_changes(before.ramadans, (_, _, _) => is_coordinator),
+    )
+    proved require kept_dates
+
+    kept_confirmations = tx.keeps_rule(
+      "a confirmed date stays until it's taken back",
+      ramadans.all_changes(before.ramadans, (_, was, now) => is_one_step(was, now)),
+    )
+    proved require kept_confirmations
+
+    is_recorded = ramadans.all_changes(before.ramadans, (year, _, _) => {
+      history.count_under(year) > before.history.count_under(year)
+    })
+
+    kept_history = tx.keeps_rule(
+      "each change to the dates is added to a history that nobody can alter",
+      is_recorded
+        and history.all_changes(before.history, (_, was, _) => was is none and is_coordinator),
+    )
+    proved require kept_history
   }
+
+  // These hold of all the rows, and a release tests them on the rows that it starts with.
+  fn invariants(before: State, after: State, edit checks: saved_state.Checks) {
+    is_under_own_year = after.ramadans.all_changes(before.ramadans, (year, _, now) => {
+      now is none or now?.year == year
+    })
+
+    checks.guard_rule("a Ramadan is saved under its own year", is_under_own_year)
+  }
+}
+
+// Whether the change makes or takes back at most one confirmation, and replaces none.
+fn is_one_step(was: Ramadan?, now: Ramadan?) -> Bool {
+  after = now else return false
+  before = was else return after.confirmed is :neither
+  after.confirmed == before.confirmed
+    or after.reopened().confirmed == before.confirmed
+    or after.confirmed == before.reopened().confirmed
 }

@@ -1,18 +1,30 @@
 // These tests break each rule in `State.rules` on purpose. The mutations never do, so nothing else
 // would notice if a rule were weakened or removed.
+import ../share/calendar { on }
 import ../share/profile { Bilingual }
+import ../share/ramadan { begun, unconfirmed }
 
 fn office_of(editor_id: Str) -> Office {
   profile = Profile { name: Bilingual { english: "Permits" }, location: Bilingual {} }
   Office { profile, editor_ids: [editor_id] }
 }
 
-// Ann edits the permits office, and Bo edits the archive.
+// Ann edits the permits office, and Bo edits the archive. Ramadan has begun on 8 February.
 fn sample_state() -> State {
   var sample = State {}
   sample.offices.insert("permits", office_of("ann"))
   sample.offices.insert("archive", office_of("bo"))
+  save_dates(edit sample, begun("2027-02-08"), "first")
   sample
+}
+
+fn save_dates(edit db: State, dates: Ramadan, entry_id: Str = "second") {
+  db.ramadans.put(dates.year, dates)
+  db.history.put((dates.year, entry_id), entry_by("coordinator"))
+}
+
+fn entry_by(author_id: Str) -> Entry {
+  Entry { at: Moment.epoch(), author_id, event: :taken_back(:first) }
 }
 
 // Returns whether the rules let this user make this edit. Only "coordinator" has that role.
@@ -36,4 +48,33 @@ test "only a coordinator can change the offices or their editors" {
   expect is_allowed(user, db => db.offices.put("new", office_of("ann"))) == may
   expect is_allowed(user, db => db.offices.put("permits", office_of("bo"))) == may
   expect is_allowed(user, db => db.offices.remove("permits")) == may
+}
+
+test "only a coordinator can enter or confirm Ramadan's dates" {
+  ended = begun("2027-02-08").confirming(:last, on("2027-03-09")) else panic("it's possible")
+  dates = each(ended, unconfirmed())
+  expect is_allowed("coordinator", db => save_dates(edit db, dates))
+  expect not is_allowed(each("ann", ""), db => save_dates(edit db, dates))
+}
+
+test "a confirmed date stays until it's taken back" {
+  expect not is_allowed("coordinator", db => save_dates(edit db, begun("2027-02-09")))
+  expect not is_allowed("coordinator", db => {
+    save_dates(edit db, unconfirmed())
+    db.ramadans.remove(1448)
+  })
+}
+
+test "each change to the dates is added to a history that nobody can alter" {
+  expect not is_allowed("coordinator", db => db.ramadans.put(1448, unconfirmed()))
+  expect not is_allowed("coordinator", db => db.history.remove((1448, "first")))
+  expect not is_allowed("coordinator", db => db.history.put((1448, "first"), entry_by("ann")))
+  expect not is_allowed("ann", db => db.history.put((1448, "second"), entry_by("ann")))
+}
+
+test "a Ramadan is saved under its own year" {
+  expect not is_allowed("coordinator", db => {
+    db.ramadans.put(1449, unconfirmed())
+    db.history.put((1449, "first"), entry_by("coordinator"))
+  })
 }

@@ -1,0 +1,149 @@
+// Ramadan's dates. Anyone can read them, and a coordinator enters and confirms them.
+import calls { Edit, Seen }
+import time { Date }
+import server/backend { Now, Staff, Tx }
+import ../share/calendar { Day, HijriYear }
+import ../share/ramadan { End, Ramadan, Range }
+import ./state { Entry, Event, State }
+
+// What the coordinator's form edits.
+pub data PossibleDates {
+  earliest_first: Date,
+  latest_first: Date,
+  earliest_last: Date,
+  latest_last: Date,
+}
+
+// A confirmation may be made and taken back, so a decision goes by how many changes there have
+// been.
+pub data Revision { year: HijriYear, changes: Int }
+
+// The public history doesn't say which coordinator made a change.
+pub data Change { at: Moment, event: Event }
+
+pub data Year {
+  revision: Revision,
+  ramadan: Ramadan?,
+  possible: PossibleDates?,
+  newest_first: List<Change>,
+}
+
+// With no year, this gives the Ramadan that's under way, or else the next one.
+export query of_year(db: State, now: Now, year: HijriYear?) -> Year by anyone {
+  shown = year else calendar.year_ahead(calendar.riyadh_day(now)) else fail calls.not_found()
+  saved = db.ramadans.get(shown)
+  entries = db.history.all().under(shown).reversed().values()
+  Year {
+    revision: revision_of(db, shown),
+    possible: saved.map(it => possible_dates(it)),
+    ramadan: saved,
+    newest_first: entries.map(entry => Change { at: entry.at, event: entry.event }),
+  }
+}
+
+export mutation enter(
+  _: Staff,
+  edit db: State,
+  edit tx: Tx,
+  year: HijriYear,
+  change: Edit<PossibleDates?>,
+) -> PossibleDates? {
+  saved = db.ramadans.get(year)
+  typed = change.over(saved.map(it => possible_dates(it)))
+    else fail calls.invalid("Enter the possible dates.")
+  entered = checked(year, typed, saved?.confirmed else :neither)
+  if saved != entered {
+    save(edit db, edit tx, year, entered, :entered(entered.first, entered.last))
+  }
+
+  typed
+}
+
+export mutation confirm(
+  _: Staff,
+  edit db: State,
+  edit tx: Tx,
+  seen: Seen<Revision>,
+  end: End,
+  day: Day,
+) {
+  saved = unchanged_since(db, seen)
+  if saved.confirmed_day(end) is not none {
+    fail calls.invalid("That has been confirmed already. To correct it, take it back first.")
+  }
+
+  if saved.awaited() != end { fail calls.invalid("Confirm the first day before the last.") }
+  confirmed = saved.confirming(end, day)
+    else fail calls.invalid("That isn't one of the remaining possible dates.")
+  save(edit db, edit tx, seen.value.year, confirmed, :confirmed(end, day))
+}
+
+// For a confirmation that was made by mistake.
+export mutation take_back(_: Staff, edit db: State, edit tx: Tx, seen: Seen<Revision>) {
+  saved = unchanged_since(db, seen)
+  end: End = match saved.confirmed {
+    :neither => fail calls.invalid("Nothing has been confirmed yet.")
+    :first(_) => :first
+    :both(_) => :last
+  }
+
+  save(edit db, edit tx, seen.value.year, saved.reopened(), :taken_back(end))
+}
+
+fn checked(year: HijriYear, typed: PossibleDates, confirmed: ramadan.Confirmed) -> Ramadan {
+  first = range(typed.earliest_first, typed.latest_first, "latest_first")
+  last = range(typed.earliest_last, typed.latest_last, "latest_last")
+  if not ramadan.is_near_calculated(year, first) {
+    fail calls.invalid(
+      "A first day has to be within 3 days of the calculated one. Check the month and the year."
+    )
+  }
+
+  if not ramadan.ranges_fit(first, last) {
+    fail calls.invalid(
+      "Ramadan has 29 or 30 days. Each possible first day needs a last day that fits it, and each last day needs a first."
+    )
+  }
+
+  if not ramadan.is_listed(confirmed, first, last) {
+    fail calls.invalid("These leave out a confirmed date. Take that confirmation back first.")
+  }
+
+  Ramadan { year, first, last, confirmed }
+}
+
+fn range(earliest: Date, latest: Date, field: Str) -> Range {
+  if latest < earliest {
+    fail calls.invalid("This is before the earliest date.", field: field)
+  }
+
+  Range { earliest: earliest.day_number(), latest: latest.day_number() }
+}
+
+fn possible_dates(saved: Ramadan) -> PossibleDates {
+  PossibleDates {
+    earliest_first: calendar.date_of(saved.first.earliest),
+    latest_first: calendar.date_of(saved.first.latest),
+    earliest_last: calendar.date_of(saved.last.earliest),
+    latest_last: calendar.date_of(saved.last.latest),
+  }
+}
+
+fn revision_of(db: State, year: HijriYear) -> Revision {
+  Revision { year, changes: db.history.count_under(year) }
+}
+
+fn unchanged_since(db: State, seen: Seen<Revision>) -> Ramadan {
+  year = seen.value.year
+  seen.check_unchanged(
+    revision_of(db, year),
+    message: "The dates have changed since you saw them. Check them, and try again.",
+  )
+
+  db.ramadans.get(year) else fail calls.invalid("Enter the possible dates first.")
+}
+
+fn save(edit db: State, edit tx: Tx, year: HijriYear, dates: Ramadan, event: Event) {
+  db.ramadans.put(year, dates)
+  db.history.insert((year, tx.new_id()), Entry { at: tx.now, author_id: tx.user_id, event })
+}
