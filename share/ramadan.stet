@@ -20,6 +20,12 @@ pub Ramadan is Json
 
 pub fn Range.has(self, day: Int) -> Bool { @earliest <= day <= @latest }
 
+pub fn Range.days(self) -> List<Day> {
+  var days = List<Day>()
+  for day in @earliest..=@latest { days.push(day) }
+  days
+}
+
 pub fn is_near_calculated(year: HijriYear, first: Range) -> Bool {
   calculated = calendar.calculated_first_day(year)
   first.earliest >= calculated - calendar.sighting_margin
@@ -83,6 +89,17 @@ pub type End = first | last
 
 pub fn Outcome.day(self, end: End) -> Day {
   if end is :first { @first } else { @last }
+}
+
+pub fn Ramadan.range(self, end: End) -> Range {
+  if end is :first { @first } else { @last }
+}
+
+// The earliest day on whose evening the new moon could be announced. A month begins on the next
+// day.
+pub fn Ramadan.sighting_day(self, end: End) -> Int {
+  earliest = days_of(@outcomes(), end).first() else panic("an outcome always remains")
+  if end is :first { earliest - 1 } else { earliest }
 }
 
 pub fn Ramadan.confirmed_day(self, end: End) -> Day? {

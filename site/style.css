@@ -8,3 +8,6 @@
 .sign-in-again[open] { display: grid; gap: 1rem }
 .sign-in-again > .row { order: -1 }
 .sign-in-again::backdrop { background: var(--background) }
+
+[dir=rtl] .mirrored { scale: -1 1 }
+.date-fields { --column-width: 10rem; --gap: 1rem }

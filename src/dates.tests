@@ -1,6 +1,7 @@
 import calls { ExportCall }
 import tasks
-import server/scenarios { TestClient, anonymous, kill, start }
+import test_tabs { css, open_tab }
+import server/scenarios { TestClient, anonymous, becomes_true, kill, start, wait }
 import ../share/calendar { on }
 import ../share/ramadan { begun, unconfirmed }
 import ./account { signed_in }
@@ -144,5 +145,92 @@ test "a confirmation is saved once, even if the server crashes or its disk fails
     _ = simulate(() => same_call.post_call(attempt))
     same_call.send(attempt)
     expect this_year().ramadan == begun("2027-02-08") and this_year().newest_first.size == 2
+  })
+}
+
+// ## Through the page
+
+test "the coordinator enters and confirms the dates, and a visitor's open page follows"
+    with test_tabs {
+  play(() => {
+    (office, visitor) = (signed_in("coordinator").open_tab("/ramadan"), open_tab("/ramadan"))
+    expect visitor.has_text(css(".empty"), "begins around Monday, February 8, 2027")
+    expect office.value("Earliest first day") == "2027-02-07"
+    expect office.value("Latest last day") == "2027-03-10"
+    office.type("Earliest first day", "2027-02-08")
+    office.type("Earliest last day", "2027-03-08")
+    office.click("Save the dates")
+    expect becomes_true(15s, () => visitor.count(css(".outcomes li")) == 4)
+    expect office.is_visible("Confirm") and not visitor.is_visible("Confirm")
+
+    office.click("Confirm Tue, Feb 9")
+    office.click("Yes, confirm it")
+    expect becomes_true(15s, () => visitor.count(css(".outcomes li")) == 2)
+    expect visitor.texts(css(".outcomes span"))
+      == ["Tue, Feb 9 to Tue, Mar 9", "Tue, Feb 9 to Wed, Mar 10"]
+    expect visitor.texts(css(".outcomes small"))
+      == ["29 days, and Eid on Wed, Mar 10", "30 days, and Eid on Thu, Mar 11"]
+    expect visitor.texts(css(".ruled-out b")) == ["Mon, Feb 8", "Mon, Mar 8"]
+    expect visitor.texts(css(".confirmed b")) == ["Tue, Feb 9"]
+    expect visitor.texts(css("#end-last p"))
+      == ["The last day should be announced on the evening of Tue, Mar 9."]
+    expect office.is_visible("Take back") and not visitor.is_visible("Take back")
+
+    office.click("Take back")
+    office.click("Take it back")
+    expect office.texts(css(".history span")) == [
+      "The first day's confirmation was taken back.",
+      "First day confirmed: Tue, Feb 9.",
+      "Possible dates entered. First day: Mon, Feb 8 or Tue, Feb 9. Last day: Mon, Mar 8, Tue, Mar 9, or Wed, Mar 10.",
+    ]
+  })
+}
+
+test "the form warns of a last day that's left out, and explains a refusal" with test_tabs {
+  play(() => {
+    tab = with_dates().open_tab("/ramadan")
+    tab.click("Change the possible dates")
+    expect tab.count(css(".alert")) == 0
+    tab.type("Earliest last day", "2027-03-09")
+    tab.type("Latest last day", "2027-03-09")
+    expect tab.texts(css(".alert")).map(text => Text(text.cut_text(", which").0)) == [
+      "A month of 29 days from Mon, Feb 8 would end on Mon, Mar 8",
+      "A month of 30 days from Tue, Feb 9 would end on Wed, Mar 10",
+    ]
+
+    tab.type("Latest last day", "2027-03-12")
+    tab.click("Save the dates")
+    expect tab.has_text(css("form"), "Ramadan has 29 or 30 days.")
+    expect this_year().ramadan == unconfirmed()
+  })
+}
+
+test "an early confirmation is warned of, and a late one isn't made by the clock" with test_tabs {
+  play(() => {
+    coordinator = with_dates()
+    coordinator.send(confirming(:first, "2027-02-08"))
+    tab = coordinator.open_tab("/ramadan")
+    tab.click("Confirm Tue, Mar 9")
+    expect tab.has_text(
+      css("dialog"),
+      "before the evening of Mon, Mar 8. Eid will be on Wed, Mar 10.",
+    )
+    tab.close()
+
+    wait(9 * 24h)
+    later = open_tab("/ramadan")
+    expect later.has_text(css("#end-last"), "should have been announced by now")
+    expect this_year().ramadan == begun("2027-02-08")
+  })
+}
+
+test "a confirmation whose reply is lost is recorded once" with test_tabs {
+  play(() => {
+    tab = with_dates().open_tab("/ramadan")
+    tab.click("Confirm Mon, Feb 8")
+    tab.set_network(each(:lost_request(1), :lost_reply(1)))
+    tab.click("Yes, confirm it")
+    wait(45s)
+    expect tab.texts(css(".confirmed b")) == ["Mon, Feb 8"] and this_year().newest_first.size == 2
   })
 }

@@ -6,6 +6,7 @@ import ./layout { Shell }
 import ./account_screen
 import ./directory_screen
 import ./people_screen
+import ./ramadan_screen
 import ./reset_screens
 import ./sign_in { SignInForm }
 

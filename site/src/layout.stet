@@ -23,7 +23,6 @@ pub view Layout(children: view()) {
 // Goes around every screen, whether it's a visitor's or a member of staff's.
 pub view Shell(children: view()) in Layout {
   live me = await Server.account.me()
-  live section = router.segments().first() else ""
 
   // An announcement has to reach the screens that are already open.
   task live { await Server.follow_changes() }
@@ -32,15 +31,14 @@ pub view Shell(children: view()) in Layout {
     <header>
       <a class="brand" href="/"><Icon name={icons.moon_star}/>{translate("Office Hours")}</a>
       <nav>
-        <a href="/offices" aria-current={if @section == "offices" { "page" }}>
+        <NavLink section="offices" label={translate("Offices")}>
           <Icon name={icons.building_2}/>
-          {translate("Offices")}
-        </a>
+        </NavLink>
+        <NavLink section="ramadan" label={translate("Ramadan dates")}>
+          <Icon name={icons.moon}/>
+        </NavLink>
         if @me?.is_coordinator == true {
-          <a href="/people" aria-current={if @section == "people" { "page" }}>
-            <Icon name={icons.users}/>
-            {translate("People")}
-          </a>
+          <NavLink section="people" label={translate("People")}><Icon name={icons.users}/></NavLink>
         }
       </nav>
       <div class="row account-links">
@@ -53,6 +51,13 @@ pub view Shell(children: view()) in Layout {
     </header>
     <main class="flow">children()</main>
   </div>
+}
+
+view NavLink(section: Str, label: Str, children: view()) {
+  <a href="/{section}" aria-current={if (router.segments().first() else "") == section { "page" }}>
+    children()
+    {label}
+  </a>
 }
 
 // An input and its label. If what's typed is refused, Stet puts the reason after the label, inside
