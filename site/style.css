@@ -11,3 +11,4 @@
 
 [dir=rtl] .mirrored { scale: -1 1 }
 .date-fields { --column-width: 10rem; --gap: 1rem }
+.wide-form { max-width: none }

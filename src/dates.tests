@@ -163,25 +163,25 @@ test "the coordinator enters and confirms the dates, and a visitor's open page f
     expect becomes_true(15s, () => visitor.count(css(".outcomes li")) == 4)
     expect office.is_visible("Confirm") and not visitor.is_visible("Confirm")
 
-    office.click("Confirm Tue, Feb 9")
+    office.click("Confirm Tue Feb 9")
     office.click("Yes, confirm it")
     expect becomes_true(15s, () => visitor.count(css(".outcomes li")) == 2)
     expect visitor.texts(css(".outcomes span"))
-      == ["Tue, Feb 9 to Tue, Mar 9", "Tue, Feb 9 to Wed, Mar 10"]
+      == ["Tue Feb 9 to Tue Mar 9", "Tue Feb 9 to Wed Mar 10"]
     expect visitor.texts(css(".outcomes small"))
-      == ["29 days, and Eid on Wed, Mar 10", "30 days, and Eid on Thu, Mar 11"]
-    expect visitor.texts(css(".ruled-out b")) == ["Mon, Feb 8", "Mon, Mar 8"]
-    expect visitor.texts(css(".confirmed b")) == ["Tue, Feb 9"]
+      == ["29 days, and Eid on Wed Mar 10", "30 days, and Eid on Thu Mar 11"]
+    expect visitor.texts(css(".ruled-out b")) == ["Mon Feb 8", "Mon Mar 8"]
+    expect visitor.texts(css(".confirmed b")) == ["Tue Feb 9"]
     expect visitor.texts(css("#end-last p"))
-      == ["The last day should be announced on the evening of Tue, Mar 9."]
+      == ["The last day should be announced on the evening of Tue Mar 9."]
     expect office.is_visible("Take back") and not visitor.is_visible("Take back")
 
     office.click("Take back")
     office.click("Take it back")
     expect office.texts(css(".history span")) == [
       "The first day's confirmation was taken back.",
-      "First day confirmed: Tue, Feb 9.",
-      "Possible dates entered. First day: Mon, Feb 8 or Tue, Feb 9. Last day: Mon, Mar 8, Tue, Mar 9, or Wed, Mar 10.",
+      "First day confirmed: Tue Feb 9.",
+      "Possible dates entered. First day: Mon Feb 8 or Tue Feb 9. Last day: Mon Mar 8, Tue Mar 9, or Wed Mar 10.",
     ]
   })
 }
@@ -194,8 +194,8 @@ test "the form warns of a last day that's left out, and explains a refusal" with
     tab.type("Earliest last day", "2027-03-09")
     tab.type("Latest last day", "2027-03-09")
     expect tab.texts(css(".alert")).map(text => Text(text.cut_text(", which").0)) == [
-      "A month of 29 days from Mon, Feb 8 would end on Mon, Mar 8",
-      "A month of 30 days from Tue, Feb 9 would end on Wed, Mar 10",
+      "A month of 29 days from Mon Feb 8 would end on Mon Mar 8",
+      "A month of 30 days from Tue Feb 9 would end on Wed Mar 10",
     ]
 
     tab.type("Latest last day", "2027-03-12")
@@ -210,10 +210,10 @@ test "an early confirmation is warned of, and a late one isn't made by the clock
     coordinator = with_dates()
     coordinator.send(confirming(:first, "2027-02-08"))
     tab = coordinator.open_tab("/ramadan")
-    tab.click("Confirm Tue, Mar 9")
+    tab.click("Confirm Tue Mar 9")
     expect tab.has_text(
       css("dialog"),
-      "before the evening of Mon, Mar 8. Eid will be on Wed, Mar 10.",
+      "before the evening of Mon Mar 8. Eid will be on Wed Mar 10.",
     )
     tab.close()
 
@@ -227,10 +227,10 @@ test "an early confirmation is warned of, and a late one isn't made by the clock
 test "a confirmation whose reply is lost is recorded once" with test_tabs {
   play(() => {
     tab = with_dates().open_tab("/ramadan")
-    tab.click("Confirm Mon, Feb 8")
+    tab.click("Confirm Mon Feb 8")
     tab.set_network(each(:lost_request(1), :lost_reply(1)))
     tab.click("Yes, confirm it")
     wait(45s)
-    expect tab.texts(css(".confirmed b")) == ["Mon, Feb 8"] and this_year().newest_first.size == 2
+    expect tab.texts(css(".confirmed b")) == ["Mon Feb 8"] and this_year().newest_first.size == 2
   })
 }

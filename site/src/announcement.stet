@@ -78,7 +78,7 @@ pub view AnnouncementCard(dates: Ramadan, end: End, revision: Revision, may_conf
           }
           if may_confirm and is_remaining and dates.awaited() == end {
             <button
-              class="small"
+              class="primary small"
               aria-label={say(:confirm(day_text(day)))}
               on.click={await confirm(day)}
             >

@@ -29,7 +29,7 @@ view Editor(year: HijriYear, saved: PossibleDates?, on.close) {
   var draft = Draft.of(saved).preset((edit new) => if saved is none { new.set(suggestion(year)) })
 
   <form
-    class="card"
+    class="card wide-form"
     edits={edit @draft}
     key={year}
     on.submit={

@@ -5,12 +5,12 @@ import time
 import ../../share/calendar
 
 table Say                             | text: Literal? {
-  short_day(weekday: Text, day: Text) | `{weekday}, {day}`
+  short_day(weekday: Text, day: Text) | `{weekday} {day}`
 }
 
 Say is translated
 
-// As in "Mon, Feb 8". It takes any Int, since callers count days forward from Ramadan's.
+// As in "Mon Feb 8". It takes any Int, since callers count days forward from Ramadan's.
 pub fn day_text(day: Int) -> Text {
   say(:short_day(locale.date(date(day), :short_weekday), locale.date(date(day), :month_and_day)))
 }
@@ -18,7 +18,7 @@ pub fn day_text(day: Int) -> Text {
 // As in "Monday, February 8, 2027".
 pub fn full_day_text(day: Int) -> Text { locale.date(date(day), :full) }
 
-// As in "Mon, Feb 8 or Tue, Feb 9".
+// As in "Mon Feb 8 or Tue Feb 9".
 pub fn either_day_text(days: [calendar.Day]) -> Text {
   locale.list(days.map(day => day_text(day)), :disjunction)
 }
