@@ -1,8 +1,10 @@
+import calls { Edit }
 import server/access_test { Customer }
 import server/scenarios { anonymous }
 import server/two_worlds
 import ./account { signed_in }
 import ./main { play }
+import ./management { named }
 import ./people { invited }
 
 // This fails if a user can see or change what's another's, or use what's only for coordinators. It
@@ -10,7 +12,7 @@ import ./people { invited }
 test "each route keeps users apart" with scenarios {
   set_time_limit(5m)
   access_test.run(play, set_up_users, [
-    :shared("/_calls/reset/*"), :shared("/_calls/offices/list"), :shared("/_calls/dates/of_year"),
+    :shared("/_calls/reset/*"), :shared("/_calls/offices/*"), :shared("/_calls/dates/of_year"),
   ])
 }
 
@@ -29,16 +31,35 @@ test "only a coordinator can tell what someone's email address is" with scenario
   })
 }
 
+test "only a coordinator can tell who edits an office" with scenarios {
+  set_time_limit(5m)
+  two_worlds.run(play, worlds => {
+    (coordinator, (bo, _), (_, ann_id)) = (signed_in("coordinator"), invited("bo"), invited("ann"))
+    permits = coordinator.send(Server.management.add(named("Permits")))
+    _ = worlds.secretly(owner: coordinator, outsiders: [bo, anonymous()], () => {
+      coordinator.post_call(Server.management.add_editor(permits, ann_id))
+    })
+  })
+}
+
 // This is called for each of two users, on one server.
 fn set_up_users(name: Str) -> Customer {
-  ((editor, _), (signed_out, _)) = (invited(name), invited("old-{name}"))
+  ((editor, editor_id), (signed_out, _)) = (invited(name), invited("old-{name}"))
   expect signed_out.post("/_calls/sign_out", "").status() == 204
   (coordinator, (leaver, leaver_id)) =
     (signed_in("coordinator"), invited("left-{name}", :coordinator))
+  office = coordinator.send(Server.management.add(named(name)))
+  coordinator.send(Server.management.add_editor(office, editor_id))
+  coordinator.send(Server.management.add_editor(office, leaver_id))
+  _ = coordinator.send(Server.management.update(office, Edit.of(named(name), named(name))))
   Customer {
     people: [editor],
     staff: [copy coordinator],
-    staff_only: ["/_calls/people/*", "/_calls/dates/* except /_calls/dates/of_year"],
+    staff_only: [
+      "/_calls/people/*",
+      "/_calls/management/*",
+      "/_calls/dates/* except /_calls/dates/of_year",
+    ],
     refused: [(signed_out, "/_calls/account/change_password")],
     leavers: [(leaver, coordinator.new_call(Server.people.set_disabled(leaver_id, true)))],
   }

@@ -6,6 +6,7 @@
 import server/backend { After, Staff, Tx }
 import server/members
 import server/password_reset
+import ../share/profile { Bilingual }
 import ./account
 import ./account { UserName }
 import ./account_mail
@@ -25,11 +26,14 @@ pub fn add_first_coordinator() {
   )
 }
 
+pub data Posting { key id: Text, name: Bilingual }
+
 pub data Person {
   key id: Text,
   name: Text,
   email: Text,
   role: Role,
+  offices: List<Posting>,
   is_invited: Bool,
   is_disabled: Bool,
   may_change: Bool,
@@ -41,10 +45,23 @@ export query list(staff: Staff) -> List<Person> {
     name: account.name_of(database.state(), member.id),
     email: member.name,
     role: roles.with_rank(member.role),
+    offices: postings(database.state(), member.id),
     is_invited: member.invited,
     is_disabled: member.disabled,
     may_change: member.id != staff.id,
   })
+}
+
+fn postings(db: State, person_id: Str) -> List<Posting> {
+  var found = List<Posting>()
+  for row in db.offices.all() {
+    office = row.value()
+    if office.editor_ids.has(person_id) {
+      found.push(Posting { id: row.key(), name: office.profile.name })
+    }
+  }
+
+  found
 }
 
 // Adds a member, and mails them a link. Until they've used it, inviting them again sends a new one.
@@ -69,6 +86,9 @@ Invitation is backend.Change {
 export mutation withdraw(staff: Staff, edit db: State, edit tx: Tx, id: Text) {
   members.withdraw_invitation(edit tx, id, members.as_staff(staff), database)
   db.names.remove(id)
+  for posting in postings(db, id) {
+    _ = db.offices.update(posting.id, office => office.editor_ids.retain(other => other != id))
+  }
 }
 
 export mutation set_role(staff: Staff, edit _db: State, edit tx: Tx, id: Text, role: Role) {

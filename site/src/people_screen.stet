@@ -6,6 +6,7 @@ import ../../src/account { UserName }
 import ../../src/people { Person }
 import ../../src/roles { Role }
 import ./layout { Field, Shell }
+import ./words { local }
 
 table Say                       | text: Literal? {
   invited(email: Text)          | `An invitation is on its way to {email}.`
@@ -85,6 +86,12 @@ view PersonRow(person: Person) {
         if person.is_disabled { <span class="badge danger">{translate("Disabled")}</span> }
       </span>
       <small>{person.email}</small>
+      <small class="row">
+        for office in person.offices { <a href="/offices/{office.id}">{local(office.name)}</a> }
+        if person.offices.is_empty() and person.role is :editor {
+          {translate("No office yet. Add them as an editor on an office's page.")}
+        }
+      </small>
     </div>
     if person.may_change { <PersonButtons person={person}/> }
   </li>

@@ -1,14 +1,17 @@
-// How days are written, in the reader's language.
+// How names and days are written, in the reader's language.
 import locale
 import messages
 import time
 import ../../share/calendar
+import ../../share/profile { Bilingual }
 
 table Say                             | text: Literal? {
   short_day(weekday: Text, day: Text) | `{weekday} {day}`
 }
 
 Say is translated
+
+pub fn local(words: Bilingual) -> Text { words.in_language(locale.language()) }
 
 // As in "Mon Feb 8". It takes any Int, since callers count days forward from Ramadan's.
 pub fn day_text(day: Int) -> Text {

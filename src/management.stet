@@ -1,0 +1,61 @@
+// How a coordinator lists the offices and chooses their editors.
+import calls { Edit, Seen }
+import unicode
+import server/backend { Staff, Tx }
+import ../share/profile { Bilingual, Profile }
+import ./access
+import ./state { Office, State }
+
+// An office as the coordinator saw it when they chose to remove it.
+pub data Removal { id: Text, name: Bilingual }
+
+export mutation add(_: Staff, edit db: State, edit tx: Tx, profile: Profile) -> Text {
+  id = tx.new_id()
+  check_name_is_free(db, id, profile.name)
+  db.offices.insert(id, Office { profile })
+  id
+}
+
+export mutation update(_: Staff, edit db: State, id: Text, change: Edit<Profile>) -> Profile {
+  saved = access.office(db, id)
+  profile = change.over(saved.profile)
+  check_name_is_free(db, id, profile.name)
+  db.offices.put(id, Office { ..saved, profile })
+  profile
+}
+
+export mutation remove(_: Staff, edit db: State, seen: Seen<Removal>) {
+  id = seen.value.id
+  saved = db.offices.get(id) else return
+  seen.check_unchanged(Removal { id, name: saved.profile.name })
+  db.offices.remove(id)
+}
+
+export mutation add_editor(_: Staff, edit db: State, edit tx: Tx, id: Text, person_id: Text) {
+  var office = access.office(db, id)
+  if tx.members.get(person_id) is none { fail calls.not_found("That person has no account.") }
+  if office.editor_ids.has(person_id) { return }
+  office.editor_ids.push(person_id)
+  db.offices.put(id, office)
+}
+
+export mutation remove_editor(_: Staff, edit db: State, id: Text, person_id: Text) {
+  var office = access.office(db, id)
+  office.editor_ids.retain(other => other != person_id)
+  db.offices.put(id, office)
+}
+
+// Visitors choose offices by name, so two with the same name would send them to the wrong one.
+fn check_name_is_free(db: State, id: Str, name: Bilingual) {
+  for row in db.offices.all() {
+    other = row.value().profile.name
+    if row.key() != id
+        and (are_alike(name.english, other.english) or are_alike(name.arabic, other.arabic)) {
+      fail calls.invalid("Another office has that name.")
+    }
+  }
+}
+
+fn are_alike(name: Str, other: Str) -> Bool {
+  not name.is_blank() and unicode.name_key(name) == unicode.name_key(other)
+}

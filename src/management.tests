@@ -1,0 +1,93 @@
+import test_tabs { css, open_tab }
+import server/scenarios { TestClient, anonymous }
+import ./account { signed_in }
+import ./main { play }
+import ./offices
+import ./people { invited }
+
+with scenarios
+
+pub fn named(english: Str, arabic: Str = "") -> Profile {
+  Profile { name: Bilingual { english, arabic }, location: Bilingual {} }
+}
+
+// Lists an office, and invites its editor. Returns them and the office's id.
+pub fn office_with_editor(name: Str, editor_name: Str) -> (TestClient, Text) {
+  (coordinator, (editor, editor_id)) = (signed_in("coordinator"), invited(editor_name))
+  id = coordinator.send(Server.management.add(named(name)))
+  coordinator.send(Server.management.add_editor(id, editor_id))
+  (editor, id)
+}
+
+test "an editor can't add, rename or remove an office, or choose its editors" {
+  play(() => {
+    ((ann, permits), (_, bo_id)) = (office_with_editor("Permits", "ann"), invited("bo"))
+    renaming = Server.management.update(permits, Edit.of(named("Permits"), named("Visas")))
+    removal = Seen.of(Removal { id: permits, name: named("Permits").name })
+    expect ann.send(Server.management.add(named("Visas"))) fails e and e.kind is :forbidden
+    expect ann.send(renaming) fails e and e.kind is :forbidden
+    expect ann.send(Server.management.remove(removal)) fails e and e.kind is :forbidden
+    expect ann.send(Server.management.add_editor(permits, bo_id)) fails e and e.kind is :forbidden
+    expect ann.send(Server.management.remove_editor(permits, bo_id)) fails e
+      and e.kind is :forbidden
+  })
+}
+
+test "no two offices have the same name, in either language" {
+  play(() => {
+    coordinator = signed_in("coordinator")
+    _ = coordinator.send(Server.management.add(named("Archive", "الأرشيف")))
+    _ = coordinator.send(Server.management.add(named("Permits")))
+    visas = coordinator.send(Server.management.add(named("Visas")))
+    for taken in [named(" archive"), named("Records", "الأرشيف")] {
+      renaming = Server.management.update(visas, Edit.of(named("Visas"), taken))
+      expect coordinator.send(Server.management.add(taken)) fails e and e.kind is :invalid
+      expect coordinator.send(renaming) fails e and e.message == "Another office has that name."
+    }
+  })
+}
+
+test "an office that has been renamed isn't removed from a page that's behind" {
+  play(() => {
+    coordinator = signed_in("coordinator")
+    id = coordinator.send(Server.management.add(named("Permits")))
+    _ = coordinator.send(Server.management.update(id, Edit.of(named("Permits"), named("Visas"))))
+    removing = Server.management.remove(Seen.of(Removal { id, name: named("Permits").name }))
+    expect coordinator.send(removing) fails e and e.code == "changed_elsewhere"
+  })
+}
+
+test "the coordinator adds an office, staffs it, renames it and removes it" with test_tabs {
+  play(() => {
+    _ = invited("ann")
+    tab = signed_in("coordinator").open_tab("/offices")
+    tab.click("Add an office")
+    tab.click("Add")
+    expect tab.is_visible("Enter the office's name in at least one language.")
+    tab.type("Name in English", "Permits")
+    tab.type("Location in English", "Building A")
+    tab.click("Add")
+    expect tab.texts(css("h1")) == ["Permits"] and tab.is_visible("Building A")
+    address = tab.address()
+    expect tab.is_visible("Change name or location")
+    expect not open_tab(address).is_visible("Change name or location")
+
+    tab.type("New editor", "ann (ann@example.com)")
+    tab.click("Add editor")
+    expect tab.texts(css(".editors li b")) == ["ann"]
+    tab.click("People")
+    expect tab.texts(css(".people a")) == ["Permits"]
+    tab.click("Permits")
+    tab.click("Remove ann")
+    expect tab.count(css(".editors li")) == 0
+
+    tab.click("Change name or location")
+    tab.type("Name in English", "Visas")
+    tab.click("Save")
+    expect tab.texts(css("h1")) == ["Visas"]
+    tab.click("Remove this office")
+    tab.click("Remove it")
+    expect tab.address() == "/offices" and anonymous().send(Server.offices.list()).is_empty()
+    expect open_tab(address).is_visible("That office isn't in the directory.")
+  })
+}
