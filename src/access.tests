@@ -2,7 +2,9 @@ import calls { Edit }
 import server/access_test { Customer }
 import server/scenarios { anonymous }
 import server/two_worlds
+import ../share/schedule { civil_service }
 import ./account { signed_in }
+import ./hours { saving }
 import ./main { play }
 import ./management { named }
 import ./people { invited }
@@ -52,6 +54,7 @@ fn set_up_users(name: Str) -> Customer {
   coordinator.send(Server.management.add_editor(office, editor_id))
   coordinator.send(Server.management.add_editor(office, leaver_id))
   _ = coordinator.send(Server.management.update(office, Edit.of(named(name), named(name))))
+  _ = editor.send(saving(office, civil_service()))
   Customer {
     people: [editor],
     staff: [copy coordinator],

@@ -29,6 +29,7 @@ export mutation remove(_: Staff, edit db: State, seen: Seen<Removal>) {
   saved = db.offices.get(id) else return
   seen.check_unchanged(Removal { id, name: saved.profile.name })
   db.offices.remove(id)
+  db.hours.remove(id)
 }
 
 export mutation add_editor(_: Staff, edit db: State, edit tx: Tx, id: Text, person_id: Text) {

@@ -1,14 +1,34 @@
 // The directory of offices, which anyone can read.
+import server/backend { User }
 import ../share/profile { Profile }
+import ../share/schedule { Schedule }
 import ./access
-import ./state { State }
+import ./state { Office, State }
 
-pub data Listing { key id: Text, profile: Profile }
-
-export query list(db: State) -> List<Listing> by anyone {
-  db.offices.all().map(row => Listing { id: row.key(), profile: row.value().profile })
+// `schedule` and `saved_at` are none until an editor has published the office's hours.
+pub data Listing {
+  key id: Text,
+  profile: Profile,
+  schedule: Schedule?,
+  saved_at: Moment?,
+  may_edit_hours: Bool,
 }
 
-export query one(db: State, id: Text) -> Listing by anyone {
-  Listing { id, profile: access.office(db, id).profile }
+export query list(user: User?, db: State) -> List<Listing> by anyone {
+  db.offices.all().map(row => listing(db, user, row.key(), row.value()))
+}
+
+export query one(user: User?, db: State, id: Text) -> Listing by anyone {
+  listing(db, user, id, access.office(db, id))
+}
+
+fn listing(db: State, user: User?, id: Str, office: Office) -> Listing {
+  hours = db.hours.get(id)
+  Listing {
+    id,
+    profile: office.profile,
+    schedule: hours?.schedule,
+    saved_at: hours?.saved_at,
+    may_edit_hours: access.may_edit_hours(user, office),
+  }
 }

@@ -4,6 +4,7 @@ import server/http
 import ./account
 import ./account_mail
 import ./dates
+import ./hours
 import ./management
 import ./offices
 import ./people
@@ -20,6 +21,7 @@ pub fn config() -> http.Config {
 pub fn add(edit router: backend.Router) {
   account.add_routes(edit router)
   dates.add_routes(edit router)
+  hours.add_routes(edit router)
   management.add_routes(edit router)
   offices.add_routes(edit router)
   people.add_routes(edit router)

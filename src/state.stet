@@ -5,12 +5,14 @@ import server/store
 import ../share/calendar { Day }
 import ../share/profile { Profile }
 import ../share/ramadan { End, Ramadan, Range }
+import ../share/schedule { Schedule }
 import ./roles { Role }
 
 pub type UserName = Text
   where not it.is_blank() and it.char_count() <= 100, "Enter a name of up to 100 characters."
 
 pub data Office { profile: Profile, editor_ids: List<Text> = [] }
+pub data Hours { schedule: Schedule, saved_at: Moment }
 
 pub type Event = entered(first: Range, last: Range) | confirmed(End, Day) | taken_back(End)
 pub data Entry { at: Moment, author_id: Text, event: Event }
@@ -18,6 +20,7 @@ pub data Entry { at: Moment, author_id: Text, event: Event }
 pub type State {
   pub names: store.Table<Text, UserName> = store.Table(),        // by user id
   pub offices: store.Table<Text, Office> = store.Table(),        // by id
+  pub hours: store.Table<Text, Hours> = store.Table(),           // by office id
   pub ramadans: store.Table<Int, Ramadan> = store.Table(),       // by Hijri year
   pub history: store.Table<(Int, Text), Entry> = store.Table(),  // by Hijri year, and then id
 }
@@ -44,7 +47,7 @@ pub State is saved_state.Stored {
   // This runs after every change, whichever mutation made it. If a rule is broken, nothing is
   // saved. Each `proved require` shows that no mutation tries to.
   fn rules(before: State, after: State, edit tx: saved_state.Tx) {
-    State { names, offices, ramadans, history } = after
+    State { names, offices, hours, ramadans, history } = after
     is_coordinator = tx.role >= Role.coordinator.rank()
 
     only_own_name = names.all_changes(before.names, (member_id, _, _) => member_id == tx.user_id)
@@ -55,6 +58,14 @@ pub State is saved_state.Stored {
       offices.all_changes(before.offices, (_, _, _) => is_coordinator),
     )
     proved require kept_offices
+
+    // Hours are also removed along with their office.
+    only_own_hours = hours.all_changes(before.hours, (id, _, now) => {
+      if offices.get(id) is some(office) { office.editor_ids.has(tx.user_id) } else { now is none }
+    })
+
+    kept_hours = tx.keeps_rule("only an office's editors can change its hours", only_own_hours)
+    proved require kept_hours
 
     kept_dates = tx.keeps_rule(
       "only a coordinator can enter or confirm Ramadan's dates",
@@ -82,6 +93,16 @@ pub State is saved_state.Stored {
 
   // These hold of all the rows, and a release tests them on the rows that it starts with.
   fn invariants(before: State, after: State, edit checks: saved_state.Checks) {
+    have_offices = after.hours.all_changes(
+      before.hours,
+      (id, _, now) => now is none or after.offices.has(id),
+    )
+      and after.offices.all_changes(
+        before.offices,
+        (id, _, now) => now is not none or not after.hours.has(id),
+      )
+    checks.guard_rule("hours belong to an office that's listed", have_offices)
+
     is_under_own_year = after.ramadans.all_changes(before.ramadans, (year, _, now) => {
       now is none or now?.year == year
     })

@@ -3,17 +3,21 @@
 import ../share/calendar { on }
 import ../share/profile { Bilingual }
 import ../share/ramadan { begun, unconfirmed }
+import ../share/schedule { civil_service, service_desk }
 
 fn office_of(editor_id: Str) -> Office {
   profile = Profile { name: Bilingual { english: "Permits" }, location: Bilingual {} }
   Office { profile, editor_ids: [editor_id] }
 }
 
+fn hours_of(schedule: Schedule) -> Hours { Hours { schedule, saved_at: Moment.epoch() } }
+
 // Ann edits the permits office, and Bo edits the archive. Ramadan has begun on 8 February.
 fn sample_state() -> State {
   var sample = State {}
   sample.offices.insert("permits", office_of("ann"))
   sample.offices.insert("archive", office_of("bo"))
+  sample.hours.insert("permits", hours_of(civil_service()))
   save_dates(edit sample, begun("2027-02-08"), "first")
   sample
 }
@@ -47,7 +51,23 @@ test "only a coordinator can change the offices or their editors" {
   may = user == "coordinator"
   expect is_allowed(user, db => db.offices.put("new", office_of("ann"))) == may
   expect is_allowed(user, db => db.offices.put("permits", office_of("bo"))) == may
-  expect is_allowed(user, db => db.offices.remove("permits")) == may
+  expect is_allowed(user, db => db.offices.remove("archive")) == may
+}
+
+test "only an office's editors can change its hours" {
+  (user, changed) = (each("ann", "bo", "coordinator"), hours_of(service_desk()))
+  expect is_allowed(user, db => db.hours.put("permits", changed)) == (user == "ann")
+  expect is_allowed(user, db => db.hours.remove("permits")) == (user == "ann")
+  expect is_allowed(user, db => db.hours.put("archive", changed)) == (user == "bo")
+}
+
+test "hours belong to an office that's listed" {
+  expect not is_allowed("coordinator", db => db.hours.put("nowhere", hours_of(service_desk())))
+  expect not is_allowed("coordinator", db => db.offices.remove("permits"))
+  expect is_allowed("coordinator", db => {
+    db.offices.remove("permits")
+    db.hours.remove("permits")
+  })
 }
 
 test "only a coordinator can enter or confirm Ramadan's dates" {
