@@ -12,3 +12,9 @@
 [dir=rtl] .mirrored { scale: -1 1 }
 .date-fields { --column-width: 10rem; --gap: 1rem }
 .wide-form { max-width: none }
+.office-name { display: grid }
+.directory td { padding-block: .625rem }
+.hours-cards { --column-width: 17rem; align-items: stretch }
+.hours-cards .card { align-content: start }
+.card h2:has(> svg) { display: flex; align-items: center; gap: .5rem }
+.card h2 > svg { color: var(--primary-text) }

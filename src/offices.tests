@@ -1,9 +1,86 @@
-import test_tabs { open_tab }
+import test_tabs { css, open_tab }
 import server/scenarios
+import ../share/calendar { on }
+import ../share/schedule { EidClosure, Holiday, civil_service, service_desk, shift }
+import ./account { signed_in }
+import ./dates { confirming, with_dates }
+import ./hours { saving }
 import ./main { play }
+import ./management { named, office_with_editor }
 
-test "a visitor with no account finds a new directory empty" with scenarios, test_tabs {
+with scenarios, test_tabs
+
+// Lists an office, publishes its hours, and returns its id.
+pub fn published(name: Str, schedule: Schedule) -> Text {
+  (editor, id) = office_with_editor(name, name.lower_ascii())
+  _ = editor.send(saving(id, schedule))
+  id
+}
+
+pub fn holiday(id: Int, reason: Str, from: Str, through: Str) -> Holiday {
+  Holiday { id, reason, from: calendar.date_of(on(from)), through: calendar.date_of(on(through)) }
+}
+
+test "a visitor with no account finds a new directory empty" {
   play(() => {
     expect open_tab("/offices").is_visible("No offices have been listed yet.")
+  })
+}
+
+test "the directory lists each office's hours, and finds one by its name in either language" {
+  play(() => {
+    _ = (published("Permits", civil_service()), published("Desk", service_desk()))
+    _ = signed_in("coordinator").send(Server.management.add(named("Archive", "الأرشيف")))
+    tab = open_tab("/offices")
+    expect tab.texts(css(".row-link")) == ["Archive", "Desk", "Permits"]
+    expect tab.texts(css("td:nth-child(2) dd span"))
+      == ["8:00 AM – 12:00 PM", "1:00 PM – 4:00 PM", "7:30 AM – 2:30 PM"]
+    expect tab.texts(css("td:nth-child(3) dd span"))
+      == ["11:00 AM – 4:00 PM", "9:00 PM – midnight", "10:00 AM – 3:00 PM"]
+    expect tab.texts(css("td:nth-child(4)"))
+      == ["Not published", "Eid to 3 Shawwal", "25 Ramadan to 5 Shawwal"]
+
+    tab.type("Search the offices", "الأرشيف")
+    expect test_tabs.becomes_true(2s, () => tab.texts(css(".row-link")) == ["Archive"])
+  })
+}
+
+test "an office's page groups its days, and lists the closures that are still to come" {
+  play(() => {
+    schedule = Schedule {
+      ordinary: [
+        shift(1, "08:00", "12:00"),
+        shift(2, "12:00", "14:00", days: [:sunday, :monday]),
+        shift(3, "09:00", "11:00", days: [:saturday]),
+      ],
+      ramadan: [],
+      eid: none,
+      holidays: [
+        holiday(4, "National Day", "2027-09-23", "2027-09-23"),
+        holiday(5, "Founding Day", "2027-02-22", "2027-02-22"),
+        holiday(6, "Moving", "2027-02-28", "2027-03-01"),
+      ],
+    }
+
+    tab = open_tab("/offices/{published("Permits", schedule)}")
+    expect tab.texts(css("#ordinary dt")) == ["Sun – Mon", "Tue – Thu", "Fri", "Sat"]
+    expect tab.texts(css("#ordinary dd"))
+      == ["8:00 AM – 2:00 PM", "8:00 AM – 12:00 PM", "Closed", "9:00 AM – 11:00 AM"]
+    expect tab.texts(css("#ramadan dt, #ramadan dd")) == ["Sun – Sat", "Closed"]
+    expect tab.texts(css("#eid p")) == ["Open through Eid"]
+    expect tab.texts(css("#holidays span")) == ["Feb 28, 2027 – Mar 1, 2027", "Sep 23, 2027"]
+  })
+}
+
+test "an Eid closure's dates narrow as the announcements come" {
+  play(() => {
+    coordinator = with_dates()
+    tab = open_tab("/offices/{published("Permits", civil_service())}")
+    expect tab.texts(css("#eid dd"))
+      == ["Thu Mar 4 or Fri Mar 5", "Sat Mar 13, Sun Mar 14, or Mon Mar 15"]
+    coordinator.send(confirming(:first, "2027-02-08"))
+    coordinator.send(confirming(:last, "2027-03-09"))
+    tab.reload()
+    expect tab.texts(css("#eid dd")) == ["Thu Mar 4", "Sun Mar 14"]
   })
 }

@@ -1,11 +1,19 @@
-// Every office in the ministry.
+// Every office in the ministry, with its hours.
+import fields
 import icons { Icon }
 import messages { translate }
+import extra/data_table
 import ../../src/account
-import ../../src/offices
+import ../../src/offices { Listing }
 import ./layout { Shell }
 import ./office_management { NewOfficeDialog }
+import ./timetable { Week }
 import ./words { local }
+
+// What the table sorts and searches by. An office is found by its name in either language.
+pub data Row { id: Text, name: Text, location: Text, both_names: Text }
+
+pub Row is fields.Fields
 
 view DirectoryScreen() at "/offices" in Shell {
   live listings = await Server.offices.list()
@@ -14,7 +22,10 @@ view DirectoryScreen() at "/offices" in Shell {
 
   <title>{translate("Offices")}</title>
   <header>
-    <h1>{translate("Offices")}</h1>
+    <hgroup>
+      <h1>{translate("Offices")}</h1>
+      <p>{translate("Each office keeps its own hours. All times are Riyadh's.")}</p>
+    </hgroup>
     if @me?.is_coordinator == true {
       <button class="primary" on.click={@is_adding = true}>
         <Icon name={icons.plus}/>
@@ -24,11 +35,58 @@ view DirectoryScreen() at "/offices" in Shell {
   </header>
   if @listings.is_empty() {
     <p class="empty">{translate("No offices have been listed yet.")}</p>
+  } else {
+    <Directory listings={@listings}/>
   }
-  <ul class="list">
-    for listing in @listings {
-      <li><a href="/offices/{listing.id}">{local(listing.profile.name)}</a></li>
-    }
-  </ul>
   if @is_adding { <NewOfficeDialog on.close={@is_adding = false}/> }
+}
+
+fn row_of(listing: Listing) -> Row {
+  name = listing.profile.name
+  Row {
+    id: listing.id,
+    name: local(name),
+    location: local(listing.profile.location),
+    both_names: "{name.english} {name.arabic}",
+  }
+}
+
+view Directory(listings: List<Listing>) {
+  live columns = [
+    data_table.column("name", translate("Office"), cell_class: "wrap", also_shows: [
+      "location", "both_names",
+    ]),
+    data_table.column("ordinary", translate("Ordinary hours"), has_data: false),
+    data_table.column("ramadan", translate("Ramadan hours"), has_data: false),
+    data_table.column("eid", translate("Eid closure"), has_data: false),
+  ]
+  live table =
+    data_table.table(listings.map(it => row_of(it)), row => row.id, @columns, default_sort: "name")
+
+  <data_table.Search table={@table} label={translate("Search the offices")}/>
+  <data_table.Table table={@table} label={translate("Offices")} class="directory">
+    view cell(row, field) {
+      if listings.first_where(it => it.id == row.id) is some(listing) {
+        <Cell listing={listing} field={field}/>
+      }
+    }
+  </data_table.Table>
+  if @table.page_count > 1 { <data_table.Footer table={@table}/> }
+}
+
+view Cell(listing: Listing, field: Str) {
+  if field == "name" {
+    <div class="office-name">
+      <a class="row-link" href="/offices/{listing.id}">{local(listing.profile.name)}</a>
+      <small class="muted">{local(listing.profile.location)}</small>
+    </div>
+  } else if listing.schedule is some(schedule) {
+    match field {
+      "ordinary" => <Week shifts={schedule.ordinary} lists_closed_days={false}/>
+      "ramadan" => <Week shifts={schedule.ramadan} lists_closed_days={false}/>
+      else => "{timetable.closure_text(schedule.eid)}"
+    }
+  } else {
+    <span class="muted">{translate("Not published")}</span>
+  }
 }

@@ -1,12 +1,26 @@
 // One office's page.
+import icons { Icon }
+import messages { translate }
+import ../../share/ramadan { Ramadan }
+import ../../share/schedule { Holiday, Schedule }
 import ../../src/account
+import ../../src/dates
 import ../../src/offices
+import ./clock
 import ./layout { Shell }
 import ./office_management { Management }
+import ./timetable { ClosureDates, Week }
 import ./words { local }
+
+table Say              | text: Literal? {
+  saved_at(when: Text) | `These hours were last saved on {when}.`
+}
+
+Say is translated
 
 view OfficeScreen(id: Text) at "/offices/{id}" in Shell {
   live office = await Server.offices.one(id)
+  live year = await Server.dates.of_year(none)
   live me = await Server.account.me()
 
   <title>{local(@office.profile.name)}</title>
@@ -16,5 +30,54 @@ view OfficeScreen(id: Text) at "/offices/{id}" in Shell {
       <p>{local(@office.profile.location)}</p>
     </hgroup>
   </header>
+  if @office.schedule is some(schedule) {
+    <Hours schedule={schedule} dates={@year.ramadan}/>
+    <Holidays holidays={schedule.holidays}/>
+  } else {
+    <p class="empty">{translate("This office hasn't published its hours yet.")}</p>
+  }
+  if @office.saved_at is some(at) {
+    <p class="muted">{say(:saved_at(words.moment_text(at)))}</p>
+  }
   if @me?.is_coordinator == true { <Management id={id} profile={@office.profile}/> }
+}
+
+view Hours(schedule: Schedule, dates: Ramadan?) {
+  <div class="columns hours-cards">
+    <div class="card stack" id="ordinary">
+      <h2><Icon name={icons.sun}/>{translate("Ordinary hours")}</h2>
+      <Week shifts={schedule.ordinary}/>
+    </div>
+    <div class="card stack" id="ramadan">
+      <h2><Icon name={icons.moon}/>{translate("Ramadan hours")}</h2>
+      <Week shifts={schedule.ramadan}/>
+    </div>
+    <div class="card stack" id="eid">
+      <h2><Icon name={icons.sparkles}/>{translate("Eid closure")}</h2>
+      <p>{timetable.closure_text(schedule.eid)}</p>
+      if schedule.eid is some(closure) and dates is some(entered) {
+        <ClosureDates closure={closure} dates={entered}/>
+      }
+    </div>
+  </div>
+}
+
+view Holidays(holidays: [Holiday]) {
+  live coming =
+    holidays.filter(it => it.through.day_number() >= clock.today).sorted_by(it => it.from)
+
+  if not @coming.is_empty() {
+    <section id="holidays">
+      <h2>{translate("Other closures")}</h2>
+      <ul class="list">
+        for i, holiday in @coming key i {
+          <li>
+            <div>
+              <span>{timetable.holiday_dates(holiday)}</span><small>{holiday.reason}</small>
+            </div>
+          </li>
+        }
+      </ul>
+    </section>
+  }
 }

@@ -1,9 +1,10 @@
-// How names and days are written, in the reader's language.
+// How names, days and times are written, in the reader's language.
 import locale
-import messages
+import messages { translate }
 import time
 import ../../share/calendar
 import ../../share/profile { Bilingual }
+import ../../share/spans { Minute, Span }
 
 table Say                             | text: Literal? {
   short_day(weekday: Text, day: Text) | `{weekday} {day}`
@@ -24,6 +25,17 @@ pub fn full_day_text(day: Int) -> Text { locale.date(date(day), :full) }
 // As in "Mon Feb 8 or Tue Feb 9".
 pub fn either_day_text(days: [calendar.Day]) -> Text {
   locale.list(days.map(day => day_text(day)), :disjunction)
+}
+
+pub fn minute_text(minute: Minute) -> Text {
+  if minute == spans.minutes_in_day { return translate("midnight") }
+  locale.time(time.TimeOfDay.from_ms_since_midnight(minute * 60_000))
+}
+
+pub fn span_text(span: Span) -> Text { range_text(minute_text(span.from), minute_text(span.until)) }
+
+pub fn range_text(from: Str, to: Str) -> Text {
+  if from == to { from } else { "{from} – {to}" }
 }
 
 pub fn moment_text(at: Moment) -> Text { locale.date_time(at, zone: "Asia/Riyadh") }

@@ -1,0 +1,87 @@
+// How a schedule is shown to people.
+import locale
+import messages { translate }
+import ../../share/calendar { Weekday }
+import ../../share/ramadan { Ramadan }
+import ../../share/schedule { EidClosure, Holiday, Shift }
+import ../../share/spans { Span }
+import ./words { day_text, range_text, span_text }
+
+table Say                               | text: Literal? {
+  from_ramadan(from: Int, through: Int) | `{from} Ramadan to {through} Shawwal`
+  from_eid(through: Int)                | `{through, plural, =1 {The day of Eid} other {Eid to # Shawwal}}`
+  in_year(year: Int)                    | `In {year}`
+}
+
+Say is translated
+
+// Days that follow one another, and have the same hours.
+data Run { first: Weekday, last: Weekday, spans: List<Span> }
+
+fn runs(shifts: [Shift]) -> List<Run> {
+  var found = List<Run>()
+  for weekday in Weekday.all {
+    hours = schedule.hours_on(shifts, weekday)
+    open = spans.spans_where(minute => spans.covers(hours, minute))
+    if found.last()?.spans == open {
+      found[found.size - 1].last = weekday
+    } else {
+      found.push(Run { first: weekday, last: weekday, spans: open })
+    }
+  }
+
+  found
+}
+
+pub fn weekday_text(weekday: Weekday) -> Text {
+  locale.weekday_name(if weekday is :sunday { 7 } else { Int(weekday) }, short: true)
+}
+
+pub view Week(shifts: [Shift], lists_closed_days: Bool = true) {
+  live shown =
+    runs(shifts).filter(run => lists_closed_days or shifts.is_empty() or not run.spans.is_empty())
+
+  <dl class="week">
+    for run in @shown key run.first {
+      <dt>{range_text(weekday_text(run.first), weekday_text(run.last))}</dt>
+      <dd>
+        if run.spans.is_empty() { <span class="muted">{translate("Closed")}</span> }
+        for span in run.spans key span.from { <span>{span_text(span)}</span> }
+      </dd>
+    }
+  </dl>
+}
+
+pub fn closure_text(closure: EidClosure?) -> Text {
+  some(closed) = closure else return translate("Open through Eid")
+  match closed.from_ramadan_day {
+    some(from) => say(:from_ramadan(from, closed.through_shawwal_day))
+    none => say(:from_eid(closed.through_shawwal_day))
+  }
+}
+
+// The days on which a closure could begin and end in this Ramadan.
+pub view ClosureDates(closure: EidClosure, dates: Ramadan) {
+  live possible = dates.outcomes().map(outcome => closure.days(outcome))
+
+  <small class="muted">{say(:in_year(dates.year))}</small>
+  <dl class="week closure-dates">
+    <dt>{translate("Closed from")}</dt>
+    <dd>{alternatives(@possible.map(days => days.0))}</dd>
+    <dt>{translate("Through")}</dt>
+    <dd>{alternatives(@possible.map(days => days.1))}</dd>
+  </dl>
+}
+
+fn alternatives(days: [Int]) -> Text {
+  var distinct_days = List<Text>()
+  for day in days.sorted() {
+    if not distinct_days.has(day_text(day)) { distinct_days.push(day_text(day)) }
+  }
+
+  locale.list(distinct_days, :disjunction)
+}
+
+pub fn holiday_dates(holiday: Holiday) -> Text {
+  range_text(locale.date(holiday.from), locale.date(holiday.through))
+}
