@@ -9,6 +9,8 @@ pub type HijriYear = Int where 1400 <= it <= 1600
 
 pub type Weekday = sunday | monday | tuesday | wednesday | thursday | friday | saturday
 
+pub const workweek: List<Weekday> = [:sunday, :monday, :tuesday, :wednesday, :thursday]
+
 // An announced first day is within two days of the calculated one, and this allows one more.
 pub const sighting_margin = 3
 

@@ -39,6 +39,20 @@ pub data Schedule {
 // Which part of a schedule decides a day.
 pub type Regime = ordinary | ramadan | eid | holiday
 
+// The usual government hours, which a new office's form starts from.
+pub fn usual() -> Schedule {
+  days = calendar.workweek
+  Schedule {
+    ordinary: [Shift { id: 1, days, opens: at(7, 30), closes: at(14, 30) }],
+    ramadan: [Shift { id: 2, days, opens: at(10, 0), closes: at(15, 0) }],
+    eid: EidClosure { from_ramadan_day: 25, through_shawwal_day: 5 },
+  }
+}
+
+pub fn at(hour: time.Hour, minute: time.MinuteOrSecond) -> ClockTime {
+  TimeOfDay { hour, minute, second: 0, ms: 0 }
+}
+
 fn minute_of(clock: TimeOfDay) -> Int { clock.hour * 60 + clock.minute }
 
 fn closing_minute(clock: TimeOfDay) -> Int {

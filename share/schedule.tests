@@ -1,8 +1,6 @@
-import ./calendar { on }
+import ./calendar { on, workweek }
 import ./ramadan { outcome }
 import ./spans { clock, written }
-
-pub const workweek: List<Weekday> = [:sunday, :monday, :tuesday, :wednesday, :thursday]
 
 pub fn shift(id: Int, opens: Str, closes: Str, days: List<Weekday> = workweek) -> Shift {
   Shift { id, days, opens: clock(opens), closes: clock(closes) }

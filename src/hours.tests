@@ -1,7 +1,8 @@
 import calls { ExportCall, Seen }
 import tasks
-import server/scenarios { anonymous }
-import ../share/schedule { civil_service, service_desk }
+import test_tabs { css, open_tab }
+import server/scenarios { anonymous, wait }
+import ../share/schedule { EidClosure, civil_service, service_desk }
 import ./account { signed_in }
 import ./main { play }
 import ./management { Removal, named, office_with_editor }
@@ -80,5 +81,82 @@ test "impossible hours are refused even if they don't come from the page" {
     }
 
     expect schedule_of(permits) is none and ann.post(call.path, call.body).status() == 200
+  })
+}
+
+// ## Through the page
+
+test "an editor publishes hours with an evening, a shorter Eid and a holiday" with test_tabs {
+  play(() => {
+    (ann, permits) = office_with_editor("Permits", "ann")
+    tab = ann.open_tab("/offices")
+    tab.click("Change the hours")
+    tab.click(css("#ordinary input[value=thursday]"))
+    tab.click(css("#ramadan button", text: "Add hours"))
+    tab.type(css("#ramadan .form-row:nth-child(2) div:nth-of-type(1) input"), "21:00")
+    tab.type(css("#ramadan .form-row:nth-child(2) div:nth-of-type(2) input"), "00:00")
+    tab.type("From this day of Ramadan", "")
+    tab.type("Through this day of Shawwal", "4")
+    tab.click("Add a closure")
+    tab.type("Reason", "National Day")
+    tab.type("From", "2027-09-23")
+    tab.type("Through", "2027-09-23")
+    tab.click("Save the hours")
+
+    expect tab.address() == "/offices/{permits}"
+    expect tab.texts(css("#ordinary dt")) == ["Sun – Wed", "Thu – Sat"]
+    expect tab.texts(css("#ramadan dd span"))
+      == ["10:00 AM – 3:00 PM", "9:00 PM – midnight", "Closed"]
+    expect tab.is_visible("Eid to 4 Shawwal") and tab.is_visible("National Day")
+  })
+}
+
+test "a mistake in the hours is explained, and nothing is saved" with test_tabs {
+  play(() => {
+    (ann, permits) = office_with_editor("Permits", "ann")
+    tab = ann.open_tab("/offices/{permits}/hours")
+    closes = css("#ordinary .form-row:nth-child(1) div:nth-of-type(2) input")
+    tab.type(closes, "07:00")
+    tab.click("Save the hours")
+    expect tab.has_text(css("#ordinary"), "Closing has to come after opening.")
+
+    tab.type(closes, "14:00")
+    tab.click(css("#ramadan button", text: "Add hours"))
+    tab.type(css("#ramadan .form-row:nth-child(2) div:nth-of-type(1) input"), "14:00")
+    tab.type(css("#ramadan .form-row:nth-child(2) div:nth-of-type(2) input"), "16:00")
+    tab.click("Save the hours")
+    expect tab.has_text(css("#ramadan"), "Two rows of the Ramadan hours overlap on the same day.")
+    expect schedule_of(permits) is none
+  })
+}
+
+test "someone else's editor gets no form, and a visitor is asked to sign in" with test_tabs {
+  play(() => {
+    ((_, permits), (bo, _)) =
+      (office_with_editor("Permits", "ann"), office_with_editor("Archive", "bo"))
+    expect not bo.open_tab("/offices/{permits}").is_visible("Change the hours")
+    tab = bo.open_tab("/offices/{permits}/hours")
+    expect tab.is_visible("Only this office's editors can change its hours.")
+    expect not tab.is_visible("Save the hours")
+    expect open_tab("/offices/{permits}/hours").is_visible("Sign in")
+  })
+}
+
+test "a save from an older screen keeps what was changed meanwhile" with test_tabs {
+  play(() => {
+    (ann, permits) = office_with_editor("Permits", "ann")
+    _ = ann.send(saving(permits, civil_service()))
+    tab = ann.open_tab("/offices/{permits}/hours")
+    tab.type("Through this day of Shawwal", "7")
+    _ = ann.send(saving(permits, Schedule { ..civil_service(), ramadan: [] }))
+    tab.click("Save the hours")
+    expect schedule_of(permits)?.eid == civil_service().eid
+
+    tab.set_network(:lost_reply(1))
+    tab.click("Save the hours")
+    wait(45s)
+    eid = EidClosure { from_ramadan_day: 25, through_shawwal_day: 7 }
+    expect schedule_of(permits) == Schedule { ..civil_service(), ramadan: [], eid }
+    expect tab.address() == "/offices/{permits}"
   })
 }

@@ -5,6 +5,7 @@ import site
 import ./layout { Shell }
 import ./account_screen
 import ./directory_screen
+import ./hours_screen
 import ./office_screen
 import ./people_screen
 import ./ramadan_screen

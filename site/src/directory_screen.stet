@@ -33,12 +33,35 @@ view DirectoryScreen() at "/offices" in Shell {
       </button>
     }
   </header>
+  if @me?.is_coordinator == false {
+    <OwnOffices offices={@listings.filter(it => it.may_edit_hours)}/>
+  }
   if @listings.is_empty() {
     <p class="empty">{translate("No offices have been listed yet.")}</p>
   } else {
     <Directory listings={@listings}/>
   }
   if @is_adding { <NewOfficeDialog on.close={@is_adding = false}/> }
+}
+
+view OwnOffices(offices: [Listing]) {
+  <div class="card own-offices">
+    <h2>{translate("Your offices")}</h2>
+    if offices.is_empty() {
+      <p class="muted">{translate("The coordinator hasn't given you an office yet.")}</p>
+    }
+    <ul class="list">
+      for office in offices {
+        <li>
+          <div>{local(office.profile.name)}</div>
+          if office.schedule is none {
+            <span class="badge warning">{translate("Not published")}</span>
+          }
+          <a class="button" href="/offices/{office.id}/hours">{translate("Change the hours")}</a>
+        </li>
+      }
+    </ul>
+  </div>
 }
 
 fn row_of(listing: Listing) -> Row {

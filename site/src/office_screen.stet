@@ -29,6 +29,12 @@ view OfficeScreen(id: Text) at "/offices/{id}" in Shell {
       <h1>{local(@office.profile.name)}</h1>
       <p>{local(@office.profile.location)}</p>
     </hgroup>
+    if @office.may_edit_hours {
+      <a class="button primary" href="/offices/{id}/hours">
+        <Icon name={icons.pencil}/>
+        {translate("Change the hours")}
+      </a>
+    }
   </header>
   if @office.schedule is some(schedule) {
     <Hours schedule={schedule} dates={@year.ramadan}/>
