@@ -14,7 +14,8 @@ import ./people { invited }
 test "each route keeps users apart" with scenarios {
   set_time_limit(5m)
   access_test.run(play, set_up_users, [
-    :shared("/_calls/reset/*"), :shared("/_calls/offices/*"), :shared("/_calls/dates/of_year"),
+    :shared("/_calls/reset/*"), :shared("/_calls/offices/*"),
+    :shared("/_calls/visits/*"), :shared("/_calls/dates/of_year"),
   ])
 }
 

@@ -10,6 +10,7 @@ import ./offices
 import ./people
 import ./reset
 import ./state { database }
+import ./visits
 
 pub fn config() -> http.Config {
   http.Config {
@@ -26,6 +27,7 @@ pub fn add(edit router: backend.Router) {
   offices.add_routes(edit router)
   people.add_routes(edit router)
   reset.add_routes(edit router)
+  visits.add_routes(edit router)
   backend.add_sign_out(edit router, database)
   router.background(() => account_mail.send_links(database))
 }

@@ -1,0 +1,80 @@
+// Applies the rule in share/availability.stet to what's saved.
+import ../share/availability { Availability }
+import ../share/calendar { Day, HijriYear }
+import ../share/ramadan { Outcome, Ramadan }
+import ../share/schedule { Schedule }
+import ../share/spans { covers, minutes_in_day }
+import ./state { State }
+
+// The Ramadan that this day may belong to, or else the next one, if its dates have been entered.
+pub fn ramadan_for(db: State, day: Day) -> Ramadan? {
+  db.ramadans.get(try calendar.year_ahead(day))
+}
+
+// This is empty if the day may be in a Ramadan or an Eid whose dates nobody has entered.
+pub fn outcomes_for(db: State, day: Day) -> List<Outcome> {
+  claim if calendar.year_ahead(day) is some(year) and db.ramadans.row(year) is some(dates) {
+    not result.is_empty()
+      and every outcome: Outcome { result.has(outcome) == dates.is_possible(outcome) }
+  }
+
+  if ramadan_for(db, day) is some(dates) {
+    proof ramadan.an_outcome_always_remains(dates)
+    return dates.outcomes()
+  }
+
+  year = calendar.year_ahead(day) else return []
+  if calendar.may_affect(year, day) { [] } else { [stand_in(year)] }
+}
+
+// On a day that's far from Ramadan, any one outcome will do for them all.
+fn stand_in(year: HijriYear) -> Outcome {
+  first = calendar.calculated_first_day(year)
+  Outcome { first, last: first + 29 }
+}
+
+pub proof fn far_days_need_no_dates(
+  schedule: Schedule,
+  day: Day,
+  dates: Ramadan,
+  outcome: Outcome,
+) {
+  require dates.is_possible(outcome) and not calendar.may_affect(dates.year, day)
+  claim every minute: Int {
+    schedule.is_open(day, outcome, minute) == schedule.is_open(day, stand_in(dates.year), minute)
+  }
+}
+
+pub fn together(db: State, office_ids: [Text], day: Day) -> Availability {
+  // A time is certain just when every chosen office is open under every remaining possible date.
+  claim if calendar.year_ahead(day) is some(year) and db.ramadans.row(year) is some(dates) {
+    every minute in 0..minutes_in_day {
+      covers(result.certain, minute) == every outcome: Outcome {
+        if dates.is_possible(outcome) { are_open(db, office_ids, day, outcome, minute) }
+      }
+    }
+  }
+
+  // Nobody is sent to the ministry on a day that may be in a Ramadan whose dates are missing.
+  claim every year: HijriYear {
+    if calendar.may_affect(year, day) and db.ramadans.row(year) is none {
+      every minute in 0..minutes_in_day { not covers(result.certain, minute) }
+    }
+  }
+
+  schedules = office_ids.map(id => db.hours.get(id)?.schedule)
+  prove every outcome: Outcome {
+    every minute in 0..minutes_in_day {
+      availability.all_open(schedules, day, outcome, minute)
+        == are_open(db, office_ids, day, outcome, minute)
+    }
+  }
+
+  availability.of(schedules, day, outcomes_for(db, day))
+}
+
+spec fn are_open(db: State, office_ids: [Text], day: Day, outcome: Outcome, minute: Int) -> Bool {
+  not office_ids.is_empty() and every id in office_ids {
+    db.hours.row(id) is some(hours) and hours.schedule.is_open(day, outcome, minute)
+  }
+}

@@ -1,0 +1,102 @@
+import calls { Seen }
+import server/scenarios { anonymous, wait }
+import ../share/calendar { on }
+import ../share/schedule { civil_service, service_desk }
+import ../share/spans { written }
+import ./dates { confirming, taking_back, with_dates }
+import ./main { play }
+import ./management { Removal, named }
+import ./offices { published }
+
+with scenarios
+
+// Returns the ids of an office with the civil service's hours, and of one with the service desk's.
+pub fn two_offices() -> List<Text> {
+  [published("Permits", civil_service()), published("Desk", service_desk())]
+}
+
+fn plan_for(date: Str, ids: List<Text>) -> Plan {
+  anonymous().send(Server.visits.plan(calendar.date_of(on(date)), ids))
+}
+
+// Returns the certain times, and then the rest.
+fn times(date: Str, ids: List<Text>) -> (Text, Text) {
+  together = plan_for(date, ids).together
+  (written(together.certain), written(together.uncertain))
+}
+
+test "what's certain follows each confirmation, and each one that's taken back" {
+  play(() => {
+    (ids, coordinator) = (two_offices(), with_dates())
+
+    // 4 March is 25 Ramadan, when the permits office closes, or else the day before.
+    expect times("2027-03-04", ids) == ("", "11:00-15:00")
+    coordinator.send(confirming(:first, "2027-02-08"))
+    expect times("2027-03-04", ids) == ("", "")
+    coordinator.send(taking_back())
+    expect times("2027-03-04", ids) == ("", "11:00-15:00")
+    coordinator.send(confirming(:first, "2027-02-09"))
+    expect times("2027-03-04", ids) == ("11:00-15:00", "")
+
+    // 15 March is 5 Shawwal, its last closed day, or else the day after.
+    expect times("2027-03-15", ids) == ("", "08:00-12:00 13:00-14:30")
+    coordinator.send(confirming(:last, "2027-03-09"))
+    expect times("2027-03-15", ids) == ("08:00-12:00 13:00-14:30", "")
+  })
+}
+
+test "with no dates entered, nothing is promised near Ramadan, and other days are ordinary" {
+  play(() => {
+    ids = two_offices()
+    for date in ["2027-02-07", "2027-03-01", "2027-03-25", "0000-01-01", "9999-12-31"] {
+      expect times(date, ids) == ("", "") and plan_for(date, ids).outcomes.is_empty()
+    }
+
+    _ = with_dates()
+    expect times("2028-02-07", ids) == ("", "")  // Next year's are still missing.
+    for date in ["2027-02-04", "2027-03-28", "2027-12-01"] {
+      expect times(date, ids) == ("08:00-12:00 13:00-14:30", "")
+    }
+  })
+}
+
+test "an office with no hours, or one that has been removed, leaves nothing certain" {
+  play(() => {
+    (ids, coordinator) = (two_offices(), with_dates())
+    archive = coordinator.send(Server.management.add(named("Archive")))
+    expect times("2027-03-02", ids) == ("11:00-15:00", "")
+    expect times("2027-03-02", ids + [archive]) == ("", "")
+    coordinator.send(Server.management.remove(Seen.of(Removal {
+      id: ids[1],
+      name: named("Desk").name,
+    })))
+
+    expect times("2027-03-02", ids) == ("", "")
+      and plan_for("2027-03-02", ids).chosen[1].profile is none
+  })
+}
+
+test "an office that's named twice counts once, and too many are refused" {
+  play(() => {
+    ids = two_offices()
+    expect plan_for("2027-04-01", ids + ids).chosen.map(it => copy it.id) == ids
+    expect plan_for("2027-04-01", List.filled(31, copy ids[0])) fails e and e.kind is :invalid
+  })
+}
+
+test "the next certain day skips Eid and the days in doubt, and is never in the past" {
+  play(() => {
+    (ids, _) = (two_offices(), with_dates())
+    expect plan_for("2027-03-03", ids).next_certain_day == on("2027-03-16")
+    expect plan_for("2027-02-10", ids).next_certain_day == on("2027-03-01")
+    wait(3h)  // Today's last certain minute has now passed.
+    expect plan_for("2027-02-10", ids).next_certain_day == on("2027-03-02")
+  })
+}
+
+test "today is Riyadh's" {
+  play(() => {
+    wait(12h)
+    expect anonymous().send(Server.visits.plan(none, [])).day == on("2027-03-02")
+  })
+}
