@@ -62,6 +62,7 @@ fn set_up_users(name: Str) -> Customer {
     staff_only: [
       "/_calls/people/*",
       "/_calls/management/*",
+      "/_calls/sample/*",
       "/_calls/dates/* except /_calls/dates/of_year",
     ],
     refused: [(signed_out, "/_calls/account/change_password")],

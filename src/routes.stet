@@ -9,6 +9,7 @@ import ./management
 import ./offices
 import ./people
 import ./reset
+import ./sample
 import ./state { database }
 import ./visits
 
@@ -27,6 +28,7 @@ pub fn add(edit router: backend.Router) {
   offices.add_routes(edit router)
   people.add_routes(edit router)
   reset.add_routes(edit router)
+  sample.add_routes(edit router)
   visits.add_routes(edit router)
   backend.add_sign_out(edit router, database)
   router.background(() => account_mail.send_links(database))

@@ -5,6 +5,7 @@ import messages { translate }
 import extra/data_table
 import ../../src/account
 import ../../src/offices { Listing }
+import ../../src/sample
 import ./layout { Shell }
 import ./office_management { NewOfficeDialog }
 import ./timetable { Week }
@@ -37,7 +38,12 @@ view DirectoryScreen() at "/offices" in Shell {
     <OwnOffices offices={@listings.filter(it => it.may_edit_hours)}/>
   }
   if @listings.is_empty() {
-    <p class="empty">{translate("No offices have been listed yet.")}</p>
+    <div class="empty">
+      <p>{translate("No offices have been listed yet.")}</p>
+      if @me?.is_coordinator == true {
+        <button on.click={await Server.sample.load()}>{translate("Load a sample ministry")}</button>
+      }
+    </div>
   } else {
     <Directory listings={@listings}/>
   }
