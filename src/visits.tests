@@ -1,5 +1,6 @@
 import calls { Seen }
-import server/scenarios { anonymous, wait }
+import test_tabs { BrowserTab, css, open_tab, role }
+import server/scenarios { anonymous, becomes_true, wait }
 import ../share/calendar { on }
 import ../share/schedule { civil_service, service_desk }
 import ../share/spans { written }
@@ -98,5 +99,89 @@ test "today is Riyadh's" {
   play(() => {
     wait(12h)
     expect anonymous().send(Server.visits.plan(none, [])).day == on("2027-03-02")
+  })
+}
+
+// ## Through the page
+
+fn planner(date: Str, ids: [Text]) -> BrowserTab {
+  open_tab("/?date={date}&offices={ids.join(",")}")
+}
+
+test "a visitor chooses a date and offices, and sees the two kinds of time apart" with test_tabs {
+  play(() => {
+    _ = (two_offices(), with_dates())
+    tab = open_tab("/")
+    expect tab.value("Date") == "2027-03-01"
+      and tab.has_text(css("#obstacle"), "Choose the offices")
+    for name in ["Permits", "Desk"] {
+      tab.type("Offices to see", name)
+      tab.click(role(:option, name))
+    }
+
+    tab.type("Date", "2027-02-08")
+    tab.press("enter")
+    tab.reload()
+    expect tab.is_visible("Monday, February 8, 2027") and tab.is_visible("This day has passed.")
+    expect tab.texts(css("#hijri")) == ["The end of Sha'ban or 1 Ramadan"]
+    expect tab.texts(css("#certain b")) == ["11:00 AM – 12:00 PM", "1:00 PM – 2:30 PM"]
+    expect tab.is_visible("Both offices are open at these times, whatever is announced.")
+    expect tab.texts(css("#depends dt, #depends b")) == [
+      "If Ramadan begins on Mon Feb 8",
+      "12:00 PM – 1:00 PM",
+      "2:30 PM – 3:00 PM",
+      "If Ramadan begins on Tue Feb 9",
+      "8:00 AM – 11:00 AM",
+    ]
+
+    expect tab.has_text(css("#depends p"), "The first day should have been announced by now")
+  })
+}
+
+test "an open plan turns certain when the coordinator confirms Eid" with test_tabs {
+  play(() => {
+    (ids, coordinator) = (two_offices(), with_dates())
+    tab = planner("2027-03-09", [copy ids[1]])
+    expect tab.is_visible("No certain time") and tab.count(css("#certain b")) == 0
+    expect tab.texts(css("#hijri")) == ["29 Ramadan, 30 Ramadan, or 1 Shawwal"]
+    expect tab.texts(css("#depends dt, #depends b, #depends p")) == [
+      "If Eid is on Wed Mar 10 or Thu Mar 11",
+      "11:00 AM – 4:00 PM",
+      "9:00 PM – midnight",
+      "The last day should be announced on the evening of Mon Mar 8.",
+    ]
+
+    coordinator.send(confirming(:first, "2027-02-08"))
+    coordinator.send(confirming(:last, "2027-03-09"))
+    expect becomes_true(15s, () => tab.count(css("#depends")) == 0)
+    expect tab.texts(css("#certain b")) == ["11:00 AM – 4:00 PM", "9:00 PM – midnight"]
+    expect tab.texts(css("#hijri")) == ["30 Ramadan"]
+  })
+}
+
+test "once today's times are over, the visitor is offered the next certain day" with test_tabs {
+  play(() => {
+    (ids, _) = (two_offices(), with_dates())
+    wait(178m)
+    tab = planner("2027-03-01", ids)
+    offer = "Next day with a certain time: Tue Mar 2"
+    expect not tab.is_visible("Already over") and not tab.is_visible(offer)
+    wait(3m)
+    expect tab.is_visible("Already over")
+    tab.click(offer)
+    expect tab.value("Date") == "2027-03-02" and not tab.is_visible("Already over")
+  })
+}
+
+test "the page says why it has no times to offer" with test_tabs {
+  play(() => {
+    expect open_tab("/").is_visible("No offices have been listed yet.")
+    ids = two_offices()
+    expect planner("2027-03-02", ids).has_text(css("#obstacle"), "haven't been entered yet")
+    archive = with_dates().send(Server.management.add(named("Archive")))
+    expect planner("2027-03-02", ids + [archive])
+      .has_text(css("#obstacle"), "no hours for Archive,")
+    expect planner("2027-03-02", ids + ["gone"]).has_text(css("#obstacle"), "no longer listed")
+    expect planner("2027-03-05", ids).has_text(css("#certain"), "aren't all open at any one time")
   })
 }

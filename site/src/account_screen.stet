@@ -17,7 +17,7 @@ view Account() {
   <header class="row">
     <h1>{translate("Your account")}</h1>
     // This waits for unfinished saves itself, and holds even if the tab is closed meanwhile.
-    <button class="end" on.click={Server.sign_out("/offices")}>{translate("Sign out")}</button>
+    <button class="end" on.click={Server.sign_out("/")}>{translate("Sign out")}</button>
   </header>
   <form
     class="card"

@@ -8,6 +8,7 @@ import ./directory_screen
 import ./hours_screen
 import ./office_screen
 import ./people_screen
+import ./planner_screen
 import ./ramadan_screen
 import ./reset_screens
 import ./sign_in { SignInForm }
@@ -22,6 +23,6 @@ view ErrorPage(error: CallError) at else in Shell {
     <SignInForm/>
   } else {
     <h1>{error.message}</h1>
-    <a href="/offices">{translate("Go to the directory")}</a>
+    <a href="/">{translate("Plan a visit")}</a>
   }
 }

@@ -31,6 +31,9 @@ pub view Shell(children: view()) in Layout {
     <header>
       <a class="brand" href="/"><Icon name={icons.moon_star}/>{translate("Office Hours")}</a>
       <nav>
+        <NavLink section="" label={translate("Plan a visit")}>
+          <Icon name={icons.calendar_check}/>
+        </NavLink>
         <NavLink section="offices" label={translate("Offices")}>
           <Icon name={icons.building_2}/>
         </NavLink>

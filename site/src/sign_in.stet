@@ -10,7 +10,11 @@ view SignInScreen() at "/sign-in" in Shell {
   task leave_once_signed_in {
     run while @me is not none
 
-    router.replace("/offices")
+    if @me?.is_coordinator == true {
+      router.replace("/ramadan")
+    } else {
+      router.replace("/offices")
+    }
   }
 
   <title>{translate("Staff sign-in")}</title>

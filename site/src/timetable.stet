@@ -73,14 +73,7 @@ pub view ClosureDates(closure: EidClosure, dates: Ramadan) {
   </dl>
 }
 
-fn alternatives(days: [Int]) -> Text {
-  var distinct_days = List<Text>()
-  for day in days.sorted() {
-    if not distinct_days.has(day_text(day)) { distinct_days.push(day_text(day)) }
-  }
-
-  locale.list(distinct_days, :disjunction)
-}
+fn alternatives(days: [Int]) -> Text { words.either(days.sorted().map(day => day_text(day))) }
 
 pub fn holiday_dates(holiday: Holiday) -> Text {
   range_text(locale.date(holiday.from), locale.date(holiday.through))

@@ -5,6 +5,7 @@ import time
 import ../../share/calendar
 import ../../share/profile { Bilingual }
 import ../../share/spans { Minute, Span }
+import ../../src/visits { OfficeDay }
 
 table Say                             | text: Literal? {
   short_day(weekday: Text, day: Text) | `{weekday} {day}`
@@ -13,6 +14,25 @@ table Say                             | text: Literal? {
 Say is translated
 
 pub fn local(words: Bilingual) -> Text { words.in_language(locale.language()) }
+
+pub fn office_name(office: OfficeDay) -> Text {
+  if office.profile is some(profile) { local(profile.name) } else { translate("No longer listed") }
+}
+
+pub fn by_name(take offices: List<OfficeDay>) -> List<OfficeDay> {
+  locale.sort_by(edit offices, office => office_name(office))
+  offices
+}
+
+// Joins alternatives with "or", and leaves out any repeats.
+pub fn either(texts: [Text]) -> Text {
+  var different = List<Text>()
+  for text in texts {
+    if not different.has(text) { different.push(text) }
+  }
+
+  locale.list(different, :disjunction)
+}
 
 // As in "Mon Feb 8". It takes any Int, since callers count days forward from Ramadan's.
 pub fn day_text(day: Int) -> Text {
@@ -23,9 +43,7 @@ pub fn day_text(day: Int) -> Text {
 pub fn full_day_text(day: Int) -> Text { locale.date(date(day), :full) }
 
 // As in "Mon Feb 8 or Tue Feb 9".
-pub fn either_day_text(days: [calendar.Day]) -> Text {
-  locale.list(days.map(day => day_text(day)), :disjunction)
-}
+pub fn either_day_text(days: [calendar.Day]) -> Text { either(days.map(day => day_text(day))) }
 
 pub fn minute_text(minute: Minute) -> Text {
   if minute == spans.minutes_in_day { return translate("midnight") }

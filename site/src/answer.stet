@@ -1,0 +1,163 @@
+// The answer in words: the certain times, and apart from them, those that depend on the moon.
+import icons { Icon }
+import locale
+import messages { translate }
+import ../../share/calendar { Day }
+import ../../share/conditions { Condition }
+import ../../share/ramadan { End, Outcome, Ramadan }
+import ../../share/spans { Span }
+import ../../src/visits { Plan }
+import ./announcement
+import ./clock
+import ./words { day_text, either_day_text }
+
+table Say                       | text: Literal? {
+  ramadan_day(number: Int)      | `{number} Ramadan`
+  shawwal_day(number: Int)      | `{number} Shawwal`
+  all_open(count: Int)          | `{count, plural, one {The office is open} =2 {Both offices are open} other {All # offices are open}} at these times, whatever is announced.`
+  no_hours(offices: Text)       | `We have no hours for {offices}, so we can't promise any time.`
+  if_begins(days: Text)         | `If Ramadan begins on {days}`
+  if_eid(days: Text)            | `If Eid is on {days}`
+  if_runs(months: Text)         | `If Ramadan runs {months}`
+  runs(first: Text, last: Text) | `from {first} to {last}`
+  next_day(day: Text)           | `Next day with a certain time: {day}`
+}
+
+Say is translated
+
+pub view Answer(plan: Plan, on.pick: Day) {
+  live has_time_left = plan.together.certain.any(span => not has_passed(plan.day, span))
+
+  <div class="card stack answer" aria-live="polite">
+    <hgroup>
+      <h2>{words.full_day_text(plan.day)}</h2>
+      if hijri_text(plan) is some(text) { <p id="hijri">{text}</p> }
+    </hgroup>
+    if plan.day < clock.today {
+      <p class="alert warning">{translate("This day has passed.")}</p>
+    }
+    if obstacle(plan) is some(reason) {
+      <p class="verdict" id="obstacle">{reason}</p>
+    } else {
+      <div class="verdicts">
+        <CertainTimes plan={plan}/>
+        if plan.ramadan is some(dates) and not plan.together.branches.is_empty() {
+          <DependentTimes plan={plan} dates={dates}/>
+        }
+      </div>
+    }
+    if not @has_time_left and plan.next_certain_day is some(next) {
+      <div><button on.click={on.pick(next)}>{say(:next_day(day_text(next)))}</button></div>
+    }
+  </div>
+}
+
+// Says why there's no answer, if there isn't one.
+fn obstacle(plan: Plan) -> Text? {
+  if plan.chosen.is_empty() and plan.others.is_empty() {
+    return translate("No offices have been listed yet.")
+  }
+
+  if plan.outcomes.is_empty() {
+    return translate(
+      "This day may be in Ramadan or Eid, and that year's possible dates haven't been entered yet. So we can't promise any time."
+    )
+  }
+
+  if plan.chosen.is_empty() {
+    return translate("Choose the offices that you need, to see when they're all open.")
+  }
+
+  if plan.chosen.any(office => office.profile is none) {
+    return translate("One of these offices is no longer listed. Remove it to see the times.")
+  }
+
+  silent = plan.chosen.filter(office => not office.has_hours).map(it => words.office_name(it))
+  if silent.is_empty() { none } else { say(:no_hours(locale.list(silent))) }
+}
+
+view CertainTimes(plan: Plan) {
+  live spans = plan.together.certain
+
+  <div class="verdict" class.certain={not @spans.is_empty()} id="certain">
+    if not @spans.is_empty() {
+      <h3><Icon name={icons.circle_check}/>{translate("Certainly open")}</h3>
+      <Times day={plan.day} spans={@spans}/>
+      <p>{say(:all_open(plan.chosen.size))}</p>
+    } else {
+      <h3><Icon name={icons.circle_slash}/>{translate("No certain time")}</h3>
+      <p>{why_nothing_is_certain(plan)}</p>
+    }
+  </div>
+}
+
+fn why_nothing_is_certain(plan: Plan) -> Text {
+  if not plan.together.uncertain.is_empty() {
+    return translate("Whether you can make this visit depends on the announcement.")
+  }
+
+  if plan.chosen.size == 1 { return translate("The office is closed on this day.") }
+  translate("These offices aren't all open at any one time on this day.")
+}
+
+view DependentTimes(plan: Plan, dates: Ramadan) {
+  live branches = plan.together.branches
+  live needs = @branches.map(branch => conditions.picking_out(branch.outcomes, plan.outcomes))
+  live deciding_end: End = if @needs.all(it => it is :falls_on(:first, _)) { :first } else { :last }
+
+  <div class="verdict depends" id="depends">
+    <h3><Icon name={icons.moon}/>{translate("Depends on the announcement")}</h3>
+    <dl>
+      for i, branch in @branches key i {
+        <dt>{condition_text(@needs[i])}</dt>
+        <dd><Times day={plan.day} spans={branch.spans}/></dd>
+      }
+    </dl>
+    <p>{announcement.expectation_text(dates, @deciding_end, clock.today)}</p>
+  </div>
+}
+
+view Times(day: Day, spans: [Span]) {
+  <ul class="times">
+    for span in spans key span.from {
+      is_over = day == clock.today and has_passed(day, span)
+      <li class.over={is_over}>
+        <b>{words.span_text(span)}</b>
+        if is_over { <small>{translate("Already over")}</small> }
+      </li>
+    }
+  </ul>
+}
+
+fn has_passed(day: Day, span: Span) -> Bool {
+  (day, Int(span.until)) <= (clock.today, clock.minute)
+}
+
+// Visitors think of the month's end as the day of Eid, which follows its last day.
+fn condition_text(condition: Condition) -> Text {
+  match condition {
+    :falls_on(:first, days) => say(:if_begins(either_day_text(days)))
+    :falls_on(:last, days) => {
+      say(:if_eid(locale.list(days.map(last => day_text(last + 1)), :disjunction)))
+    }
+    :one_of(outcomes) => {
+      months = outcomes.map(it => say(:runs(day_text(it.first), day_text(it.last))))
+      say(:if_runs(locale.list(months, :disjunction)))
+    }
+  }
+}
+
+// The Hijri dates that this day could have, if it may be in Ramadan or its Eid.
+fn hijri_text(plan: Plan) -> Text? {
+  is_near = plan.outcomes.any(it => it.first <= plan.day <= it.last + calendar.longest_eid)
+  if not is_near { return none }
+  latest_first =
+    plan.outcomes.sorted_by(it => if plan.day > it.last { (1, -it.last) } else { (0, -it.first) })
+  words.either(latest_first.map(outcome => hijri_date(plan.day, outcome)))
+}
+
+fn hijri_date(day: Day, outcome: Outcome) -> Text {
+  if day < outcome.first { return translate("The end of Sha'ban") }
+  if day <= outcome.last { return say(:ramadan_day(day - outcome.first + 1)) }
+  say(:shawwal_day(day - outcome.last))
+}

@@ -1,0 +1,68 @@
+// The visitor's screen. The date and the offices are kept in the address, so a plan can be shared.
+import messages { translate }
+import text_search
+import time { Date }
+import widgets/combobox { Option }
+import ../../share/calendar
+import ../../src/visits { OfficeDay, Plan }
+import ./answer { Answer }
+import ./layout { Shell }
+import ./words { office_name }
+
+view PlannerScreen(edit date: Date? = none, edit offices: Text = "") at "/" in Shell {
+  live plan = await Server.visits.plan(@date, ids_in(@offices))
+
+  <title>{translate("Plan a visit")}</title>
+  <hgroup class="welcome">
+    <h1>{translate("When can I visit?")}</h1>
+    <p>
+      {translate(
+        "Choose a date and the offices that you need. We'll show the times that hold whenever Ramadan begins and ends."
+      )}
+    </p>
+  </hgroup>
+  <div class="planner">
+    <div class="question">
+      <label>
+        {translate("Date")}
+        <input
+          type="date"
+          value={@date else calendar.date_of(@plan.day)}
+          on.change={@date = value}
+        />
+      </label>
+      <OfficePicker plan={@plan} on.choose={@offices = value.join(",")}/>
+    </div>
+    <div class="stack result">
+      <Answer plan={@plan} on.pick={@date = calendar.date_of(value)}/>
+    </div>
+  </div>
+}
+
+fn ids_in(offices: Str) -> List<Text> {
+  offices.split(',').list().filter(id => not id.is_empty()).map(id => Text(id))
+}
+
+view OfficePicker(plan: Plan, on.choose: List<Text>) {
+  var search = ""
+  live matches = words.by_name(plan.others).filter(office => is_match(office, @search))
+
+  <div class="office-picker">
+    <label for="offices">{translate("Offices to see")}</label>
+    <combobox.MultiSelect
+      id="offices"
+      placeholder={translate("Search by name")}
+      chosen={plan.chosen.map(office => option(office))}
+      options={@matches.map(office => option(office))}
+      on.search={@search = value}
+      on.change={on.choose(value.map(chosen => copy chosen.value))}
+    />
+  </div>
+}
+
+fn option(office: OfficeDay) -> Option { Option { value: office.id, label: office_name(office) } }
+
+fn is_match(office: OfficeDay, search: Str) -> Bool {
+  office.profile is some(profile)
+    and text_search.contains("{profile.name.english} {profile.name.arabic}", search)
+}
