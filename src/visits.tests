@@ -185,3 +185,41 @@ test "the page says why it has no times to offer" with test_tabs {
     expect planner("2027-03-05", ids).has_text(css("#certain"), "aren't all open at any one time")
   })
 }
+
+// Returns where each bar begins and how wide it is, as percentages of its track.
+fn bars(tab: BrowserTab, row: Str, kind: Str) -> List<(Int, Int)> {
+  track = tab.bounding_box(css("{row} .track"))
+  tab.bounding_boxes(css("{row} .bar.{kind}")).map(bar => {
+    (whole_percent((bar.x - track.x) / track.width), whole_percent(bar.width / track.width))
+  })
+}
+
+fn whole_percent(share: F64) -> Int { (share * 100.0).round().to_int_clamped(-100, 200) }
+
+test "the chart draws each office's times, and the ones that they share" with test_tabs {
+  play(() => {
+    _ = (two_offices(), with_dates())
+    tab = planner("2027-03-15", [])
+    tab.click("Add Permits to my visit")
+    tab.click("Add Desk to my visit")
+    expect tab.texts(css("#chosen .name small"))
+      == ["Ordinary hours or Eid closure", "Ordinary hours"]
+    expect tab.texts(css("#chosen .caption")) == [
+      "Possibly 7:30 AM – 2:30 PM",
+      "Open 8:00 AM – 12:00 PM and 1:00 PM – 4:00 PM",
+      "Possibly 8:00 AM – 12:00 PM and 1:00 PM – 2:30 PM",
+    ]
+
+    // The axis runs for ten hours, so each is a tenth of it.
+    expect tab.texts(css("#chosen .ticks span"))
+      == ["6:00 AM", "8:00 AM", "10:00 AM", "12:00 PM", "2:00 PM"]
+    expect bars(tab, "#chosen li:nth-child(1)", "uncertain") == [(15, 70)]
+    expect bars(tab, "#chosen li:nth-child(2)", "certain") == [(20, 40), (70, 30)]
+    expect bars(tab, "#together", "uncertain") == [(20, 40), (70, 15)]
+    expect tab.count(css("#together .certain")) == 0
+
+    tab.click("Take Permits off my visit")
+    expect tab.texts(css("#certain b")) == ["8:00 AM – 12:00 PM", "1:00 PM – 4:00 PM"]
+    expect tab.texts(css("#others .name a")) == ["Permits"]
+  })
+}

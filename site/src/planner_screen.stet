@@ -7,10 +7,17 @@ import ../../share/calendar
 import ../../src/visits { OfficeDay, Plan }
 import ./answer { Answer }
 import ./layout { Shell }
+import ./timeline { Timeline }
 import ./words { office_name }
 
 view PlannerScreen(edit date: Date? = none, edit offices: Text = "") at "/" in Shell {
   live plan = await Server.visits.plan(@date, ids_in(@offices))
+
+  fn toggle(id: Text) {
+    var ids = ids_in(@offices)
+    if ids.has(id) { ids.retain(other => other != id) } else { ids.push(id) }
+    @offices = ids.join(",")
+  }
 
   <title>{translate("Plan a visit")}</title>
   <hgroup class="welcome">
@@ -35,6 +42,7 @@ view PlannerScreen(edit date: Date? = none, edit offices: Text = "") at "/" in S
     </div>
     <div class="stack result">
       <Answer plan={@plan} on.pick={@date = calendar.date_of(value)}/>
+      if not @plan.outcomes.is_empty() { <Timeline plan={@plan} on.toggle={toggle(value)}/> }
     </div>
   </div>
 }
