@@ -223,3 +223,20 @@ test "the chart draws each office's times, and the ones that they share" with te
     expect tab.texts(css("#others .name a")) == ["Permits"]
   })
 }
+
+test "the calendar shows which days would do, and a click on one plans it" with test_tabs {
+  play(() => {
+    (ids, _) = (two_offices(), with_dates())
+    tab = planner("2027-03-01", ids)
+    expect tab.texts(css(".days .outlook-depends")) == ["4", "14", "15"]
+    expect tab.texts(css(".days .outlook-certain")).join(" ")
+      == "1 2 3 16 17 18 21 22 23 24 25 28 29 30 31"
+    expect tab.count(css(".days > span")) == 1  // March begins on a Monday.
+    expect tab.texts(css(".days button:has(svg)")) == ["9", "10", "11"]
+
+    tab.click("Previous month")
+    expect tab.texts(css(".days .outlook-partly")) == ["8"]
+    tab.click("Mon Feb 8. Partly certain. Ramadan may begin")
+    expect tab.value("Date") == "2027-02-08" and tab.is_visible("Monday, February 8, 2027")
+  })
+}

@@ -7,6 +7,7 @@ import ../../share/calendar
 import ../../src/visits { OfficeDay, Plan }
 import ./answer { Answer }
 import ./layout { Shell }
+import ./month_view { MonthView }
 import ./timeline { Timeline }
 import ./words { office_name }
 
@@ -29,7 +30,8 @@ view PlannerScreen(edit date: Date? = none, edit offices: Text = "") at "/" in S
     </p>
   </hgroup>
   <div class="planner">
-    <div class="question">
+    <div class="column">
+      <OfficePicker plan={@plan} on.choose={@offices = value.join(",")}/>
       <label>
         {translate("Date")}
         <input
@@ -38,9 +40,16 @@ view PlannerScreen(edit date: Date? = none, edit offices: Text = "") at "/" in S
           on.change={@date = value}
         />
       </label>
-      <OfficePicker plan={@plan} on.choose={@offices = value.join(",")}/>
+      <div class="calendar">
+        <MonthView
+          key={calendar.date_of(@plan.day).year_month()}
+          selected={@plan.day}
+          office_ids={@plan.chosen.map(office => copy office.id)}
+          on.pick={@date = calendar.date_of(value)}
+        />
+      </div>
     </div>
-    <div class="stack result">
+    <div class="column">
       <Answer plan={@plan} on.pick={@date = calendar.date_of(value)}/>
       if not @plan.outcomes.is_empty() { <Timeline plan={@plan} on.toggle={toggle(value)}/> }
     </div>
