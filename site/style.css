@@ -2,6 +2,9 @@
 
 @palette { color: #0b6b4a; gray: warm }
 
+:root { --font-size: 15px; --radius: 8px; --night: #0a3a2b; --gold: #ecc878 }
+
+.alert { max-width: none }
 .sign-in { width: 100%; max-width: 24rem; margin-inline: auto }
 .signed-out { visibility: hidden }
 .sign-in-again { width: 26rem; border: 0; background: none; box-shadow: none }

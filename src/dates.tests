@@ -234,3 +234,16 @@ test "a confirmation whose reply is lost is recorded once" with test_tabs {
     expect tab.texts(css(".confirmed b")) == ["Mon Feb 8"] and this_year().newest_first.size == 2
   })
 }
+
+test "a coordinator is reminded while visitors are waiting on them" with test_tabs {
+  play(() => {
+    coordinator = signed_in("coordinator")
+    expect coordinator.open_tab("/")
+      .has_text(css("#reminder"), "until you enter its possible dates")
+    expect invited("ann").0.open_tab("/").count(css("#reminder")) == 0
+    _ = coordinator.send(entering())
+    expect coordinator.open_tab("/").has_text(css("#reminder"), "should have been announced by now")
+    coordinator.send(confirming(:first, "2027-02-08"))
+    expect coordinator.open_tab("/").count(css("#reminder")) == 0
+  })
+}

@@ -240,3 +240,14 @@ test "the calendar shows which days would do, and a click on one plans it" with 
     expect tab.value("Date") == "2027-02-08" and tab.is_visible("Monday, February 8, 2027")
   })
 }
+
+test "the summary has the remaining dates, and a click on one plans it" with test_tabs {
+  play(() => {
+    with_dates().send(confirming(:first, "2027-02-09"))
+    tab = open_tab("/")
+    expect tab.texts(css(".summary a")) == ["Confirmed", "Not confirmed"]
+    expect tab.texts(css(".summary button")) == ["Tue Feb 9", "Wed Mar 10", "Thu Mar 11"]
+    tab.click("Plan for Thu Mar 11")
+    expect tab.value("Date") == "2027-03-11"
+  })
+}

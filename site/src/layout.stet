@@ -5,6 +5,7 @@ import router
 import widgets/dialog
 import widgets/toasts
 import ../../src/account
+import ./ramadan_summary { Reminder }
 import ./sign_in { SignInAgain }
 
 pub view Layout(children: view()) {
@@ -52,7 +53,10 @@ pub view Shell(children: view()) in Layout {
         }
       </div>
     </header>
-    <main class="flow">children()</main>
+    <main class="flow">
+      if @me?.is_coordinator == true and router.segments().first() != "ramadan" { <Reminder/> }
+      children()
+    </main>
   </div>
 }
 

@@ -8,6 +8,7 @@ import ../../src/visits { OfficeDay, Plan }
 import ./answer { Answer }
 import ./layout { Shell }
 import ./month_view { MonthView }
+import ./ramadan_summary { Summary }
 import ./timeline { Timeline }
 import ./words { office_name }
 
@@ -21,14 +22,19 @@ view PlannerScreen(edit date: Date? = none, edit offices: Text = "") at "/" in S
   }
 
   <title>{translate("Plan a visit")}</title>
-  <hgroup class="welcome">
-    <h1>{translate("When can I visit?")}</h1>
-    <p>
-      {translate(
-        "Choose a date and the offices that you need. We'll show the times that hold whenever Ramadan begins and ends."
-      )}
-    </p>
-  </hgroup>
+  <div class="welcome">
+    <hgroup>
+      <h1>{translate("When can I visit?")}</h1>
+      <p>
+        {translate(
+          "Choose a date and the offices that you need, and see which times hold however the moon is announced. All times are Riyadh's."
+        )}
+      </p>
+    </hgroup>
+    if @plan.ramadan is some(dates) {
+      <Summary dates={dates} on.pick={@date = calendar.date_of(value)}/>
+    }
+  </div>
   <div class="planner">
     <div class="column">
       <OfficePicker plan={@plan} on.choose={@offices = value.join(",")}/>
@@ -51,7 +57,9 @@ view PlannerScreen(edit date: Date? = none, edit offices: Text = "") at "/" in S
     </div>
     <div class="column">
       <Answer plan={@plan} on.pick={@date = calendar.date_of(value)}/>
-      if not @plan.outcomes.is_empty() { <Timeline plan={@plan} on.toggle={toggle(value)}/> }
+      if not @plan.outcomes.is_empty() {
+        <div class="chart stack"><Timeline plan={@plan} on.toggle={toggle(value)}/></div>
+      }
     </div>
   </div>
 }

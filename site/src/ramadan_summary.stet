@@ -1,0 +1,85 @@
+// Where the announcements stand, for the screens that aren't about them.
+import icons { Icon }
+import messages { translate }
+import ../../share/calendar { Day }
+import ../../share/ramadan { End, Ramadan }
+import ../../src/dates { Year }
+import ./announcement
+import ./clock
+import ./words
+
+table Say                | text: Literal? {
+  begins(year: Int)      | `First day of Ramadan {year}`
+  plan_for(day: Text)    | `Plan for {day}`
+  enter_dates(year: Int) | `Visitors can't plan for Ramadan {year} until you enter its possible dates.`
+}
+
+Say is translated
+
+// How long before Ramadan a coordinator starts being reminded to enter its dates.
+const days_of_notice = 90
+
+pub view Summary(dates: Ramadan, on.pick: Day) {
+  <dl class="summary">
+    <Landmark dates={dates} end={:first} on.pick={on.pick(value)}/>
+    <Landmark dates={dates} end={:last} on.pick={on.pick(value)}/>
+  </dl>
+}
+
+view Landmark(dates: Ramadan, end: End, on.pick: Day) {
+  live is_confirmed = dates.confirmed_day(end) is not none
+
+  <div>
+    <dt>
+      if end is :first { {say(:begins(dates.year))} } else { {translate("Eid al-Fitr")} }
+      <a href="/ramadan?year={dates.year}">
+        if @is_confirmed {
+          <Icon name={icons.check}/>
+          {translate("Confirmed")}
+        } else {
+          {translate("Not confirmed")}
+        }
+      </a>
+    </dt>
+    <dd>
+      for end_day in ramadan.days_of(dates.outcomes(), end) {
+        day = if end is :first { end_day } else { end_day + 1 }
+        <button
+          class="plain"
+          class.confirmed={@is_confirmed}
+          aria-label={say(:plan_for(words.day_text(day)))}
+          on.click={on.pick(day)}
+        >
+          {words.day_text(day)}
+        </button>
+      }
+    </dd>
+  </div>
+}
+
+// Tells a coordinator when visitors are waiting on them.
+pub view Reminder() {
+  live year = Server.dates.of_year(none)
+
+  if @year is some(year) and what_is_due(year, clock.today) is some(due) {
+    <p class="alert warning" id="reminder">
+      "{due} "
+      <a href="/ramadan">{translate("Go to the dates")}</a>
+    </p>
+  }
+}
+
+fn what_is_due(year: Year, today: Day) -> Text? {
+  number = year.revision.year
+  some(dates) = year.ramadan else {
+    is_near = calendar.calculated_first_day(number) - today <= days_of_notice
+    return if is_near { say(:enter_dates(number)) } else { none }
+  }
+
+  end = try dates.awaited()
+  if today < dates.sighting_day(end) {
+    none
+  } else {
+    announcement.expectation_text(dates, end, today)
+  }
+}
