@@ -55,7 +55,9 @@ export query plan(db: State, now: Now, date: Date?, office_ids: List<Text>) -> P
 // A day is `partly` certain if it has both certain times and ones that depend on an announcement.
 pub type Outlook = certain | partly | depends | closed | unknown
 
-pub data CalendarDay { key day: Day, outlook: Outlook, may_be_first: Bool, may_be_eid: Bool }
+pub type Landmark = possible_first | first | possible_eid | eid
+
+pub data CalendarDay { key day: Day, outlook: Outlook, landmark: Landmark? }
 
 export query month(
   db: State,
@@ -115,13 +117,19 @@ fn next_certain_day(db: State, chosen: [Text], after: Day, now: Moment) -> Day? 
 fn calendar_day(db: State, chosen: [Text], day: Day) -> CalendarDay {
   open = openings.together(db, chosen, day)
   is_known = not openings.outcomes_for(db, day).is_empty() and chosen.all(id => db.hours.has(id))
-  entered = openings.ramadan_for(db, day)?.outcomes() else []
   CalendarDay {
     day,
     outlook: outlook(is_known, not open.certain.is_empty(), not open.uncertain.is_empty()),
-    may_be_first: entered.any(outcome => outcome.first == day),
-    may_be_eid: entered.any(outcome => outcome.last + 1 == day),
+    landmark: landmark(db, day),
   }
+}
+
+fn landmark(db: State, day: Day) -> Landmark? {
+  dates = try openings.ramadan_for(db, day)
+  if dates.confirmed_day(:first) == day { return :first }
+  if dates.confirmed_day(:last) is some(last) and last + 1 == day { return :eid }
+  if dates.outcomes().any(outcome => outcome.first == day) { return :possible_first }
+  if dates.outcomes().any(outcome => outcome.last + 1 == day) { :possible_eid } else { none }
 }
 
 table outlook(is_known: Bool, has_certain: Bool, has_uncertain: Bool) -> Outlook {

@@ -251,3 +251,15 @@ test "the summary has the remaining dates, and a click on one plans it" with tes
     expect tab.value("Date") == "2027-03-11"
   })
 }
+
+test "the calendar stops saying may once a day is confirmed" with test_tabs {
+  play(() => {
+    coordinator = with_dates()
+    coordinator.send(confirming(:first, "2027-02-08"))
+    coordinator.send(confirming(:last, "2027-03-09"))
+    tab = open_tab("/")
+    expect tab.name_of(css(".days button:has(svg)")) == "Wed Mar 10. Eid al-Fitr"
+    tab.click("Previous month")
+    expect tab.name_of(css(".days button:has(svg)")) == "Mon Feb 8. Ramadan begins"
+  })
+}

@@ -4,7 +4,7 @@ import locale
 import messages { translate }
 import time { YearMonth }
 import ../../share/calendar { Day, Weekday }
-import ../../src/visits { CalendarDay, Outlook }
+import ../../src/visits { CalendarDay, Landmark, Outlook }
 import ./clock
 import ./timetable
 import ./words
@@ -43,8 +43,9 @@ pub view MonthView(selected: Day, office_ids: List<Text>, on.pick: Day) {
           <li><i class="swatch outlook-{outlook.name}"></i>{outlook_text(outlook)}</li>
         }
       }
-      <li><Icon name={icons.moon}/>{translate("Ramadan may begin")}</li>
-      <li><Icon name={icons.sparkles}/>{translate("May be Eid")}</li>
+      for landmark in Landmark.all if (@days else []).any(day => day.landmark == landmark) {
+        <li><LandmarkIcon landmark={landmark}/>{landmark_text(landmark)}</li>
+      }
     </ul>
   </div>
 }
@@ -71,16 +72,18 @@ view DayButton(day: CalendarDay, is_selected: Bool, is_colored: Bool, on.pick) {
     on.click={on.pick()}
   >
     {locale.number(calendar.date_of(day.day).day)}
-    if day.may_be_first { <Icon name={icons.moon}/> }
-    if day.may_be_eid { <Icon name={icons.sparkles}/> }
+    if day.landmark is some(landmark) { <LandmarkIcon landmark={landmark}/> }
   </button>
+}
+
+view LandmarkIcon(landmark: Landmark) {
+  <Icon name={if landmark is :possible_first | :first { icons.moon } else { icons.sparkles }}/>
 }
 
 fn day_label(day: CalendarDay, is_colored: Bool) -> Text {
   var parts: List<Text> = [words.day_text(day.day)]
   if is_colored { parts.push(outlook_text(day.outlook)) }
-  if day.may_be_first { parts.push(translate("Ramadan may begin")) }
-  if day.may_be_eid { parts.push(translate("May be Eid")) }
+  if day.landmark is some(landmark) { parts.push(landmark_text(landmark)) }
   parts.join(". ")
 }
 
@@ -91,5 +94,14 @@ fn outlook_text(outlook: Outlook) -> Text {
     :depends => translate("Depends")
     :closed => translate("No times")
     :unknown => translate("Not known yet")
+  }
+}
+
+fn landmark_text(landmark: Landmark) -> Text {
+  match landmark {
+    :possible_first => translate("Ramadan may begin")
+    :first => translate("Ramadan begins")
+    :possible_eid => translate("May be Eid")
+    :eid => translate("Eid al-Fitr")
   }
 }
