@@ -263,3 +263,21 @@ test "the calendar stops saying may once a day is confirmed" with test_tabs {
     expect tab.name_of(css(".days button:has(svg)")) == "Mon Feb 8. Ramadan begins"
   })
 }
+
+test "a visit is planned from an office's page, and its link opens the same day later"
+    with test_tabs {
+  play(() => {
+    (ids, _) = (two_offices(), with_dates())
+    tab = open_tab("/offices/{ids[0]}")
+    tab.click("Plan a visit here")
+    tab.click("Add Desk to my visit")
+    tab.click("Copy link")
+    query = (tab.copied() else panic("nothing was copied")).cut('?').1 else ""
+    tab.close()
+
+    wait(24h)
+    later = open_tab("/?{query}")
+    expect later.value("Date") == "2027-03-01"
+    expect later.texts(css("#certain b")) == ["11:00 AM – 3:00 PM"]
+  })
+}

@@ -1,7 +1,9 @@
 // The answer in words: the certain times, and apart from them, those that depend on the moon.
+import browser { window }
 import icons { Icon }
 import locale
 import messages { translate }
+import widgets/toasts
 import ../../share/calendar { Day }
 import ../../share/conditions { Condition }
 import ../../share/ramadan { End, Outcome, Ramadan }
@@ -29,10 +31,13 @@ pub view Answer(plan: Plan, on.pick: Day) {
   live has_time_left = plan.together.certain.any(span => not has_passed(plan.day, span))
 
   <div class="card stack answer" aria-live="polite">
-    <hgroup>
-      <h2>{words.full_day_text(plan.day)}</h2>
-      if hijri_text(plan) is some(text) { <p id="hijri">{text}</p> }
-    </hgroup>
+    <div class="row">
+      <hgroup>
+        <h2>{words.full_day_text(plan.day)}</h2>
+        if hijri_text(plan) is some(text) { <p id="hijri">{text}</p> }
+      </hgroup>
+      if not plan.chosen.is_empty() { <CopyLink plan={plan}/> }
+    </div>
     if plan.day < clock.today {
       <p class="alert warning">{translate("This day has passed.")}</p>
     }
@@ -50,6 +55,27 @@ pub view Answer(plan: Plan, on.pick: Day) {
       <div><button on.click={on.pick(next)}>{say(:next_day(day_text(next)))}</button></div>
     }
   </div>
+}
+
+// The link names the date even if it's today, since it may be opened on another day.
+view CopyLink(plan: Plan) {
+  fn copy_link() {
+    offices = plan.chosen.map(office => copy office.id).join(",")
+    address: Href = "/?date={calendar.date_of(plan.day)}&offices={offices}"
+    if await Clipboard.write("{window.origin}{address}") {
+      toasts.show(translate("Link copied. It will show the latest times whenever it's opened."))
+    } else {
+      toasts.show(
+        translate("The link couldn't be copied. Use the address bar instead."),
+        kind: :error,
+      )
+    }
+  }
+
+  <button class="ghost small end" on.click={await copy_link()}>
+    <Icon name={icons.link}/>
+    {translate("Copy link")}
+  </button>
 }
 
 // Says why there's no answer, if there isn't one.

@@ -30,10 +30,13 @@ view OfficeScreen(id: Text) at "/offices/{id}" in Shell {
       <p>{local(@office.profile.location)}</p>
     </hgroup>
     if @office.may_edit_hours {
-      <a class="button primary" href="/offices/{id}/hours">
+      <a class="button" href="/offices/{id}/hours">
         <Icon name={icons.pencil}/>
         {translate("Change the hours")}
       </a>
+    }
+    if @office.schedule is not none {
+      <a class="button primary" href="/?offices={id}">{translate("Plan a visit here")}</a>
     }
   </header>
   if @office.schedule is some(schedule) {
