@@ -211,8 +211,7 @@ test "the chart draws each office's times, and the ones that they share" with te
     ]
 
     // The axis runs for ten hours, so each is a tenth of it.
-    expect tab.texts(css("#chosen .ticks span"))
-      == ["6:00 AM", "8:00 AM", "10:00 AM", "12:00 PM", "2:00 PM"]
+    expect tab.texts(css("#chosen .ticks span")) == ["6 AM", "8 AM", "10 AM", "12 PM", "2 PM"]
     expect bars(tab, "#chosen li:nth-child(1)", "uncertain") == [(15, 70)]
     expect bars(tab, "#chosen li:nth-child(2)", "certain") == [(20, 40), (70, 30)]
     expect bars(tab, "#together", "uncertain") == [(20, 40), (70, 15)]

@@ -1,4 +1,5 @@
 .hours-form { max-width: 52rem }
+#holidays .form-row > :global(div:first-child) { flex: 1 1 14rem }
 .form-row { display: flex; flex-wrap: wrap; align-items: start; gap: .75rem }
 .form-row > button { margin-top: 1.6rem }
 .form-row :global(.field-error) { display: block; max-width: 22rem }

@@ -46,7 +46,7 @@ view HoursForm(id: Text, saved: Schedule?) {
   var draft = Draft.of(saved).preset((edit new) => if saved is none { new.set(schedule.usual()) })
 
   <form
-    class="wide-form hours-form"
+    class="hours-form"
     edits={edit @draft}
     key={id}
     on.submit={

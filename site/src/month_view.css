@@ -20,3 +20,4 @@
 .key { display: flex; flex-wrap: wrap; gap: .25rem .875rem; margin: .25rem 0 0; padding: 0; list-style: none; color: var(--muted-foreground); font-size: .75rem }
 .key li { display: flex; align-items: center; gap: .3125rem; margin: 0 }
 .swatch { width: .875rem; height: .875rem; border-radius: 3px }
+.heading h2 { margin: 0 }

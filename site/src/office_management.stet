@@ -149,6 +149,6 @@ view Editors(id: Text, everyone: List<Person>) {
       </select>
     </div>
     <button>{translate("Add editor")}</button>
-    <a href="/people">{translate("Invite someone")}</a>
+    <a class="button ghost" href="/people">{translate("Invite someone")}</a>
   </form>
 }

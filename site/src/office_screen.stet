@@ -82,7 +82,8 @@ view Holidays(holidays: [Holiday]) {
         for i, holiday in @coming key i {
           <li>
             <div>
-              <span>{timetable.holiday_dates(holiday)}</span><small>{holiday.reason}</small>
+              <span>{timetable.holiday_dates(holiday)}</span>
+              <small><bdi>{holiday.reason}</bdi></small>
             </div>
           </li>
         }

@@ -1,8 +1,9 @@
 section { display: grid; gap: .25rem; margin-top: .75rem }
+h2 { margin: 0 }
 header { display: flex; flex-wrap: wrap; align-items: baseline; justify-content: space-between; gap: .25rem 1rem }
 ul { margin: 0; padding: 0; list-style: none }
 
-.lane { display: grid; grid-template: "name day button" / 12rem minmax(0, 1fr) 2rem; gap: .25rem .75rem; align-items: start; margin: 0 }
+.lane { display: grid; grid-template: "name day button" / 13rem minmax(0, 1fr) 2rem; gap: .25rem .75rem; align-items: start; margin: 0 }
 li.lane { padding-block: .625rem; border-top: 1px solid var(--border) }
 .lane > button { grid-area: button; justify-self: end }
 #together { border-top: 2px solid var(--foreground) }

@@ -105,7 +105,7 @@ view Hours(axis: Span) {
   <div class="lane hours" aria-hidden="true">
     <div class="ticks" class.crowded={axis.until - axis.from > 10 * 60}>
       for minute in axis.from..axis.until by 120 {
-        <span>{words.minute_text(minute)}</span>
+        <span>{words.minute_text(minute).replace(":00", "")}</span>
       }
     </div>
   </div>

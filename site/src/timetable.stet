@@ -10,7 +10,7 @@ import ./words { day_text, range_text, span_text }
 table Say                               | text: Literal? {
   from_ramadan(from: Int, through: Int) | `{from} Ramadan to {through} Shawwal`
   from_eid(through: Int)                | `{through, plural, =1 {The day of Eid} other {Eid to # Shawwal}}`
-  in_year(year: Int)                    | `In {year}`
+  closed_from(year: Int)                | `In {year}, closed from`
 }
 
 Say is translated
@@ -64,9 +64,8 @@ pub fn closure_text(closure: EidClosure?) -> Text {
 pub view ClosureDates(closure: EidClosure, dates: Ramadan) {
   live possible = dates.outcomes().map(outcome => closure.days(outcome))
 
-  <small class="muted">{say(:in_year(dates.year))}</small>
   <dl class="week closure-dates">
-    <dt>{translate("Closed from")}</dt>
+    <dt>{say(:closed_from(dates.year))}</dt>
     <dd>{alternatives(@possible.map(days => days.0))}</dd>
     <dt>{translate("Through")}</dt>
     <dd>{alternatives(@possible.map(days => days.1))}</dd>
