@@ -21,3 +21,4 @@
 .hours-cards .card { align-content: start }
 .card h2:has(> svg) { display: flex; align-items: center; gap: .5rem }
 .card h2 > svg { color: var(--primary-text) }
+.account-links { --gap: 1rem }

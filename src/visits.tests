@@ -280,3 +280,15 @@ test "a visit is planned from an office's page, and its link opens the same day 
     expect later.texts(css("#certain b")) == ["11:00 AM – 3:00 PM"]
   })
 }
+
+test "a visitor switches to Arabic, and keeps their plan" with test_tabs {
+  play(() => {
+    (ids, _) = (two_offices(), with_dates())
+    tab = planner("2027-03-04", ids)
+    tab.click("العربية")
+    expect tab.is_visible("متى يمكنني المراجعة؟") and tab.attribute(css("html"), "dir") == "rtl"
+    expect tab.is_visible("لا يوجد وقت مؤكد") and tab.has_text(css("#depends"), "إذا بدأ رمضان يوم")
+    tab.click("English")
+    expect tab.texts(css("#depends b")) == ["11:00 AM – 3:00 PM"]
+  })
+}

@@ -1,5 +1,6 @@
 // What the screens share.
 import icons { Icon }
+import locale
 import messages { translate }
 import router
 import widgets/dialog
@@ -46,6 +47,7 @@ pub view Shell(children: view()) in Layout {
         }
       </nav>
       <div class="row account-links">
+        <LanguageLink/>
         if @me is some(me) {
           <a href="/account">{me.name}</a>
         } else {
@@ -58,6 +60,22 @@ pub view Shell(children: view()) in Layout {
       children()
     </main>
   </div>
+}
+
+// It's written in the language that it leads to, for someone who can't read this one.
+view LanguageLink() {
+  if locale.language().starts_with("ar") {
+    <a href={in_language("en")} lang="en">"English"</a>
+  } else {
+    <a href={in_language("ar")} lang="ar">"العربية"</a>
+  }
+}
+
+// The fragment is kept too, since an invitation's code is there.
+fn in_language(tag: Str) -> Href {
+  fragment = router.fragment()
+  if fragment.is_empty() { return router.with_current_query("?lang={tag}") }
+  router.with_current_query("?lang={tag}#{fragment}")
 }
 
 view NavLink(section: Str, label: Str, children: view()) {
