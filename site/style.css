@@ -16,9 +16,13 @@
 .date-fields { --column-width: 10rem; --gap: 1rem }
 .wide-form { max-width: none }
 .office-name { display: grid }
-.directory td { padding-block: .625rem }
+@media (min-width: 48rem) { .directory td { padding-block: .625rem } }
 .hours-cards { --column-width: 17rem; align-items: stretch }
 .hours-cards .card { align-content: start }
 .card h2:has(> svg) { display: flex; align-items: center; gap: .5rem }
 .card h2 > svg { color: var(--primary-text) }
 .account-links { --gap: 1rem }
+.own-offices li { align-items: center }
+
+/* On a phone each office is a card, and its hours need the card's whole width. */
+.directory td { grid-column: 1 / -1; flex-basis: 100% }

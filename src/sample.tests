@@ -1,8 +1,10 @@
 import test_tabs { css }
 import server/scenarios
 import ./account { signed_in }
+import ./dates { with_dates }
 import ./main { play }
 import ./people { invited }
+import ./offices
 
 test "only a coordinator can load the sample, and only into an empty directory"
     with scenarios, test_tabs {
@@ -15,5 +17,24 @@ test "only a coordinator can load the sample, and only into an empty directory"
     tab.click("Load a sample ministry")
     expect tab.count(css(".row-link")) == 6 and not tab.is_visible("Not published")
     expect coordinator.send(Server.sample.load()) fails e and e.message.contains("empty directory")
+  })
+}
+
+test "every screen fits a phone, in both languages" with scenarios, test_tabs {
+  set_time_limit(2m)
+  play(() => {
+    coordinator = with_dates()
+    coordinator.send(Server.sample.load())
+    id = coordinator.send(Server.offices.list())[0].id
+    tab = coordinator.open_tab("/")
+    tab.resize(360, 800)
+    for language in ["en", "ar"] {
+      tab.visit("/?date=2027-02-08&offices={id}&lang={language}")
+      expect not tab.overflows_horizontally(css("html"))
+      for path in ["/offices", "/offices/{id}", "/offices/{id}/hours", "/ramadan", "/people"] {
+        tab.visit("{path}?lang={language}")
+        expect not tab.overflows_horizontally(css("html"))
+      }
+    }
   })
 }

@@ -18,3 +18,4 @@
 .times { display: flex; flex-wrap: wrap; gap: 0 1.25rem; margin: 0; padding: 0; list-style: none; font-variant-numeric: tabular-nums }
 .times li { display: flex; flex-wrap: wrap; align-items: baseline; gap: 0 .5rem; margin: 0 }
 .over b { color: var(--muted-foreground); text-decoration: line-through }
+.answer hgroup { flex: 1 1 0 }

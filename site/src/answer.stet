@@ -72,9 +72,9 @@ view CopyLink(plan: Plan) {
     }
   }
 
-  <button class="ghost small end" on.click={await copy_link()}>
+  <button class="ghost small end" aria-label={translate("Copy link")} on.click={await copy_link()}>
     <Icon name={icons.link}/>
-    {translate("Copy link")}
+    <span class="wide-only">{translate("Copy link")}</span>
   </button>
 }
 

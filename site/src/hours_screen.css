@@ -10,3 +10,8 @@
 .weekdays input { position: absolute; inset: 0; width: 100%; height: 100%; margin: 0; opacity: 0; cursor: pointer }
 .weekdays label:has(:checked) { border-color: var(--primary); background: var(--primary); color: var(--primary-foreground) }
 .weekdays label:has(:focus-visible) { outline: 2px solid var(--ring); outline-offset: 2px }
+
+@media (max-width: 40rem) {
+  .weekdays { flex: 1 1 100%; flex-wrap: nowrap; gap: .125rem }
+  .weekdays label { flex: 1 1 auto; min-width: 0; padding-inline: 0; font-size: .8125rem }
+}

@@ -86,7 +86,7 @@ view PersonRow(person: Person) {
         if person.is_disabled { <span class="badge danger">{translate("Disabled")}</span> }
       </span>
       <small>{person.email}</small>
-      <small class="row">
+      <small class="postings">
         for office in person.offices { <a href="/offices/{office.id}">{local(office.name)}</a> }
         if person.offices.is_empty() and person.role is :editor {
           {translate("No office yet. Add them as an editor on an office's page.")}

@@ -1,4 +1,4 @@
-.welcome { display: flex; flex-wrap: wrap; align-items: center; justify-content: space-between; gap: 1.25rem 3rem; margin-bottom: .5rem; padding: 1.5rem 2rem; border-radius: calc(var(--radius) * 2); background: radial-gradient(60% 160% at 100% 0, #14694b, transparent), var(--night); color: #fff }
+.welcome { display: flex; flex-wrap: wrap; align-items: center; justify-content: space-between; gap: 1.25rem 3rem; margin-bottom: 1.5rem; padding: 1.5rem 2rem; border-radius: calc(var(--radius) * 2); background: radial-gradient(60% 160% at 100% 0, #14694b, transparent), var(--night); color: #fff }
 .welcome hgroup { flex: 1 1 20rem }
 .welcome h1 { color: inherit; font-size: 2.125rem }
 .welcome p { max-width: 32rem; color: #d3e6dc; font-size: 1rem }

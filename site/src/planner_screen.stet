@@ -76,7 +76,7 @@ view OfficePicker(plan: Plan, on.choose: List<Text>) {
     <label for="offices">{translate("Offices to see")}</label>
     <combobox.MultiSelect
       id="offices"
-      placeholder={translate("Search by name")}
+      placeholder={if plan.chosen.is_empty() { translate("Search by name") } else { "" }}
       chosen={plan.chosen.map(office => option(office))}
       options={@matches.map(office => option(office))}
       on.search={@search = value}

@@ -63,8 +63,7 @@ pub view Reminder() {
 
   if @year is some(year) and what_is_due(year, clock.today) is some(due) {
     <p class="alert warning" id="reminder">
-      "{due} "
-      <a href="/ramadan">{translate("Go to the dates")}</a>
+      <span>"{due} " <a href="/ramadan">{translate("Go to the dates")}</a></span>
     </p>
   }
 }
