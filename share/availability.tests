@@ -54,18 +54,11 @@ type Offset = Int where -3 <= it <= 40
 
 data Sketch { ordinary: (Hour, Hour), ramadan: (Hour, Hour), eid: EidClosure? }
 
-fn daily(hours: (Hour, Hour)) -> List<Shift> {
+fn daily(id: Int, hours: (Hour, Hour)) -> List<Shift> {
   if hours.0 == hours.1 { return [] }
   at = TimeOfDay { hour: 0, minute: 0, second: 0, ms: 0 }
   opens = TimeOfDay { ..at, hour: min(hours.0, hours.1) }
-  [
-    Shift {
-      id: 1,
-      days: Weekday.all,
-      opens,
-      closes: TimeOfDay { ..at, hour: max(hours.0, hours.1) },
-    },
-  ]
+  [Shift { id, days: Weekday.all, opens, closes: TimeOfDay { ..at, hour: max(hours.0, hours.1) } }]
 }
 
 // The claims check what's in a branch, and this checks that no outcome is left out of them.
@@ -74,7 +67,7 @@ test "each outcome that adds a time is in exactly one branch" (
   offset: Offset,
 ) {
   schedules = sketches.map(it => {
-    some(Schedule { ordinary: daily(it.ordinary), ramadan: daily(it.ramadan), eid: it.eid })
+    some(Schedule { ordinary: daily(1, it.ordinary), ramadan: daily(2, it.ramadan), eid: it.eid })
   })
 
   (day, outcomes) = (on("2027-02-08") + offset, unconfirmed().outcomes())

@@ -34,7 +34,8 @@ pub data Schedule {
   where ordinary.size <= 21 and ramadan.size <= 21 and holidays.size <= 100,
     "An office can have up to 21 rows of hours of each kind, and 100 other closures.",
     not have_overlap(ordinary), "Two rows of the ordinary hours overlap on the same day.",
-    not have_overlap(ramadan), "Two rows of the Ramadan hours overlap on the same day."
+    not have_overlap(ramadan), "Two rows of the Ramadan hours overlap on the same day.",
+    have_own_ids(ordinary + ramadan, holidays), "Each row needs an id of its own."
 
 // Which part of a schedule decides a day.
 pub type Regime = ordinary | ramadan | eid | holiday
@@ -61,6 +62,12 @@ fn closing_minute(clock: TimeOfDay) -> Int {
 
 pub fn Shift.span(self) -> Span {
   Span { from: minute_of(@opens), until: closing_minute(@closes) }
+}
+
+// The editor's form tells its rows apart by their ids.
+fn have_own_ids(shifts: [Shift], holidays: [Holiday]) -> Bool {
+  Set.of(shifts.map(shift => shift.id)).size == shifts.size
+    and Set.of(holidays.map(holiday => holiday.id)).size == holidays.size
 }
 
 fn have_overlap(shifts: [Shift]) -> Bool {

@@ -73,6 +73,7 @@ test "impossible hours are refused even if they don't come from the page" {
     call = saving(permits, service_desk())
     for (good, bad, reason) in [
       ("12:00", "07:00", "Closing has to come after opening."),
+      (`"id":3`, `"id":1`, "an id of its own"),
       ("13:00", "11:00", "overlap on the same day"),
       (`"through_shawwal_day":3`, `"through_shawwal_day":16`, "from 1 to 15"),
     ] {

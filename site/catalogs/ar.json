@@ -144,6 +144,7 @@
   "text: An office can have up to 21 rows of hours of each kind, and 100 other closures.": "للمكتب 21 صفًا على الأكثر من كل نوع من الأوقات، و100 إغلاق آخر.",
   "text: Two rows of the ordinary hours overlap on the same day.": "يتداخل صفّان من الدوام المعتاد في اليوم نفسه.",
   "text: Two rows of the Ramadan hours overlap on the same day.": "يتداخل صفّان من دوام رمضان في اليوم نفسه.",
+  "text: Each row needs an id of its own.": "يحتاج كل صف إلى معرّف خاص به.",
   "text: Choose at least one day.": "اختر يومًا واحدًا على الأقل.",
   "text: Closing has to come after opening. Enter any hours after midnight under the next day.": "يجب أن يكون الإغلاق بعد الفتح. أدخل ما بعد منتصف الليل ضمن اليوم التالي.",
   "text: Enter a time to the minute.": "أدخل الوقت بالساعة والدقيقة فقط.",
