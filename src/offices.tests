@@ -84,3 +84,15 @@ test "an Eid closure's dates narrow as the announcements come" {
     expect tab.texts(css("#eid dd")) == ["Thu Mar 4", "Sun Mar 14"]
   })
 }
+
+test "each link in the header opens its screen, and is then marked as current" {
+  play(() => {
+    tab = open_tab("/sign-in")
+    for (label, path) in [
+      ("Plan a visit", "/"), ("Offices", "/offices"), ("Ramadan dates", "/ramadan"),
+    ] {
+      tab.click(label)
+      expect tab.address() == path and tab.texts(css("nav [aria-current]")) == [label]
+    }
+  })
+}

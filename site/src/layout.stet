@@ -33,17 +33,17 @@ pub view Shell(children: view()) in Layout {
     <header>
       <a class="brand" href="/"><Icon name={icons.moon_star}/>{translate("Office Hours")}</a>
       <nav>
-        <NavLink section="" label={translate("Plan a visit")}>
+        <NavLink to="/" label={translate("Plan a visit")}>
           <Icon name={icons.calendar_check}/>
         </NavLink>
-        <NavLink section="offices" label={translate("Offices")}>
+        <NavLink to="/offices" label={translate("Offices")}>
           <Icon name={icons.building_2}/>
         </NavLink>
-        <NavLink section="ramadan" label={translate("Ramadan dates")}>
+        <NavLink to="/ramadan" label={translate("Ramadan dates")}>
           <Icon name={icons.moon}/>
         </NavLink>
         if @me?.is_coordinator == true {
-          <NavLink section="people" label={translate("People")}><Icon name={icons.users}/></NavLink>
+          <NavLink to="/people" label={translate("People")}><Icon name={icons.users}/></NavLink>
         }
       </nav>
       <div class="row account-links">
@@ -78,8 +78,10 @@ fn in_language(tag: Str) -> Href {
   router.with_current_query("?lang={tag}#{fragment}")
 }
 
-view NavLink(section: Str, label: Str, children: view()) {
-  <a href="/{section}" aria-current={if (router.segments().first() else "") == section { "page" }}>
+view NavLink(to: Href, label: Str, children: view()) {
+  live section = router.segments().first() else ""
+
+  <a href={to} aria-current={if "{to}" == "/{@section}" { "page" }}>
     children()
     {label}
   </a>
