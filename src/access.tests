@@ -1,13 +1,17 @@
 import calls { Edit }
+import time
 import server/access_test { Customer }
-import server/scenarios { anonymous }
+import server/scenarios { TestClient, anonymous }
 import server/two_worlds
 import ../share/schedule { civil_service }
 import ./account { signed_in }
+import ./dates { confirming, entering, taking_back }
 import ./hours { saving }
 import ./main { play }
 import ./management { named }
 import ./people { invited }
+import ./visits
+import ./sample
 
 // This fails if a user can see or change what's another's, or use what's only for coordinators. It
 // finds each export by itself.
@@ -31,6 +35,8 @@ test "only a coordinator can tell what someone's email address is" with scenario
       () => coordinator.post_call(Server.people.invite("Ann", "ann@example.com", :editor)),
       () => coordinator.post_call(Server.people.invite("Ann", "amy@example.com", :editor)),
     )
+
+    try_the_rest(bo, "none")
   })
 }
 
@@ -42,7 +48,22 @@ test "only a coordinator can tell who edits an office" with scenarios {
     _ = worlds.secretly(owner: coordinator, outsiders: [bo, anonymous()], () => {
       coordinator.post_call(Server.management.add_editor(permits, ann_id))
     })
+
+    try_the_rest(bo, permits)
   })
+}
+
+// Makes the calls whose arguments two_worlds can't find by itself.
+fn try_the_rest(editor: TestClient, office_id: Str) {
+  march = time.YearMonth { year: 2027, month: 3 }
+  for outsider in [copy editor, anonymous()] {
+    _ = outsider.post_call(Server.visits.month(march, [office_id]))
+    _ = outsider.post_call(Server.hours.save(office_id, Edit.of(none, some(civil_service()))))
+    _ = outsider.post_call(Server.sample.load())
+    _ = outsider.post_call(entering())
+    _ = outsider.post_call(confirming(:first, "2027-02-08"))
+    _ = outsider.post_call(taking_back())
+  }
 }
 
 // This is called for each of two users, on one server.

@@ -38,3 +38,16 @@ test "signing in takes the right password, which its owner can change" with scen
     expect tab.is_visible("Your password has been changed.")
   })
 }
+
+test "signing in leads to each person's own work, and signing out to the visitor's screen"
+    with scenarios, test_tabs {
+  play(() => {
+    (name, home) = each(("ann", "/offices"), ("coordinator", "/ramadan"))
+    (_, tab) = (invited("ann"), open_tab("/sign-in"))
+    sign_in_by_form(tab, name, "a-password")
+    expect tab.address() == home
+    tab.visit("/account")
+    tab.click("Sign out")
+    expect tab.address() == "/" and tab.is_visible("Staff sign-in")
+  })
+}

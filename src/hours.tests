@@ -3,7 +3,7 @@ import tasks
 import test_tabs { css, open_tab }
 import server/scenarios { anonymous, wait }
 import ../share/schedule { EidClosure, civil_service, service_desk }
-import ./account { signed_in }
+import ./account { sign_in_by_form, signed_in }
 import ./main { play }
 import ./management { Removal, named, office_with_editor }
 import ./offices
@@ -159,5 +159,19 @@ test "a save from an older screen keeps what was changed meanwhile" with test_ta
     eid = EidClosure { from_ramadan_day: 25, through_shawwal_day: 7 }
     expect schedule_of(permits) == Schedule { ..civil_service(), ramadan: [], eid }
     expect tab.address() == "/offices/{permits}"
+  })
+}
+
+test "an editor whose session ends signs in again, and saves what they had typed" with test_tabs {
+  play(() => {
+    (ann, permits) = office_with_editor("Permits", "ann")
+    tab = ann.open_tab("/offices/{permits}/hours")
+    tab.type("Through this day of Shawwal", "7")
+    expect ann.post("/_calls/sign_out", "").status() == 204
+    wait(1m)
+    expect tab.is_visible("Your session has ended.")
+    sign_in_by_form(tab, "ann", "a-password")
+    tab.click("Save the hours")
+    expect schedule_of(permits)?.eid?.through_shawwal_day == 7
   })
 }

@@ -3,7 +3,7 @@ import server/scenarios { TestClient, anonymous }
 import ./account { signed_in }
 import ./main { play }
 import ./offices
-import ./people { invited }
+import ./people { id_of, invited }
 
 with scenarios
 
@@ -89,5 +89,18 @@ test "the coordinator adds an office, staffs it, renames it and removes it" with
     tab.click("Remove it")
     expect tab.address() == "/offices" and anonymous().send(Server.offices.list()).is_empty()
     expect open_tab(address).is_visible("That office isn't in the directory.")
+  })
+}
+
+test "someone whose invitation is withdrawn can't be made an editor" {
+  play(() => {
+    coordinator = signed_in("coordinator")
+    coordinator.send(Server.people.invite("ann", "ann@example.com", :editor))
+    (ann_id, id) =
+      (id_of(coordinator, "ann"), coordinator.send(Server.management.add(named("Permits"))))
+    coordinator.send(Server.management.add_editor(id, ann_id))
+    coordinator.send(Server.people.withdraw(ann_id))
+    expect coordinator.send(Server.management.add_editor(id, ann_id)) fails e
+      and e.message == "That person has no account."
   })
 }

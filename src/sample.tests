@@ -38,3 +38,14 @@ test "every screen fits a phone, in both languages" with scenarios, test_tabs {
     }
   })
 }
+
+test "clicking and typing at random breaks no screen" with scenarios, test_tabs {
+  set_time_limit(3m)
+  play(() => {
+    coordinator = with_dates()
+    coordinator.send(Server.sample.load())
+    id = coordinator.send(Server.offices.list())[0].id
+    coordinator.open_tab(each("/?offices={id}", "/ramadan", "/offices/{id}/hours"))
+      .run_random_steps(40)
+  })
+}

@@ -2,7 +2,7 @@ import calls { Seen }
 import test_tabs { BrowserTab, css, open_tab, role }
 import server/scenarios { anonymous, becomes_true, wait }
 import ../share/calendar { on }
-import ../share/schedule { civil_service, service_desk }
+import ../share/schedule { EidClosure, Schedule, civil_service, service_desk }
 import ../share/spans { written }
 import ./dates { confirming, taking_back, with_dates }
 import ./main { play }
@@ -290,5 +290,54 @@ test "a visitor switches to Arabic, and keeps their plan" with test_tabs {
     expect tab.is_visible("لا يوجد وقت مؤكد") and tab.has_text(css("#depends"), "إذا بدأ رمضان يوم")
     tab.click("English")
     expect tab.texts(css("#depends b")) == ["11:00 AM – 3:00 PM"]
+  })
+}
+
+test "a cleared date or one at the calendar's edge doesn't break the planner" with test_tabs {
+  play(() => {
+    (ids, _) = (two_offices(), with_dates())
+    tab = planner("2027-03-02", ids)
+    tab.type("Date", "")
+    tab.press("enter")
+    expect tab.is_visible("Tuesday, March 2, 2027")
+    tab.type("Date", "0001-01-01")
+    tab.press("enter")
+    expect tab.has_text(css("body"), "Enter the year in full.")
+    for date in ["0000-01-01", "0001-01-01", "9999-12-31"] {
+      tab.visit("/?date={date}&offices={ids[0]}")
+      tab.click("Previous month")
+      tab.click("Next month")
+      expect tab.has_text(css("#obstacle"), "we can't promise any time")
+    }
+  })
+}
+
+test "a plan that was offline during a correction catches up" with test_tabs {
+  play(() => {
+    (ids, coordinator) = (two_offices(), with_dates())
+    coordinator.send(confirming(:first, "2027-02-09"))
+    tab = planner("2027-03-04", ids)
+    expect tab.is_visible("Certainly open")
+    tab.set_network(:offline)
+    coordinator.send(taking_back())
+    expect becomes_true(2m, () => tab.has_text(css("body"), "couldn't be brought up to date"))
+    tab.set_network(:ok)
+    expect becomes_true(2m, () => tab.is_visible("No certain time"))
+  })
+}
+
+test "a time that only an early Eid would free says so" with test_tabs {
+  play(() => {
+    _ = with_dates()
+    from_30th = Schedule {
+      ..civil_service(),
+      eid: EidClosure { from_ramadan_day: 30, through_shawwal_day: 1 },
+    }
+
+    tab = planner("2027-03-10", [published("Permits", from_30th)])
+
+    // Only if Eid is on 9 March is the next day neither Eid nor 30 Ramadan.
+    expect tab.texts(css("#depends dt, #depends b"))
+      == ["If Eid is on Tue Mar 9", "7:30 AM – 2:30 PM"]
   })
 }
