@@ -62,6 +62,15 @@ pub fn together(db: State, office_ids: [Text], day: Day) -> Availability {
     }
   }
 
+  // Away from Ramadan, missing dates don't matter (`far_days_need_no_dates`).
+  claim if calendar.year_ahead(day) is some(year)
+      and db.ramadans.row(year) is none
+      and not calendar.may_affect(year, day) {
+    every minute in 0..minutes_in_day {
+      covers(result.certain, minute) == are_open(db, office_ids, day, stand_in(year), minute)
+    }
+  }
+
   schedules = office_ids.map(id => db.hours.get(id)?.schedule)
   prove every outcome: Outcome {
     every minute in 0..minutes_in_day {
