@@ -1,0 +1,74 @@
+#!/usr/bin/env python3
+# Fills the built server with 200 offices that have the fullest schedules allowed, and then asks for
+# the costliest plan and calendar: 30 offices, under the most possible dates.
+import json, os, subprocess, time, urllib.request
+
+url, cookie = os.environ["URL"], ""
+
+
+def call(path, **arguments):
+    global cookie
+    headers = {"content-type": "application/json", "origin": url, "cookie": cookie}
+    request = urllib.request.Request(f"{url}/_calls/{path}", json.dumps(arguments).encode(), headers)
+    with urllib.request.urlopen(request, timeout=20) as reply:
+        for header in reply.headers.get_all("set-cookie", []):
+            cookie += header.split(";")[0] + "; "
+        return json.loads(reply.read() or "null")
+
+
+def wait_for_server():
+    for _ in range(200):
+        try:
+            return urllib.request.urlopen(f"{url}/healthz", timeout=5)
+        except OSError:
+            time.sleep(0.1)
+    raise SystemExit("the server didn't start")
+
+
+def shifts(first_id, closing_minute):
+    days = ["sunday", "monday", "tuesday", "wednesday", "thursday", "friday", "saturday"]
+    return [
+        {"id": first_id + hour, "days": days, "opens": f"{hour:02}:00", "closes": f"{hour:02}:{closing_minute}"}
+        for hour in range(21)
+    ]
+
+
+def add_office(number, editor_id):
+    words = {"english": f"Office {number}", "arabic": ""}
+    office = call("management/add", profile={"name": words, "location": words})
+    call("management/add_editor", id=office, person_id=editor_id)
+    holidays = [{"id": i, "reason": "", "from": "2026-01-01", "through": "2026-01-01"} for i in range(100)]
+    schedule = {"ordinary": shifts(0, 45), "ramadan": shifts(100, 30), "holidays": holidays}
+    call("hours/save", id=office, change={"now": schedule})
+    return office
+
+
+def timed(path, **arguments):
+    began = time.monotonic()
+    result = call(path, **arguments)
+    print(f"{path} took {time.monotonic() - began:.3f} s")
+    return result
+
+
+settings = {"ADMIN_EMAIL": "coordinator@example.com", "ADMIN_PASSWORD": "a long test password"}
+server = subprocess.Popen([os.environ["PROGRAM"]], env=os.environ | settings, stderr=subprocess.DEVNULL)
+try:
+    wait_for_server()
+    call("account/sign_in", email=settings["ADMIN_EMAIL"], password=settings["ADMIN_PASSWORD"])
+    coordinator = call("people/list")[0]["id"]
+    chosen = [add_office(number, coordinator) for number in range(200)][:30]
+    firsts = {"earliest_first": "2027-02-05", "latest_first": "2027-02-11"}
+    lasts = {"earliest_last": "2027-03-05", "latest_last": "2027-03-12"}
+    call("dates/enter", year=1448, change={"now": firsts | lasts})
+
+    plan = timed("visits/plan", date="2027-02-08", office_ids=chosen)
+    hours = range(0, 21 * 60, 60)
+    assert len(plan["outcomes"]) == 14 and len(plan["others"]) == 170
+    assert plan["together"]["certain"] == [{"from": at, "until": at + 30} for at in hours]
+    assert plan["together"]["uncertain"] == [{"from": at + 30, "until": at + 45} for at in hours]
+
+    month = timed("visits/month", shown="2027-02", office_ids=chosen)
+    assert [day["outlook"] for day in month] == ["certain"] * 4 + ["partly"] * 6 + ["certain"] * 18
+finally:
+    server.terminate()
+    server.wait()
