@@ -11,7 +11,7 @@ import ./people { invited }
 with scenarios
 
 // Each pair is an earliest and a latest date, in 2027.
-fn possible(first: (Str, Str), last: (Str, Str)) -> PossibleDates {
+pub fn possible(first: (Str, Str), last: (Str, Str)) -> PossibleDates {
   PossibleDates {
     earliest_first: calendar.date_of(on("2027-{first.0}")),
     latest_first: calendar.date_of(on("2027-{first.1}")),
@@ -171,6 +171,8 @@ test "the coordinator enters and confirms the dates, and a visitor's open page f
     expect visitor.texts(css(".outcomes small"))
       == ["29 days, and Eid on Wed Mar 10", "30 days, and Eid on Thu Mar 11"]
     expect visitor.texts(css(".ruled-out b")) == ["Mon Feb 8", "Mon Mar 8"]
+    expect visitor.texts(css("#end-last li small"))
+      == ["Ruled out", "Eid on Wed Mar 10", "Eid on Thu Mar 11"]
     expect visitor.texts(css(".confirmed b")) == ["Tue Feb 9"]
     expect visitor.texts(css("#end-last p"))
       == ["The last day should be announced on the evening of Tue Mar 9."]
@@ -244,6 +246,22 @@ test "a coordinator is reminded while visitors are waiting on them" with test_ta
     _ = coordinator.send(entering())
     expect coordinator.open_tab("/").has_text(css("#reminder"), "should have been announced by now")
     coordinator.send(confirming(:first, "2027-02-08"))
-    expect coordinator.open_tab("/").count(css("#reminder")) == 0
+    tab = coordinator.open_tab("/")
+    expect tab.count(css("#reminder")) == 0
+    tab.close()
+
+    wait(7 * 24h)
+    expect signed_in("coordinator").open_tab("/").has_text(css("#reminder"), "evening of Mon Mar 8")
+  })
+}
+
+test "next year's dates are entered apart from this year's" with test_tabs {
+  play(() => {
+    tab = with_dates().open_tab("/ramadan")
+    tab.click("1449")
+    tab.click("Save the dates")
+    expect tab.texts(css("#end-first b")) == ["Thu Jan 27", "Fri Jan 28", "Sat Jan 29"]
+    expect tab.is_visible("The first day should be announced on the evening of Wed Jan 26.")
+    expect this_year().ramadan == unconfirmed()
   })
 }

@@ -2,9 +2,9 @@ import calls { Seen }
 import test_tabs { BrowserTab, css, open_tab, role }
 import server/scenarios { anonymous, becomes_true, wait }
 import ../share/calendar { on }
-import ../share/schedule { EidClosure, Schedule, civil_service, service_desk }
+import ../share/schedule { EidClosure, Schedule, civil_service, service_desk, shift }
 import ../share/spans { written }
-import ./dates { confirming, taking_back, with_dates }
+import ./dates { confirming, entering, possible, taking_back, with_dates }
 import ./main { play }
 import ./management { Removal, named }
 import ./offices { published }
@@ -181,6 +181,7 @@ test "the page says why it has no times to offer" with test_tabs {
     archive = with_dates().send(Server.management.add(named("Archive")))
     expect planner("2027-03-02", ids + [archive])
       .has_text(css("#obstacle"), "no hours for Archive,")
+    expect planner("2027-03-02", ids + [archive]).is_visible("Wed Mar 3. Not known yet")
     expect planner("2027-03-02", ids + ["gone"]).has_text(css("#obstacle"), "no longer listed")
     expect planner("2027-03-05", ids).has_text(css("#certain"), "aren't all open at any one time")
   })
@@ -217,6 +218,7 @@ test "the chart draws each office's times, and the ones that they share" with te
     expect bars(tab, "#together", "uncertain") == [(20, 40), (70, 15)]
     expect tab.count(css("#together .certain")) == 0
 
+    expect tab.count(css(".now")) == 0
     tab.click("Take Permits off my visit")
     expect tab.texts(css("#certain b")) == ["8:00 AM – 12:00 PM", "1:00 PM – 4:00 PM"]
     expect tab.texts(css("#others .name a")) == ["Permits"]
@@ -339,5 +341,32 @@ test "a time that only an early Eid would free says so" with test_tabs {
     // Only if Eid is on 9 March is the next day neither Eid nor 30 Ramadan.
     expect tab.texts(css("#depends dt, #depends b"))
       == ["If Eid is on Tue Mar 9", "7:30 AM – 2:30 PM"]
+  })
+}
+
+test "a time that no one announcement decides lists the months that allow it" with test_tabs {
+  play(() => {
+    _ = with_dates().send(entering(possible(("02-07", "02-09"), ("03-07", "03-10"))))
+    eid = EidClosure { from_ramadan_day: 30, through_shawwal_day: 1 }
+    same_all_year = Schedule {
+      ordinary: [shift(1, "09:00", "12:00")],
+      ramadan: [shift(2, "09:00", "12:00")],
+      eid,
+    }
+
+    // It's open on 9 March if that's 2 Shawwal or 29 Ramadan, and closed on the days between.
+    expect planner("2027-03-09", [published("Permits", same_all_year)]).texts(css("#depends dt"))
+      == [
+        "If Ramadan runs from Sun Feb 7 to Sun Mar 7, from Tue Feb 9 to Tue Mar 9, or from Tue Feb 9 to Wed Mar 10",
+      ]
+  })
+}
+
+test "today's chart marks the present time" with test_tabs {
+  play(() => {
+    _ = (published("Permits", civil_service()), with_dates())
+    tab = open_tab("/")
+    (track, now) = (tab.bounding_box(css(".track")), tab.bounding_box(css(".now")))
+    expect whole_percent((now.x - track.x) / track.width) == 50  // Noon is halfway from 8 to 16.
   })
 }
