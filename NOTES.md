@@ -29,6 +29,11 @@ Ramadan's dates:
 - Nothing is confirmed by the clock. A date stays uncertain until the coordinator confirms it, even once it has passed.
 - The first day is confirmed before the last, and confirmations are taken back in the opposite order.
 - A possible first day is within 3 days of the calculated Islamic calendar's, which catches a mistyped month or year.
+- Each possible first day needs a possible last day that fits it, and the other way round. The form warns if a 29th or a 30th day is left out, but allows it.
+- Until a year's dates are entered, nothing is promised from 3 days before its calculated first day to 47 days after. Nor is anything promised outside the Hijri years 1400 to 1600.
+- A day that has passed is marked as such, and is worked out from the hours as they are now.
+- One visit can have up to 30 offices, and no two offices have the same name.
 - Opening hours end by midnight. An office that stays open later enters the rest under the next day.
-- An Eid closure ends by 15 Shawwal. Ordinary hours resume after it.
+- An Eid closure ends by 15 Shawwal. Ordinary hours apply after it, and through Eid for an office that has none.
 - Nobody can join by themselves. A coordinator invites each editor.
+- The sample ministry only loads into an empty directory, and makes the coordinator its offices' editor.
