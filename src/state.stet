@@ -59,9 +59,12 @@ pub State is saved_state.Stored {
     )
     proved require kept_offices
 
-    // Hours are also removed along with their office.
+    // The editors are those from before the change, unless it adds the office. Hours are also
+    // removed along with their office.
     only_own_hours = hours.all_changes(before.hours, (id, _, now) => {
-      if offices.get(id) is some(office) { office.editor_ids.has(tx.user_id) } else { now is none }
+      office = before.offices.get(id) else offices.get(id)
+      is_editor = office is some(it) and it.editor_ids.has(tx.user_id)
+      is_editor or (now is none and not offices.has(id))
     })
 
     kept_hours = tx.keeps_rule("only an office's editors can change its hours", only_own_hours)

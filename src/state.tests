@@ -31,14 +31,18 @@ fn entry_by(author_id: Str) -> Entry {
   Entry { at: Moment.epoch(), author_id, event: :taken_back(:first) }
 }
 
-// Returns whether the rules let this user make this edit. Only "coordinator" has that role.
-fn is_allowed(user_id: Str, make_edit: fn(edit State)) -> Bool {
+// Returns the rule that refuses this user's edit, if any. Only "coordinator" has that role.
+fn broken_by(user_id: Str, make_edit: fn(edit State)) -> Text? {
   before = sample_state()
   role: Role = if user_id == "coordinator" { :coordinator } else { :editor }
   var after = copy before, tx = saved_state.fake_tx(user_id, Moment.epoch(), role.rank())
   make_edit(edit after)
   saved_state.run_rules(before, after, edit tx)
-  tx.broken_rule is none
+  tx.broken_rule.map(rule => Text(rule.text()))
+}
+
+fn is_allowed(user_id: Str, make_edit: fn(edit State)) -> Bool {
+  broken_by(user_id, make_edit) is none
 }
 
 test "only a coordinator can set someone else's name" {
@@ -59,6 +63,26 @@ test "only an office's editors can change its hours" {
   expect is_allowed(user, db => db.hours.put("permits", changed)) == (user == "ann")
   expect is_allowed(user, db => db.hours.remove("permits")) == (user == "ann")
   expect is_allowed(user, db => db.hours.put("archive", changed)) == (user == "bo")
+}
+
+test "a coordinator can't make themselves an editor and change the hours in one change" {
+  (id, is_removal) = each(("permits", false), ("permits", true), ("archive", false))
+  broken = broken_by("coordinator", db => {
+    db.offices.put(id, office_of("coordinator"))
+    if is_removal { db.hours.remove(id) } else { db.hours.put(id, hours_of(service_desk())) }
+  })
+
+  expect broken == "only an office's editors can change its hours"
+}
+
+test "a new office only comes with hours if whoever adds it is its editor" {
+  editor = each("ann", "coordinator")
+  is_added = is_allowed("coordinator", db => {
+    db.offices.put("new", office_of(editor))
+    db.hours.put("new", hours_of(service_desk()))
+  })
+
+  expect is_added == (editor == "coordinator")
 }
 
 test "hours belong to an office that's listed" {
