@@ -142,6 +142,15 @@ pub fn Ramadan.confirming(self, end: End, day: Day) -> Ramadan? {
     }
   }
 
+  // It confirms that day and no other, and taking it back restores what there was.
+  claim if result is some(after) {
+    after.reopened() == self and match after.confirmed {
+      :neither => false
+      :first(first) => end is :first and first == day
+      :both(known) => end is :last and known.last == day
+    }
+  }
+
   if @awaited() != end { return none }
   outcome = try @outcomes().first_where(it => it.day(end) == day)
   Ramadan { ..self, confirmed: if end is :first { :first(day) } else { :both(outcome) } }
@@ -151,6 +160,12 @@ pub fn Ramadan.confirming(self, end: End, day: Day) -> Ramadan? {
 pub fn Ramadan.reopened(self) -> Ramadan {
   claim every outcome: Outcome {
     if @is_possible(outcome) { result.is_possible(outcome) }
+  }
+
+  claim result == Ramadan { ..self, confirmed: result.confirmed }
+  claim match @confirmed {
+    :neither | :first(_) => result.confirmed is :neither
+    :both(known) => result.confirmed == :first(known.first)
   }
 
   Ramadan {

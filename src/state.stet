@@ -4,7 +4,7 @@ import server/saved_state
 import server/store
 import ../share/calendar { Day }
 import ../share/profile { Profile }
-import ../share/ramadan { End, Ramadan, Range }
+import ../share/ramadan { Confirmed, End, Ramadan, Range }
 import ../share/schedule { Schedule }
 import ./roles { Role }
 
@@ -77,7 +77,7 @@ pub State is saved_state.Stored {
     proved require kept_dates
 
     kept_confirmations = tx.keeps_rule(
-      "a confirmed date stays until it's taken back",
+      "dates are confirmed or taken back one at a time, and not while the possible ones change",
       ramadans.all_changes(before.ramadans, (_, was, now) => is_one_step(was, now)),
     )
     proved require kept_confirmations
@@ -114,11 +114,21 @@ pub State is saved_state.Stored {
   }
 }
 
-// Whether the change makes or takes back at most one confirmation, and replaces none.
+// Whether the change enters the possible dates, makes one confirmation or takes one back, and does
+// nothing else. This calls none of Ramadan's methods, so that a slip in one can't loosen the rule.
 fn is_one_step(was: Ramadan?, now: Ramadan?) -> Bool {
   after = now else return false
   before = was else return after.confirmed is :neither
-  after.confirmed == before.confirmed
-    or after.reopened().confirmed == before.confirmed
-    or after.confirmed == before.reopened().confirmed
+  if after.confirmed == before.confirmed { return true }
+  after.first == before.first
+    and after.last == before.last
+    and (adds_one(before.confirmed, after.confirmed) or adds_one(after.confirmed, before.confirmed))
+}
+
+fn adds_one(fewer: Confirmed, more: Confirmed) -> Bool {
+  match more {
+    :neither => false
+    :first(_) => fewer is :neither
+    :both(known) => fewer == :first(known.first)
+  }
 }

@@ -2,7 +2,7 @@
 // would notice if a rule were weakened or removed.
 import ../share/calendar { on }
 import ../share/profile { Bilingual }
-import ../share/ramadan { begun, unconfirmed }
+import ../share/ramadan { begun, outcome, unconfirmed }
 import ../share/schedule { civil_service, service_desk }
 
 fn office_of(editor_id: Str) -> Office {
@@ -107,6 +107,29 @@ test "a confirmed date stays until it's taken back" {
     save_dates(edit db, unconfirmed())
     db.ramadans.remove(1448)
   })
+}
+
+test "a change takes the dates one step, and never confirms and widens them at once" {
+  (was, now) = (each(0..6), each(0..6))
+  stages: List<Confirmed> = [
+    :neither,
+    :first(on("2027-02-08")),
+    :first(on("2027-02-09")),
+    :both(outcome("2027-02-08", "2027-03-08")),
+    :both(outcome("2027-02-08", "2027-03-09")),
+    :both(outcome("2027-02-09", "2027-03-09")),
+  ]
+
+  is_step = [(0, 1), (0, 2), (1, 3), (1, 4), (2, 5)].has((min(was, now), max(was, now)))
+  before = Ramadan { ..unconfirmed(), confirmed: stages[was] }
+  after = Ramadan { ..before, confirmed: stages[now] }
+  expect is_one_step(before, after) == (is_step or was == now)
+  expect is_one_step(none, after) == (now == 0)
+
+  more_firsts = Ramadan { ..after, first: Range { ..after.first, latest: on("2027-02-10") } }
+  fewer_lasts = Ramadan { ..after, last: Range { ..after.last, latest: on("2027-03-09") } }
+  expect is_one_step(before, more_firsts) == (was == now)
+  expect is_one_step(before, fewer_lasts) == (was == now)
 }
 
 test "each change to the dates is added to a history that nobody can alter" {
