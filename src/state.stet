@@ -4,7 +4,7 @@ import server/saved_state
 import server/store
 import ../share/calendar { Day }
 import ../share/profile { Profile }
-import ../share/ramadan { Confirmed, End, Ramadan, Range }
+import ../share/ramadan { Confirmed, End, Outcome, Ramadan, Range }
 import ../share/schedule { Schedule }
 import ./roles { Role }
 
@@ -83,15 +83,26 @@ pub State is saved_state.Stored {
     proved require kept_confirmations
 
     is_recorded = ramadans.all_changes(before.ramadans, (year, _, _) => {
-      history.count_under(year) > before.history.count_under(year)
+      history.count_under(year) == before.history.count_under(year) + 1
     })
 
+    kept_record = tx.keeps_rule("each change to the dates adds one history entry", is_recorded)
+    proved require kept_record
+
     kept_history = tx.keeps_rule(
-      "each change to the dates is added to a history that nobody can alter",
-      is_recorded
-        and history.all_changes(before.history, (_, was, _) => was is none and is_coordinator),
+      "nobody can alter the history",
+      history.all_changes(before.history, (_, was, _) => was is none),
     )
     proved require kept_history
+
+    is_truthful = history.all_changes(before.history, ((year, _), _, now) => {
+      now is some(entry)
+        and (entry.at == tx.now and entry.author_id == tx.user_id)
+        and entry.event.describes(before.ramadans.get(year), ramadans.get(year))
+    })
+
+    kept_truth = tx.keeps_rule("a history entry says what changed, when and by whom", is_truthful)
+    proved require kept_truth
   }
 
   // These hold of all the rows, and a release tests them on the rows that it starts with.
@@ -130,5 +141,22 @@ fn adds_one(fewer: Confirmed, more: Confirmed) -> Bool {
     :neither => false
     :first(_) => fewer is :neither
     :both(known) => fewer == :first(known.first)
+  }
+}
+
+// Whether this is what happened to the dates. No event describes dates that haven't changed.
+fn Event.describes(self, was: Ramadan?, now: Ramadan?) -> Bool {
+  after = now else return false
+  before = was?.confirmed else :neither
+  match self {
+    :entered(first, last) => {
+      was != now and after.first == first and after.last == last and after.confirmed == before
+    }
+    :confirmed(:first, day) => before is :neither and after.confirmed == :first(day)
+    :confirmed(:last, day) => {
+      before is :first(first) and after.confirmed == :both(Outcome { first, last: day })
+    }
+    :taken_back(:first) => before is :first(_) and after.confirmed is :neither
+    :taken_back(:last) => before is :both(known) and after.confirmed == :first(known.first)
   }
 }

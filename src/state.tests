@@ -18,17 +18,31 @@ fn sample_state() -> State {
   sample.offices.insert("permits", office_of("ann"))
   sample.offices.insert("archive", office_of("bo"))
   sample.hours.insert("permits", hours_of(civil_service()))
-  save_dates(edit sample, begun("2027-02-08"), "first")
+  save_dates(edit sample, begun("2027-02-08"), :confirmed(:first, on("2027-02-08")), "first")
   sample
 }
 
-fn save_dates(edit db: State, dates: Ramadan, entry_id: Str = "second") {
+fn save_dates(edit db: State, dates: Ramadan, event: Event, entry_id: Str = "second") {
   db.ramadans.put(dates.year, dates)
-  db.history.put((dates.year, entry_id), entry_by("coordinator"))
+  db.history.put((dates.year, entry_id), entry_of(event))
 }
 
-fn entry_by(author_id: Str) -> Entry {
-  Entry { at: Moment.epoch(), author_id, event: :taken_back(:first) }
+fn entry_of(event: Event) -> Entry {
+  Entry { at: Moment.epoch(), author_id: "coordinator", event }
+}
+
+// The sample's dates, after each kind of change that they can have next.
+fn fair_changes() -> List<(Ramadan, Event)> {
+  (saved, last) = (begun("2027-02-08"), on("2027-03-09"))
+  narrowed = Ramadan { ..saved, last: Range { ..saved.last, latest: last } }
+  [
+    (
+      Ramadan { ..saved, confirmed: :both(outcome("2027-02-08", "2027-03-09")) },
+      :confirmed(:last, last),
+    ),
+    (unconfirmed(), :taken_back(:first)),
+    (narrowed, :entered(narrowed.first, narrowed.last)),
+  ]
 }
 
 // Returns the rule that refuses this user's edit, if any. Only "coordinator" has that role.
@@ -95,18 +109,23 @@ test "hours belong to an office that's listed" {
 }
 
 test "only a coordinator can enter or confirm Ramadan's dates" {
-  ended = begun("2027-02-08").confirming(:last, on("2027-03-09")) else panic("it's possible")
-  dates = each(ended, unconfirmed())
-  expect is_allowed("coordinator", db => save_dates(edit db, dates))
-  expect not is_allowed(each("ann", ""), db => save_dates(edit db, dates))
+  (dates, event) = fair_changes()[each(0..3)]
+  expect is_allowed("coordinator", db => save_dates(edit db, dates, event))
+  expect broken_by(each("ann", ""), db => save_dates(edit db, dates, event))
+    == "only a coordinator can enter or confirm Ramadan's dates"
 }
 
 test "a confirmed date stays until it's taken back" {
-  expect not is_allowed("coordinator", db => save_dates(edit db, begun("2027-02-09")))
-  expect not is_allowed("coordinator", db => {
-    save_dates(edit db, unconfirmed())
+  replacing = broken_by("coordinator", db => {
+    save_dates(edit db, begun("2027-02-09"), :confirmed(:first, on("2027-02-09")))
+  })
+
+  removing = broken_by("coordinator", db => {
+    save_dates(edit db, unconfirmed(), :taken_back(:first))
     db.ramadans.remove(1448)
   })
+
+  expect replacing is some(rule) and rule.contains("one at a time") and removing == replacing
 }
 
 test "a change takes the dates one step, and never confirms and widens them at once" {
@@ -132,16 +151,73 @@ test "a change takes the dates one step, and never confirms and widens them at o
   expect is_one_step(before, fewer_lasts) == (was == now)
 }
 
-test "each change to the dates is added to a history that nobody can alter" {
-  expect not is_allowed("coordinator", db => db.ramadans.put(1448, unconfirmed()))
-  expect not is_allowed("coordinator", db => db.history.remove((1448, "first")))
-  expect not is_allowed("coordinator", db => db.history.put((1448, "first"), entry_by("ann")))
-  expect not is_allowed("ann", db => db.history.put((1448, "second"), entry_by("ann")))
+test "each change to the dates adds one history entry" {
+  broken = broken_by("coordinator", db => {
+    db.ramadans.put(1448, unconfirmed())
+    for id in 0..each(0, 2) {
+      db.history.put((1448, "{id}"), entry_of(:taken_back(:first)))
+    }
+  })
+
+  expect broken == "each change to the dates adds one history entry"
+}
+
+test "nobody can alter the history" {
+  (user, rule) = (each("ann", "coordinator"), "nobody can alter the history")
+  expect broken_by(user, db => db.history.remove((1448, "first"))) == rule
+  expect broken_by(user, db => db.history.put((1448, "first"), entry_of(:taken_back(:first))))
+    == rule
+}
+
+const truthful = "a history entry says what changed, when and by whom"
+
+test "a history entry can't name another day, another end or another kind of change" {
+  (dates, event) = fair_changes()[each(0..3)]
+  near_misses: List<Event> = [
+    :confirmed(:last, on("2027-03-08")),
+    :confirmed(:first, on("2027-02-08")),
+    :confirmed(:first, on("2027-03-09")),
+    :taken_back(:last),
+    :entered(unconfirmed().first, unconfirmed().last),
+    :entered(Range { ..dates.first, latest: dates.first.earliest }, dates.last),
+  ]
+
+  for other in near_misses + fair_changes().map(change => change.1) {
+    if other == event { continue }
+    expect broken_by("coordinator", db => save_dates(edit db, dates, other)) == truthful
+  }
+}
+
+test "the first day's confirmation and the last day's taking back are described too" {
+  (saved, (ended, _)) = (begun("2027-02-08"), fair_changes()[0])
+  day = on(each("2027-02-08", "2027-02-09"))
+  expect Event.confirmed(:first, day).describes(unconfirmed(), saved) == (day == on("2027-02-08"))
+  expect Event.taken_back(:last).describes(ended, saved)
+  expect not Event.taken_back(each(:first, :last)).describes(ended, unconfirmed())
+}
+
+test "a history entry can't have another time or author, or be added when nothing has changed" {
+  fair = entry_of(:taken_back(:first))
+  forged = each(Entry { ..fair, author_id: "bo" }, Entry { ..fair, at: Moment.epoch() + 1s })
+  broken = broken_by("coordinator", db => {
+    db.ramadans.put(1448, unconfirmed())
+    db.history.put((1448, "second"), forged)
+  })
+
+  expect broken == truthful
+  for user in ["ann", "coordinator"] {
+    for event in [fair.event, :entered(unconfirmed().first, unconfirmed().last)] {
+      idle = Entry { ..fair, author_id: user, event }
+      expect broken_by(user, db => db.history.put((1448, "second"), idle)) == truthful
+    }
+  }
 }
 
 test "a Ramadan is saved under its own year" {
-  expect not is_allowed("coordinator", db => {
+  broken = broken_by("coordinator", db => {
     db.ramadans.put(1449, unconfirmed())
-    db.history.put((1449, "first"), entry_by("coordinator"))
+    db.history.put((1449, "first"), entry_of(:entered(unconfirmed().first, unconfirmed().last)))
   })
+
+  expect broken == "a Ramadan is saved under its own year"
 }
