@@ -12,3 +12,6 @@ pub table Role.rank(self) -> Int {
 pub fn with_rank(rank: Int) -> Role {
   if rank >= Role.coordinator.rank() { :coordinator } else { :editor }
 }
+
+// The store's rules and `Staff` go by rank, so an editor's has to be below a coordinator's.
+claim every role: Role { with_rank(role.rank()) == role }

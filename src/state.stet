@@ -115,15 +115,29 @@ pub State is saved_state.Stored {
         before.offices,
         (id, _, now) => now is not none or not after.hours.has(id),
       )
-    checks.guard_rule("hours belong to an office that's listed", have_offices)
+    kept_offices = checks.keeps_rule("hours belong to an office that's listed", have_offices)
+    proved require kept_offices
 
-    is_under_own_year = after.ramadans.all_changes(before.ramadans, (year, _, now) => {
-      now is none or now?.year == year
+    // A row that keeps its year was tested when it was added.
+    is_under_own_year = after.ramadans.all_changes(before.ramadans, (year, was, now) => {
+      now is none or now?.year == year or now?.year == was?.year
     })
 
-    checks.guard_rule("a Ramadan is saved under its own year", is_under_own_year)
+    kept_years = checks.keeps_rule("a Ramadan is saved under its own year", is_under_own_year)
+    proved require kept_years
+
+    proved require if before.is_valid() and checks.have_passed() { after.is_valid() }
   }
 }
+
+// This is true of whatever the server has saved or started with.
+pub spec fn State.is_valid(self) -> Bool {
+  (every id: Text { @hours.row(id) is none or @offices.row(id) is not none }) and every year: Int {
+    if @ramadans.row(year) is some(dates) { dates.year == year }
+  }
+}
+
+pub proof fn new_state_is_valid() { claim State {}.is_valid() }
 
 // Whether the change enters the possible dates, makes one confirmation or takes one back, and does
 // nothing else. This calls none of Ramadan's methods, so that a slip in one can't loosen the rule.
