@@ -17,6 +17,13 @@ pub spec fn all_open(schedules: [Schedule?], day: Day, outcome: Outcome, minute:
   }
 }
 
+// Whether a visitor is told that this minute works if Ramadan turns out in this way.
+pub spec fn offers(branches: [Branch], outcome: Outcome, minute: Int) -> Bool {
+  any branch in branches {
+    branch.outcomes.has(outcome) and covers(branch.spans, minute)
+  }
+}
+
 // With no outcomes, nothing is known about the day, and so nothing is promised.
 pub fn of(schedules: [Schedule?], day: Day, outcomes: [Outcome]) -> Availability {
   claim every minute in 0..minutes_in_day {
@@ -39,6 +46,20 @@ pub fn of(schedules: [Schedule?], day: Day, outcomes: [Outcome]) -> Availability
           == (all_open(schedules, day, outcome, minute) and not covers(result.certain, minute))
       }
     }
+  }
+
+  // A dependent time is listed with every outcome that allows it, and with no other.
+  claim every outcome: Outcome {
+    every minute in 0..minutes_in_day {
+      offers(result.branches, outcome, minute)
+        == (outcomes.has(outcome)
+          and all_open(schedules, day, outcome, minute)
+          and not covers(result.certain, minute))
+    }
+  }
+
+  claim every branch in result.branches {
+    not branch.outcomes.is_empty() and not branch.spans.is_empty()
   }
 
   open = outcomes.map(outcome => open_together(schedules, day, outcome))
