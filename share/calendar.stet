@@ -18,6 +18,8 @@ pub const sighting_margin = 3
 pub const longest_eid = 15
 
 pub fn weekday(day: Day) -> Weekday {
+  claim Int(result) == date_of(day).weekday() % 7
+
   Weekday.all[(day + Int(Weekday.thursday)).floor_mod(7)]  // Day 0 was a Thursday.
 }
 
@@ -27,6 +29,12 @@ pub fn date_of(day: Day) -> time.Date { time.Date.from_day_number(day) }
 pub fn riyadh_day(now: Moment) -> Day { time.date(now + 3h).day_number() }
 
 pub fn riyadh_minute(now: Moment) -> Int { time.time_of_day(now + 3h).ms_since_midnight() / 60_000 }
+
+pub proof fn riyadh_is_180_minutes_ahead(now: Moment) {
+  require time.min_millis <= now.ms() + 180 * 60_000 <= time.max_millis  // the years 0 to 9999
+  claim 0 <= riyadh_minute(now) < 24 * 60
+  claim riyadh_day(now) * 24 * 60 + riyadh_minute(now) == now.ms().floor_div(60_000) + 180
+}
 
 // The tabular Islamic calendar has 10,631 days in every 30 years.
 const days_in_cycle = 10_631
@@ -40,9 +48,15 @@ pub fn calculated_first_day(year: HijriYear) -> Day {
 
 // Whether that year's Ramadan or its Eid could fall on this day, whatever is announced.
 pub fn may_affect(year: HijriYear, day: Int) -> Bool {
+  claim result == (-3 <= day - calculated_first_day(year) <= 47)
+
   first = calculated_first_day(year)
   first - sighting_margin <= day < first + sighting_margin + 30 + longest_eid
 }
+
+// 1 Muharram 1400, and the last day that an Eid closure of 1600 could have.
+pub const earliest_day: Day = time.Date { year: 1979, month: 11, day: 21 }.day_number()
+pub const latest_day: Day = time.Date { year: 2174, month: 9, day: 15 }.day_number()
 
 // The year of the Ramadan that this day may belong to, or else of the next one.
 pub fn year_ahead(day: Day) -> HijriYear? {
@@ -50,6 +64,12 @@ pub fn year_ahead(day: Day) -> HijriYear? {
     if may_affect(year, day) { result == year }
   }
 
+  claim (result is not none) == (earliest_day <= day <= latest_day)
+  claim if result is some(ahead) {
+    every year: HijriYear { (year >= ahead) == (day <= calculated_first_day(year) + 47) }
+  }
+
+  if day < earliest_day { return none }
   earliest_first = day - sighting_margin - 30 - longest_eid + 1
   HijriYear.of((30 * (earliest_first - ramadan_of_year_zero) - 3).ceil_div(days_in_cycle))
 }

@@ -32,3 +32,9 @@ test "the year ahead moves on once the longest Eid is over" {
   expect year_ahead(on("2027-03-28")) == 1449
   expect year_ahead(on(each("0000-01-01", "9999-12-31"))) is none
 }
+
+test "only days from the start of 1400 through the longest Eid of 1600 have a year" {
+  expect year_ahead(on("1979-11-20")) is none and year_ahead(on("1979-11-21")) == 1400
+  expect year_ahead(calculated_first_day(1600) + 47) == 1600
+  expect year_ahead(calculated_first_day(1600) + 48) is none
+}

@@ -54,9 +54,15 @@ pub fn at(hour: time.Hour, minute: time.MinuteOrSecond) -> ClockTime {
   TimeOfDay { hour, minute, second: 0, ms: 0 }
 }
 
-fn minute_of(clock: TimeOfDay) -> Int { clock.hour * 60 + clock.minute }
+fn minute_of(clock: TimeOfDay) -> Int {
+  claim result == clock.ms_since_midnight() / 60_000
+
+  clock.hour * 60 + clock.minute
+}
 
 fn closing_minute(clock: TimeOfDay) -> Int {
+  claim 0 < result <= 24 * 60 and result % (24 * 60) == clock.ms_since_midnight() / 60_000
+
   if minute_of(clock) == 0 { minutes_in_day } else { minute_of(clock) }
 }
 
