@@ -4,6 +4,7 @@ import ../share/calendar { Day, HijriYear }
 import ../share/ramadan { Outcome, Ramadan }
 import ../share/schedule { Schedule }
 import ../share/spans { covers, minutes_in_day }
+import ./promises { are_open, remains }
 import ./state { State }
 
 // The Ramadan that this day may belong to, or else the next one, if its dates have been entered.
@@ -13,6 +14,7 @@ pub fn ramadan_for(db: State, day: Day) -> Ramadan? {
 
 // This is empty if the day may be in a Ramadan or an Eid whose dates nobody has entered.
 pub fn outcomes_for(db: State, day: Day) -> List<Outcome> {
+  claim every outcome: Outcome { result.has(outcome) == remains(db, day, outcome) }
   claim if calendar.year_ahead(day) is some(year) and db.ramadans.row(year) is some(dates) {
     not result.is_empty()
       and every outcome: Outcome { result.has(outcome) == dates.is_possible(outcome) }
@@ -28,7 +30,7 @@ pub fn outcomes_for(db: State, day: Day) -> List<Outcome> {
 }
 
 // On a day that's far from Ramadan, any one outcome will do for them all.
-fn stand_in(year: HijriYear) -> Outcome {
+pub fn stand_in(year: HijriYear) -> Outcome {
   first = calendar.calculated_first_day(year)
   Outcome { first, last: first + 29 }
 }
@@ -46,6 +48,8 @@ pub proof fn far_days_need_no_dates(
 }
 
 pub fn together(db: State, office_ids: [Text], day: Day) -> Availability {
+  claim promises.is_answer(db, office_ids, day, result)
+
   // A time is certain just when every chosen office is open under every remaining possible date.
   claim if calendar.year_ahead(day) is some(year) and db.ramadans.row(year) is some(dates) {
     every minute in 0..minutes_in_day {
@@ -80,10 +84,4 @@ pub fn together(db: State, office_ids: [Text], day: Day) -> Availability {
   }
 
   availability.of(schedules, day, outcomes_for(db, day))
-}
-
-spec fn are_open(db: State, office_ids: [Text], day: Day, outcome: Outcome, minute: Int) -> Bool {
-  not office_ids.is_empty() and every id in office_ids {
-    db.hours.row(id) is some(hours) and hours.schedule.is_open(day, outcome, minute)
-  }
 }
