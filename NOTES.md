@@ -32,6 +32,7 @@ Ramadan's dates:
 - Each possible first day needs a possible last day that fits it, and the other way round. The form warns if a 29th or a 30th day is left out, but allows it.
 - Until a year's dates are entered, nothing is promised from 3 days before its calculated first day to 47 days after. Nor is anything promised before the Hijri year 1400 (21 November 1979), or after the Eid of 1600 (15 September 2174).
 - A day that has passed is marked as such, and is worked out from the hours as they are now.
+- When a day has no certain time left, the next day that has one is offered, if it's within 60 days. It's never in the past.
 - One visit can have up to 30 offices, and no two offices have the same name.
 - Opening hours end by midnight. An office that stays open later enters the rest under the next day.
 - An Eid closure ends by 15 Shawwal. Ordinary hours apply after it, and through Eid for an office that has none.

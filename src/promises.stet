@@ -86,3 +86,15 @@ pub proof fn nothing_is_guessed(db: State, ids: [Text], day: Day, minute: Int) {
     if calendar.may_affect(year, day) { db.ramadans.row(year) is not none }
   }
 }
+
+// The order of the offices makes no difference, and nor do repeats.
+pub proof fn only_the_set_matters(db: State, ids: [Text], same: [Text]) {
+  require every id: Text { ids.has(id) == same.has(id) }
+  claim every day: Day {
+    every outcome: Outcome {
+      every minute: Int {
+        are_open(db, ids, day, outcome, minute) == are_open(db, same, day, outcome, minute)
+      }
+    }
+  }
+}

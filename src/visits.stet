@@ -7,7 +7,9 @@ import ../share/calendar { Day }
 import ../share/profile { Profile }
 import ../share/ramadan { Outcome, Ramadan }
 import ../share/schedule { Regime }
+import ../share/spans { covers, minutes_in_day }
 import ./openings
+import ./promises { is_answer, is_certain, remains }
 import ./state { State }
 
 // This bounds the work that one call can ask for.
@@ -38,8 +40,41 @@ pub data Plan {
 
 // With no date, the plan is for today.
 export query plan(db: State, now: Now, date: Date?, office_ids: List<Text>) -> Plan by anyone {
+  claim succeeds == (office_ids.size <= 30)
+  claim if succeeds {
+    result.day == if date is some(asked) { asked.day_number() } else { calendar.riyadh_day(now) }
+      and is_answer(db, office_ids, result.day, result.together)
+      and is_next_certain_day(db, office_ids, result.day, now, result.next_certain_day)
+  }
+
+  // The page words each dependent time's condition from these.
+  claim if succeeds {
+    every outcome: Outcome {
+      result.outcomes.has(outcome) == remains(db, result.day, outcome)
+    }
+  }
+
+  claim if succeeds and calendar.year_ahead(result.day) is some(year) {
+    result.ramadan == db.ramadans.row(year)
+  }
+
+  // The chart has a row for each chosen office and for each other one, with that office's times.
+  claim if succeeds {
+    every id: Text {
+      result.chosen.any(it => it.id == id) == office_ids.has(id)
+        and result.others.any(it => it.id == id)
+          == (db.offices.row(id) is not none and not office_ids.has(id))
+    }
+  }
+
+  claim if succeeds {
+    result.chosen.all(it => it.is_right(db, result.day))
+      and result.others.all(it => it.is_right(db, result.day))
+  }
+
   day = date?.day_number() else calendar.riyadh_day(now)
   chosen = checked(office_ids)
+  proof promises.only_the_set_matters(db, chosen, office_ids)
   others = db.offices.all().keys().filter(id => not chosen.has(id))
   Plan {
     day,
@@ -49,6 +84,29 @@ export query plan(db: State, now: Now, date: Date?, office_ids: List<Text>) -> P
     chosen: chosen.map(id => office_day(db, id, day)),
     others: others.map(id => office_day(db, id, day)),
     next_certain_day: next_certain_day(db, chosen, day, now),
+  }
+}
+
+spec fn OfficeDay.is_right(self, db: State, day: Day) -> Bool {
+  is_answer(db, [@id], day, @open)
+    and @profile == db.offices.row(@id)?.profile
+    and @has_hours == (db.hours.row(@id) is not none)
+}
+
+// Whether this is the first day after the planned one with a certain minute that hasn't passed. It
+// may be none only if there's no such day among the next 60.
+spec fn is_next_certain_day(db: State, ids: [Text], planned: Day, now: Moment, next: Day?) -> Bool {
+  from = max(planned + 1, calendar.riyadh_day(now))
+  (if next is some(found) { found >= from and has_time_left(db, ids, found, now) })
+    and every day: Day {
+      if from <= day < (next else from + 60) { not has_time_left(db, ids, day, now) }
+    }
+}
+
+spec fn has_time_left(db: State, ids: [Text], day: Day, now: Moment) -> Bool {
+  any minute in 0..minutes_in_day {
+    is_certain(db, ids, day, minute)
+      and (day, minute) >= (calendar.riyadh_day(now), calendar.riyadh_minute(now))
   }
 }
 
@@ -86,6 +144,9 @@ fn checked(office_ids: [Text]) -> List<Text> {
 }
 
 fn office_day(db: State, id: Text, day: Day) -> OfficeDay {
+  claim never panics
+  claim result.id == id and result.is_right(db, day)
+
   var regimes = List<Regime>()
   if db.hours.get(id) is some(hours) {
     possible = openings.outcomes_for(db, day).map(outcome => hours.schedule.regime(day, outcome))
@@ -103,15 +164,27 @@ fn office_day(db: State, id: Text, day: Day) -> OfficeDay {
 
 // The first day after this one that has a certain time which hasn't passed.
 fn next_certain_day(db: State, chosen: [Text], after: Day, now: Moment) -> Day? {
+  claim never panics
+  claim is_next_certain_day(db, chosen, after, now, result)
+
   if chosen.is_empty() { return none }
   today = calendar.riyadh_day(now)
   for ahead in 0..days_to_search {
     day = try Day.of(max(after + 1, today) + ahead)
-    passed = if day == today { calendar.riyadh_minute(now) } else { 0 }
-    if openings.together(db, chosen, day).certain.any(span => span.until > passed) { return day }
+    if can_still_visit(db, chosen, day, now) { return day }
   }
 
   none
+}
+
+fn can_still_visit(db: State, chosen: [Text], day: Day, now: Moment) -> Bool {
+  proved require day >= calendar.riyadh_day(now)
+  claim result == has_time_left(db, chosen, day, now)
+
+  passed = if day == calendar.riyadh_day(now) { calendar.riyadh_minute(now) } else { 0 }
+  certain = openings.together(db, chosen, day).certain
+  prove every span in certain { covers(certain, span.until - 1) }
+  certain.any(span => span.until > passed)
 }
 
 fn calendar_day(db: State, chosen: [Text], day: Day) -> CalendarDay {
