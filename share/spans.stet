@@ -11,6 +11,12 @@ pub fn Span.has(self, minute: Int) -> Bool { @from <= minute < @until }
 
 pub fn covers(spans: [Span], minute: Int) -> Bool { spans.any(span => span.has(minute)) }
 
+pub proof fn empty_if_nothing_is_covered(spans: [Span]) {
+  claim spans.is_empty() == every minute in 0..minutes_in_day { not covers(spans, minute) }
+
+  if spans.first() is some(span) { prove covers(spans, span.from) }
+}
+
 pub fn intersection(left: [Span], right: [Span]) -> List<Span> {
   claim every minute: Int {
     covers(result, minute) == (covers(left, minute) and covers(right, minute))

@@ -9,7 +9,7 @@ import ../share/ramadan { Outcome, Ramadan }
 import ../share/schedule { Regime }
 import ../share/spans { covers, minutes_in_day }
 import ./openings
-import ./promises { is_answer, is_certain, remains }
+import ./promises { depends, is_answer, is_certain, remains }
 import ./state { State }
 
 // This bounds the work that one call can ask for.
@@ -122,14 +122,59 @@ export query month(
   shown: YearMonth,
   office_ids: List<Text>,
 ) -> List<CalendarDay> by anyone {
+  claim succeeds == (office_ids.size <= 30)
+  claim if succeeds {
+    result.size == shown.last_day().day and every i, it in result {
+      it.day == shown.first_day().day_number() + i
+        and it.outlook.fits(db, office_ids, it.day)
+        and is_landmark(db, it.day, it.landmark)
+    }
+  }
+
   chosen = checked(office_ids)
+  proof promises.only_the_set_matters(db, chosen, office_ids)
+  prove every day: Day {
+    every it: Outlook { it.fits(db, chosen, day) == it.fits(db, office_ids, day) }
+  }
+
   shown.first_day()
     .through(shown.last_day())
     .map(date => calendar_day(db, chosen, date.day_number()))
 }
 
+spec fn Outlook.fits(self, db: State, ids: [Text], day: Day) -> Bool {
+  has_certain = any minute in 0..minutes_in_day { is_certain(db, ids, day, minute) }
+  has_dependent = any minute in 0..minutes_in_day { depends(db, ids, day, minute) }
+  is_known = (any outcome: Outcome { remains(db, day, outcome) })
+    and every id in ids { db.hours.row(id) is not none }
+
+  match self {
+    :certain => has_certain and not has_dependent
+    :partly => has_certain and has_dependent
+    :depends => has_dependent and not has_certain
+    :closed => is_known and not has_certain and not has_dependent
+    :unknown => not is_known
+  }
+}
+
+// A day is only marked without a "may" if the coordinator has confirmed it.
+spec fn is_landmark(db: State, day: Day, landmark: Landmark?) -> Bool {
+  year = calendar.year_ahead(day) else return landmark is none
+  dates = db.ramadans.row(year) else return landmark is none
+  may_begin = any outcome: Outcome { dates.is_possible(outcome) and outcome.first == day }
+  may_be_eid = any outcome: Outcome { dates.is_possible(outcome) and outcome.last + 1 == day }
+  match landmark {
+    some(:first) => may_begin and dates.confirmed is not :neither
+    some(:possible_first) => may_begin and dates.confirmed is :neither
+    some(:eid) => may_be_eid and dates.confirmed is :both(_)
+    some(:possible_eid) => may_be_eid and dates.confirmed is not :both(_)
+    none => not may_begin and not may_be_eid
+  }
+}
+
 // Drops any repeats.
 fn checked(office_ids: [Text]) -> List<Text> {
+  claim succeeds == (office_ids.size <= most_offices)
   claim if succeeds {
     every id: Text { result.has(id) == office_ids.has(id) }
   }
@@ -188,7 +233,14 @@ fn can_still_visit(db: State, chosen: [Text], day: Day, now: Moment) -> Bool {
 }
 
 fn calendar_day(db: State, chosen: [Text], day: Day) -> CalendarDay {
+  claim never panics
+  claim result.day == day
+    and result.outlook.fits(db, chosen, day)
+    and is_landmark(db, day, result.landmark)
+
   open = openings.together(db, chosen, day)
+  proof spans.empty_if_nothing_is_covered(open.certain)
+  proof spans.empty_if_nothing_is_covered(open.uncertain)
   is_known = not openings.outcomes_for(db, day).is_empty() and chosen.all(id => db.hours.has(id))
   CalendarDay {
     day,
@@ -198,7 +250,11 @@ fn calendar_day(db: State, chosen: [Text], day: Day) -> CalendarDay {
 }
 
 fn landmark(db: State, day: Day) -> Landmark? {
+  claim is_landmark(db, day, result)
+
   dates = try openings.ramadan_for(db, day)
+  proof ramadan.an_outcome_always_remains(dates)
+  prove dates.is_possible(dates.outcomes()[0])
   if dates.confirmed_day(:first) == day { return :first }
   if dates.confirmed_day(:last) is some(last) and last + 1 == day { return :eid }
   if dates.outcomes().any(outcome => outcome.first == day) { return :possible_first }
