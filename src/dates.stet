@@ -3,7 +3,8 @@ import calls { Edit, Seen }
 import time { Date }
 import server/backend { Now, Staff, Tx }
 import ../share/calendar { Day, HijriYear }
-import ../share/ramadan { End, Ramadan, Range }
+import ../share/ramadan { End, Outcome, Ramadan, Range }
+import ./promises { is_certain }
 import ./state { Entry, Event, State }
 
 // What the coordinator's form edits.
@@ -48,6 +49,26 @@ export mutation enter(
   year: HijriYear,
   change: Edit<PossibleDates?>,
 ) -> PossibleDates? {
+  // What's saved is what was typed, and a confirmation is neither made nor lost.
+  claim if succeeds {
+    result == change.over((old db).ramadans.row(year).map(it => possible_dates(it)))
+  }
+
+  claim if succeeds {
+    result is some(typed)
+      and db.ramadans.row(year) is some(dates)
+      and dates.first == Range {
+        earliest: typed.earliest_first.day_number(),
+        latest: typed.latest_first.day_number(),
+      }
+      and dates.last == Range {
+        earliest: typed.earliest_last.day_number(),
+        latest: typed.latest_last.day_number(),
+      }
+      and dates.confirmed == ((old db).ramadans.row(year)?.confirmed else :neither)
+      and db.ramadans.differs_only_at((old db).ramadans, year)
+  }
+
   saved = db.ramadans.get(year)
   typed = change.over(saved.map(it => possible_dates(it)))
     else fail calls.invalid("Enter the possible dates.")
@@ -67,6 +88,35 @@ export mutation confirm(
   end: End,
   day: Day,
 ) {
+  spec year = seen.value.year
+
+  // It rules out just the dates that contradict the announcement, and only in that year.
+  claim if succeeds {
+    (old db).ramadans.row(year) is some(was)
+      and db.ramadans.row(year) is some(now)
+      and db.ramadans.differs_only_at((old db).ramadans, year)
+      and now.confirmed_day(end) == day
+      and every outcome: Outcome {
+        now.is_possible(outcome) == (was.is_possible(outcome) and outcome.day(end) == day)
+      }
+  }
+
+  // No visit that was planned for a certain time is spoiled, on any day and at any offices.
+  claim every ids: List<Text> {
+    every visit: Day {
+      every minute: Int {
+        if is_certain(old db, ids, visit, minute) { is_certain(db, ids, visit, minute) }
+      }
+    }
+  }
+
+  // A coordinator whose screen is up to date can confirm any remaining date for the awaited end.
+  claim succeeds
+    == (seen.value.changes == (old db).history.count_in(:under(year))
+      and (old db).ramadans.row(year) is some(was)
+      and was.awaited() == end
+      and any outcome: Outcome { was.is_possible(outcome) and outcome.day(end) == day })
+
   saved = unchanged_since(db, seen)
   if saved.confirmed_day(end) is not none {
     fail calls.invalid("That has been confirmed already. To correct it, take it back first.")
@@ -80,6 +130,17 @@ export mutation confirm(
 
 // For a confirmation that was made by mistake.
 export mutation take_back(_: Staff, edit db: State, edit tx: Tx, seen: Seen<Revision>) {
+  spec year = seen.value.year
+  claim succeeds
+    == (seen.value.changes == (old db).history.count_in(:under(year))
+      and (old db).ramadans.row(year) is some(was)
+      and was.confirmed is not :neither)
+
+  claim if succeeds {
+    db.ramadans.row(year) == (old db).ramadans.row(year)?.reopened()
+      and db.ramadans.differs_only_at((old db).ramadans, year)
+  }
+
   saved = unchanged_since(db, seen)
   end: End = match saved.confirmed {
     :neither => fail calls.invalid("Nothing has been confirmed yet.")

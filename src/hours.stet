@@ -7,6 +7,17 @@ import ./state { Hours, State }
 
 // An office's schedule is none until its first save.
 export mutation save(edit db: State, edit tx: Tx, id: Text, change: Edit<Schedule?>) -> Schedule? {
+  // This is none if the form was blank, or began from hours that have changed since.
+  spec typed = change.over((old db).hours.row(id)?.schedule) catch _ { none }
+  spec is_editor =
+    (old db).offices.row(id) is some(office) and office.editor_ids.has((old tx).user_id)
+  claim succeeds == (is_editor and typed is not none)
+
+  // What's published is what was typed, for this office and no other.
+  claim if succeeds {
+    db.hours.row(id)?.schedule == typed and db.hours.differs_only_at((old db).hours, id)
+  }
+
   access.check_editor(db, tx.user_id, id)
   schedule = change.over(db.hours.get(id)?.schedule) else fail calls.invalid("Enter the hours.")
   db.hours.put(id, Hours { schedule, saved_at: tx.now })
