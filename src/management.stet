@@ -10,6 +10,10 @@ import ./state { Office, State }
 pub data Removal { id: Text, name: Bilingual }
 
 export mutation add(_: Staff, edit db: State, edit tx: Tx, profile: Profile) -> Text {
+  claim if succeeds {
+    db.offices.row(result) == Office { profile } and is_free(db, result, profile.name)
+  }
+
   id = tx.new_id()
   check_name_is_free(db, id, profile.name)
   db.offices.insert(id, Office { profile })
@@ -17,6 +21,12 @@ export mutation add(_: Staff, edit db: State, edit tx: Tx, profile: Profile) -> 
 }
 
 export mutation update(_: Staff, edit db: State, id: Text, change: Edit<Profile>) -> Profile {
+  claim if succeeds {
+    (old db).offices.row(id) is some(was)
+      and db.offices.row(id) == Office { ..was, profile: result }
+      and is_free(db, id, result.name)
+  }
+
   saved = access.office(db, id)
   profile = change.over(saved.profile)
   check_name_is_free(db, id, profile.name)
@@ -33,6 +43,15 @@ export mutation remove(_: Staff, edit db: State, seen: Seen<Removal>) {
 }
 
 export mutation add_editor(_: Staff, edit db: State, edit tx: Tx, id: Text, person_id: Text) {
+  claim if succeeds {
+    every office_id: Text {
+      every person: Text {
+        edits(db, person, office_id)
+          == (edits(old db, person, office_id) or (person, office_id) == (person_id, id))
+      }
+    }
+  }
+
   var office = access.office(db, id)
   if tx.members.get(person_id) is none { fail calls.not_found("That person has no account.") }
   if office.editor_ids.has(person_id) { return }
@@ -41,13 +60,40 @@ export mutation add_editor(_: Staff, edit db: State, edit tx: Tx, id: Text, pers
 }
 
 export mutation remove_editor(_: Staff, edit db: State, id: Text, person_id: Text) {
+  claim if succeeds {
+    every office_id: Text {
+      every person: Text {
+        edits(db, person, office_id)
+          == (edits(old db, person, office_id) and (person, office_id) != (person_id, id))
+      }
+    }
+  }
+
   var office = access.office(db, id)
   office.editor_ids.retain(other => other != person_id)
   db.offices.put(id, office)
 }
 
+spec fn edits(db: State, person_id: Text, office_id: Text) -> Bool {
+  db.offices.row(office_id) is some(office) and office.editor_ids.has(person_id)
+}
+
+spec fn is_free(db: State, id: Str, name: Bilingual) -> Bool {
+  every other_id: Text {
+    if other_id != id and db.offices.row(other_id) is some(other) {
+      not clash(name, other.profile.name)
+    }
+  }
+}
+
+spec fn clash(name: Bilingual, other: Bilingual) -> Bool {
+  are_alike(name.english, other.english) or are_alike(name.arabic, other.arabic)
+}
+
 // Visitors choose offices by name, so two with the same name would send them to the wrong one.
 fn check_name_is_free(db: State, id: Str, name: Bilingual) {
+  claim succeeds == is_free(db, id, name)
+
   for row in db.offices.all() {
     other = row.value().profile.name
     if row.key() != id
