@@ -15,7 +15,11 @@ pub data Listing {
 }
 
 export query list(user: User?, db: State) -> List<Listing> by anyone {
-  db.offices.all().map(row => listing(db, user, row.key(), row.value()))
+  claim if succeeds {
+    result == db.offices.entries().map(((id, office)) => listing(db, user, id, office))
+  }
+
+  db.offices.all().to_list().map(((id, office)) => listing(db, user, id, office))
 }
 
 export query one(user: User?, db: State, id: Text) -> Listing by anyone {
@@ -23,6 +27,9 @@ export query one(user: User?, db: State, id: Text) -> Listing by anyone {
 }
 
 fn listing(db: State, user: User?, id: Str, office: Office) -> Listing {
+  claim result.schedule == db.hours.row(id)?.schedule
+  claim result.may_edit_hours == (user is some(known) and office.editor_ids.has(known.id))
+
   hours = db.hours.get(id)
   Listing {
     id,

@@ -75,7 +75,7 @@ export query plan(db: State, now: Now, date: Date?, office_ids: List<Text>) -> P
   day = date?.day_number() else calendar.riyadh_day(now)
   chosen = checked(office_ids)
   proof promises.only_the_set_matters(db, chosen, office_ids)
-  others = db.offices.all().keys().filter(id => not chosen.has(id))
+  others = listed_ids(db).filter(id => not chosen.has(id))
   Plan {
     day,
     ramadan: openings.ramadan_for(db, day),
@@ -170,6 +170,14 @@ spec fn is_landmark(db: State, day: Day, landmark: Landmark?) -> Bool {
     some(:possible_eid) => may_be_eid and dates.confirmed is not :both(_)
     none => not may_begin and not may_be_eid
   }
+}
+
+fn listed_ids(db: State) -> List<Text> {
+  claim if succeeds {
+    identical(result, db.offices.entries().map(row => copy row.0))
+  }
+
+  db.offices.all().keys()
 }
 
 // Drops any repeats.
