@@ -96,6 +96,37 @@ test "dates that can't be Ramadan's are refused, with the reason" {
   })
 }
 
+test "possible dates are accepted just when they're near the calculated ones and each has a partner" {
+  calculated = on("2027-02-08")
+  firsts = List.filled_by(9, i => Day(calculated - 4 + i))
+  lasts = List.filled_by(12, i => Day(calculated + 23 + i))
+  for first in runs_of(firsts) {
+    for last in runs_of(lasts) {
+      is_fit = first.all(day => (day - calculated).abs() <= 3)
+        and first.all(day => last.any(other => other - day + 1 is 29 | 30))
+        and last.all(other => first.any(day => other - day + 1 is 29 | 30))
+      typed = PossibleDates {
+        earliest_first: calendar.date_of(first[0]),
+        latest_first: calendar.date_of(first[first.size - 1]),
+        earliest_last: calendar.date_of(last[0]),
+        latest_last: calendar.date_of(last[last.size - 1]),
+      }
+
+      expect (checked(1448, typed, :neither) succeeds) == is_fit
+    }
+  }
+}
+
+// Every run of one or more of these days.
+fn runs_of(days: [Day]) -> List<List<Day>> {
+  var runs = List<List<Day>>()
+  for from in 0..days.size {
+    for until in from + 1..=days.size { runs.push(days[from..until]) }
+  }
+
+  runs
+}
+
 test "a confirmation that's out of turn or impossible is refused, with the reason" {
   play(() => {
     coordinator = signed_in("coordinator")
