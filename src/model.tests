@@ -1,12 +1,20 @@
 // Compares the server with a plain model. Every claim trusts the same definitions of "open" and
 // "possible", so this works those out afresh from SPEC.md and NOTES.md, a whole hour at a time.
+import calls { Edit, Seen }
 import time { Date }
+import server/scenarios { TestClient, anonymous, kill, start }
 import ../share/calendar { Weekday, on }
 import ../share/profile { Bilingual, Profile }
-import ../share/ramadan { Confirmed, Outcome, Ramadan, Range }
+import ../share/ramadan { Confirmed, End, Outcome, Ramadan, Range }
 import ../share/schedule { EidClosure, Holiday, Regime, Schedule, Shift, at }
 import ../share/spans { Span }
-import ./state { Hours, Office, State }
+import ./account { signed_in }
+import ./dates { PossibleDates, entering, taking_back, this_year }
+import ./hours { saving }
+import ./main { play }
+import ./management { named }
+import ./people { id_of, invited }
+import ./state { Event, Hours, Office, State }
 import ./visits { Plan }
 
 // Days are counted from Monday 8 February 2027, which is the calculated 1 Ramadan 1448.
@@ -115,7 +123,7 @@ fn Possible.months(self, announced: [Int]) -> List<Month> {
 
 // ## The answer
 
-const hours: List<Int> = List.filled_by(24, hour => hour)
+const whole_hours: List<Int> = List.filled_by(24, hour => hour)
 
 fn hours_in(spans: [Span]) -> List<Int> {
   var found = List<Int>()
@@ -130,11 +138,13 @@ fn hours_in(spans: [Span]) -> List<Int> {
 // An office is none if it has no hours.
 fn expect_plan(plan: Plan, offices: [Sketch?], months: [Month], day: Int) {
   open = months.map(month => {
-    hours.filter(hour => offices.all(office => office is some(it) and it.is_open(month, day, hour)))
+    whole_hours.filter(
+      hour => offices.all(office => office is some(it) and it.is_open(month, day, hour))
+    )
   })
 
-  certain = hours.filter(hour => not open.is_empty() and open.all(it => it.has(hour)))
-  dependent = hours.filter(hour => not certain.has(hour) and open.any(it => it.has(hour)))
+  certain = whole_hours.filter(hour => not open.is_empty() and open.all(it => it.has(hour)))
+  dependent = whole_hours.filter(hour => not certain.has(hour) and open.any(it => it.has(hour)))
   expect hours_in(plan.together.certain) == certain
   expect hours_in(plan.together.uncertain) == dependent
 
@@ -180,4 +190,164 @@ test "a plan agrees with the model, whatever the hours, the dates and the announ
     months = possible.months([actual.first, actual.last()][..count])
     expect_plan(plan, offices.map(it => some(copy it)), months, day)
   }
+}
+
+// ## The whole server
+
+type Person = coordinator | ann | bo | visitor
+type Desk = permits | archive
+
+type Action =
+  | enter(Possible)
+  | confirm(End, pick: u8)
+  | take_back
+  | publish(Desk, Sketch)
+  | set_editor(Desk, Person, is_editor: Bool)
+  | restart
+
+type Actions = List<Action> where 6 <= it.size <= 12
+
+data Ministry {
+  possible: Possible? = none,
+  announced: List<Int> = [],
+  history: List<Event> = [],
+  editors: List<(Desk, Person)> = [],
+  sketches: List<Sketch?> = [none, none],
+}
+
+fn Ministry.months(self) -> List<Month> { @possible?.months(@announced) else [] }
+
+// One of the listed days for that end, whether or not it's still possible.
+fn Ministry.listed_day(self, end: End, pick: u8) -> Int {
+  possible = @possible else return 0
+  (earliest, latest) = if end is :first { possible.first() } else { possible.last() }
+  earliest + Int(pick) % (latest - earliest + 1)
+}
+
+// Returns whether the action is allowed, and makes it if so.
+fn Ministry.apply(edit self, person: Person, action: Action) -> Bool {
+  if action is not :publish(_, _) and person is not :coordinator { return false }
+  match action {
+    :enter(possible) => {
+      if possible.months(@announced).is_empty() { return false }
+      if @possible.map(it => (it.first(), it.last())) != (possible.first(), possible.last()) {
+        @history.push(:entered(range_of(possible.first()), range_of(possible.last())))
+      }
+
+      @possible = possible
+    }
+    :confirm(end, pick) => {
+      day = @listed_day(end, pick)
+      if @announced.size != Int(end) { return false }
+      if (@possible?.months(@announced + [day]) else []).is_empty() { return false }
+      @announced.push(day)
+      @history.push(:confirmed(end, day_at(day)))
+    }
+    :take_back => {
+      if @announced.pop() is none { return false }
+      @history.push(:taken_back(End.all[@announced.size]))
+    }
+    :publish(desk, sketch) => {
+      if not @editors.has((desk, person)) { return false }
+      @sketches[Int(desk)] = sketch
+    }
+    :set_editor(desk, other, is_editor) => {
+      if is_editor and other is :visitor { return false }
+      @editors.retain(pair => pair != (desk, other))
+      if is_editor { @editors.push((desk, other)) }
+    }
+    :restart => {}
+  }
+
+  true
+}
+
+// `clients` and `person_ids` are in the order of Person, and `office_ids` in that of Desk.
+data Scene { clients: List<TestClient>, person_ids: List<Text>, office_ids: List<Text> }
+
+fn Scene.send(self, person: Person, action: Action, model: Ministry) {
+  client = @clients[Int(person)]
+  match action {
+    :enter(possible) => {
+      _ = client.send(entering(PossibleDates {
+        earliest_first: date_at(possible.first().0),
+        latest_first: date_at(possible.first().1),
+        earliest_last: date_at(possible.last().0),
+        latest_last: date_at(possible.last().1),
+      }))
+    }
+    :confirm(end, pick) => {
+      day = day_at(model.listed_day(end, pick))
+      client.send(Server.dates.confirm(Seen.of(this_year().revision), end, day))
+    }
+    :take_back => client.send(taking_back())
+    :publish(desk, sketch) => _ = client.send(saving(@office_ids[Int(desk)], sketch.schedule()))
+    :set_editor(desk, other, is_editor) => {
+      (id, person_id) = (@office_ids[Int(desk)], @person_ids[Int(other)])
+      client.send(
+        if is_editor {
+          Server.management.add_editor(id, person_id)
+        } else {
+          Server.management.remove_editor(id, person_id)
+        }
+      )
+    }
+    :restart => {}
+  }
+}
+
+// Everyone tries the action in turn, with the coordinator last.
+fn Scene.try_as_everyone(self, action: Action, edit model: Ministry) {
+  for person in reverse Person.all {
+    refusal = refusal_of(() => @send(person, action, model))
+    expect (refusal is none) == model.apply(person, action)
+    expect refusal is none | some(:signed_out | :forbidden | :invalid | :not_found)
+  }
+}
+
+fn refusal_of(call: fn() fails calls.CallError) -> calls.CallErrorKind? {
+  call() catch failure { return failure.kind }
+  none
+}
+
+type NearDay = Int where -3 <= it <= 47
+
+test "the server agrees with the model, whoever tries what" (
+  sketches: [Sketch; 2],
+  possible: Possible,
+  actions: Actions,
+  day: NearDay,
+) with scenarios {
+  set_time_limit(2m)
+  play(() => {
+    (coordinator, (ann, ann_id), (bo, bo_id)) =
+      (signed_in("coordinator"), invited("ann"), invited("bo"))
+    scene = Scene {
+      clients: [copy coordinator, ann, bo, anonymous()],
+      person_ids: [id_of(coordinator, "coordinator"), ann_id, bo_id, "nobody"],
+      office_ids: Desk.all.map(desk => coordinator.send(Server.management.add(named(desk.name)))),
+    }
+
+    opening: List<Action> = [
+      :set_editor(:permits, :ann, true),
+      :set_editor(:archive, :bo, true),
+      :publish(:permits, sketches[0]),
+      :publish(:archive, sketches[1]),
+      :enter(possible),
+    ]
+
+    var model = Ministry {}
+    for action in opening + actions {
+      if action is :restart {
+        kill()
+        start([])
+      } else {
+        scene.try_as_everyone(action, edit model)
+      }
+
+      plan = anonymous().send(Server.visits.plan(date_at(day), scene.office_ids))
+      expect_plan(plan, model.sketches, model.months(), day)
+      expect this_year().newest_first.map(change => change.event) == model.history.reversed()
+    }
+  })
 }
