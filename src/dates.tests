@@ -1,11 +1,10 @@
 import calls { ExportCall }
-import tasks
 import test_tabs { css, open_tab }
 import server/scenarios { TestClient, anonymous, becomes_true, kill, start, wait }
 import ../share/calendar { on }
 import ../share/ramadan { begun, unconfirmed }
 import ./account { signed_in }
-import ./main { play }
+import ./main { at_once, play }
 import ./people { invited }
 
 with scenarios
@@ -157,15 +156,35 @@ test "a late confirmation doesn't undo a newer correction" {
 
 test "of two coordinators who confirm different days at once, exactly one succeeds" {
   play(() => {
-    simulate(only: [], () => {
-      callers = [with_dates(), invited("bo", :coordinator).0]
-      days = ["2027-02-08", "2027-02-09"]
-      attempts = days.map(day => confirming(:first, day))
-      replies = tasks.map_index(2, i => callers[i].post_call(attempts[i]))
-      expect replies.count(reply => reply.status() == 200) == 1
-      winner = if replies[0].status() == 200 { 0 } else { 1 }
-      expect this_year().ramadan == begun(days[winner])
+    callers = [with_dates(), invited("bo", :coordinator).0]
+    days = ["2027-02-08", "2027-02-09"]
+    attempts = days.map(day => confirming(:first, day))
+    statuses = at_once(2, i => callers[i].post_call(attempts[i]).status())
+    expect statuses.count(status => status == 200) == 1
+    winner = if statuses[0] == 200 { 0 } else { 1 }
+    expect this_year().ramadan == begun(days[winner])
+  })
+}
+
+test "a day isn't both confirmed and dropped from the possible ones by two coordinators at once" {
+  play(() => {
+    (first, second) = (with_dates(), invited("bo", :coordinator).0)
+    confirm_9th = confirming(:first, "2027-02-09")
+    drop_9th = entering(possible(("02-08", "02-08"), ("03-08", "03-09")))
+    replies = at_once(2, i => if i == 0 {
+      first.post_call(confirm_9th)
+    } else {
+      second.post_call(drop_9th)
     })
+
+    expect this_year().newest_first.size == 2
+    if replies[0].status() == 200 {
+      expect replies[1].contains("leave out a confirmed date")
+      expect this_year().ramadan == begun("2027-02-09")
+    } else {
+      expect replies[0].contains("have changed since you saw them") and replies[1].status() == 200
+      expect this_year().ramadan?.confirmed == :neither
+    }
   })
 }
 

@@ -1,13 +1,13 @@
 import calls { ExportCall, Seen }
-import tasks
 import test_tabs { css, open_tab }
 import server/scenarios { anonymous, wait }
 import ../share/schedule { EidClosure, civil_service, service_desk }
 import ./account { sign_in_by_form, signed_in }
-import ./main { play }
+import ./main { at_once, play }
 import ./management { Removal, named, office_with_editor }
 import ./offices
 import ./people { id_of }
+import ./visits
 
 with scenarios
 
@@ -56,14 +56,26 @@ test "an office's hours go with it, and can't be saved afterward" {
 
 test "of two saves that began from the same hours, one is kept and the other is refused" {
   play(() => {
-    simulate(only: [], () => {
-      (ann, permits) = office_with_editor("Permits", "ann")
-      schedules = [civil_service(), service_desk()]
-      attempts = schedules.map(schedule => saving(permits, schedule))
-      replies = tasks.map_index(2, i => ann.post_call(attempts[i]))
-      expect replies.count(reply => reply.status() == 200) == 1
-      expect schedule_of(permits) == schedules[if replies[0].status() == 200 { 0 } else { 1 }]
+    (ann, permits) = office_with_editor("Permits", "ann")
+    schedules = [civil_service(), service_desk()]
+    attempts = schedules.map(schedule => saving(permits, schedule))
+    statuses = at_once(2, i => ann.post_call(attempts[i]).status())
+    expect statuses.count(status => status == 200) == 1
+    expect schedule_of(permits) == schedules[if statuses[0] == 200 { 0 } else { 1 }]
+  })
+}
+
+test "hours that are saved as their office is removed aren't left behind" {
+  play(() => {
+    ((ann, permits), coordinator) = (office_with_editor("Permits", "ann"), signed_in("coordinator"))
+    save = saving(permits, civil_service())
+    remove = Server.management.remove(Seen.of(Removal { id: permits, name: named("Permits").name }))
+    statuses = at_once(2, i => {
+      if i == 0 { ann.post_call(save).status() } else { coordinator.post_call(remove).status() }
     })
+
+    expect statuses == [200, 200] or statuses == [404, 200]
+    expect not anonymous().send(Server.visits.plan(none, [permits])).chosen[0].has_hours
   })
 }
 

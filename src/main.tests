@@ -1,4 +1,5 @@
 // Scenes run the real main on a simulated network, disk and clock.
+import tasks
 import server/scenarios
 import ./account { signed_in }  // so that stet eval has it
 
@@ -13,4 +14,9 @@ pub fn play(scene: fn()) {
   ]
 
   scenarios.run(main, settings: settings, scene)
+}
+
+// Makes the calls at the same time, and returns their results. The test runs again for each order.
+pub fn at_once<T: Owned>(count: Size, call: fn(Int) -> T) -> List<T> {
+  simulate(only: [], () => tasks.map_index(count, i => call(i)))
 }

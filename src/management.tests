@@ -1,7 +1,7 @@
 import test_tabs { css, open_tab }
 import server/scenarios { TestClient, anonymous }
 import ./account { signed_in }
-import ./main { play }
+import ./main { at_once, play }
 import ./offices
 import ./people { id_of, invited }
 
@@ -44,6 +44,15 @@ test "no two offices have the same name, in either language" {
       expect coordinator.send(Server.management.add(taken)) fails e and e.kind is :invalid
       expect coordinator.send(renaming) fails e and e.message == "Another office has that name."
     }
+  })
+}
+
+test "of two offices that are added at once with the same name, one is refused" {
+  play(() => {
+    coordinator = signed_in("coordinator")
+    attempts = [named("Permits"), named("permits")].map(it => Server.management.add(it))
+    expect at_once(2, i => coordinator.post_call(attempts[i]).status()).sorted() == [200, 400]
+    expect coordinator.send(Server.offices.list()).size == 1
   })
 }
 

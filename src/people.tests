@@ -1,7 +1,7 @@
 import test_tabs { open_tab }
-import server/scenarios { TestClient, anonymous, checkpoint }
+import server/scenarios { TestClient, anonymous, checkpoint, wait }
 import ./account { mailed_code, signed_in }
-import ./main { play }
+import ./main { at_once, play }
 import ./people
 import ./reset
 import ./roles { Role }
@@ -54,5 +54,54 @@ test "a coordinator can disable another, even the first, but not themselves" wit
     ann.send(Server.people.set_disabled(id_of(ann, "coordinator"), true))
     expect first.send(Server.people.list()) fails e and e.kind is :signed_out
     expect ann.send(Server.people.set_disabled(ann_id, true)) fails e and e.kind is :forbidden
+  })
+}
+
+test "two coordinators who demote or disable each other at once leave one" with scenarios {
+  play(() => {
+    ((ann, ann_id), first) = (invited("ann", :coordinator), signed_in("coordinator"))
+    is_disabling = each(true, false)
+    attempts = [id_of(ann, "coordinator"), ann_id].map(id => {
+      if is_disabling {
+        Server.people.set_disabled(id, true)
+      } else {
+        Server.people.set_role(id, :editor)
+      }
+    })
+
+    callers = [ann, first]
+    statuses = at_once(2, i => callers[i].post_call(attempts[i]).status())
+    expect statuses.count(status => status == 200) == 1
+    for i, caller in callers {
+      expect (caller.send(Server.people.list()) succeeds) == (statuses[i] == 200)
+    }
+  })
+}
+
+test "nobody gets an account without an invitation, or keeps one that was withdrawn"
+    with scenarios {
+  play(() => {
+    (coordinator, since) = (signed_in("coordinator"), checkpoint())
+    coordinator.send(Server.people.invite("ann", "ann@example.com", :editor))
+    code = mailed_code("ann", since)
+    coordinator.send(Server.people.withdraw(id_of(coordinator, "ann")))
+    expect anonymous().send(Server.reset.set_password(code, "a-password")) fails _
+
+    anonymous().send(Server.reset.send_link("bo@example.com"))
+    wait(1m)
+    expect since.outgoing_calls("MAIL bo@example.com").is_empty()
+    expect coordinator.send(Server.people.list()).map(it => copy it.email)
+      == ["coordinator@example.com"]
+  })
+}
+
+test "inviting someone who has an account doesn't change their role or name" with scenarios {
+  play(() => {
+    (coordinator, _) = (signed_in("coordinator"), invited("ann"))
+    everyone = coordinator.send(Server.people.list())
+    (email, role) =
+      each(("ann@example.com", Role.coordinator), ("coordinator@example.com", Role.editor))
+    expect coordinator.send(Server.people.invite("Other", email, role)) fails _
+    expect coordinator.send(Server.people.list()) == everyone
   })
 }
