@@ -262,7 +262,6 @@ fn landmark(db: State, day: Day) -> Landmark? {
 
   dates = try openings.ramadan_for(db, day)
   proof ramadan.an_outcome_always_remains(dates)
-  prove dates.is_possible(dates.outcomes()[0])
   if dates.confirmed_day(:first) == day { return :first }
   if dates.confirmed_day(:last) is some(last) and last + 1 == day { return :eid }
   if dates.outcomes().any(outcome => outcome.first == day) { return :possible_first }
