@@ -31,6 +31,11 @@ pub data Year {
 
 // With no year, this gives the Ramadan that's under way, or else the next one.
 export query of_year(db: State, now: Now, year: HijriYear?) -> Year by anyone {
+  claim if succeeds {
+    result.revision.year == (year else result.revision.year)
+      and result.ramadan == db.ramadans.row(result.revision.year)
+  }
+
   shown = year else calendar.year_ahead(calendar.riyadh_day(now)) else fail calls.not_found()
   saved = db.ramadans.get(shown)
   entries = db.history.all().under(shown).reversed().values()

@@ -60,6 +60,29 @@ test "dates are entered, confirmed and corrected, and a restart keeps them and t
   })
 }
 
+test "each year has its own history, which says when each change was made" {
+  play(() => {
+    (began, coordinator) = (Clock.now(), with_dates())
+    wait(10m)
+    next = PossibleDates {
+      earliest_first: calendar.date_of(on("2028-01-28")),
+      latest_first: calendar.date_of(on("2028-01-28")),
+      earliest_last: calendar.date_of(on("2028-02-25")),
+      latest_last: calendar.date_of(on("2028-02-26")),
+    }
+
+    _ = coordinator.send(Server.dates.enter(1449, Edit.of(none, some(next))))
+    wait(10m)
+    coordinator.send(confirming(:first, "2027-02-08"))
+    wait(10m)
+    expected: List<(HijriYear, List<Int>)> = [(1448, [20, 0]), (1449, [10]), (1450, [])]
+    for (year, minutes) in expected {
+      history = anonymous().send(Server.dates.of_year(year)).newest_first
+      expect history.map(change => (change.at - began).ms() / 60_000) == minutes
+    }
+  })
+}
+
 test "neither an editor nor a visitor can enter, confirm or take back a date" {
   play(() => {
     with_dates().send(confirming(:first, "2027-02-08"))

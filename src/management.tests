@@ -113,3 +113,14 @@ test "someone whose invitation is withdrawn can't be made an editor" {
       and e.message == "That person has no account."
   })
 }
+
+test "withdrawing an invitation leaves an office's other editors as they were" {
+  play(() => {
+    ((ann, permits), coordinator) = (office_with_editor("Permits", "ann"), signed_in("coordinator"))
+    coordinator.send(Server.people.invite("bo", "bo@example.com", :editor))
+    bo_id = id_of(coordinator, "bo")
+    coordinator.send(Server.management.add_editor(permits, bo_id))
+    coordinator.send(Server.people.withdraw(bo_id))
+    expect ann.send(Server.offices.one(permits)).may_edit_hours
+  })
+}
