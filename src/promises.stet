@@ -42,16 +42,17 @@ pub spec fn depends(db: State, ids: [Text], day: Day, minute: Int) -> Bool {
 // Whether this has just the certain times, and apart from them just the dependent ones, each with
 // just the remaining dates under which it works.
 pub spec fn is_answer(db: State, ids: [Text], day: Day, answer: Availability) -> Bool {
-  every minute in 0..minutes_in_day {
-    covers(answer.certain, minute) == is_certain(db, ids, day, minute)
-      and covers(answer.uncertain, minute) == depends(db, ids, day, minute)
-      and every outcome: Outcome {
-        offers(answer.branches, outcome, minute)
-          == (depends(db, ids, day, minute)
-            and remains(db, day, outcome)
-            and are_open(db, ids, day, outcome, minute))
-      }
-  }
+  answer.branches.all(branch => not branch.outcomes.is_empty())
+    and every minute in 0..minutes_in_day {
+      covers(answer.certain, minute) == is_certain(db, ids, day, minute)
+        and covers(answer.uncertain, minute) == depends(db, ids, day, minute)
+        and every outcome: Outcome {
+          offers(answer.branches, outcome, minute)
+            == (depends(db, ids, day, minute)
+              and remains(db, day, outcome)
+              and are_open(db, ids, day, outcome, minute))
+        }
+    }
 }
 
 // Nobody who comes at a certain time finds a door shut, however the nearest Ramadan turns out, and

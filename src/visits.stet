@@ -172,6 +172,7 @@ spec fn is_landmark(db: State, day: Day, landmark: Landmark?) -> Bool {
   }
 }
 
+// The claim lets privacy.stet see that a plan depends on the offices' ids, and not their editors.
 fn listed_ids(db: State) -> List<Text> {
   claim if succeeds {
     identical(result, db.offices.entries().map(row => copy row.0))
