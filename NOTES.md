@@ -9,7 +9,7 @@
 Who may do what:
 - Anyone can read the directory, see Ramadan's dates and plan a visit, with no account.
 - Only a coordinator can enter Ramadan's possible dates, confirm one, or take a confirmation back.
-- Only an office's own editors can change its hours.
+- Only an office's own editors can change its hours. Becoming an existing office's editor is a change of its own, which has to come first.
 - Only a coordinator can add, rename or remove an office, choose its editors, or invite people.
 - Only a coordinator can see people's email addresses, or who edits an office.
 
@@ -22,7 +22,8 @@ What visitors are told:
 Ramadan's dates:
 - Ramadan has 29 or 30 days, and at least one pair of dates always remains possible.
 - A confirmed date is one of the possible ones, and stays until it's taken back.
-- Every change to the dates goes in a public history, which nobody can alter.
+- One change enters the possible dates, confirms one day or takes one back, and never does two of those.
+- Every change to the dates goes in a public history, which says what changed and when, and which nobody can alter.
 
 ## Other rules
 - Dates and times are Riyadh's, wherever the reader is.
