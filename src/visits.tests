@@ -114,11 +114,7 @@ test "a visitor chooses a date and offices, and sees the two kinds of time apart
     tab = open_tab("/")
     expect tab.value("Date") == "2027-03-01"
       and tab.has_text(css("#obstacle"), "Choose the offices")
-    for name in ["Permits", "Desk"] {
-      tab.type("Offices to see", name)
-      tab.click(role(:option, name))
-    }
-
+    for name in ["Permits", "Desk"] { pick_by_name(tab, name) }
     tab.type("Date", "2027-02-08")
     tab.press("enter")
     tab.reload()
@@ -135,6 +131,23 @@ test "a visitor chooses a date and offices, and sees the two kinds of time apart
     ]
 
     expect tab.has_text(css("#depends p"), "The first day should have been announced by now")
+  })
+}
+
+fn pick_by_name(tab: BrowserTab, name: Str) {
+  tab.type("Offices to see", name)
+  tab.click(role(:option, name))
+}
+
+test "an office stays chosen if the next is picked before the plan has come" with test_tabs {
+  play(() => {
+    _ = (two_offices(), with_dates())
+    tab = planner("2027-03-02", [])
+    tab.set_network(:late_reply(1500ms), only: "/_calls/visits/plan")
+    pick_by_name(tab, "Permits")
+    pick_by_name(tab, "Desk")
+    wait(5s)
+    expect tab.texts(css("#certain b")) == ["11:00 AM – 3:00 PM"]
   })
 }
 
