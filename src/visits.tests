@@ -151,6 +151,50 @@ test "an office stays chosen if the next is picked before the plan has come" wit
   })
 }
 
+type Stop = permits | desk | archive
+
+// A press adds an office that the screen shows as not chosen, and otherwise takes it off.
+type Move = in_picker(Stop) | in_chart(Stop) | catch_up
+type Moves = List<Move> where 4 <= it.size <= 10
+
+test "a visit has the offices that were asked for, however far behind the screen was" (moves: Moves)
+    with test_tabs {
+  set_time_limit(2m)
+  play(() => {
+    coordinator = with_dates()
+    for stop in Stop.all {
+      _ = coordinator.send(Server.management.add(named(stop.name)))
+    }
+
+    tab = planner("2027-03-02", [])
+    var wanted = List<Text>()
+    for move in moves + [Move.catch_up] {
+      if move is :in_picker(stop) | :in_chart(stop) {
+        tab.set_network(:offline)
+        name = stop.name
+        if tab.is_visible("Take {name} off my visit") {
+          tab.click(
+            if move is :in_chart(_) { "Take {name} off my visit" } else { "Remove: {name}" }
+          )
+          wanted.retain(other => other != name)
+        } else {
+          if move is :in_chart(_) {
+            tab.click("Add {name} to my visit")
+          } else {
+            pick_by_name(tab, name)
+          }
+
+          if not wanted.has(name) { wanted.push(name) }
+        }
+      } else {
+        tab.set_network(:ok)
+        wait(10s)
+        expect tab.texts(css("#chosen .name a")) == wanted
+      }
+    }
+  })
+}
+
 test "an open plan turns certain when the coordinator confirms Eid" with test_tabs {
   play(() => {
     (ids, coordinator) = (two_offices(), with_dates())
