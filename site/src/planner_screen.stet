@@ -15,11 +15,13 @@ import ./words { office_name }
 view PlannerScreen(edit date: Date? = none, edit offices: Text = "") at "/" in Shell {
   live plan = await Server.visits.plan(@date, ids_in(@offices))
 
-  fn toggle(id: Text) {
-    var ids = ids_in(@offices)
-    if ids.has(id) { ids.retain(other => other != id) } else { ids.push(id) }
-    @offices = ids.join(",")
+  // The plan on the screen may be behind the address, so a press only says which office it's for.
+  fn add(id: Text) {
+    ids = ids_in(@offices)
+    if not ids.has(id) { @offices = (ids + [id]).join(",") }
   }
+
+  fn drop(id: Text) { @offices = ids_in(@offices).filter(other => other != id).join(",") }
 
   <title>{translate("Plan a visit")}</title>
   <div class="welcome">
@@ -37,7 +39,7 @@ view PlannerScreen(edit date: Date? = none, edit offices: Text = "") at "/" in S
   </div>
   <div class="planner">
     <div class="column">
-      <OfficePicker plan={@plan} on.choose={@offices = value.join(",")}/>
+      <OfficePicker plan={@plan} on.add={add(value)} on.drop={drop(value)}/>
       <label>
         {translate("Date")}
         <input
@@ -58,7 +60,7 @@ view PlannerScreen(edit date: Date? = none, edit offices: Text = "") at "/" in S
     <div class="column">
       <Answer plan={@plan} on.pick={@date = calendar.date_of(value)}/>
       if not @plan.outcomes.is_empty() {
-        <div class="chart stack"><Timeline plan={@plan} on.toggle={toggle(value)}/></div>
+        <div class="chart stack"><Timeline plan={@plan} on.add={add(value)} on.drop={drop(value)}/></div>
       }
     </div>
   </div>
@@ -68,19 +70,30 @@ fn ids_in(offices: Str) -> List<Text> {
   offices.split(',').list().filter(id => not id.is_empty()).map(id => Text(id))
 }
 
-view OfficePicker(plan: Plan, on.choose: List<Text>) {
+view OfficePicker(plan: Plan, on.add: Text, on.drop: Text) {
   var search = ""
   live matches = words.by_name(plan.others).filter(office => is_match(office, @search))
+  live shown = plan.chosen.map(office => option(office))
+
+  fn change_to(picked: [Option]) {
+    for it in @shown {
+      if not picked.has(it) { on.drop(it.value) }
+    }
+
+    for it in picked {
+      if not @shown.has(it) { on.add(it.value) }
+    }
+  }
 
   <div class="office-picker">
     <label for="offices">{translate("Offices to see")}</label>
     <combobox.MultiSelect
       id="offices"
       placeholder={if plan.chosen.is_empty() { translate("Search by name") } else { "" }}
-      chosen={plan.chosen.map(office => option(office))}
+      chosen={@shown}
       options={@matches.map(office => option(office))}
       on.search={@search = value}
-      on.change={on.choose(value.map(chosen => copy chosen.value))}
+      on.change={change_to(value)}
     />
   </div>
 }

@@ -18,8 +18,8 @@ table Say               | text: Literal? {
 
 Say is translated
 
-// `on.toggle` is given the id of an office to add to the visit or take off it.
-pub view Timeline(plan: Plan, on.toggle: Text) {
+// `on.add` and `on.drop` are given the id of an office to add to the visit, or to take off it.
+pub view Timeline(plan: Plan, on.add: Text, on.drop: Text) {
   live axis = axis_for(plan.chosen + plan.others)
   live now: Int? = if plan.day == clock.today and @axis.has(clock.minute) {
     clock.minute
@@ -41,7 +41,7 @@ pub view Timeline(plan: Plan, on.toggle: Text) {
             axis={@axis}
             now={@now}
             is_chosen={true}
-            on.toggle={on.toggle(office.id)}
+            on.press={on.drop(office.id)}
           />
         }
         if plan.chosen.size > 1 {
@@ -71,7 +71,7 @@ pub view Timeline(plan: Plan, on.toggle: Text) {
             axis={@axis}
             now={@now}
             is_chosen={false}
-            on.toggle={on.toggle(office.id)}
+            on.press={on.add(office.id)}
           />
         }
       </ul>
@@ -111,7 +111,7 @@ view Hours(axis: Span) {
   </div>
 }
 
-view OfficeRow(office: OfficeDay, axis: Span, now: Int?, is_chosen: Bool, on.toggle) {
+view OfficeRow(office: OfficeDay, axis: Span, now: Int?, is_chosen: Bool, on.press) {
   live name = office_name(office)
 
   <li class="lane">
@@ -128,7 +128,7 @@ view OfficeRow(office: OfficeDay, axis: Span, now: Int?, is_chosen: Bool, on.tog
       class="icon small"
       class.ghost={is_chosen}
       aria-label={say(if is_chosen { :drop(@name) } else { :add(@name) })}
-      on.click={on.toggle()}
+      on.click={on.press()}
     >
       if is_chosen { <Icon name={icons.x}/> } else { <Icon name={icons.plus}/> }
     </button>
