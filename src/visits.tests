@@ -151,6 +151,22 @@ test "an office stays chosen if the next is picked before the plan has come" wit
   })
 }
 
+// The ids of offices that have left the directory, which still count toward a visit's 30.
+fn unlisted(count: Size) -> List<Text> { List.filled_by(count, i => "gone-{i}") }
+
+test "a 31st office is refused, and the planner goes on working" with test_tabs {
+  play(() => {
+    _ = (two_offices(), with_dates())
+    tab = planner("2027-03-02", unlisted(30))
+    tab.click("Add Desk to my visit")
+    expect tab.has_text(css("body"), "Choose up to 30 offices for one visit.")
+    tab.click("Plan for Thu Mar 11")
+    expect tab.texts(css(".answer h2")) == ["Thursday, March 11, 2027"]
+    tab.reload()
+    expect tab.count(css("#chosen .name")) == 30
+  })
+}
+
 type Stop = permits | desk | archive
 
 // A press adds an office that the screen shows as not chosen, and otherwise takes it off.
