@@ -173,8 +173,13 @@ type Stop = permits | desk | archive
 type Move = in_picker(Stop) | in_chart(Stop) | catch_up
 type Moves = List<Move> where 4 <= it.size <= 10
 
-test "a visit has the offices that were asked for, however far behind the screen was" (moves: Moves)
-    with test_tabs {
+// How many more offices the visit can take at the start.
+type Room = Int where 1 <= it <= 3
+
+test "a visit has the offices that were asked for, however far behind the screen was" (
+  moves: Moves,
+  room: Room,
+) with test_tabs {
   set_time_limit(2m)
   play(() => {
     coordinator = with_dates()
@@ -182,7 +187,7 @@ test "a visit has the offices that were asked for, however far behind the screen
       _ = coordinator.send(Server.management.add(named(stop.name)))
     }
 
-    tab = planner("2027-03-02", [])
+    tab = planner("2027-03-02", unlisted(30 - room))
     var wanted = List<Text>()
     for move in moves + [Move.catch_up] {
       if move is :in_picker(stop) | :in_chart(stop) {
@@ -200,11 +205,15 @@ test "a visit has the offices that were asked for, however far behind the screen
             pick_by_name(tab, name)
           }
 
-          if not wanted.has(name) { wanted.push(name) }
+          if not wanted.has(name) and wanted.size < room { wanted.push(name) }
         }
       } else {
         tab.set_network(:ok)
         wait(10s)
+        expect tab.texts(css("#chosen .name a")) == wanted
+
+        // What's in the address is what's shown, and is a plan that the server accepts.
+        tab.reload()
         expect tab.texts(css("#chosen .name a")) == wanted
       }
     }
