@@ -4,6 +4,9 @@ import ./ramadan { Outcome, Ramadan }
 import ./schedule { Schedule }
 import ./spans { Span, covers, minutes_in_day, spans_where }
 
+// How many offices one visit can have, which bounds the work that one call can ask for.
+pub const most_offices = 30
+
 // The times that are added to the certain ones if Ramadan turns out in any of these ways.
 pub data Branch { outcomes: List<Outcome>, spans: List<Span> }
 

@@ -2,7 +2,7 @@
 import calls
 import time { Date, YearMonth }
 import server/backend { Now }
-import ../share/availability { Availability }
+import ../share/availability { Availability, most_offices }
 import ../share/calendar { Day }
 import ../share/profile { Profile }
 import ../share/ramadan { Outcome, Ramadan }
@@ -11,9 +11,6 @@ import ../share/spans { covers, minutes_in_day }
 import ./openings
 import ./promises { depends, is_answer, is_certain, remains }
 import ./state { State }
-
-// This bounds the work that one call can ask for.
-const most_offices = 30
 
 // How many days ahead to look for another day with a certain time.
 const days_to_search = 60

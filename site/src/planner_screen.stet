@@ -3,6 +3,8 @@ import messages { translate }
 import text_search
 import time { Date }
 import widgets/combobox { Option }
+import widgets/toasts
+import ../../share/availability { most_offices }
 import ../../share/calendar
 import ../../src/visits { OfficeDay, Plan }
 import ./answer { Answer }
@@ -18,7 +20,12 @@ view PlannerScreen(edit date: Date? = none, edit offices: Text = "") at "/" in S
   // The plan on the screen may be behind the address, so a press only says which office it's for.
   fn add(id: Text) {
     ids = ids_in(@offices)
-    if not ids.has(id) { @offices = (ids + [id]).join(",") }
+    if ids.has(id) { return }
+    if ids.size < most_offices {
+      @offices = (ids + [id]).join(",")
+    } else {
+      toasts.show(translate("Choose up to 30 offices for one visit."), kind: :warning)
+    }
   }
 
   fn drop(id: Text) { @offices = ids_in(@offices).filter(other => other != id).join(",") }
