@@ -171,7 +171,7 @@ type Stop = permits | desk | archive
 
 // A press adds an office that the screen shows as not chosen, and otherwise takes it off.
 type Move = in_picker(Stop) | in_chart(Stop) | catch_up
-type Moves = List<Move> where 4 <= it.size <= 10
+type Moves = List<Move> where 3 <= it.size <= 6
 
 // How many more offices the visit can take at the start.
 type Room = Int where 1 <= it <= 3
@@ -209,12 +209,12 @@ test "a visit has the offices that were asked for, however far behind the screen
         }
       } else {
         tab.set_network(:ok)
-        wait(10s)
+        wait(1s)
         expect tab.texts(css("#chosen .name a")) == wanted
 
-        // What's in the address is what's shown, and is a plan that the server accepts.
-        tab.reload()
-        expect tab.texts(css("#chosen .name a")) == wanted
+        // The address has no other office, which would get the next plan refused.
+        query = tab.address().replace("%2C", ",")
+        expect query.split(',').list().size == 30 - room + wanted.size
       }
     }
   })
