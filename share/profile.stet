@@ -18,3 +18,4 @@ expect Bilingual { english: "Archive", arabic: "الأرشيف" }.in_language("a
 expect Bilingual { english: "Archive", arabic: "الأرشيف" }.in_language("en") == "Archive"
 expect Bilingual { english: "Archive" }.in_language("ar") == "Archive"
 expect Bilingual { arabic: "الأرشيف" }.in_language("en") == "الأرشيف"
+expect Bilingual { english: "Archive", arabic: "\u{200f}" }.in_language("ar") == "Archive"

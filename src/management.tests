@@ -47,6 +47,22 @@ test "no two offices have the same name, in either language" {
   })
 }
 
+test "an office can't be given a name that visitors would see as another's" {
+  play(() => {
+    coordinator = signed_in("coordinator")
+    _ = coordinator.send(Server.management.add(named("Legal Affairs", "الشؤون القانونية")))
+    _ = coordinator.send(Server.management.add(named("", "الأرشيف")))
+    twin = each(
+      named("الأرشيف"),  // in the other language's field
+      named("Legal  Affairs"),
+      named("Law", "الشؤون القانونية\u{200f}"),  // with the direction mark that a paste can bring
+    )
+
+    expect coordinator.send(Server.management.add(twin)) fails e
+      and e.message == "Another office has that name."
+  })
+}
+
 test "of two offices that are added at once with the same name, one is refused" {
   play(() => {
     coordinator = signed_in("coordinator")
