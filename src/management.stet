@@ -86,8 +86,11 @@ spec fn is_free(db: State, id: Str, name: Bilingual) -> Bool {
   }
 }
 
+// Whether a reader of any language is shown names that are alike.
 spec fn clash(name: Bilingual, other: Bilingual) -> Bool {
-  are_alike(name.english, other.english) or are_alike(name.arabic, other.arabic)
+  any language: Text {
+    are_alike(name.in_language(language), other.in_language(language))
+  }
 }
 
 // Visitors choose offices by name, so two with the same name would send them to the wrong one.

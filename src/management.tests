@@ -63,6 +63,59 @@ test "an office can't be given a name that visitors would see as another's" {
   })
 }
 
+table Wording | text: Str {
+  nothing     | ""
+  legal       | "Legal Affairs"
+  archive     | "قسم الأرشيف"
+  records     | "قسم السجلات"
+}
+
+// Each is a way to type or paste a name that leaves it reading the same.
+table Disguise   | from: Str | to: Str {
+  capital        | "e"       | "E"
+  second_space   | " "       | "  "
+  no_break_space | " "       | "\u{a0}"
+  direction_mark | " "       | "\u{200f} \u{200e}"
+  soft_hyphen    | "ff"      | "f\u{ad}f"
+  ligature       | "ff"      | "\u{fb00}"
+  stretched      | "قس"      | "قـــس"
+  initial_form   | "ق"       | "\u{fed7}"
+}
+
+data Typed { wording: Wording, disguises: List<Disguise> }
+
+fn Typed.text(self) -> Text {
+  var text = " {@wording.text}"
+  for disguise in Disguise.all {
+    if @disguises.has(disguise) { text = text.replace(disguise.from, disguise.to) }
+  }
+
+  text
+}
+
+data TypedName { english: Typed, arabic: Typed }
+  where english.wording is not :nothing or arabic.wording is not :nothing
+
+fn TypedName.profile(self) -> Profile { named(@english.text(), @arabic.text()) }
+
+// What an English reader sees, and what an Arabic reader does.
+fn TypedName.seen(self) -> (Wording, Wording) {
+  match (@english.wording, @arabic.wording) {
+    (:nothing, only) | (only, :nothing) => (only, only)
+    (english, arabic) => (english, arabic)
+  }
+}
+
+test "a name is refused just when some reader would see it as another office's" (
+  listed: TypedName,
+  new: TypedName,
+) {
+  var db = State {}
+  db.offices.put("listed", Office { profile: listed.profile() })
+  is_twin = new.seen().0 == listed.seen().0 or new.seen().1 == listed.seen().1
+  expect (check_name_is_free(db, "new", new.profile().name) succeeds) == not is_twin
+}
+
 test "of two offices that are added at once with the same name, one is refused" {
   play(() => {
     coordinator = signed_in("coordinator")
