@@ -1,4 +1,5 @@
 // What an office is called, and where to find it.
+import unicode
 
 pub type Phrase = Text where it.char_count() <= 100, "Keep this to 100 characters."
 
@@ -10,8 +11,18 @@ pub data Profile { name: Bilingual, location: Bilingual }
     "Enter the office's name in at least one language."
 
 pub fn Bilingual.in_language(self, language: Str) -> Text {
-  prefers_arabic = language.starts_with("ar") and not @arabic.is_blank()
-  if prefers_arabic or @english.is_blank() { @arabic } else { @english }
+  prefers_arabic = language.starts_with("ar") and not visible(@arabic).is_blank()
+  if prefers_arabic or visible(@english).is_blank() { @arabic } else { @english }
+}
+
+// Leaves out what isn't drawn, such as the direction marks that come with pasted Arabic.
+pub fn visible(text: Str) -> Text {
+  var shown = ""
+  for character in text.chars {
+    if not unicode.is_default_ignorable(character) { shown.push_char(character) }
+  }
+
+  shown
 }
 
 expect Bilingual { english: "Archive", arabic: "الأرشيف" }.in_language("ar") == "الأرشيف"

@@ -100,12 +100,20 @@ fn check_name_is_free(db: State, id: Str, name: Bilingual) {
   for row in db.offices.all() {
     other = row.value().profile.name
     if row.key() != id
-        and (are_alike(name.english, other.english) or are_alike(name.arabic, other.arabic)) {
+        and (are_alike(name.in_language("en"), other.in_language("en"))
+          or are_alike(name.in_language("ar"), other.in_language("ar"))) {
       fail calls.invalid("Another office has that name.")
     }
   }
 }
 
-fn are_alike(name: Str, other: Str) -> Bool {
-  not name.is_blank() and unicode.name_key(name) == unicode.name_key(other)
+fn are_alike(name: Str, other: Str) -> Bool { as_read(name) == as_read(other) }
+
+// The Arabic character that only stretches a word.
+const tatweel = "\u{640}"
+
+// A name without its case, its spacing or the shapes of its letters.
+fn as_read(name: Str) -> Text {
+  letters = unicode.nfkc(profile.visible(name)).replace(tatweel, "")
+  unicode.name_key(unicode.words(letters).join(" "))
 }
