@@ -299,6 +299,25 @@ test "an early confirmation is warned of, and a late one isn't made by the clock
   })
 }
 
+test "an announcement that may come on either of two evenings isn't overdue after the first"
+    with test_tabs {
+  play(() => {
+    tab = signed_in("coordinator").open_tab("/ramadan?year=1449")
+    tab.click("Save the dates")  // The form suggests 27, 28 or 29 January 2028.
+    tab.close()
+
+    // If the month begins on the 29th, the moon is looked for on the 27th, which is today.
+    wait(332 * 24h)
+    expect open_tab("/ramadan").texts(css(".announcement p")) == [
+      "The first day should be announced on the evening of Wed Jan 26 or Thu Jan 27.",
+      "The last day should be announced on the evening of Thu Feb 24, Fri Feb 25, or Sat Feb 26.",
+    ]
+
+    wait(24h)
+    expect open_tab("/ramadan").has_text(css("#end-first"), "should have been announced by now")
+  })
+}
+
 test "a confirmation whose reply is lost is recorded once" with test_tabs {
   play(() => {
     tab = with_dates().open_tab("/ramadan")
