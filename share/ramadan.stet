@@ -95,9 +95,20 @@ pub fn Ramadan.range(self, end: End) -> Range {
   if end is :first { @first } else { @last }
 }
 
+// The moon is looked for on the evening of a month's 29th day, and the next month begins one or two
+// days later. An outcome doesn't say how long Sha'ban was.
+spec fn Outcome.may_be_announced_on(self, end: End, evening: Int) -> Bool {
+  if end is :first { 1 <= @first - evening <= 2 } else { evening - @first + 1 == 29 }
+}
+
 // The earliest day on whose evening the new moon could be announced. A month begins on the next
 // day.
 pub fn Ramadan.sighting_day(self, end: End) -> Int {
+  // However the month turns out, nobody is told to expect its announcement on the wrong evening.
+  claim every outcome: Outcome {
+    if @is_possible(outcome) { outcome.may_be_announced_on(end, result) }
+  }
+
   earliest = days_of(@outcomes(), end).first() else panic("an outcome always remains")
   if end is :first { earliest - 1 } else { earliest }
 }
