@@ -101,16 +101,53 @@ spec fn Outcome.may_be_announced_on(self, end: End, evening: Int) -> Bool {
   if end is :first { 1 <= @first - evening <= 2 } else { evening - @first + 1 == 29 }
 }
 
-// The earliest day on whose evening the new moon could be announced. A month begins on the next
-// day.
-pub fn Ramadan.sighting_day(self, end: End) -> Int {
-  // However the month turns out, nobody is told to expect its announcement on the wrong evening.
+// The days on whose evenings the new moon could be announced.
+pub fn Ramadan.sighting_days(self, end: End) -> Range {
+  // However the month turns out, nobody is told to expect its announcement on the wrong evenings.
   claim every outcome: Outcome {
-    if @is_possible(outcome) { outcome.may_be_announced_on(end, result) }
+    if @is_possible(outcome) {
+      any evening in result.earliest..=result.latest { outcome.may_be_announced_on(end, evening) }
+    }
   }
 
-  earliest = days_of(@outcomes(), end).first() else panic("an outcome always remains")
-  if end is :first { earliest - 1 } else { earliest }
+  // Nor are they told to wait for an evening that's been ruled out.
+  claim every evening in result.earliest..=result.latest {
+    any outcome: Outcome {
+      @is_possible(outcome) and outcome.may_be_announced_on(end, evening)
+    }
+  }
+
+  earliest = @confirmed_day(:first) else @first.earliest
+  latest = @confirmed_day(:first) else @first.latest
+  evenings = match end {
+    :first => Range { earliest: earliest - 1, latest: max(earliest - 1, latest - 2) }
+    :last => Range { earliest: earliest + 28, latest: latest + 28 }
+  }
+
+  prove every outcome: Outcome {
+    if @is_possible(outcome) {
+      any evening in evenings.earliest..=evenings.latest {
+        outcome.may_be_announced_on(end, evening)
+      }
+    }
+  } by {
+    prove outcome.may_be_announced_on(
+      end,
+      if end is :first { min(outcome.first - 1, evenings.latest) } else { outcome.first + 28 },
+    )
+  }
+
+  prove every evening in evenings.earliest..=evenings.latest {
+    any outcome: Outcome {
+      @is_possible(outcome) and outcome.may_be_announced_on(end, evening)
+    }
+  } by {
+    first = if end is :first { evening + 1 } else { evening - 28 }
+    outcome = Outcome { first, last: @confirmed_day(:last) else max(first + 28, @last.earliest) }
+    prove @is_possible(outcome) and outcome.may_be_announced_on(end, evening)
+  }
+
+  evenings
 }
 
 pub fn Ramadan.confirmed_day(self, end: End) -> Day? {

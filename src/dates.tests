@@ -353,7 +353,9 @@ test "next year's dates are entered apart from this year's" with test_tabs {
     tab.click("1449")
     tab.click("Save the dates")
     expect tab.texts(css("#end-first b")) == ["Thu Jan 27", "Fri Jan 28", "Sat Jan 29"]
-    expect tab.is_visible("The first day should be announced on the evening of Wed Jan 26.")
+    expect tab.is_visible(
+      "The first day should be announced on the evening of Wed Jan 26 or Thu Jan 27."
+    )
     expect this_year().ramadan == unconfirmed()
   })
 }

@@ -230,7 +230,7 @@ test "an open plan turns certain when the coordinator confirms Eid" with test_ta
       "If Eid is on Wed Mar 10 or Thu Mar 11",
       "11:00 AM – 4:00 PM",
       "9:00 PM – midnight",
-      "The last day should be announced on the evening of Mon Mar 8.",
+      "The last day should be announced on the evening of Mon Mar 8 or Tue Mar 9.",
     ]
 
     coordinator.send(confirming(:first, "2027-02-08"))

@@ -7,7 +7,7 @@ import ../../share/calendar { Day }
 import ../../share/ramadan { End, Ramadan }
 import ../../src/dates { Revision }
 import ./clock
-import ./words { day_text, full_day_text }
+import ./words { day_text, either_day_text, full_day_text }
 
 table Say                       | text: Literal? {
   expected(end: End, day: Text) | `{end, select, first {The first day} other {The last day}} should be announced on the evening of {day}.`
@@ -23,8 +23,9 @@ Say is translated
 
 // Says when to expect the announcement of an end that isn't confirmed.
 pub fn expectation_text(dates: Ramadan, end: End, today: Day) -> Text {
-  evening = dates.sighting_day(end)
-  if today > evening { say(:overdue(end)) } else { say(:expected(end, day_text(evening))) }
+  evenings = dates.sighting_days(end)
+  if today > evenings.latest { return say(:overdue(end)) }
+  say(:expected(end, either_day_text(evenings.days())))
 }
 
 pub view AnnouncementCard(dates: Ramadan, end: End, revision: Revision, may_confirm: Bool) {
@@ -98,7 +99,7 @@ pub view AnnouncementCard(dates: Ramadan, end: End, revision: Revision, may_conf
 
 fn consequences(dates: Ramadan, end: End, day: Day, today: Day) -> Text {
   var sentences = List<Text>()
-  evening = dates.sighting_day(end)
+  evening = dates.sighting_days(end).earliest
   if today < evening { sentences.push(say(:too_early(day_text(evening)))) }
   if end is :last { sentences.push(say(:eid_follows(day_text(day + 1)))) }
   sentences.push(

@@ -76,7 +76,7 @@ fn what_is_due(year: Year, today: Day) -> Text? {
   }
 
   end = try dates.awaited()
-  if today < dates.sighting_day(end) {
+  if today < dates.sighting_days(end).earliest {
     none
   } else {
     announcement.expectation_text(dates, end, today)
