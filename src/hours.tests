@@ -174,6 +174,43 @@ test "a save from an older screen keeps what was changed meanwhile" with test_ta
   })
 }
 
+test "unsaved hours come back whole after a look at another screen, or a reload" with test_tabs {
+  play(() => {
+    (ann, permits) = office_with_editor("Permits", "ann")
+    if each(true, false) { _ = ann.send(saving(permits, civil_service())) }
+    tab = ann.open_tab("/offices/{permits}/hours")
+    tab.click(css("#ramadan button[aria-label='Remove this row']"))
+    tab.type("Through this day of Shawwal", "7")
+    tab.click("Add a closure")
+    tab.type("From", "2027-09-23")
+    tab.type("Through", "2027-09-23")
+    if each(true, false) {
+      tab.click("Ramadan dates")
+      tab.back()
+    } else {
+      tab.reload()
+    }
+
+    tab.click("Save the hours")
+    saved = schedule_of(permits) else panic("nothing was saved")
+    expect saved.ramadan.is_empty() and saved.eid?.through_shawwal_day == 7
+    expect saved.holidays.map(it => "{it.from} {it.through}") == ["2027-09-23 2027-09-23"]
+  })
+}
+
+test "hours that were canceled or saved don't come back as a draft" with test_tabs {
+  play(() => {
+    (ann, permits) = office_with_editor("Permits", "ann")
+    _ = ann.send(saving(permits, service_desk()))
+    tab = ann.open_tab("/offices/{permits}/hours")
+    tab.type("Through this day of Shawwal", "7")
+    tab.click(each("Cancel", "Save the hours"))
+    _ = ann.send(saving(permits, civil_service()))
+    tab.click("Change the hours")
+    expect tab.value("Through this day of Shawwal") == "5"
+  })
+}
+
 test "an editor whose session ends signs in again, and saves what they had typed" with test_tabs {
   play(() => {
     (ann, permits) = office_with_editor("Permits", "ann")
