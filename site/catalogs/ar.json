@@ -377,5 +377,27 @@
   "text: Enter the year in full.": "أدخل السنة كاملة.",
   "text: This page has changed, and your text may not have been saved. You had typed: “{text}”": "تغيّرت الصفحة، وربما لم يُحفظ نصك. كنت قد كتبت: «{text}»",
   "text: This page changed as it loaded, so nothing was done. Please try again.": "تغيّرت الصفحة أثناء تحميلها، فلم يُنفّذ شيء. حاول مرة أخرى.",
-  "text: Some changes haven't been saved. Sign out anyway?": "بعض التعديلات لم تُحفظ. هل تريد تسجيل الخروج رغم ذلك؟"
+  "text: Some changes haven't been saved. Sign out anyway?": "بعض التعديلات لم تُحفظ. هل تريد تسجيل الخروج رغم ذلك؟",
+  "text: The form that you sent before this page loaded was saved.": "حُفظ النموذج الذي أرسلته قبل تحميل هذه الصفحة.",
+  "text: You removed a row.": "حذفت صفًا.",
+  "text: This wasn't sent, because you've continued it in another tab.": "لم يُرسل هذا لأنك تابعته في علامة تبويب أخرى.",
+  "text: This device can't store all of your changes, so keep this page open.": "لا يستطيع هذا الجهاز تخزين كل تعديلاتك، فأبقِ الصفحة مفتوحة.",
+  "text: This wasn't sent, because what you sent before may have been saved.": "لم يُرسل هذا لأن ما أرسلته سابقًا ربما حُفظ.",
+  "text: These couldn't be put back:": "تعذّرت استعادة ما يلي:",
+  "text: It was saved": "حُفظ",
+  "text: It wasn't saved": "لم يُحفظ",
+  "text: Continue here": "المتابعة هنا",
+  "text: Discard all of your changes, including the ones that you've just made?": "هل تريد تجاهل كل تعديلاتك، ومنها ما أجريته الآن؟",
+  "text: Keep them": "إبقاؤها",
+  "text: Discard": "تجاهل",
+  "text: Discard them all": "تجاهلها كلها",
+  "text: Something that you sent earlier may not have been saved.": "ربما لم يُحفظ شيء أرسلته سابقًا.",
+  "text: Something that you sent earlier wasn't saved.": "لم يُحفظ شيء أرسلته سابقًا.",
+  "text: See it": "عرضه",
+  "text: You typed this earlier, and it hasn't been saved.": "كتبت هذا سابقًا، ولم يُحفظ بعد.",
+  "text: This page is finding out whether this was saved.": "تتحقق الصفحة من حفظ هذا.",
+  "text: This may already have been saved. Please check once you have a connection, and then say which.": "ربما حُفظ هذا بالفعل. تحقق عند توفر الاتصال، ثم حدّد هل حُفظ.",
+  "text: This wasn't saved. Please send it again.": "لم يُحفظ هذا. أرسله مرة أخرى.",
+  "text: You typed this in another tab, and it hasn't been saved.": "كتبت هذا في علامة تبويب أخرى، ولم يُحفظ بعد.",
+  "text: Another tab is sending this.": "يجري إرسال هذا من علامة تبويب أخرى."
 }

@@ -1,4 +1,5 @@
 // Where an editor changes their office's hours.
+import drafts
 import editing { Draft }
 import icons { Icon }
 import messages { translate }
@@ -55,6 +56,7 @@ view HoursForm(id: Text, saved: Schedule?) {
       router.push("/offices/{id}")
     }
   >
+    <drafts.Autosave name="hours"/>
     if saved is none {
       <p class="alert">
         {translate(
@@ -80,7 +82,7 @@ view HoursForm(id: Text, saved: Schedule?) {
     </div>
     <footer>
       <button class="primary">{translate("Save the hours")}</button>
-      <button type="button" on.click={router.push("/offices/{id}")}>{translate("Cancel")}</button>
+      <button type="button" on.click={form.reset(); router.push("/offices/{id}")}>{translate("Cancel")}</button>
     </footer>
   </form>
 }

@@ -1,4 +1,5 @@
 // What the screens share.
+import drafts
 import icons { Icon }
 import locale
 import messages { translate }
@@ -57,6 +58,7 @@ pub view Shell(children: view()) in Layout {
     </header>
     <main class="flow">
       if @me?.is_coordinator == true and router.segments().first() != "ramadan" { <Reminder/> }
+      <drafts.UnsavedDrafts/>
       children()
     </main>
   </div>
