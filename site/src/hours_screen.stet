@@ -82,7 +82,15 @@ view HoursForm(id: Text, saved: Schedule?) {
     </div>
     <footer>
       <button class="primary">{translate("Save the hours")}</button>
-      <button type="button" on.click={form.reset(); router.push("/offices/{id}")}>{translate("Cancel")}</button>
+      <button
+        type="button"
+        on.click={
+          form.reset()
+          router.push("/offices/{id}")
+        }
+      >
+        {translate("Cancel")}
+      </button>
     </footer>
   </form>
 }

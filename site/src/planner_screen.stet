@@ -28,7 +28,9 @@ view PlannerScreen(edit date: Date? = none, edit offices: Text = "") at "/" in S
     }
   }
 
-  fn drop(id: Text) { @offices = ids_in(@offices).filter(other => other != id).join(",") }
+  fn drop(id: Text) {
+    @offices = ids_in(@offices).filter(other => other != id).join(",")
+  }
 
   <title>{translate("Plan a visit")}</title>
   <div class="welcome">
@@ -67,7 +69,9 @@ view PlannerScreen(edit date: Date? = none, edit offices: Text = "") at "/" in S
     <div class="column">
       <Answer plan={@plan} on.pick={@date = calendar.date_of(value)}/>
       if not @plan.outcomes.is_empty() {
-        <div class="chart stack"><Timeline plan={@plan} on.add={add(value)} on.drop={drop(value)}/></div>
+        <div class="chart stack">
+          <Timeline plan={@plan} on.add={add(value)} on.drop={drop(value)}/>
+        </div>
       }
     </div>
   </div>
