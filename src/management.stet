@@ -23,7 +23,9 @@ export mutation add(_: Staff, edit db: State, edit tx: Tx, profile: Profile) -> 
 export mutation update(_: Staff, edit db: State, id: Text, change: Edit<Profile>) -> Profile {
   claim if succeeds {
     (old db).offices.row(id) is some(was)
+      and result == change.over(was.profile)
       and db.offices.row(id) == Office { ..was, profile: result }
+      and db.offices.differs_only_at((old db).offices, id)
       and is_free(db, id, result.name)
   }
 
@@ -35,6 +37,13 @@ export mutation update(_: Staff, edit db: State, id: Text, change: Edit<Profile>
 }
 
 export mutation remove(_: Staff, edit db: State, seen: Seen<Removal>) {
+  // That office goes, and no other office or its hours.
+  claim if succeeds {
+    db.offices.row(seen.value.id) is none
+      and db.offices.differs_only_at((old db).offices, seen.value.id)
+      and db.hours.differs_only_at((old db).hours, seen.value.id)
+  }
+
   id = seen.value.id
   saved = db.offices.get(id) else return
   seen.check_unchanged(Removal { id, name: saved.profile.name })
