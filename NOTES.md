@@ -3,7 +3,12 @@
 ## Open questions
 - **Is a month of 28 or 31 days a possibility?** We take it that it isn't. A possible first day is only paired with a possible last day that makes 29 or 30 days, so confirming the first day can rule out a last day.
 - **May the coordinator change an office's hours?** We take it that they may not, unless they first make themselves one of its editors.
-- **What is a holiday closure?** We take it to be the Eid al-Fitr holiday, counted in days of Ramadan and Shawwal, so it moves with the announcements. Other holidays are entered by their dates. That includes Eid al-Adha, whose own uncertainty isn't modeled.
+- **What is a holiday closure?** We take it to be the Eid al-Fitr holiday, counted in days of Ramadan and Shawwal, so it moves with the announcements. Other holidays are entered by their dates. That includes Eid al-Adha, whose own uncertainty isn't modeled. So unless an editor closes every day that it could fall on, visitors are told that the office is open then "whatever is announced". Should it have possible dates too?
+- **Do hours after midnight belong to the evening before?** They don't today. If an office opens from 21:00 to 01:00 and is closed on 22 February, 00:00 to 01:00 on the 23rd is still called certain. The alternative is a row of hours that runs past midnight, and follows the day that it began on.
+- **Should a closure that has already ended be refused?** It's accepted today, and isn't listed on the office's page. So one that's typed in Hijri, as 1448-12-09, or with last year's number, is saved with no warning and closes nothing. The form could warn of it, or refuse it.
+- **May the possible dates leave out one that could be announced?** They may today, with a warning only for a missing 29th or 30th day. If a coordinator enters one first day and one last, their times are called certain while both still say "Not confirmed". The alternative is to insist on two first days, and every last day that they allow.
+- **Should the sample ministry be offered on a real site?** One press publishes six made-up offices, whose hours visitors are told are certain. It's also the only reason that a new office may arrive with hours. It could ask first, or need a setting.
+- **Should disabling a coordinator end the invitations that they sent?** It doesn't today, so one for a new coordinator can still be accepted. It shows under People, where it can be withdrawn.
 
 ## Rules that always hold
 Who may do what:
@@ -34,7 +39,10 @@ Ramadan's dates:
 - Until a year's dates are entered, nothing is promised from 3 days before its calculated first day to 47 days after. Nor is anything promised before the Hijri year 1400 (21 November 1979), or after the Eid of 1600 (15 September 2174).
 - A day that has passed is marked as such, and is worked out from the hours as they are now.
 - When a day has no certain time left, the next day that has one is offered, if it's within 60 days. It's never in the past.
-- One visit can have up to 30 offices, and no two offices have the same name.
+- An announcement is expected on the 29th evening of Sha'ban or Ramadan. The page names each evening that this could be, and calls it overdue after the last. The coordinator is reminded from the first.
+- One visit can have up to 30 offices. A 31st is refused, and the visit stays as it was.
+- No two offices have the same name, as readers of either language see it. Case, spacing, invisible characters and stretched or shaped letters don't make a name different.
+- An editor's unsaved hours stay on their device, and come back in the form until they're saved, discarded or canceled.
 - Opening hours end by midnight. An office that stays open later enters the rest under the next day.
 - An Eid closure ends by 15 Shawwal. Ordinary hours apply after it, and through Eid for an office that has none.
 - Nobody can join by themselves. A coordinator invites each editor.
