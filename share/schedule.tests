@@ -24,6 +24,15 @@ pub fn service_desk() -> Schedule {
   }
 }
 
+// It stays open past midnight in Ramadan, and is closed for three days of Eid.
+pub fn night_desk() -> Schedule {
+  Schedule {
+    ordinary: [shift(1, "08:00", "14:00")],
+    ramadan: [shift(2, "21:00", "01:00")],
+    eid: EidClosure { through_shawwal_day: 3 },
+  }
+}
+
 // Ramadan runs for 29 days here, from Monday 8 February to Monday 8 March.
 fn hours_of(schedule: Schedule, date: Str) -> Text {
   written(schedule.hours(on(date), outcome("2027-02-08", "2027-03-08")))

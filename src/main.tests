@@ -20,3 +20,6 @@ pub fn play(scene: fn()) {
 pub fn at_once<T: Owned>(count: Size, call: fn(Int) -> T) -> List<T> {
   simulate(only: [], () => tasks.map_index(count, i => call(i)))
 }
+
+// Sets the server's date back to Friday 2027-01-08. Call it before anyone signs in.
+pub fn go_back_to_january() { scenarios.move_clock(-52 * 24h) }

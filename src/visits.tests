@@ -16,12 +16,12 @@ pub fn two_offices() -> List<Text> {
   [published("Permits", civil_service()), published("Desk", service_desk())]
 }
 
-fn plan_for(date: Str, ids: List<Text>) -> Plan {
+pub fn plan_for(date: Str, ids: List<Text>) -> Plan {
   anonymous().send(Server.visits.plan(calendar.date_of(on(date)), ids))
 }
 
 // Returns the certain times, and then the rest.
-fn times(date: Str, ids: List<Text>) -> (Text, Text) {
+pub fn times(date: Str, ids: List<Text>) -> (Text, Text) {
   together = plan_for(date, ids).together
   (written(together.certain), written(together.uncertain))
 }
@@ -104,7 +104,7 @@ test "today is Riyadh's" {
 
 // ## Through the page
 
-fn planner(date: Str, ids: [Text]) -> BrowserTab {
+pub fn planner(date: Str, ids: [Text]) -> BrowserTab {
   open_tab("/?date={date}&offices={ids.join(",")}")
 }
 
