@@ -80,3 +80,30 @@ test "rows overlap only if they share both a day and a minute" {
   expect not have_overlap([morning, shift(2, "12:00", "14:00")])
   expect not have_overlap([morning, shift(2, "08:00", "12:00", days: [:saturday])])
 }
+
+data Row { days: List<Weekday>, opens: time.Hour, closes: time.Hour }
+  where 1 <= days.size <= 3 and (opens != closes or opens == 0)
+
+// This goes round the clock from each opening, until it comes to the closing time.
+fn Row.hours_of_week(self) -> List<Int> {
+  var found = List<Int>()
+  for day in @days {
+    var hour = Int(day) * 24 + @opens
+    loop {
+      found.push(hour % (7 * 24))
+      hour += 1
+      if hour % 24 == @closes { break }
+    }
+  }
+
+  found
+}
+
+test "two rows are refused just when they share an hour of the week" (one: Row, other: Row) {
+  shifts = [one, other].map(it => {
+    Shift { id: 0, days: it.days, opens: at(it.opens, 0), closes: at(it.closes, 0) }
+  })
+
+  taken = one.hours_of_week()
+  expect have_overlap(shifts) == other.hours_of_week().any(hour => taken.has(hour))
+}

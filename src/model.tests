@@ -25,9 +25,10 @@ fn date_at(offset: Int) -> Date { calendar.date_of(day_at(offset)) }
 
 // ## An office
 
-// It opens this many hours before noon, and closes this many after.
-type Reach = Int where 0 <= it <= 12
-data Opening { before: Reach, after: Reach }
+// It opens this many hours before noon, and closes this many after, which may be on the next day.
+type Before = Int where 0 <= it <= 12
+type After = Int where 0 <= it <= 23
+data Opening { before: Before, after: After }
 data Closure { from: Offset, through: Offset }
 
 // Each week begins on Sunday.
@@ -49,13 +50,22 @@ fn Sketch.schedule(self) -> Schedule {
 
 fn shifts(week: [Opening], first_id: Int) -> List<Shift> {
   var found = List<Shift>()
-  for i, it in week {
-    if it.before + it.after == 0 { continue }
-    (opens, closes) = (at(12 - it.before, 0), at((12 + it.after) % 24, 0))
+  for i in 0..7 {
+    (from, until) = row(week, i)
+    if from == until { continue }
+    (opens, closes) = (at(from, 0), at(until % 24, 0))
     found.push(Shift { id: first_id + i, days: [Weekday.all[i]], opens, closes })
   }
 
   found
+}
+
+// When that weekday's row opens and closes, in hours from its midnight. It's cut short where it
+// would be refused, for running into the next day's row or round to its own opening time.
+fn row(week: [Opening], weekday: Int) -> (Int, Int) {
+  (it, next) = (week[weekday], week[(weekday + 1) % 7])
+  opens = 12 - it.before
+  (opens, min(12 + it.after, min(36 - next.before, max(24, opens + 23))))
 }
 
 // One way for Ramadan to turn out.
@@ -78,14 +88,19 @@ fn Sketch.regime(self, month: Month, day: Int) -> Regime {
 }
 
 fn Sketch.is_open(self, month: Month, day: Int, hour: Int) -> Bool {
-  weekday = (day + 1).floor_mod(7)
-  opening = match @regime(month, day) {
-    :ordinary => @ordinary[weekday]
-    :ramadan => @ramadan[weekday]
-    :eid | :holiday => return false
+  if @regime(month, day) is :eid | :holiday { return false }
+  for opened in day - 1..=day {
+    weekday = (opened + 1).floor_mod(7)
+    (from, until) = match @regime(month, opened) {
+      :ordinary => row(@ordinary, weekday)
+      :ramadan => row(@ramadan, weekday)
+      :eid | :holiday => continue
+    }
+
+    if opened * 24 + from <= day * 24 + hour < opened * 24 + until { return true }
   }
 
-  12 - opening.before <= hour < 12 + opening.after
+  false
 }
 
 // ## The dates
