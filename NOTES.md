@@ -4,7 +4,6 @@
 - **Is a month of 28 or 31 days a possibility?** We take it that it isn't. A possible first day is only paired with a possible last day that makes 29 or 30 days, so confirming the first day can rule out a last day.
 - **May the coordinator change an office's hours?** We take it that they may not, unless they first make themselves one of its editors.
 - **What is a holiday closure?** We take it to be the Eid al-Fitr holiday, counted in days of Ramadan and Shawwal, so it moves with the announcements. Other holidays are entered by their dates. That includes Eid al-Adha, whose own uncertainty isn't modeled. So unless an editor closes every day that it could fall on, visitors are told that the office is open then "whatever is announced". Should it have possible dates too?
-- **Do hours after midnight belong to the evening before?** They don't today. If an office opens from 21:00 to 01:00 and is closed on 22 February, 00:00 to 01:00 on the 23rd is still called certain. The alternative is a row of hours that runs past midnight, and follows the day that it began on.
 - **Should a closure that has already ended be refused?** It's accepted today, and isn't listed on the office's page. So one that's typed in Hijri, as 1448-12-09, or with last year's number, is saved with no warning and closes nothing. The form could warn of it, or refuse it.
 - **May the possible dates leave out one that could be announced?** They may today, with a warning only for a missing 29th or 30th day. If a coordinator enters one first day and one last, their times are called certain while both still say "Not confirmed". The alternative is to insist on two first days, and every last day that they allow.
 - **Should the sample ministry be offered on a real site?** One press publishes six made-up offices, whose hours visitors are told are certain. It's also the only reason that a new office may arrive with hours. It could ask first, or need a setting.
@@ -19,10 +18,11 @@ Who may do what:
 - Only a coordinator can see people's email addresses, or who edits an office.
 
 What visitors are told:
-- A time is called certain only if every chosen office is open then, under every remaining possible date. Every such time is called certain.
+- A time is called certain only if every chosen office is open then, under every remaining possible date. Every such time is called certain, after midnight too.
+- An office is never shown open at any minute of a day on which it's closed.
 - A time that works under some of the remaining dates, and not all, is shown separately, with the dates that it needs.
 - Confirming a date never takes away a time that was certain.
-- Nothing is promised for an office that has published no hours or is no longer listed, or around a Ramadan whose possible dates haven't been entered.
+- Nothing is promised for an office that has published no hours or is no longer listed, or around a Ramadan whose possible dates haven't been entered. Nor is anything promised of a row that opens on a day for which nothing is.
 
 Ramadan's dates:
 - Ramadan has 29 or 30 days, and at least one pair of dates always remains possible.
@@ -43,7 +43,10 @@ Ramadan's dates:
 - One visit can have up to 30 offices. A 31st is refused, and the visit stays as it was.
 - No two offices have the same name, as readers of either language see it. Case, spacing, invisible characters and stretched or shaped letters don't make a name different.
 - An editor's unsaved hours stay on their device, and come back in the form until they're saved, discarded or canceled.
-- Opening hours end by midnight. An office that stays open later enters the rest under the next day.
+- A row of hours that closes earlier than it opens runs past midnight. All of it follows the day on which it opens: that day's weekday, and whether it's in Ramadan, under each possible date.
+- A closure of that day removes the whole row, and one of the next day removes the part after midnight.
+- The planner, its chart, the calendar and the next certain day count each time on the date where it falls. The chart's label, such as "Ramadan hours", is that date's.
+- A row is refused if it runs into another of the same kind, Saturday night into Sunday included. A night may overlap a row of the other kind, and the office is then open for both. Equal times are refused, except 00:00 to 00:00, which is the whole day.
 - An Eid closure ends by 15 Shawwal. Ordinary hours apply after it, and through Eid for an office that has none.
 - Nobody can join by themselves. A coordinator invites each editor.
 - The sample ministry only loads into an empty directory, and makes the coordinator its offices' editor.

@@ -14,9 +14,15 @@ pub data Branch { outcomes: List<Outcome>, spans: List<Span> }
 pub data Availability { certain: List<Span>, uncertain: List<Span>, branches: List<Branch> }
 
 // A schedule is none for an office whose hours aren't known, which is never counted as open.
-pub spec fn all_open(schedules: [Schedule?], day: Day, outcome: Outcome, minute: Int) -> Bool {
+pub spec fn all_open(
+  schedules: [Schedule?],
+  day: Day,
+  outcome: Outcome,
+  minute: Int,
+  counts_eve: Bool,
+) -> Bool {
   not schedules.is_empty() and every schedule in schedules {
-    schedule is some(known) and known.is_open(day, outcome, minute)
+    schedule is some(known) and known.is_open(day, outcome, minute, counts_eve)
   }
 }
 
@@ -27,18 +33,19 @@ pub spec fn offers(branches: [Branch], outcome: Outcome, minute: Int) -> Bool {
   }
 }
 
-// With no outcomes, nothing is known about the day, and so nothing is promised.
-pub fn of(schedules: [Schedule?], day: Day, outcomes: [Outcome]) -> Availability {
+// With no outcomes, nothing is known about the day, and so nothing is promised. Nor is a row that
+// opened on the day before, unless `counts_eve`.
+pub fn of(schedules: [Schedule?], day: Day, outcomes: [Outcome], counts_eve: Bool) -> Availability {
   claim every minute in 0..minutes_in_day {
     covers(result.certain, minute)
       == (not outcomes.is_empty()
-        and every outcome in outcomes { all_open(schedules, day, outcome, minute) })
+        and every outcome in outcomes { all_open(schedules, day, outcome, minute, counts_eve) })
   }
 
   claim every minute in 0..minutes_in_day {
     covers(result.uncertain, minute)
       == (not covers(result.certain, minute)
-        and any outcome in outcomes { all_open(schedules, day, outcome, minute) })
+        and any outcome in outcomes { all_open(schedules, day, outcome, minute, counts_eve) })
   }
 
   // A branch never offers a time at which one of its own outcomes would close an office.
@@ -46,7 +53,8 @@ pub fn of(schedules: [Schedule?], day: Day, outcomes: [Outcome]) -> Availability
     every outcome in branch.outcomes {
       every minute in 0..minutes_in_day {
         covers(branch.spans, minute)
-          == (all_open(schedules, day, outcome, minute) and not covers(result.certain, minute))
+          == (all_open(schedules, day, outcome, minute, counts_eve)
+            and not covers(result.certain, minute))
       }
     }
   }
@@ -56,7 +64,7 @@ pub fn of(schedules: [Schedule?], day: Day, outcomes: [Outcome]) -> Availability
     every minute in 0..minutes_in_day {
       offers(result.branches, outcome, minute)
         == (outcomes.has(outcome)
-          and all_open(schedules, day, outcome, minute)
+          and all_open(schedules, day, outcome, minute, counts_eve)
           and not covers(result.certain, minute))
     }
   }
@@ -65,7 +73,7 @@ pub fn of(schedules: [Schedule?], day: Day, outcomes: [Outcome]) -> Availability
     not branch.outcomes.is_empty() and not branch.spans.is_empty()
   }
 
-  open = outcomes.map(outcome => open_together(schedules, day, outcome))
+  open = outcomes.map(outcome => open_together(schedules, day, outcome, counts_eve))
   certain = spans_where(minute => not open.is_empty() and open.all(it => covers(it, minute)))
   uncertain =
     spans_where(minute => not covers(certain, minute) and open.any(it => covers(it, minute)))
@@ -79,16 +87,21 @@ pub fn of(schedules: [Schedule?], day: Day, outcomes: [Outcome]) -> Availability
   Availability { certain, uncertain, branches }
 }
 
-fn open_together(schedules: [Schedule?], day: Day, outcome: Outcome) -> List<Span> {
+fn open_together(
+  schedules: [Schedule?],
+  day: Day,
+  outcome: Outcome,
+  counts_eve: Bool,
+) -> List<Span> {
   claim every minute in 0..minutes_in_day {
-    covers(result, minute) == all_open(schedules, day, outcome, minute)
+    covers(result, minute) == all_open(schedules, day, outcome, minute, counts_eve)
   }
 
   if schedules.is_empty() { return [] }
   var shared: List<Span> = [Span { from: 0, until: minutes_in_day }]
   for schedule in schedules {
     some(known) = schedule else return []
-    shared = spans.intersection(shared, known.hours(day, outcome))
+    shared = spans.intersection(shared, known.hours(day, outcome, counts_eve))
   }
 
   shared
@@ -111,11 +124,12 @@ pub proof fn confirming_keeps_certain_times(
   before: Ramadan,
   end: ramadan.End,
   announced: Day,
+  counts_eve: Bool,
 ) {
   claim if before.confirming(end, announced) is some(after) {
     every minute in 0..minutes_in_day {
-      if covers(of(schedules, day, before.outcomes()).certain, minute) {
-        covers(of(schedules, day, after.outcomes()).certain, minute)
+      if covers(of(schedules, day, before.outcomes(), counts_eve).certain, minute) {
+        covers(of(schedules, day, after.outcomes(), counts_eve).certain, minute)
       }
     }
   }

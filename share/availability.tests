@@ -5,7 +5,7 @@ import ./schedule { EidClosure, Shift, civil_service, service_desk }
 import ./spans { written }
 
 fn both_offices(date: Str, dates: Ramadan) -> Availability {
-  of([some(civil_service()), some(service_desk())], on(date), dates.outcomes())
+  of([some(civil_service()), some(service_desk())], on(date), dates.outcomes(), true)
 }
 
 test "on a day that may be the first, only what both timetables share is certain" {
@@ -29,7 +29,7 @@ test "a day in the middle of the month is certain before any announcement" {
 }
 
 test "a day that may be Eid has no certain time" {
-  found = of([some(service_desk())], on("2027-03-10"), unconfirmed().outcomes())
+  found = of([some(service_desk())], on("2027-03-10"), unconfirmed().outcomes(), true)
   expect found.certain.is_empty() and written(found.uncertain) == "11:00-16:00 21:00-24:00"
   expect found.branches.map(it => copy it.outcomes) == [[outcome("2027-02-09", "2027-03-10")]]
 }
@@ -37,16 +37,17 @@ test "a day that may be Eid has no certain time" {
 test "offices that are each open under a different outcome are never open together" {
   only_ramadan = Schedule { ..civil_service(), ordinary: [] }
   never_ramadan = Schedule { ..civil_service(), ramadan: [] }
-  found = of([some(only_ramadan), some(never_ramadan)], on("2027-02-08"), unconfirmed().outcomes())
+  found =
+    of([some(only_ramadan), some(never_ramadan)], on("2027-02-08"), unconfirmed().outcomes(), true)
   expect found.certain.is_empty() and found.uncertain.is_empty()
 }
 
 test "nothing is promised with no offices, no hours or no dates" {
   (day, outcomes) = (on("2027-02-17"), unconfirmed().outcomes())
   nothing = Availability { certain: [], uncertain: [], branches: [] }
-  expect of([], day, outcomes) == nothing
-  expect of([some(civil_service()), none], day, outcomes) == nothing
-  expect of([some(civil_service())], day, []) == nothing
+  expect of([], day, outcomes, true) == nothing
+  expect of([some(civil_service()), none], day, outcomes, true) == nothing
+  expect of([some(civil_service())], day, [], true) == nothing
 }
 
 type Hour = Int where 0 <= it <= 23
@@ -71,9 +72,9 @@ test "each outcome that adds a time is in exactly one branch" (
   })
 
   (day, outcomes) = (on("2027-02-08") + offset, unconfirmed().outcomes())
-  found = of(schedules, day, outcomes)
+  found = of(schedules, day, outcomes, true)
   for outcome in outcomes {
-    adds_time = of(schedules, day, [outcome]).certain != found.certain
+    adds_time = of(schedules, day, [outcome], true).certain != found.certain
     expect found.branches.count(it => it.outcomes.has(outcome)) == if adds_time { 1 } else { 0 }
   }
 }

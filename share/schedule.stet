@@ -3,15 +3,17 @@ import time { Date, TimeOfDay }
 import ./calendar { Day, Weekday }
 import ./profile { Phrase }
 import ./ramadan { Outcome }
-import ./spans { Span, covers, minutes_in_day }
+import ./spans { Minute, Span, covers, minutes_in_day }
 
 pub type ClockTime = TimeOfDay where it.second == 0 and it.ms == 0, "Enter a time to the minute."
 
-// The same hours on some days of the week. Closing at 00:00 means at the end of the day.
+// The same hours on some days of the week. Closing at 00:00 means at the end of the day, and
+// closing at any other time before the opening means on the next day. `days` are those on which it
+// opens.
 pub data Shift { key id: Int, days: List<Weekday>, opens: ClockTime, closes: ClockTime }
   where 1 <= days.size <= 7, "Choose at least one day.",
-    minute_of(opens) < closing_minute(closes),
-    "Closing has to come after opening. Enter any hours after midnight under the next day."
+    minute_of(opens) != closing_minute(closes),
+    "Opening and closing can't be at the same time. For a whole day, enter midnight for both."
 
 pub type RamadanDay = Int where 1 <= it <= 30, "Enter a day of Ramadan, from 1 to 30."
 
@@ -66,8 +68,18 @@ fn closing_minute(clock: TimeOfDay) -> Int {
   if minute_of(clock) == 0 { minutes_in_day } else { minute_of(clock) }
 }
 
+pub fn ends_next_day(opens: ClockTime, closes: ClockTime) -> Bool {
+  closing_minute(closes) < minute_of(opens)
+}
+
+// The part of it that's on the day on which it opens.
 pub fn Shift.span(self) -> Span {
-  Span { from: minute_of(@opens), until: closing_minute(@closes) }
+  until = if ends_next_day(@opens, @closes) { minutes_in_day } else { closing_minute(@closes) }
+  Span { from: minute_of(@opens), until }
+}
+
+pub fn Shift.minutes_past_midnight(self) -> Minute {
+  if ends_next_day(@opens, @closes) { minute_of(@closes) } else { 0 }
 }
 
 // The editor's form tells its rows apart by their ids.
@@ -85,8 +97,15 @@ fn have_overlap(shifts: [Shift]) -> Bool {
 }
 
 fn Shift.overlaps(self, other: Shift) -> Bool {
+  if @runs_into(other) or other.runs_into(self) { return true }
   @days.any(day => other.days.has(day))
     and not spans.intersection([@span()], [other.span()]).is_empty()
+}
+
+// Whether it's still open after midnight when the other opens.
+fn Shift.runs_into(self, other: Shift) -> Bool {
+  minute_of(other.opens) < @minutes_past_midnight()
+    and @days.any(day => other.days.has(Weekday.all[(Int(day) + 1) % 7]))
 }
 
 pub fn Holiday.has(self, day: Day) -> Bool { @from.day_number() <= day <= @through.day_number() }
@@ -105,31 +124,91 @@ pub fn Schedule.regime(self, day: Day, outcome: Outcome) -> Regime {
 }
 
 pub fn hours_on(shifts: [Shift], weekday: Weekday) -> List<Span> {
+  claim every minute: Int {
+    covers(result, minute)
+      == (minute < minutes_in_day and any shift in shifts { shift.has(weekday, minute) })
+  }
+
   shifts.filter(shift => shift.days.has(weekday)).map(shift => shift.span())
 }
 
-pub fn Schedule.hours(self, day: Day, outcome: Outcome) -> List<Span> {
-  claim every minute: Int { covers(result, minute) == @is_open(day, outcome, minute) }
+// The times that fall on this day. Unless `counts_eve`, that leaves out any row that opened on the
+// day before.
+pub fn Schedule.hours(self, day: Day, outcome: Outcome, counts_eve: Bool) -> List<Span> {
+  claim every minute: Int {
+    covers(result, minute) == @is_open(day, outcome, minute, counts_eve)
+  }
 
+  own = hours_on(@shifts(day, outcome) else return [], calendar.weekday(day))
+  until = if counts_eve and Day.of(day - 1) is some(eve) { @night_end(eve, outcome) } else { 0 }
+  if until == 0 { return own }
+
+  // A night can overlap a row of the other kind. Spans that overlapped would double in number with
+  // each office in a visit.
+  [Span { from: 0, until }] + spans.intersection(own, [Span { from: until, until: minutes_in_day }])
+}
+
+// The week's rows that apply to this day, or none if a closure covers it.
+fn Schedule.shifts(self, day: Day, outcome: Outcome) -> [Shift]? {
   match @regime(day, outcome) {
-    :ordinary => hours_on(@ordinary, calendar.weekday(day))
-    :ramadan => hours_on(@ramadan, calendar.weekday(day))
-    :eid | :holiday => []
+    :ordinary => @ordinary[..]
+    :ramadan => @ramadan[..]
+    :eid | :holiday => none
   }
 }
 
-// This defines "open" for the claims. It counts in days of the Hijri months, as an editor would.
-pub spec fn Schedule.is_open(self, day: Day, outcome: Outcome, minute: Int) -> Bool {
+// How many minutes past midnight the office stays open, after opening on this day.
+fn Schedule.night_end(self, day: Day, outcome: Outcome) -> Minute {
+  claim every minute in 0..minutes_in_day {
+    (minute < result)
+      == (not @is_closed(day, outcome) and @has_row(day, outcome, minute + minutes_in_day))
+  }
+
+  shifts = @shifts(day, outcome) else return 0
+  weekday = calendar.weekday(day)
+  var until: Minute = 0
+  for shift in shifts {
+    if shift.days.has(weekday) { until = max(until, shift.minutes_past_midnight()) }
+  }
+
+  until
+}
+
+// This defines "open" for the claims, with the three functions below.
+pub spec fn Schedule.is_open(
+  self,
+  day: Day,
+  outcome: Outcome,
+  minute: Int,
+  counts_eve: Bool,
+) -> Bool {
+  if minute < 0 or minute >= minutes_in_day or @is_closed(day, outcome) { return false }
+  @has_row(day, outcome, minute)
+    or (counts_eve
+      and Day.of(day - 1) is some(eve)
+      and not @is_closed(eve, outcome)
+      and @has_row(eve, outcome, minute + minutes_in_day))
+}
+
+// This counts in days of the Hijri months, as an editor would.
+spec fn Schedule.is_closed(self, day: Day, outcome: Outcome) -> Bool {
   (ramadan_day, shawwal_day) = (day - outcome.first + 1, day - outcome.last)
   is_ramadan = ramadan_day >= 1 and shawwal_day <= 0
   is_eid_closure = @eid is some(closure)
     and (1 <= shawwal_day <= closure.through_shawwal_day
       or (is_ramadan and closure.from_ramadan_day is some(from) and ramadan_day >= from))
-  is_holiday = @holidays.any(it => it.from.day_number() <= day <= it.through.day_number())
-  shifts = if is_ramadan { @ramadan } else { @ordinary }
 
-  not is_holiday and not is_eid_closure and any shift in shifts {
-    shift.days.has(calendar.weekday(day))
-      and minute_of(shift.opens) <= minute < closing_minute(shift.closes)
-  }
+  is_eid_closure or @holidays.any(it => it.from.day_number() <= day <= it.through.day_number())
+}
+
+spec fn Schedule.has_row(self, day: Day, outcome: Outcome, minute: Int) -> Bool {
+  shifts = if outcome.first <= day <= outcome.last { @ramadan } else { @ordinary }
+  any shift in shifts { shift.has(calendar.weekday(day), minute) }
+}
+
+// The minute is counted from the start of the day on which it opens, and on past midnight.
+spec fn Shift.has(self, weekday: Weekday, minute: Int) -> Bool {
+  (opens, closes) = (minute_of(@opens), minute_of(@closes))
+  until = if closes > opens { closes } else { closes + minutes_in_day }
+  @days.has(weekday) and opens <= minute < until
 }

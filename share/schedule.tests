@@ -35,7 +35,7 @@ pub fn night_desk() -> Schedule {
 
 // Ramadan runs for 29 days here, from Monday 8 February to Monday 8 March.
 fn hours_of(schedule: Schedule, date: Str) -> Text {
-  written(schedule.hours(on(date), outcome("2027-02-08", "2027-03-08")))
+  written(schedule.hours(on(date), outcome("2027-02-08", "2027-03-08"), true))
 }
 
 test "Ramadan hours run from its first day through its last" {
@@ -106,4 +106,9 @@ test "two rows are refused just when they share an hour of the week" (one: Row, 
 
   taken = one.hours_of_week()
   expect have_overlap(shifts) == other.hours_of_week().any(hour => taken.has(hour))
+}
+
+test "a night that overlaps the next day's row of the other kind has each minute once" {
+  schedule = Schedule { ..night_desk(), ordinary: [shift(1, "00:30", "02:00")], eid: none }
+  expect hours_of(schedule, "2027-03-09") == "00:00-01:00 01:00-02:00"
 }

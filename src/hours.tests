@@ -1,7 +1,7 @@
 import calls { ExportCall, Seen }
 import test_tabs { css, open_tab }
 import server/scenarios { anonymous, wait }
-import ../share/schedule { EidClosure, civil_service, service_desk }
+import ../share/schedule { EidClosure, civil_service, service_desk, shift }
 import ./account { sign_in_by_form, signed_in }
 import ./main { at_once, play }
 import ./management { Removal, named, office_with_editor }
@@ -84,7 +84,7 @@ test "impossible hours are refused even if they don't come from the page" {
     (ann, permits) = office_with_editor("Permits", "ann")
     call = saving(permits, service_desk())
     for (good, bad, reason) in [
-      ("12:00", "07:00", "Closing has to come after opening."),
+      ("12:00", "08:00", "can't be at the same time"),
       (`"id":3`, `"id":1`, "an id of its own"),
       ("13:00", "11:00", "overlap on the same day"),
       (`"through_shawwal_day":3`, `"through_shawwal_day":16`, "from 1 to 15"),
@@ -94,6 +94,33 @@ test "impossible hours are refused even if they don't come from the page" {
     }
 
     expect schedule_of(permits) is none and ann.post(call.path, call.body).status() == 200
+  })
+}
+
+test "a night is refused if it runs into another row of its kind, even from Saturday into Sunday" {
+  play(() => {
+    (ann, permits) = office_with_editor("Permits", "ann")
+    schedule = Schedule {
+      ordinary: [shift(1, "00:00", "00:00")],
+      ramadan: [
+        shift(2, "21:00", "01:00", days: [:saturday]),
+        shift(3, "01:00", "02:00", days: [:sunday]),
+      ],
+      eid: none,
+    }
+
+    call = saving(permits, schedule)
+    for (good, bad, reason) in [
+      (`"opens":"01:00`, `"opens":"00:30`, "Two rows of the Ramadan hours overlap"),
+      (`"00:00`, `"10:00`, "can't be at the same time"),
+    ] {
+      reply = ann.post(call.path, call.body.replace(good, bad))
+      expect reply.status() == 400 and reply.contains(reason)
+    }
+
+    expect schedule_of(permits) is none
+    _ = ann.send(call)
+    expect schedule_of(permits) == schedule
   })
 }
 
@@ -129,9 +156,9 @@ test "a mistake in the hours is explained, and nothing is saved" with test_tabs 
     (ann, permits) = office_with_editor("Permits", "ann")
     tab = ann.open_tab("/offices/{permits}/hours")
     closes = css("#ordinary .form-row:nth-child(1) div:nth-of-type(2) input")
-    tab.type(closes, "07:00")
+    tab.type(closes, "07:30")
     tab.click("Save the hours")
-    expect tab.has_text(css("#ordinary"), "Closing has to come after opening.")
+    expect tab.has_text(css("#ordinary"), "Opening and closing can't be at the same time.")
 
     tab.type(closes, "14:00")
     tab.click(css("#ramadan button", text: "Add hours"))

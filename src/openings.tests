@@ -1,9 +1,10 @@
 // Hours that run past midnight, as visitors are told of them.
 import server/scenarios
 import ../share/calendar { on }
-import ../share/schedule { night_desk }
+import ../share/schedule { EidClosure, night_desk, shift }
 import ../share/spans { written }
-import ./dates { confirming, taking_back, with_dates }
+import ./account { signed_in }
+import ./dates { confirming, entering, possible, taking_back, with_dates }
 import ./main { go_back_to_january, play }
 import ./offices { holiday, published }
 import ./visits { plan_for, times }
@@ -62,5 +63,44 @@ test "Ramadan's last night runs into Eid, unless the office closes for it" {
     expect times("2027-03-09", through_eid).0 == "00:00-01:00"
     expect branches("2027-03-09", through_eid)
       == [("08:00-14:00", months_ending(["2027-03-08"])), ("21:00-24:00", late)]
+  })
+}
+
+fn every_night() -> Schedule {
+  days = calendar.Weekday.all
+  Schedule {
+    ordinary: [shift(1, "22:00", "02:00", days: days)],
+    ramadan: [shift(2, "21:00", "01:00", days: days)],
+    eid: EidClosure { through_shawwal_day: 15 },
+  }
+}
+
+test "nothing is promised of a night that opens on a day for which nothing is promised" {
+  play(() => {
+    ids = [published("Night", every_night())]
+    expect times("2027-02-04", ids) == ("00:00-02:00 22:00-24:00", "")
+    for date in ["2027-02-05", "2027-03-27", "1979-11-20"] { expect times(date, ids) == ("", "") }
+    for date in ["2027-03-28", "1979-11-21"] { expect times(date, ids) == ("22:00-24:00", "") }
+    for date in ["2027-03-29", "1979-11-22"] {
+      expect times(date, ids) == ("00:00-02:00 22:00-24:00", "")
+    }
+
+    _ = with_dates()
+    expect times("2027-03-28", ids) == ("00:00-02:00 22:00-24:00", "")
+  })
+}
+
+test "the night after the latest possible Eid closure still depends on the announcement" {
+  play(() => {
+    (ids, coordinator) = ([published("Night", every_night())], signed_in("coordinator"))
+    _ = coordinator.send(entering(possible(("02-11", "02-11"), ("03-11", "03-12"))))
+
+    // 27 March is 15 Shawwal if Ramadan has 30 days, and no closure can end later.
+    expect times("2027-03-28", ids) == ("22:00-24:00", "00:00-02:00")
+    expect branches("2027-03-28", ids)
+      == [("00:00-02:00", [ramadan.outcome("2027-02-11", "2027-03-11")])]
+    coordinator.send(confirming(:first, "2027-02-11"))
+    coordinator.send(confirming(:last, "2027-03-12"))
+    expect times("2027-03-28", ids) == ("22:00-24:00", "")
   })
 }

@@ -7,18 +7,26 @@ import ../share/spans { covers, minutes_in_day }
 import ./openings
 import ./state { State }
 
-// Whether this is a remaining possible date, for the Ramadan that the day is in or before. If its
+// Whether this is a remaining possible date, for the Ramadan that decides the day's times. If its
 // dates are missing there's none, unless the day is too far from it for them to matter.
 pub spec fn remains(db: State, day: Day, outcome: Outcome) -> Bool {
-  calendar.year_ahead(day) is some(year) and match db.ramadans.row(year) {
+  openings.year_for(db, day) is some(year) and match db.ramadans.row(year) {
     some(dates) => dates.is_possible(outcome)
     none => not calendar.may_affect(year, day) and outcome == openings.stand_in(year)
   }
 }
 
+// Whether the day is outside the years covered, or may be in a Ramadan or Eid with no dates.
+pub spec fn promises_nothing(db: State, day: Day) -> Bool {
+  year = calendar.year_ahead(day) else return true
+  db.ramadans.row(year) is none and calendar.may_affect(year, day)
+}
+
+// This leaves out a row that opened on a day for which nothing is promised.
 pub spec fn are_open(db: State, ids: [Text], day: Day, outcome: Outcome, minute: Int) -> Bool {
+  counts_eve = Day.of(day - 1) is some(eve) and not promises_nothing(db, eve)
   not ids.is_empty() and every id in ids {
-    db.hours.row(id) is some(hours) and hours.schedule.is_open(day, outcome, minute)
+    db.hours.row(id) is some(hours) and hours.schedule.is_open(day, outcome, minute, counts_eve)
   }
 }
 
@@ -71,7 +79,41 @@ pub proof fn no_wasted_trip(
   claim every id in ids {
     db.offices.row(id) is not none
       and db.hours.row(id) is some(hours)
-      and hours.schedule.is_open(day, actual, minute)
+      and hours.schedule.is_open(day, actual, minute, true)
+  }
+}
+
+// Nor is any time withheld that holds however the nearest Ramadan turns out, after midnight too.
+pub proof fn no_time_is_withheld(db: State, ids: [Text], day: Day, minute: Int, dates: Ramadan) {
+  require db.is_valid() and db.ramadans.row(dates.year) == dates and not ids.is_empty()
+  require calendar.earliest_day < day <= calendar.latest_day
+  require (day - dates.first.earliest).abs() <= 183
+  require every actual: Outcome {
+    if dates.is_possible(actual) {
+      every id in ids {
+        db.hours.row(id) is some(hours) and hours.schedule.is_open(day, actual, minute, true)
+      }
+    }
+  }
+
+  claim is_certain(db, ids, day, minute)
+
+  prove remains(db, day, openings.outcomes_for(db, day)[0])
+  prove every outcome: Outcome {
+    if remains(db, day, outcome) { are_open(db, ids, day, outcome, minute) }
+  } by {
+    prove dates.is_possible(dates.outcomes()[0]) by { ramadan.an_outcome_always_remains(dates) }
+  }
+}
+
+// An office is never shown open on a day that's among its closures, as its own page gives them.
+pub proof fn closed_all_day(db: State, ids: [Text], day: Day, outcome: Outcome, minute: Int) {
+  require remains(db, day, outcome) and are_open(db, ids, day, outcome, minute)
+  claim every id in ids {
+    db.hours.row(id) is some(hours)
+      and not hours.schedule.holidays.any(holiday => holiday.has(day))
+      and not (hours.schedule.eid?.days(outcome) is some((from, through))
+        and from <= day <= through)
   }
 }
 

@@ -51,7 +51,7 @@ export query plan(db: State, now: Now, date: Date?, office_ids: List<Text>) -> P
     }
   }
 
-  claim if succeeds and calendar.year_ahead(result.day) is some(year) {
+  claim if succeeds and openings.year_for(db, result.day) is some(year) {
     result.ramadan == db.ramadans.row(year)
   }
 

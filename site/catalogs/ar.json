@@ -146,7 +146,7 @@
   "text: Two rows of the Ramadan hours overlap on the same day.": "يتداخل صفّان من دوام رمضان في اليوم نفسه.",
   "text: Each row needs an id of its own.": "يحتاج كل صف إلى معرّف خاص به.",
   "text: Choose at least one day.": "اختر يومًا واحدًا على الأقل.",
-  "text: Closing has to come after opening. Enter any hours after midnight under the next day.": "يجب أن يكون الإغلاق بعد الفتح. أدخل ما بعد منتصف الليل ضمن اليوم التالي.",
+  "text: Opening and closing can't be at the same time. For a whole day, enter midnight for both.": "لا يمكن أن يكون الفتح والإغلاق في الوقت نفسه. لليوم كاملًا، أدخل منتصف الليل في الحقلين.",
   "text: Enter a time to the minute.": "أدخل الوقت بالساعة والدقيقة فقط.",
   "text: A closure can't end before it begins.": "لا يمكن أن ينتهي الإغلاق قبل بدايته.",
   "text: Enter a day of Shawwal, from 1 to 15.": "أدخل يومًا من شوال، من 1 إلى 15.",
