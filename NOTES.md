@@ -46,6 +46,7 @@ Ramadan's dates:
 - A row of hours that closes earlier than it opens runs past midnight. All of it follows the day on which it opens: that day's weekday, and whether it's in Ramadan, under each possible date.
 - A closure of that day removes the whole row, and one of the next day removes the part after midnight.
 - The planner, its chart, the calendar and the next certain day count each time on the date where it falls. The chart's label, such as "Ramadan hours", is that date's.
+- The form, the directory and an office's page show such a row whole, under the day on which it opens, and say that it ends the next day.
 - A row is refused if it runs into another of the same kind, Saturday night into Sunday included. A night may overlap a row of the other kind, and the office is then open for both. Equal times are refused, except 00:00 to 00:00, which is the whole day.
 - An Eid closure ends by 15 Shawwal. Ordinary hours apply after it, and through Eid for an office that has none.
 - Nobody can join by themselves. A coordinator invites each editor.

@@ -151,6 +151,32 @@ test "an editor publishes hours with an evening, a shorter Eid and a holiday" wi
   })
 }
 
+test "a night is entered as one row, and each screen says that it ends the next day"
+    with test_tabs {
+  play(() => {
+    (ann, permits) = office_with_editor("Permits", "ann")
+    tab = ann.open_tab("/offices/{permits}/hours")
+    tab.click(css("#ramadan button", text: "Add hours"))
+    tab.type(css("#ramadan .form-row:nth-child(2) div:nth-of-type(1) input"), "21:00")
+    closes = css("#ramadan .form-row:nth-child(2) div:nth-of-type(2) input")
+    tab.type(closes, "00:00")
+    expect tab.count(css(".next-day")) == 0
+    tab.type(closes, "01:00")
+    expect tab.texts(css(".next-day")) == ["This row ends the next day."]
+    tab.click("Save the hours")
+
+    times: List<Text> = ["10:00 AM – 3:00 PM", "9:00 PM – 1:00 AM the next day"]
+    expect tab.texts(css("#ramadan dt")) == ["Sun – Thu", "Fri – Sat"]
+    expect tab.texts(css("#ramadan dd > span")) == times + ["Closed"]
+    tab.resize(360, 800)
+    expect not tab.overflows_horizontally(css("#ramadan .week"))
+    tab.click("Change the hours")
+    expect tab.value(closes) == "01:00" and tab.count(css(".next-day")) == 1
+    tab.click("Offices")
+    expect tab.texts(css("td:nth-child(3) dd > span")) == times
+  })
+}
+
 test "a mistake in the hours is explained, and nothing is saved" with test_tabs {
   play(() => {
     (ann, permits) = office_with_editor("Permits", "ann")

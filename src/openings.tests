@@ -1,4 +1,5 @@
 // Hours that run past midnight, as visitors are told of them.
+import test_tabs { css }
 import server/scenarios
 import ../share/calendar { on }
 import ../share/schedule { EidClosure, night_desk, shift }
@@ -7,7 +8,7 @@ import ./account { signed_in }
 import ./dates { confirming, entering, possible, taking_back, with_dates }
 import ./main { go_back_to_january, play }
 import ./offices { holiday, published }
-import ./visits { plan_for, times }
+import ./visits { plan_for, planner, times }
 
 with scenarios
 
@@ -102,5 +103,24 @@ test "the night after the latest possible Eid closure still depends on the annou
     coordinator.send(confirming(:first, "2027-02-11"))
     coordinator.send(confirming(:last, "2027-03-12"))
     expect times("2027-03-28", ids) == ("22:00-24:00", "")
+  })
+}
+
+test "the planner, its chart and its calendar put each time on the date where it falls"
+    with test_tabs {
+  play(() => {
+    (ids, _) = (night_visit(), with_dates())
+    tab = planner("2027-02-09", ids)
+    expect tab.texts(css("#certain b")) == ["9:00 PM – midnight"]
+    expect tab.texts(css("#depends dt, #depends b"))
+      == ["If Ramadan begins on Mon Feb 8", "12:00 AM – 1:00 AM"]
+    expect tab.texts(css("#chosen .caption span"))
+      == ["Open 9:00 PM – midnight", "Possibly 12:00 AM – 1:00 AM"]
+    expect tab.texts(css(".days .outlook-partly")) == ["9"]
+    expect tab.texts(css(".days .outlook-closed")) == ["5", "6", "13", "20", "22", "27"]
+
+    expect plan_for("2027-02-11", ids).next_certain_day == on("2027-02-12")
+    tab.click("Fri Feb 12. Certain")
+    expect tab.texts(css("#certain b")) == ["12:00 AM – 1:00 AM"]
   })
 }

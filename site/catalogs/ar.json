@@ -74,6 +74,7 @@
   "site/src/timeline.Say.possibly: Possibly {times}": "محتمل {times}",
   "site/src/timetable.Say.from_ramadan: {from} Ramadan to {through} Shawwal": "من {from} رمضان إلى {through} شوال",
   "site/src/timetable.Say.from_eid: {through, plural, =1 {The day of Eid} other {Eid to # Shawwal}}": "{through, plural, =1 {يوم العيد} other {من يوم العيد إلى # شوال}}",
+  "site/src/timetable.Say.next_day: {times} the next day": "{times} من اليوم التالي",
   "site/src/timetable.Say.closed_from: In {year}, closed from": "في عام {year} يبدأ الإغلاق",
   "site/src/words.Say.short_day: {weekday} {day}": "{weekday} {day}",
   "document: Office Hours for Ramadan": "أوقات الدوام في رمضان",
@@ -227,7 +228,8 @@
   "text: Opens": "يفتح",
   "text: Closes": "يغلق",
   "text: Add hours": "إضافة فترة",
-  "text: Use another row for different days, or for after a break.": "استخدم صفًا آخر لأيام مختلفة أو لما بعد الاستراحة.",
+  "text: Use another row for different days, or for after a break. To stay open past midnight, close earlier than you open.": "استخدم صفًا آخر لأيام مختلفة أو لما بعد الاستراحة. للدوام بعد منتصف الليل، اجعل وقت الإغلاق أبكر من وقت الفتح.",
+  "text: This row ends the next day.": "ينتهي هذا الدوام في اليوم التالي.",
   "text: The office closes for Eid": "يغلق المكتب في العيد",
   "text: From this day of Ramadan": "من هذا اليوم من رمضان",
   "text: Through this day of Shawwal": "حتى نهاية هذا اليوم من شوال",

@@ -2,6 +2,7 @@
 #holidays .form-row > :global(div:first-child) { flex: 1 1 14rem }
 .form-row { display: flex; flex-wrap: wrap; align-items: start; gap: .75rem }
 .form-row > button { margin-top: 1.6rem }
+.next-day { flex-basis: 100%; margin-top: -.375rem; font-weight: 600 }
 .form-row :global(.field-error) { display: block; max-width: 22rem }
 
 .weekdays { display: flex; flex-flow: row wrap; gap: .25rem; margin: 0; padding: 0; border: 0 }

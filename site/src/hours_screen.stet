@@ -122,6 +122,11 @@ view ShiftRows(edit shifts: Draft<List<Shift>>) {
         <Field label={translate("Opens")} type="time" value={edit @shifts[i].opens}/>
         <Field label={translate("Closes")} type="time" value={edit @shifts[i].closes}/>
         <RemoveButton on.remove={_ = @shifts.remove(i)}/>
+        if @shifts[i].opens.value() is some(opens)
+            and @shifts[i].closes.value() is some(closes)
+            and schedule.ends_next_day(opens, closes) {
+          <small class="next-day">{translate("This row ends the next day.")}</small>
+        }
       </div>
     }
   </div>
@@ -130,7 +135,9 @@ view ShiftRows(edit shifts: Draft<List<Shift>>) {
       <Icon name={icons.plus}/>{translate("Add hours")}
     </button>
     <small class="muted">
-      {translate("Use another row for different days, or for after a break.")}
+      {translate(
+        "Use another row for different days, or for after a break. To stay open past midnight, close earlier than you open."
+      )}
     </small>
   </div>
 }

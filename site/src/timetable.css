@@ -3,4 +3,4 @@
 .week dd { display: grid; margin: 0; font-variant-numeric: tabular-nums }
 .closure-dates { grid-template-columns: 1fr; gap: 0 }
 .closure-dates dd + dt { margin-top: .5rem }
-.week dd span { white-space: nowrap }
+.week dd span:not(.night) { white-space: nowrap }

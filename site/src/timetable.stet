@@ -10,27 +10,37 @@ import ./words { day_text, range_text, span_text }
 table Say                               | text: Literal? {
   from_ramadan(from: Int, through: Int) | `{from} Ramadan to {through} Shawwal`
   from_eid(through: Int)                | `{through, plural, =1 {The day of Eid} other {Eid to # Shawwal}}`
+  next_day(times: Text)                 | `{times} the next day`
   closed_from(year: Int)                | `In {year}, closed from`
 }
 
 Say is translated
 
-// Days that follow one another, and have the same hours.
-data Run { first: Weekday, last: Weekday, spans: List<Span> }
+// Days that follow one another, and have the same hours. `night` is a row that runs past midnight.
+data Run { first: Weekday, last: Weekday, spans: List<Span>, night: Text? }
+
+fn Run.is_closed(self) -> Bool { @spans.is_empty() and @night is none }
 
 fn runs(shifts: [Shift]) -> List<Run> {
+  by_day = shifts.filter(shift => shift.minutes_past_midnight() == 0)
+  nights = shifts.filter(shift => shift.minutes_past_midnight() > 0)
   var found = List<Run>()
   for weekday in Weekday.all {
-    hours = schedule.hours_on(shifts, weekday)
+    hours = schedule.hours_on(by_day, weekday)
     open = spans.spans_where(minute => spans.covers(hours, minute))
-    if found.last()?.spans == open {
+    night = nights.find_where(shift => shift.days.has(weekday)).map(at => night_text(nights[at]))
+    if found.last() is some(run) and run.spans == open and run.night == night {
       found[found.size - 1].last = weekday
     } else {
-      found.push(Run { first: weekday, last: weekday, spans: open })
+      found.push(Run { first: weekday, last: weekday, spans: open, night })
     }
   }
 
   found
+}
+
+fn night_text(shift: Shift) -> Text {
+  say(:next_day(range_text(locale.time(shift.opens), locale.time(shift.closes))))
 }
 
 pub fn weekday_text(weekday: Weekday) -> Text {
@@ -39,14 +49,15 @@ pub fn weekday_text(weekday: Weekday) -> Text {
 
 pub view Week(shifts: [Shift], lists_closed_days: Bool = true) {
   live shown =
-    runs(shifts).filter(run => lists_closed_days or shifts.is_empty() or not run.spans.is_empty())
+    runs(shifts).filter(run => lists_closed_days or shifts.is_empty() or not run.is_closed())
 
   <dl class="week">
     for run in @shown key run.first {
       <dt>{range_text(weekday_text(run.first), weekday_text(run.last))}</dt>
       <dd>
-        if run.spans.is_empty() { <span class="muted">{translate("Closed")}</span> }
+        if run.is_closed() { <span class="muted">{translate("Closed")}</span> }
         for span in run.spans key span.from { <span>{span_text(span)}</span> }
+        if run.night is some(night) { <span class="night">{night}</span> }
       </dd>
     }
   </dl>
