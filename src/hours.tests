@@ -1,11 +1,11 @@
 import calls { ExportCall, Seen }
 import test_tabs { css, open_tab }
 import server/scenarios { anonymous, wait }
-import ../share/schedule { EidClosure, civil_service, service_desk, shift }
+import ../share/schedule { EidClosure, Holiday, civil_service, service_desk, shift }
 import ./account { sign_in_by_form, signed_in }
-import ./main { at_once, play }
+import ./main { at_once, go_back_to_january, play }
 import ./management { Removal, named, office_with_editor }
-import ./offices
+import ./offices { holiday }
 import ./people { id_of }
 import ./visits
 
@@ -124,6 +124,55 @@ test "a night is refused if it runs into another row of its kind, even from Satu
   })
 }
 
+fn closed_on(holidays: List<Holiday>) -> Schedule { Schedule { ..civil_service(), holidays } }
+
+test "a new closure that has already ended is refused, and the saved hours stay" {
+  play(() => {
+    go_back_to_january()
+    (ann, permits) = office_with_editor("Permits", "ann")
+    founding = holiday(1, "Founding Day", "2027-02-22", "2027-02-22")
+    _ = ann.send(saving(permits, closed_on([founding])))
+    (from, through) = each(("1448-12-09", "1448-12-13"), ("2027-01-03", "2027-01-07"))
+    expect ann.send(saving(permits, closed_on([founding, holiday(2, "", from, through)]))) fails e
+      and e.kind is :invalid
+      and e.message.contains("from {from} to {through}")
+      and e.message.contains("Gregorian")
+    expect schedule_of(permits) == closed_on([founding])
+  })
+}
+
+test "a saved closure that has since ended blocks no save, unless its dates change" {
+  play(() => {
+    go_back_to_january()
+    (ann, permits) = office_with_editor("Permits", "ann")
+    founding = holiday(1, "Founding Day", "2027-02-22", "2027-02-22")
+    saved = closed_on([founding, holiday(2, "", "2027-01-03", "2027-01-08")])
+    _ = ann.send(saving(permits, saved))
+
+    scenarios.move_clock(52 * 24h)  // to 1 March
+    editor = signed_in("ann")
+    changed = Schedule { ..saved, ordinary: [shift(1, "09:00", "13:00")] }
+    _ = editor.send(saving(permits, changed))
+    expect schedule_of(permits) == changed
+    _ = editor.send(saving(permits, closed_on([Holiday { ..founding, reason: "Founding" }])))
+    (from, through) = each(("2027-02-21", "2027-02-22"), ("2027-02-22", "2027-02-23"))
+    expect editor.send(saving(permits, closed_on([holiday(1, "", from, through)]))) fails e
+      and e.kind is :invalid
+  })
+}
+
+test "a closure has ended once its last day is over in Riyadh" {
+  play(() => {
+    (ann, permits) = office_with_editor("Permits", "ann")
+    wait(11h + 58m)
+    _ = ann.send(saving(permits, closed_on([holiday(1, "", "2027-03-01", "2027-03-01")])))
+    wait(3m)
+    expect ann.send(saving(permits, closed_on([
+      holiday(2, "", "2027-02-28", "2027-03-01"),
+    ]))) fails e and e.kind is :invalid
+  })
+}
+
 // ## Through the page
 
 test "an editor publishes hours with an evening, a shorter Eid and a holiday" with test_tabs {
@@ -193,6 +242,24 @@ test "a mistake in the hours is explained, and nothing is saved" with test_tabs 
     tab.click("Save the hours")
     expect tab.has_text(css("#ramadan"), "Two rows of the Ramadan hours overlap on the same day.")
     expect schedule_of(permits) is none
+  })
+}
+
+test "a closure that's typed in Hijri is pointed out in the form" with test_tabs {
+  play(() => {
+    (ann, permits) = office_with_editor("Permits", "ann")
+    _ = ann.send(saving(permits, closed_on([holiday(1, "", "2027-09-23", "2027-09-23")])))
+    tab = ann.open_tab("/offices/{permits}/hours")
+    tab.click("Add a closure")
+    row = "#holidays .form-row:nth-of-type(2)"
+    tab.type(css("{row} > div:nth-of-type(2) input"), "1448-12-09")
+    tab.type(css("{row} > div:nth-of-type(3) input"), "1448-12-13")
+    tab.click("Save the hours")
+    expect tab.texts(css("{row} .field-error")) == [
+      "The closure from 1448-12-09 to 1448-12-13 has already ended. Dates are Gregorian, not Hijri, so check the year.",
+    ]
+
+    expect schedule_of(permits)?.holidays.size == 1
   })
 }
 
