@@ -11,7 +11,10 @@ export mutation save(edit db: State, edit tx: Tx, id: Text, change: Edit<Schedul
   spec typed = change.over((old db).hours.row(id)?.schedule) catch _ { none }
   spec is_editor =
     (old db).offices.row(id) is some(office) and office.editor_ids.has((old tx).user_id)
-  claim succeeds == (is_editor and typed is not none)
+  claim succeeds
+    == (is_editor
+      and typed is some(it)
+      and state.adds_no_ended_closure((old db).hours.row(id)?.schedule, it, (old tx).now))
 
   // What's published is what was typed, for this office and no other.
   claim if succeeds {

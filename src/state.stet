@@ -70,6 +70,14 @@ pub State is saved_state.Stored {
     kept_hours = tx.keeps_rule("only an office's editors can change its hours", only_own_hours)
     proved require kept_hours
 
+    are_to_come = hours.all_changes(before.hours, (_, was, now) => {
+      saved = now else return true
+      adds_no_ended_closure(was?.schedule, saved.schedule, tx.now)
+    })
+
+    kept_closures = tx.keeps_rule("no closure is given dates that have already ended", are_to_come)
+    proved require kept_closures
+
     kept_dates = tx.keeps_rule(
       "only a coordinator can enter or confirm Ramadan's dates",
       ramadans.all_changes(before.ramadans, (_, _, _) => is_coordinator),
@@ -138,6 +146,17 @@ pub spec fn State.is_valid(self) -> Bool {
 }
 
 pub proof fn new_state_is_valid() { claim State {}.is_valid() }
+
+// Whether each closure still has a day to close in Riyadh, or was saved before with the same dates.
+pub fn adds_no_ended_closure(before: Schedule?, after: Schedule, now: Moment) -> Bool {
+  after.holidays.all(it => {
+    it.through.day_number() >= calendar.riyadh_day(now)
+      or (before is some(saved)
+        and saved.holidays.any(
+          was => (was.id, was.from, was.through) == (it.id, it.from, it.through)
+        ))
+  })
+}
 
 // Whether the change enters the possible dates, makes one confirmation or takes one back, and does
 // nothing else. This calls none of Ramadan's methods, so that a slip in one can't loosen the rule.

@@ -3,7 +3,7 @@
 import ../share/calendar { on }
 import ../share/profile { Bilingual }
 import ../share/ramadan { begun, outcome, unconfirmed }
-import ../share/schedule { civil_service, service_desk }
+import ../share/schedule { Holiday, civil_service, service_desk }
 
 fn office_of(editor_id: Str) -> Office {
   profile = Profile { name: Bilingual { english: "Permits" }, location: Bilingual {} }
@@ -97,6 +97,18 @@ test "a new office only comes with hours if whoever adds it is its editor" {
   })
 
   expect is_added == (editor == "coordinator")
+}
+
+// The change is made on 1 January 1970.
+test "no closure is given dates that have already ended" {
+  (last, rule) = each(
+    ("1969-12-31", some("no closure is given dates that have already ended")),
+    ("1970-01-01", none),
+  )
+
+  (from, through) = (calendar.date_of(on("1969-12-30")), calendar.date_of(on(last)))
+  closed = Schedule { ..civil_service(), holidays: [Holiday { id: 1, reason: "", from, through }] }
+  expect broken_by("ann", db => db.hours.put("permits", hours_of(closed))) == rule
 }
 
 test "hours belong to an office that's listed" {
