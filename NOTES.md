@@ -4,7 +4,6 @@
 - **Is a month of 28 or 31 days a possibility?** We take it that it isn't. A possible first day is only paired with a possible last day that makes 29 or 30 days, so confirming the first day can rule out a last day.
 - **May the coordinator change an office's hours?** We take it that they may not, unless they first make themselves one of its editors.
 - **What is a holiday closure?** We take it to be the Eid al-Fitr holiday, counted in days of Ramadan and Shawwal, so it moves with the announcements. Other holidays are entered by their dates. That includes Eid al-Adha, whose own uncertainty isn't modeled. So unless an editor closes every day that it could fall on, visitors are told that the office is open then "whatever is announced". Should it have possible dates too?
-- **Should a closure that has already ended be refused?** It's accepted today, and isn't listed on the office's page. So one that's typed in Hijri, as 1448-12-09, or with last year's number, is saved with no warning and closes nothing. The form could warn of it, or refuse it.
 - **May the possible dates leave out one that could be announced?** They may today, with a warning only for a missing 29th or 30th day. If a coordinator enters one first day and one last, their times are called certain while both still say "Not confirmed". The alternative is to insist on two first days, and every last day that they allow.
 - **Should the sample ministry be offered on a real site?** One press publishes six made-up offices, whose hours visitors are told are certain. It's also the only reason that a new office may arrive with hours. It could ask first, or need a setting.
 - **Should disabling a coordinator end the invitations that they sent?** It doesn't today, so one for a new coordinator can still be accepted. It shows under People, where it can be withdrawn.
@@ -48,6 +47,7 @@ Ramadan's dates:
 - The planner, its chart, the calendar and the next certain day count each time on the date where it falls. The chart's label, such as "Ramadan hours", is that date's.
 - The form, the directory and an office's page show such a row whole, under the day on which it opens, and say that it ends the next day.
 - A row is refused if it runs into another of the same kind, Saturday night into Sunday included. A night may overlap a row of the other kind, and the office is then open for both. Equal times are refused, except 00:00 to 00:00, which is the whole day.
+- A closure that's new, or whose dates have changed, is refused if its last day is before today. The refusal gives its dates, and says that dates are Gregorian. A saved closure that has since ended never blocks a save.
 - An Eid closure ends by 15 Shawwal. Ordinary hours apply after it, and through Eid for an office that has none.
 - Nobody can join by themselves. A coordinator invites each editor.
-- The sample ministry only loads into an empty directory, and makes the coordinator its offices' editor.
+- The sample ministry only loads into an empty directory, and makes the coordinator its offices' editor. Its closures are this year's Founding Day and National Day, unless they've passed.

@@ -1,7 +1,8 @@
 // How an editor publishes their own office's hours.
 import calls { Edit }
 import server/backend { Tx }
-import ../share/schedule { Schedule }
+import ../share/calendar { Day }
+import ../share/schedule { Holiday, Schedule }
 import ./access
 import ./state { Hours, State }
 
@@ -22,7 +23,25 @@ export mutation save(edit db: State, edit tx: Tx, id: Text, change: Edit<Schedul
   }
 
   access.check_editor(db, tx.user_id, id)
-  schedule = change.over(db.hours.get(id)?.schedule) else fail calls.invalid("Enter the hours.")
+  saved = db.hours.get(id)?.schedule
+  schedule = change.over(saved) else fail calls.invalid("Enter the hours.")
+  check_closures(schedule.holidays, saved?.holidays else [], calendar.riyadh_day(tx.now))
   db.hours.put(id, Hours { schedule, saved_at: tx.now })
   schedule
+}
+
+// A closure that's typed in Hijri, or with last year's number, would close nothing.
+fn check_closures(typed: [Holiday], saved: [Holiday], today: Day) {
+  for i, it in typed {
+    is_kept =
+      saved.any(was => was.id == it.id and was.from == it.from and was.through == it.through)
+    if not is_kept and it.through.day_number() < today {
+      fail calls.invalid(
+        `The closure from {from} to {through} has already ended. Dates are Gregorian, not Hijri, so check the year.`,
+        field: "holidays[{i}].through",
+      )
+        .with_value("from", "{it.from}")
+        .with_value("through", "{it.through}")
+    }
+  }
 }

@@ -3,7 +3,7 @@ import test_tabs { css, open_tab }
 import server/scenarios { anonymous, wait }
 import ../share/schedule { EidClosure, Holiday, civil_service, service_desk, shift }
 import ./account { sign_in_by_form, signed_in }
-import ./main { at_once, go_back_to_january, play }
+import ./main { at_once, go_back_to_january, play, return_to_march }
 import ./management { Removal, named, office_with_editor }
 import ./offices { holiday }
 import ./people { id_of }
@@ -149,7 +149,7 @@ test "a saved closure that has since ended blocks no save, unless its dates chan
     saved = closed_on([founding, holiday(2, "", "2027-01-03", "2027-01-08")])
     _ = ann.send(saving(permits, saved))
 
-    scenarios.move_clock(52 * 24h)  // to 1 March
+    return_to_march()
     editor = signed_in("ann")
     changed = Schedule { ..saved, ordinary: [shift(1, "09:00", "13:00")] }
     _ = editor.send(saving(permits, changed))

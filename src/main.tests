@@ -23,3 +23,5 @@ pub fn at_once<T: Owned>(count: Size, call: fn(Int) -> T) -> List<T> {
 
 // Sets the server's date back to Friday 2027-01-08. Call it before anyone signs in.
 pub fn go_back_to_january() { scenarios.move_clock(-52 * 24h) }
+
+pub fn return_to_march() { scenarios.move_clock(52 * 24h) }

@@ -209,6 +209,8 @@ test "a plan agrees with the model, whatever the hours, the dates and the announ
 
 // ## The whole server
 
+const today = 0
+
 type Person = coordinator | ann | bo | visitor
 type Desk = permits | archive
 
@@ -264,6 +266,7 @@ fn Ministry.apply(edit self, person: Person, action: Action) -> Bool {
     }
     :publish(desk, sketch) => {
       if not @editors.has((desk, person)) { return false }
+      if sketch.closure is some(it) and it.from <= it.through < today { return false }
       @sketches[Int(desk)] = sketch
     }
     :set_editor(desk, other, is_editor) => {
@@ -335,6 +338,7 @@ test "the server agrees with the model, whoever tries what" (
 ) with scenarios {
   set_time_limit(2m)
   play(() => {
+    scenarios.move_clock((today - 21) * 24h)  // A scene starts on 1 March.
     (coordinator, (ann, ann_id), (bo, bo_id)) =
       (signed_in("coordinator"), invited("ann"), invited("bo"))
     scene = Scene {

@@ -5,7 +5,7 @@ import ../share/schedule { EidClosure, Holiday, civil_service, service_desk, shi
 import ./account { signed_in }
 import ./dates { confirming, with_dates }
 import ./hours { saving }
-import ./main { play }
+import ./main { go_back_to_january, play, return_to_march }
 import ./management { named, office_with_editor }
 
 with scenarios, test_tabs
@@ -62,7 +62,10 @@ test "an office's page groups its days, and lists the closures that are still to
       ],
     }
 
-    tab = open_tab("/offices/{published("Permits", schedule)}")
+    go_back_to_january()
+    permits = published("Permits", schedule)
+    return_to_march()
+    tab = open_tab("/offices/{permits}")
     expect tab.texts(css("#ordinary dt")) == ["Sun – Mon", "Tue – Thu", "Fri", "Sat"]
     expect tab.texts(css("#ordinary dd"))
       == ["8:00 AM – 2:00 PM", "8:00 AM – 12:00 PM", "Closed", "9:00 AM – 11:00 AM"]

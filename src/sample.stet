@@ -23,7 +23,9 @@ export mutation load(_: Staff, edit db: State, edit tx: Tx) {
     fail calls.invalid("The sample can only go in an empty directory.")
   }
 
-  holidays = national_holidays(time.date(tx.now).year)
+  today = calendar.riyadh_day(tx.now)
+  holidays =
+    national_holidays(time.date(tx.now).year).filter(it => it.through.day_number() >= today)
   for sample in Sample.all {
     id = tx.new_id()
     schedule = Schedule { ..sample.schedule(), holidays }

@@ -20,6 +20,16 @@ test "only a coordinator can load the sample, and only into an empty directory"
   })
 }
 
+test "the sample comes with just the national holidays that haven't passed" with scenarios {
+  play(() => {
+    coordinator = signed_in("coordinator")
+    coordinator.send(Server.sample.load())
+    for office in coordinator.send(Server.offices.list()) {
+      expect office.schedule?.holidays.map(it => "{it.from}") == ["2027-09-23"]
+    }
+  })
+}
+
 test "every screen fits a phone, in both languages" with scenarios, test_tabs {
   set_time_limit(2m)
   play(() => {

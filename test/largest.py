@@ -37,7 +37,7 @@ def add_office(number, editor_id):
     words = {"english": f"Office {number}", "arabic": ""}
     office = call("management/add", profile={"name": words, "location": words})
     call("management/add_editor", id=office, person_id=editor_id)
-    holidays = [{"id": i, "reason": "", "from": "2026-01-01", "through": "2026-01-01"} for i in range(100)]
+    holidays = [{"id": i, "reason": "", "from": "2170-01-01", "through": "2170-01-01"} for i in range(100)]
     schedule = {"ordinary": shifts(0, 45), "ramadan": shifts(100, 30), "holidays": holidays}
     call("hours/save", id=office, change={"now": schedule})
     return office
