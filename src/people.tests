@@ -105,3 +105,40 @@ test "inviting someone who has an account doesn't change their role or name" wit
     expect coordinator.send(Server.people.list()) == everyone
   })
 }
+
+// Returns the code in the mail that this sends.
+fn send_invitation(sender: TestClient, name: Str, role: Role) -> Text {
+  since = checkpoint()
+  sender.send(Server.people.invite(name, "{name}@example.com", role))
+  mailed_code(name, since)
+}
+
+fn can_join(code: Str) -> Bool {
+  anonymous().send(Server.reset.set_password(code, "a-password")) succeeds
+}
+
+fn names_listed(staff: TestClient) -> List<Text> {
+  staff.send(Server.people.list()).map(it => copy it.name).sorted()
+}
+
+test "disabling or demoting a coordinator withdraws the invitations that are still theirs"
+    with scenarios {
+  play(() => {
+    (first, (second, second_id)) = (signed_in("coordinator"), invited("second", :coordinator))
+    role = each(Role.editor, Role.coordinator)
+    codes = ["ann", "bo", "cy"].map(name => send_invitation(second, name, role))
+    expect can_join(codes[0])
+    sent_again = send_invitation(first, "bo", role)
+    if each(true, false) {
+      first.send(Server.people.set_disabled(second_id, true))
+      first.send(Server.people.set_disabled(second_id, false))
+    } else {
+      first.send(Server.people.set_role(second_id, :editor))
+      first.send(Server.people.set_role(second_id, :coordinator))
+    }
+
+    expect not can_join(codes[2]) and can_join(sent_again)
+    expect signed_in("ann").send(Server.account.me())?.name == "ann"
+    expect names_listed(first) == ["Coordinator", "ann", "bo", "second"]
+  })
+}
