@@ -1,5 +1,6 @@
+import calls
 import test_tabs { open_tab }
-import server/scenarios { TestClient, anonymous, checkpoint, wait }
+import server/scenarios { TestClient, anonymous, checkpoint, kill, start, wait }
 import ./account { mailed_code, signed_in }
 import ./main { at_once, play }
 import ./people
@@ -141,4 +142,121 @@ test "disabling or demoting a coordinator withdraws the invitations that are sti
     expect signed_in("ann").send(Server.account.me())?.name == "ann"
     expect names_listed(first) == ["Coordinator", "ann", "bo", "second"]
   })
+}
+
+type Sender = second | third
+type Guest = ann | bo
+
+// The first coordinator makes each of these moves, apart from inviting and joining.
+type Move =
+  | invite(Sender, Guest, Role)
+  | join(Guest)
+  | set_disabled(Sender, Bool)
+  | set_role(Sender, Role)
+  | withdraw(Guest)
+  | restart
+
+type Moves = List<Move> where 4 <= it.size <= 10
+
+// `sender` is none unless the link should work.
+data Link { guest: Guest, code: Text, sender: Sender? }
+
+test "a link works just while it's the latest, and its sender has stayed a coordinator" (
+  moves: Moves,
+) with scenarios {
+  set_time_limit(2m)
+  play(() => {
+    first = signed_in("coordinator")
+    ids = Sender.all.map(sender => invited(sender.name, :coordinator).1)
+    var links = List<Link>(), joined = List<Guest>()
+    var is_disabled = [false, false], is_editor = [false, false]
+    opening: List<Move> = [:invite(:second, :ann, :coordinator), :invite(:third, :bo, :editor)]
+    for move in opening + moves + Guest.all.map(guest => Move.join(guest)) {
+      match move {
+        :invite(sender, guest, role) => {
+          if is_disabled[Int(sender)] or is_editor[Int(sender)] or joined.has(guest) { continue }
+          code = send_invitation(signed_in(sender.name), guest.name, role)
+          end_links(edit links, link => link.guest == guest)
+          links.push(Link { guest, code, sender })
+        }
+        :join(guest) => {
+          for link in links.filter(it => it.guest == guest) {
+            expect can_join(link.code) == (link.sender is not none)
+            if link.sender is not none { joined.push(guest) }
+          }
+
+          end_links(edit links, link => link.guest == guest)
+        }
+        :set_disabled(sender, is_on) => {
+          first.send(Server.people.set_disabled(ids[Int(sender)], is_on))
+          is_disabled[Int(sender)] = is_on
+          if is_on { end_links(edit links, link => link.sender == sender) }
+        }
+        :set_role(sender, role) => {
+          first.send(Server.people.set_role(ids[Int(sender)], role))
+          is_editor[Int(sender)] = role is :editor
+          if role is :editor { end_links(edit links, link => link.sender == sender) }
+        }
+        :withdraw(guest) => {
+          if not links.any(it => it.guest == guest and it.sender is not none) { continue }
+          first.send(Server.people.withdraw(id_of(first, guest.name)))
+          end_links(edit links, link => link.guest == guest)
+        }
+        :restart => {
+          kill()
+          start([])
+        }
+      }
+
+      waiting = links.filter(it => it.sender is not none).map(it => it.guest)
+      guests = (joined + waiting).map(guest => Text(guest.name))
+      expect names_listed(first) == (guests + ["Coordinator", "second", "third"]).sorted()
+    }
+  })
+}
+
+fn end_links(edit links: List<Link>, is_ended: fn(Link) -> Bool) {
+  for edit link in links {
+    if is_ended(link) { link.sender = none }
+  }
+}
+
+test "an invitation that's sent as its sender is removed doesn't outlast them" with scenarios {
+  play(() => {
+    (first, (second, second_id)) = (signed_in("coordinator"), invited("second", :coordinator))
+    inviting = Server.people.invite("ann", "ann@example.com", :coordinator)
+    removing = removal_of(second_id)
+    statuses = at_once(2, i => {
+      if i == 0 { first.post_call(removing).status() } else { second.post_call(inviting).status() }
+    })
+
+    expect statuses[0] == 200 and names_listed(first) == ["Coordinator", "second"]
+  })
+}
+
+test "someone who joins as their sender is removed either has an account or is refused"
+    with scenarios {
+  play(() => {
+    (first, (second, second_id)) = (signed_in("coordinator"), invited("second", :coordinator))
+    joining = Server.reset.set_password(send_invitation(second, "ann", :editor), "a-password")
+    removing = removal_of(second_id)
+    statuses = at_once(2, i => {
+      if i == 0 {
+        first.post_call(removing).status()
+      } else {
+        anonymous().post_call(joining).status()
+      }
+    })
+
+    expect statuses[0] == 200 and names_listed(first).has("ann") == (statuses[1] == 200)
+    expect not first.send(Server.people.list()).any(it => it.is_invited)
+  })
+}
+
+fn removal_of(id: Str) -> calls.ExportCall<()> {
+  if each(true, false) {
+    Server.people.set_disabled(id, true)
+  } else {
+    Server.people.set_role(id, :editor)
+  }
 }
