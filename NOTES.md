@@ -6,7 +6,6 @@
 - **What is a holiday closure?** We take it to be the Eid al-Fitr holiday, counted in days of Ramadan and Shawwal, so it moves with the announcements. Other holidays are entered by their dates. That includes Eid al-Adha, whose own uncertainty isn't modeled. So unless an editor closes every day that it could fall on, visitors are told that the office is open then "whatever is announced". Should it have possible dates too?
 - **May the possible dates leave out one that could be announced?** They may today, with a warning only for a missing 29th or 30th day. If a coordinator enters one first day and one last, their times are called certain while both still say "Not confirmed". The alternative is to insist on two first days, and every last day that they allow.
 - **Should the sample ministry be offered on a real site?** One press publishes six made-up offices, whose hours visitors are told are certain. It's also the only reason that a new office may arrive with hours. It could ask first, or need a setting.
-- **Should disabling a coordinator end the invitations that they sent?** It doesn't today, so one for a new coordinator can still be accepted. It shows under People, where it can be withdrawn.
 
 ## Rules that always hold
 Who may do what:
@@ -15,6 +14,7 @@ Who may do what:
 - Only an office's own editors can change its hours. Becoming an existing office's editor is a change of its own, which has to come first.
 - Only a coordinator can add, rename or remove an office, choose its editors, or invite people.
 - Only a coordinator can see people's email addresses, or who edits an office.
+- Nobody joins by an invitation whose sender has since been disabled or demoted, apart from the older ones that README.md names.
 
 What visitors are told:
 - A time is called certain only if every chosen office is open then, under every remaining possible date. Every such time is called certain, after midnight too.
@@ -50,4 +50,5 @@ Ramadan's dates:
 - A closure that's new, or whose dates have changed, is refused if its last day is before today. The refusal gives its dates, and says that dates are Gregorian. A saved closure that has since ended never blocks a save.
 - An Eid closure ends by 15 Shawwal. Ordinary hours apply after it, and through Eid for an office that has none.
 - Nobody can join by themselves. A coordinator invites each editor.
+- Disabling or demoting a coordinator withdraws each invitation of theirs that hasn't been accepted, for good, and takes that person off People and their offices. An invitation that's sent again belongs to its latest sender.
 - The sample ministry only loads into an empty directory, and makes the coordinator its offices' editor. Its closures are this year's Founding Day and National Day, unless they've passed.

@@ -3,6 +3,7 @@ import test_tabs { open_tab }
 import server/scenarios { TestClient, anonymous, checkpoint, kill, start, wait }
 import ./account { mailed_code, signed_in }
 import ./main { at_once, play }
+import ./management { named }
 import ./people
 import ./reset
 import ./roles { Role }
@@ -141,6 +142,27 @@ test "disabling or demoting a coordinator withdraws the invitations that are sti
     expect not can_join(codes[2]) and can_join(sent_again)
     expect signed_in("ann").send(Server.account.me())?.name == "ann"
     expect names_listed(first) == ["Coordinator", "ann", "bo", "second"]
+  })
+}
+
+test "someone whose sender is removed leaves their offices, and can't ask for another link"
+    with scenarios {
+  play(() => {
+    (first, (second, second_id)) = (signed_in("coordinator"), invited("second", :coordinator))
+    _ = send_invitation(second, "ann", :editor)
+    (ann_id, permits) = (id_of(first, "ann"), first.send(Server.management.add(named("Permits"))))
+    first.send(Server.management.add_editor(permits, ann_id))
+    expect scenarios.stored_rows("offices")[0].value.contains(ann_id)
+    if each(true, false) { first.send(Server.people.set_disabled(ann_id, true)) }
+    first.send(removal_of(second_id))
+    expect not scenarios.stored_rows("offices")[0].value.contains(ann_id)
+
+    wait(11m)
+    since = checkpoint()
+    anonymous().send(Server.reset.send_link("ann@example.com"))
+    wait(1m)
+    expect since.outgoing_calls("MAIL ann@example.com").is_empty()
+    expect can_join(send_invitation(first, "ann", :editor))
   })
 }
 

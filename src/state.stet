@@ -23,6 +23,9 @@ pub type State {
   pub hours: store.Table<Text, Hours> = store.Table(),           // by office id
   pub ramadans: store.Table<Int, Ramadan> = store.Table(),       // by Hijri year
   pub history: store.Table<(Int, Text), Entry> = store.Table(),  // by Hijri year, and then id
+
+  // The id of whoever last sent someone's invitation, by the id of the person who was invited.
+  pub senders: store.Table<Text, Text> = store.Table(),
 }
 
 pub State is store.Tables
@@ -47,11 +50,19 @@ pub State is saved_state.Stored {
   // This runs after every change, whichever mutation made it. If a rule is broken, nothing is
   // saved. Each `proved require` shows that no mutation tries to.
   fn rules(before: State, after: State, edit tx: saved_state.Tx) {
-    State { names, offices, hours, ramadans, history } = after
+    State { names, offices, hours, ramadans, history, senders } = after
     is_coordinator = tx.role >= Role.coordinator.rank()
 
     only_own_name = names.all_changes(before.names, (member_id, _, _) => member_id == tx.user_id)
     tx.guard_rule("only a coordinator can set someone else's name", only_own_name or is_coordinator)
+
+    only_own_invitations = senders.all_changes(before.senders, (_, _, now) => {
+      is_coordinator and (now is none or now == tx.user_id)
+    })
+
+    kept_senders =
+      tx.keeps_rule("an invitation belongs to the coordinator who sends it", only_own_invitations)
+    proved require kept_senders
 
     kept_offices = tx.keeps_rule(
       "only a coordinator can change the offices or their editors",

@@ -64,6 +64,12 @@ test "only a coordinator can set someone else's name" {
   expect not is_allowed("bo", db => db.names.put("ann", "Ann"))
 }
 
+test "an invitation belongs to the coordinator who sends it" {
+  (user, sender) = (each("ann", "coordinator"), each("ann", "coordinator"))
+  expect is_allowed(user, db => db.senders.put("cy", sender))
+    == (user == "coordinator" and sender == user)
+}
+
 test "only a coordinator can change the offices or their editors" {
   user = each("ann", "bo", "coordinator")
   may = user == "coordinator"
