@@ -1,5 +1,5 @@
 import test_tabs { css }
-import server/scenarios
+import server/scenarios { anonymous }
 import ./account { signed_in }
 import ./dates { with_dates }
 import ./main { play }
@@ -17,6 +17,21 @@ test "only a coordinator can load the sample, and only into an empty directory"
     tab.click("Load a sample ministry")
     expect tab.count(css(".row-link")) == 6 and not tab.is_visible("Not published")
     expect coordinator.send(Server.sample.load()) fails e and e.message.contains("empty directory")
+  })
+}
+
+test "the sample isn't published until the coordinator agrees" with scenarios, test_tabs {
+  play(() => {
+    tab = signed_in("coordinator").open_tab("/offices")
+    tab.click("Load a sample ministry")
+    expect anonymous().send(Server.offices.list()).is_empty()
+    expect tab.has_text(css("dialog"), "made up, and the public will see them")
+    if each(true, false) { tab.click("Cancel") } else { tab.press("escape") }
+    expect anonymous().send(Server.offices.list()).is_empty()
+
+    tab.click("Load a sample ministry")
+    tab.click("Load the sample")
+    expect anonymous().send(Server.offices.list()).size == 6
   })
 }
 
