@@ -5,7 +5,6 @@
 - **May the coordinator change an office's hours?** We take it that they may not, unless they first make themselves one of its editors.
 - **What is a holiday closure?** We take it to be the Eid al-Fitr holiday, counted in days of Ramadan and Shawwal, so it moves with the announcements. Other holidays are entered by their dates. That includes Eid al-Adha, whose own uncertainty isn't modeled. So unless an editor closes every day that it could fall on, visitors are told that the office is open then "whatever is announced". Should it have possible dates too?
 - **May the possible dates leave out one that could be announced?** They may today, with a warning only for a missing 29th or 30th day. If a coordinator enters one first day and one last, their times are called certain while both still say "Not confirmed". The alternative is to insist on two first days, and every last day that they allow.
-- **Should the sample ministry be offered on a real site?** One press publishes six made-up offices, whose hours visitors are told are certain. It's also the only reason that a new office may arrive with hours. It could ask first, or need a setting.
 
 ## Rules that always hold
 Who may do what:
@@ -51,4 +50,5 @@ Ramadan's dates:
 - An Eid closure ends by 15 Shawwal. Ordinary hours apply after it, and through Eid for an office that has none.
 - Nobody can join by themselves. A coordinator invites each editor.
 - Disabling or demoting a coordinator withdraws each invitation of theirs that hasn't been accepted, for good, and takes that person off People and their offices. An invitation that's sent again belongs to its latest sender.
+- Before the sample ministry is loaded, the page asks, and says that its offices are made up and that the public will see them. Canceling changes nothing.
 - The sample ministry only loads into an empty directory, and makes the coordinator its offices' editor. Its closures are this year's Founding Day and National Day, unless they've passed.

@@ -15,6 +15,7 @@ test "only a coordinator can load the sample, and only into an empty directory"
 
     tab = coordinator.open_tab("/offices")
     tab.click("Load a sample ministry")
+    tab.click("Load the sample")
     expect tab.count(css(".row-link")) == 6 and not tab.is_visible("Not published")
     expect coordinator.send(Server.sample.load()) fails e and e.message.contains("empty directory")
   })

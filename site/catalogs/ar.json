@@ -207,6 +207,9 @@
   "text: Each office keeps its own hours. All times are Riyadh's.": "يحدّث كل مكتب أوقات دوامه. جميع الأوقات بتوقيت الرياض.",
   "text: Add an office": "إضافة مكتب",
   "text: Load a sample ministry": "تحميل وزارة تجريبية",
+  "text: Load a sample ministry?": "هل تريد تحميل وزارة تجريبية؟",
+  "text: Its offices and their hours are made up, and the public will see them as if they were real.": "مكاتبها وأوقاتها وهمية، وسيراها الجمهور كأنها حقيقية.",
+  "text: Load the sample": "تحميل الوزارة التجريبية",
   "text: Your offices": "مكاتبك",
   "text: The coordinator hasn't given you an office yet.": "لم يُسند إليك المنسق مكتبًا بعد.",
   "text: Not published": "لم تُنشر",

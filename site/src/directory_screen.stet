@@ -3,6 +3,7 @@ import fields
 import icons { Icon }
 import messages { translate }
 import extra/data_table
+import widgets/dialog
 import ../../src/account
 import ../../src/offices { Listing }
 import ../../src/sample
@@ -20,6 +21,18 @@ view DirectoryScreen() at "/offices" in Shell {
   live listings = await Server.offices.list()
   live me = await Server.account.me()
   var is_adding = false
+
+  fn load_sample() {
+    is_sure = await dialog.confirm(
+      translate("Load a sample ministry?"),
+      detail: translate(
+        "Its offices and their hours are made up, and the public will see them as if they were real."
+      ),
+      accept: translate("Load the sample"),
+    )
+
+    if is_sure { await Server.sample.load() }
+  }
 
   <title>{translate("Offices")}</title>
   <header>
@@ -41,7 +54,7 @@ view DirectoryScreen() at "/offices" in Shell {
     <div class="empty">
       <p>{translate("No offices have been listed yet.")}</p>
       if @me?.is_coordinator == true {
-        <button on.click={await Server.sample.load()}>{translate("Load a sample ministry")}</button>
+        <button on.click={await load_sample()}>{translate("Load a sample ministry")}</button>
       }
     </div>
   } else {
