@@ -63,6 +63,18 @@ test "an office can't be given a name that visitors would see as another's" {
   })
 }
 
+test "an office can't be given a name that shows nothing in either language" {
+  play(() => {
+    coordinator = signed_in("coordinator")
+    id = coordinator.send(Server.management.add(named("Permits")))
+    unseen = named("\u{200e}", "\u{200f}")
+    renaming = Server.management.update(id, Edit.of(named("Permits"), unseen))
+    refusal = "Enter the office's name in at least one language."
+    expect coordinator.send(Server.management.add(unseen)) fails e and e.message == refusal
+    expect coordinator.send(renaming) fails e and e.message == refusal
+  })
+}
+
 table Wording | text: Str {
   nothing     | ""
   legal       | "Legal Affairs"

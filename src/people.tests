@@ -108,6 +108,13 @@ test "inviting someone who has an account doesn't change their role or name" wit
   })
 }
 
+test "nobody is invited under a name that shows nothing" with scenarios {
+  play(() => {
+    inviting = Server.people.invite("\u{200f}", "ann@example.com", :editor)
+    expect signed_in("coordinator").send(inviting) fails e and e.field == "name"
+  })
+}
+
 // Returns the code in the mail that this sends.
 fn send_invitation(sender: TestClient, name: Str, role: Role) -> Text {
   since = checkpoint()
