@@ -128,6 +128,39 @@ test "a name is refused just when some reader would see it as another office's" 
   expect (check_name_is_free(db, "new", new.profile().name) succeeds) == not is_twin
 }
 
+table Unseen     | text: Str {
+  space          | " "
+  no_break_space | "\u{a0}"
+  left_to_right  | "\u{200e}"
+  right_to_left  | "\u{200f}"
+  arabic_mark    | "\u{61c}"
+  isolate        | "\u{2067}\u{2069}"
+  soft_hyphen    | "\u{ad}"
+  hangul_filler  | "\u{3164}"
+  braille_blank  | "\u{2800}"
+  control        | "\u{1}\u{9f}"
+}
+
+type Padding = List<Unseen> where 1 <= it.size <= 4
+data Padded { wording: Wording, padding: Padding }
+
+fn Padded.text(self) -> Text {
+  "\u{200f}{@wording.text}{@padding.map(it => it.text).join("")}"
+}
+
+test "a name is accepted just when it has some wording, which readers of both languages then see" (
+  english: Padded,
+  arabic: Padded,
+) {
+  name = Bilingual { english: english.text(), arabic: arabic.text() }
+  has_wording = english.wording is not :nothing or arabic.wording is not :nothing
+  expect (check_name_is_free(State {}, "new", name) succeeds) == has_wording
+  for language in ["en", "ar"] {
+    shown = name.in_language(language)
+    expect Wording.all.any(it => it is not :nothing and shown.contains(it.text)) == has_wording
+  }
+}
+
 test "of two offices that are added at once with the same name, one is refused" {
   play(() => {
     coordinator = signed_in("coordinator")
