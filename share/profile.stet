@@ -11,9 +11,20 @@ pub data Profile { name: Bilingual, location: Bilingual }
     "Enter the office's name in at least one language."
 
 pub fn Bilingual.in_language(self, language: Str) -> Text {
-  prefers_arabic = language.starts_with("ar") and not visible(@arabic).is_blank()
-  if prefers_arabic or visible(@english).is_blank() { @arabic } else { @english }
+  prefers_arabic = language.starts_with("ar") and not shows_nothing(@arabic)
+  if prefers_arabic or shows_nothing(@english) { @arabic } else { @english }
 }
+
+// The types let such a name through, since older rows may have one, and those still have to load.
+pub fn shows_nothing(text: Str) -> Bool {
+  unicode
+    .trim_where(visible(text), it => it.is_space() or is_control(it) or it == braille_blank)
+    .is_empty()
+}
+
+const braille_blank: Char = '\u{2800}'
+
+fn is_control(character: Char) -> Bool { character is '\u{0}'..='\u{1f}' | '\u{7f}'..='\u{9f}' }
 
 // Leaves out what isn't drawn, such as the direction marks that come with pasted Arabic.
 pub fn visible(text: Str) -> Text {

@@ -11,11 +11,13 @@ pub data Removal { id: Text, name: Bilingual }
 
 export mutation add(_: Staff, edit db: State, edit tx: Tx, profile: Profile) -> Text {
   claim if succeeds {
-    db.offices.row(result) == Office { profile } and is_free(db, result, profile.name)
+    db.offices.row(result) == Office { profile }
+      and is_shown(profile.name)
+      and is_free(db, result, profile.name)
   }
 
   id = tx.new_id()
-  check_name_is_free(db, id, profile.name)
+  check_name(db, id, profile.name)
   db.offices.insert(id, Office { profile })
   id
 }
@@ -26,12 +28,13 @@ export mutation update(_: Staff, edit db: State, id: Text, change: Edit<Profile>
       and result == change.over(was.profile)
       and db.offices.row(id) == Office { ..was, profile: result }
       and db.offices.differs_only_at((old db).offices, id)
+      and is_shown(result.name)
       and is_free(db, id, result.name)
   }
 
   saved = access.office(db, id)
   profile = change.over(saved.profile)
-  check_name_is_free(db, id, profile.name)
+  check_name(db, id, profile.name)
   db.offices.put(id, Office { ..saved, profile })
   profile
 }
@@ -87,6 +90,11 @@ spec fn edits(db: State, person_id: Text, office_id: Text) -> Bool {
   db.offices.row(office_id) is some(office) and office.editor_ids.has(person_id)
 }
 
+// Whether a reader of every language is shown something.
+spec fn is_shown(name: Bilingual) -> Bool {
+  every language: Text { not profile.shows_nothing(name.in_language(language)) }
+}
+
 spec fn is_free(db: State, id: Str, name: Bilingual) -> Bool {
   every other_id: Text {
     if other_id != id and db.offices.row(other_id) is some(other) {
@@ -102,9 +110,14 @@ spec fn clash(name: Bilingual, other: Bilingual) -> Bool {
   }
 }
 
-// Visitors choose offices by name, so two with the same name would send them to the wrong one.
-fn check_name_is_free(db: State, id: Str, name: Bilingual) {
-  claim succeeds == is_free(db, id, name)
+// Visitors choose offices by name, so they have to see one, and two that were the same would send
+// them to the wrong office.
+fn check_name(db: State, id: Str, name: Bilingual) {
+  claim succeeds == (is_shown(name) and is_free(db, id, name))
+
+  if profile.shows_nothing(name.english) and profile.shows_nothing(name.arabic) {
+    fail calls.invalid("Enter the office's name in at least one language.")
+  }
 
   for row in db.offices.all() {
     other = row.value().profile.name

@@ -125,7 +125,7 @@ test "a name is refused just when some reader would see it as another office's" 
   var db = State {}
   db.offices.put("listed", Office { profile: listed.profile() })
   is_twin = new.seen().0 == listed.seen().0 or new.seen().1 == listed.seen().1
-  expect (check_name_is_free(db, "new", new.profile().name) succeeds) == not is_twin
+  expect (check_name(db, "new", new.profile().name) succeeds) == not is_twin
 }
 
 table Unseen     | text: Str {
@@ -154,7 +154,7 @@ test "a name is accepted just when it has some wording, which readers of both la
 ) {
   name = Bilingual { english: english.text(), arabic: arabic.text() }
   has_wording = english.wording is not :nothing or arabic.wording is not :nothing
-  expect (check_name_is_free(State {}, "new", name) succeeds) == has_wording
+  expect (check_name(State {}, "new", name) succeeds) == has_wording
   for language in ["en", "ar"] {
     shown = name.in_language(language)
     expect Wording.all.any(it => it is not :nothing and shown.contains(it.text)) == has_wording
@@ -187,6 +187,9 @@ test "the coordinator adds an office, staffs it, renames it and removes it" with
     tab.click("Add an office")
     tab.click("Add")
     expect tab.is_visible("Enter the office's name in at least one language.")
+    tab.type("Name in English", "\u{200e}")
+    tab.click("Add")
+    expect tab.has_text(css("dialog"), "Enter the office's name in at least one language.")
     tab.type("Name in English", "Permits")
     tab.type("Location in English", "Building A")
     tab.click("Add")

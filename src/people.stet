@@ -3,6 +3,7 @@
 //
 // Nothing here sets a password or an address, since whoever can do that can sign in as anyone, and
 // read what's private to them. People choose their own passwords, by a link that's mailed to them.
+import calls
 import server/backend { After, Staff, Tx }
 import server/members
 import server/password_reset
@@ -68,6 +69,10 @@ fn postings(db: State, person_id: Str) -> List<Posting> {
 // Checking the mail settings needs a port, which a transaction can't use. So this returns `After`,
 // and Invitation's `save` is the transaction.
 export mutation invite(_: Staff, name: UserName, email: Text, role: Role) -> After<Invitation, ()> {
+  if profile.shows_nothing(name) {
+    fail calls.invalid("Enter a name of up to 100 characters.", field: "name")
+  }
+
   account_mail.check_can_send()
   After(Invitation { name, email, role })
 }
