@@ -269,6 +269,14 @@ test "the page says why it has no times to offer" with test_tabs {
   })
 }
 
+const outside_the_years = "This day is outside the years that we cover, so we can't promise any time. They are the Hijri years 1400 to 1600, from Nov 21, 1979 to Sep 15, 2174."
+
+test "a day before the years covered says so, and gives them" with test_tabs {
+  play(() => {
+    expect planner("1979-11-20", two_offices()).texts(css("#obstacle")) == [outside_the_years]
+  })
+}
+
 // Returns where each bar begins and how wide it is, as percentages of its track.
 fn bars(tab: BrowserTab, row: Str, kind: Str) -> List<(Int, Int)> {
   track = tab.bounding_box(css("{row} .track"))
