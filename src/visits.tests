@@ -277,6 +277,29 @@ test "a day before the years covered says so, and gives them" with test_tabs {
   })
 }
 
+test "missing dates are only given as the reason if a coordinator could enter them" with test_tabs {
+  play(() => {
+    ids = two_offices()
+    tab = open_tab("/")
+    for (date, is_outside, lacks_dates) in [
+      ("0001-01-01", true, false),
+      ("1448-12-09", true, false),
+      ("1979-11-20", true, false),
+      ("1979-11-21", false, false),
+      ("1980-07-20", false, true),
+      ("2174-09-15", false, true),
+      ("2174-09-16", true, false),
+      ("9999-12-31", true, false),
+    ] {
+      for offices in [ids.join(","), ""] {
+        tab.visit("/?date={date}&offices={offices}")
+        expect tab.is_visible(outside_the_years) == is_outside
+        expect tab.has_text(css(".answer"), "haven't been entered yet") == lacks_dates
+      }
+    }
+  })
+}
+
 // Returns where each bar begins and how wide it is, as percentages of its track.
 fn bars(tab: BrowserTab, row: Str, kind: Str) -> List<(Int, Int)> {
   track = tab.bounding_box(css("{row} .track"))
