@@ -34,7 +34,7 @@ Ramadan's dates:
 - The first day is confirmed before the last, and confirmations are taken back in the opposite order.
 - A possible first day is within 3 days of the calculated Islamic calendar's, which catches a mistyped month or year.
 - Each possible first day needs a possible last day that fits it, and the other way round. The form warns if a 29th or a 30th day is left out, but allows it.
-- Until a year's dates are entered, nothing is promised from 3 days before its calculated first day to 47 days after. Nor is anything promised before the Hijri year 1400 (21 November 1979), or after the Eid of 1600 (15 September 2174).
+- Until a year's dates are entered, nothing is promised from 3 days before its calculated first day to 47 days after. Nor is anything promised before the Hijri year 1400 (21 November 1979), or after the Eid of 1600 (15 September 2174), where the planner says so and gives those years.
 - A day that has passed is marked as such, and is worked out from the hours as they are now.
 - When a day has no certain time left, the next day that has one is offered, if it's within 60 days. It's never in the past.
 - An announcement is expected on the 29th evening of Sha'ban or Ramadan. The page names each evening that this could be, and calls it overdue after the last. The coordinator is reminded from the first.

@@ -42,6 +42,7 @@
   "site/src/answer.Say.shawwal_day: {number} Shawwal": "{number} شوال",
   "site/src/answer.Say.all_open: {count, plural, one {The office is open} =2 {Both offices are open} other {All # offices are open}} at these times, whatever is announced.": "{count, plural, one {المكتب مفتوح} two {المكتبان مفتوحان} other {المكاتب كلها (#) مفتوحة}} في هذه الأوقات، أيًّا كان الإعلان.",
   "site/src/answer.Say.no_hours: We have no hours for {offices}, so we can't promise any time.": "لم تُنشر أوقات دوام {offices}، فلا يمكننا تأكيد أي وقت.",
+  "site/src/answer.Say.not_covered: This day is outside the years that we cover, so we can't promise any time. They are the Hijri years 1400 to 1600, from {first} to {last}.": "هذا اليوم خارج الأعوام التي نغطيها، فلا يمكننا تأكيد أي وقت. وهي الأعوام الهجرية من 1400 إلى 1600، أي من {first} إلى {last}.",
   "site/src/answer.Say.if_begins: If Ramadan begins on {days}": "إذا بدأ رمضان يوم {days}",
   "site/src/answer.Say.if_eid: If Eid is on {days}": "إذا كان العيد يوم {days}",
   "site/src/answer.Say.if_runs: If Ramadan runs {months}": "إذا كان رمضان {months}",

@@ -13,16 +13,17 @@ import ./announcement
 import ./clock
 import ./words { day_text, either_day_text }
 
-table Say                       | text: Literal? {
-  ramadan_day(number: Int)      | `{number} Ramadan`
-  shawwal_day(number: Int)      | `{number} Shawwal`
-  all_open(count: Int)          | `{count, plural, one {The office is open} =2 {Both offices are open} other {All # offices are open}} at these times, whatever is announced.`
-  no_hours(offices: Text)       | `We have no hours for {offices}, so we can't promise any time.`
-  if_begins(days: Text)         | `If Ramadan begins on {days}`
-  if_eid(days: Text)            | `If Eid is on {days}`
-  if_runs(months: Text)         | `If Ramadan runs {months}`
-  runs(first: Text, last: Text) | `from {first} to {last}`
-  next_day(day: Text)           | `Next day with a certain time: {day}`
+table Say                              | text: Literal? {
+  ramadan_day(number: Int)             | `{number} Ramadan`
+  shawwal_day(number: Int)             | `{number} Shawwal`
+  all_open(count: Int)                 | `{count, plural, one {The office is open} =2 {Both offices are open} other {All # offices are open}} at these times, whatever is announced.`
+  no_hours(offices: Text)              | `We have no hours for {offices}, so we can't promise any time.`
+  not_covered(first: Text, last: Text) | `This day is outside the years that we cover, so we can't promise any time. They are the Hijri years 1400 to 1600, from {first} to {last}.`
+  if_begins(days: Text)                | `If Ramadan begins on {days}`
+  if_eid(days: Text)                   | `If Eid is on {days}`
+  if_runs(months: Text)                | `If Ramadan runs {months}`
+  runs(first: Text, last: Text)        | `from {first} to {last}`
+  next_day(day: Text)                  | `Next day with a certain time: {day}`
 }
 
 Say is translated
@@ -80,6 +81,11 @@ view CopyLink(plan: Plan) {
 
 // Says why there's no answer, if there isn't one.
 fn obstacle(plan: Plan) -> Text? {
+  if calendar.year_ahead(plan.day) is none {
+    (first, last) = (calendar.date_of(calendar.earliest_day), calendar.date_of(calendar.latest_day))
+    return say(:not_covered(locale.date(first), locale.date(last)))
+  }
+
   if plan.chosen.is_empty() and plan.others.is_empty() {
     return translate("No offices have been listed yet.")
   }
