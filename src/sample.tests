@@ -3,6 +3,7 @@ import server/scenarios { anonymous }
 import ./account { signed_in }
 import ./dates { with_dates }
 import ./main { play }
+import ./management { named }
 import ./people { invited }
 import ./offices
 
@@ -62,6 +63,18 @@ test "every screen fits a phone, in both languages" with scenarios, test_tabs {
         expect not tab.overflows_horizontally(css("html"))
       }
     }
+  })
+}
+
+test "an unbroken name wraps where the planner says that it has no hours"
+    with scenarios, test_tabs {
+  play(() => {
+    coordinator = with_dates()
+    id = coordinator.send(Server.management.add(named("W".repeat(100))))
+    tab = coordinator.open_tab("/?offices={id}")
+    tab.resize(360, 800)
+    expect tab.has_text(css("#obstacle"), "We have no hours for WWW")
+    expect not tab.overflows_horizontally(css("html, .answer"))
   })
 }
 
