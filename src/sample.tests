@@ -1,11 +1,14 @@
-import test_tabs { css }
+import test_tabs { BrowserTab, css }
 import server/scenarios { anonymous }
+import ../share/schedule { night_desk }
 import ./account { signed_in }
 import ./dates { with_dates }
 import ./main { play }
 import ./management { named }
 import ./people { invited }
-import ./offices
+import ./hours { saving }
+import ./offices { holiday }
+import ./roles { Role }
 
 test "only a coordinator can load the sample, and only into an empty directory"
     with scenarios, test_tabs {
@@ -75,6 +78,49 @@ test "an unbroken name wraps where the planner says that it has no hours"
     tab.resize(360, 800)
     expect tab.has_text(css("#obstacle"), "We have no hours for WWW")
     expect not tab.overflows_horizontally(css("html, .answer"))
+  })
+}
+
+// Whether anything is wider than the screen, or is cut off or spills out of what holds it.
+fn overflows(tab: BrowserTab) -> Bool {
+  tab.overflows_horizontally(
+    css(
+      "html, header, .card, dialog, li, main a, h1, h2, p, .list small, [role=option], .office-picker *:not(input, .sr-only)"
+    )
+  )
+}
+
+test "the longest unbroken names wrap on every screen of a phone, in both languages"
+    with scenarios, test_tabs {
+  set_time_limit(2m)
+  play(() => {
+    (first, long) = (with_dates(), "W".repeat(100))
+    words = Bilingual { english: long, arabic: "ش".repeat(100) }
+    open = first.send(Server.management.add(Profile { name: words, location: words }))
+    silent = first.send(Server.management.add(named("M".repeat(100))))
+    (role, language) = (each(Role.coordinator, Role.editor), each("en", "ar"))
+    (user, user_id) = invited("w".repeat(50), role)
+    first.send(Server.people.invite(long, "ann@example.com", :editor))
+    first.send(Server.management.add_editor(open, user_id))
+    holidays = [holiday(1, long, "2027-09-23", "2027-09-23")]
+    _ = user.send(saving(open, Schedule { ..night_desk(), holidays }))
+
+    tab = user.open_tab("/?lang={language}")
+    tab.resize(360, 800)
+    tab.type(css("#offices"), "W")
+    expect tab.count(css("[role=option]")) == 1 and not overflows(tab)
+    for path in [
+      "/?offices={open},{silent}", "/?offices={open}", "/offices", "/offices/{open}/hours",
+      "/people", "/account", "/offices/{open}",
+    ] {
+      tab.visit(path)
+      expect (path, overflows(tab)) == (path, false)
+    }
+
+    if role is :coordinator {
+      tab.click(css("button.danger"))
+      expect tab.count(css("dialog")) == 1 and not overflows(tab)
+    }
   })
 }
 
