@@ -223,6 +223,8 @@ test "a night is entered as one row, and each screen says that it ends the next 
     expect tab.value(closes) == "01:00" and tab.count(css(".next-day")) == 1
     tab.click("Offices")
     expect tab.texts(css("td:nth-child(3) dd > span")) == times
+    tab.resize(800, 800)
+    expect not tab.overflows_horizontally(css("td:nth-child(3), .week"))
   })
 }
 

@@ -4,3 +4,4 @@
 .closure-dates { grid-template-columns: 1fr; gap: 0 }
 .closure-dates dd + dt { margin-top: .5rem }
 .week dd span:not(.night) { white-space: nowrap }
+.night { min-width: 8.5rem; white-space: normal }
