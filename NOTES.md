@@ -41,6 +41,7 @@ Ramadan's dates:
 - One visit can have up to 30 offices. A 31st is refused, and the visit stays as it was.
 - No two offices have the same name, as readers of either language see it. Case, spacing, invisible characters and stretched or shaped letters don't make a name different.
 - An office's name is refused if it shows nothing in either language, as when it's only direction marks, and so is a person's. One that was saved earlier stays, but that office has to be renamed before its location can change.
+- A long name wraps wherever it's shown, except that a user's own is cut short in the top bar.
 - An editor's unsaved hours stay on their device, and come back in the form until they're saved, discarded or canceled.
 - A row of hours that closes earlier than it opens runs past midnight. All of it follows the day on which it opens: that day's weekday, and whether it's in Ramadan, under each possible date.
 - A closure of that day removes the whole row, and one of the next day removes the part after midnight.

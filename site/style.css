@@ -4,6 +4,15 @@
 
 :root { --font-size: 15px; --radius: 8px; --night: #0a3a2b; --gold: #ecc878 }
 
+/* A name can be 100 letters with no space, and is shown on every screen. */
+body { overflow-wrap: anywhere }
+.list small, [role=option], [role=option] * { white-space: normal }
+
+/* The top bar has only one line, so a user's own name is cut short there. */
+.brand, .shell > header > nav, .account-links a { flex: none; white-space: nowrap }
+.account-links { flex: 0 1 auto; min-width: 0 }
+.account-links .own-name { flex: 0 1 auto; min-width: 2rem; max-width: 16rem; overflow: hidden; text-overflow: ellipsis }
+
 .alert { max-width: none }
 .sign-in { width: 100%; max-width: 24rem; margin-inline: auto }
 .signed-out { visibility: hidden }

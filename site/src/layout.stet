@@ -50,7 +50,7 @@ pub view Shell(children: view()) in Layout {
       <div class="row account-links">
         <LanguageLink/>
         if @me is some(me) {
-          <a href="/account">{me.name}</a>
+          <a class="own-name" href="/account">{me.name}</a>
         } else {
           <a href="/sign-in">{translate("Staff sign-in")}</a>
         }

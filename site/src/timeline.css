@@ -7,7 +7,7 @@ ul { margin: 0; padding: 0; list-style: none }
 li.lane { padding-block: .625rem; border-top: 1px solid var(--border) }
 .lane > button { grid-area: button; justify-self: end }
 #together { border-top: 2px solid var(--foreground) }
-.name { grid-area: name; display: grid; justify-items: start; overflow-wrap: anywhere }
+.name { grid-area: name; display: grid; justify-items: start }
 .name a { color: inherit; font-weight: 500; text-decoration: none }
 .name a:hover { text-decoration: underline }
 .name small, .caption, .ticks, .key { color: var(--muted-foreground); font-size: .8125rem }
