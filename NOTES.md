@@ -4,7 +4,6 @@
 - **Is a month of 28 or 31 days a possibility?** We take it that it isn't. A possible first day is only paired with a possible last day that makes 29 or 30 days, so confirming the first day can rule out a last day.
 - **May the coordinator change an office's hours?** We take it that they may not, unless they first make themselves one of its editors.
 - **What is a holiday closure?** We take it to be the Eid al-Fitr holiday, counted in days of Ramadan and Shawwal, so it moves with the announcements. Other holidays are entered by their dates. That includes Eid al-Adha, whose own uncertainty isn't modeled. So unless an editor closes every day that it could fall on, visitors are told that the office is open then "whatever is announced". Should it have possible dates too?
-- **May the possible dates leave out one that could be announced?** They may today, with a warning only for a missing 29th or 30th day. If a coordinator enters one first day and one last, their times are called certain while both still say "Not confirmed". The alternative is to insist on two first days, and every last day that they allow.
 
 ## Rules that always hold
 Who may do what:
@@ -33,7 +32,7 @@ Ramadan's dates:
 - Nothing is confirmed by the clock. A date stays uncertain until the coordinator confirms it, even once it has passed.
 - The first day is confirmed before the last, and confirmations are taken back in the opposite order.
 - A possible first day is within 3 days of the calculated Islamic calendar's, which catches a mistyped month or year.
-- Each possible first day needs a possible last day that fits it, and the other way round. The form warns if a 29th or a 30th day is left out, but allows it.
+- Each possible first day needs a possible last day that fits it, and the other way round. Beyond that they're the coordinator's judgment. The form warns if there's only one first day, or if a 29th or a 30th day is left out, but allows it.
 - Until a year's dates are entered, nothing is promised from 3 days before its calculated first day to 47 days after. Nor is anything promised before the Hijri year 1400 (21 November 1979), or after the Eid of 1600 (15 September 2174), where the planner says so and gives those years.
 - A day that has passed is marked as such, and is worked out from the hours as they are now.
 - When a day has no certain time left, the next day that has one is offered, if it's within 60 days. It's never in the past.

@@ -280,6 +280,21 @@ test "the form warns of a last day that's left out, and explains a refusal" with
   })
 }
 
+test "the form warns of only one first day, which can still be saved" with test_tabs {
+  play(() => {
+    tab = signed_in("coordinator").open_tab("/ramadan")
+    expect tab.count(css("form .alert")) == 0
+    tab.type("Earliest first day", "2027-02-08")
+    tab.type("Latest first day", "2027-02-08")
+    tab.type("Earliest last day", "2027-03-08")
+    tab.type("Latest last day", "2027-03-09")
+    expect tab.texts(css("form .alert")).map(text => Text(text.cut('.').0))
+      == ["There's only one first day, so visitors will be promised times as if it were confirmed"]
+    tab.click("Save the dates")
+    expect this_year().possible == possible(("02-08", "02-08"), ("03-08", "03-09"))
+  })
+}
+
 test "an early confirmation is warned of, and a late one isn't made by the clock" with test_tabs {
   play(() => {
     coordinator = with_dates()

@@ -193,6 +193,7 @@
   "text: The possible dates have been saved.": "حُفظت التواريخ المحتملة.",
   "text: Possible dates": "التواريخ المحتملة",
   "text: Include every date that could be announced. Visitors are promised the times that hold under all of them.": "أدرج كل تاريخ يمكن أن يُعلن. تُؤكد للمراجعين الأوقات التي تصح معها جميعًا.",
+  "text: There's only one first day, so visitors will be promised times as if it were confirmed. Unless no other can be announced, include more.": "لا يوجد إلا تاريخ واحد لأول يوم، فستُؤكَّد الأوقات للمراجعين كأنه معتمد. أضف غيره ما لم يستحل إعلان سواه.",
   "text: Earliest first day": "أقرب تاريخ لأول يوم",
   "text: Latest first day": "أبعد تاريخ لأول يوم",
   "text: Earliest last day": "أقرب تاريخ لآخر يوم",

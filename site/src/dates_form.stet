@@ -79,9 +79,17 @@ fn suggestion(year: HijriYear) -> PossibleDates {
   }
 }
 
-// Leaving out a last day that could happen would make a time look certain that isn't.
+// Leaving out a day that could happen would make a time look certain that isn't.
 fn omissions(typed: PossibleDates) -> List<Text> {
   var warnings = List<Text>()
+  if typed.earliest_first == typed.latest_first {
+    warnings.push(
+      translate(
+        "There's only one first day, so visitors will be promised times as if it were confirmed. Unless no other can be announced, include more."
+      )
+    )
+  }
+
   if typed.earliest_first.plus_days(29) == typed.earliest_last {
     warnings.push(omission(typed.earliest_first.day_number(), 29))
   }
