@@ -1,6 +1,7 @@
 #!/usr/bin/env python3
 # Fills the built server with 200 offices that have the fullest schedules allowed, and then asks for
-# the costliest plan and calendar: 30 offices, under the most possible dates.
+# the costliest plan and calendar: 30 offices, under the most possible dates. It asks again once
+# each office has a night that runs into its ordinary hours.
 import json, os, subprocess, time, urllib.request
 
 url, cookie = os.environ["URL"], ""
@@ -43,6 +44,12 @@ def add_office(number, editor_id):
     return office
 
 
+def add_night(listing):
+    was = listing["schedule"]
+    night = was["ramadan"][0] | {"opens": "21:00", "closes": "01:00"}
+    call("hours/save", id=listing["id"], change={"was": was, "now": was | {"ramadan": [night] + was["ramadan"][1:]}})
+
+
 def timed(path, **arguments):
     began = time.monotonic()
     result = call(path, **arguments)
@@ -69,6 +76,19 @@ try:
 
     month = timed("visits/month", shown="2027-02", office_ids=chosen)
     assert [day["outlook"] for day in month] == ["certain"] * 4 + ["partly"] * 6 + ["certain"] * 18
+
+    for listing in call("offices/list"):
+        add_night(listing)
+    plan = timed("visits/plan", date="2027-03-09", office_ids=chosen)
+    assert plan["together"]["certain"] == [{"from": at, "until": at + (30 if at else 45)} for at in hours]
+    assert plan["together"]["uncertain"] == (
+        [{"from": 45, "until": 60}]
+        + [{"from": at + 30, "until": at + 45} for at in hours[1:]]
+        + [{"from": 21 * 60, "until": 24 * 60}]
+    )
+
+    month = timed("visits/month", shown="2027-03", office_ids=chosen)
+    assert [day["outlook"] for day in month] == ["certain"] * 5 + ["partly"] * 8 + ["certain"] * 18
 finally:
     server.terminate()
     server.wait()
