@@ -1,15 +1,13 @@
 # Notes
 
 ## Open questions
-- **Is a month of 28 or 31 days a possibility?** We take it that it isn't. A possible first day is only paired with a possible last day that makes 29 or 30 days, so confirming the first day can rule out a last day.
-- **May the coordinator change an office's hours?** We take it that they may not, unless they first make themselves one of its editors.
-- **What is a holiday closure?** We take it to be the Eid al-Fitr holiday, counted in days of Ramadan and Shawwal, so it moves with the announcements. Other holidays are entered by their dates. That includes Eid al-Adha, whose own uncertainty isn't modeled. So unless an editor closes every day that it could fall on, visitors are told that the office is open then "whatever is announced". Should it have possible dates too?
+- **Should a removed coordinator's other acts be undone?** They aren't. If they made someone else's invitee a coordinator, that invitation still belongs to its sender, and keeps that role. An address of their own that has already accepted keeps its account too. Both show under People.
 
 ## Rules that always hold
 Who may do what:
 - Anyone can read the directory, see Ramadan's dates and plan a visit, with no account.
 - Only a coordinator can enter Ramadan's possible dates, confirm one, or take a confirmation back.
-- Only an office's own editors can change its hours. Becoming an existing office's editor is a change of its own, which has to come first.
+- Only an office's own editors can change its hours. That goes for a coordinator too. Becoming an existing office's editor is a change of its own, which has to come first. A new office may arrive with hours if whoever adds it is its editor.
 - Only a coordinator can add, rename or remove an office, choose its editors, or invite people.
 - Only a coordinator can see people's email addresses, or who edits an office.
 - Nobody joins by an invitation whose sender has since been disabled or demoted, apart from the older ones that README.md names.
@@ -34,6 +32,7 @@ Ramadan's dates:
 - A possible first day is within 3 days of the calculated Islamic calendar's, which catches a mistyped month or year.
 - Each possible first day needs a possible last day that fits it, and the other way round. Beyond that they're the coordinator's judgment. The form warns if there's only one first day, or if a 29th or a 30th day is left out, but allows it.
 - Until a year's dates are entered, nothing is promised from 3 days before its calculated first day to 47 days after. Nor is anything promised before the Hijri year 1400 (21 November 1979), or after the Eid of 1600 (15 September 2174), where the planner says so and gives those years.
+- On the day after one for which nothing is promised, an office's own rows are promised as usual. If it has only the night before's hours then, it's shown as closed.
 - A day that has passed is marked as such, and is worked out from the hours as they are now.
 - When a day has no certain time left, the next day that has one is offered, if it's within 60 days. It's never in the past.
 - An announcement is expected on the 29th evening of Sha'ban or Ramadan. The page names each evening that this could be, and calls it overdue after the last. The coordinator is reminded from the first.
@@ -48,7 +47,7 @@ Ramadan's dates:
 - The form, the directory and an office's page show such a row whole, under the day on which it opens, and say that it ends the next day.
 - A row is refused if it runs into another of the same kind, Saturday night into Sunday included. A night may overlap a row of the other kind, and the office is then open for both. Equal times are refused, except 00:00 to 00:00, which is the whole day.
 - A closure that's new, or whose dates have changed, is refused if its last day is before today. The refusal gives its dates, and says that dates are Gregorian. A saved closure that has since ended never blocks a save.
-- An Eid closure ends by 15 Shawwal. Ordinary hours apply after it, and through Eid for an office that has none.
+- The holiday closure is Eid al-Fitr's, and moves with the announcements. It ends by 15 Shawwal. Ordinary hours apply after it, and through Eid for an office that has none.
 - Nobody can join by themselves. A coordinator invites each editor.
 - Disabling or demoting a coordinator withdraws each invitation of theirs that hasn't been accepted, for good, and takes that person off People and their offices. An invitation that's sent again belongs to its latest sender.
 - Before the sample ministry is loaded, the page asks, and says that its offices are made up and that the public will see them. Canceling changes nothing.
