@@ -242,10 +242,10 @@ test "the coordinator enters and confirms the dates, and a visitor's open page f
     expect visitor.texts(css(".outcomes span"))
       == ["Tue Feb 9 to Tue Mar 9", "Tue Feb 9 to Wed Mar 10"]
     expect visitor.texts(css(".outcomes small"))
-      == ["29 days, and Eid on Wed Mar 10", "30 days, and Eid on Thu Mar 11"]
+      == ["29 days, and Eid al-Fitr on Wed Mar 10", "30 days, and Eid al-Fitr on Thu Mar 11"]
     expect visitor.texts(css(".ruled-out b")) == ["Mon Feb 8", "Mon Mar 8"]
     expect visitor.texts(css("#end-last li small"))
-      == ["Ruled out", "Eid on Wed Mar 10", "Eid on Thu Mar 11"]
+      == ["Ruled out", "Eid al-Fitr on Wed Mar 10", "Eid al-Fitr on Thu Mar 11"]
     expect visitor.texts(css(".confirmed b")) == ["Tue Feb 9"]
     expect visitor.texts(css("#end-last p"))
       == ["The last day should be announced on the evening of Tue Mar 9."]
@@ -303,7 +303,7 @@ test "an early confirmation is warned of, and a late one isn't made by the clock
     tab.click("Confirm Tue Mar 9")
     expect tab.has_text(
       css("dialog"),
-      "before the evening of Mon Mar 8. Eid will be on Wed Mar 10.",
+      "before the evening of Mon Mar 8. Eid al-Fitr will be on Wed Mar 10.",
     )
     tab.close()
 

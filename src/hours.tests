@@ -196,7 +196,7 @@ test "an editor publishes hours with an evening, a shorter Eid and a holiday" wi
     expect tab.texts(css("#ordinary dt")) == ["Sun – Wed", "Thu – Sat"]
     expect tab.texts(css("#ramadan dd span"))
       == ["10:00 AM – 3:00 PM", "9:00 PM – midnight", "Closed"]
-    expect tab.is_visible("Eid to 4 Shawwal") and tab.is_visible("National Day")
+    expect tab.is_visible("Eid al-Fitr to 4 Shawwal") and tab.is_visible("National Day")
   })
 }
 

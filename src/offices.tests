@@ -38,7 +38,7 @@ test "the directory lists each office's hours, and finds one by its name in eith
     expect tab.texts(css("td:nth-child(3) dd span"))
       == ["11:00 AM – 4:00 PM", "9:00 PM – midnight", "10:00 AM – 3:00 PM"]
     expect tab.texts(css("td:nth-child(4)"))
-      == ["Not published", "Eid to 3 Shawwal", "25 Ramadan to 5 Shawwal"]
+      == ["Not published", "Eid al-Fitr to 3 Shawwal", "25 Ramadan to 5 Shawwal"]
 
     tab.type("Search the offices", "الأرشيف")
     expect test_tabs.becomes_true(2s, () => tab.texts(css(".row-link")) == ["Archive"])
@@ -70,7 +70,7 @@ test "an office's page groups its days, and lists the closures that are still to
     expect tab.texts(css("#ordinary dd"))
       == ["8:00 AM – 2:00 PM", "8:00 AM – 12:00 PM", "Closed", "9:00 AM – 11:00 AM"]
     expect tab.texts(css("#ramadan dt, #ramadan dd")) == ["Sun – Sat", "Closed"]
-    expect tab.texts(css("#eid p")) == ["Open through Eid"]
+    expect tab.texts(css("#eid p")) == ["Open through Eid al-Fitr"]
     expect tab.texts(css("#holidays span")) == ["Feb 28, 2027 – Mar 1, 2027", "Sep 23, 2027"]
   })
 }

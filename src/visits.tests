@@ -227,7 +227,7 @@ test "an open plan turns certain when the coordinator confirms Eid" with test_ta
     expect tab.is_visible("No certain time") and tab.count(css("#certain b")) == 0
     expect tab.texts(css("#hijri")) == ["29 Ramadan, 30 Ramadan, or 1 Shawwal"]
     expect tab.texts(css("#depends dt, #depends b, #depends p")) == [
-      "If Eid is on Wed Mar 10 or Thu Mar 11",
+      "If Eid al-Fitr is on Wed Mar 10 or Thu Mar 11",
       "11:00 AM – 4:00 PM",
       "9:00 PM – midnight",
       "The last day should be announced on the evening of Mon Mar 8 or Tue Mar 9.",
@@ -317,7 +317,7 @@ test "the chart draws each office's times, and the ones that they share" with te
     tab.click("Add Permits to my visit")
     tab.click("Add Desk to my visit")
     expect tab.texts(css("#chosen .name small"))
-      == ["Ordinary hours or Eid closure", "Ordinary hours"]
+      == ["Ordinary hours or Eid al-Fitr closure", "Ordinary hours"]
     expect tab.texts(css("#chosen .caption")) == [
       "Possibly 7:30 AM – 2:30 PM",
       "Open 8:00 AM – 12:00 PM and 1:00 PM – 4:00 PM",
@@ -453,7 +453,7 @@ test "a time that only an early Eid would free says so" with test_tabs {
 
     // Only if Eid is on 9 March is the next day neither Eid nor 30 Ramadan.
     expect tab.texts(css("#depends dt, #depends b"))
-      == ["If Eid is on Tue Mar 9", "7:30 AM – 2:30 PM"]
+      == ["If Eid al-Fitr is on Tue Mar 9", "7:30 AM – 2:30 PM"]
   })
 }
 

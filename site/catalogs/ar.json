@@ -33,10 +33,10 @@
   "deps/extra/data_table/pagination.Say.pagination_next: Next page": "الصفحة التالية",
   "site/src/announcement.Say.expected: {end, select, first {The first day} other {The last day}} should be announced on the evening of {day}.": "يُتوقع إعلان {end, select, first {أول أيام الشهر} other {آخر أيام الشهر}} مساء {day}.",
   "site/src/announcement.Say.overdue: {end, select, first {The first day} other {The last day}} should have been announced by now, but hasn't been confirmed here yet.": "حان موعد إعلان {end, select, first {أول أيام الشهر} other {آخر أيام الشهر}}، لكنه لم يُعتمد هنا بعد.",
-  "site/src/announcement.Say.eid: Eid on {day}": "العيد {day}",
+  "site/src/announcement.Say.eid: Eid al-Fitr on {day}": "عيد الفطر {day}",
   "site/src/announcement.Say.confirm: Confirm {day}": "اعتماد {day}",
   "site/src/announcement.Say.is_it: {end, select, first {Is the first day of Ramadan {day}?} other {Is the last day of Ramadan {day}?}}": "{end, select, first {هل أول أيام رمضان هو {day}؟} other {هل آخر أيام رمضان هو {day}؟}}",
-  "site/src/announcement.Say.eid_follows: Eid will be on {day}.": "سيكون العيد يوم {day}.",
+  "site/src/announcement.Say.eid_follows: Eid al-Fitr will be on {day}.": "سيكون عيد الفطر يوم {day}.",
   "site/src/announcement.Say.too_early: Careful: no announcement is expected before the evening of {day}.": "تنبيه: لا يُتوقع أي إعلان قبل مساء {day}.",
   "site/src/answer.Say.ramadan_day: {number} Ramadan": "{number} رمضان",
   "site/src/answer.Say.shawwal_day: {number} Shawwal": "{number} شوال",
@@ -44,7 +44,7 @@
   "site/src/answer.Say.no_hours: We have no hours for {offices}, so we can't promise any time.": "لم تُنشر أوقات دوام {offices}، فلا يمكننا تأكيد أي وقت.",
   "site/src/answer.Say.not_covered: This day is outside the years that we cover, so we can't promise any time. They are the Hijri years 1400 to 1600, from {first} to {last}.": "هذا اليوم خارج الأعوام التي نغطيها، فلا يمكننا تأكيد أي وقت. وهي الأعوام الهجرية من 1400 إلى 1600، أي من {first} إلى {last}.",
   "site/src/answer.Say.if_begins: If Ramadan begins on {days}": "إذا بدأ رمضان يوم {days}",
-  "site/src/answer.Say.if_eid: If Eid is on {days}": "إذا كان العيد يوم {days}",
+  "site/src/answer.Say.if_eid: If Eid al-Fitr is on {days}": "إذا كان عيد الفطر يوم {days}",
   "site/src/answer.Say.if_runs: If Ramadan runs {months}": "إذا كان رمضان {months}",
   "site/src/answer.Say.runs: from {first} to {last}": "من {first} إلى {last}",
   "site/src/answer.Say.next_day: Next day with a certain time: {day}": "أقرب يوم فيه وقت مؤكد: {day}",
@@ -62,7 +62,7 @@
   "site/src/people_screen.Say.withdraw: Withdraw the invitation to {email}": "سحب دعوة {email}",
   "site/src/ramadan_screen.Say.not_entered: The possible dates haven't been entered yet. By calculation, the month begins around {day}.": "لم تُدخل التواريخ المحتملة بعد. يبدأ الشهر حسابيًا في حدود {day}.",
   "site/src/ramadan_screen.Say.month: {first} to {last}": "من {first} إلى {last}",
-  "site/src/ramadan_screen.Say.length: {days} days, and Eid on {eid}": "{days} يومًا، والعيد يوم {eid}",
+  "site/src/ramadan_screen.Say.length: {days} days, and Eid al-Fitr on {eid}": "{days} يومًا، وعيد الفطر يوم {eid}",
   "site/src/ramadan_screen.Say.entered: Possible dates entered. First day: {first}. Last day: {last}.": "أُدخلت التواريخ المحتملة. أول يوم: {first}. آخر يوم: {last}.",
   "site/src/ramadan_screen.Say.confirmed: {end, select, first {First day confirmed: {day}.} other {Last day confirmed: {day}.}}": "{end, select, first {اعتُمد أول يوم: {day}.} other {اعتُمد آخر يوم: {day}.}}",
   "site/src/ramadan_screen.Say.taken_back: {end, select, first {The first day's confirmation was taken back.} other {The last day's confirmation was taken back.}}": "{end, select, first {أُلغي اعتماد أول يوم.} other {أُلغي اعتماد آخر يوم.}}",
@@ -74,7 +74,7 @@
   "site/src/timeline.Say.certain: Open {times}": "مفتوح {times}",
   "site/src/timeline.Say.possibly: Possibly {times}": "محتمل {times}",
   "site/src/timetable.Say.from_ramadan: {from} Ramadan to {through} Shawwal": "من {from} رمضان إلى {through} شوال",
-  "site/src/timetable.Say.from_eid: {through, plural, =1 {The day of Eid} other {Eid to # Shawwal}}": "{through, plural, =1 {يوم العيد} other {من يوم العيد إلى # شوال}}",
+  "site/src/timetable.Say.from_eid: {through, plural, =1 {The day of Eid al-Fitr} other {Eid al-Fitr to # Shawwal}}": "{through, plural, =1 {يوم عيد الفطر} other {من يوم عيد الفطر إلى # شوال}}",
   "site/src/timetable.Say.next_day: {times} the next day": "{times} من اليوم التالي",
   "site/src/timetable.Say.closed_from: In {year}, closed from": "في عام {year} يبدأ الإغلاق",
   "site/src/words.Say.short_day: {weekday} {day}": "{weekday} {day}",
@@ -176,7 +176,7 @@
   "text: Certainly open": "مفتوح بالتأكيد",
   "text: No certain time": "لا يوجد وقت مؤكد",
   "text: No offices have been listed yet.": "لم تُضف أي مكاتب بعد.",
-  "text: This day may be in Ramadan or Eid, and that year's possible dates haven't been entered yet. So we can't promise any time.": "قد يقع هذا اليوم في رمضان أو العيد، ولم تُدخل التواريخ المحتملة لذلك العام بعد، فلا يمكننا تأكيد أي وقت.",
+  "text: This day may be in Ramadan or Eid al-Fitr, and that year's possible dates haven't been entered yet. So we can't promise any time.": "قد يقع هذا اليوم في رمضان أو عيد الفطر، ولم تُدخل التواريخ المحتملة لذلك العام بعد، فلا يمكننا تأكيد أي وقت.",
   "text: Choose the offices that you need, to see when they're all open.": "اختر المكاتب التي تحتاجها لترى متى تكون كلها مفتوحة.",
   "text: One of these offices is no longer listed. Remove it to see the times.": "لم يعد أحد هذه المكاتب في الدليل. أزله لترى الأوقات.",
   "text: This day has passed.": "مضى هذا اليوم.",
@@ -204,7 +204,7 @@
   "text: Office": "المكتب",
   "text: Ordinary hours": "الدوام المعتاد",
   "text: Ramadan hours": "دوام رمضان",
-  "text: Eid closure": "إجازة العيد",
+  "text: Eid al-Fitr closure": "إجازة عيد الفطر",
   "text: Offices": "المكاتب",
   "text: Each office keeps its own hours. All times are Riyadh's.": "يحدّث كل مكتب أوقات دوامه. جميع الأوقات بتوقيت الرياض.",
   "text: Add an office": "إضافة مكتب",
@@ -236,10 +236,10 @@
   "text: Add hours": "إضافة فترة",
   "text: Use another row for different days, or for after a break. To stay open past midnight, close earlier than you open.": "استخدم صفًا آخر لأيام مختلفة أو لما بعد الاستراحة. للدوام بعد منتصف الليل، اجعل وقت الإغلاق أبكر من وقت الفتح.",
   "text: This row ends the next day.": "ينتهي هذا الدوام في اليوم التالي.",
-  "text: The office closes for Eid": "يغلق المكتب في العيد",
+  "text: The office closes for Eid al-Fitr": "يغلق المكتب في عيد الفطر",
   "text: From this day of Ramadan": "من هذا اليوم من رمضان",
   "text: Through this day of Shawwal": "حتى نهاية هذا اليوم من شوال",
-  "text: Leave the first blank to close from the day of Eid, which is 1 Shawwal.": "اترك الحقل الأول فارغًا ليبدأ الإغلاق يوم العيد، وهو غرة شوال.",
+  "text: Leave the first blank to close from the day of Eid al-Fitr, which is 1 Shawwal.": "اترك الحقل الأول فارغًا ليبدأ الإغلاق يوم عيد الفطر، وهو غرة شوال.",
   "text: Office Hours": "أوقات الدوام",
   "text: Ramadan dates": "تواريخ رمضان",
   "text: People": "الموظفون",
@@ -248,7 +248,7 @@
   "text: Sign in again": "سجّل الدخول مجددًا",
   "text: Ramadan may begin": "قد يبدأ رمضان",
   "text: Ramadan begins": "بداية رمضان",
-  "text: May be Eid": "قد يكون العيد",
+  "text: May be Eid al-Fitr": "قد يكون عيد الفطر",
   "text: Eid al-Fitr": "عيد الفطر",
   "text: Certain": "مؤكد",
   "text: Partly certain": "مؤكد جزئيًا",
@@ -325,7 +325,7 @@
   "text: All together": "كلها معًا",
   "text: Offices on this day": "المكاتب في هذا اليوم",
   "text: Other offices": "مكاتب أخرى",
-  "text: Open through Eid": "مفتوح في العيد",
+  "text: Open through Eid al-Fitr": "مفتوح في عيد الفطر",
   "text: Closed": "مغلق",
   "text: No longer listed": "لم يعد في الدليل",
   "text: midnight": "منتصف الليل",

@@ -20,7 +20,7 @@ table Say                              | text: Literal? {
   no_hours(offices: Text)              | `We have no hours for {offices}, so we can't promise any time.`
   not_covered(first: Text, last: Text) | `This day is outside the years that we cover, so we can't promise any time. They are the Hijri years 1400 to 1600, from {first} to {last}.`
   if_begins(days: Text)                | `If Ramadan begins on {days}`
-  if_eid(days: Text)                   | `If Eid is on {days}`
+  if_eid(days: Text)                   | `If Eid al-Fitr is on {days}`
   if_runs(months: Text)                | `If Ramadan runs {months}`
   runs(first: Text, last: Text)        | `from {first} to {last}`
   next_day(day: Text)                  | `Next day with a certain time: {day}`
@@ -92,7 +92,7 @@ fn obstacle(plan: Plan) -> Text? {
 
   if plan.outcomes.is_empty() {
     return translate(
-      "This day may be in Ramadan or Eid, and that year's possible dates haven't been entered yet. So we can't promise any time."
+      "This day may be in Ramadan or Eid al-Fitr, and that year's possible dates haven't been entered yet. So we can't promise any time."
     )
   }
 

@@ -73,7 +73,7 @@ view HoursForm(id: Text, saved: Schedule?) {
       <ShiftRows shifts={edit @draft.ramadan}/>
     </div>
     <div class="card stack" id="eid">
-      <h2><Icon name={icons.sparkles}/>{translate("Eid closure")}</h2>
+      <h2><Icon name={icons.sparkles}/>{translate("Eid al-Fitr closure")}</h2>
       <EidFields closure={edit @draft.eid}/>
     </div>
     <div class="card stack" id="holidays">
@@ -145,7 +145,7 @@ view ShiftRows(edit shifts: Draft<List<Shift>>) {
 view EidFields(edit closure: Draft<EidClosure?>) {
   <label>
     <input type="checkbox" role="switch" checked={edit @closure}/>
-    {translate("The office closes for Eid")}
+    {translate("The office closes for Eid al-Fitr")}
   </label>
   if @closure.is_on() {
     <div class="form-row">
@@ -161,7 +161,7 @@ view EidFields(edit closure: Draft<EidClosure?>) {
       />
     </div>
     <small class="muted">
-      {translate("Leave the first blank to close from the day of Eid, which is 1 Shawwal.")}
+      {translate("Leave the first blank to close from the day of Eid al-Fitr, which is 1 Shawwal.")}
     </small>
   }
 }

@@ -101,7 +101,7 @@ fn landmark_text(landmark: Landmark) -> Text {
   match landmark {
     :possible_first => translate("Ramadan may begin")
     :first => translate("Ramadan begins")
-    :possible_eid => translate("May be Eid")
+    :possible_eid => translate("May be Eid al-Fitr")
     :eid => translate("Eid al-Fitr")
   }
 }

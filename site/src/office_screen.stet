@@ -62,7 +62,7 @@ view Hours(schedule: Schedule, dates: Ramadan?) {
       <Week shifts={schedule.ramadan}/>
     </div>
     <div class="card stack" id="eid">
-      <h2><Icon name={icons.sparkles}/>{translate("Eid closure")}</h2>
+      <h2><Icon name={icons.sparkles}/>{translate("Eid al-Fitr closure")}</h2>
       <p>{timetable.closure_text(schedule.eid)}</p>
       if schedule.eid is some(closure) and dates is some(entered) {
         <ClosureDates closure={closure} dates={entered}/>

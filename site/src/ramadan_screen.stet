@@ -14,7 +14,7 @@ table Say                          | text: Literal? {
   title(year: Int)                 | `Ramadan {year}`
   not_entered(day: Text)           | `The possible dates haven't been entered yet. By calculation, the month begins around {day}.`
   month(first: Text, last: Text)   | `{first} to {last}`
-  length(days: Int, eid: Text)     | `{days} days, and Eid on {eid}`
+  length(days: Int, eid: Text)     | `{days} days, and Eid al-Fitr on {eid}`
   entered(first: Text, last: Text) | `Possible dates entered. First day: {first}. Last day: {last}.`
   confirmed(end: End, day: Text)   | `{end, select, first {First day confirmed: {day}.} other {Last day confirmed: {day}.}}`
   taken_back(end: End)             | `{end, select, first {The first day's confirmation was taken back.} other {The last day's confirmation was taken back.}}`

@@ -144,7 +144,7 @@ fn regime_name(regime: Regime) -> Text {
   match regime {
     :ordinary => translate("Ordinary hours")
     :ramadan => translate("Ramadan hours")
-    :eid => translate("Eid closure")
+    :eid => translate("Eid al-Fitr closure")
     :holiday => translate("Holiday")
   }
 }

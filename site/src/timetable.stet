@@ -9,7 +9,7 @@ import ./words { day_text, range_text, span_text }
 
 table Say                               | text: Literal? {
   from_ramadan(from: Int, through: Int) | `{from} Ramadan to {through} Shawwal`
-  from_eid(through: Int)                | `{through, plural, =1 {The day of Eid} other {Eid to # Shawwal}}`
+  from_eid(through: Int)                | `{through, plural, =1 {The day of Eid al-Fitr} other {Eid al-Fitr to # Shawwal}}`
   next_day(times: Text)                 | `{times} the next day`
   closed_from(year: Int)                | `In {year}, closed from`
 }
@@ -64,7 +64,7 @@ pub view Week(shifts: [Shift], lists_closed_days: Bool = true) {
 }
 
 pub fn closure_text(closure: EidClosure?) -> Text {
-  some(closed) = closure else return translate("Open through Eid")
+  some(closed) = closure else return translate("Open through Eid al-Fitr")
   match closed.from_ramadan_day {
     some(from) => say(:from_ramadan(from, closed.through_shawwal_day))
     none => say(:from_eid(closed.through_shawwal_day))
