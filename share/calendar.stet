@@ -1,4 +1,4 @@
-// Days, Riyadh's clock, and roughly where each Ramadan falls.
+// Days, Riyadh's clock, and roughly where each Ramadan and Eid al-Adha falls.
 import time
 
 // A day is a count from 1970-01-01, so that the rules can be plain arithmetic.
@@ -14,8 +14,11 @@ pub const workweek: List<Weekday> = [:sunday, :monday, :tuesday, :wednesday, :th
 // An announced first day is within two days of the calculated one, and this allows one more.
 pub const sighting_margin = 3
 
-// The latest day of Shawwal on which an Eid closure may end.
+// The latest day of Shawwal on which an Eid al-Fitr closure may end.
 pub const longest_eid = 15
+
+// The latest day of Dhu al-Hijjah on which an Adha closure may end.
+pub const longest_adha = 20
 
 pub fn weekday(day: Day) -> Weekday {
   claim Int(result) == date_of(day).weekday() % 7
@@ -72,4 +75,35 @@ pub fn year_ahead(day: Day) -> HijriYear? {
   if day < earliest_day { return none }
   earliest_first = day - sighting_margin - 30 - longest_eid + 1
   HijriYear.of((30 * (earliest_first - ramadan_of_year_zero) - 3).ceil_div(days_in_cycle))
+}
+
+// This is 10 Dhu al-Hijjah by the tabular calendar. Like the first day, it never promises a time.
+pub fn calculated_adha(year: HijriYear) -> Day { calculated_first_day(year) + 98 }
+
+// Whether a closure for that year's Eid al-Adha could fall on this day, whatever is announced.
+pub fn adha_may_affect(year: HijriYear, day: Int) -> Bool {
+  claim result == (-12 <= day - calculated_adha(year) <= 13)
+
+  number = dhu_al_hijjah_day(day, calculated_adha(year))
+  1 - sighting_margin <= number <= longest_adha + sighting_margin
+}
+
+// Counts from 1 Dhu al-Hijjah, given the day of Eid al-Adha.
+pub fn dhu_al_hijjah_day(day: Int, adha: Day) -> Int { day - adha + 10 }
+
+// The year of the Eid al-Adha that could decide any of this day's times, or else of the next one.
+// A closure also removes a row that runs into the day after it.
+pub fn adha_ahead(day: Day) -> HijriYear? {
+  claim (result is not none) == (earliest_day <= day <= latest_day)
+  claim if result is some(ahead) {
+    every year: HijriYear { (year >= ahead) == (day <= calculated_adha(year) + 14) }
+  }
+
+  ahead = try year_ahead(day)
+  earlier = HijriYear.of(ahead - 1) else return ahead
+  if day - 1 <= calculated_adha(earlier) + sighting_margin + longest_adha - 10 {
+    earlier
+  } else {
+    ahead
+  }
 }

@@ -38,3 +38,23 @@ test "only days from the start of 1400 through the longest Eid of 1600 have a ye
   expect year_ahead(calculated_first_day(1600) + 47) == 1600
   expect year_ahead(calculated_first_day(1600) + 48) is none
 }
+
+test "the calculated Eid al-Adha is within a day of those that Saudi Arabia has announced" {
+  (year, announced) = each(
+    (1440, "2019-08-11"),
+    (1441, "2020-07-31"),
+    (1442, "2021-07-20"),
+    (1443, "2022-07-09"),
+    (1444, "2023-06-28"),
+    (1445, "2024-06-16"),
+    (1446, "2025-06-06"),
+  )
+  expect (calculated_adha(year) - on(announced)).abs() <= 1
+}
+
+test "the Eid al-Adha ahead moves on once the night after its longest closure is over" {
+  expect calculated_adha(1448) == on("2027-05-17")
+  expect adha_ahead(on(each("2027-01-09", "2027-03-28", "2027-05-17", "2027-05-31"))) == 1448
+  expect adha_ahead(on("2027-06-01")) == 1449 and adha_ahead(earliest_day) == 1400
+  expect adha_ahead(each(earliest_day - 1, latest_day + 1)) is none
+}

@@ -5,6 +5,7 @@ import server/scenarios { TestClient, anonymous }
 import server/two_worlds
 import ../share/schedule { civil_service }
 import ./account { signed_in }
+import ./adha_dates { confirming_adha, entering_adha, taking_adha_back }
 import ./dates { confirming, entering, taking_back }
 import ./hours { saving }
 import ./main { play }
@@ -20,6 +21,7 @@ test "each route keeps users apart" with scenarios {
   access_test.run(play, set_up_users, [
     :shared("/_calls/reset/*"), :shared("/_calls/offices/*"),
     :shared("/_calls/visits/*"), :shared("/_calls/dates/of_year"),
+    :shared("/_calls/adha_dates/of_year"),
   ])
 }
 
@@ -63,6 +65,9 @@ fn try_the_rest(editor: TestClient, office_id: Str) {
     _ = outsider.post_call(entering())
     _ = outsider.post_call(confirming(:first, "2027-02-08"))
     _ = outsider.post_call(taking_back())
+    _ = outsider.post_call(entering_adha(16, 17))
+    _ = outsider.post_call(confirming_adha(16))
+    _ = outsider.post_call(taking_adha_back())
   }
 }
 
@@ -85,6 +90,7 @@ fn set_up_users(name: Str) -> Customer {
       "/_calls/management/*",
       "/_calls/sample/*",
       "/_calls/dates/* except /_calls/dates/of_year",
+      "/_calls/adha_dates/* except /_calls/adha_dates/of_year",
     ],
     refused: [(signed_out, "/_calls/account/change_password")],
     leavers: [(leaver, coordinator.new_call(Server.people.set_disabled(leaver_id, true)))],

@@ -178,7 +178,7 @@ fn checked(year: HijriYear, typed: PossibleDates, confirmed: ramadan.Confirmed) 
   Ramadan { year, first, last, confirmed }
 }
 
-fn range(earliest: Date, latest: Date, field: Str) -> Range {
+pub fn range(earliest: Date, latest: Date, field: Str) -> Range {
   if latest < earliest {
     fail calls.invalid("This is before the earliest date.", field: field)
   }

@@ -6,6 +6,7 @@ import time { Date, YearMonth }
 import server/backend { Now, User }
 import ../share/calendar { HijriYear }
 import ./account
+import ./adha_dates
 import ./dates
 import ./offices
 import ./state { Office, State }
@@ -74,6 +75,16 @@ pub fn year_keeps(secret: Secret, db: State, now: Now, year: HijriYear?) -> Proo
   other = changed(db, none, secret)
   before = reply(() => dates.of_year(db, now, year))
   after = reply(() => dates.of_year(other, now, year))
+  proof_only(identical(before, after))
+}
+
+pub fn adha_keeps(secret: Secret, db: State, now: Now, year: HijriYear?) -> ProofOnly<Bool>
+    fails nothing {
+  claim result
+
+  other = changed(db, none, secret)
+  before = reply(() => adha_dates.of_year(db, now, year))
+  after = reply(() => adha_dates.of_year(other, now, year))
   proof_only(identical(before, after))
 }
 

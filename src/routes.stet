@@ -3,6 +3,7 @@ import server/backend
 import server/http
 import ./account
 import ./account_mail
+import ./adha_dates
 import ./dates
 import ./hours
 import ./management
@@ -22,6 +23,7 @@ pub fn config() -> http.Config {
 // A file's add_routes serves its queries and mutations.
 pub fn add(edit router: backend.Router) {
   account.add_routes(edit router)
+  adha_dates.add_routes(edit router)
   dates.add_routes(edit router)
   hours.add_routes(edit router)
   management.add_routes(edit router)

@@ -2,6 +2,7 @@
 import server/members
 import server/saved_state
 import server/store
+import ../share/adha { Adha }
 import ../share/calendar { Day }
 import ../share/profile { Profile }
 import ../share/ramadan { Confirmed, End, Outcome, Ramadan, Range }
@@ -17,6 +18,9 @@ pub data Hours { schedule: Schedule, saved_at: Moment }
 pub type Event = entered(first: Range, last: Range) | confirmed(End, Day) | taken_back(End)
 pub data Entry { at: Moment, author_id: Text, event: Event }
 
+pub type AdhaEvent = entered(Range) | confirmed(Day) | taken_back
+pub data AdhaEntry { at: Moment, author_id: Text, event: AdhaEvent }
+
 pub type State {
   pub names: store.Table<Text, UserName> = store.Table(),        // by user id
   pub offices: store.Table<Text, Office> = store.Table(),        // by id
@@ -26,6 +30,10 @@ pub type State {
 
   // The id of whoever last sent someone's invitation, by the id of the person who was invited.
   pub senders: store.Table<Text, Text> = store.Table(),
+
+  // These are keyed as Ramadan's are.
+  pub adhas: store.Table<Int, Adha> = store.Table(),
+  pub adha_history: store.Table<(Int, Text), AdhaEntry> = store.Table(),
 }
 
 pub State is store.Tables
@@ -50,7 +58,7 @@ pub State is saved_state.Stored {
   // This runs after every change, whichever mutation made it. If a rule is broken, nothing is
   // saved. Each `proved require` shows that no mutation tries to.
   fn rules(before: State, after: State, edit tx: saved_state.Tx) {
-    State { names, offices, hours, ramadans, history, senders } = after
+    State { names, offices, hours, ramadans, history, senders, adhas, adha_history } = after
     is_coordinator = tx.role >= Role.coordinator.rank()
 
     only_own_name = names.all_changes(before.names, (member_id, _, _) => member_id == tx.user_id)
@@ -122,6 +130,38 @@ pub State is saved_state.Stored {
 
     kept_truth = tx.keeps_rule("a history entry says what changed, when and by whom", is_truthful)
     proved require kept_truth
+
+    kept_adhas = tx.keeps_rule(
+      "only a coordinator can enter or confirm Eid al-Adha's day",
+      adhas.all_changes(before.adhas, (_, _, _) => is_coordinator),
+    )
+    proved require kept_adhas
+
+    is_adha_recorded = adhas.all_changes(before.adhas, (year, _, _) => {
+      adha_history.count_under(year) == before.adha_history.count_under(year) + 1
+    })
+
+    kept_adha_record =
+      tx.keeps_rule("each change to Eid al-Adha's days adds one history entry", is_adha_recorded)
+    proved require kept_adha_record
+
+    kept_adha_history = tx.keeps_rule(
+      "nobody can alter Eid al-Adha's history",
+      adha_history.all_changes(before.adha_history, (_, was, _) => was is none),
+    )
+    proved require kept_adha_history
+
+    is_adha_truthful = adha_history.all_changes(before.adha_history, ((year, _), _, now) => {
+      now is some(entry)
+        and (entry.at == tx.now and entry.author_id == tx.user_id)
+        and entry.event.is_all_that_changed(before.adhas.get(year), adhas.get(year))
+    })
+
+    kept_adha_truth = tx.keeps_rule(
+      "Eid al-Adha's days change one step at a time, and the history says how, when and by whom",
+      is_adha_truthful,
+    )
+    proved require kept_adha_truth
   }
 
   // These hold of all the rows, and a release tests them on the rows that it starts with.
@@ -145,6 +185,14 @@ pub State is saved_state.Stored {
     kept_years = checks.keeps_rule("a Ramadan is saved under its own year", is_under_own_year)
     proved require kept_years
 
+    is_adha_under_own_year = after.adhas.all_changes(before.adhas, (year, was, now) => {
+      now is none or now?.year == year or now?.year == was?.year
+    })
+
+    kept_adha_years =
+      checks.keeps_rule("an Eid al-Adha is saved under its own year", is_adha_under_own_year)
+    proved require kept_adha_years
+
     proved require if before.is_valid() and checks.have_passed() { after.is_valid() }
   }
 }
@@ -152,7 +200,8 @@ pub State is saved_state.Stored {
 // This is true of whatever the server has saved or started with.
 pub spec fn State.is_valid(self) -> Bool {
   (every id: Text { @hours.row(id) is none or @offices.row(id) is not none }) and every year: Int {
-    if @ramadans.row(year) is some(dates) { dates.year == year }
+    (if @ramadans.row(year) is some(dates) { dates.year == year })
+      and (if @adhas.row(year) is some(dates) { dates.year == year })
   }
 }
 
@@ -202,5 +251,16 @@ fn Event.describes(self, was: Ramadan?, now: Ramadan?) -> Bool {
     }
     :taken_back(:first) => before is :first(_) and after.confirmed is :neither
     :taken_back(:last) => before is :both(known) and after.confirmed == :first(known.first)
+  }
+}
+
+// Whether this happened to the days, and nothing else did.
+fn AdhaEvent.is_all_that_changed(self, was: Adha?, now: Adha?) -> Bool {
+  after = now else return false
+  (confirmed, has_same_days) = (was?.confirmed, was?.possible == after.possible)
+  match self {
+    :entered(days) => not has_same_days and after.possible == days and after.confirmed == confirmed
+    :confirmed(day) => has_same_days and confirmed is none and after.confirmed == day
+    :taken_back => has_same_days and confirmed is not none and after.confirmed is none
   }
 }

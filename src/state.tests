@@ -1,5 +1,6 @@
 // These tests break each rule in `State.rules` on purpose. The mutations never do, so nothing else
 // would notice if a rule were weakened or removed.
+import ../share/adha { in_may, may }
 import ../share/calendar { on }
 import ../share/profile { Bilingual }
 import ../share/ramadan { begun, outcome, unconfirmed }
@@ -12,13 +13,15 @@ fn office_of(editor_id: Str) -> Office {
 
 fn hours_of(schedule: Schedule) -> Hours { Hours { schedule, saved_at: Moment.epoch() } }
 
-// Ann edits the permits office, and Bo edits the archive. Ramadan has begun on 8 February.
+// Ann edits the permits office, and Bo edits the archive. Ramadan has begun on 8 February, and
+// Eid al-Adha is confirmed for 16 May.
 fn sample_state() -> State {
   var sample = State {}
   sample.offices.insert("permits", office_of("ann"))
   sample.offices.insert("archive", office_of("bo"))
   sample.hours.insert("permits", hours_of(civil_service()))
   save_dates(edit sample, begun("2027-02-08"), :confirmed(:first, on("2027-02-08")), "first")
+  save_adha(edit sample, on_the_16th(), :confirmed(may(16)), "first")
   sample
 }
 
@@ -238,4 +241,86 @@ test "a Ramadan is saved under its own year" {
   })
 
   expect broken == "a Ramadan is saved under its own year"
+}
+
+// ## Eid al-Adha
+
+fn on_the_16th() -> Adha { Adha { ..in_may(), confirmed: may(16) } }
+
+fn save_adha(edit db: State, dates: Adha, event: AdhaEvent, entry_id: Str = "second") {
+  db.adhas.put(dates.year, dates)
+  db.adha_history.put((dates.year, entry_id), adha_entry(event))
+}
+
+fn adha_entry(event: AdhaEvent) -> AdhaEntry {
+  AdhaEntry { at: Moment.epoch(), author_id: "coordinator", event }
+}
+
+test "only a coordinator can enter or confirm Eid al-Adha's day" {
+  expect is_allowed("coordinator", db => save_adha(edit db, in_may(), :taken_back))
+  expect broken_by(each("ann", ""), db => save_adha(edit db, in_may(), :taken_back))
+    == "only a coordinator can enter or confirm Eid al-Adha's day"
+}
+
+test "each change to Eid al-Adha's days adds one history entry, which nobody can alter" {
+  broken = broken_by("coordinator", db => {
+    db.adhas.put(1448, in_may())
+    for id in 0..each(0, 2) { db.adha_history.put((1448, "{id}"), adha_entry(:taken_back)) }
+  })
+
+  expect broken == "each change to Eid al-Adha's days adds one history entry"
+  expect broken_by("coordinator", db => db.adha_history.remove((1448, "first")))
+    == "nobody can alter Eid al-Adha's history"
+}
+
+test "Eid al-Adha's days take one step at a time, which its entry describes" {
+  wider = in_may(latest: 18)
+  stages: List<Adha?> = [
+    none,
+    in_may(),
+    on_the_16th(),
+    Adha { ..in_may(), confirmed: may(17) },
+    wider,
+    Adha { ..wider, confirmed: may(16) },
+  ]
+
+  (narrow, wide) = (AdhaEvent.entered(in_may().possible), AdhaEvent.entered(wider.possible))
+  steps: List<(Int, Int, AdhaEvent)> = [
+    (0, 1, narrow), (4, 1, narrow), (5, 2, narrow), (0, 4, wide), (1, 4, wide), (2, 5, wide),
+    (1, 2, :confirmed(may(16))), (4, 5, :confirmed(may(16))), (1, 3, :confirmed(may(17))),
+    (2, 1, :taken_back), (3, 1, :taken_back), (5, 4, :taken_back),
+  ]
+
+  for was in 0..6 {
+    for now in 0..6 {
+      for (_, _, event) in steps {
+        expect event.is_all_that_changed(stages[was], stages[now]) == steps.has((was, now, event))
+      }
+    }
+  }
+}
+
+test "an entry for Eid al-Adha can't have another event, time or author" {
+  fair = adha_entry(:taken_back)
+  forged = each(
+    adha_entry(:confirmed(may(16))),
+    AdhaEntry { ..fair, author_id: "bo" },
+    AdhaEntry { ..fair, at: Moment.epoch() + 1s },
+  )
+
+  broken = broken_by("coordinator", db => {
+    db.adhas.put(1448, in_may())
+    db.adha_history.put((1448, "second"), forged)
+  })
+
+  expect broken is some(rule) and rule.contains("the history says how, when and by whom")
+}
+
+test "an Eid al-Adha is saved under its own year" {
+  broken = broken_by("coordinator", db => {
+    db.adhas.put(1449, in_may())
+    db.adha_history.put((1449, "first"), adha_entry(:entered(in_may().possible)))
+  })
+
+  expect broken == "an Eid al-Adha is saved under its own year"
 }

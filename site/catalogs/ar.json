@@ -329,6 +329,7 @@
   "text: Closed": "مغلق",
   "text: No longer listed": "لم يعد في الدليل",
   "text: midnight": "منتصف الليل",
+  "text: Eid al-Adha has to be within 3 days of the calculated day. Check the month and the year.": "يجب ألا يبعد عيد الأضحى أكثر من 3 أيام عن التاريخ الحسابي. تحقق من الشهر والسنة.",
   "text: No matches": "لا نتائج",
   "text: Editing": "جارٍ التحرير",
   "text: Removed": "أُزيل",
