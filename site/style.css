@@ -13,6 +13,14 @@ body { overflow-wrap: anywhere }
 .account-links { flex: 0 1 auto; min-width: 0 }
 .account-links .own-name { flex: 0 1 auto; min-width: 2rem; max-width: 16rem; overflow: hidden; text-overflow: ellipsis }
 
+/* Five links have to fit in that line on a tablet, and in the bottom bar on a phone. */
+@media (48rem < width < 64rem) {
+  .shell > header > nav svg { display: none }
+  .shell > header > nav a { padding-inline: .5rem; font-size: .875rem }
+  .shell > header { column-gap: .75rem; padding-inline: 1rem }
+}
+@media (width <= 48rem) { .shell > header > nav a { flex: 1 1 auto } }
+
 .alert { max-width: none }
 .sign-in { width: 100%; max-width: 24rem; margin-inline: auto }
 .signed-out { visibility: hidden }

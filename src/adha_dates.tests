@@ -1,5 +1,6 @@
 import calls { ExportCall }
-import server/scenarios { TestClient, anonymous, kill, start }
+import test_tabs { css, open_tab }
+import server/scenarios { TestClient, anonymous, becomes_true, kill, start, wait }
 import ../share/adha { in_may, may }
 import ./account { signed_in }
 import ./dates { confirming, entering, this_year, with_dates }
@@ -122,5 +123,100 @@ test "of two coordinators who confirm different days of Eid al-Adha at once, one
     statuses = at_once(2, i => callers[i].post_call(attempts[i]).status())
     expect statuses.count(status => status == 200) == 1
     expect this_adha().adha?.confirmed == may(if statuses[0] == 200 { 16 } else { 17 })
+  })
+}
+
+// ## Through the page
+
+test "the coordinator enters and confirms Eid al-Adha, and a visitor's open page follows"
+    with test_tabs {
+  play(() => {
+    (office, visitor) = (signed_in("coordinator").open_tab("/adha"), open_tab("/adha"))
+    expect visitor.has_text(css(".empty"), "Eid al-Adha is around Monday, May 17, 2027")
+    expect office.value("Earliest day") == "2027-05-16"
+      and office.value("Latest day") == "2027-05-18"
+    office.type("Latest day", "2027-05-17")
+    office.click("Save the dates")
+    expect becomes_true(
+      15s,
+      () => visitor.texts(css(".candidates b")) == ["Sun May 16", "Mon May 17"],
+    )
+    expect visitor.is_visible("Eid al-Adha should be announced on the evening of Thu May 6.")
+    expect not visitor.is_visible("Confirm")
+
+    office.click("Confirm Mon May 17")
+    expect office.has_text(css("dialog"), "Is Eid al-Adha on Monday, May 17, 2027?")
+    expect office.has_text(
+      css("dialog"),
+      "no announcement is expected before the evening of Thu May 6.",
+    )
+    office.click("Yes, confirm it")
+    expect becomes_true(15s, () => visitor.texts(css(".confirmed b")) == ["Mon May 17"])
+    expect visitor.texts(css(".ruled-out b")) == ["Sun May 16"]
+      and not visitor.is_visible("Take back")
+
+    office.click("Take back")
+    office.click("Take it back")
+    expect office.texts(css(".history span")) == [
+      "The confirmation was taken back.",
+      "Eid al-Adha confirmed: Mon May 17.",
+      "Possible days entered: Sun May 16 or Mon May 17.",
+    ]
+
+    office.click("1449")
+    expect office.address() == "/adha?year=1449" and office.value("Earliest day") == "2028-05-04"
+  })
+}
+
+test "the form explains a refusal, and warns of only one day, which can still be saved"
+    with test_tabs {
+  play(() => {
+    tab = with_adha().open_tab("/adha")
+    tab.click("Change the possible dates")
+    tab.type("Earliest day", "2027-05-13")
+    tab.click("Save the dates")
+    expect tab.has_text(css("form"), "Eid al-Adha has to be within 3 days of the calculated day.")
+    expect tab.count(css("form .warning")) == 0
+    tab.type("Earliest day", "2027-05-17")
+    expect tab.has_text(css("form .warning"), "There's only one day")
+    tab.click("Save the dates")
+    expect this_adha().adha == in_may(earliest: 17)
+  })
+}
+
+test "a confirmation isn't made if another coordinator changes the days while it's asked about"
+    with test_tabs {
+  play(() => {
+    coordinator = with_adha()
+    tab = coordinator.open_tab("/adha")
+    tab.click("Confirm Mon May 17")
+    _ = coordinator.send(entering_adha(16, 18))
+    wait(15s)
+    tab.click("Yes, confirm it")
+    expect this_adha().adha == in_may(latest: 18)
+  })
+}
+
+fn reminders_after(days: Int) -> List<Text> {
+  scenarios.move_clock(days * 24h)
+  tab = signed_in("coordinator").open_tab("/offices")
+  found = tab.texts(css("#adha-reminder")).map(text => Text(text.cut('.').0))
+  tab.close()
+  found
+}
+
+test "a coordinator is reminded of Eid al-Adha while visitors are waiting on them" with test_tabs {
+  play(() => {
+    expect reminders_after(-14).is_empty()  // 15 February, which is 91 days before it
+    expect reminders_after(1)
+      == ["Visitors can't plan around Eid al-Adha 1448 until you enter its possible days"]
+    expect invited("ann").0.open_tab("/").count(css("#adha-reminder")) == 0
+    _ = with_adha()
+    expect reminders_after(78).is_empty()  // 5 May
+    expect reminders_after(1) == ["Eid al-Adha should be announced on the evening of Thu May 6"]
+    expect reminders_after(1)
+      == ["Eid al-Adha should have been announced by now, but hasn't been confirmed here yet"]
+    signed_in("coordinator").send(confirming_adha(16))
+    expect reminders_after(0).is_empty()
   })
 }

@@ -4,6 +4,7 @@ import server/scenarios { TestClient, anonymous, becomes_true, kill, start, wait
 import ../share/calendar { on }
 import ../share/ramadan { begun, unconfirmed }
 import ./account { signed_in }
+import ./adha_dates { with_adha }
 import ./main { at_once, play }
 import ./people { invited }
 
@@ -263,6 +264,7 @@ test "the coordinator enters and confirms the dates, and a visitor's open page f
 
 test "the form warns of a last day that's left out, and explains a refusal" with test_tabs {
   play(() => {
+    _ = with_adha()  // so that there's no reminder
     tab = with_dates().open_tab("/ramadan")
     tab.click("Change the possible dates")
     expect tab.count(css(".alert")) == 0

@@ -93,6 +93,7 @@ test "each link in the header opens its screen, and is then marked as current" {
     tab = open_tab("/sign-in")
     for (label, path) in [
       ("Plan a visit", "/"), ("Offices", "/offices"), ("Ramadan dates", "/ramadan"),
+      ("Eid al-Adha", "/adha"),
     ] {
       tab.click(label)
       expect tab.address() == path and tab.texts(css("nav [aria-current]")) == [label]

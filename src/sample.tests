@@ -2,6 +2,7 @@ import test_tabs { BrowserTab, css }
 import server/scenarios { anonymous }
 import ../share/schedule { night_desk }
 import ./account { signed_in }
+import ./adha_dates { entering_adha }
 import ./dates { with_dates }
 import ./main { play }
 import ./management { named }
@@ -54,6 +55,7 @@ test "every screen fits a phone, in both languages" with scenarios, test_tabs {
   set_time_limit(2m)
   play(() => {
     coordinator = with_dates()
+    _ = coordinator.send(entering_adha(14, 20))
     coordinator.send(Server.sample.load())
     id = coordinator.send(Server.offices.list())[0].id
     tab = coordinator.open_tab("/")
@@ -61,10 +63,27 @@ test "every screen fits a phone, in both languages" with scenarios, test_tabs {
     for language in ["en", "ar"] {
       tab.visit("/?date=2027-02-08&offices={id}&lang={language}")
       expect not tab.overflows_horizontally(css("html"))
-      for path in ["/offices", "/offices/{id}", "/offices/{id}/hours", "/ramadan", "/people"] {
+      for path in [
+        "/offices",
+        "/offices/{id}",
+        "/offices/{id}/hours",
+        "/ramadan",
+        "/adha",
+        "/people",
+      ] {
         tab.visit("{path}?lang={language}")
         expect not tab.overflows_horizontally(css("html"))
       }
+    }
+  })
+}
+
+test "the links in the top bar fit at every width" with scenarios, test_tabs {
+  play(() => {
+    tab = signed_in("coordinator").open_tab("/adha?lang={each("en", "ar")}")
+    for width in [320, 768, 769, 1023, 1024] {
+      tab.resize(width, 800)
+      expect (width, tab.overflows_horizontally(css("html, header, nav, nav a"))) == (width, false)
     }
   })
 }

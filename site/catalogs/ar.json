@@ -38,6 +38,8 @@
   "site/src/announcement.Say.is_it: {end, select, first {Is the first day of Ramadan {day}?} other {Is the last day of Ramadan {day}?}}": "{end, select, first {هل أول أيام رمضان هو {day}؟} other {هل آخر أيام رمضان هو {day}؟}}",
   "site/src/announcement.Say.eid_follows: Eid al-Fitr will be on {day}.": "سيكون عيد الفطر يوم {day}.",
   "site/src/announcement.Say.too_early: Careful: no announcement is expected before the evening of {day}.": "تنبيه: لا يُتوقع أي إعلان قبل مساء {day}.",
+  "site/src/announcement.Say.adha_expected: Eid al-Adha should be announced on the evening of {day}.": "يُتوقع إعلان موعد عيد الأضحى مساء {day}.",
+  "site/src/announcement.Say.is_it_adha: Is Eid al-Adha on {day}?": "هل عيد الأضحى يوم {day}؟",
   "site/src/answer.Say.ramadan_day: {number} Ramadan": "{number} رمضان",
   "site/src/answer.Say.shawwal_day: {number} Shawwal": "{number} شوال",
   "site/src/answer.Say.all_open: {count, plural, one {The office is open} =2 {Both offices are open} other {All # offices are open}} at these times, whatever is announced.": "{count, plural, one {المكتب مفتوح} two {المكتبان مفتوحان} other {المكاتب كلها (#) مفتوحة}} في هذه الأوقات، أيًّا كان الإعلان.",
@@ -69,6 +71,7 @@
   "site/src/ramadan_summary.Say.begins: First day of Ramadan {year}": "أول أيام رمضان {year}",
   "site/src/ramadan_summary.Say.plan_for: Plan for {day}": "خطّط ليوم {day}",
   "site/src/ramadan_summary.Say.enter_dates: Visitors can't plan for Ramadan {year} until you enter its possible dates.": "لن يتمكن المراجعون من التخطيط لرمضان {year} حتى تُدخل تواريخه المحتملة.",
+  "site/src/ramadan_summary.Say.enter_adha: Visitors can't plan around Eid al-Adha {year} until you enter its possible days.": "لن يتمكن المراجعون من التخطيط للأيام القريبة من عيد الأضحى {year} حتى تُدخل أيامه المحتملة.",
   "site/src/timeline.Say.add: Add {office} to my visit": "إضافة {office} إلى زيارتي",
   "site/src/timeline.Say.drop: Take {office} off my visit": "إزالة {office} من زيارتي",
   "site/src/timeline.Say.certain: Open {times}": "مفتوح {times}",
@@ -78,6 +81,10 @@
   "site/src/timetable.Say.next_day: {times} the next day": "{times} من اليوم التالي",
   "site/src/timetable.Say.closed_from: In {year}, closed from": "في عام {year} يبدأ الإغلاق",
   "site/src/words.Say.short_day: {weekday} {day}": "{weekday} {day}",
+  "site/src/adha_screen.Say.title: Eid al-Adha {year}": "عيد الأضحى {year}",
+  "site/src/adha_screen.Say.not_entered: The possible days haven't been entered yet. By calculation, Eid al-Adha is around {day}.": "لم تُدخل الأيام المحتملة بعد. يقع عيد الأضحى حسابيًا في حدود {day}.",
+  "site/src/adha_screen.Say.entered: Possible days entered: {days}.": "أُدخلت الأيام المحتملة: {days}.",
+  "site/src/adha_screen.Say.confirmed: Eid al-Adha confirmed: {day}.": "اعتُمد عيد الأضحى: {day}.",
   "document: Office Hours for Ramadan": "أوقات الدوام في رمضان",
   "text: This isn't valid.": "هذه القيمة غير صالحة.",
   "text: Enter a whole number.": "أدخل عددًا صحيحًا.",
@@ -330,6 +337,16 @@
   "text: No longer listed": "لم يعد في الدليل",
   "text: midnight": "منتصف الليل",
   "text: Eid al-Adha has to be within 3 days of the calculated day. Check the month and the year.": "يجب ألا يبعد عيد الأضحى أكثر من 3 أيام عن التاريخ الحسابي. تحقق من الشهر والسنة.",
+  "text: Eid al-Adha should have been announced by now, but hasn't been confirmed here yet.": "حان موعد إعلان عيد الأضحى، لكنه لم يُعتمد هنا بعد.",
+  "text: The day of Eid al-Adha": "يوم عيد الأضحى",
+  "text: 10 Dhu al-Hijjah": "10 ذو الحجة",
+  "text: Earliest day": "أقرب يوم",
+  "text: Latest day": "أبعد يوم",
+  "text: There's only one day, so visitors will be promised times as if it were confirmed. Unless no other can be announced, include more.": "لا يوجد إلا يوم واحد، فستُؤكَّد الأوقات للمراجعين كأنه معتمد. أضف غيره ما لم يستحل إعلان سواه.",
+  "text: Its day is known once the new moon of Dhu al-Hijjah is announced.": "يُعرف يومه عند إعلان رؤية هلال ذي الحجة.",
+  "text: The confirmation was taken back.": "أُلغي الاعتماد.",
+  "text: Eid al-Adha": "عيد الأضحى",
+  "text: Go to Eid al-Adha": "انتقل إلى عيد الأضحى",
   "text: No matches": "لا نتائج",
   "text: Editing": "جارٍ التحرير",
   "text: Removed": "أُزيل",

@@ -4,6 +4,7 @@ import messages { translate }
 import site
 import ./layout { Shell }
 import ./account_screen
+import ./adha_screen
 import ./directory_screen
 import ./hours_screen
 import ./office_screen

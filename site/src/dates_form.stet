@@ -3,6 +3,7 @@ import editing { Draft }
 import messages { translate }
 import widgets/toasts
 import ../../share/calendar { Day, HijriYear }
+import ../../src/adha_dates { PossibleDays }
 import ../../src/dates { PossibleDates }
 import ./layout { Field }
 import ./words { day_text }
@@ -38,14 +39,7 @@ view Editor(year: HijriYear, saved: PossibleDates?, on.close) {
       await on.close()
     }
   >
-    <hgroup>
-      <h2>{translate("Possible dates")}</h2>
-      <p>
-        {translate(
-          "Include every date that could be announced. Visitors are promised the times that hold under all of them."
-        )}
-      </p>
-    </hgroup>
+    <Introduction/>
     <div class="columns date-fields">
       <Field
         label={translate("Earliest first day")}
@@ -59,13 +53,79 @@ view Editor(year: HijriYear, saved: PossibleDates?, on.close) {
     if @draft.value() is some(typed) {
       for warning in omissions(typed) { <p class="alert warning">{warning}</p> }
     }
-    <footer>
-      <button class="primary">{translate("Save the dates")}</button>
-      if saved is not none {
-        <button type="button" on.click={on.close()}>{translate("Cancel")}</button>
-      }
-    </footer>
+    <Buttons may_cancel={saved is not none} on.cancel={on.close()}/>
   </form>
+}
+
+pub view AdhaForm(year: HijriYear, saved: PossibleDays?) {
+  var is_editing = false
+
+  if saved is none or @is_editing {
+    <AdhaEditor year={year} saved={saved} on.close={@is_editing = false}/>
+  } else {
+    <div>
+      <button on.click={@is_editing = true}>{translate("Change the possible dates")}</button>
+    </div>
+  }
+}
+
+view AdhaEditor(year: HijriYear, saved: PossibleDays?, on.close) {
+  var draft =
+    Draft.of(saved).preset((edit new) => if saved is none { new.set(adha_suggestion(year)) })
+
+  <form
+    class="card wide-form"
+    edits={edit @draft}
+    key={year}
+    on.submit={
+      await Server.adha_dates.enter(year, form)
+      toasts.show(translate("The possible dates have been saved."), kind: :success)
+      await on.close()
+    }
+  >
+    <Introduction/>
+    <div class="columns date-fields">
+      <Field label={translate("Earliest day")} type="date" value={edit @draft.earliest}/>
+      <Field label={translate("Latest day")} type="date" value={edit @draft.latest}/>
+    </div>
+    if @draft.value() is some(typed) and typed.earliest == typed.latest {
+      <p class="alert warning">
+        {translate(
+          "There's only one day, so visitors will be promised times as if it were confirmed. Unless no other can be announced, include more."
+        )}
+      </p>
+    }
+    <Buttons may_cancel={saved is not none} on.cancel={on.close()}/>
+  </form>
+}
+
+view Introduction() {
+  <hgroup>
+    <h2>{translate("Possible dates")}</h2>
+    <p>
+      {translate(
+        "Include every date that could be announced. Visitors are promised the times that hold under all of them."
+      )}
+    </p>
+  </hgroup>
+}
+
+view Buttons(may_cancel: Bool, on.cancel) {
+  <footer>
+    <button class="primary">{translate("Save the dates")}</button>
+    if may_cancel {
+      <button type="button" on.click={on.cancel()}>{translate("Cancel")}</button>
+    }
+  </footer>
+}
+
+// The calculated day and those on either side of it.
+fn adha_suggestion(year: HijriYear) -> PossibleDays {
+  calculated = calendar.calculated_adha(year)
+  PossibleDays {
+    earliest: calendar.date_of(calculated - 1),
+    latest: calendar.date_of(calculated + 1),
+  }
 }
 
 // The calculated first day and those on either side of it, with every last day that they allow.

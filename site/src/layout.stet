@@ -7,7 +7,7 @@ import router
 import widgets/dialog
 import widgets/toasts
 import ../../src/account
-import ./ramadan_summary { Reminder }
+import ./ramadan_summary { AdhaReminder, Reminder }
 import ./sign_in { SignInAgain }
 
 pub view Layout(children: view()) {
@@ -43,6 +43,7 @@ pub view Shell(children: view()) in Layout {
         <NavLink to="/ramadan" label={translate("Ramadan dates")}>
           <Icon name={icons.moon}/>
         </NavLink>
+        <NavLink to="/adha" label={translate("Eid al-Adha")}><Icon name={icons.star}/></NavLink>
         if @me?.is_coordinator == true {
           <NavLink to="/people" label={translate("People")}><Icon name={icons.users}/></NavLink>
         }
@@ -57,7 +58,10 @@ pub view Shell(children: view()) in Layout {
       </div>
     </header>
     <main class="flow">
-      if @me?.is_coordinator == true and router.segments().first() != "ramadan" { <Reminder/> }
+      if @me?.is_coordinator == true {
+        if router.segments().first() != "ramadan" { <Reminder/> }
+        if router.segments().first() != "adha" { <AdhaReminder/> }
+      }
       <drafts.UnsavedDrafts/>
       children()
     </main>

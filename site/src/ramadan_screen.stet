@@ -59,21 +59,21 @@ view RamadanScreen(year: HijriYear? = none) at "/ramadan" in Shell {
   if @shown.ramadan is some(dates) {
     <div class="columns">
       <Outcomes dates={dates}/>
-      <History changes={@shown.newest_first}/>
+      <History changes={@shown.newest_first.map(it => (change_text(it), it.at))}/>
     </div>
   }
 }
 
-view YearLinks(year: HijriYear) {
+pub view YearLinks(year: HijriYear) {
   <nav class="row" aria-label={translate("Other years")}>
     if HijriYear.of(year - 1) is some(earlier) {
-      <a class="button ghost" href="/ramadan?year={earlier}">
+      <a class="button ghost" href="?year={earlier}">
         <Icon name={icons.chevron_left} class="mirrored"/>
         "{earlier}"
       </a>
     }
     if HijriYear.of(year + 1) is some(later) {
-      <a class="button ghost" href="/ramadan?year={later}">
+      <a class="button ghost" href="?year={later}">
         "{later}"
         <Icon name={icons.chevron_right} class="mirrored"/>
       </a>
@@ -103,13 +103,14 @@ view Outcomes(dates: Ramadan) {
   </section>
 }
 
-view History(changes: [Change]) {
+// Each change has its description and its time.
+pub view History(changes: [(Text, Moment)]) {
   <section class="history">
     <h2>{translate("History")}</h2>
     <ul class="list">
-      for i, change in changes key i {
+      for i, (text, at) in changes key i {
         <li>
-          <div><span>{change_text(change)}</span><small>{words.moment_text(change.at)}</small></div>
+          <div><span>{text}</span><small>{words.moment_text(at)}</small></div>
         </li>
       }
     </ul>

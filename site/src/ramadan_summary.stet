@@ -3,6 +3,7 @@ import icons { Icon }
 import messages { translate }
 import ../../share/calendar { Day }
 import ../../share/ramadan { End, Ramadan }
+import ../../src/adha_dates { AdhaYear }
 import ../../src/dates { Year }
 import ./announcement
 import ./clock
@@ -12,11 +13,12 @@ table Say                | text: Literal? {
   begins(year: Int)      | `First day of Ramadan {year}`
   plan_for(day: Text)    | `Plan for {day}`
   enter_dates(year: Int) | `Visitors can't plan for Ramadan {year} until you enter its possible dates.`
+  enter_adha(year: Int)  | `Visitors can't plan around Eid al-Adha {year} until you enter its possible days.`
 }
 
 Say is translated
 
-// How long before Ramadan a coordinator starts being reminded to enter its dates.
+// How long before Ramadan or Eid al-Adha a coordinator starts being reminded to enter its dates.
 const days_of_notice = 90
 
 pub view Summary(dates: Ramadan, on.pick: Day) {
@@ -81,4 +83,25 @@ fn what_is_due(year: Year, today: Day) -> Text? {
   } else {
     announcement.expectation_text(dates, end, today)
   }
+}
+
+pub view AdhaReminder() {
+  live year = Server.adha_dates.of_year(none)
+
+  if @year is some(year) and what_is_due_for_adha(year, clock.today) is some(due) {
+    <p class="alert warning" id="adha-reminder">
+      <span>"{due} " <a href="/adha">{translate("Go to Eid al-Adha")}</a></span>
+    </p>
+  }
+}
+
+fn what_is_due_for_adha(year: AdhaYear, today: Day) -> Text? {
+  number = year.revision.year
+  some(dates) = year.adha else {
+    is_near = calendar.calculated_adha(number) - today <= days_of_notice
+    return if is_near { say(:enter_adha(number)) } else { none }
+  }
+
+  if dates.confirmed is not none or today < dates.sighting_days().earliest { return none }
+  announcement.adha_expectation_text(dates, today)
 }

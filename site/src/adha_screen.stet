@@ -1,0 +1,54 @@
+// One year's Eid al-Adha: its possible days, what has been confirmed, and the history of both.
+import messages { translate }
+import ../../share/calendar { HijriYear }
+import ../../src/account
+import ../../src/adha_dates { AdhaChange }
+import ./announcement { AdhaCard }
+import ./dates_form { AdhaForm }
+import ./layout { Shell }
+import ./ramadan_screen { History, YearLinks }
+import ./words { day_text, either_day_text }
+
+table Say                | text: Literal? {
+  title(year: Int)       | `Eid al-Adha {year}`
+  not_entered(day: Text) | `The possible days haven't been entered yet. By calculation, Eid al-Adha is around {day}.`
+  entered(days: Text)    | `Possible days entered: {days}.`
+  confirmed(day: Text)   | `Eid al-Adha confirmed: {day}.`
+}
+
+Say is translated
+
+view AdhaScreen(year: HijriYear? = none) at "/adha" in Shell {
+  live shown = await Server.adha_dates.of_year(year)
+  live me = await Server.account.me()
+  live is_coordinator = @me?.is_coordinator == true
+  live number = @shown.revision.year
+
+  <title>{say(:title(@number))}</title>
+  <header>
+    <hgroup>
+      <h1>{say(:title(@number))}</h1>
+      <p>{translate("Its day is known once the new moon of Dhu al-Hijjah is announced.")}</p>
+    </hgroup>
+    <YearLinks year={@number}/>
+  </header>
+  if @shown.adha is some(dates) {
+    <AdhaCard key={@number} dates={dates} revision={@shown.revision} may_confirm={@is_coordinator}/>
+  } else {
+    <p class="empty">{say(:not_entered(words.full_day_text(calendar.calculated_adha(@number))))}</p>
+  }
+  if @is_coordinator {
+    <AdhaForm key={@number} year={@number} saved={@shown.possible}/>
+  }
+  if @shown.adha is not none {
+    <History changes={@shown.newest_first.map(it => (change_text(it), it.at))}/>
+  }
+}
+
+fn change_text(change: AdhaChange) -> Text {
+  match change.event {
+    :entered(possible) => say(:entered(either_day_text(possible.days())))
+    :confirmed(day) => say(:confirmed(day_text(day)))
+    :taken_back => translate("The confirmation was taken back.")
+  }
+}
