@@ -1,14 +1,15 @@
 // When several offices are open together: for certain, or only if the announcements go one way.
+import ./adha { Adha }
 import ./calendar { Day }
-import ./ramadan { Outcome, Ramadan }
-import ./schedule { Schedule }
+import ./ramadan { Ramadan }
+import ./schedule { Schedule, YearOutcome }
 import ./spans { Span, covers, minutes_in_day, spans_where }
 
 // How many offices one visit can have, which bounds the work that one call can ask for.
 pub const most_offices = 30
 
-// The times that are added to the certain ones if Ramadan turns out in any of these ways.
-pub data Branch { outcomes: List<Outcome>, spans: List<Span> }
+// The times that are added to the certain ones if the year turns out in any of these ways.
+pub data Branch { outcomes: List<YearOutcome>, spans: List<Span> }
 
 // `uncertain` has the times that are in any of the branches.
 pub data Availability { certain: List<Span>, uncertain: List<Span>, branches: List<Branch> }
@@ -17,7 +18,7 @@ pub data Availability { certain: List<Span>, uncertain: List<Span>, branches: Li
 pub spec fn all_open(
   schedules: [Schedule?],
   day: Day,
-  outcome: Outcome,
+  outcome: YearOutcome,
   minute: Int,
   counts_eve: Bool,
 ) -> Bool {
@@ -26,8 +27,8 @@ pub spec fn all_open(
   }
 }
 
-// Whether a visitor is told that this minute works if Ramadan turns out in this way.
-pub spec fn offers(branches: [Branch], outcome: Outcome, minute: Int) -> Bool {
+// Whether a visitor is told that this minute works if the year turns out in this way.
+pub spec fn offers(branches: [Branch], outcome: YearOutcome, minute: Int) -> Bool {
   any branch in branches {
     branch.outcomes.has(outcome) and covers(branch.spans, minute)
   }
@@ -35,7 +36,12 @@ pub spec fn offers(branches: [Branch], outcome: Outcome, minute: Int) -> Bool {
 
 // With no outcomes, nothing is known about the day, and so nothing is promised. Nor is a row that
 // opened on the day before, unless `counts_eve`.
-pub fn of(schedules: [Schedule?], day: Day, outcomes: [Outcome], counts_eve: Bool) -> Availability {
+pub fn of(
+  schedules: [Schedule?],
+  day: Day,
+  outcomes: [YearOutcome],
+  counts_eve: Bool,
+) -> Availability {
   claim every minute in 0..minutes_in_day {
     covers(result.certain, minute)
       == (not outcomes.is_empty()
@@ -60,7 +66,7 @@ pub fn of(schedules: [Schedule?], day: Day, outcomes: [Outcome], counts_eve: Boo
   }
 
   // A dependent time is listed with every outcome that allows it, and with no other.
-  claim every outcome: Outcome {
+  claim every outcome: YearOutcome {
     every minute in 0..minutes_in_day {
       offers(result.branches, outcome, minute)
         == (outcomes.has(outcome)
@@ -90,7 +96,7 @@ pub fn of(schedules: [Schedule?], day: Day, outcomes: [Outcome], counts_eve: Boo
 fn open_together(
   schedules: [Schedule?],
   day: Day,
-  outcome: Outcome,
+  outcome: YearOutcome,
   counts_eve: Bool,
 ) -> List<Span> {
   claim every minute in 0..minutes_in_day {
@@ -108,12 +114,33 @@ fn open_together(
 }
 
 // Outcomes that add the same times share a branch.
-fn add_to_branch(edit branches: List<Branch>, outcome: Outcome, added: List<Span>) {
+fn add_to_branch(edit branches: List<Branch>, outcome: YearOutcome, added: List<Span>) {
   if branches.find_where(branch => branch.spans == added) is some(at) {
     branches[at].outcomes.push(outcome)
   } else {
     branches.push(Branch { outcomes: [outcome], spans: added })
   }
+}
+
+// The ways in which this Ramadan could still turn out, with one day for Eid al-Adha.
+pub fn with_adha_on(adha: Day, dates: Ramadan) -> List<YearOutcome> {
+  claim not result.is_empty()
+  claim every outcome: YearOutcome {
+    result.has(outcome) == (outcome.adha == adha and dates.is_possible(outcome.ramadan))
+  }
+
+  proof ramadan.an_outcome_always_remains(dates)
+  dates.outcomes().map(month => YearOutcome { ramadan: month, adha })
+}
+
+// The days on which this Eid al-Adha could still fall, with one way for Ramadan to turn out.
+pub fn with_ramadan_as(month: ramadan.Outcome, dates: Adha) -> List<YearOutcome> {
+  claim not result.is_empty()
+  claim every outcome: YearOutcome {
+    result.has(outcome) == (outcome.ramadan == month and dates.is_possible(outcome.adha))
+  }
+
+  dates.remaining().days().map(adha => YearOutcome { ramadan: month, adha })
 }
 
 // Whatever the offices' hours, an announcement can't spoil a visit that was planned for a certain
@@ -124,12 +151,13 @@ pub proof fn confirming_keeps_certain_times(
   before: Ramadan,
   end: ramadan.End,
   announced: Day,
+  adha: Day,
   counts_eve: Bool,
 ) {
   claim if before.confirming(end, announced) is some(after) {
     every minute in 0..minutes_in_day {
-      if covers(of(schedules, day, before.outcomes(), counts_eve).certain, minute) {
-        covers(of(schedules, day, after.outcomes(), counts_eve).certain, minute)
+      if covers(of(schedules, day, with_adha_on(adha, before), counts_eve).certain, minute) {
+        covers(of(schedules, day, with_adha_on(adha, after), counts_eve).certain, minute)
       }
     }
   }

@@ -4,8 +4,10 @@ import ./ramadan { begun, outcome, unconfirmed }
 import ./schedule { EidClosure, Shift, civil_service, service_desk }
 import ./spans { written }
 
+pub fn outcomes_of(dates: Ramadan) -> List<YearOutcome> { with_adha_on(on("2027-05-17"), dates) }
+
 fn both_offices(date: Str, dates: Ramadan) -> Availability {
-  of([some(civil_service()), some(service_desk())], on(date), dates.outcomes(), true)
+  of([some(civil_service()), some(service_desk())], on(date), outcomes_of(dates), true)
 }
 
 test "on a day that may be the first, only what both timetables share is certain" {
@@ -13,8 +15,8 @@ test "on a day that may be the first, only what both timetables share is certain
   expect written(found.certain) == "11:00-12:00 13:00-14:30"
   expect written(found.uncertain) == "08:00-11:00 12:00-13:00 14:30-15:00"
   expect found.branches.map(it => written(it.spans)) == ["12:00-13:00 14:30-15:00", "08:00-11:00"]
-  expect found.branches[0].outcomes == begun("2027-02-08").outcomes()
-  expect found.branches[1].outcomes == begun("2027-02-09").outcomes()
+  expect found.branches[0].outcomes == outcomes_of(begun("2027-02-08"))
+  expect found.branches[1].outcomes == outcomes_of(begun("2027-02-09"))
 }
 
 test "an announcement turns one branch certain and drops the other" {
@@ -29,21 +31,26 @@ test "a day in the middle of the month is certain before any announcement" {
 }
 
 test "a day that may be Eid has no certain time" {
-  found = of([some(service_desk())], on("2027-03-10"), unconfirmed().outcomes(), true)
+  found = of([some(service_desk())], on("2027-03-10"), outcomes_of(unconfirmed()), true)
   expect found.certain.is_empty() and written(found.uncertain) == "11:00-16:00 21:00-24:00"
-  expect found.branches.map(it => copy it.outcomes) == [[outcome("2027-02-09", "2027-03-10")]]
+  expect found.branches.map(it => it.outcomes.map(year => year.ramadan))
+    == [[outcome("2027-02-09", "2027-03-10")]]
 }
 
 test "offices that are each open under a different outcome are never open together" {
   only_ramadan = Schedule { ..civil_service(), ordinary: [] }
   never_ramadan = Schedule { ..civil_service(), ramadan: [] }
-  found =
-    of([some(only_ramadan), some(never_ramadan)], on("2027-02-08"), unconfirmed().outcomes(), true)
+  found = of(
+    [some(only_ramadan), some(never_ramadan)],
+    on("2027-02-08"),
+    outcomes_of(unconfirmed()),
+    true,
+  )
   expect found.certain.is_empty() and found.uncertain.is_empty()
 }
 
 test "nothing is promised with no offices, no hours or no dates" {
-  (day, outcomes) = (on("2027-02-17"), unconfirmed().outcomes())
+  (day, outcomes) = (on("2027-02-17"), outcomes_of(unconfirmed()))
   nothing = Availability { certain: [], uncertain: [], branches: [] }
   expect of([], day, outcomes, true) == nothing
   expect of([some(civil_service()), none], day, outcomes, true) == nothing
@@ -71,7 +78,7 @@ test "each outcome that adds a time is in exactly one branch" (
     some(Schedule { ordinary: daily(1, it.ordinary), ramadan: daily(2, it.ramadan), eid: it.eid })
   })
 
-  (day, outcomes) = (on("2027-02-08") + offset, unconfirmed().outcomes())
+  (day, outcomes) = (on("2027-02-08") + offset, outcomes_of(unconfirmed()))
   found = of(schedules, day, outcomes, true)
   for outcome in outcomes {
     adds_time = of(schedules, day, [outcome], true).certain != found.certain

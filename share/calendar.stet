@@ -107,3 +107,14 @@ pub fn adha_ahead(day: Day) -> HijriYear? {
     ahead
   }
 }
+
+// The same year, if that Eid al-Adha could decide any of this day's times.
+pub fn adha_near(day: Day) -> HijriYear? {
+  claim every year: HijriYear {
+    (result == year)
+      == (day <= latest_day and (adha_may_affect(year, day) or adha_may_affect(year, day - 1)))
+  }
+
+  year = try adha_ahead(day)
+  if adha_may_affect(year, day) or adha_may_affect(year, day - 1) { year } else { none }
+}

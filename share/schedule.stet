@@ -1,9 +1,12 @@
-// An office's hours, and which of them apply on a day once Ramadan has turned out one way.
+// An office's hours, and which of them apply on a day once the announcements have gone one way.
 import time { Date, TimeOfDay }
 import ./calendar { Day, Weekday }
 import ./profile { Phrase }
 import ./ramadan { Outcome }
 import ./spans { Minute, Span, covers, minutes_in_day }
+
+// One way in which a year's announcements could turn out. `adha` is the day of Eid al-Adha.
+pub data YearOutcome { ramadan: Outcome, adha: Day }
 
 pub type ClockTime = TimeOfDay where it.second == 0 and it.ms == 0, "Enter a time to the minute."
 
@@ -20,10 +23,18 @@ pub type RamadanDay = Int where 1 <= it <= 30, "Enter a day of Ramadan, from 1 t
 pub type ShawwalDay = Int
   where 1 <= it <= calendar.longest_eid, "Enter a day of Shawwal, from 1 to 15."
 
-// With no day of Ramadan, or with a 30th that never comes, it begins on the day of Eid.
+// For Eid al-Fitr. With no day of Ramadan, or with a 30th that never comes, it begins on that Eid.
 pub data EidClosure { from_ramadan_day: RamadanDay? = none, through_shawwal_day: ShawwalDay = 3 }
 
-// A closure that doesn't move with Ramadan, such as Founding Day.
+pub type AdhaStart = Int where 1 <= it <= 10, "Enter a day of Dhu al-Hijjah, from 1 to 10."
+
+pub type AdhaEnd = Int
+  where 10 <= it <= calendar.longest_adha, "Enter a day of Dhu al-Hijjah, from 10 to 20."
+
+// Both are days of Dhu al-Hijjah.
+pub data AdhaClosure { from_day: AdhaStart = 5, through_day: AdhaEnd = 15 }
+
+// A closure that doesn't move with the moon, such as Founding Day.
 pub data Holiday { key id: Int, reason: Phrase, from: Date, through: Date }
   where from <= through, "A closure can't end before it begins."
 
@@ -32,6 +43,7 @@ pub data Schedule {
   ramadan: List<Shift>,
   eid: EidClosure?,
   holidays: List<Holiday> = [],
+  adha: AdhaClosure? = none,
 }
   where ordinary.size <= 21 and ramadan.size <= 21 and holidays.size <= 100,
     "An office can have up to 21 rows of hours of each kind, and 100 other closures.",
@@ -40,7 +52,7 @@ pub data Schedule {
     have_own_ids(ordinary + ramadan, holidays), "Each row needs an id of its own."
 
 // Which part of a schedule decides a day.
-pub type Regime = ordinary | ramadan | eid | holiday
+pub type Regime = ordinary | ramadan | eid | adha | holiday
 
 // The usual government hours, which a new office's form starts from.
 pub fn usual() -> Schedule {
@@ -117,10 +129,17 @@ pub fn EidClosure.days(self, outcome: Outcome) -> (Int, Int) {
   (from, outcome.last + @through_shawwal_day)
 }
 
-pub fn Schedule.regime(self, day: Day, outcome: Outcome) -> Regime {
+// The same, given the day of Eid al-Adha.
+pub fn AdhaClosure.days(self, adha: Day) -> (Int, Int) {
+  (adha - 10 + @from_day, adha - 10 + @through_day)
+}
+
+pub fn Schedule.regime(self, day: Day, outcome: YearOutcome) -> Regime {
   if @holidays.any(holiday => holiday.has(day)) { return :holiday }
-  if @eid?.days(outcome) is some((from, through)) and from <= day <= through { return :eid }
-  if outcome.first <= day <= outcome.last { :ramadan } else { :ordinary }
+  YearOutcome { ramadan, adha } = outcome
+  if @eid?.days(ramadan) is some((from, through)) and from <= day <= through { return :eid }
+  if @adha?.days(adha) is some((from, through)) and from <= day <= through { return :adha }
+  if ramadan.first <= day <= ramadan.last { :ramadan } else { :ordinary }
 }
 
 pub fn hours_on(shifts: [Shift], weekday: Weekday) -> List<Span> {
@@ -134,7 +153,7 @@ pub fn hours_on(shifts: [Shift], weekday: Weekday) -> List<Span> {
 
 // The times that fall on this day. Unless `counts_eve`, that leaves out any row that opened on the
 // day before.
-pub fn Schedule.hours(self, day: Day, outcome: Outcome, counts_eve: Bool) -> List<Span> {
+pub fn Schedule.hours(self, day: Day, outcome: YearOutcome, counts_eve: Bool) -> List<Span> {
   claim every minute: Int {
     covers(result, minute) == @is_open(day, outcome, minute, counts_eve)
   }
@@ -149,16 +168,16 @@ pub fn Schedule.hours(self, day: Day, outcome: Outcome, counts_eve: Bool) -> Lis
 }
 
 // The week's rows that apply to this day, or none if a closure covers it.
-fn Schedule.shifts(self, day: Day, outcome: Outcome) -> [Shift]? {
+fn Schedule.shifts(self, day: Day, outcome: YearOutcome) -> [Shift]? {
   match @regime(day, outcome) {
     :ordinary => @ordinary[..]
     :ramadan => @ramadan[..]
-    :eid | :holiday => none
+    :eid | :adha | :holiday => none
   }
 }
 
 // How many minutes past midnight the office stays open, after opening on this day.
-fn Schedule.night_end(self, day: Day, outcome: Outcome) -> Minute {
+fn Schedule.night_end(self, day: Day, outcome: YearOutcome) -> Minute {
   claim every minute in 0..minutes_in_day {
     (minute < result)
       == (not @is_closed(day, outcome) and @has_row(day, outcome, minute + minutes_in_day))
@@ -178,7 +197,7 @@ fn Schedule.night_end(self, day: Day, outcome: Outcome) -> Minute {
 pub spec fn Schedule.is_open(
   self,
   day: Day,
-  outcome: Outcome,
+  outcome: YearOutcome,
   minute: Int,
   counts_eve: Bool,
 ) -> Bool {
@@ -191,18 +210,23 @@ pub spec fn Schedule.is_open(
 }
 
 // This counts in days of the Hijri months, as an editor would.
-spec fn Schedule.is_closed(self, day: Day, outcome: Outcome) -> Bool {
-  (ramadan_day, shawwal_day) = (day - outcome.first + 1, day - outcome.last)
+spec fn Schedule.is_closed(self, day: Day, outcome: YearOutcome) -> Bool {
+  (ramadan_day, shawwal_day) = (day - outcome.ramadan.first + 1, day - outcome.ramadan.last)
   is_ramadan = ramadan_day >= 1 and shawwal_day <= 0
   is_eid_closure = @eid is some(closure)
     and (1 <= shawwal_day <= closure.through_shawwal_day
       or (is_ramadan and closure.from_ramadan_day is some(from) and ramadan_day >= from))
 
-  is_eid_closure or @holidays.any(it => it.from.day_number() <= day <= it.through.day_number())
+  is_adha_closure = @adha is some(closure)
+    and closure.from_day <= calendar.dhu_al_hijjah_day(day, outcome.adha) <= closure.through_day
+
+  is_eid_closure
+    or is_adha_closure
+    or @holidays.any(it => it.from.day_number() <= day <= it.through.day_number())
 }
 
-spec fn Schedule.has_row(self, day: Day, outcome: Outcome, minute: Int) -> Bool {
-  shifts = if outcome.first <= day <= outcome.last { @ramadan } else { @ordinary }
+spec fn Schedule.has_row(self, day: Day, outcome: YearOutcome, minute: Int) -> Bool {
+  shifts = if outcome.ramadan.first <= day <= outcome.ramadan.last { @ramadan } else { @ordinary }
   any shift in shifts { shift.has(calendar.weekday(day), minute) }
 }
 

@@ -33,9 +33,11 @@ pub fn night_desk() -> Schedule {
   }
 }
 
-// Ramadan runs for 29 days here, from Monday 8 February to Monday 8 March.
+// Ramadan runs for 29 days here, from Monday 8 February to Monday 8 March. Eid al-Adha is on Sunday
+// 16 May.
 fn hours_of(schedule: Schedule, date: Str) -> Text {
-  written(schedule.hours(on(date), outcome("2027-02-08", "2027-03-08"), true))
+  year = YearOutcome { ramadan: outcome("2027-02-08", "2027-03-08"), adha: on("2027-05-16") }
+  written(schedule.hours(on(date), year, true))
 }
 
 test "Ramadan hours run from its first day through its last" {
@@ -60,6 +62,12 @@ test "a closure from 30 Ramadan begins at Eid if the month has 29 days" {
   schedule = Schedule { ..civil_service(), eid: EidClosure { from_ramadan_day: 30 } }
   expect hours_of(schedule, "2027-03-08") == "10:00-15:00"
     and hours_of(schedule, "2027-03-09") == ""
+}
+
+test "an Adha closure includes both of its ends" {
+  schedule = Schedule { ..civil_service(), adha: AdhaClosure { from_day: 6, through_day: 12 } }
+  expect hours_of(schedule, each("2027-05-11", "2027-05-19")) == "07:30-14:30"
+  expect hours_of(schedule, each("2027-05-12", "2027-05-16", "2027-05-18")) == ""
 }
 
 test "a holiday closes the office, in Ramadan or out of it" {

@@ -6,6 +6,7 @@ import ../share/adha { Adha }
 import ../share/calendar { Day, HijriYear }
 import ../share/ramadan { Range }
 import ./dates { Revision, range }
+import ./promises { is_certain }
 import ./state { AdhaEntry, AdhaEvent, State }
 
 // What the coordinator's form edits.
@@ -78,6 +79,15 @@ export mutation confirm(_: Staff, edit db: State, edit tx: Tx, seen: Seen<Revisi
       and db.adhas.row(year) is some(now)
       and (now.possible == was.possible and now.confirmed == day)
       and changes_only(db, old db, year)
+  }
+
+  // No visit that was planned for a certain time is spoiled, on any day and at any offices.
+  claim every ids: List<Text> {
+    every visit: Day {
+      every minute: Int {
+        if is_certain(old db, ids, visit, minute) { is_certain(db, ids, visit, minute) }
+      }
+    }
   }
 
   // A coordinator whose screen is up to date can confirm any possible day, if none is confirmed.

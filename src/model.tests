@@ -94,7 +94,7 @@ fn Sketch.is_open(self, month: Month, day: Int, hour: Int) -> Bool {
     (from, until) = match @regime(month, opened) {
       :ordinary => row(@ordinary, weekday)
       :ramadan => row(@ramadan, weekday)
-      :eid | :holiday => continue
+      :eid | :adha | :holiday => continue
     }
 
     if opened * 24 + from <= day * 24 + hour < opened * 24 + until { return true }
@@ -164,11 +164,15 @@ fn expect_plan(plan: Plan, offices: [Sketch?], months: [Month], day: Int) {
   expect hours_in(plan.together.uncertain) == dependent
 
   // Further away, the plan may go by another year's dates, or by none.
-  if -3 <= day <= 47 { expect plan.outcomes == months.map(month => month.outcome()) }
+  if -3 <= day <= 47 {
+    expect plan.outcomes.map(it => it.ramadan) == months.map(month => month.outcome())
+  }
 
   for i, month in months {
     added = open[i].filter(hour => dependent.has(hour))
-    listed = plan.together.branches.filter(branch => branch.outcomes.has(month.outcome()))
+    listed = plan.together.branches.filter(
+      branch => branch.outcomes.any(it => it.ramadan == month.outcome())
+    )
     expect listed.map(it => hours_in(it.spans)) == [added].filter(it => not it.is_empty())
   }
 

@@ -12,7 +12,7 @@ with scenarios, test_tabs
 
 // Lists an office, publishes its hours, and returns its id.
 pub fn published(name: Str, schedule: Schedule) -> Text {
-  (editor, id) = office_with_editor(name, name.lower_ascii())
+  (editor, id) = office_with_editor(name, name.lower_ascii().replace(" ", "-"))
   _ = editor.send(saving(id, schedule))
   id
 }

@@ -1,12 +1,14 @@
-// Hours that run past midnight, as visitors are told of them.
+// Hours that run past midnight, and the days near Eid al-Adha, as visitors are told of them.
 import test_tabs { css }
 import server/scenarios
+import ../share/adha { may }
 import ../share/calendar { on }
-import ../share/schedule { EidClosure, night_desk, shift }
+import ../share/schedule { AdhaClosure, EidClosure, night_desk, shift }
 import ../share/spans { written }
 import ./account { signed_in }
+import ./adha_dates { confirming_adha, entering_adha, taking_adha_back, with_adha }
 import ./dates { confirming, entering, possible, taking_back, with_dates }
-import ./main { go_back_to_january, play }
+import ./main { go_back_to_january, go_to_ninth_of_january, play }
 import ./offices { holiday, published }
 import ./visits { plan_for, planner, times }
 
@@ -21,7 +23,8 @@ fn night_visit() -> List<Text> {
 
 // Each set of dependent times, with the months that allow it.
 fn branches(date: Str, ids: List<Text>) -> List<(Text, List<Outcome>)> {
-  plan_for(date, ids).together.branches.map(it => (written(it.spans), copy it.outcomes))
+  plan_for(date, ids).together.branches
+    .map(it => (written(it.spans), it.outcomes.map(year => year.ramadan)))
 }
 
 fn months_ending(lasts: [Str]) -> List<Outcome> {
@@ -122,5 +125,106 @@ test "the planner, its chart and its calendar put each time on the date where it
     expect plan_for("2027-02-11", ids).next_certain_day == on("2027-02-12")
     tab.click("Fri Feb 12. Certain")
     expect tab.texts(css("#certain b")) == ["12:00 AM – 1:00 AM"]
+  })
+}
+
+// ## Eid al-Adha
+
+pub fn permits_hours() -> Schedule {
+  adha = AdhaClosure { from_day: 9, through_day: 12 }
+  Schedule { ordinary: [shift(1, "08:00", "14:00")], ramadan: [], eid: none, adha }
+}
+
+pub fn help_desk_hours() -> Schedule {
+  days = calendar.Weekday.all
+  ordinary = [shift(1, "08:00", "14:00", days: days), shift(2, "21:00", "01:00", days: days)]
+  Schedule { ordinary, ramadan: [], eid: none }
+}
+
+pub const all_its_times = "00:00-01:00 08:00-14:00 21:00-24:00"
+
+// Returns the ids of Permits and Help Desk, on 9 January.
+pub fn permits_and_help_desk() -> (Text, Text) {
+  go_to_ninth_of_january()
+  (published("Permits", permits_hours()), published("Help Desk", help_desk_hours()))
+}
+
+// Each set of dependent times, with the days of Eid al-Adha that allow it.
+pub fn adha_branches(date: Str, id: Text) -> List<(Text, List<Day>)> {
+  plan_for(date, [id]).together.branches
+    .map(it => (written(it.spans), it.outcomes.map(year => year.adha)))
+}
+
+test "an office's Adha closure moves with the announcement" {
+  play(() => {
+    ((permits, desk), coordinator) = (permits_and_help_desk(), with_adha())
+    for date in ["2027-05-13", "2027-05-20"] {
+      expect times(date, [permits]) == ("08:00-14:00", "")
+    }
+
+    expect times("2027-05-19", [permits]) == ("", "08:00-14:00")
+    expect adha_branches("2027-05-19", permits) == [("08:00-14:00", [may(16)])]
+    expect times("2027-05-17", [permits, desk]) == ("", "")
+    expect plan_for("2027-05-17", [permits, desk]).next_certain_day == may(20)
+
+    coordinator.send(confirming_adha(16))
+    expect times("2027-05-19", [permits]) == ("08:00-14:00", "")
+    coordinator.send(taking_adha_back())
+    coordinator.send(confirming_adha(17))
+    expect times("2027-05-19", [permits]) == ("", "")
+  })
+}
+
+test "until its days are entered, nothing is promised from 5 to 30 May" with test_tabs {
+  play(() => {
+    (_, desk) = permits_and_help_desk()
+    expect times("2027-05-04", [desk]) == (all_its_times, "")
+    for day in 5..=30 {
+      expect times("2027-05-{day.zero_pad(2)}", [desk]) == ("", "")
+    }
+
+    expect times("2027-05-31", [desk]) == ("08:00-14:00 21:00-24:00", "")
+    expect times("2027-06-01", [desk]) == (all_its_times, "")
+    expect planner("2027-05-05", [desk]).texts(css("#obstacle")) == [
+      "This day is near Eid al-Adha 1448, whose possible days haven't been entered yet. So we can't promise any time.",
+    ]
+
+    coordinator = signed_in("coordinator")
+    expect coordinator.send(entering_adha(13, 16)) fails e and e.message.contains("within 3 days")
+    _ = coordinator.send(entering_adha(14, 20))
+    for date in ["2027-05-05", "2027-05-31"] { expect times(date, [desk]) == (all_its_times, "") }
+    expect times("2028-05-05", [desk]) == ("", "")  // Next year's are still missing.
+  })
+}
+
+test "the longest Adha closure can reach from 5 May into the night after 30 May" {
+  play(() => {
+    adha = AdhaClosure { from_day: 1, through_day: 20 }
+    desk = published("Desk", Schedule { ..help_desk_hours(), adha })
+    _ = signed_in("coordinator").send(entering_adha(14, 20))
+    expect times("2027-05-04", [desk]) == (all_its_times, "")
+    expect adha_branches("2027-05-05", desk) == [(all_its_times, [15, 16, 17, 18, 19, 20].map(may))]
+    expect times("2027-05-31", [desk]) == ("08:00-14:00 21:00-24:00", "00:00-01:00")
+    expect adha_branches("2027-05-31", desk) == [("00:00-01:00", [14, 15, 16, 17, 18, 19].map(may))]
+  })
+}
+
+test "a dependent time names the days of Eid al-Adha, and when they'll be announced"
+    with test_tabs {
+  play(() => {
+    ((permits, _), _) = (permits_and_help_desk(), with_adha())
+    tab = planner("2027-05-19", [permits])
+    expect tab.texts(css("#depends dt, #depends b, #depends p")) == [
+      "If Eid al-Adha is on Sun May 16",
+      "8:00 AM – 2:00 PM",
+      "Eid al-Adha should be announced on the evening of Thu May 6.",
+    ]
+
+    expect tab.texts(css("#hijri")) == ["12 Dhu al-Hijjah or 13 Dhu al-Hijjah"]
+    expect tab.texts(css("#chosen .name small")) == ["Ordinary hours or Eid al-Adha closure"]
+    expect tab.texts(css(".days .outlook-depends")) == ["19"]
+    expect tab.texts(css(".days .outlook-closed")).join(" ") == "1 7 8 14 15 16 17 18 21 22 28 29"
+    tab.click("العربية")
+    expect tab.has_text(css("#depends"), "إذا كان عيد الأضحى يوم")
   })
 }

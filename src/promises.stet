@@ -1,29 +1,44 @@
 // What a visitor may be told, in terms of the saved rows. The claims in openings.stet, visits.stet
 // and dates.stet are written with these definitions, and nothing here ever runs.
+import ../share/adha { Adha }
 import ../share/availability { Availability, offers }
 import ../share/calendar { Day }
-import ../share/ramadan { Outcome, Ramadan }
+import ../share/ramadan { Ramadan }
+import ../share/schedule { YearOutcome }
 import ../share/spans { covers, minutes_in_day }
-import ./openings
+import ./openings { stand_in }
 import ./state { State }
 
-// Whether this is a remaining possible date, for the Ramadan that decides the day's times. If its
-// dates are missing there's none, unless the day is too far from it for them to matter.
-pub spec fn remains(db: State, day: Day, outcome: Outcome) -> Bool {
+// Whether this is a remaining possible date, for the Eid al-Adha or the Ramadan that decides the
+// day's times. If its dates are missing there's none, unless the day is too far from it for them to
+// matter. No day is near both, so a stand-in does for the other (`no_wasted_trip`).
+pub spec fn remains(db: State, day: Day, outcome: YearOutcome) -> Bool {
+  if calendar.adha_near(day) is some(year) {
+    return match db.adhas.row(year) {
+      some(dates) => dates.is_possible(outcome.adha) and outcome.ramadan == stand_in(year).ramadan
+      none => not calendar.adha_may_affect(year, day) and outcome == stand_in(year)
+    }
+  }
+
   openings.year_for(db, day) is some(year) and match db.ramadans.row(year) {
-    some(dates) => dates.is_possible(outcome)
-    none => not calendar.may_affect(year, day) and outcome == openings.stand_in(year)
+    some(dates) => dates.is_possible(outcome.ramadan) and outcome.adha == stand_in(year).adha
+    none => not calendar.may_affect(year, day) and outcome == stand_in(year)
   }
 }
 
-// Whether the day is outside the years covered, or may be in a Ramadan or Eid with no dates.
+// Whether the day is outside the years covered, or may be in a Ramadan or near an Eid with no
+// dates.
 pub spec fn promises_nothing(db: State, day: Day) -> Bool {
+  if calendar.adha_near(day) is some(year) {
+    return db.adhas.row(year) is none and calendar.adha_may_affect(year, day)
+  }
+
   year = calendar.year_ahead(day) else return true
   db.ramadans.row(year) is none and calendar.may_affect(year, day)
 }
 
 // This leaves out a row that opened on a day for which nothing is promised.
-pub spec fn are_open(db: State, ids: [Text], day: Day, outcome: Outcome, minute: Int) -> Bool {
+pub spec fn are_open(db: State, ids: [Text], day: Day, outcome: YearOutcome, minute: Int) -> Bool {
   counts_eve = Day.of(day - 1) is some(eve) and not promises_nothing(db, eve)
   not ids.is_empty() and every id in ids {
     db.hours.row(id) is some(hours) and hours.schedule.is_open(day, outcome, minute, counts_eve)
@@ -32,13 +47,13 @@ pub spec fn are_open(db: State, ids: [Text], day: Day, outcome: Outcome, minute:
 
 // Whether the offices are all open under some remaining date.
 pub spec fn may_work(db: State, ids: [Text], day: Day, minute: Int) -> Bool {
-  any outcome: Outcome {
+  any outcome: YearOutcome {
     remains(db, day, outcome) and are_open(db, ids, day, outcome, minute)
   }
 }
 
 pub spec fn is_certain(db: State, ids: [Text], day: Day, minute: Int) -> Bool {
-  may_work(db, ids, day, minute) and every outcome: Outcome {
+  may_work(db, ids, day, minute) and every outcome: YearOutcome {
     if remains(db, day, outcome) { are_open(db, ids, day, outcome, minute) }
   }
 }
@@ -54,7 +69,7 @@ pub spec fn is_answer(db: State, ids: [Text], day: Day, answer: Availability) ->
     and every minute in 0..minutes_in_day {
       covers(answer.certain, minute) == is_certain(db, ids, day, minute)
         and covers(answer.uncertain, minute) == depends(db, ids, day, minute)
-        and every outcome: Outcome {
+        and every outcome: YearOutcome {
           offers(answer.branches, outcome, minute)
             == (depends(db, ids, day, minute)
               and remains(db, day, outcome)
@@ -63,19 +78,23 @@ pub spec fn is_answer(db: State, ids: [Text], day: Day, answer: Availability) ->
     }
 }
 
-// Nobody who comes at a certain time finds a door shut, however the nearest Ramadan turns out, and
-// even if its dates have yet to be entered. This doesn't go by which year the code picks for a day.
+// Nobody who comes at a certain time finds a door shut, however the nearest Ramadan and any Eid
+// al-Adha within eleven months turn out, and even if their dates have yet to be entered. This
+// doesn't go by which year the code picks for a day, or by its stand-ins.
 pub proof fn no_wasted_trip(
   db: State,
   ids: [Text],
   day: Day,
   minute: Int,
   dates: Ramadan,
-  actual: Outcome,
+  adha: Adha,
+  actual: YearOutcome,
 ) {
   require db.is_valid() and is_certain(db, ids, day, minute)
   require db.ramadans.row(dates.year) is none or db.ramadans.row(dates.year) == dates
-  require dates.is_possible(actual) and (day - actual.first).abs() <= 183
+  require db.adhas.row(adha.year) is none or db.adhas.row(adha.year) == adha
+  require dates.is_possible(actual.ramadan) and (day - actual.ramadan.first).abs() <= 183
+  require adha.is_possible(actual.adha) and (day - actual.adha).abs() <= 334
   claim every id in ids {
     db.offices.row(id) is not none
       and db.hours.row(id) is some(hours)
@@ -83,13 +102,26 @@ pub proof fn no_wasted_trip(
   }
 }
 
-// Nor is any time withheld that holds however the nearest Ramadan turns out, after midnight too.
-pub proof fn no_time_is_withheld(db: State, ids: [Text], day: Day, minute: Int, dates: Ramadan) {
-  require db.is_valid() and db.ramadans.row(dates.year) == dates and not ids.is_empty()
+// Nor is any time withheld that holds however they turn out, after midnight too. Only the dates
+// that the day is near need to have been entered.
+pub proof fn no_time_is_withheld(
+  db: State,
+  ids: [Text],
+  day: Day,
+  minute: Int,
+  dates: Ramadan,
+  adha: Adha,
+) {
+  require db.is_valid() and not ids.is_empty()
+  require db.ramadans.row(dates.year) == dates
+    or not (calendar.may_affect(dates.year, day) or calendar.may_affect(dates.year, day - 1))
+  require db.adhas.row(adha.year) == adha
+    or not (calendar.adha_may_affect(adha.year, day)
+      or calendar.adha_may_affect(adha.year, day - 1))
   require calendar.earliest_day < day <= calendar.latest_day
-  require (day - dates.first.earliest).abs() <= 183
-  require every actual: Outcome {
-    if dates.is_possible(actual) {
+  require (day - dates.first.earliest).abs() <= 183 and (day - adha.possible.earliest).abs() <= 334
+  require every actual: YearOutcome {
+    if dates.is_possible(actual.ramadan) and adha.is_possible(actual.adha) {
       every id in ids {
         db.hours.row(id) is some(hours) and hours.schedule.is_open(day, actual, minute, true)
       }
@@ -99,7 +131,7 @@ pub proof fn no_time_is_withheld(db: State, ids: [Text], day: Day, minute: Int, 
   claim is_certain(db, ids, day, minute)
 
   prove remains(db, day, openings.outcomes_for(db, day)[0])
-  prove every outcome: Outcome {
+  prove every outcome: YearOutcome {
     if remains(db, day, outcome) { are_open(db, ids, day, outcome, minute) }
   } by {
     prove dates.is_possible(dates.outcomes()[0]) by { ramadan.an_outcome_always_remains(dates) }
@@ -107,12 +139,14 @@ pub proof fn no_time_is_withheld(db: State, ids: [Text], day: Day, minute: Int, 
 }
 
 // An office is never shown open on a day that's among its closures, as its own page gives them.
-pub proof fn closed_all_day(db: State, ids: [Text], day: Day, outcome: Outcome, minute: Int) {
+pub proof fn closed_all_day(db: State, ids: [Text], day: Day, outcome: YearOutcome, minute: Int) {
   require remains(db, day, outcome) and are_open(db, ids, day, outcome, minute)
   claim every id in ids {
     db.hours.row(id) is some(hours)
       and not hours.schedule.holidays.any(holiday => holiday.has(day))
-      and not (hours.schedule.eid?.days(outcome) is some((from, through))
+      and not (hours.schedule.eid?.days(outcome.ramadan) is some((from, through))
+        and from <= day <= through)
+      and not (hours.schedule.adha?.days(outcome.adha) is some((from, through))
         and from <= day <= through)
   }
 }
@@ -128,13 +162,17 @@ pub proof fn nothing_is_guessed(db: State, ids: [Text], day: Day, minute: Int) {
   claim every year: calendar.HijriYear {
     if calendar.may_affect(year, day) { db.ramadans.row(year) is not none }
   }
+
+  claim every year: calendar.HijriYear {
+    if calendar.adha_may_affect(year, day) { db.adhas.row(year) is not none }
+  }
 }
 
 // The order of the offices makes no difference, and nor do repeats.
 pub proof fn only_the_set_matters(db: State, ids: [Text], same: [Text]) {
   require every id: Text { ids.has(id) == same.has(id) }
   claim every day: Day {
-    every outcome: Outcome {
+    every outcome: YearOutcome {
       every minute: Int {
         are_open(db, ids, day, outcome, minute) == are_open(db, same, day, outcome, minute)
       }

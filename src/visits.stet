@@ -2,11 +2,12 @@
 import calls
 import time { Date, YearMonth }
 import server/backend { Now }
+import ../share/adha { Adha }
 import ../share/availability { Availability, most_offices }
 import ../share/calendar { Day }
 import ../share/profile { Profile }
 import ../share/ramadan { Outcome, Ramadan }
-import ../share/schedule { Regime }
+import ../share/schedule { Regime, YearOutcome }
 import ../share/spans { covers, minutes_in_day }
 import ./openings
 import ./promises { depends, is_answer, is_certain, remains }
@@ -16,7 +17,7 @@ import ./state { State }
 const days_to_search = 60
 
 // One office's day. It has no profile if it has left the directory, and no regimes if its hours or
-// Ramadan's dates aren't known.
+// the dates that decide the day aren't known.
 pub data OfficeDay {
   key id: Text,
   profile: Profile?,
@@ -28,7 +29,8 @@ pub data OfficeDay {
 pub data Plan {
   day: Day,
   ramadan: Ramadan?,
-  outcomes: List<Outcome>,
+  adha: Adha?,
+  outcomes: List<YearOutcome>,
   together: Availability,
   chosen: List<OfficeDay>,
   others: List<OfficeDay>,
@@ -46,13 +48,17 @@ export query plan(db: State, now: Now, date: Date?, office_ids: List<Text>) -> P
 
   // The page words each dependent time's condition from these.
   claim if succeeds {
-    every outcome: Outcome {
+    every outcome: YearOutcome {
       result.outcomes.has(outcome) == remains(db, result.day, outcome)
     }
   }
 
   claim if succeeds and openings.year_for(db, result.day) is some(year) {
     result.ramadan == db.ramadans.row(year)
+  }
+
+  claim if succeeds and calendar.adha_ahead(result.day) is some(year) {
+    result.adha == db.adhas.row(year)
   }
 
   // The chart has a row for each chosen office and for each other one, with that office's times.
@@ -76,6 +82,7 @@ export query plan(db: State, now: Now, date: Date?, office_ids: List<Text>) -> P
   Plan {
     day,
     ramadan: openings.ramadan_for(db, day),
+    adha: openings.adha_for(db, day),
     outcomes: openings.outcomes_for(db, day),
     together: openings.together(db, chosen, day),
     chosen: chosen.map(id => office_day(db, id, day)),
@@ -142,7 +149,7 @@ export query month(
 spec fn Outlook.fits(self, db: State, ids: [Text], day: Day) -> Bool {
   has_certain = any minute in 0..minutes_in_day { is_certain(db, ids, day, minute) }
   has_dependent = any minute in 0..minutes_in_day { depends(db, ids, day, minute) }
-  is_known = (any outcome: Outcome { remains(db, day, outcome) })
+  is_known = (any outcome: YearOutcome { remains(db, day, outcome) })
     and every id in ids { db.hours.row(id) is not none }
 
   match self {

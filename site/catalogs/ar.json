@@ -50,6 +50,9 @@
   "site/src/answer.Say.if_runs: If Ramadan runs {months}": "إذا كان رمضان {months}",
   "site/src/answer.Say.runs: from {first} to {last}": "من {first} إلى {last}",
   "site/src/answer.Say.next_day: Next day with a certain time: {day}": "أقرب يوم فيه وقت مؤكد: {day}",
+  "site/src/answer.Say.dhu_al_hijjah_day: {number} Dhu al-Hijjah": "{number} ذو الحجة",
+  "site/src/answer.Say.no_adha: This day is near Eid al-Adha {year}, whose possible days haven't been entered yet. So we can't promise any time.": "هذا اليوم قريب من عيد الأضحى {year}، ولم تُدخل أيامه المحتملة بعد، فلا يمكننا تأكيد أي وقت.",
+  "site/src/answer.Say.if_adha: If Eid al-Adha is on {days}": "إذا كان عيد الأضحى يوم {days}",
   "site/src/dates_form.Say.left_out: A month of {days} days from {first} would end on {last}, which these dates leave out. Unless that can't happen, include it.": "إذا بدأ الشهر يوم {first} وكان {days} يومًا فسينتهي يوم {last}، وهو ليس ضمن هذه التواريخ. أضفه ما لم يكن مستحيلًا.",
   "site/src/hours_screen.Say.title: Hours of {office}": "أوقات دوام {office}",
   "site/src/ramadan_screen.Say.title: Ramadan {year}": "رمضان {year}",
@@ -347,6 +350,10 @@
   "text: The confirmation was taken back.": "أُلغي الاعتماد.",
   "text: Eid al-Adha": "عيد الأضحى",
   "text: Go to Eid al-Adha": "انتقل إلى عيد الأضحى",
+  "text: The end of Dhu al-Qa'dah": "آخر ذي القعدة",
+  "text: Eid al-Adha closure": "إجازة عيد الأضحى",
+  "text: Enter a day of Dhu al-Hijjah, from 1 to 10.": "أدخل يومًا من ذي الحجة، من 1 إلى 10.",
+  "text: Enter a day of Dhu al-Hijjah, from 10 to 20.": "أدخل يومًا من ذي الحجة، من 10 إلى 20.",
   "text: No matches": "لا نتائج",
   "text: Editing": "جارٍ التحرير",
   "text: Removed": "أُزيل",

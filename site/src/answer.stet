@@ -6,7 +6,7 @@ import messages { translate }
 import widgets/toasts
 import ../../share/calendar { Day }
 import ../../share/conditions { Condition }
-import ../../share/ramadan { End, Outcome, Ramadan }
+import ../../share/ramadan { End, Outcome }
 import ../../share/spans { Span }
 import ../../src/visits { Plan }
 import ./announcement
@@ -16,11 +16,14 @@ import ./words { day_text, either_day_text }
 table Say                              | text: Literal? {
   ramadan_day(number: Int)             | `{number} Ramadan`
   shawwal_day(number: Int)             | `{number} Shawwal`
+  dhu_al_hijjah_day(number: Int)       | `{number} Dhu al-Hijjah`
   all_open(count: Int)                 | `{count, plural, one {The office is open} =2 {Both offices are open} other {All # offices are open}} at these times, whatever is announced.`
   no_hours(offices: Text)              | `We have no hours for {offices}, so we can't promise any time.`
   not_covered(first: Text, last: Text) | `This day is outside the years that we cover, so we can't promise any time. They are the Hijri years 1400 to 1600, from {first} to {last}.`
+  no_adha(year: Int)                   | `This day is near Eid al-Adha {year}, whose possible days haven't been entered yet. So we can't promise any time.`
   if_begins(days: Text)                | `If Ramadan begins on {days}`
   if_eid(days: Text)                   | `If Eid al-Fitr is on {days}`
+  if_adha(days: Text)                  | `If Eid al-Adha is on {days}`
   if_runs(months: Text)                | `If Ramadan runs {months}`
   runs(first: Text, last: Text)        | `from {first} to {last}`
   next_day(day: Text)                  | `Next day with a certain time: {day}`
@@ -47,9 +50,7 @@ pub view Answer(plan: Plan, on.pick: Day) {
     } else {
       <div class="verdicts">
         <CertainTimes plan={plan}/>
-        if plan.ramadan is some(dates) and not plan.together.branches.is_empty() {
-          <DependentTimes plan={plan} dates={dates}/>
-        }
+        if not plan.together.branches.is_empty() { <DependentTimes plan={plan}/> }
       </div>
     }
     if not @has_time_left and plan.next_certain_day is some(next) {
@@ -91,6 +92,7 @@ fn obstacle(plan: Plan) -> Text? {
   }
 
   if plan.outcomes.is_empty() {
+    if calendar.adha_near(plan.day) is some(year) { return say(:no_adha(year)) }
     return translate(
       "This day may be in Ramadan or Eid al-Fitr, and that year's possible dates haven't been entered yet. So we can't promise any time."
     )
@@ -132,10 +134,9 @@ fn why_nothing_is_certain(plan: Plan) -> Text {
   translate("These offices aren't all open at any one time on this day.")
 }
 
-view DependentTimes(plan: Plan, dates: Ramadan) {
+view DependentTimes(plan: Plan) {
   live branches = plan.together.branches
   live needs = @branches.map(branch => conditions.picking_out(branch.outcomes, plan.outcomes))
-  live deciding_end: End = if @needs.all(it => it is :falls_on(:first, _)) { :first } else { :last }
 
   <div class="verdict depends" id="depends">
     <h3><Icon name={icons.moon}/>{translate("Depends on the announcement")}</h3>
@@ -145,8 +146,18 @@ view DependentTimes(plan: Plan, dates: Ramadan) {
         <dd><Times day={plan.day} spans={branch.spans}/></dd>
       }
     </dl>
-    <p>{announcement.expectation_text(dates, @deciding_end, clock.today)}</p>
+    if expectation_text(plan, @needs, clock.today) is some(text) { <p>{text}</p> }
   </div>
+}
+
+// Says when to expect the announcement that will settle all of these conditions.
+fn expectation_text(plan: Plan, needs: [Condition], today: Day) -> Text? {
+  if needs.any(it => it is :adha_on(_)) {
+    return announcement.adha_expectation_text(try plan.adha, today)
+  }
+
+  end: End = if needs.all(it => it is :falls_on(:first, _)) { :first } else { :last }
+  announcement.expectation_text(try plan.ramadan, end, today)
 }
 
 view Times(day: Day, spans: [Span]) {
@@ -172,19 +183,26 @@ fn condition_text(condition: Condition) -> Text {
     :falls_on(:last, days) => {
       say(:if_eid(locale.list(days.map(last => day_text(last + 1)), :disjunction)))
     }
+    :adha_on(days) => say(:if_adha(either_day_text(days)))
     :one_of(outcomes) => {
-      months = outcomes.map(it => say(:runs(day_text(it.first), day_text(it.last))))
+      months = outcomes.map(it => say(:runs(day_text(it.ramadan.first), day_text(it.ramadan.last))))
       say(:if_runs(locale.list(months, :disjunction)))
     }
   }
 }
 
-// The Hijri dates that this day could have, if it may be in Ramadan or its Eid.
+// The Hijri dates that this day could have, if it may be in Ramadan or near either Eid.
 fn hijri_text(plan: Plan) -> Text? {
-  is_near = plan.outcomes.any(it => it.first <= plan.day <= it.last + calendar.longest_eid)
+  numbers = plan.outcomes.map(it => calendar.dhu_al_hijjah_day(plan.day, it.adha)).sorted()
+  if numbers.any(number => 1 <= number <= calendar.longest_adha) {
+    return words.either(numbers.map(number => dhu_al_hijjah_date(number)))
+  }
+
+  months = plan.outcomes.map(it => it.ramadan)
+  is_near = months.any(it => it.first <= plan.day <= it.last + calendar.longest_eid)
   if not is_near { return none }
   latest_first =
-    plan.outcomes.sorted_by(it => if plan.day > it.last { (1, -it.last) } else { (0, -it.first) })
+    months.sorted_by(it => if plan.day > it.last { (1, -it.last) } else { (0, -it.first) })
   words.either(latest_first.map(outcome => hijri_date(plan.day, outcome)))
 }
 
@@ -192,4 +210,8 @@ fn hijri_date(day: Day, outcome: Outcome) -> Text {
   if day < outcome.first { return translate("The end of Sha'ban") }
   if day <= outcome.last { return say(:ramadan_day(day - outcome.first + 1)) }
   say(:shawwal_day(day - outcome.last))
+}
+
+fn dhu_al_hijjah_date(number: Int) -> Text {
+  if number < 1 { translate("The end of Dhu al-Qa'dah") } else { say(:dhu_al_hijjah_day(number)) }
 }

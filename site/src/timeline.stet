@@ -145,6 +145,7 @@ fn regime_name(regime: Regime) -> Text {
     :ordinary => translate("Ordinary hours")
     :ramadan => translate("Ramadan hours")
     :eid => translate("Eid al-Fitr closure")
+    :adha => translate("Eid al-Adha closure")
     :holiday => translate("Holiday")
   }
 }
