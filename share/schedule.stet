@@ -61,6 +61,7 @@ pub fn usual() -> Schedule {
     ordinary: [Shift { id: 1, days, opens: at(7, 30), closes: at(14, 30) }],
     ramadan: [Shift { id: 2, days, opens: at(10, 0), closes: at(15, 0) }],
     eid: EidClosure { from_ramadan_day: 25, through_shawwal_day: 5 },
+    adha: AdhaClosure { from_day: 5, through_day: 15 },
   }
 }
 

@@ -34,7 +34,7 @@ body { overflow-wrap: anywhere }
 .wide-form { max-width: none }
 .office-name { display: grid }
 @media (min-width: 48rem) { .directory td { padding-block: .625rem } }
-.hours-cards { --column-width: 17rem; align-items: stretch }
+.hours-cards { --column-width: 22rem; align-items: stretch }
 .hours-cards .card { align-content: start }
 .card h2:has(> svg) { display: flex; align-items: center; gap: .5rem }
 .card h2 > svg { color: var(--primary-text) }

@@ -1,8 +1,9 @@
 import calls { ExportCall, Seen }
 import test_tabs { css, open_tab }
 import server/scenarios { anonymous, wait }
-import ../share/schedule { EidClosure, Holiday, civil_service, service_desk, shift }
+import ../share/schedule { AdhaClosure, EidClosure, Holiday, civil_service, service_desk, shift }
 import ./account { sign_in_by_form, signed_in }
+import ./adha_dates { confirming_adha, with_adha }
 import ./main { at_once, go_back_to_january, play, return_to_march }
 import ./management { Removal, named, office_with_editor }
 import ./offices { holiday }
@@ -173,7 +174,51 @@ test "a closure has ended once its last day is over in Riyadh" {
   })
 }
 
+test "an office's own Adha closure is changed by its editor alone, and only within its limits" {
+  play(() => {
+    (ann, permits) = office_with_editor("Permits", "ann")
+    saved = Schedule { ..civil_service(), adha: AdhaClosure { from_day: 9, through_day: 12 } }
+    _ = ann.send(saving(permits, saved))
+    call = saving(permits, Schedule { ..saved, adha: AdhaClosure { from_day: 8, through_day: 13 } })
+    expect signed_in("coordinator").send(call) fails e and e.kind is :forbidden
+    for (good, bad) in [
+      (`"from_day":8`, `"from_day":0`), (`"from_day":8`, `"from_day":11`),
+      (`"through_day":13`, `"through_day":9`), (`"through_day":13`, `"through_day":21`),
+    ] {
+      reply = ann.post(call.path, call.body.replace(good, bad))
+      expect reply.status() == 400 and reply.contains("Enter a day of Dhu al-Hijjah")
+    }
+
+    expect schedule_of(permits) == saved
+  })
+}
+
 // ## Through the page
+
+test "a new office's form starts with an Adha closure, and a saved office's with none"
+    with test_tabs {
+  play(() => {
+    ((ann, permits), coordinator) = (office_with_editor("Permits", "ann"), with_adha())
+    is_saved = each(true, false)
+    if is_saved { _ = ann.send(saving(permits, civil_service())) }
+    tab = ann.open_tab("/offices/{permits}/hours")
+    expect tab.is_checked("The office closes for Eid al-Adha") == not is_saved
+    if is_saved { tab.click("The office closes for Eid al-Adha") }
+    expect tab.value("From this day of Dhu al-Hijjah") == "5"
+    expect tab.value("Through this day of Dhu al-Hijjah") == "15"
+    tab.type("From this day of Dhu al-Hijjah", "9")
+    tab.type("Through this day of Dhu al-Hijjah", "12")
+    tab.click("Save the hours")
+    expect tab.texts(css("#adha p, #adha dd"))
+      == ["9 to 12 Dhu al-Hijjah", "Sat May 15 or Sun May 16", "Tue May 18 or Wed May 19"]
+
+    coordinator.send(confirming_adha(17))
+    tab.reload()
+    expect tab.texts(css("#adha dd")) == ["Sun May 16", "Wed May 19"]
+    tab.click("Offices")
+    expect tab.texts(css("td:nth-child(5)")) == ["9 to 12 Dhu al-Hijjah"]
+  })
+}
 
 test "an editor publishes hours with an evening, a shorter Eid and a holiday" with test_tabs {
   play(() => {

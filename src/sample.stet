@@ -16,8 +16,8 @@ table Sample | english: Str           | arabic: Str          | place: Str       
   records    | "Records and Archives" | "الوثائق والمحفوظات" | "North building, basement" | "المبنى الشمالي، القبو"
 }
 
-// The coordinator becomes each office's editor, since only an editor can publish hours. Ramadan's
-// dates are left for them to enter.
+// The coordinator becomes each office's editor, since only an editor can publish hours. The
+// dates of Ramadan and Eid al-Adha are left for them to enter.
 export mutation load(_: Staff, edit db: State, edit tx: Tx) {
   if db.offices.size() > 0 {
     fail calls.invalid("The sample can only go in an empty directory.")
@@ -26,11 +26,12 @@ export mutation load(_: Staff, edit db: State, edit tx: Tx) {
   today = calendar.riyadh_day(tx.now)
   holidays =
     national_holidays(time.date(tx.now).year).filter(it => it.through.day_number() >= today)
+  adha = schedule.usual().adha
   for sample in Sample.all {
     id = tx.new_id()
-    schedule = Schedule { ..sample.schedule(), holidays }
+    hours = Schedule { ..sample.schedule(), holidays, adha }
     db.offices.put(id, Office { profile: sample.profile(), editor_ids: [tx.user_id] })
-    db.hours.put(id, Hours { schedule, saved_at: tx.now })
+    db.hours.put(id, Hours { schedule: hours, saved_at: tx.now })
   }
 }
 

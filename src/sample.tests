@@ -1,8 +1,8 @@
 import test_tabs { BrowserTab, css }
 import server/scenarios { anonymous }
-import ../share/schedule { night_desk }
+import ../share/schedule { AdhaClosure, night_desk }
 import ./account { signed_in }
-import ./adha_dates { entering_adha }
+import ./adha_dates { entering_adha, with_adha }
 import ./dates { with_dates }
 import ./main { play }
 import ./management { named }
@@ -10,6 +10,7 @@ import ./people { invited }
 import ./hours { saving }
 import ./offices { holiday }
 import ./roles { Role }
+import ./visits { times }
 
 test "only a coordinator can load the sample, and only into an empty directory"
     with scenarios, test_tabs {
@@ -47,6 +48,17 @@ test "the sample comes with just the national holidays that haven't passed" with
     coordinator.send(Server.sample.load())
     for office in coordinator.send(Server.offices.list()) {
       expect office.schedule?.holidays.map(it => "{it.from}") == ["2027-09-23"]
+    }
+  })
+}
+
+test "each of the sample's offices closes from 5 through 15 Dhu al-Hijjah" with scenarios {
+  play(() => {
+    coordinator = with_adha()
+    coordinator.send(Server.sample.load())
+    for office in coordinator.send(Server.offices.list()) {
+      expect office.schedule?.adha == AdhaClosure { from_day: 5, through_day: 15 }
+      for day in 16..=20 { expect times("2027-05-{day}", [office.id]) == ("", "") }
     }
   })
 }

@@ -83,6 +83,7 @@
   "site/src/timetable.Say.from_eid: {through, plural, =1 {The day of Eid al-Fitr} other {Eid al-Fitr to # Shawwal}}": "{through, plural, =1 {يوم عيد الفطر} other {من يوم عيد الفطر إلى # شوال}}",
   "site/src/timetable.Say.next_day: {times} the next day": "{times} من اليوم التالي",
   "site/src/timetable.Say.closed_from: In {year}, closed from": "في عام {year} يبدأ الإغلاق",
+  "site/src/timetable.Say.adha_days: {from} to {through} Dhu al-Hijjah": "من {from} إلى {through} ذي الحجة",
   "site/src/words.Say.short_day: {weekday} {day}": "{weekday} {day}",
   "site/src/adha_screen.Say.title: Eid al-Adha {year}": "عيد الأضحى {year}",
   "site/src/adha_screen.Say.not_entered: The possible days haven't been entered yet. By calculation, Eid al-Adha is around {day}.": "لم تُدخل الأيام المحتملة بعد. يقع عيد الأضحى حسابيًا في حدود {day}.",
@@ -236,7 +237,7 @@
   "text: From": "من",
   "text: Through": "حتى نهاية",
   "text: Add a closure": "إضافة إغلاق",
-  "text: Such as Founding Day, National Day or Eid al-Adha.": "مثل يوم التأسيس أو اليوم الوطني أو عيد الأضحى.",
+  "text: For dates on which just this office closes, such as for a move.": "للتواريخ التي يغلق فيها هذا المكتب وحده، كأيام الانتقال.",
   "text: Visitors see your changes as soon as you save them.": "يرى المراجعون تعديلاتك فور حفظها.",
   "text: Only this office's editors can change its hours.": "لا يعدّل أوقات هذا المكتب إلا محرروه.",
   "text: Closed on every day.": "مغلق في جميع الأيام.",
@@ -354,6 +355,11 @@
   "text: Eid al-Adha closure": "إجازة عيد الأضحى",
   "text: Enter a day of Dhu al-Hijjah, from 1 to 10.": "أدخل يومًا من ذي الحجة، من 1 إلى 10.",
   "text: Enter a day of Dhu al-Hijjah, from 10 to 20.": "أدخل يومًا من ذي الحجة، من 10 إلى 20.",
+  "text: None of its own": "لا إجازة خاصة بالمكتب",
+  "text: The office closes for Eid al-Adha": "يغلق المكتب في عيد الأضحى",
+  "text: From this day of Dhu al-Hijjah": "من هذا اليوم من ذي الحجة",
+  "text: Through this day of Dhu al-Hijjah": "حتى نهاية هذا اليوم من ذي الحجة",
+  "text: Eid al-Adha is 10 Dhu al-Hijjah. This applies every year, and moves with the announcement.": "عيد الأضحى هو العاشر من ذي الحجة. يسري هذا الإغلاق كل عام، ويتبع الإعلان.",
   "text: No matches": "لا نتائج",
   "text: Editing": "جارٍ التحرير",
   "text: Removed": "أُزيل",

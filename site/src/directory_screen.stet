@@ -101,6 +101,7 @@ view Directory(listings: List<Listing>) {
     data_table.column("ordinary", translate("Ordinary hours"), has_data: false),
     data_table.column("ramadan", translate("Ramadan hours"), has_data: false),
     data_table.column("eid", translate("Eid al-Fitr closure"), has_data: false),
+    data_table.column("adha", translate("Eid al-Adha closure"), has_data: false),
   ]
   live table =
     data_table.table(listings.map(it => row_of(it)), row => row.id, @columns, default_sort: "name")
@@ -126,6 +127,7 @@ view Cell(listing: Listing, field: Str) {
     match field {
       "ordinary" => <Week shifts={schedule.ordinary} lists_closed_days={false}/>
       "ramadan" => <Week shifts={schedule.ramadan} lists_closed_days={false}/>
+      "adha" => "{timetable.adha_text(schedule.adha)}"
       else => "{timetable.closure_text(schedule.eid)}"
     }
   } else {

@@ -6,7 +6,9 @@ import messages { translate }
 import router
 import widgets/toasts
 import ../../share/calendar { Weekday }
-import ../../share/schedule { EidClosure, Holiday, Schedule, Shift }
+import ../../share/schedule {
+  AdhaClosure, AdhaEnd, AdhaStart, EidClosure, Holiday, Schedule, Shift,
+}
 import ../../src/account
 import ../../src/hours
 import ../../src/offices
@@ -75,6 +77,10 @@ view HoursForm(id: Text, saved: Schedule?) {
     <div class="card stack" id="eid">
       <h2><Icon name={icons.sparkles}/>{translate("Eid al-Fitr closure")}</h2>
       <EidFields closure={edit @draft.eid}/>
+    </div>
+    <div class="card stack" id="adha">
+      <h2><Icon name={icons.sparkles}/>{translate("Eid al-Adha closure")}</h2>
+      <AdhaFields closure={edit @draft.adha}/>
     </div>
     <div class="card stack" id="holidays">
       <h2><Icon name={icons.calendar_x}/>{translate("Other closures")}</h2>
@@ -166,6 +172,36 @@ view EidFields(edit closure: Draft<EidClosure?>) {
   }
 }
 
+view AdhaFields(edit closure: Draft<AdhaClosure?>) {
+  <label>
+    <input type="checkbox" role="switch" checked={edit @closure}/>
+    {translate("The office closes for Eid al-Adha")}
+  </label>
+  if @closure.is_on() {
+    <AdhaDays from={edit @closure.from_day} through={edit @closure.through_day}/>
+  }
+}
+
+pub view AdhaDays(edit from: Draft<AdhaStart>, edit through: Draft<AdhaEnd>) {
+  <div class="form-row">
+    <Field
+      label={translate("From this day of Dhu al-Hijjah")}
+      inputmode="numeric"
+      value={edit @from}
+    />
+    <Field
+      label={translate("Through this day of Dhu al-Hijjah")}
+      inputmode="numeric"
+      value={edit @through}
+    />
+  </div>
+  <small class="muted">
+    {translate(
+      "Eid al-Adha is 10 Dhu al-Hijjah. This applies every year, and moves with the announcement."
+    )}
+  </small>
+}
+
 view HolidayRows(edit holidays: Draft<List<Holiday>>) {
   for i, _holiday in @holidays {
     <div class="form-row">
@@ -180,7 +216,9 @@ view HolidayRows(edit holidays: Draft<List<Holiday>>) {
       <Icon name={icons.plus}/>
       {translate("Add a closure")}
     </button>
-    <small class="muted">{translate("Such as Founding Day, National Day or Eid al-Adha.")}</small>
+    <small class="muted">
+      {translate("For dates on which just this office closes, such as for a move.")}
+    </small>
   </div>
 }
 

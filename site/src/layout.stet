@@ -43,7 +43,7 @@ pub view Shell(children: view()) in Layout {
         <NavLink to="/ramadan" label={translate("Ramadan dates")}>
           <Icon name={icons.moon}/>
         </NavLink>
-        <NavLink to="/adha" label={translate("Eid al-Adha")}><Icon name={icons.star}/></NavLink>
+        <NavLink to="/adha" label={translate("Eid al-Adha")}><Icon name={icons.sparkles}/></NavLink>
         if @me?.is_coordinator == true {
           <NavLink to="/people" label={translate("People")}><Icon name={icons.users}/></NavLink>
         }

@@ -1,9 +1,11 @@
 // One office's page.
 import icons { Icon }
 import messages { translate }
+import ../../share/adha { Adha }
 import ../../share/ramadan { Ramadan }
 import ../../share/schedule { Holiday, Schedule }
 import ../../src/account
+import ../../src/adha_dates
 import ../../src/dates
 import ../../src/offices
 import ./clock
@@ -21,6 +23,7 @@ Say is translated
 view OfficeScreen(id: Text) at "/offices/{id}" in Shell {
   live office = await Server.offices.one(id)
   live year = await Server.dates.of_year(none)
+  live adha_year = await Server.adha_dates.of_year(none)
   live me = await Server.account.me()
 
   <title>{local(@office.profile.name)}</title>
@@ -40,7 +43,7 @@ view OfficeScreen(id: Text) at "/offices/{id}" in Shell {
     }
   </header>
   if @office.schedule is some(schedule) {
-    <Hours schedule={schedule} dates={@year.ramadan}/>
+    <Hours schedule={schedule} dates={@year.ramadan} adha={@adha_year.adha}/>
     <Holidays holidays={schedule.holidays}/>
   } else {
     <p class="empty">{translate("This office hasn't published its hours yet.")}</p>
@@ -51,7 +54,7 @@ view OfficeScreen(id: Text) at "/offices/{id}" in Shell {
   if @me?.is_coordinator == true { <Management id={id} profile={@office.profile}/> }
 }
 
-view Hours(schedule: Schedule, dates: Ramadan?) {
+view Hours(schedule: Schedule, dates: Ramadan?, adha: Adha?) {
   <div class="columns hours-cards">
     <div class="card stack" id="ordinary">
       <h2><Icon name={icons.sun}/>{translate("Ordinary hours")}</h2>
@@ -65,7 +68,20 @@ view Hours(schedule: Schedule, dates: Ramadan?) {
       <h2><Icon name={icons.sparkles}/>{translate("Eid al-Fitr closure")}</h2>
       <p>{timetable.closure_text(schedule.eid)}</p>
       if schedule.eid is some(closure) and dates is some(entered) {
-        <ClosureDates closure={closure} dates={entered}/>
+        <ClosureDates
+          year={entered.year}
+          possible={entered.outcomes().map(it => closure.days(it))}
+        />
+      }
+    </div>
+    <div class="card stack" id="adha">
+      <h2><Icon name={icons.sparkles}/>{translate("Eid al-Adha closure")}</h2>
+      <p>{timetable.adha_text(schedule.adha)}</p>
+      if schedule.adha is some(closure) and adha is some(entered) {
+        <ClosureDates
+          year={entered.year}
+          possible={entered.remaining().days().map(it => closure.days(it))}
+        />
       }
     </div>
   </div>

@@ -2,14 +2,14 @@
 import locale
 import messages { translate }
 import ../../share/calendar { Weekday }
-import ../../share/ramadan { Ramadan }
-import ../../share/schedule { EidClosure, Holiday, Shift }
+import ../../share/schedule { AdhaClosure, EidClosure, Holiday, Shift }
 import ../../share/spans { Span }
 import ./words { day_text, range_text, span_text }
 
 table Say                               | text: Literal? {
   from_ramadan(from: Int, through: Int) | `{from} Ramadan to {through} Shawwal`
   from_eid(through: Int)                | `{through, plural, =1 {The day of Eid al-Fitr} other {Eid al-Fitr to # Shawwal}}`
+  adha_days(from: Int, through: Int)    | `{from} to {through} Dhu al-Hijjah`
   next_day(times: Text)                 | `{times} the next day`
   closed_from(year: Int)                | `In {year}, closed from`
 }
@@ -71,15 +71,19 @@ pub fn closure_text(closure: EidClosure?) -> Text {
   }
 }
 
-// The days on which a closure could begin and end in this Ramadan.
-pub view ClosureDates(closure: EidClosure, dates: Ramadan) {
-  live possible = dates.outcomes().map(outcome => closure.days(outcome))
+pub fn adha_text(closure: AdhaClosure?) -> Text {
+  some(closed) = closure else return translate("None of its own")
+  if closed.from_day == closed.through_day { return translate("10 Dhu al-Hijjah") }
+  say(:adha_days(closed.from_day, closed.through_day))
+}
 
+// `possible` has each first and last day that a closure could have in that Hijri year.
+pub view ClosureDates(year: Int, possible: [(Int, Int)]) {
   <dl class="week closure-dates">
-    <dt>{say(:closed_from(dates.year))}</dt>
-    <dd>{alternatives(@possible.map(days => days.0))}</dd>
+    <dt>{say(:closed_from(year))}</dt>
+    <dd>{alternatives(possible.map(days => days.0))}</dd>
     <dt>{translate("Through")}</dt>
-    <dd>{alternatives(@possible.map(days => days.1))}</dd>
+    <dd>{alternatives(possible.map(days => days.1))}</dd>
   </dl>
 }
 
