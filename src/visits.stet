@@ -117,7 +117,7 @@ spec fn has_time_left(db: State, ids: [Text], day: Day, now: Moment) -> Bool {
 // A day is `partly` certain if it has both certain times and ones that depend on an announcement.
 pub type Outlook = certain | partly | depends | closed | unknown
 
-pub type Landmark = possible_first | first | possible_eid | eid
+pub type Landmark = possible_first | first | possible_eid | eid | possible_adha | adha
 
 pub data CalendarDay { key day: Day, outlook: Outlook, landmark: Landmark? }
 
@@ -163,6 +163,15 @@ spec fn Outlook.fits(self, db: State, ids: [Text], day: Day) -> Bool {
 
 // A day is only marked without a "may" if the coordinator has confirmed it.
 spec fn is_landmark(db: State, day: Day, landmark: Landmark?) -> Bool {
+  if calendar.adha_near(day) is some(near) and db.adhas.row(near) is some(adha) {
+    if not adha.is_possible(day) { return landmark is none }
+    return if adha.confirmed is none {
+      landmark is some(:possible_adha)
+    } else {
+      landmark is some(:adha)
+    }
+  }
+
   year = calendar.year_ahead(day) else return landmark is none
   dates = db.ramadans.row(year) else return landmark is none
   may_begin = any outcome: Outcome { dates.is_possible(outcome) and outcome.first == day }
@@ -172,6 +181,7 @@ spec fn is_landmark(db: State, day: Day, landmark: Landmark?) -> Bool {
     some(:possible_first) => may_begin and dates.confirmed is :neither
     some(:eid) => may_be_eid and dates.confirmed is :both(_)
     some(:possible_eid) => may_be_eid and dates.confirmed is not :both(_)
+    some(:possible_adha | :adha) => false
     none => not may_begin and not may_be_eid
   }
 }
@@ -264,6 +274,11 @@ fn calendar_day(db: State, chosen: [Text], day: Day) -> CalendarDay {
 
 fn landmark(db: State, day: Day) -> Landmark? {
   claim is_landmark(db, day, result)
+
+  if calendar.adha_near(day) is some(year) and db.adhas.get(year) is some(adha) {
+    if adha.confirmed == day { return :adha }
+    return if adha.remaining().has(day) { :possible_adha } else { none }
+  }
 
   dates = try openings.ramadan_for(db, day)
   proof ramadan.an_outcome_always_remains(dates)

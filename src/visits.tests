@@ -4,6 +4,7 @@ import server/scenarios { anonymous, becomes_true, wait }
 import ../share/calendar { on }
 import ../share/schedule { EidClosure, Schedule, civil_service, service_desk, shift }
 import ../share/spans { written }
+import ./adha_dates { confirming_adha, with_adha }
 import ./dates { confirming, entering, possible, taking_back, with_dates }
 import ./main { play }
 import ./management { Removal, named }
@@ -375,6 +376,24 @@ test "the calendar stops saying may once a day is confirmed" with test_tabs {
     expect tab.name_of(css(".days button:has(svg)")) == "Wed Mar 10. Eid al-Fitr"
     tab.click("Previous month")
     expect tab.name_of(css(".days button:has(svg)")) == "Mon Feb 8. Ramadan begins"
+  })
+}
+
+test "the summary and the calendar mark Eid al-Adha, and stop saying may once it's confirmed"
+    with test_tabs {
+  play(() => {
+    (coordinator, tab) = (with_adha(), open_tab("/"))
+    expect tab.texts(css(".summary button")) == ["Sun May 16", "Mon May 17"]
+    tab.click("Plan for Mon May 17")
+    expect tab.texts(css(".days button:has(svg)")) == ["16", "17"]
+    expect tab.is_visible("Sun May 16. May be Eid al-Adha")
+
+    coordinator.send(confirming_adha(17))
+    tab.reload()
+    expect tab.name_of(css(".days button:has(svg)")) == "Mon May 17. Eid al-Adha"
+    expect tab.texts(css(".summary a, .summary button")) == ["Confirmed", "Mon May 17"]
+    tab.click("Confirmed")
+    expect tab.address() == "/adha?year=1448"
   })
 }
 

@@ -75,6 +75,7 @@
   "site/src/ramadan_summary.Say.plan_for: Plan for {day}": "خطّط ليوم {day}",
   "site/src/ramadan_summary.Say.enter_dates: Visitors can't plan for Ramadan {year} until you enter its possible dates.": "لن يتمكن المراجعون من التخطيط لرمضان {year} حتى تُدخل تواريخه المحتملة.",
   "site/src/ramadan_summary.Say.enter_adha: Visitors can't plan around Eid al-Adha {year} until you enter its possible days.": "لن يتمكن المراجعون من التخطيط للأيام القريبة من عيد الأضحى {year} حتى تُدخل أيامه المحتملة.",
+  "site/src/ramadan_summary.Say.adha: Eid al-Adha {year}": "عيد الأضحى {year}",
   "site/src/timeline.Say.add: Add {office} to my visit": "إضافة {office} إلى زيارتي",
   "site/src/timeline.Say.drop: Take {office} off my visit": "إزالة {office} من زيارتي",
   "site/src/timeline.Say.certain: Open {times}": "مفتوح {times}",
@@ -360,6 +361,7 @@
   "text: From this day of Dhu al-Hijjah": "من هذا اليوم من ذي الحجة",
   "text: Through this day of Dhu al-Hijjah": "حتى نهاية هذا اليوم من ذي الحجة",
   "text: Eid al-Adha is 10 Dhu al-Hijjah. This applies every year, and moves with the announcement.": "عيد الأضحى هو العاشر من ذي الحجة. يسري هذا الإغلاق كل عام، ويتبع الإعلان.",
+  "text: May be Eid al-Adha": "قد يكون عيد الأضحى",
   "text: No matches": "لا نتائج",
   "text: Editing": "جارٍ التحرير",
   "text: Removed": "أُزيل",

@@ -103,5 +103,7 @@ fn landmark_text(landmark: Landmark) -> Text {
     :first => translate("Ramadan begins")
     :possible_eid => translate("May be Eid al-Fitr")
     :eid => translate("Eid al-Fitr")
+    :possible_adha => translate("May be Eid al-Adha")
+    :adha => translate("Eid al-Adha")
   }
 }

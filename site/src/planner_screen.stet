@@ -42,8 +42,8 @@ view PlannerScreen(edit date: Date? = none, edit offices: Text = "") at "/" in S
         )}
       </p>
     </hgroup>
-    if @plan.ramadan is some(dates) {
-      <Summary dates={dates} on.pick={@date = calendar.date_of(value)}/>
+    if @plan.ramadan is not none or @plan.adha is not none {
+      <Summary dates={@plan.ramadan} adha={@plan.adha} on.pick={@date = calendar.date_of(value)}/>
     }
   </div>
   <div class="planner">

@@ -1,6 +1,7 @@
 // Where the announcements stand, for the screens that aren't about them.
 import icons { Icon }
 import messages { translate }
+import ../../share/adha { Adha }
 import ../../share/calendar { Day }
 import ../../share/ramadan { End, Ramadan }
 import ../../src/adha_dates { AdhaYear }
@@ -11,6 +12,7 @@ import ./words
 
 table Say                | text: Literal? {
   begins(year: Int)      | `First day of Ramadan {year}`
+  adha(year: Int) | `Eid al-Adha {year}`
   plan_for(day: Text)    | `Plan for {day}`
   enter_dates(year: Int) | `Visitors can't plan for Ramadan {year} until you enter its possible dates.`
   enter_adha(year: Int)  | `Visitors can't plan around Eid al-Adha {year} until you enter its possible days.`
@@ -21,21 +23,41 @@ Say is translated
 // How long before Ramadan or Eid al-Adha a coordinator starts being reminded to enter its dates.
 const days_of_notice = 90
 
-pub view Summary(dates: Ramadan, on.pick: Day) {
+pub view Summary(dates: Ramadan?, adha: Adha?, on.pick: Day) {
   <dl class="summary">
-    <Landmark dates={dates} end={:first} on.pick={on.pick(value)}/>
-    <Landmark dates={dates} end={:last} on.pick={on.pick(value)}/>
+    if dates is some(month) {
+      for end in End.all {
+        <Landmark
+          title={if end is :first { say(:begins(month.year)) } else { translate("Eid al-Fitr") }}
+          link="/ramadan?year={month.year}"
+          is_confirmed={month.confirmed_day(end) is not none}
+          days={landmark_days(month, end)}
+          on.pick={on.pick(value)}
+        />
+      }
+    }
+    if adha is some(eid) {
+      <Landmark
+        title={say(:adha(eid.year))}
+        link="/adha?year={eid.year}"
+        is_confirmed={eid.confirmed is not none}
+        days={eid.remaining().days()}
+        on.pick={on.pick(value)}
+      />
+    }
   </dl>
 }
 
-view Landmark(dates: Ramadan, end: End, on.pick: Day) {
-  live is_confirmed = dates.confirmed_day(end) is not none
+fn landmark_days(dates: Ramadan, end: End) -> List<Day> {
+  ramadan.days_of(dates.outcomes(), end).map(day => if end is :first { day } else { Day(day + 1) })
+}
 
+view Landmark(title: Str, link: Href, is_confirmed: Bool, days: [Day], on.pick: Day) {
   <div>
     <dt>
-      if end is :first { {say(:begins(dates.year))} } else { {translate("Eid al-Fitr")} }
-      <a href="/ramadan?year={dates.year}">
-        if @is_confirmed {
+      {title}
+      <a href={link}>
+        if is_confirmed {
           <Icon name={icons.check}/>
           {translate("Confirmed")}
         } else {
@@ -44,11 +66,10 @@ view Landmark(dates: Ramadan, end: End, on.pick: Day) {
       </a>
     </dt>
     <dd>
-      for end_day in ramadan.days_of(dates.outcomes(), end) {
-        day = if end is :first { end_day } else { end_day + 1 }
+      for day in days {
         <button
           class="plain"
-          class.confirmed={@is_confirmed}
+          class.confirmed={is_confirmed}
           aria-label={say(:plan_for(words.day_text(day)))}
           on.click={on.pick(day)}
         >
