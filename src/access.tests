@@ -1,11 +1,13 @@
-import calls { Edit }
+import calls { Edit, Seen }
 import time
 import server/access_test { Customer }
 import server/scenarios { TestClient, anonymous }
 import server/two_worlds
+import ../share/ministry { adha_holiday, national_day }
 import ../share/schedule { civil_service }
 import ./account { signed_in }
 import ./adha_dates { confirming_adha, entering_adha, taking_adha_back }
+import ./closures { Listed }
 import ./dates { confirming, entering, taking_back }
 import ./hours { saving }
 import ./main { play }
@@ -21,7 +23,7 @@ test "each route keeps users apart" with scenarios {
   access_test.run(play, set_up_users, [
     :shared("/_calls/reset/*"), :shared("/_calls/offices/*"),
     :shared("/_calls/visits/*"), :shared("/_calls/dates/of_year"),
-    :shared("/_calls/adha_dates/of_year"),
+    :shared("/_calls/adha_dates/of_year"), :shared("/_calls/closures/list"),
   ])
 }
 
@@ -68,6 +70,12 @@ fn try_the_rest(editor: TestClient, office_id: Str) {
     _ = outsider.post_call(entering_adha(16, 17))
     _ = outsider.post_call(confirming_adha(16))
     _ = outsider.post_call(taking_adha_back())
+    _ = outsider.post_call(Server.closures.add(national_day()))
+    _ = outsider.post_call(Server.closures.update("none", Edit.of(national_day(), adha_holiday())))
+    _ = outsider.post_call(Server.closures.remove(Seen.of(Listed {
+      id: "none",
+      closure: national_day(),
+    })))
   }
 }
 
@@ -82,6 +90,8 @@ fn set_up_users(name: Str) -> Customer {
   coordinator.send(Server.management.add_editor(office, leaver_id))
   _ = coordinator.send(Server.management.update(office, Edit.of(named(name), named(name))))
   _ = editor.send(saving(office, civil_service()))
+  closure = coordinator.send(Server.closures.add(adha_holiday()))
+  _ = coordinator.send(Server.closures.update(closure, Edit.of(adha_holiday(), adha_holiday())))
   Customer {
     people: [editor],
     staff: [copy coordinator],
@@ -91,6 +101,7 @@ fn set_up_users(name: Str) -> Customer {
       "/_calls/sample/*",
       "/_calls/dates/* except /_calls/dates/of_year",
       "/_calls/adha_dates/* except /_calls/adha_dates/of_year",
+      "/_calls/closures/* except /_calls/closures/list",
     ],
     refused: [(signed_out, "/_calls/account/change_password")],
     leavers: [(leaver, coordinator.new_call(Server.people.set_disabled(leaver_id, true)))],

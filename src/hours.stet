@@ -1,5 +1,6 @@
 // How an editor publishes their own office's hours.
-import calls { Edit }
+import calls { CallError, Edit }
+import time { Date }
 import server/backend { Tx }
 import ../share/calendar { Day }
 import ../share/schedule { Holiday, Schedule }
@@ -36,12 +37,16 @@ fn check_closures(typed: [Holiday], saved: [Holiday], today: Day) {
     is_kept =
       saved.any(was => was.id == it.id and was.from == it.from and was.through == it.through)
     if not is_kept and it.through.day_number() < today {
-      fail calls.invalid(
-        `The closure from {from} to {through} has already ended. Dates are Gregorian, not Hijri, so check the year.`,
-        field: "holidays[{i}].through",
-      )
-        .with_value("from", "{it.from}")
-        .with_value("through", "{it.through}")
+      fail already_ended(it.from, it.through, "holidays[{i}].through")
     }
   }
+}
+
+pub fn already_ended(from: Date, through: Date, field: Str) -> CallError {
+  calls.invalid(
+    `The closure from {from} to {through} has already ended. Dates are Gregorian, not Hijri, so check the year.`,
+    field: field,
+  )
+    .with_value("from", "{from}")
+    .with_value("through", "{through}")
 }

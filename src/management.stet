@@ -2,6 +2,7 @@
 import calls { Edit, Seen }
 import unicode
 import server/backend { Staff, Tx }
+import ../share/ministry { Period }
 import ../share/profile { Bilingual, Profile }
 import ./access
 import ./state { Office, State }
@@ -47,11 +48,21 @@ export mutation remove(_: Staff, edit db: State, seen: Seen<Removal>) {
       and db.hours.differs_only_at((old db).hours, seen.value.id)
   }
 
+  // The ministry's closures stay in force for the rest.
+  claim every key: Text {
+    every other: Text {
+      if other != seen.value.id { period_for(db, key, other) == period_for(old db, key, other) }
+    }
+  }
+
   id = seen.value.id
   saved = db.offices.get(id) else return
   seen.check_unchanged(Removal { id, name: saved.profile.name })
   db.offices.remove(id)
   db.hours.remove(id)
+  for key in db.closures.all().keys() {
+    _ = db.closures.update(key, closure => closure.exempt_ids.retain(other => other != id))
+  }
 }
 
 export mutation add_editor(_: Staff, edit db: State, edit tx: Tx, id: Text, person_id: Text) {
@@ -84,6 +95,12 @@ export mutation remove_editor(_: Staff, edit db: State, id: Text, person_id: Tex
   var office = access.office(db, id)
   office.editor_ids.retain(other => other != person_id)
   db.offices.put(id, office)
+}
+
+// When that closure of the ministry closes this office, unless it's exempt.
+spec fn period_for(db: State, closure_id: Text, office_id: Text) -> Period? {
+  closure = try db.closures.row(closure_id)
+  if closure.exempt_ids.has(office_id) { none } else { closure.period }
 }
 
 spec fn edits(db: State, person_id: Text, office_id: Text) -> Bool {

@@ -7,6 +7,7 @@ import server/backend { Now, User }
 import ../share/calendar { HijriYear }
 import ./account
 import ./adha_dates
+import ./closures
 import ./dates
 import ./offices
 import ./state { Office, State }
@@ -85,6 +86,15 @@ pub fn adha_keeps(secret: Secret, db: State, now: Now, year: HijriYear?) -> Proo
   other = changed(db, none, secret)
   before = reply(() => adha_dates.of_year(db, now, year))
   after = reply(() => adha_dates.of_year(other, now, year))
+  proof_only(identical(before, after))
+}
+
+pub fn closures_keeps(secret: Secret, db: State) -> ProofOnly<Bool> fails nothing {
+  claim result
+
+  other = changed(db, none, secret)
+  before = reply(() => closures.list(db))
+  after = reply(() => closures.list(other))
   proof_only(identical(before, after))
 }
 

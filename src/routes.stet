@@ -4,6 +4,7 @@ import server/http
 import ./account
 import ./account_mail
 import ./adha_dates
+import ./closures
 import ./dates
 import ./hours
 import ./management
@@ -24,6 +25,7 @@ pub fn config() -> http.Config {
 pub fn add(edit router: backend.Router) {
   account.add_routes(edit router)
   adha_dates.add_routes(edit router)
+  closures.add_routes(edit router)
   dates.add_routes(edit router)
   hours.add_routes(edit router)
   management.add_routes(edit router)

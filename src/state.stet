@@ -4,6 +4,7 @@ import server/saved_state
 import server/store
 import ../share/adha { Adha }
 import ../share/calendar { Day }
+import ../share/ministry { Closure, most_closures }
 import ../share/profile { Profile }
 import ../share/ramadan { Confirmed, End, Outcome, Ramadan, Range }
 import ../share/schedule { Schedule }
@@ -34,6 +35,8 @@ pub type State {
   // These are keyed as Ramadan's are.
   pub adhas: store.Table<Int, Adha> = store.Table(),
   pub adha_history: store.Table<(Int, Text), AdhaEntry> = store.Table(),
+
+  pub closures: store.Table<Text, Closure> = store.Table(),  // the ministry's, by id
 }
 
 pub State is store.Tables
@@ -58,7 +61,8 @@ pub State is saved_state.Stored {
   // This runs after every change, whichever mutation made it. If a rule is broken, nothing is
   // saved. Each `proved require` shows that no mutation tries to.
   fn rules(before: State, after: State, edit tx: saved_state.Tx) {
-    State { names, offices, hours, ramadans, history, senders, adhas, adha_history } = after
+    State { names, offices, hours, ramadans, history, senders, adhas, adha_history, closures } =
+      after
     is_coordinator = tx.role >= Role.coordinator.rank()
 
     only_own_name = names.all_changes(before.names, (member_id, _, _) => member_id == tx.user_id)
@@ -162,6 +166,24 @@ pub State is saved_state.Stored {
       is_adha_truthful,
     )
     proved require kept_adha_truth
+
+    kept_ministry = tx.keeps_rule(
+      "only a coordinator can change the ministry's closures",
+      closures.all_changes(before.closures, (_, _, _) => is_coordinator),
+    )
+    proved require kept_ministry
+
+    kept_limit = tx.keeps_rule(
+      "the ministry has up to 100 closures",
+      closures.size() <= max(most_closures, before.closures.size()),
+    )
+    proved require kept_limit
+
+    kept_periods = tx.keeps_rule(
+      "no closure of the ministry is given dates that have already ended",
+      closures.all_changes(before.closures, (_, was, now) => gets_no_ended_dates(was, now, tx.now)),
+    )
+    proved require kept_periods
   }
 
   // These hold of all the rows, and a release tests them on the rows that it starts with.
@@ -216,6 +238,12 @@ pub fn adds_no_ended_closure(before: Schedule?, after: Schedule, now: Moment) ->
           was => (was.id, was.from, was.through) == (it.id, it.from, it.through)
         ))
   })
+}
+
+// The same for one of the ministry's. A yearly one goes by its first year.
+pub fn gets_no_ended_dates(before: Closure?, after: Closure?, now: Moment) -> Bool {
+  some(:dates(dates)) = after?.period else return true
+  dates.through.day_number() >= calendar.riyadh_day(now) or before?.period == after?.period
 }
 
 // Whether the change enters the possible dates, makes one confirmation or takes one back, and does

@@ -2,6 +2,7 @@
 // would notice if a rule were weakened or removed.
 import ../share/adha { in_may, may }
 import ../share/calendar { on }
+import ../share/ministry { adha_holiday, dated, national_day }
 import ../share/profile { Bilingual }
 import ../share/ramadan { begun, outcome, unconfirmed }
 import ../share/schedule { Holiday, civil_service, service_desk }
@@ -22,6 +23,11 @@ fn sample_state() -> State {
   sample.hours.insert("permits", hours_of(civil_service()))
   save_dates(edit sample, begun("2027-02-08"), :confirmed(:first, on("2027-02-08")), "first")
   save_adha(edit sample, on_the_16th(), :confirmed(may(16)), "first")
+  sample.closures.insert("past", Closure {
+    reason: "Past",
+    period: dated("1969-01-01", "1969-01-01"),
+  })
+
   sample
 }
 
@@ -323,4 +329,29 @@ test "an Eid al-Adha is saved under its own year" {
   })
 
   expect broken == "an Eid al-Adha is saved under its own year"
+}
+
+// ## The ministry's closures
+
+test "only a coordinator can change the ministry's closures" {
+  user = each("ann", "", "coordinator")
+  may = user == "coordinator"
+  expect is_allowed(user, db => db.closures.put(each("past", "new"), national_day())) == may
+  expect is_allowed(user, db => db.closures.remove("past")) == may
+}
+
+test "the ministry has up to 100 closures" {
+  (added, rule) = each((99, none), (100, some("the ministry has up to 100 closures")))
+  expect broken_by("coordinator", db => {
+    for id in 0..added { db.closures.put("{id}", adha_holiday()) }
+  }) == rule
+}
+
+test "no closure of the ministry is given dates that have already ended" {
+  (id, last, is_yearly) = (each("past", "new"), each("1969-01-01", "1969-12-31"), each(true, false))
+  closure = Closure { reason: "Renamed", period: dated("1969-01-01", last, is_yearly: is_yearly) }
+  is_kept = id == "past" and last == "1969-01-01" and not is_yearly
+  expect is_allowed("coordinator", db => db.closures.put(id, closure)) == is_kept
+  ending_today = Closure { ..closure, period: dated("1969-01-01", "1970-01-01") }
+  expect is_allowed("coordinator", db => db.closures.put(id, ending_today))
 }

@@ -362,6 +362,11 @@
   "text: Through this day of Dhu al-Hijjah": "حتى نهاية هذا اليوم من ذي الحجة",
   "text: Eid al-Adha is 10 Dhu al-Hijjah. This applies every year, and moves with the announcement.": "عيد الأضحى هو العاشر من ذي الحجة. يسري هذا الإغلاق كل عام، ويتبع الإعلان.",
   "text: May be Eid al-Adha": "قد يكون عيد الأضحى",
+  "text: A yearly closure has to lie within one year.": "يجب أن يقع الإغلاق السنوي ضمن سنة واحدة.",
+  "text: A yearly closure can't begin or end on 29 February.": "لا يمكن أن يبدأ الإغلاق السنوي أو ينتهي في 29 فبراير.",
+  "text: The ministry can have up to 100 closures. Remove one that has ended.": "للوزارة 100 إغلاق على الأكثر. احذف إغلاقًا قد انتهى.",
+  "text: That closure has been removed.": "حُذف هذا الإغلاق.",
+  "text: Enter a reason.": "أدخل السبب.",
   "text: No matches": "لا نتائج",
   "text: Editing": "جارٍ التحرير",
   "text: Removed": "أُزيل",

@@ -12,7 +12,7 @@ import ./words
 
 table Say                | text: Literal? {
   begins(year: Int)      | `First day of Ramadan {year}`
-  adha(year: Int) | `Eid al-Adha {year}`
+  adha(year: Int)        | `Eid al-Adha {year}`
   plan_for(day: Text)    | `Plan for {day}`
   enter_dates(year: Int) | `Visitors can't plan for Ramadan {year} until you enter its possible dates.`
   enter_adha(year: Int)  | `Visitors can't plan around Eid al-Adha {year} until you enter its possible days.`

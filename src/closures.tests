@@ -1,0 +1,169 @@
+import calls { ExportCall }
+import server/scenarios { anonymous, kill, start }
+import ../share/ministry { adha_holiday, dated, national_day }
+import ../share/schedule { AdhaClosure }
+import ./account { signed_in }
+import ./hours { schedule_of }
+import ./main { at_once, go_to_ninth_of_january, play }
+import ./management { Removal, named }
+import ./openings { permits_and_help_desk, permits_hours }
+import ./people { invited }
+
+with scenarios
+
+pub fn listed() -> List<Listed> { anonymous().send(Server.closures.list()) }
+
+fn all_closures() -> List<Closure> { listed().map(it => copy it.closure) }
+
+fn saved_as(id: Str) -> Listed {
+  copy (listed().first_where(it => it.id == id) else panic("not listed"))
+}
+
+pub fn changing(id: Str, closure: Closure) -> ExportCall<Closure> {
+  Server.closures.update(id, Edit.of(saved_as(id).closure, closure))
+}
+
+pub fn removing(id: Str) -> ExportCall<()> { Server.closures.remove(Seen.of(saved_as(id))) }
+
+fn removing_office(id: Str, name: Str) -> ExportCall<()> {
+  Server.management.remove(Seen.of(Removal { id, name: named(name).name }))
+}
+
+test "closures are added, changed and removed, and a restart keeps them" {
+  play(() => {
+    ((permits, desk), coordinator) = (permits_and_help_desk(), signed_in("coordinator"))
+    national = coordinator.send(Server.closures.add(national_day()))
+    adha = coordinator.send(Server.closures.add(adha_holiday()))
+    _ = coordinator.send(changing(adha, adha_holiday(exempt_ids: [desk, desk, "gone"])))
+    kill()
+    start([])
+    expect all_closures() == [national_day(), adha_holiday(exempt_ids: [desk])]
+    coordinator.send(removing(national))
+    expect all_closures() == [adha_holiday(exempt_ids: [desk])]
+    expect schedule_of(permits) == permits_hours()
+  })
+}
+
+test "neither an editor nor a visitor can add, change or remove a closure of the ministry" {
+  play(() => {
+    id = signed_in("coordinator").send(Server.closures.add(national_day()))
+    for (caller, kind) in [
+      (invited("ann").0, calls.CallErrorKind.forbidden),
+      (anonymous(), calls.CallErrorKind.signed_out),
+    ] {
+      expect caller.send(Server.closures.add(adha_holiday())) fails e and e.kind == kind
+      expect caller.send(changing(id, adha_holiday())) fails e and e.kind == kind
+      expect caller.send(removing(id)) fails e and e.kind == kind
+    }
+
+    expect all_closures() == [national_day()]
+  })
+}
+
+test "a closure that has ended or doesn't fit is refused, with the reason" {
+  play(() => {
+    go_to_ninth_of_january()
+    coordinator = signed_in("coordinator")
+    new_year = Closure { reason: "New Year", period: dated("2027-12-31", "2028-01-01") }
+    spring = Closure {
+      reason: "Spring",
+      period: dated("2028-02-28", "2028-03-01", is_yearly: true),
+    }
+
+    nine_to_twelve = Closure {
+      reason: "Eid",
+      period: :adha(AdhaClosure { from_day: 9, through_day: 12 }),
+    }
+
+    refused: List<(Closure, List<(Str, Str)>, Str)> = [
+      (
+        new_year,
+        [("2027-12-31", "2027-01-03"), ("2028-01-01", "2027-01-07")],
+        "from 2027-01-03 to 2027-01-07 has already ended",
+      ),
+      (new_year, [("2028-01-01", "2027-12-30")], "can't end before it begins"),
+      (new_year, [("New Year", " \u{200f}")], "Enter a reason."),
+      (national_day(), [("2027-09-23", "2026-09-23")], "has already ended"),
+      (national_day(), [("2027-09-23", "2028-02-29")], "29 February"),
+      (spring, [("02-28", "02-29")], "29 February"),
+      (spring, [("03-01", "02-29")], "29 February"),
+      (spring, [("2028-02-28", "2027-12-31"), ("03-01", "01-01")], "within one year"),
+      (nine_to_twelve, [(":9", ":11")], "from 1 to 10"),
+      (nine_to_twelve, [(":12", ":21")], "from 10 to 20"),
+    ]
+
+    for (closure, changes, reason) in refused {
+      call = Server.closures.add(closure)
+      var body = copy call.body
+      for (good, bad) in changes { body = body.replace(good, bad) }
+      reply = coordinator.post(call.path, body)
+      expect reply.status() == 400 and reply.contains(reason)
+    }
+
+    today = Closure { reason: "Storm", period: dated("2027-01-03", "2027-01-09") }
+    accepted: List<Closure> = [new_year, spring, nine_to_twelve, today]
+    for closure in accepted { _ = coordinator.send(Server.closures.add(closure)) }
+    expect all_closures() == accepted
+  })
+}
+
+test "a closure whose first dates have passed can be changed, except for its dates" {
+  play(() => {
+    (_, desk) = permits_and_help_desk()
+    id = signed_in("coordinator").send(Server.closures.add(national_day()))
+    scenarios.move_clock(265 * 24h)  // 1 October
+    coordinator = signed_in("coordinator")
+    _ = coordinator.send(changing(id, Closure { ..national_day(), exempt_ids: [desk] }))
+    expect saved_as(id).closure.exempt_ids == [desk]
+    for period in [
+      dated("2027-09-23", "2027-09-24", is_yearly: true),
+      dated("2027-09-23", "2027-09-23"),
+    ] {
+      expect coordinator.send(changing(id, Closure { ..national_day(), period })) fails e
+        and e.message.contains("has already ended")
+    }
+
+    coordinator.send(removing_office(desk, "Help Desk"))
+    expect all_closures() == [national_day()]
+  })
+}
+
+test "a change or a removal from a stale screen is refused" {
+  play(() => {
+    coordinator = signed_in("coordinator")
+    id = coordinator.send(Server.closures.add(national_day()))
+    (change, removal) = (changing(id, Closure { ..national_day(), reason: "Late" }), removing(id))
+    _ = coordinator.send(changing(id, adha_holiday()))
+    expect coordinator.send(change) fails e and e.message.contains("has changed")
+    expect coordinator.send(removal) fails e and e.message.contains("has changed")
+    expect all_closures() == [adha_holiday()]
+    coordinator.send(removing(id))
+    expect coordinator.send(change) fails e and e.message == "That closure has been removed."
+  })
+}
+
+test "of two closures that are added at once to 99, one is kept, and can still be changed" {
+  set_time_limit(2m)
+  play(() => {
+    coordinator = signed_in("coordinator")
+    for _ in 0..99 { _ = coordinator.send(Server.closures.add(adha_holiday())) }
+    replies = at_once(2, _ => coordinator.post_call(Server.closures.add(national_day())))
+    expect replies.count(it => it.status() == 200) == 1
+    expect replies.count(it => it.contains("up to 100 closures")) == 1 and listed().size == 100
+    _ = coordinator.send(changing(listed()[99].id, adha_holiday()))
+  })
+}
+
+test "an office that's removed as it's made exempt isn't left in the closure" {
+  play(() => {
+    coordinator = signed_in("coordinator")
+    desk = coordinator.send(Server.management.add(named("Desk")))
+    statuses = at_once(2, i => if i == 0 {
+      coordinator.post_call(Server.closures.add(adha_holiday(exempt_ids: [desk]))).status()
+    } else {
+      coordinator.post_call(removing_office(desk, "Desk")).status()
+    })
+
+    expect statuses == [200, 200] and all_closures() == [adha_holiday()]
+  })
+}
