@@ -1,8 +1,9 @@
 // When several offices are open together: for certain, or only if the announcements go one way.
 import ./adha { Adha }
 import ./calendar { Day }
+import ./ministry { HoursInForce }
 import ./ramadan { Ramadan }
-import ./schedule { Schedule, YearOutcome }
+import ./schedule { YearOutcome }
 import ./spans { Span, covers, minutes_in_day, spans_where }
 
 // How many offices one visit can have, which bounds the work that one call can ask for.
@@ -16,7 +17,7 @@ pub data Availability { certain: List<Span>, uncertain: List<Span>, branches: Li
 
 // A schedule is none for an office whose hours aren't known, which is never counted as open.
 pub spec fn all_open(
-  schedules: [Schedule?],
+  schedules: [HoursInForce?],
   day: Day,
   outcome: YearOutcome,
   minute: Int,
@@ -37,7 +38,7 @@ pub spec fn offers(branches: [Branch], outcome: YearOutcome, minute: Int) -> Boo
 // With no outcomes, nothing is known about the day, and so nothing is promised. Nor is a row that
 // opened on the day before, unless `counts_eve`.
 pub fn of(
-  schedules: [Schedule?],
+  schedules: [HoursInForce?],
   day: Day,
   outcomes: [YearOutcome],
   counts_eve: Bool,
@@ -94,7 +95,7 @@ pub fn of(
 }
 
 fn open_together(
-  schedules: [Schedule?],
+  schedules: [HoursInForce?],
   day: Day,
   outcome: YearOutcome,
   counts_eve: Bool,
@@ -146,7 +147,7 @@ pub fn with_ramadan_as(month: ramadan.Outcome, dates: Adha) -> List<YearOutcome>
 // Whatever the offices' hours, an announcement can't spoil a visit that was planned for a certain
 // time.
 pub proof fn confirming_keeps_certain_times(
-  schedules: [Schedule?],
+  schedules: [HoursInForce?],
   day: Day,
   before: Ramadan,
   end: ramadan.End,

@@ -1,13 +1,15 @@
 import time { TimeOfDay }
 import ./calendar { Weekday, on }
 import ./ramadan { begun, outcome, unconfirmed }
-import ./schedule { EidClosure, Shift, civil_service, service_desk }
+import ./schedule { EidClosure, Schedule, Shift, civil_service, service_desk }
 import ./spans { written }
 
 pub fn outcomes_of(dates: Ramadan) -> List<YearOutcome> { with_adha_on(on("2027-05-17"), dates) }
 
+fn known(own: Schedule) -> HoursInForce? { HoursInForce { own } }
+
 fn both_offices(date: Str, dates: Ramadan) -> Availability {
-  of([some(civil_service()), some(service_desk())], on(date), outcomes_of(dates), true)
+  of([known(civil_service()), known(service_desk())], on(date), outcomes_of(dates), true)
 }
 
 test "on a day that may be the first, only what both timetables share is certain" {
@@ -31,7 +33,7 @@ test "a day in the middle of the month is certain before any announcement" {
 }
 
 test "a day that may be Eid has no certain time" {
-  found = of([some(service_desk())], on("2027-03-10"), outcomes_of(unconfirmed()), true)
+  found = of([known(service_desk())], on("2027-03-10"), outcomes_of(unconfirmed()), true)
   expect found.certain.is_empty() and written(found.uncertain) == "11:00-16:00 21:00-24:00"
   expect found.branches.map(it => it.outcomes.map(year => year.ramadan))
     == [[outcome("2027-02-09", "2027-03-10")]]
@@ -41,7 +43,7 @@ test "offices that are each open under a different outcome are never open togeth
   only_ramadan = Schedule { ..civil_service(), ordinary: [] }
   never_ramadan = Schedule { ..civil_service(), ramadan: [] }
   found = of(
-    [some(only_ramadan), some(never_ramadan)],
+    [known(only_ramadan), known(never_ramadan)],
     on("2027-02-08"),
     outcomes_of(unconfirmed()),
     true,
@@ -53,8 +55,8 @@ test "nothing is promised with no offices, no hours or no dates" {
   (day, outcomes) = (on("2027-02-17"), outcomes_of(unconfirmed()))
   nothing = Availability { certain: [], uncertain: [], branches: [] }
   expect of([], day, outcomes, true) == nothing
-  expect of([some(civil_service()), none], day, outcomes, true) == nothing
-  expect of([some(civil_service())], day, [], true) == nothing
+  expect of([known(civil_service()), none], day, outcomes, true) == nothing
+  expect of([known(civil_service())], day, [], true) == nothing
 }
 
 type Hour = Int where 0 <= it <= 23
@@ -75,7 +77,7 @@ test "each outcome that adds a time is in exactly one branch" (
   offset: Offset,
 ) {
   schedules = sketches.map(it => {
-    some(Schedule { ordinary: daily(1, it.ordinary), ramadan: daily(2, it.ramadan), eid: it.eid })
+    known(Schedule { ordinary: daily(1, it.ordinary), ramadan: daily(2, it.ramadan), eid: it.eid })
   })
 
   (day, outcomes) = (on("2027-02-08") + offset, outcomes_of(unconfirmed()))

@@ -1,9 +1,10 @@
-// The closures of the whole ministry.
+// The closures of the whole ministry, and what they leave of an office's hours.
 import json { Json }
 import time { Date }
 import ./calendar { Day }
 import ./profile { Phrase }
-import ./schedule { AdhaClosure }
+import ./schedule { AdhaClosure, Regime, Schedule, YearOutcome }
+import ./spans { Span, covers }
 
 pub const most_closures = 100
 
@@ -23,3 +24,70 @@ pub data Closure { reason: Phrase, period: Period, exempt_ids: List<Text> = [] }
 
 // All of it is public, so the page is sent the saved row.
 pub Closure is Json
+
+pub fn Closure.applies_to(self, office_id: Str) -> Bool { not @exempt_ids.has(office_id) }
+
+// `adha` is the day of Eid al-Adha.
+pub fn Period.has(self, day: Day, adha: Day) -> Bool {
+  claim result == @closes(day, adha)
+
+  match self {
+    :adha(closure) => closure.days(adha).0 <= day <= closure.days(adha).1
+    :dates(Dates { from, through, is_yearly }) => {
+      if not is_yearly { return from.day_number() <= day <= through.day_number() }
+      date = calendar.date_of(day)
+      date.year >= from.year
+        and (from.month, from.day) <= (date.month, date.day)
+        and (date.month, date.day) <= (through.month, through.day)
+    }
+  }
+}
+
+// This defines the days that the ministry has closed, for the claims.
+pub spec fn Period.closes(self, day: Day, adha: Day) -> Bool {
+  date = calendar.date_of(day)
+  match self {
+    :adha(it) => it.from_day <= calendar.dhu_al_hijjah_day(day, adha) <= it.through_day
+    :dates(it) if it.is_yearly => {
+      years = date.year - it.from.year
+      years >= 0
+        and (it.from.year + years, it.from.month, it.from.day) <= (date.year, date.month, date.day)
+        and (date.year, date.month, date.day)
+          <= (it.through.year + years, it.through.month, it.through.day)
+    }
+    :dates(it) => it.from.day_number() <= day <= it.through.day_number()
+  }
+}
+
+// An office's own hours, and the periods for which the ministry closes it.
+pub data HoursInForce { own: Schedule, closed: List<Period> = [] }
+
+// As with the office's own closures, one of the day before removes a row that opened then.
+pub spec fn HoursInForce.is_open(
+  self,
+  day: Day,
+  outcome: YearOutcome,
+  minute: Int,
+  counts_eve: Bool,
+) -> Bool {
+  has_eve = Day.of(day - 1) is some(eve) and not @closed.any(it => it.closes(eve, outcome.adha))
+  not @closed.any(it => it.closes(day, outcome.adha))
+    and @own.is_open(day, outcome, minute, counts_eve and has_eve)
+}
+
+pub fn HoursInForce.hours(self, day: Day, outcome: YearOutcome, counts_eve: Bool) -> List<Span> {
+  claim every minute: Int {
+    covers(result, minute) == @is_open(day, outcome, minute, counts_eve)
+  }
+
+  if @closed.any(it => it.has(day, outcome.adha)) { return [] }
+  has_eve = Day.of(day - 1) is some(eve) and not @closed.any(it => it.has(eve, outcome.adha))
+  @own.hours(day, outcome, counts_eve and has_eve)
+}
+
+pub fn HoursInForce.regime(self, day: Day, outcome: YearOutcome) -> Regime {
+  own = @own.regime(day, outcome)
+  covering = @closed.filter(it => it.has(day, outcome.adha))
+  if own is :holiday or covering.any(it => it is :dates(_)) { return :holiday }
+  if covering.is_empty() { own } else { :adha }
+}

@@ -91,7 +91,8 @@ fn set_up_users(name: Str) -> Customer {
   _ = coordinator.send(Server.management.update(office, Edit.of(named(name), named(name))))
   _ = editor.send(saving(office, civil_service()))
   closure = coordinator.send(Server.closures.add(adha_holiday()))
-  _ = coordinator.send(Server.closures.update(closure, Edit.of(adha_holiday(), adha_holiday())))
+  _ = coordinator.send(Server.closures.update(closure, Edit.of(adha_holiday(), national_day())))
+  _ = coordinator.send(Server.closures.update(closure, Edit.of(national_day(), adha_holiday())))
   Customer {
     people: [editor],
     staff: [copy coordinator],

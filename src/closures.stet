@@ -1,10 +1,12 @@
 // The ministry's closures. Anyone can read them, and a coordinator keeps them.
 import calls { Edit, Seen }
 import server/backend { Staff, Tx }
-import ../share/calendar
+import ../share/calendar { Day }
 import ../share/ministry { Closure, Period, most_closures }
 import ../share/profile
+import ../share/schedule { YearOutcome }
 import ./hours
+import ./promises { are_open }
 import ./state { State }
 
 pub data Listed { key id: Text, closure: Closure }
@@ -25,6 +27,17 @@ export mutation add(_: Staff, edit db: State, edit tx: Tx, closure: Closure) -> 
       and is_as_typed(db, saved, closure)
       and (old db).closures.row(result) is none
       and changes_only(db, old db, result)
+  }
+
+  // It never adds a time when an office is open, however the announcements go.
+  claim every ids: List<Text> {
+    every day: Day {
+      every outcome: YearOutcome {
+        every minute: Int {
+          if are_open(db, ids, day, outcome, minute) { are_open(old db, ids, day, outcome, minute) }
+        }
+      }
+    }
   }
 
   if db.closures.size() >= most_closures {

@@ -1,13 +1,19 @@
 import calls { ExportCall }
 import server/scenarios { anonymous, kill, start }
+import ../share/adha { may }
 import ../share/ministry { adha_holiday, dated, national_day }
 import ../share/schedule { AdhaClosure }
 import ./account { signed_in }
+import ./adha_dates { with_adha }
 import ./hours { schedule_of }
 import ./main { at_once, go_to_ninth_of_january, play }
 import ./management { Removal, named }
-import ./openings { permits_and_help_desk, permits_hours }
+import ./offices { published }
+import ./openings {
+  adha_branches, all_its_times, help_desk_hours, permits_and_help_desk, permits_hours,
+}
 import ./people { invited }
+import ./visits { plan_for, times }
 
 with scenarios
 
@@ -109,7 +115,7 @@ test "a closure that has ended or doesn't fit is refused, with the reason" {
 
 test "a closure whose first dates have passed can be changed, except for its dates" {
   play(() => {
-    (_, desk) = permits_and_help_desk()
+    (permits, desk) = permits_and_help_desk()
     id = signed_in("coordinator").send(Server.closures.add(national_day()))
     scenarios.move_clock(265 * 24h)  // 1 October
     coordinator = signed_in("coordinator")
@@ -123,8 +129,9 @@ test "a closure whose first dates have passed can be changed, except for its dat
         and e.message.contains("has already ended")
     }
 
+    expect times("2029-09-23", [desk]) == (all_its_times, "")
     coordinator.send(removing_office(desk, "Help Desk"))
-    expect all_closures() == [national_day()]
+    expect all_closures() == [national_day()] and times("2029-09-23", [permits]) == ("", "")
   })
 }
 
@@ -165,5 +172,65 @@ test "an office that's removed as it's made exempt isn't left in the closure" {
     })
 
     expect statuses == [200, 200] and all_closures() == [adha_holiday()]
+  })
+}
+
+// ## What visitors are told
+
+test "the ministry's Adha closure adds to an office's own, unless that office is exempt" {
+  play(() => {
+    ((permits, desk), coordinator) = (permits_and_help_desk(), with_adha())
+    id = coordinator.send(Server.closures.add(adha_holiday(exempt_ids: [desk])))
+    expect times("2027-05-10", [permits]) == ("08:00-14:00", "")
+    expect times("2027-05-11", [permits]) == ("", "08:00-14:00")
+    expect adha_branches("2027-05-11", permits) == [("08:00-14:00", [may(17)])]
+    expect times("2027-05-19", [permits]) == ("", "")
+    expect plan_for("2027-05-19", [permits]).next_certain_day == may(23)
+    expect times("2027-05-16", [desk]) == (all_its_times, "")
+
+    _ = coordinator.send(changing(id, adha_holiday(exempt_ids: [permits, desk])))
+    for date in ["2027-05-13", "2027-05-20"] {
+      expect times(date, [permits]) == ("08:00-14:00", "")
+    }
+
+    expect adha_branches("2027-05-19", permits) == [("08:00-14:00", [may(16)])]
+    expect times("2027-05-17", [permits, desk]) == ("", "")
+    expect plan_for("2027-05-17", [permits, desk]).next_certain_day == may(20)
+
+    // An exemption lifts that closure alone.
+    _ = coordinator.send(Server.closures.add(adha_holiday(exempt_ids: [permits])))
+    expect times("2027-05-16", [desk]) == ("", "")
+  })
+}
+
+test "the ministry's Adha closure cuts the night after its last day" {
+  play(() => {
+    (_, desk) = permits_and_help_desk()
+    _ = with_adha().send(Server.closures.add(adha_holiday()))
+    expect times("2027-05-22", [desk]) == ("", "08:00-14:00 21:00-24:00")
+    expect adha_branches("2027-05-22", desk) == [("08:00-14:00 21:00-24:00", [may(16)])]
+    expect times("2027-05-23", [desk]) == ("08:00-14:00 21:00-24:00", "00:00-01:00")
+    expect adha_branches("2027-05-23", desk) == [("00:00-01:00", [may(16)])]
+  })
+}
+
+test "a yearly closure shuts every office in each year from its first, until it's removed" {
+  play(() => {
+    ((permits, desk), coordinator) = (permits_and_help_desk(), with_adha())
+    id = coordinator.send(Server.closures.add(national_day()))
+    later = published("Later", help_desk_hours())
+    for date in ["2027-09-23", "2029-09-23"] {
+      for office in [permits, desk, later] { expect times(date, [office]) == ("", "") }
+    }
+
+    expect times("2027-09-24", [desk]) == ("08:00-14:00 21:00-24:00", "")
+    expect times("2026-09-23", [desk]) == (all_its_times, "")
+
+    coordinator.send(removing(id))
+    for date in ["2027-09-23", "2027-09-24", "2029-09-23"] {
+      expect times(date, [desk]) == (all_its_times, "")
+    }
+
+    expect times("2027-09-23", [permits]) == ("08:00-14:00", "")
   })
 }

@@ -2,6 +2,7 @@
 import ../share/adha { Adha }
 import ../share/availability { Availability }
 import ../share/calendar { Day, HijriYear }
+import ../share/ministry { HoursInForce, Period }
 import ../share/ramadan { Outcome, Ramadan }
 import ../share/schedule { Schedule, YearOutcome }
 import ../share/spans { covers, minutes_in_day }
@@ -71,6 +72,38 @@ pub proof fn far_days_need_no_dates(
   }
 }
 
+// This is none until the office has published its hours.
+pub fn hours_in_force(db: State, id: Text) -> HoursInForce? {
+  claim every day: Day {
+    every outcome: YearOutcome {
+      every minute: Int {
+        every counts_eve: Bool {
+          (result is some(it) and it.is_open(day, outcome, minute, counts_eve))
+            == promises.is_open(db, id, day, outcome, minute, counts_eve)
+        }
+      }
+    }
+  }
+
+  hours = try db.hours.get(id)
+  HoursInForce { own: hours.schedule, closed: ministry_periods(db, id) }
+}
+
+fn ministry_periods(db: State, id: Text) -> List<Period> {
+  claim every day: Day {
+    every adha: Day {
+      result.any(it => it.closes(day, adha)) == promises.ministry_closes(db, id, day, adha)
+    }
+  }
+
+  var periods = List<Period>()
+  for row in db.closures.all() {
+    if row.value().applies_to(id) { periods.push(row.value().period) }
+  }
+
+  periods
+}
+
 pub fn together(db: State, office_ids: [Text], day: Day) -> Availability {
   claim promises.is_answer(db, office_ids, day, result)
 
@@ -122,7 +155,7 @@ pub fn together(db: State, office_ids: [Text], day: Day) -> Availability {
   }
 
   counts_eve = Day.of(day - 1) is some(eve) and not outcomes_for(db, eve).is_empty()
-  schedules = office_ids.map(id => db.hours.get(id)?.schedule)
+  schedules = office_ids.map(id => hours_in_force(db, id))
   prove every outcome: YearOutcome {
     every minute in 0..minutes_in_day {
       availability.all_open(schedules, day, outcome, minute, counts_eve)

@@ -37,12 +37,33 @@ pub spec fn promises_nothing(db: State, day: Day) -> Bool {
   db.ramadans.row(year) is none and calendar.may_affect(year, day)
 }
 
+// `adha` is the day of Eid al-Adha.
+pub spec fn ministry_closes(db: State, id: Text, day: Day, adha: Day) -> Bool {
+  any key: Text {
+    db.closures.row(key) is some(it) and not it.exempt_ids.has(id) and it.period.closes(day, adha)
+  }
+}
+
+// Whether the office is open by its saved hours, and the ministry has closed neither this day nor
+// the one on which that row opened.
+pub spec fn is_open(
+  db: State,
+  id: Text,
+  day: Day,
+  outcome: YearOutcome,
+  minute: Int,
+  counts_eve: Bool,
+) -> Bool {
+  has_eve = Day.of(day - 1) is some(eve) and not ministry_closes(db, id, eve, outcome.adha)
+  not ministry_closes(db, id, day, outcome.adha)
+    and db.hours.row(id) is some(hours)
+    and hours.schedule.is_open(day, outcome, minute, counts_eve and has_eve)
+}
+
 // This leaves out a row that opened on a day for which nothing is promised.
 pub spec fn are_open(db: State, ids: [Text], day: Day, outcome: YearOutcome, minute: Int) -> Bool {
   counts_eve = Day.of(day - 1) is some(eve) and not promises_nothing(db, eve)
-  not ids.is_empty() and every id in ids {
-    db.hours.row(id) is some(hours) and hours.schedule.is_open(day, outcome, minute, counts_eve)
-  }
+  not ids.is_empty() and every id in ids { is_open(db, id, day, outcome, minute, counts_eve) }
 }
 
 // Whether the offices are all open under some remaining date.
@@ -96,9 +117,7 @@ pub proof fn no_wasted_trip(
   require dates.is_possible(actual.ramadan) and (day - actual.ramadan.first).abs() <= 183
   require adha.is_possible(actual.adha) and (day - actual.adha).abs() <= 334
   claim every id in ids {
-    db.offices.row(id) is not none
-      and db.hours.row(id) is some(hours)
-      and hours.schedule.is_open(day, actual, minute, true)
+    db.offices.row(id) is not none and is_open(db, id, day, actual, minute, true)
   }
 }
 
@@ -122,9 +141,7 @@ pub proof fn no_time_is_withheld(
   require (day - dates.first.earliest).abs() <= 183 and (day - adha.possible.earliest).abs() <= 334
   require every actual: YearOutcome {
     if dates.is_possible(actual.ramadan) and adha.is_possible(actual.adha) {
-      every id in ids {
-        db.hours.row(id) is some(hours) and hours.schedule.is_open(day, actual, minute, true)
-      }
+      every id in ids { is_open(db, id, day, actual, minute, true) }
     }
   }
 
@@ -148,6 +165,14 @@ pub proof fn closed_all_day(db: State, ids: [Text], day: Day, outcome: YearOutco
         and from <= day <= through)
       and not (hours.schedule.adha?.days(outcome.adha) is some((from, through))
         and from <= day <= through)
+  }
+
+  claim every id in ids {
+    every key: Text {
+      if db.closures.row(key) is some(closure) and closure.applies_to(id) {
+        not closure.period.has(day, outcome.adha)
+      }
+    }
   }
 }
 

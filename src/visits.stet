@@ -216,8 +216,8 @@ fn office_day(db: State, id: Text, day: Day) -> OfficeDay {
   claim result.id == id and result.is_right(db, day)
 
   var regimes = List<Regime>()
-  if db.hours.get(id) is some(hours) {
-    possible = openings.outcomes_for(db, day).map(outcome => hours.schedule.regime(day, outcome))
+  if openings.hours_in_force(db, id) is some(hours) {
+    possible = openings.outcomes_for(db, day).map(outcome => hours.regime(day, outcome))
     regimes = Regime.all.filter(regime => possible.has(regime))
   }
 
