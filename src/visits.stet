@@ -11,6 +11,7 @@ import ../share/schedule { Regime, YearOutcome }
 import ../share/spans { covers, minutes_in_day }
 import ./openings
 import ./promises { depends, is_answer, is_certain, remains }
+import ./reasons { Shut }
 import ./state { State }
 
 // How many days ahead to look for another day with a certain time.
@@ -34,6 +35,7 @@ pub data Plan {
   together: Availability,
   chosen: List<OfficeDay>,
   others: List<OfficeDay>,
+  shut: List<Shut>,  // those of the chosen offices that a closure shuts, or may
   next_certain_day: Day?,
 }
 
@@ -87,6 +89,7 @@ export query plan(db: State, now: Now, date: Date?, office_ids: List<Text>) -> P
     together: openings.together(db, chosen, day),
     chosen: chosen.map(id => office_day(db, id, day)),
     others: others.map(id => office_day(db, id, day)),
+    shut: chosen.filter_map(id => reasons.shut(db, id, day)),
     next_certain_day: next_certain_day(db, chosen, day, now),
   }
 }

@@ -53,6 +53,12 @@
   "site/src/answer.Say.dhu_al_hijjah_day: {number} Dhu al-Hijjah": "{number} ذو الحجة",
   "site/src/answer.Say.no_adha: This day is near Eid al-Adha {year}, whose possible days haven't been entered yet. So we can't promise any time.": "هذا اليوم قريب من عيد الأضحى {year}، ولم تُدخل أيامه المحتملة بعد، فلا يمكننا تأكيد أي وقت.",
   "site/src/answer.Say.if_adha: If Eid al-Adha is on {days}": "إذا كان عيد الأضحى يوم {days}",
+  "site/src/answer.Say.closed_for: {office} is closed for {reasons}.": "{office}: مغلق بسبب {reasons}.",
+  "site/src/answer.Say.may_close_for: {office} may be closed for {reasons}.": "{office}: قد يكون مغلقًا بسبب {reasons}.",
+  "site/src/answer.Say.by_ministry: {reason} (a ministry closure)": "{reason} (من إغلاقات الوزارة)",
+  "site/src/answer.Say.by_ministry_for_adha: {reason} (the ministry's Eid al-Adha closure)": "{reason} (إغلاق الوزارة لعيد الأضحى)",
+  "site/src/answer.Say.of_eve: {reason}, which cancels its hours after midnight": "{reason}، إذ يُلغى دوامه بعد منتصف الليل",
+  "site/src/answer.Say.possibly: possibly {reason}": "ربما {reason}",
   "site/src/dates_form.Say.left_out: A month of {days} days from {first} would end on {last}, which these dates leave out. Unless that can't happen, include it.": "إذا بدأ الشهر يوم {first} وكان {days} يومًا فسينتهي يوم {last}، وهو ليس ضمن هذه التواريخ. أضفه ما لم يكن مستحيلًا.",
   "site/src/hours_screen.Say.title: Hours of {office}": "أوقات دوام {office}",
   "site/src/ramadan_screen.Say.title: Ramadan {year}": "رمضان {year}",
@@ -367,6 +373,7 @@
   "text: The ministry can have up to 100 closures. Remove one that has ended.": "للوزارة 100 إغلاق على الأكثر. احذف إغلاقًا قد انتهى.",
   "text: That closure has been removed.": "حُذف هذا الإغلاق.",
   "text: Enter a reason.": "أدخل السبب.",
+  "text: a holiday": "إجازة",
   "text: No matches": "لا نتائج",
   "text: Editing": "جارٍ التحرير",
   "text: Removed": "أُزيل",

@@ -3,6 +3,7 @@
 .verdict { display: grid; gap: .5rem; align-content: start; max-width: none; padding: 1rem; border: 1px solid var(--border); border-radius: var(--radius); background: var(--muted) }
 .verdict h3 { display: flex; align-items: center; gap: .5rem; margin: 0; font-size: 1rem }
 .verdict p { color: var(--muted-foreground) }
+#shut { margin: 0; padding-inline-start: 1.25rem }
 
 .certain { border-color: var(--success-mark); background: var(--success-soft) }
 .certain h3 { color: var(--success) }

@@ -6,27 +6,35 @@ import messages { translate }
 import widgets/toasts
 import ../../share/calendar { Day }
 import ../../share/conditions { Condition }
+import ../../share/profile
 import ../../share/ramadan { End, Outcome }
 import ../../share/spans { Span }
+import ../../src/reasons { Cause, Shut }
 import ../../src/visits { Plan }
 import ./announcement
 import ./clock
 import ./words { day_text, either_day_text }
 
-table Say                              | text: Literal? {
-  ramadan_day(number: Int)             | `{number} Ramadan`
-  shawwal_day(number: Int)             | `{number} Shawwal`
-  dhu_al_hijjah_day(number: Int)       | `{number} Dhu al-Hijjah`
-  all_open(count: Int)                 | `{count, plural, one {The office is open} =2 {Both offices are open} other {All # offices are open}} at these times, whatever is announced.`
-  no_hours(offices: Text)              | `We have no hours for {offices}, so we can't promise any time.`
-  not_covered(first: Text, last: Text) | `This day is outside the years that we cover, so we can't promise any time. They are the Hijri years 1400 to 1600, from {first} to {last}.`
-  no_adha(year: Int)                   | `This day is near Eid al-Adha {year}, whose possible days haven't been entered yet. So we can't promise any time.`
-  if_begins(days: Text)                | `If Ramadan begins on {days}`
-  if_eid(days: Text)                   | `If Eid al-Fitr is on {days}`
-  if_adha(days: Text)                  | `If Eid al-Adha is on {days}`
-  if_runs(months: Text)                | `If Ramadan runs {months}`
-  runs(first: Text, last: Text)        | `from {first} to {last}`
-  next_day(day: Text)                  | `Next day with a certain time: {day}`
+table Say                                    | text: Literal? {
+  ramadan_day(number: Int)                   | `{number} Ramadan`
+  shawwal_day(number: Int)                   | `{number} Shawwal`
+  dhu_al_hijjah_day(number: Int)             | `{number} Dhu al-Hijjah`
+  all_open(count: Int)                       | `{count, plural, one {The office is open} =2 {Both offices are open} other {All # offices are open}} at these times, whatever is announced.`
+  no_hours(offices: Text)                    | `We have no hours for {offices}, so we can't promise any time.`
+  not_covered(first: Text, last: Text)       | `This day is outside the years that we cover, so we can't promise any time. They are the Hijri years 1400 to 1600, from {first} to {last}.`
+  no_adha(year: Int)                         | `This day is near Eid al-Adha {year}, whose possible days haven't been entered yet. So we can't promise any time.`
+  closed_for(office: Text, reasons: Text)    | `{office} is closed for {reasons}.`
+  may_close_for(office: Text, reasons: Text) | `{office} may be closed for {reasons}.`
+  by_ministry(reason: Text)                  | `{reason} (a ministry closure)`
+  by_ministry_for_adha(reason: Text)         | `{reason} (the ministry's Eid al-Adha closure)`
+  of_eve(reason: Text)                       | `{reason}, which cancels its hours after midnight`
+  possibly(reason: Text)                     | `possibly {reason}`
+  if_begins(days: Text)                      | `If Ramadan begins on {days}`
+  if_eid(days: Text)                         | `If Eid al-Fitr is on {days}`
+  if_adha(days: Text)                        | `If Eid al-Adha is on {days}`
+  if_runs(months: Text)                      | `If Ramadan runs {months}`
+  runs(first: Text, last: Text)              | `from {first} to {last}`
+  next_day(day: Text)                        | `Next day with a certain time: {day}`
 }
 
 Say is translated
@@ -47,6 +55,7 @@ pub view Answer(plan: Plan, on.pick: Day) {
     }
     if obstacle(plan) is some(reason) {
       <p class="verdict" id="obstacle">{reason}</p>
+      <ShutOffices offices={plan.shut}/>
     } else {
       <div class="verdicts">
         <CertainTimes plan={plan}/>
@@ -121,6 +130,7 @@ view CertainTimes(plan: Plan) {
     } else {
       <h3><Icon name={icons.circle_slash}/>{translate("No certain time")}</h3>
       <p>{why_nothing_is_certain(plan)}</p>
+      <ShutOffices offices={plan.shut}/>
     }
   </div>
 }
@@ -132,6 +142,42 @@ fn why_nothing_is_certain(plan: Plan) -> Text {
 
   if plan.chosen.size == 1 { return translate("The office is closed on this day.") }
   translate("These offices aren't all open at any one time on this day.")
+}
+
+view ShutOffices(offices: [Shut]) {
+  if not offices.is_empty() {
+    <ul id="shut">
+      for office in offices { <li>{shut_text(office)}</li> }
+    </ul>
+  }
+}
+
+fn shut_text(office: Shut) -> Text {
+  has_sure_reason = office.reasons.any(it => it.is_sure)
+  var texts = List<Text>()
+  for reason in office.reasons.sorted_by(it => not it.is_sure) {
+    var text = cause_text(reason.cause)
+    if reason.is_of_eve { text = say(:of_eve(text)) }
+    if has_sure_reason and not reason.is_sure { text = say(:possibly(text)) }
+    if not texts.has(text) { texts.push(text) }
+  }
+
+  (name, reasons) = (words.local(office.name), locale.list(texts))
+  say(if office.is_sure { :closed_for(name, reasons) } else { :may_close_for(name, reasons) })
+}
+
+fn cause_text(cause: Cause) -> Text {
+  match cause {
+    :eid(_) => translate("Eid al-Fitr")
+    :adha(_) => translate("Eid al-Adha")
+    :holiday(it) => if profile.shows_nothing(it.reason) {
+      translate("a holiday")
+    } else {
+      it.reason
+    }
+    :ministry(reason, :dates(_)) => say(:by_ministry(reason))
+    :ministry(reason, :adha(_)) => say(:by_ministry_for_adha(reason))
+  }
 }
 
 view DependentTimes(plan: Plan) {
