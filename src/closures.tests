@@ -1,8 +1,9 @@
 import calls { ExportCall }
-import server/scenarios { anonymous, kill, start }
+import test_tabs { css, open_tab }
+import server/scenarios { anonymous, kill, start, wait }
 import ../share/adha { may }
 import ../share/ministry { adha_holiday, dated, national_day }
-import ../share/schedule { AdhaClosure }
+import ../share/schedule { AdhaClosure, Schedule }
 import ./account { signed_in }
 import ./adha_dates { with_adha }
 import ./hours { schedule_of }
@@ -232,5 +233,47 @@ test "a yearly closure shuts every office in each year from its first, until it'
     }
 
     expect times("2027-09-23", [permits]) == ("08:00-14:00", "")
+  })
+}
+
+// ## Through the page
+
+const adha_row: List<Text> = ["5 to 15 Dhu al-Hijjah, every Eid al-Adha", "Holiday"]
+const national_row: List<Text> = ["Sep 23, every year from 2027", "National Day"]
+
+test "an office's page lists the ministry's closures that are still to close it" with test_tabs {
+  play(() => {
+    ((permits, desk), coordinator) = (permits_and_help_desk(), signed_in("coordinator"))
+    archive = coordinator.send(Server.management.add(named("Archive")))
+    expect not open_tab("/offices/{desk}").is_visible("The ministry's closures")
+    storm = Closure { reason: "Storm", period: dated("2027-01-10", "2027-01-11") }
+    for closure in [adha_holiday(exempt_ids: [desk]), national_day(), storm] {
+      _ = coordinator.send(Server.closures.add(closure))
+    }
+
+    (tab, rows) = (open_tab("/offices/{desk}"), css("#ministry li span, #ministry li small"))
+    expect tab.texts(css("#ministry h2")) == ["The ministry's closures"]
+    expect tab.texts(rows) == national_row + ["Jan 10, 2027 – Jan 11, 2027", "Storm"]
+    tab.close()
+
+    wait(3 * 24h)
+    for id in [permits, archive] {
+      expect open_tab("/offices/{id}").texts(rows) == adha_row + national_row
+    }
+  })
+}
+
+test "an editor sees a new closure beside their open form, and can still save" with test_tabs {
+  play(() => {
+    (permits, _) = permits_and_help_desk()
+    tab = signed_in("permits").open_tab("/offices/{permits}/hours")
+    tab.type("Through this day of Dhu al-Hijjah", "13")
+    _ = signed_in("coordinator").send(Server.closures.add(national_day()))
+    wait(15s)
+    expect tab.texts(css("#ministry li span, #ministry li small")) == national_row
+    expect tab.count(css("#ministry input, #ministry button")) == 0
+    tab.click("Save the hours")
+    expect schedule_of(permits)
+      == Schedule { ..permits_hours(), adha: AdhaClosure { from_day: 9, through_day: 13 } }
   })
 }

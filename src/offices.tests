@@ -70,7 +70,7 @@ test "an office's page groups its days, and lists the closures that are still to
     expect tab.texts(css("#ordinary dd"))
       == ["8:00 AM – 2:00 PM", "8:00 AM – 12:00 PM", "Closed", "9:00 AM – 11:00 AM"]
     expect tab.texts(css("#ramadan dt, #ramadan dd")) == ["Sun – Sat", "Closed"]
-    expect tab.texts(css("#eid p")) == ["Open through Eid al-Fitr"]
+    expect tab.texts(css("#eid p")) == ["None of its own"]
     expect tab.texts(css("#holidays span")) == ["Feb 28, 2027 – Mar 1, 2027", "Sep 23, 2027"]
   })
 }

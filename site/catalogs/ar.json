@@ -96,6 +96,8 @@
   "site/src/adha_screen.Say.not_entered: The possible days haven't been entered yet. By calculation, Eid al-Adha is around {day}.": "لم تُدخل الأيام المحتملة بعد. يقع عيد الأضحى حسابيًا في حدود {day}.",
   "site/src/adha_screen.Say.entered: Possible days entered: {days}.": "أُدخلت الأيام المحتملة: {days}.",
   "site/src/adha_screen.Say.confirmed: Eid al-Adha confirmed: {day}.": "اعتُمد عيد الأضحى: {day}.",
+  "site/src/closure_list.Say.yearly: {days}, every year from {year}": "{days}، كل عام ابتداءً من {year}",
+  "site/src/closure_list.Say.around_adha: {days}, every Eid al-Adha": "{days}، في كل عيد أضحى",
   "document: Office Hours for Ramadan": "أوقات الدوام في رمضان",
   "text: This isn't valid.": "هذه القيمة غير صالحة.",
   "text: Enter a whole number.": "أدخل عددًا صحيحًا.",
@@ -343,7 +345,6 @@
   "text: All together": "كلها معًا",
   "text: Offices on this day": "المكاتب في هذا اليوم",
   "text: Other offices": "مكاتب أخرى",
-  "text: Open through Eid al-Fitr": "مفتوح في عيد الفطر",
   "text: Closed": "مغلق",
   "text: No longer listed": "لم يعد في الدليل",
   "text: midnight": "منتصف الليل",
@@ -374,6 +375,8 @@
   "text: That closure has been removed.": "حُذف هذا الإغلاق.",
   "text: Enter a reason.": "أدخل السبب.",
   "text: a holiday": "إجازة",
+  "text: The ministry's closures": "إغلاقات الوزارة",
+  "text: These close the office too. Only a coordinator can change them.": "يُغلق المكتب فيها أيضًا، ولا يعدّلها إلا المنسق.",
   "text: No matches": "لا نتائج",
   "text: Editing": "جارٍ التحرير",
   "text: Removed": "أُزيل",

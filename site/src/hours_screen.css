@@ -1,4 +1,6 @@
-.hours-form { max-width: 52rem }
+.beside { display: flex; flex-wrap: wrap; align-items: start; gap: 1.5rem }
+.beside > :global(section) { flex: 1 1 14rem; min-width: 0 }
+.hours-form { flex: 9 1 40rem; min-width: 0; max-width: 52rem }
 #holidays .form-row > :global(div:first-child) { flex: 1 1 14rem }
 .form-row { display: flex; flex-wrap: wrap; align-items: start; gap: .75rem }
 .form-row > button { margin-top: 1.6rem }

@@ -10,8 +10,10 @@ import ../../share/schedule {
   AdhaClosure, AdhaEnd, AdhaStart, EidClosure, Holiday, Schedule, Shift,
 }
 import ../../src/account
+import ../../src/closures
 import ../../src/hours
 import ../../src/offices
+import ./closure_list { MinistryClosures }
 import ./layout { Field, Shell }
 import ./sign_in { SignInForm }
 import ./timetable
@@ -25,6 +27,7 @@ Say is translated
 
 view HoursScreen(id: Text) at "/offices/{id}/hours" in Shell {
   live office = await Server.offices.one(id)
+  live ministry = await Server.closures.list()
   live me = await Server.account.me()
   live title = say(:title(local(@office.profile.name)))
 
@@ -38,7 +41,10 @@ view HoursScreen(id: Text) at "/offices/{id}/hours" in Shell {
     </hgroup>
     // The form stays while a session has ended, so that what was typed isn't lost.
     if @office.may_edit_hours or Server.session_ended {
-      <HoursForm id={id} saved={@office.schedule}/>
+      <div class="beside">
+        <HoursForm id={id} saved={@office.schedule}/>
+        <MinistryClosures office_id={id} all={@ministry}/>
+      </div>
     } else {
       <p class="alert warning">{translate("Only this office's editors can change its hours.")}</p>
     }

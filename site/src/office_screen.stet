@@ -6,9 +6,11 @@ import ../../share/ramadan { Ramadan }
 import ../../share/schedule { Holiday, Schedule }
 import ../../src/account
 import ../../src/adha_dates
+import ../../src/closures
 import ../../src/dates
 import ../../src/offices
 import ./clock
+import ./closure_list { MinistryClosures }
 import ./layout { Shell }
 import ./office_management { Management }
 import ./timetable { ClosureDates, Week }
@@ -24,6 +26,7 @@ view OfficeScreen(id: Text) at "/offices/{id}" in Shell {
   live office = await Server.offices.one(id)
   live year = await Server.dates.of_year(none)
   live adha_year = await Server.adha_dates.of_year(none)
+  live ministry = await Server.closures.list()
   live me = await Server.account.me()
 
   <title>{local(@office.profile.name)}</title>
@@ -51,6 +54,7 @@ view OfficeScreen(id: Text) at "/offices/{id}" in Shell {
   if @office.saved_at is some(at) {
     <p class="muted">{say(:saved_at(words.moment_text(at)))}</p>
   }
+  <MinistryClosures office_id={id} all={@ministry}/>
   if @me?.is_coordinator == true { <Management id={id} profile={@office.profile}/> }
 }
 

@@ -63,8 +63,9 @@ pub view Week(shifts: [Shift], lists_closed_days: Bool = true) {
   </dl>
 }
 
+// An office with none isn't said to be open, since the ministry may close it.
 pub fn closure_text(closure: EidClosure?) -> Text {
-  some(closed) = closure else return translate("Open through Eid al-Fitr")
+  some(closed) = closure else return translate("None of its own")
   match closed.from_ramadan_day {
     some(from) => say(:from_ramadan(from, closed.through_shawwal_day))
     none => say(:from_eid(closed.through_shawwal_day))
