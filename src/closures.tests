@@ -1,6 +1,6 @@
 import calls { ExportCall }
-import test_tabs { css, open_tab }
-import server/scenarios { anonymous, kill, start, wait }
+import test_tabs { css, open_tab, role }
+import server/scenarios { anonymous, becomes_true, kill, start, wait }
 import ../share/adha { may }
 import ../share/ministry { adha_holiday, dated, national_day }
 import ../share/schedule { AdhaClosure, Schedule }
@@ -275,5 +275,84 @@ test "an editor sees a new closure beside their open form, and can still save" w
     tab.click("Save the hours")
     expect schedule_of(permits)
       == Schedule { ..permits_hours(), adha: AdhaClosure { from_day: 9, through_day: 13 } }
+  })
+}
+
+test "a coordinator keeps the closures, and a visitor's open list follows" with test_tabs {
+  play(() => {
+    (permits, desk) = permits_and_help_desk()
+    (tab, visitor) = (signed_in("coordinator").open_tab("/offices/closures"), open_tab("/offices"))
+    visitor.click("The ministry's closures")
+    expect visitor.is_visible("The ministry has no closures yet.")
+    tab.click("Add a closure")
+    tab.type("Reason", "National Day")
+    tab.type("When", "dates")
+    tab.type("From", "2027-09-23")
+    tab.type("Through", "2027-09-23")
+    tab.click("Repeat these dates every year")
+    tab.click("Add")
+
+    tab.click("Add a closure")
+    tab.type("Reason", "Holiday")
+    tab.type("When", "adha")
+    tab.type("Exempt offices", "Help")
+    tab.click(role(:option, "Help Desk"))
+    tab.click("Add")
+    expect all_closures() == [national_day(), adha_holiday(exempt_ids: [desk])]
+    expect becomes_true(15s, () => visitor.count(css(".closures li")) == 2)
+    expect visitor.texts(css(".closures b, .closures span, .closures small"))
+      == national_row.reversed() + adha_row.reversed() + ["Exempt: Help Desk"]
+    expect visitor.count(css("main button")) == 0
+
+    tab.click("Change Holiday")
+    tab.click("Remove: Help Desk")
+    tab.type("Exempt offices", "Perm")
+    tab.click(role(:option, "Permits"))
+    tab.click("Save")
+    tab.click("Remove National Day")
+    tab.click("Remove it")
+    expect all_closures() == [adha_holiday(exempt_ids: [permits])]
+  })
+}
+
+test "a mistake in a closure is explained in its form, and nothing is saved" with test_tabs {
+  play(() => {
+    tab = signed_in("coordinator").open_tab("/offices/closures")
+    tab.click("Add a closure")
+    tab.type("When", "dates")
+    tab.click("Repeat these dates every year")
+    for (reason, from, through, mistake) in [
+      ("", "2027-09-23", "2027-09-23", "Enter a reason."),
+      ("Leap", "2028-02-29", "2028-02-29", "can't begin or end on 29 February"),
+      ("New Year", "2027-12-31", "2028-01-01", "has to lie within one year"),
+      ("Hijri", "1448-12-09", "1448-12-13", "from 1448-12-09 to 1448-12-13 has already ended"),
+    ] {
+      tab.type("Reason", reason)
+      tab.type("From", from)
+      tab.type("Through", through)
+      tab.click("Add")
+      expect tab.has_text(css("dialog"), mistake)
+    }
+
+    tab.type("When", "adha")
+    tab.type("Through this day of Dhu al-Hijjah", "21")
+    tab.click("Add")
+    expect tab.has_text(css("dialog"), "from 10 to 20") and listed().is_empty()
+  })
+}
+
+test "a closure can be saved after an office that its form names has been removed" with test_tabs {
+  play(() => {
+    ((permits, desk), coordinator) = (permits_and_help_desk(), signed_in("coordinator"))
+    _ = coordinator.send(Server.closures.add(adha_holiday(exempt_ids: [permits])))
+    tab = coordinator.open_tab("/offices/closures")
+    tab.click("Change Holiday")
+    tab.type("Exempt offices", "Help")
+    tab.click(role(:option, "Help Desk"))
+    tab.type("Reason", "Eid")
+    coordinator.send(removing_office(desk, "Help Desk"))
+    wait(15s)
+    tab.click("Save")
+    expect all_closures() == [Closure { ..adha_holiday(exempt_ids: [permits]), reason: "Eid" }]
   })
 }

@@ -1,8 +1,10 @@
 import test_tabs { BrowserTab, css }
 import server/scenarios { anonymous }
+import ../share/ministry { Closure, adha_holiday, national_day }
 import ../share/schedule { AdhaClosure, night_desk }
 import ./account { signed_in }
 import ./adha_dates { entering_adha, with_adha }
+import ./closures
 import ./dates { with_dates }
 import ./main { play }
 import ./management { named }
@@ -69,18 +71,26 @@ test "every screen fits a phone, in both languages" with scenarios, test_tabs {
     coordinator = with_dates()
     _ = coordinator.send(entering_adha(14, 20))
     coordinator.send(Server.sample.load())
+    for closure in [national_day(), adha_holiday()] {
+      _ = coordinator.send(Server.closures.add(closure))
+    }
+
     id = coordinator.send(Server.offices.list())[0].id
     tab = coordinator.open_tab("/")
     tab.resize(360, 800)
     for language in ["en", "ar"] {
-      tab.visit("/?date=2027-02-08&offices={id}&lang={language}")
-      expect not tab.overflows_horizontally(css("html"))
+      for date in ["2027-02-08", "2027-05-20"] {
+        tab.visit("/?date={date}&offices={id}&lang={language}")
+        expect not tab.overflows_horizontally(css("html"))
+      }
+
       for path in [
         "/offices",
         "/offices/{id}",
         "/offices/{id}/hours",
         "/ramadan",
         "/adha",
+        "/offices/closures",
         "/people",
       ] {
         tab.visit("{path}?lang={language}")
@@ -135,14 +145,23 @@ test "the longest unbroken names wrap on every screen of a phone, in both langua
     first.send(Server.management.add_editor(open, user_id))
     holidays = [holiday(1, long, "2027-09-23", "2027-09-23")]
     _ = user.send(saving(open, Schedule { ..night_desk(), holidays }))
+    closure = Closure { ..national_day(), reason: long, exempt_ids: [silent] }
+    _ = first.send(Server.closures.add(closure))
 
     tab = user.open_tab("/?lang={language}")
     tab.resize(360, 800)
     tab.type(css("#offices"), "W")
     expect tab.count(css("[role=option]")) == 1 and not overflows(tab)
     for path in [
-      "/?offices={open},{silent}", "/?offices={open}", "/offices", "/offices/{open}/hours",
-      "/people", "/account", "/offices/{open}",
+      "/?offices={open},{silent}",
+      "/?offices={open}",
+      "/offices",
+      "/offices/{open}/hours",
+      "/?offices={open}&date=2027-09-23",
+      "/offices/closures",
+      "/people",
+      "/account",
+      "/offices/{open}",
     ] {
       tab.visit(path)
       expect (path, overflows(tab)) == (path, false)
@@ -150,6 +169,9 @@ test "the longest unbroken names wrap on every screen of a phone, in both langua
 
     if role is :coordinator {
       tab.click(css("button.danger"))
+      expect tab.count(css("dialog")) == 1 and not overflows(tab)
+      tab.visit("/offices/closures")
+      tab.click(css(".closures button:first-of-type"))
       expect tab.count(css("dialog")) == 1 and not overflows(tab)
     }
   })
@@ -161,7 +183,8 @@ test "clicking and typing at random breaks no screen" with scenarios, test_tabs 
     coordinator = with_dates()
     coordinator.send(Server.sample.load())
     id = coordinator.send(Server.offices.list())[0].id
-    coordinator.open_tab(each("/?offices={id}", "/ramadan", "/offices/{id}/hours"))
-      .run_random_steps(40)
+    coordinator.open_tab(
+      each("/?offices={id}", "/ramadan", "/offices/{id}/hours", "/adha", "/offices/closures")
+    ).run_random_steps(40)
   })
 }

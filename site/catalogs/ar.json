@@ -98,6 +98,10 @@
   "site/src/adha_screen.Say.confirmed: Eid al-Adha confirmed: {day}.": "اعتُمد عيد الأضحى: {day}.",
   "site/src/closure_list.Say.yearly: {days}, every year from {year}": "{days}، كل عام ابتداءً من {year}",
   "site/src/closure_list.Say.around_adha: {days}, every Eid al-Adha": "{days}، في كل عيد أضحى",
+  "site/src/closures_screen.Say.exempt: Exempt: {offices}": "يُستثنى: {offices}",
+  "site/src/closures_screen.Say.change: Change {reason}": "تعديل {reason}",
+  "site/src/closures_screen.Say.remove: Remove {reason}": "إزالة {reason}",
+  "site/src/closures_screen.Say.ask_to_remove: Remove {reason} from the ministry's closures?": "هل تريد حذف {reason} من إغلاقات الوزارة؟",
   "document: Office Hours for Ramadan": "أوقات الدوام في رمضان",
   "text: This isn't valid.": "هذه القيمة غير صالحة.",
   "text: Enter a whole number.": "أدخل عددًا صحيحًا.",
@@ -226,7 +230,7 @@
   "text: Ramadan hours": "دوام رمضان",
   "text: Eid al-Fitr closure": "إجازة عيد الفطر",
   "text: Offices": "المكاتب",
-  "text: Each office keeps its own hours. All times are Riyadh's.": "يحدّث كل مكتب أوقات دوامه. جميع الأوقات بتوقيت الرياض.",
+  "text: Each office keeps its own hours, and the ministry's closures apply as well. All times are Riyadh's.": "يحدّث كل مكتب أوقات دوامه، وتسري معها إغلاقات الوزارة. جميع الأوقات بتوقيت الرياض.",
   "text: Add an office": "إضافة مكتب",
   "text: Load a sample ministry": "تحميل وزارة تجريبية",
   "text: Load a sample ministry?": "هل تريد تحميل وزارة تجريبية؟",
@@ -377,6 +381,17 @@
   "text: a holiday": "إجازة",
   "text: The ministry's closures": "إغلاقات الوزارة",
   "text: These close the office too. Only a coordinator can change them.": "يُغلق المكتب فيها أيضًا، ولا يعدّلها إلا المنسق.",
+  "text: Each closes every office, except any that it names as exempt.": "يشمل كل إغلاق جميع المكاتب، إلا ما استُثني منه.",
+  "text: The ministry has no closures yet.": "لا إغلاقات للوزارة بعد.",
+  "text: Visitors will be promised the offices' own hours on its days.": "ستُؤكَّد للمراجعين في أيامه أوقات دوام المكاتب نفسها.",
+  "text: Change": "تعديل",
+  "text: Change a closure": "تعديل إغلاق",
+  "text: When": "الموعد",
+  "text: On Gregorian dates": "في تواريخ ميلادية",
+  "text: Around Eid al-Adha": "في أيام عيد الأضحى",
+  "text: Repeat these dates every year": "تتكرر هذه التواريخ كل عام",
+  "text: Exempt offices": "المكاتب المستثناة",
+  "text: Choose a kind of closure": "اختر نوع الإغلاق",
   "text: No matches": "لا نتائج",
   "text: Editing": "جارٍ التحرير",
   "text: Removed": "أُزيل",

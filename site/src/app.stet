@@ -5,6 +5,7 @@ import site
 import ./layout { Shell }
 import ./account_screen
 import ./adha_screen
+import ./closures_screen
 import ./directory_screen
 import ./hours_screen
 import ./office_screen

@@ -38,8 +38,16 @@ view DirectoryScreen() at "/offices" in Shell {
   <header>
     <hgroup>
       <h1>{translate("Offices")}</h1>
-      <p>{translate("Each office keeps its own hours. All times are Riyadh's.")}</p>
+      <p>
+        {translate(
+          "Each office keeps its own hours, and the ministry's closures apply as well. All times are Riyadh's."
+        )}
+      </p>
     </hgroup>
+    <a class="button" href="/offices/closures">
+      <Icon name={icons.calendar_x}/>
+      {translate("The ministry's closures")}
+    </a>
     if @me?.is_coordinator == true {
       <button class="primary" on.click={@is_adding = true}>
         <Icon name={icons.plus}/>
