@@ -3,22 +3,32 @@
 import calls { Edit, Seen }
 import time { Date }
 import server/scenarios { TestClient, anonymous, kill, start }
+import ../share/adha { Adha }
 import ../share/calendar { Weekday, on }
+import ../share/ministry { Dates, Period }
 import ../share/profile { Bilingual, Profile }
 import ../share/ramadan { Confirmed, End, Outcome, Ramadan, Range }
-import ../share/schedule { EidClosure, Holiday, Regime, Schedule, Shift, at }
+import ../share/schedule {
+  AdhaClosure, EidClosure, Holiday, Regime, Schedule, Shift, YearOutcome, at,
+}
 import ../share/spans { Span }
 import ./account { signed_in }
+import ./adha_dates { confirming_adha, entering_adha, taking_adha_back, this_adha }
+import ./closures { changing, listed, removing }
 import ./dates { PossibleDates, entering, taking_back, this_year }
 import ./hours { saving }
 import ./main { play }
 import ./management { named }
 import ./people { id_of, invited }
-import ./state { Event, Hours, Office, State }
+import ./reasons { Cause }
+import ./state { AdhaEvent, Event, Hours, Office, State }
 import ./visits { Plan }
 
 // Days are counted from Monday 8 February 2027, which is the calculated 1 Ramadan 1448.
 type Offset = Int where -8 <= it <= 52
+
+// The calculated Eid al-Adha is day 98, which is 17 May.
+type AdhaOffset = Int where 83 <= it <= 115
 
 fn day_at(offset: Int) -> calendar.Day { calendar.Day(on("2027-02-08") + offset) }
 fn date_at(offset: Int) -> Date { calendar.date_of(day_at(offset)) }
@@ -32,7 +42,13 @@ data Opening { before: Before, after: After }
 data Closure { from: Offset, through: Offset }
 
 // Each week begins on Sunday.
-data Sketch { ordinary: [Opening; 7], ramadan: [Opening; 7], eid: EidClosure?, closure: Closure? }
+data Sketch {
+  ordinary: [Opening; 7],
+  ramadan: [Opening; 7],
+  eid: EidClosure?,
+  adha: AdhaClosure?,
+  closure: Closure?,
+}
 
 fn Sketch.schedule(self) -> Schedule {
   var holidays = List<Holiday>()
@@ -45,7 +61,13 @@ fn Sketch.schedule(self) -> Schedule {
     })
   }
 
-  Schedule { ordinary: shifts(@ordinary, 0), ramadan: shifts(@ramadan, 7), eid: @eid, holidays }
+  Schedule {
+    ordinary: shifts(@ordinary, 0),
+    ramadan: shifts(@ramadan, 7),
+    eid: @eid,
+    holidays,
+    adha: @adha,
+  }
 }
 
 fn shifts(week: [Opening], first_id: Int) -> List<Shift> {
@@ -74,9 +96,11 @@ data Month { first: Int, length: Int }
 fn Month.last(self) -> Int { @first + @length - 1 }
 fn Month.outcome(self) -> Outcome { Outcome { first: day_at(@first), last: day_at(@last()) } }
 
+// One way for both to turn out.
+data Year { month: Month, adha: Int }
+
 // This writes out Ramadan and the Eid closure a day at a time, and looks the day up.
-fn Sketch.regime(self, month: Month, day: Int) -> Regime {
-  if @closure is some(it) and it.from <= day <= it.through { return :holiday }
+fn Sketch.season(self, month: Month, day: Int) -> Regime {
   var days = List<Regime>()
   for number in 1..=month.length {
     is_closed = @eid?.from_ramadan_day is some(from) and number >= from
@@ -87,20 +111,133 @@ fn Sketch.regime(self, month: Month, day: Int) -> Regime {
   days.get(day - month.first) else :ordinary
 }
 
-fn Sketch.is_open(self, month: Month, day: Int, hour: Int) -> Bool {
-  if @regime(month, day) is :eid | :holiday { return false }
-  for opened in day - 1..=day {
-    weekday = (opened + 1).floor_mod(7)
-    (from, until) = match @regime(month, opened) {
-      :ordinary => row(@ordinary, weekday)
-      :ramadan => row(@ramadan, weekday)
-      :eid | :adha | :holiday => continue
+// This counts through Dhu al-Hijjah from its first day, which is nine before the Eid.
+fn is_in(closure: AdhaClosure, year: Year, day: Int) -> Bool {
+  for number in 1..=29 {
+    if year.adha - 9 + (number - 1) == day {
+      return closure.from_day <= number <= closure.through_day
     }
-
-    if opened * 24 + from <= day * 24 + hour < opened * 24 + until { return true }
   }
 
   false
+}
+
+// ## The ministry's closures
+
+// Dates are those of some days in 2027, moved by this many years.
+type YearsLater = Int where -1 <= it <= 1
+type Length = Int where 1 <= it <= 9
+type Start = near_ramadan(Offset) | near_adha(AdhaOffset)
+data Days { start: Start, length: Length, years_later: YearsLater, is_yearly: Bool }
+type When = days(Days) | adha(AdhaClosure)
+
+// `exempt` has an answer for each office, in order.
+data Order { when: When, exempt: [Bool; 4] }
+
+fn Days.first(self) -> Int {
+  match @start {
+    :near_ramadan(day) => day
+    :near_adha(day) => day
+  }
+}
+
+fn Days.last(self) -> Int { @first() + @length - 1 }
+
+fn When.period(self) -> Period {
+  match self {
+    :adha(closure) => :adha(closure)
+    :days(it) => {
+      year = 2027 + it.years_later
+      (from, through) = (Date { ..date_at(it.first()), year }, Date { ..date_at(it.last()), year })
+      :dates(Dates { from, through, is_yearly: it.is_yearly })
+    }
+  }
+}
+
+fn When.has(self, year: Year, day: Int) -> Bool {
+  match self {
+    :adha(closure) => is_in(closure, year, day)
+    :days(it) => {
+      is_in_2027 = it.years_later == 0 or (it.is_yearly and it.years_later < 0)
+      is_in_2027 and it.first() <= day <= it.last()
+    }
+  }
+}
+
+fn Order.closure(self, ids: [Text]) -> ministry.Closure {
+  var exempt_ids = List<Text>()
+  for i, id in ids {
+    if @exempt[i] { exempt_ids.push(id) }
+  }
+
+  ministry.Closure { reason: "By order", period: @when.period(), exempt_ids }
+}
+
+// An office with its hours, if it has any, and the ministry's closures from which it isn't exempt.
+data Door { sketch: Sketch?, ordered: List<When> }
+
+fn doors(sketches: [Sketch?], orders: [Order]) -> List<Door> {
+  List.filled_by(sketches.size, i => Door {
+    sketch: sketches[i],
+    ordered: orders.filter(order => not order.exempt[i]).map(order => order.when),
+  })
+}
+
+// Each closure that covers the day, with the chart's label for it.
+fn Door.closures(self, year: Year, day: Int) -> List<(Text, Regime)> {
+  var found = List<(Text, Regime)>()
+  if @sketch is some(own) {
+    if own.closure is some(it) and it.from <= day <= it.through {
+      found.push(("holiday", :holiday))
+    }
+
+    if own.season(year.month, day) is :eid { found.push(("eid", :eid)) }
+    if own.adha is some(it) and is_in(it, year, day) { found.push(("adha", :adha)) }
+  }
+
+  for when in @ordered {
+    if when.has(year, day) {
+      found.push((label(when.period()), if when is :adha(_) { :adha } else { :holiday }))
+    }
+  }
+
+  found
+}
+
+// A dated closure's label comes first.
+fn Door.regime(self, year: Year, day: Int) -> Regime? {
+  labels = @closures(year, day).map(it => it.1)
+  season = (try @sketch).season(year.month, day)
+  if labels.has(:holiday) { :holiday } else { labels.first() else season }
+}
+
+// The hours of this day for which a row that opened on the given one would run, closures aside.
+fn Door.row_hours(self, year: Year, opened: Int, day: Int) -> List<Int> {
+  own = @sketch else return []
+  week = if year.month.first <= opened <= year.month.last() { own.ramadan } else { own.ordinary }
+  (from, until) = row(week, (opened + 1).floor_mod(7))
+  whole_hours.filter(hour => opened * 24 + from <= day * 24 + hour < opened * 24 + until)
+}
+
+fn Door.open_hours(self, year: Year, day: Int) -> List<Int> {
+  if not @closures(year, day).is_empty() { return [] }
+  night = if @closures(year, day - 1).is_empty() { @row_hours(year, day - 1, day) } else { [] }
+  night + @row_hours(year, day, day)
+}
+
+// The closures that leave it with no time on this day.
+fn Door.shut_by(self, year: Year, day: Int) -> List<Text> {
+  has_only_night =
+    @row_hours(year, day, day).is_empty() and not @row_hours(year, day - 1, day).is_empty()
+  is_eves = has_only_night and @closures(year, day).is_empty()
+  @closures(year, if is_eves { day - 1 } else { day }).map(it => copy it.0)
+}
+
+fn label(period: Period) -> Text {
+  match period {
+    :dates(it) => "{it.from} to {it.through}, {it.is_yearly}"
+    :adha(it) => "{it.from_day} to {it.through_day}"
+  }
 }
 
 // ## The dates
@@ -136,6 +273,38 @@ fn Possible.months(self, announced: [Int]) -> List<Month> {
   months
 }
 
+type AdhaDay = Int where 95 <= it <= 101
+
+data PossibleAdha { ends: (AdhaDay, AdhaDay) }
+
+fn PossibleAdha.range(self) -> (Int, Int) { (min(@ends.0, @ends.1), max(@ends.0, @ends.1)) }
+
+fn PossibleAdha.days(self, announced: Int?) -> List<Int> {
+  (earliest, latest) = @range()
+  List
+    .filled_by(latest - earliest + 1, i => earliest + i)
+    .filter(day => (announced else day) == day)
+}
+
+fn is_near_adha(day: Int) -> Bool { day > 70 }
+
+// The ways for the nearer of the two to turn out. Any one does for the other.
+fn years_for(day: Int, months: [Month], adhas: [Int]) -> List<Year> {
+  if is_near_adha(day) {
+    adhas.map(adha => Year { month: months.last() else Month { first: -3, length: 29 }, adha })
+  } else {
+    months.map(month => Year { month, adha: adhas.first() else 101 })
+  }
+}
+
+fn Year.agrees_with(self, outcome: YearOutcome, day: Int) -> Bool {
+  if is_near_adha(day) {
+    outcome.adha == day_at(@adha)
+  } else {
+    outcome.ramadan == @month.outcome()
+  }
+}
+
 // ## The answer
 
 const whole_hours: List<Int> = List.filled_by(24, hour => hour)
@@ -150,12 +319,10 @@ fn hours_in(spans: [Span]) -> List<Int> {
   found
 }
 
-// An office is none if it has no hours.
-fn expect_plan(plan: Plan, offices: [Sketch?], months: [Month], day: Int) {
-  open = months.map(month => {
-    whole_hours.filter(
-      hour => offices.all(office => office is some(it) and it.is_open(month, day, hour))
-    )
+fn expect_plan(plan: Plan, offices: [Door], years: [Year], day: Int) {
+  open = years.map(year => {
+    each_open = offices.map(office => office.open_hours(year, day))
+    whole_hours.filter(hour => each_open.all(it => it.has(hour)))
   })
 
   certain = whole_hours.filter(hour => not open.is_empty() and open.all(it => it.has(hour)))
@@ -164,32 +331,56 @@ fn expect_plan(plan: Plan, offices: [Sketch?], months: [Month], day: Int) {
   expect hours_in(plan.together.uncertain) == dependent
 
   // Further away, the plan may go by another year's dates, or by none.
-  if -3 <= day <= 47 {
-    expect plan.outcomes.map(it => it.ramadan) == months.map(month => month.outcome())
+  if -3 <= day <= 47 or 86 <= day <= 111 {
+    expect plan.outcomes.size == years.size
+    for i, year in years { expect year.agrees_with(plan.outcomes[i], day) }
   }
 
-  for i, month in months {
+  for i, year in years {
     added = open[i].filter(hour => dependent.has(hour))
-    listed = plan.together.branches.filter(
-      branch => branch.outcomes.any(it => it.ramadan == month.outcome())
-    )
-    expect listed.map(it => hours_in(it.spans)) == [added].filter(it => not it.is_empty())
+    branches =
+      plan.together.branches.filter(branch => branch.outcomes.any(it => year.agrees_with(it, day)))
+    expect branches.map(it => hours_in(it.spans)) == [added].filter(it => not it.is_empty())
   }
 
   for i, office in offices {
-    expect plan.chosen[i].regimes == Regime.all.filter(regime => {
-      office is some(it) and months.any(month => it.regime(month, day) == regime)
-    })
+    regimes = years.map(year => office.regime(year, day))
+    expect plan.chosen[i].regimes == Regime.all.filter(regime => regimes.has(regime))
+  }
+}
+
+fn expect_reasons(plan: Plan, offices: [Door], years: [Year], day: Int) {
+  for i, office in offices {
+    shut_by = years.map(year => office.shut_by(year, day))
+    named = plan.shut.first_where(it => it.id == plan.chosen[i].id)
+    expect (named is none) == shut_by.all(it => it.is_empty())
+    shut = named else continue
+    expect plan.together.certain.is_empty() and shut.is_sure == shut_by.all(it => not it.is_empty())
+    expected = shut_by.flat_map(it => copy it).map(name => (name, shut_by.all(it => it.has(name))))
+    given = shut.reasons.map(it => (name_of(it.cause), it.is_sure))
+    expect given.all(it => expected.has(it)) and expected.all(it => given.has(it))
+  }
+}
+
+fn name_of(cause: Cause) -> Text {
+  match cause {
+    :eid(_) => "eid"
+    :adha(_) => "adha"
+    :holiday(_) => "holiday"
+    :ministry(_, period) => label(period)
   }
 }
 
 type Offices = List<Sketch> where 1 <= it.size <= 4
+type Orders = List<Order> where it.size <= 3
 
 test "a plan agrees with the model, whatever the hours, the dates and the announcements" (
   offices: Offices,
+  orders: Orders,
   possible: Possible,
+  possible_adha: PossibleAdha,
   pick: u8,
-  day: Offset,
+  days: (Offset, AdhaOffset),
 ) {
   var db = State {}, ids = List<Text>()
   for i, office in offices {
@@ -199,15 +390,28 @@ test "a plan agrees with the model, whatever the hours, the dates and the announ
     db.hours.put("{i}", Hours { schedule: office.schedule(), saved_at: Moment.epoch() })
   }
 
-  all = possible.months([])
-  actual = all[Int(pick) % all.size]
+  for i, order in orders { db.closures.put("{i}", order.closure(ids)) }
+  chosen = doors(offices.map(it => some(copy it)), orders)
+  (all, all_adhas) = (possible.months([]), possible_adha.days(none))
+  (actual, actual_adha) = (all[Int(pick) % all.size], all_adhas[Int(pick) % all_adhas.size])
   stages: List<Confirmed> = [:neither, :first(actual.outcome().first), :both(actual.outcome())]
   for count, confirmed in stages {
     (first, last) = (range_of(possible.first()), range_of(possible.last()))
     db.ramadans.put(1448, Ramadan { year: 1448, first, last, confirmed })
-    plan = visits.plan(db, Clock.now(), date_at(day), ids)
+    announced: Int? = if count == 1 { actual_adha } else { none }
+    db.adhas.put(1448, Adha {
+      year: 1448,
+      possible: range_of(possible_adha.range()),
+      confirmed: announced.map(day_at),
+    })
+
     months = possible.months([actual.first, actual.last()][..count])
-    expect_plan(plan, offices.map(it => some(copy it)), months, day)
+    for day in [Int(days.0), Int(days.1)] {
+      plan = visits.plan(db, Clock.now(), date_at(day), ids)
+      years = years_for(day, months, possible_adha.days(announced))
+      expect_plan(plan, chosen, years, day)
+      expect_reasons(plan, chosen, years, day)
+    }
   }
 }
 
@@ -222,21 +426,37 @@ type Action =
   | enter(Possible)
   | confirm(End, pick: u8)
   | take_back
+  | enter_adha(PossibleAdha)
+  | confirm_adha(AdhaDay)
+  | take_adha_back
+  | add_closure(Order)
+  | change_closure(Order, pick: u8)
+  | remove_closure(pick: u8)
   | publish(Desk, Sketch)
   | set_editor(Desk, Person, is_editor: Bool)
   | restart
 
-type Actions = List<Action> where 6 <= it.size <= 12
+type Actions = List<Action> where 10 <= it.size <= 20
 
 data Ministry {
   possible: Possible? = none,
   announced: List<Int> = [],
   history: List<Event> = [],
+  possible_adha: PossibleAdha? = none,
+  announced_adha: Int? = none,
+  adha_history: List<AdhaEvent> = [],
+  orders: List<Order> = [],
   editors: List<(Desk, Person)> = [],
   sketches: List<Sketch?> = [none, none],
 }
 
 fn Ministry.months(self) -> List<Month> { @possible?.months(@announced) else [] }
+
+fn Ministry.adhas(self) -> List<Int> { @possible_adha?.days(@announced_adha) else [] }
+
+fn When.has_ended(self) -> Bool {
+  self is :days(it) and (it.years_later < 0 or (it.years_later == 0 and it.last() < today))
+}
 
 // One of the listed days for that end, whether or not it's still possible.
 fn Ministry.listed_day(self, end: End, pick: u8) -> Int {
@@ -268,6 +488,32 @@ fn Ministry.apply(edit self, person: Person, action: Action) -> Bool {
       if @announced.pop() is none { return false }
       @history.push(:taken_back(End.all[@announced.size]))
     }
+    :enter_adha(possible) => {
+      if possible.days(@announced_adha).is_empty() { return false }
+      if @possible_adha?.range() != possible.range() {
+        @adha_history.push(:entered(range_of(possible.range())))
+      }
+
+      @possible_adha = possible
+    }
+    :confirm_adha(day) => {
+      if @announced_adha is not none or not @adhas().has(day) { return false }
+      @announced_adha = day
+      @adha_history.push(:confirmed(day_at(day)))
+    }
+    :take_adha_back => {
+      if @announced_adha.take() is none { return false }
+      @adha_history.push(:taken_back)
+    }
+    :add_closure(order) => {
+      if order.when.has_ended() { return false }
+      @orders.push(order)
+    }
+    :change_closure(order, pick) => {
+      if order.when.has_ended() { return false }
+      @orders[Int(pick) % @orders.size] = order
+    }
+    :remove_closure(pick) => _ = @orders.remove(Int(pick) % @orders.size)
     :publish(desk, sketch) => {
       if not @editors.has((desk, person)) { return false }
       if sketch.closure is some(it) and it.from <= it.through < today { return false }
@@ -303,6 +549,20 @@ fn Scene.send(self, person: Person, action: Action, model: Ministry) {
       client.send(Server.dates.confirm(Seen.of(this_year().revision), end, day))
     }
     :take_back => client.send(taking_back())
+    :enter_adha(possible) => {
+      _ = client.send(
+        entering_adha(date_at(possible.range().0).day, date_at(possible.range().1).day)
+      )
+    }
+    :confirm_adha(day) => client.send(confirming_adha(date_at(day).day))
+    :take_adha_back => client.send(taking_adha_back())
+    :add_closure(order) => _ = client.send(Server.closures.add(order.closure(@office_ids)))
+    :change_closure(order, pick) => {
+      _ = client.send(
+        changing(listed()[Int(pick) % model.orders.size].id, order.closure(@office_ids))
+      )
+    }
+    :remove_closure(pick) => client.send(removing(listed()[Int(pick) % model.orders.size].id))
     :publish(desk, sketch) => _ = client.send(saving(@office_ids[Int(desk)], sketch.schedule()))
     :set_editor(desk, other, is_editor) => {
       (id, person_id) = (@office_ids[Int(desk)], @person_ids[Int(other)])
@@ -333,12 +593,13 @@ fn refusal_of(call: fn() fails calls.CallError) -> calls.CallErrorKind? {
 }
 
 type NearDay = Int where -3 <= it <= 47
+type NearAdha = Int where 86 <= it <= 111
 
 test "the server agrees with the model, whoever tries what" (
   sketches: [Sketch; 2],
   possible: Possible,
   actions: Actions,
-  day: NearDay,
+  days: (NearDay, NearAdha),
 ) with scenarios {
   set_time_limit(2m)
   play(() => {
@@ -361,6 +622,10 @@ test "the server agrees with the model, whoever tries what" (
 
     var model = Ministry {}
     for action in opening + actions {
+      if action is :change_closure(_, _) | :remove_closure(_) and model.orders.is_empty() {
+        continue
+      }
+
       if action is :restart {
         kill()
         start([])
@@ -368,8 +633,19 @@ test "the server agrees with the model, whoever tries what" (
         scene.try_as_everyone(action, edit model)
       }
 
-      plan = anonymous().send(Server.visits.plan(date_at(day), scene.office_ids))
-      expect_plan(plan, model.sketches, model.months(), day)
+      offices = doors(model.sketches, model.orders)
+      for day in [Int(days.0), Int(days.1)] {
+        plan = anonymous().send(Server.visits.plan(date_at(day), scene.office_ids))
+        years = years_for(day, model.months(), model.adhas())
+        expect_plan(plan, offices, years, day)
+
+        // While dates are missing, the reasons go by any that could be entered.
+        widest = Possible { firsts: (-3, 3), may_end_early: true, may_end_late: true }
+        any_year = years_for(day, widest.months([]), PossibleAdha { ends: (95, 101) }.days(none))
+        expect_reasons(plan, offices, if years.is_empty() { any_year } else { years }, day)
+      }
+
+      expect this_adha().newest_first.map(change => change.event) == model.adha_history.reversed()
       expect this_year().newest_first.map(change => change.event) == model.history.reversed()
     }
   })
