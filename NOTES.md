@@ -40,7 +40,7 @@ The dates of Ramadan and of Eid al-Adha:
 - On the day after one for which nothing is promised, an office's own rows are promised as usual. If it has only the night before's hours then, it's shown as closed.
 - A day that has passed is marked as such, and is worked out from the hours as they are now.
 - When a day has no certain time left, the next day that has one is offered, if it's within 60 days. It's never in the past.
-- When a day has no certain time, the answer names each chosen office that a closure shuts or may shut, with each reason. That includes a closure of the day before, if it takes a night that was the office's only time. While dates are missing, it goes by any that could be entered.
+- When a day has no certain time, the answer names each chosen office that a closure shuts or may shut. It gives the closures that are sure to or, if there are none, those that may. That includes a closure of the day before, if it takes a night that was the office's only time. While dates are missing, it goes by any that could be entered.
 - An announcement is expected on the 29th evening of Sha'ban, Ramadan or Dhu al-Qa'dah. The page names each evening that this could be, and calls it overdue after the last. The coordinator is reminded from the first, and of missing dates from 90 days before the calculated day.
 - One visit can have up to 30 offices. A 31st is refused, and the visit stays as it was.
 - No two offices have the same name, as readers of either language see it. Case, spacing, invisible characters and stretched or shaped letters don't make a name different.

@@ -47,9 +47,8 @@ test "the answer gives each closure's reason, and says which are the ministry's"
       "Help Desk is closed for National Day (a ministry closure).",
     ]
 
-    expect named_as_shut("2027-05-19", [permits, desk]) == [
-      "Permits is closed for Holiday (the ministry's Eid al-Adha closure) and possibly Eid al-Adha.",
-    ]
+    expect named_as_shut("2027-05-19", [permits, desk])
+      == ["Permits is closed for Holiday (the ministry's Eid al-Adha closure)."]
 
     expect named_as_shut("2027-09-24", [permits, desk]).is_empty()
   })
@@ -62,8 +61,7 @@ test "an office's own closures are named too, whether or not Ramadan's dates are
       holiday(2, "", "2027-04-01", "2027-04-01"),
     ]
     ids = [published("Permits", Schedule { ..civil_service(), holidays })]
-    expect named_as_shut("2027-03-02", ids)
-      == ["Permits is closed for Moving and possibly Eid al-Fitr."]
+    expect named_as_shut("2027-03-02", ids) == ["Permits is closed for Moving."]
     _ = with_dates()
     expect named_as_shut("2027-03-02", ids) == ["Permits is closed for Moving."]
     expect named_as_shut("2027-03-04", ids) == ["Permits may be closed for Eid al-Fitr."]

@@ -58,7 +58,6 @@
   "site/src/answer.Say.by_ministry: {reason} (a ministry closure)": "{reason} (من إغلاقات الوزارة)",
   "site/src/answer.Say.by_ministry_for_adha: {reason} (the ministry's Eid al-Adha closure)": "{reason} (إغلاق الوزارة لعيد الأضحى)",
   "site/src/answer.Say.of_eve: {reason}, which cancels its hours after midnight": "{reason}، إذ يُلغى دوامه بعد منتصف الليل",
-  "site/src/answer.Say.possibly: possibly {reason}": "ربما {reason}",
   "site/src/dates_form.Say.left_out: A month of {days} days from {first} would end on {last}, which these dates leave out. Unless that can't happen, include it.": "إذا بدأ الشهر يوم {first} وكان {days} يومًا فسينتهي يوم {last}، وهو ليس ضمن هذه التواريخ. أضفه ما لم يكن مستحيلًا.",
   "site/src/hours_screen.Say.title: Hours of {office}": "أوقات دوام {office}",
   "site/src/ramadan_screen.Say.title: Ramadan {year}": "رمضان {year}",

@@ -28,7 +28,6 @@ table Say                                    | text: Literal? {
   by_ministry(reason: Text)                  | `{reason} (a ministry closure)`
   by_ministry_for_adha(reason: Text)         | `{reason} (the ministry's Eid al-Adha closure)`
   of_eve(reason: Text)                       | `{reason}, which cancels its hours after midnight`
-  possibly(reason: Text)                     | `possibly {reason}`
   if_begins(days: Text)                      | `If Ramadan begins on {days}`
   if_eid(days: Text)                         | `If Eid al-Fitr is on {days}`
   if_adha(days: Text)                        | `If Eid al-Adha is on {days}`
@@ -152,13 +151,13 @@ view ShutOffices(offices: [Shut]) {
   }
 }
 
+// If a closure is sure to shut it, those that only may are left out.
 fn shut_text(office: Shut) -> Text {
-  has_sure_reason = office.reasons.any(it => it.is_sure)
+  sure = office.reasons.filter(it => it.is_sure)
   var texts = List<Text>()
-  for reason in office.reasons.sorted_by(it => not it.is_sure) {
+  for reason in if sure.is_empty() { office.reasons } else { sure } {
     var text = cause_text(reason.cause)
     if reason.is_of_eve { text = say(:of_eve(text)) }
-    if has_sure_reason and not reason.is_sure { text = say(:possibly(text)) }
     if not texts.has(text) { texts.push(text) }
   }
 
