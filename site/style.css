@@ -34,7 +34,7 @@ body { overflow-wrap: anywhere }
 .wide-form { max-width: none }
 .office-name { display: grid }
 @media (min-width: 48rem) { .directory td { padding-block: .625rem } }
-.hours-cards { --column-width: 22rem; align-items: stretch }
+.hours-cards { --column-width: 24rem; align-items: stretch }
 .hours-cards .card { align-content: start }
 .card h2:has(> svg) { display: flex; align-items: center; gap: .5rem }
 .card h2 > svg { color: var(--primary-text) }
@@ -43,3 +43,4 @@ body { overflow-wrap: anywhere }
 
 /* On a phone each office is a card, and its hours need the card's whole width. */
 .directory td { grid-column: 1 / -1; flex-basis: 100% }
+@media (max-width: 24rem) { .directory td dl.week { grid-template-columns: minmax(4.25rem, auto) 1fr; column-gap: .25rem } }

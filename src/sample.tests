@@ -100,6 +100,17 @@ test "every screen fits a phone, in both languages" with scenarios, test_tabs {
   })
 }
 
+test "the directory's hours aren't cut off on a phone" with scenarios, test_tabs {
+  play(() => {
+    coordinator = signed_in("coordinator")
+    coordinator.send(Server.sample.load())
+    tab = coordinator.open_tab("/offices?lang={each("en", "ar")}")
+    tab.resize(360, 800)
+    expect tab.bounding_boxes(css(".week dd span"))
+      .all(it => it.x >= 8.0 and it.x + it.width <= 352.0)
+  })
+}
+
 test "the links in the top bar fit at every width" with scenarios, test_tabs {
   play(() => {
     tab = signed_in("coordinator").open_tab("/adha?lang={each("en", "ar")}")

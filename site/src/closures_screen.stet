@@ -77,7 +77,7 @@ view ClosureRow(listed: Listed, offices: [Listing], may_change: Bool) {
   }
 
   <li>
-    <div>
+    <div class="details">
       <b><bdi>{@reason}</bdi></b>
       <span>{closure_list.period_text(listed.closure.period)}</span>
       if not @exempt.is_empty() { <small>{say(:exempt(locale.list(@exempt)))}</small> }
@@ -86,12 +86,18 @@ view ClosureRow(listed: Listed, offices: [Listing], may_change: Bool) {
       <span class="badge">{translate("Already over")}</span>
     }
     if may_change {
-      <button class="ghost small" aria-label={say(:change(@reason))} on.click={@is_editing = true}>
-        {translate("Change")}
-      </button>
-      <button class="ghost small" aria-label={say(:remove(@reason))} on.click={await remove()}>
-        {translate("Remove")}
-      </button>
+      <div class="row">
+        <button
+          class="ghost small"
+          aria-label={say(:change(@reason))}
+          on.click={@is_editing = true}
+        >
+          {translate("Change")}
+        </button>
+        <button class="ghost small" aria-label={say(:remove(@reason))} on.click={await remove()}>
+          {translate("Remove")}
+        </button>
+      </div>
     }
     if @is_editing {
       <ClosureDialog listed={listed} offices={offices} on.close={@is_editing = false}/>

@@ -108,8 +108,13 @@ view Directory(listings: List<Listing>) {
     ]),
     data_table.column("ordinary", translate("Ordinary hours"), has_data: false),
     data_table.column("ramadan", translate("Ramadan hours"), has_data: false),
-    data_table.column("eid", translate("Eid al-Fitr closure"), has_data: false),
-    data_table.column("adha", translate("Eid al-Adha closure"), has_data: false),
+    data_table.column("eid", translate("Eid al-Fitr closure"), cell_class: "wrap", has_data: false),
+    data_table.column(
+      "adha",
+      translate("Eid al-Adha closure"),
+      cell_class: "wrap",
+      has_data: false,
+    ),
   ]
   live table =
     data_table.table(listings.map(it => row_of(it)), row => row.id, @columns, default_sort: "name")
