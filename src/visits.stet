@@ -81,15 +81,20 @@ export query plan(db: State, now: Now, date: Date?, office_ids: List<Text>) -> P
   chosen = checked(office_ids)
   proof promises.only_the_set_matters(db, chosen, office_ids)
   others = listed_ids(db).filter(id => not chosen.has(id))
+  together = openings.together(db, chosen, day)
   Plan {
     day,
     ramadan: openings.ramadan_for(db, day),
     adha: openings.adha_for(db, day),
     outcomes: openings.outcomes_for(db, day),
-    together: openings.together(db, chosen, day),
     chosen: chosen.map(id => office_day(db, id, day)),
     others: others.map(id => office_day(db, id, day)),
-    shut: chosen.filter_map(id => reasons.shut(db, id, day)),
+    shut: if together.certain.is_empty() {
+      chosen.filter_map(id => reasons.shut(db, id, day))
+    } else {
+      []
+    },
+    together,
     next_certain_day: next_certain_day(db, chosen, day, now),
   }
 }

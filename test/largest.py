@@ -1,7 +1,8 @@
 #!/usr/bin/env python3
 # Fills the built server with 200 offices that have the fullest schedules allowed, and then asks for
 # the costliest plan and calendar: 30 offices, under the most possible dates. It asks again once
-# each office has a night that runs into its ordinary hours.
+# each office has a night that runs into its ordinary hours, and then with the most closures that the
+# ministry can have, each of which exempts most of the offices.
 import json, os, subprocess, time, urllib.request
 
 url, cookie = os.environ["URL"], ""
@@ -89,6 +90,27 @@ try:
 
     month = timed("visits/month", shown="2027-03", office_ids=chosen)
     assert [day["outlook"] for day in month] == ["certain"] * 5 + ["partly"] * 8 + ["certain"] * 18
+
+    call("adha_dates/enter", year=1448, change={"now": {"earliest": "2027-05-14", "latest": "2027-05-20"}})
+    exempt = [listing["id"] for listing in call("offices/list") if listing["id"] not in chosen]
+    adha = {"reason": "W" * 100, "period": {"adha": {"from_day": 1, "through_day": 20}}, "exempt_ids": exempt}
+    ids = [call("closures/add", closure=adha) for _ in range(100)]
+    assert len(timed("closures/list")) == 100
+    assert timed("visits/plan", date="2027-03-09", office_ids=chosen)["together"] == plan["together"]
+    plan = timed("visits/plan", date="2027-05-08", office_ids=chosen)
+    assert len(plan["outcomes"]) == 7 and plan["together"]["certain"] == []
+    assert [(it["is_sure"], len(it["reasons"])) for it in plan["shut"]] == [(False, 100)] * 30
+    month = timed("visits/month", shown="2027-05", office_ids=chosen)
+    assert [day["outlook"] for day in month] == (
+        ["certain"] * 4 + ["depends"] * 6 + ["closed"] * 14 + ["depends"] * 6 + ["certain"]
+    )
+
+    # With no day left, the search for the next one runs through all 60.
+    all_year = adha | {"period": {"dates": {"from": "2170-01-01", "through": "2170-12-31", "is_yearly": True}}}
+    timed("closures/update", id=ids[-1], change={"was": adha, "now": all_year})
+    assert timed("visits/plan", date="2171-01-01", office_ids=chosen).get("next_certain_day") is None
+    timed("management/remove", seen={"id": exempt[-1], "name": {"english": "Office 199", "arabic": ""}})
+    assert all(it["closure"]["exempt_ids"] == exempt[:-1] for it in call("closures/list"))
 finally:
     server.terminate()
     server.wait()
