@@ -53,5 +53,20 @@ pub fn Adha.sighting_days(self) -> Range {
   }
 
   Range { earliest, latest } = @remaining()
-  Range { earliest: earliest - 10, latest: max(earliest - 10, latest - 11) }
+  evenings = Range { earliest: earliest - 10, latest: max(earliest - 10, latest - 11) }
+  prove every day: Day {
+    if @is_possible(day) {
+      any evening in evenings.earliest..=evenings.latest { may_be_announced_on(day, evening) }
+    }
+  } by {
+    prove may_be_announced_on(day, min(day - 10, evenings.latest))
+  }
+
+  prove every evening in evenings.earliest..=evenings.latest {
+    any day: Day { @is_possible(day) and may_be_announced_on(day, evening) }
+  } by {
+    prove @is_possible(evening + 10) and may_be_announced_on(evening + 10, evening)
+  }
+
+  evenings
 }

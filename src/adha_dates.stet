@@ -107,6 +107,7 @@ export mutation confirm(_: Staff, edit db: State, edit tx: Tx, seen: Seen<Revisi
   }
 
   save(edit db, edit tx, seen.value.year, Adha { ..saved, confirmed: day }, :confirmed(day))
+  proof promises.narrowing_keeps_certain_times(old db, db)
 }
 
 // For a confirmation that was made by mistake.

@@ -29,6 +29,11 @@ export mutation add(_: Staff, edit db: State, edit tx: Tx, closure: Closure) -> 
       and changes_only(db, old db, result)
   }
 
+  claim succeeds
+    == ((old db).closures.count_in(:all) < 100
+      and not profile.shows_nothing(closure.reason)
+      and state.gets_no_ended_dates(none, closure, (old tx).now))
+
   // It never adds a time when an office is open, however the announcements go.
   claim every ids: List<Text> {
     every day: Day {

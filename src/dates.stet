@@ -131,6 +131,7 @@ export mutation confirm(
   confirmed = saved.confirming(end, day)
     else fail calls.invalid("That isn't one of the remaining possible dates.")
   save(edit db, edit tx, seen.value.year, confirmed, :confirmed(end, day))
+  proof promises.narrowing_keeps_certain_times(old db, db)
 }
 
 // For a confirmation that was made by mistake.

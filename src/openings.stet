@@ -1,4 +1,5 @@
 // Applies the rule in share/availability.stet to what's saved.
+import server/store
 import ../share/adha { Adha }
 import ../share/availability { Availability }
 import ../share/calendar { Day, HijriYear }
@@ -89,19 +90,19 @@ pub fn hours_in_force(db: State, id: Text) -> HoursInForce? {
   HoursInForce { own: hours.schedule, closed: ministry_periods(db, id) }
 }
 
+// The panics that are let off here and in visits.stet are the store's own checks on any walk.
 fn ministry_periods(db: State, id: Text) -> List<Period> {
-  claim every day: Day {
-    every adha: Day {
-      result.any(it => it.closes(day, adha)) == promises.ministry_closes(db, id, day, adha)
+  claim never panics except [store.panic_too_many_rows, store.panic_key_has_wrong_type]
+  claim every period: Period {
+    result.has(period) == any key: Text {
+      db.closures.row(key) is some(it) and it.applies_to(id) and it.period == period
     }
   }
 
-  var periods = List<Period>()
-  for row in db.closures.all() {
-    if row.value().applies_to(id) { periods.push(row.value().period) }
-  }
-
-  periods
+  // `get` would copy each closure's list of exempt offices.
+  db.closures.keys_in(:all).filter_map(key => {
+    try db.closures.read(key, it => if it.applies_to(id) { some(it.period) } else { none })
+  })
 }
 
 pub fn together(db: State, office_ids: [Text], day: Day) -> Availability {

@@ -3,7 +3,8 @@
 import ../share/adha { Adha }
 import ../share/availability { Availability, offers }
 import ../share/calendar { Day }
-import ../share/ramadan { Ramadan }
+import ../share/ministry { Period }
+import ../share/ramadan { Outcome, Ramadan }
 import ../share/schedule { YearOutcome }
 import ../share/spans { covers, minutes_in_day }
 import ./openings { stand_in }
@@ -99,6 +100,44 @@ pub spec fn is_answer(db: State, ids: [Text], day: Day, answer: Availability) ->
     }
 }
 
+// Whether two ways for the year to turn out are the same as far as this day can tell.
+spec fn are_alike(day: Day, one: YearOutcome, other: YearOutcome) -> Bool {
+  (one.ramadan == other.ramadan
+      or (is_far_from(day, one.ramadan) and is_far_from(day, other.ramadan)))
+    and (one.adha == other.adha
+      or (is_far_from_adha(day, one.adha) and is_far_from_adha(day, other.adha)))
+}
+
+spec fn is_far_from(day: Day, month: Outcome) -> Bool {
+  month.first <= month.last and (day < month.first or day > month.last + 15)
+}
+
+spec fn is_far_from_adha(day: Day, adha: Day) -> Bool { day < adha - 9 or day > adha + 10 }
+
+proof fn alike_years_give_the_same_times(
+  db: State,
+  day: Day,
+  one: YearOutcome,
+  other: YearOutcome,
+  counts_eve: Bool,
+) {
+  require are_alike(day, one, other)
+  require if counts_eve and Day.of(day - 1) is some(eve) { are_alike(eve, one, other) }
+  claim every id: Text {
+    every minute: Int {
+      is_open(db, id, day, one, minute, counts_eve)
+        == is_open(db, id, day, other, minute, counts_eve)
+    }
+  }
+
+  prove every period: Period {
+    period.closes(day, one.adha) == period.closes(day, other.adha)
+      and if counts_eve and Day.of(day - 1) is some(eve) {
+        period.closes(eve, one.adha) == period.closes(eve, other.adha)
+      }
+  }
+}
+
 // Nobody who comes at a certain time finds a door shut, however the nearest Ramadan and any Eid
 // al-Adha within eleven months turn out, and even if their dates have yet to be entered. This
 // doesn't go by which year the code picks for a day, or by its stand-ins.
@@ -119,6 +158,26 @@ pub proof fn no_wasted_trip(
   claim every id in ids {
     db.offices.row(id) is not none and is_open(db, id, day, actual, minute, true)
   }
+
+  // What actually happens is like one of the remaining outcomes.
+  counts_eve = Day.of(day - 1) is some(eve) and not promises_nothing(db, eve)
+  some_outcome = openings.outcomes_for(db, day)[0]
+  like = if calendar.adha_near(day) == adha.year and db.adhas.row(adha.year) is not none {
+    YearOutcome { ..some_outcome, adha: actual.adha }
+  } else if calendar.adha_near(day) is none
+      and openings.year_for(db, day) == dates.year
+      and db.ramadans.row(dates.year) is not none {
+    YearOutcome { ..some_outcome, ramadan: actual.ramadan }
+  } else {
+    some_outcome
+  }
+
+  prove like.adha == actual.adha
+    or (is_far_from_adha(day, actual.adha) and is_far_from_adha(day, like.adha))
+  prove like.ramadan == actual.ramadan
+    or (is_far_from(day, actual.ramadan) and is_far_from(day, like.ramadan))
+  prove remains(db, day, like) and are_open(db, ids, day, like, minute)
+  alike_years_give_the_same_times(db, day, like, actual, counts_eve)
 }
 
 // Nor is any time withheld that holds however they turn out, after midnight too. Only the dates
@@ -152,6 +211,18 @@ pub proof fn no_time_is_withheld(
     if remains(db, day, outcome) { are_open(db, ids, day, outcome, minute) }
   } by {
     prove dates.is_possible(dates.outcomes()[0]) by { ramadan.an_outcome_always_remains(dates) }
+    like = YearOutcome {
+      ramadan: if dates.is_possible(outcome.ramadan) {
+        outcome.ramadan
+      } else {
+        dates.outcomes()[0]
+      },
+      adha: if adha.is_possible(outcome.adha) { outcome.adha } else { adha.remaining().earliest },
+    }
+
+    prove not promises_nothing(db, day - 1)
+    prove every id in ids { is_open(db, id, day, like, minute, true) }
+    alike_years_give_the_same_times(db, day, like, outcome, true)
   }
 }
 
@@ -202,5 +273,38 @@ pub proof fn only_the_set_matters(db: State, ids: [Text], same: [Text]) {
         are_open(db, ids, day, outcome, minute) == are_open(db, same, day, outcome, minute)
       }
     }
+  }
+}
+
+// A change that only rules out some of the possible dates takes away no certain time.
+pub proof fn narrowing_keeps_certain_times(before: State, after: State) {
+  require identical(after.hours, before.hours) and identical(after.closures, before.closures)
+  require every day: Day {
+    promises_nothing(after, day) == promises_nothing(before, day) and every outcome: YearOutcome {
+      if remains(after, day, outcome) { remains(before, day, outcome) }
+    }
+  }
+
+  claim every ids: List<Text> {
+    every day: Day {
+      every minute: Int {
+        if is_certain(before, ids, day, minute) { is_certain(after, ids, day, minute) }
+      }
+    }
+  }
+
+  prove every ids: List<Text> {
+    every day: Day {
+      every minute: Int {
+        if is_certain(before, ids, day, minute) { is_certain(after, ids, day, minute) }
+      }
+    }
+  } by {
+    prove every outcome: YearOutcome {
+      are_open(after, ids, day, outcome, minute) == are_open(before, ids, day, outcome, minute)
+    }
+
+    prove not openings.outcomes_for(before, day).is_empty()
+    prove remains(after, day, openings.outcomes_for(after, day)[0])
   }
 }

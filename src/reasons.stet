@@ -3,7 +3,7 @@ import ../share/adha { Adha }
 import ../share/availability
 import ../share/calendar { Day }
 import ../share/ministry { HoursInForce, Period }
-import ../share/profile { Bilingual, Phrase }
+import ../share/profile { Phrase }
 import ../share/ramadan { Ramadan, Range }
 import ../share/schedule { AdhaClosure, EidClosure, Holiday, Schedule, YearOutcome }
 import ./openings { stand_in }
@@ -21,13 +21,16 @@ pub data Reason { cause: Cause, is_sure: Bool, is_of_eve: Bool }
 
 // It's sure to be shut if some closure shuts it whatever is announced, even if that's not always
 // the same one.
-pub data Shut { key id: Text, name: Bilingual, is_sure: Bool, reasons: List<Reason> }
+pub data Shut { key id: Text, is_sure: Bool, reasons: List<Reason> }
 
-// This is none if no closure could shut the office, or it isn't listed.
-pub fn shut(db: State, id: Text, day: Day) -> Shut? {
-  name = try db.offices.get(id)?.profile.name
-  (hours, causes) = (openings.hours_in_force(db, id), causes_for(db, id))
+// Those of these offices that a closure could shut.
+pub fn shut_among(db: State, ids: [Text], day: Day) -> List<Shut> {
   outcomes = conceivable(db, day)
+  ids.filter_map(id => shut(db, id, day, outcomes))
+}
+
+fn shut(db: State, id: Text, day: Day, outcomes: [YearOutcome]) -> Shut? {
+  (hours, causes) = (openings.hours_in_force(db, id), causes_for(db, id))
   shutting = outcomes.map(outcome => shutting_under(outcome, causes, hours, day))
   reasons = causes.filter(cause => shutting.any(it => it.has(cause))).map(cause => Reason {
     cause,
@@ -36,7 +39,7 @@ pub fn shut(db: State, id: Text, day: Day) -> Shut? {
   })
 
   if reasons.is_empty() { return none }
-  Shut { id, name, is_sure: shutting.all(it => not it.is_empty()), reasons }
+  Shut { id, is_sure: shutting.all(it => not it.is_empty()), reasons }
 }
 
 fn causes_for(db: State, id: Text) -> List<Cause> {

@@ -2,6 +2,7 @@
 import calls
 import time { Date, YearMonth }
 import server/backend { Now }
+import server/store
 import ../share/adha { Adha }
 import ../share/availability { Availability, most_offices }
 import ../share/calendar { Day }
@@ -80,7 +81,8 @@ export query plan(db: State, now: Now, date: Date?, office_ids: List<Text>) -> P
   day = date?.day_number() else calendar.riyadh_day(now)
   chosen = checked(office_ids)
   proof promises.only_the_set_matters(db, chosen, office_ids)
-  others = listed_ids(db).filter(id => not chosen.has(id))
+  listed = listed_ids(db)
+  others = listed.filter(id => not chosen.has(id))
   together = openings.together(db, chosen, day)
   Plan {
     day,
@@ -90,7 +92,7 @@ export query plan(db: State, now: Now, date: Date?, office_ids: List<Text>) -> P
     chosen: chosen.map(id => office_day(db, id, day)),
     others: others.map(id => office_day(db, id, day)),
     shut: if together.certain.is_empty() {
-      chosen.filter_map(id => reasons.shut(db, id, day))
+      reasons.shut_among(db, chosen.filter(id => listed.has(id)), day)
     } else {
       []
     },
@@ -220,7 +222,7 @@ fn checked(office_ids: [Text]) -> List<Text> {
 }
 
 fn office_day(db: State, id: Text, day: Day) -> OfficeDay {
-  claim never panics
+  claim never panics except [store.panic_too_many_rows, store.panic_key_has_wrong_type]
   claim result.id == id and result.is_right(db, day)
 
   var regimes = List<Regime>()
@@ -240,7 +242,7 @@ fn office_day(db: State, id: Text, day: Day) -> OfficeDay {
 
 // The first day after this one that has a certain time which hasn't passed.
 fn next_certain_day(db: State, chosen: [Text], after: Day, now: Moment) -> Day? {
-  claim never panics
+  claim never panics except [store.panic_too_many_rows, store.panic_key_has_wrong_type]
   claim is_next_certain_day(db, chosen, after, now, result)
 
   if chosen.is_empty() { return none }
@@ -264,7 +266,7 @@ fn can_still_visit(db: State, chosen: [Text], day: Day, now: Moment) -> Bool {
 }
 
 fn calendar_day(db: State, chosen: [Text], day: Day) -> CalendarDay {
-  claim never panics
+  claim never panics except [store.panic_too_many_rows, store.panic_key_has_wrong_type]
   claim result.day == day
     and result.outlook.fits(db, chosen, day)
     and is_landmark(db, day, result.landmark)

@@ -54,7 +54,7 @@ pub view Answer(plan: Plan, on.pick: Day) {
     }
     if obstacle(plan) is some(reason) {
       <p class="verdict" id="obstacle">{reason}</p>
-      <ShutOffices offices={plan.shut}/>
+      <ShutOffices plan={plan}/>
     } else {
       <div class="verdicts">
         <CertainTimes plan={plan}/>
@@ -129,7 +129,7 @@ view CertainTimes(plan: Plan) {
     } else {
       <h3><Icon name={icons.circle_slash}/>{translate("No certain time")}</h3>
       <p>{why_nothing_is_certain(plan)}</p>
-      <ShutOffices offices={plan.shut}/>
+      <ShutOffices plan={plan}/>
     }
   </div>
 }
@@ -143,16 +143,19 @@ fn why_nothing_is_certain(plan: Plan) -> Text {
   translate("These offices aren't all open at any one time on this day.")
 }
 
-view ShutOffices(offices: [Shut]) {
-  if not offices.is_empty() {
+view ShutOffices(plan: Plan) {
+  if not plan.shut.is_empty() {
     <ul id="shut">
-      for office in offices { <li>{shut_text(office)}</li> }
+      for office in plan.chosen {
+        shut = plan.shut.first_where(it => it.id == office.id) else continue
+        <li>{shut_text(words.office_name(office), shut)}</li>
+      }
     </ul>
   }
 }
 
 // If a closure is sure to shut it, those that only may are left out.
-fn shut_text(office: Shut) -> Text {
+fn shut_text(name: Text, office: Shut) -> Text {
   sure = office.reasons.filter(it => it.is_sure)
   var texts = List<Text>()
   for reason in if sure.is_empty() { office.reasons } else { sure } {
@@ -161,7 +164,7 @@ fn shut_text(office: Shut) -> Text {
     if not texts.has(text) { texts.push(text) }
   }
 
-  (name, reasons) = (words.local(office.name), locale.list(texts))
+  reasons = locale.list(texts)
   say(if office.is_sure { :closed_for(name, reasons) } else { :may_close_for(name, reasons) })
 }
 
