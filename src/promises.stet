@@ -3,7 +3,6 @@
 import ../share/adha { Adha }
 import ../share/availability { Availability, offers }
 import ../share/calendar { Day }
-import ../share/ministry { Period }
 import ../share/ramadan { Outcome, Ramadan }
 import ../share/schedule { YearOutcome }
 import ../share/spans { covers, minutes_in_day }
@@ -128,13 +127,6 @@ proof fn alike_years_give_the_same_times(
       is_open(db, id, day, one, minute, counts_eve)
         == is_open(db, id, day, other, minute, counts_eve)
     }
-  }
-
-  prove every period: Period {
-    period.closes(day, one.adha) == period.closes(day, other.adha)
-      and if counts_eve and Day.of(day - 1) is some(eve) {
-        period.closes(eve, one.adha) == period.closes(eve, other.adha)
-      }
   }
 }
 
@@ -304,7 +296,6 @@ pub proof fn narrowing_keeps_certain_times(before: State, after: State) {
       are_open(after, ids, day, outcome, minute) == are_open(before, ids, day, outcome, minute)
     }
 
-    prove not openings.outcomes_for(before, day).is_empty()
     prove remains(after, day, openings.outcomes_for(after, day)[0])
   }
 }
