@@ -35,7 +35,7 @@ The dates of Ramadan and of Eid al-Adha:
 - A possible first day is within 3 days of the calculated Islamic calendar's, which catches a mistyped month or year.
 - Eid al-Adha is 10 Dhu al-Hijjah. Each possible day is within 3 days of the calculated one, which is 98 days after the calculated 1 Ramadan. The form warns if there's only one, but allows it.
 - Each possible first day needs a possible last day that fits it, and the other way round. Beyond that they're the coordinator's judgment. The form warns if there's only one first day, or if a 29th or a 30th day is left out, but allows it.
-- Until a year's dates are entered, nothing is promised from 3 days before its calculated first day to 47 days after. For Eid al-Adha, that's from 12 days before its calculated day to 13 after. The planner says which dates are missing.
+- Until a year's dates are entered, nothing is promised from 3 days before its calculated first day to 47 days after. For Eid al-Adha, that's from 12 days before its calculated day to 13 after. The planner says which dates are missing. Eid al-Adha of 1600 is after the last day covered.
 - Nothing is promised before the Hijri year 1400 (21 November 1979), or after Eid al-Fitr of 1600 (15 September 2174), where the planner says so and gives those years.
 - On the day after one for which nothing is promised, an office's own rows are promised as usual. If it has only the night before's hours then, it's shown as closed.
 - A day that has passed is marked as such, and is worked out from the hours as they are now.
@@ -52,7 +52,7 @@ The dates of Ramadan and of Eid al-Adha:
 - The planner, its chart, the calendar and the next certain day count each time on the date where it falls. The chart's label, such as "Ramadan hours", is that date's.
 - The form, the directory and an office's page show such a row whole, under the day on which it opens, and say that it ends the next day.
 - A row is refused if it runs into another of the same kind, Saturday night into Sunday included. A night may overlap a row of the other kind, and the office is then open for both. Equal times are refused, except 00:00 to 00:00, which is the whole day.
-- A closure that's new, or whose dates have changed, is refused if its last day is before today. The refusal gives its dates, and says that dates are Gregorian. A saved closure that has since ended never blocks a save.
+- A closure of an office or the ministry that's new, or whose dates have changed, is refused if its last day is before today. The refusal gives its dates, and says that dates are Gregorian. A saved closure that has since ended never blocks a save.
 - An office's Eid al-Fitr closure moves with the announcements, and ends by 15 Shawwal. Ordinary hours apply after it, and through that Eid for an office that has none.
 - An Adha closure runs from a day of Dhu al-Hijjah (1 to 10) through another (10 to 20), every year, and moves with the announcement. An office may have one. A new office's form starts with 5 through 15.
 - The ministry has up to 100 closures, counting those that have ended until they're removed. Each has a reason that shows something, and is dated, yearly or an Adha closure.
@@ -60,6 +60,7 @@ The dates of Ramadan and of Eid al-Adha:
 - Whether a yearly closure's new dates have ended goes by its first year. Making a closure yearly, or no longer yearly, counts as changing its dates.
 - A closure of the ministry closes every office, including those added later, except any that it names as exempt. An exemption lifts that closure alone, and goes when its office is removed. Closures may overlap.
 - An office's page and its editor's form show the ministry's closures that apply to it and haven't ended, marked as the ministry's.
+- An office with no closure of its own for an Eid isn't said to be open through it, since the ministry may close it.
 - Every screen says which Eid it means.
 - Nobody can join by themselves. A coordinator invites each editor.
 - Disabling or demoting a coordinator withdraws each invitation of theirs that hasn't been accepted, for good, and takes that person off People and their offices. An invitation that's sent again belongs to its latest sender.
