@@ -164,5 +164,17 @@ pub fn together(db: State, office_ids: [Text], day: Day) -> Availability {
     }
   }
 
-  availability.of(schedules, day, outcomes_for(db, day), counts_eve)
+  // These steps aren't needed, but without them the proof only passes after a long search.
+  outcomes = outcomes_for(db, day)
+  open = availability.of(schedules, day, outcomes, counts_eve)
+  prove every minute in 0..minutes_in_day {
+    promises.may_work(db, office_ids, day, minute)
+      == any outcome in outcomes { are_open(db, office_ids, day, outcome, minute) }
+  }
+
+  prove every minute in 0..minutes_in_day {
+    covers(open.certain, minute) == promises.is_certain(db, office_ids, day, minute)
+  }
+
+  open
 }
