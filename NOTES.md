@@ -1,7 +1,7 @@
 # Notes
 
 ## Open questions
-- **Should the sample's Founding Day and National Day be yearly closures of the ministry?** They're still each sample office's own, for this year alone. So with just the sample loaded, National Day 2029 is certain until a coordinator adds it.
+- **Is this what the "open now" line should say while dates are unconfirmed or missing?** Its ticket only has confirmed dates. So that it promises nothing uncertain, it then says "until at least", "or maybe sooner", which dates it needs, or that we can't say. The rules below give each case.
 
 ## Rules that always hold
 Who may do what:
@@ -19,6 +19,8 @@ What visitors are told:
 - Adding a closure never adds a time when an office is open.
 - A time that works under some of the remaining dates, and not all, is shown separately, with the dates that it needs.
 - Confirming a date never takes away a time that was certain.
+- The "open now" line only calls an office open, now or later, at a time that's certain. It only calls it closed if it is under every date that remains or could be entered.
+- That line goes by Riyadh's clock, wherever the reader is, and says the same in the directory as on the office's page.
 - Nothing is promised for an office that has published no hours or is no longer listed, or around a Ramadan or an Eid al-Adha whose possible dates haven't been entered. Nor is anything promised of a row that opens on a day for which nothing is.
 
 The dates of Ramadan and of Eid al-Adha:
@@ -37,10 +39,15 @@ The dates of Ramadan and of Eid al-Adha:
 - Each possible first day needs a possible last day that fits it, and the other way round. Beyond that they're the coordinator's judgment. The form warns if there's only one first day, or if a 29th or a 30th day is left out, but allows it.
 - Until a year's dates are entered, nothing is promised from 3 days before its calculated first day to 47 days after. For Eid al-Adha, that's from 12 days before its calculated day to 13 after. The planner says which dates are missing. Eid al-Adha of 1600 is after the last day covered.
 - Nothing is promised before the Hijri year 1400 (21 November 1979), or after Eid al-Fitr of 1600 (15 September 2174), where the planner says so and gives those years.
-- On the day after one for which nothing is promised, an office's own rows are promised as usual. If it has only the night before's hours then, it's shown as closed.
+- On the day after one for which nothing is promised, an office's own rows are promised as usual. If it has only the night before's hours then, the planner shows it as closed.
 - A day that has passed is marked as such, and is worked out from the hours as they are now.
 - When a day has no certain time left, the next day that has one is offered, if it's within 60 days. It's never in the past.
-- When a day has no certain time, the answer names each chosen office that a closure shuts or may shut. It gives the closures that are sure to or, if there are none, those that may. That includes a closure of the day before, if it takes a night that was the office's only time. While dates are missing, it goes by any that could be entered.
+- When a day has no certain time, the answer names each chosen office that a closure shuts or may shut. It gives the closures that are sure to or, if there are none, those that may. That includes a closure of the day before, if it takes a night that was the office's only time. While dates are missing, it goes by any that could be entered. Where it would give both an office's own Adha closure and the ministry's, it gives the ministry's alone.
+- Each office with published hours has a line under its name, in the directory and on its page, that says whether it's open now. It follows the server's clock and any change within a minute, without a reload. An open office is marked by more than color.
+- An office is open at its opening minute, and closed at its closing minute. Rows that touch or overlap count as one, across midnight too.
+- The line gives the time when an open office next shuts, unless that's over 24 hours away, and when a closed one next opens, unless that's more than 60 days after today. A time on another day has its day, and tonight's midnight is just "midnight".
+- If when it shuts isn't certain, the line gives the end of its certain time, as "until at least 2:00 PM". If when it opens depends on an announcement, the line gives its next certain time, "or maybe sooner". If being open now does, the line says so, with the dates that it needs.
+- The line says that we can't say whether an office is open, or when it opens, if that's at a time for which nothing is promised. So it does if the office may open within the 60 days, but has no certain time in them.
 - An announcement is expected on the 29th evening of Sha'ban, Ramadan or Dhu al-Qa'dah. The page names each evening that this could be, and calls it overdue after the last. The coordinator is reminded from the first, and of missing dates from 90 days before the calculated day.
 - One visit can have up to 30 offices. A 31st is refused, and the visit stays as it was.
 - No two offices have the same name, as readers of either language see it. Case, spacing, invisible characters and stretched or shaped letters don't make a name different.
@@ -61,9 +68,9 @@ The dates of Ramadan and of Eid al-Adha:
 - A closure of the ministry closes every office, including those added later, except any that it names as exempt. An exemption lifts that closure alone, and goes when its office is removed. Closures may overlap.
 - An office's page and its editor's form show the ministry's closures that apply to it and haven't ended, marked as the ministry's.
 - An office with no closure of its own for an Eid isn't said to be open through it, since the ministry may close it.
-- Every screen says which Eid it means.
+- Every screen says which Eid it means, and a notice about announcing Ramadan's first or last day names Ramadan.
 - Nobody can join by themselves. A coordinator invites each editor.
 - Disabling or demoting a coordinator withdraws each invitation of theirs that hasn't been accepted, for good, and takes that person off People and their offices. An invitation that's sent again belongs to its latest sender.
 - A removed coordinator's other acts stay, such as a role that they gave to someone else's invitee.
 - Before the sample ministry is loaded, the page asks, and says that its offices are made up and that the public will see them. Canceling changes nothing.
-- The sample ministry only loads into an empty directory, and makes the coordinator its offices' editor. Each office has an Adha closure of 5 through 15, and this year's Founding Day and National Day, unless they've passed.
+- The sample ministry only loads into an empty directory, and makes the coordinator its offices' editor. Each office has an Adha closure of 5 through 15, and this year's Founding Day and National Day, unless they've passed. It adds no closures of the ministry.
