@@ -249,7 +249,7 @@ test "the coordinator enters and confirms the dates, and a visitor's open page f
       == ["Ruled out", "Eid al-Fitr on Wed Mar 10", "Eid al-Fitr on Thu Mar 11"]
     expect visitor.texts(css(".confirmed b")) == ["Tue Feb 9"]
     expect visitor.texts(css("#end-last p"))
-      == ["The last day should be announced on the evening of Tue Mar 9."]
+      == ["The last day of Ramadan should be announced on the evening of Tue Mar 9."]
     expect office.is_visible("Take back") and not visitor.is_visible("Take back")
 
     office.click("Take back")
@@ -326,8 +326,8 @@ test "an announcement that may come on either of two evenings isn't overdue afte
     // If the month begins on the 29th, the moon is looked for on the 27th, which is today.
     wait(332 * 24h)
     expect open_tab("/ramadan").texts(css(".announcement p")) == [
-      "The first day should be announced on the evening of Wed Jan 26 or Thu Jan 27.",
-      "The last day should be announced on the evening of Thu Feb 24, Fri Feb 25, or Sat Feb 26.",
+      "The first day of Ramadan should be announced on the evening of Wed Jan 26 or Thu Jan 27.",
+      "The last day of Ramadan should be announced on the evening of Thu Feb 24, Fri Feb 25, or Sat Feb 26.",
     ]
 
     wait(24h)
@@ -364,6 +364,23 @@ test "a coordinator is reminded while visitors are waiting on them" with test_ta
   })
 }
 
+test "a reminder on Eid al-Adha's screen says that it's about Ramadan" with test_tabs {
+  play(() => {
+    coordinator = with_dates()
+    tab = coordinator.open_tab("/adha")
+    expect tab.has_text(css("#reminder"), "The first day of Ramadan should have been announced")
+    tab.click("العربية")
+    expect tab.has_text(css("#reminder"), "حان موعد إعلان أول أيام رمضان")
+    tab.close()
+
+    coordinator.send(confirming(:first, "2027-02-08"))
+    wait(9 * 24h)
+    expect signed_in("coordinator")
+      .open_tab("/adha?lang=en")
+      .has_text(css("#reminder"), "The last day of Ramadan should have been announced")
+  })
+}
+
 test "next year's dates are entered apart from this year's" with test_tabs {
   play(() => {
     tab = with_dates().open_tab("/ramadan")
@@ -371,7 +388,7 @@ test "next year's dates are entered apart from this year's" with test_tabs {
     tab.click("Save the dates")
     expect tab.texts(css("#end-first b")) == ["Thu Jan 27", "Fri Jan 28", "Sat Jan 29"]
     expect tab.is_visible(
-      "The first day should be announced on the evening of Wed Jan 26 or Thu Jan 27."
+      "The first day of Ramadan should be announced on the evening of Wed Jan 26 or Thu Jan 27."
     )
     expect this_year().ramadan == unconfirmed()
   })

@@ -131,7 +131,10 @@ test "a visitor chooses a date and offices, and sees the two kinds of time apart
       "8:00 AM – 11:00 AM",
     ]
 
-    expect tab.has_text(css("#depends p"), "The first day should have been announced by now")
+    expect tab.has_text(
+      css("#depends p"),
+      "The first day of Ramadan should have been announced by now",
+    )
   })
 }
 
@@ -231,7 +234,7 @@ test "an open plan turns certain when the coordinator confirms Eid" with test_ta
       "If Eid al-Fitr is on Wed Mar 10 or Thu Mar 11",
       "11:00 AM – 4:00 PM",
       "9:00 PM – midnight",
-      "The last day should be announced on the evening of Mon Mar 8 or Tue Mar 9.",
+      "The last day of Ramadan should be announced on the evening of Mon Mar 8 or Tue Mar 9.",
     ]
 
     coordinator.send(confirming(:first, "2027-02-08"))

@@ -31,8 +31,8 @@
   "deps/extra/data_table/pagination.Say.pagination_number: {page, number}": "{page, number}",
   "deps/extra/data_table/pagination.Say.pagination_previous: Previous page": "الصفحة السابقة",
   "deps/extra/data_table/pagination.Say.pagination_next: Next page": "الصفحة التالية",
-  "site/src/announcement.Say.expected: {end, select, first {The first day} other {The last day}} should be announced on the evening of {day}.": "يُتوقع إعلان {end, select, first {أول أيام الشهر} other {آخر أيام الشهر}} مساء {day}.",
-  "site/src/announcement.Say.overdue: {end, select, first {The first day} other {The last day}} should have been announced by now, but hasn't been confirmed here yet.": "حان موعد إعلان {end, select, first {أول أيام الشهر} other {آخر أيام الشهر}}، لكنه لم يُعتمد هنا بعد.",
+  "site/src/announcement.Say.expected: {end, select, first {The first day} other {The last day}} of Ramadan should be announced on the evening of {day}.": "يُتوقع إعلان {end, select, first {أول أيام رمضان} other {آخر أيام رمضان}} مساء {day}.",
+  "site/src/announcement.Say.overdue: {end, select, first {The first day} other {The last day}} of Ramadan should have been announced by now, but hasn't been confirmed here yet.": "حان موعد إعلان {end, select, first {أول أيام رمضان} other {آخر أيام رمضان}}، لكنه لم يُعتمد هنا بعد.",
   "site/src/announcement.Say.eid: Eid al-Fitr on {day}": "عيد الفطر {day}",
   "site/src/announcement.Say.confirm: Confirm {day}": "اعتماد {day}",
   "site/src/announcement.Say.is_it: {end, select, first {Is the first day of Ramadan {day}?} other {Is the last day of Ramadan {day}?}}": "{end, select, first {هل أول أيام رمضان هو {day}؟} other {هل آخر أيام رمضان هو {day}؟}}",

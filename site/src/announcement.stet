@@ -13,8 +13,8 @@ import ./clock
 import ./words { day_text, either_day_text, full_day_text }
 
 table Say                       | text: Literal? {
-  expected(end: End, day: Text) | `{end, select, first {The first day} other {The last day}} should be announced on the evening of {day}.`
-  overdue(end: End)             | `{end, select, first {The first day} other {The last day}} should have been announced by now, but hasn't been confirmed here yet.`
+  expected(end: End, day: Text) | `{end, select, first {The first day} other {The last day}} of Ramadan should be announced on the evening of {day}.`
+  overdue(end: End)             | `{end, select, first {The first day} other {The last day}} of Ramadan should have been announced by now, but hasn't been confirmed here yet.`
   eid(day: Text)                | `Eid al-Fitr on {day}`
   confirm(day: Text)            | `Confirm {day}`
   is_it(end: End, day: Text)    | `{end, select, first {Is the first day of Ramadan {day}?} other {Is the last day of Ramadan {day}?}}`
