@@ -1,16 +1,16 @@
 import test_tabs { css }
 import server/scenarios
 import ../share/ministry { Closure, adha_holiday, dated, national_day }
-import ../share/schedule { civil_service, shift }
+import ../share/schedule { AdhaClosure, civil_service, shift }
 import ./account { signed_in }
-import ./adha_dates { with_adha }
+import ./adha_dates { confirming_adha, with_adha }
 import ./dates { with_dates }
 import ./main { play }
 import ./management { named }
 import ./offices { holiday, published }
 import ./openings { permits_and_help_desk }
 import ./visits { planner }
-import ./closures
+import ./closures { changing }
 
 with scenarios, test_tabs
 
@@ -51,6 +51,39 @@ test "the answer gives each closure's reason, and says which are the ministry's"
       == ["Permits is closed for Holiday (the ministry's Eid al-Adha closure)."]
 
     expect named_as_shut("2027-09-24", [permits, desk]).is_empty()
+  })
+}
+
+test "the ministry's Adha closure is given in place of the office's own" {
+  play(() => {
+    permits = published("Permits", Schedule { ..civil_service(), adha: AdhaClosure {} })
+    (coordinator, hajj) = (with_adha(), Closure { ..adha_holiday(), reason: "Hajj holiday" })
+    id = coordinator.send(Server.closures.add(hajj))
+    expect named_as_shut("2027-05-11", [permits])
+      == ["Permits may be closed for Hajj holiday (the ministry's Eid al-Adha closure)."]
+
+    coordinator.send(confirming_adha(16))
+    expect named_as_shut("2027-05-17", [permits])
+      == ["Permits is closed for Hajj holiday (the ministry's Eid al-Adha closure)."]
+
+    _ = coordinator.send(changing(id, Closure { ..hajj, exempt_ids: [permits] }))
+    expect named_as_shut("2027-05-17", [permits]) == ["Permits is closed for Eid al-Adha."]
+  })
+}
+
+test "its own Adha closure stays beside a dated one, and when the ministry's only may apply" {
+  play(() => {
+    permits = published("Permits", Schedule { ..civil_service(), adha: AdhaClosure {} })
+    coordinator = with_adha()
+    for closure in [
+      Closure { reason: "Hajj holiday", period: :adha(AdhaClosure { through_day: 10 }) },
+      Closure { reason: "Storm", period: dated("2027-05-17", "2027-05-17") },
+    ] {
+      _ = coordinator.send(Server.closures.add(closure))
+    }
+
+    expect named_as_shut("2027-05-17", [permits])
+      == ["Permits is closed for Eid al-Adha and Storm (a ministry closure)."]
   })
 }
 

@@ -154,11 +154,15 @@ view ShutOffices(plan: Plan) {
   }
 }
 
-// If a closure is sure to shut it, those that only may are left out.
+// If a closure is sure to shut it, those that only may are left out. So is its own Adha closure, if
+// the ministry's is given.
 fn shut_text(name: Text, office: Shut) -> Text {
   sure = office.reasons.filter(it => it.is_sure)
+  given = if sure.is_empty() { office.reasons } else { sure }
+  has_ministrys_adha = given.any(it => it.cause is :ministry(_, :adha(_)))
   var texts = List<Text>()
-  for reason in if sure.is_empty() { office.reasons } else { sure } {
+  for reason in given {
+    if has_ministrys_adha and reason.cause is :adha(_) { continue }
     var text = cause_text(reason.cause)
     if reason.is_of_eve { text = say(:of_eve(text)) }
     if not texts.has(text) { texts.push(text) }
