@@ -17,6 +17,11 @@ pub proof fn empty_if_nothing_is_covered(spans: [Span]) {
   if spans.first() is some(span) { prove covers(spans, span.from) }
 }
 
+// The first minute that's covered, from this one on.
+pub fn first_covered(spans: [Span], from: Int) -> Int? {
+  spans.filter(span => span.until > from).map(span => max(span.from, from)).min()
+}
+
 pub fn intersection(left: [Span], right: [Span]) -> List<Span> {
   claim every minute: Int {
     covers(result, minute) == (covers(left, minute) and covers(right, minute))

@@ -24,6 +24,7 @@ test "each route keeps users apart" with scenarios {
     :shared("/_calls/reset/*"), :shared("/_calls/offices/*"),
     :shared("/_calls/visits/*"), :shared("/_calls/dates/of_year"),
     :shared("/_calls/adha_dates/of_year"), :shared("/_calls/closures/list"),
+    :shared("/_calls/open_now/*"),
   ])
 }
 

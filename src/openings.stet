@@ -4,7 +4,7 @@ import ../share/adha { Adha }
 import ../share/availability { Availability }
 import ../share/calendar { Day, HijriYear }
 import ../share/ministry { HoursInForce, Period }
-import ../share/ramadan { Outcome, Ramadan }
+import ../share/ramadan { Outcome, Ramadan, Range }
 import ../share/schedule { Schedule, YearOutcome }
 import ../share/spans { covers, minutes_in_day }
 import ./promises { are_open, remains }
@@ -45,6 +45,25 @@ pub fn outcomes_for(db: State, day: Day) -> List<YearOutcome> {
   }
 
   if calendar.may_affect(year, day) { [] } else { [stand_in(year)] }
+}
+
+// The remaining possible dates or, while those are missing, all that could be entered.
+pub fn conceivable(db: State, day: Day) -> List<YearOutcome> {
+  remaining = outcomes_for(db, day)
+  if not remaining.is_empty() { return remaining }
+  if calendar.adha_near(day) is some(year) {
+    possible = around(calendar.calculated_adha(year))
+    return availability.with_ramadan_as(stand_in(year).ramadan, Adha { year, possible })
+  }
+
+  year = calendar.year_ahead(day) else return []
+  first = around(calendar.calculated_first_day(year))
+  last = Range { earliest: first.earliest + 28, latest: first.latest + 29 }
+  availability.with_adha_on(stand_in(year).adha, Ramadan { year, first, last })
+}
+
+fn around(day: Day) -> Range {
+  Range { earliest: day - calendar.sighting_margin, latest: day + calendar.sighting_margin }
 }
 
 // On a day that's far from Ramadan, any one outcome of it will do for them all. So it is with Eid

@@ -1,12 +1,9 @@
 // Why a visit has no certain time: the closures that shut an office on that day, or may.
-import ../share/adha { Adha }
-import ../share/availability
 import ../share/calendar { Day }
 import ../share/ministry { HoursInForce, Period }
 import ../share/profile { Phrase }
-import ../share/ramadan { Ramadan, Range }
 import ../share/schedule { AdhaClosure, EidClosure, Holiday, Schedule, YearOutcome }
-import ./openings { stand_in }
+import ./openings
 import ./state { State }
 
 // One of an office's closures. All but the last are its own.
@@ -25,7 +22,7 @@ pub data Shut { key id: Text, is_sure: Bool, reasons: List<Reason> }
 
 // Those of these offices that a closure could shut.
 pub fn shut_among(db: State, ids: [Text], day: Day) -> List<Shut> {
-  outcomes = conceivable(db, day)
+  outcomes = openings.conceivable(db, day)
   ids.filter_map(id => shut(db, id, day, outcomes))
 }
 
@@ -84,23 +81,4 @@ fn shutting_under(
     and not never_closed.hours(day, outcome, true).is_empty()
 
   if has_lost_night { causes.filter(cause => cause.has(eve, outcome)) } else { [] }
-}
-
-// The remaining possible dates or, while those are missing, all that could be entered.
-fn conceivable(db: State, day: Day) -> List<YearOutcome> {
-  remaining = openings.outcomes_for(db, day)
-  if not remaining.is_empty() { return remaining }
-  if calendar.adha_near(day) is some(year) {
-    possible = around(calendar.calculated_adha(year))
-    return availability.with_ramadan_as(stand_in(year).ramadan, Adha { year, possible })
-  }
-
-  year = calendar.year_ahead(day) else return []
-  first = around(calendar.calculated_first_day(year))
-  last = Range { earliest: first.earliest + 28, latest: first.latest + 29 }
-  availability.with_adha_on(stand_in(year).adha, Ramadan { year, first, last })
-}
-
-fn around(day: Day) -> Range {
-  Range { earliest: day - calendar.sighting_margin, latest: day + calendar.sighting_margin }
 }

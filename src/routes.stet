@@ -9,6 +9,7 @@ import ./dates
 import ./hours
 import ./management
 import ./offices
+import ./open_now
 import ./people
 import ./reset
 import ./sample
@@ -30,6 +31,7 @@ pub fn add(edit router: backend.Router) {
   hours.add_routes(edit router)
   management.add_routes(edit router)
   offices.add_routes(edit router)
+  open_now.add_routes(edit router)
   people.add_routes(edit router)
   reset.add_routes(edit router)
   sample.add_routes(edit router)
