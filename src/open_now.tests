@@ -1,11 +1,19 @@
 // Every time here is Riyadh's, in 2027, and is written as in "01-10 07:59".
+import test_tabs { BrowserTab, css, open_blank_tab, open_tab }
+import server/scenarios { TestClient, wait }
 import ../share/adha { in_may }
 import ../share/calendar { Weekday, on }
 import ../share/ministry { Closure, adha_holiday, dated }
 import ../share/ramadan { Ramadan, begun, outcome, unconfirmed }
 import ../share/schedule { EidClosure, Schedule, Shift, shift }
 import ../share/spans { clock }
-import ./offices { holiday }
+import ./account { signed_in }
+import ./closures { changing }
+import ./dates { confirming, with_dates }
+import ./hours { saving }
+import ./main { play }
+import ./management { named, office_with_editor }
+import ./offices { holiday, published }
 import ./state { Hours }
 
 fn permits() -> Schedule {
@@ -176,4 +184,176 @@ test "a night that runs into or out of the days with missing dates isn't cut sho
 test "nothing is said after the years that are covered" {
   last = When { day: calendar.latest_day + 1, minute: 0 }
   expect one(with_office(permits()), moment_of(last), "office")?.status == :unknown
+}
+
+// ## On the screen
+
+// Moving it lets no time pass, and the server shares a followed query's reply for up to a second.
+fn set_clock(time: Str) {
+  scenarios.move_clock(moment_of(at(time)) - Clock.now())
+  wait(1100ms)
+}
+
+fn confirm_ramadan() -> TestClient {
+  coordinator = with_dates()
+  coordinator.send(confirming(:first, "2027-02-08"))
+  coordinator.send(confirming(:last, "2027-03-08"))
+  coordinator
+}
+
+fn lines_in(tab: BrowserTab) -> List<Text> { tab.texts(css(".open-line")) }
+
+// The line of the only office that has hours, which has to be the same on both screens.
+fn read_line(id: Str, language: Str = "en") -> Text {
+  tab = open_tab("/offices?lang={language}")
+  in_directory = lines_in(tab)
+  tab.visit("/offices/{id}?lang={language}")
+  expect in_directory.size == 1 and lines_in(tab) == in_directory
+  tab.close()
+  in_directory[0]
+}
+
+// Each row has a time, and what the line reads then.
+fn expect_lines(schedule: Schedule, rows: [(Str, Str)], language: Str = "en") {
+  set_clock("01-09 12:00")
+  id = published("Office", schedule)
+  for (time, text) in rows {
+    set_clock(time)
+    expect (time, read_line(id, language: language)) == (time, text)
+  }
+}
+
+test "a page that's left open follows Riyadh's clock, wherever the reader is"
+    with scenarios, test_tabs {
+  play(() => {
+    set_clock("01-09 12:00")
+    id = published("Permits", permits())
+    set_clock("01-10 07:59")
+    tab = open_blank_tab()
+    tab.set_time_zone(each("Asia/Riyadh", "America/New_York"))
+    tab.visit(if each(true, false) { "/offices" } else { "/offices/{id}" })
+    expect lines_in(tab) == ["Closed now. Opens at 8:00 AM"]
+      and tab.count(css(".open-line svg")) == 0
+    wait(65s)
+    expect lines_in(tab) == ["Open now, until 2:00 PM"] and tab.count(css(".is-open svg")) == 1
+
+    set_clock("01-10 13:59")
+    wait(55s)
+    expect lines_in(tab) == ["Open now, until 2:00 PM"]
+    wait(10s)
+    expect lines_in(tab) == ["Closed now. Opens Mon Jan 11 at 8:00 AM"]
+
+    set_clock("01-10 23:59")
+    wait(65s)
+    expect lines_in(tab) == ["Closed now. Opens at 8:00 AM"]
+  })
+}
+
+test "pages that are left open follow new hours, a closure and an exemption"
+    with scenarios, test_tabs {
+  play(() => {
+    set_clock("01-14 14:00")
+    ((editor, id), coordinator) = (office_with_editor("Permits", "ann"), signed_in("coordinator"))
+    tabs = [open_tab("/offices"), open_tab("/offices/{id}")]
+    expect tabs.all(tab => tab.is_visible("Permits") and lines_in(tab).is_empty())
+
+    _ = editor.send(saving(id, permits()))
+    wait(5s)
+    expect tabs.all(tab => lines_in(tab) == ["Closed now. Opens Sun Jan 17 at 8:00 AM"])
+    storm = coordinator.send(Server.closures.add(closing("01-17")))
+    wait(5s)
+    expect tabs.all(tab => lines_in(tab) == ["Closed now. Opens Mon Jan 18 at 8:00 AM"])
+    _ = coordinator.send(changing(storm, closing("01-17", exempt_ids: [id])))
+    wait(5s)
+    expect tabs.all(tab => lines_in(tab) == ["Closed now. Opens Sun Jan 17 at 8:00 AM"])
+  })
+}
+
+test "each office in the directory has its own line, under its name" with scenarios, test_tabs {
+  play(() => {
+    set_clock("01-10 12:00")
+    _ = (published("Permits", permits()), published("Help Desk", help_desk()))
+    _ = signed_in("coordinator").send(Server.management.add(named("Archive")))
+    expect open_tab("/offices").texts(css(".row-link, .row-link + .open-line")) == [
+      "Archive",
+      "Help Desk",
+      "Closed now. Opens at 9:00 PM",
+      "Permits",
+      "Open now, until 2:00 PM",
+    ]
+  })
+}
+
+test "a time on another day has its day, apart from tonight's midnight" with scenarios, test_tabs {
+  play(() => {
+    set_clock("01-10 22:00")
+    id = published("Help Desk", help_desk())
+    expect read_line(id) == "Open now, until Mon Jan 11 at 1:00 AM"
+    set_clock("01-11 00:30")
+    expect read_line(id) == "Open now, until 1:00 AM"
+
+    _ = signed_in("coordinator").send(Server.closures.add(closing("01-11")))
+    expect read_line(id) == "Closed now. Opens Tue Jan 12 at 9:00 PM"
+    set_clock("01-10 22:00")
+    expect read_line(id) == "Open now, until midnight"
+  })
+}
+
+test "whole days begin and end at midnight" with scenarios, test_tabs {
+  play(() => expect_lines(whole_days([:sunday, :monday]), [
+    ("01-09 12:00", "Closed now. Opens at midnight"),
+    ("01-10 12:00", "Open now"),
+    ("01-11 12:00", "Open now, until midnight"),
+    ("01-12 00:00", "Closed now. Opens Sun Jan 17 at 12:00 AM"),
+  ]))
+}
+
+test "the line reads by Ramadan's hours once its dates are confirmed" with scenarios, test_tabs {
+  play(() => {
+    _ = confirm_ramadan()
+    expect_lines(permits(), [
+      ("02-10 09:00", "Closed now. Opens at 10:00 AM"),
+      ("02-10 14:30", "Open now, until 3:00 PM"),
+      ("03-03 15:00", "Closed now. Opens Sun Mar 14 at 8:00 AM"),
+    ])
+  })
+}
+
+test "an opening that's over 60 days away is left out" with scenarios, test_tabs {
+  play(() => {
+    _ = confirm_ramadan()
+    holidays = [holiday(1, "Moving", "2027-01-10", "2027-03-31")]
+    expect_lines(Schedule { ..permits(), holidays }, [
+      ("01-30 12:00", "Closed now"),
+      ("01-31 12:00", "Closed now. Opens Thu Apr 1 at 8:00 AM"),
+    ])
+  })
+}
+
+test "the line says what isn't certain while dates are unconfirmed or missing"
+    with scenarios, test_tabs {
+  play(() => {
+    _ = with_dates()
+    expect_lines(permits(), [
+      ("02-07 14:00", "Closed now. Opens Mon Feb 8 at 10:00 AM, or maybe sooner"),
+      ("02-08 09:00", "Not certain. If Ramadan begins on Tue Feb 9, it's open now"),
+      ("02-08 11:00", "Open now, until at least 2:00 PM"),
+      ("05-04 14:00", "Closed now. We can't say yet when it opens"),
+      ("05-05 11:00", "We can't say if it's open now, since some dates are missing"),
+    ])
+  })
+}
+
+test "the line is in Arabic too" with scenarios, test_tabs {
+  play(
+    () => expect_lines(
+      permits(),
+      [
+        ("01-10 07:59", "مغلق الآن. يفتح عند 8:00 ص"),
+        ("01-10 08:00", "مفتوح الآن، حتى 2:00 م"),
+        ("01-14 14:00", "مغلق الآن. يفتح الأحد 17 يناير الساعة 8:00 ص"),
+      ],
+      language: "ar",
+    )
+  )
 }

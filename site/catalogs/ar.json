@@ -64,6 +64,13 @@
   "site/src/office_management.Say.remove_editor: Remove {name}": "إزالة {name}",
   "site/src/office_management.Say.ask_to_remove: Remove {office} from the directory?": "هل تريد حذف {office} من الدليل؟",
   "site/src/office_screen.Say.saved_at: These hours were last saved on {when}.": "آخر حفظ لهذه الأوقات: {when}.",
+  "site/src/open_line.Say.open_until: Open now, until {when}": "مفتوح الآن، حتى {when}",
+  "site/src/open_line.Say.open_until_at_least: Open now, until at least {when}": "مفتوح الآن، حتى {when} على الأقل",
+  "site/src/open_line.Say.opens: Closed now. Opens {when}": "مغلق الآن. يفتح {when}",
+  "site/src/open_line.Say.opens_by: Closed now. Opens {when}, or maybe sooner": "مغلق الآن. يفتح {when}، وربما قبل ذلك",
+  "site/src/open_line.Say.open_if: Not certain. {condition}, it's open now": "غير مؤكد. {condition} فهو مفتوح الآن",
+  "site/src/open_line.Say.at: at {time}": "عند {time}",
+  "site/src/open_line.Say.day_at: {day} at {time}": "{day} الساعة {time}",
   "site/src/people_screen.Say.invited: An invitation is on its way to {email}.": "الدعوة في طريقها إلى {email}.",
   "site/src/people_screen.Say.make_editor: Make {email} an editor": "تعيين {email} محررًا",
   "site/src/people_screen.Say.make_coordinator: Make {email} a coordinator": "تعيين {email} منسقًا",
@@ -350,6 +357,10 @@
   "text: Other offices": "مكاتب أخرى",
   "text: Closed": "مغلق",
   "text: No longer listed": "لم يعد في الدليل",
+  "text: Open now": "مفتوح الآن",
+  "text: Closed now": "مغلق الآن",
+  "text: Closed now. We can't say yet when it opens": "مغلق الآن. لا يمكننا تأكيد موعد فتحه بعد",
+  "text: We can't say if it's open now, since some dates are missing": "لا يمكننا تأكيد أنه مفتوح الآن، لأن بعض التواريخ لم تُدخل",
   "text: midnight": "منتصف الليل",
   "text: Eid al-Adha has to be within 3 days of the calculated day. Check the month and the year.": "يجب ألا يبعد عيد الأضحى أكثر من 3 أيام عن التاريخ الحسابي. تحقق من الشهر والسنة.",
   "text: Eid al-Adha should have been announced by now, but hasn't been confirmed here yet.": "حان موعد إعلان عيد الأضحى، لكنه لم يُعتمد هنا بعد.",

@@ -229,7 +229,7 @@ fn has_passed(day: Day, span: Span) -> Bool {
 }
 
 // Visitors think of the month's end as the day of Eid, which follows its last day.
-fn condition_text(condition: Condition) -> Text {
+pub fn condition_text(condition: Condition) -> Text {
   match condition {
     :falls_on(:first, days) => say(:if_begins(either_day_text(days)))
     :falls_on(:last, days) => {

@@ -6,9 +6,11 @@ import extra/data_table
 import widgets/dialog
 import ../../src/account
 import ../../src/offices { Listing }
+import ../../src/open_now { Line }
 import ../../src/sample
 import ./layout { Shell }
 import ./office_management { NewOfficeDialog }
+import ./open_line { OpenLine }
 import ./timetable { Week }
 import ./words { local }
 
@@ -19,6 +21,7 @@ pub Row is fields.Fields
 
 view DirectoryScreen() at "/offices" in Shell {
   live listings = await Server.offices.list()
+  live lines = await Server.open_now.list()
   live me = await Server.account.me()
   var is_adding = false
 
@@ -66,7 +69,7 @@ view DirectoryScreen() at "/offices" in Shell {
       }
     </div>
   } else {
-    <Directory listings={@listings}/>
+    <Directory listings={@listings} lines={@lines}/>
   }
   if @is_adding { <NewOfficeDialog on.close={@is_adding = false}/> }
 }
@@ -101,7 +104,7 @@ fn row_of(listing: Listing) -> Row {
   }
 }
 
-view Directory(listings: List<Listing>) {
+view Directory(listings: List<Listing>, lines: List<Line>) {
   live columns = [
     data_table.column("name", translate("Office"), cell_class: "wrap", also_shows: [
       "location", "both_names",
@@ -123,17 +126,18 @@ view Directory(listings: List<Listing>) {
   <data_table.Table table={@table} label={translate("Offices")} class="directory">
     view cell(row, field) {
       if listings.first_where(it => it.id == row.id) is some(listing) {
-        <Cell listing={listing} field={field}/>
+        <Cell listing={listing} lines={lines} field={field}/>
       }
     }
   </data_table.Table>
   if @table.page_count > 1 { <data_table.Footer table={@table}/> }
 }
 
-view Cell(listing: Listing, field: Str) {
+view Cell(listing: Listing, lines: [Line], field: Str) {
   if field == "name" {
     <div class="office-name">
       <a class="row-link" href="/offices/{listing.id}">{local(listing.profile.name)}</a>
+      if lines.first_where(it => it.id == listing.id) is some(line) { <OpenLine line={line}/> }
       <small class="muted">{local(listing.profile.location)}</small>
     </div>
   } else if listing.schedule is some(schedule) {

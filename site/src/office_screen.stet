@@ -9,10 +9,12 @@ import ../../src/adha_dates
 import ../../src/closures
 import ../../src/dates
 import ../../src/offices
+import ../../src/open_now
 import ./clock
 import ./closure_list { MinistryClosures }
 import ./layout { Shell }
 import ./office_management { Management }
+import ./open_line { OpenLine }
 import ./timetable { ClosureDates, Week }
 import ./words { local }
 
@@ -24,6 +26,7 @@ Say is translated
 
 view OfficeScreen(id: Text) at "/offices/{id}" in Shell {
   live office = await Server.offices.one(id)
+  live line = await Server.open_now.one(id)
   live year = await Server.dates.of_year(none)
   live adha_year = await Server.adha_dates.of_year(none)
   live ministry = await Server.closures.list()
@@ -33,6 +36,7 @@ view OfficeScreen(id: Text) at "/offices/{id}" in Shell {
   <header>
     <hgroup>
       <h1>{local(@office.profile.name)}</h1>
+      if @line is some(line) { <OpenLine line={line}/> }
       <p>{local(@office.profile.location)}</p>
     </hgroup>
     if @office.may_edit_hours {
