@@ -5,6 +5,7 @@ import time { Date }
 import server/scenarios { TestClient, anonymous, kill, start }
 import ../share/adha { Adha }
 import ../share/calendar { Weekday, on }
+import ../share/conditions
 import ../share/ministry { Dates, Period }
 import ../share/profile { Bilingual, Profile }
 import ../share/ramadan { Confirmed, End, Outcome, Ramadan, Range }
@@ -19,6 +20,7 @@ import ./dates { PossibleDates, entering, taking_back, this_year }
 import ./hours { saving }
 import ./main { play }
 import ./management { named }
+import ./open_now { Status }
 import ./people { id_of, invited }
 import ./reasons { Cause }
 import ./state { AdhaEvent, Event, Hours, Office, State }
@@ -412,6 +414,129 @@ test "a plan agrees with the model, whatever the hours, the dates and the announ
       expect_plan(plan, chosen, years, day)
       expect_reasons(plan, chosen, years, day)
     }
+  }
+}
+
+// ## The "open now" line
+
+// Each list is empty while its dates are missing.
+data Known { months: List<Month>, adhas: List<Int> }
+
+fn Known.is_missing(self, day: Int) -> Bool {
+  (@months.is_empty() and -3 <= day <= 47) or (@adhas.is_empty() and 86 <= day <= 111)
+}
+
+// While dates are missing, these are all that could be entered.
+fn Known.years(self, day: Int) -> List<Year> {
+  entered = years_for(day, @months, @adhas)
+  if not entered.is_empty() { return entered }
+  widest = Possible { firsts: (-3, 3), may_end_early: true, may_end_late: true }
+  years_for(day, widest.months([]), PossibleAdha { ends: (95, 101) }.days(none))
+}
+
+type Chance = open | shut | depends | unpromised
+
+fn Door.chances(self, known: Known, day: Int) -> List<Chance> {
+  years = known.years(day)
+  open = years.map(year => @open_hours(year, day))
+  whole_hours.map(hour => {
+    if not open.any(it => it.has(hour)) { return Chance.shut }
+    is_own_row = years.any(year => @row_hours(year, day, day).has(hour))
+    if known.is_missing(day) or (known.is_missing(day - 1) and not is_own_row) {
+      return :unpromised
+    }
+
+    if open.all(it => it.has(hour)) { :open } else { :depends }
+  })
+}
+
+// `hours` is counted from the start of that day.
+fn hour_at(day: Int, hours: Int) -> open_now.When {
+  open_now.When { day: day_at(day + hours / 24), minute: hours % 24 * 60 }
+}
+
+// This writes out every hour of today and the next 60 days, and reads the line off them.
+fn Door.expect_status(self, status: Status, known: Known, day: Int, minute: Int) {
+  var hours = List<Chance>()
+  for later in day..=day + 60 { hours.append(@chances(known, later)) }
+  now = minute / 60
+  change = hours[now..].find_where(it => it != hours[now]).map(it => now + it)
+  match hours[now] {
+    :unpromised => expect status == :unknown
+    :depends => {
+      :open_if(condition) = status else panic("expected a condition, and not {status}")
+      for year in known.years(day) {
+        expect year.meets(condition) == @open_hours(year, day).has(now)
+      }
+    }
+    :open => expect status == match change {
+      some(end) if end * 60 - minute <= 24 * 60 => {
+        if hours[end] is :shut {
+          :open_until(hour_at(day, end))
+        } else {
+          :open_until_at_least(hour_at(day, end))
+        }
+      }
+      else => :open
+    }
+    :shut => expect status == match (change.map(it => hours[it]), hours[now..].find(:open)) {
+      (none, _) => :closed
+      (some(:open), some(later)) => :opens(hour_at(day, now + later))
+      (some(:depends), some(later)) => :opens_by(hour_at(day, now + later))
+      else => :opening_unknown
+    }
+  }
+}
+
+fn Year.meets(self, condition: conditions.Condition) -> Bool {
+  match condition {
+    :falls_on(end, days) =>
+      days.has(day_at(if end is :first { @month.first } else { @month.last() }))
+    :adha_on(days) => days.has(day_at(@adha))
+    :one_of(outcomes) => outcomes.any(it => it.ramadan == @month.outcome())
+  }
+}
+
+type TimeOfDay = Int where 0 <= it < 24 * 60
+
+test "the line agrees with the model, whether dates are missing, entered or confirmed" (
+  sketch: Sketch,
+  orders: Orders,
+  possible: Possible?,
+  possible_adha: PossibleAdha?,
+  pick: u8,
+  days: (Offset, AdhaOffset),
+  minute: TimeOfDay,
+) {
+  set_time_limit(2m)
+  var db = State {}, known = Known { months: [], adhas: [] }
+  db.hours.put("0", Hours { schedule: sketch.schedule(), saved_at: Moment.epoch() })
+  for i, order in orders { db.closures.put("{i}", order.closure(["0"])) }
+  if possible is some(it) {
+    (all, count) = (it.months([]), Int(pick) % 3)
+    actual = all[Int(pick) / 3 % all.size]
+    stages: List<Confirmed> = [:neither, :first(actual.outcome().first), :both(actual.outcome())]
+    (first, last) = (range_of(it.first()), range_of(it.last()))
+    db.ramadans.put(1448, Ramadan { year: 1448, first, last, confirmed: stages[count] })
+    known.months = it.months([actual.first, actual.last()][..count])
+  }
+
+  if possible_adha is some(it) {
+    announced = it.days(none).get(Int(pick) % 14)
+    db.adhas.put(1448, Adha {
+      year: 1448,
+      possible: range_of(it.range()),
+      confirmed: announced.map(day_at),
+    })
+
+    known.adhas = it.days(announced)
+  }
+
+  for day in [Int(days.0), Int(days.1)] {
+    now = date_at(day).start_of_day() - 3h + 1m * minute + 59s
+    line = open_now.one(db, now, "0") else panic("no line")
+    expect line.today == day_at(day) and open_now.list(db, now) == [copy line]
+    doors([sketch], orders)[0].expect_status(line.status, known, day, minute)
   }
 }
 
