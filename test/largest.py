@@ -2,7 +2,8 @@
 # Fills the built server with 200 offices that have the fullest schedules allowed, and then asks for
 # the costliest plan and calendar: 30 offices, under the most possible dates. It asks again once
 # each office has a night that runs into its ordinary hours, and then with the most closures that the
-# ministry can have, each of which exempts most of the offices.
+# ministry can have, each of which exempts most of the offices. Last, it asks which offices are open
+# now, when none opens for 60 days.
 import json, os, subprocess, time, urllib.request
 
 url, cookie = os.environ["URL"], ""
@@ -69,6 +70,7 @@ try:
     lasts = {"earliest_last": "2027-03-05", "latest_last": "2027-03-12"}
     call("dates/enter", year=1448, change={"now": firsts | lasts})
 
+    assert len(timed("open_now/list")) == 200
     plan = timed("visits/plan", date="2027-02-08", office_ids=chosen)
     hours = range(0, 21 * 60, 60)
     assert len(plan["outcomes"]) == 14 and len(plan["others"]) == 170
@@ -111,6 +113,17 @@ try:
     assert timed("visits/plan", date="2171-01-01", office_ids=chosen).get("next_certain_day") is None
     timed("management/remove", seen={"id": exempt[-1], "name": {"english": "Office 199", "arabic": ""}})
     assert all(it["closure"]["exempt_ids"] == exempt[:-1] for it in call("closures/list"))
+
+    # Every closure is tried for every day of every office, and only the last one shuts it.
+    year = time.gmtime().tm_year
+    for listed in call("closures/list"):
+        dates = {"from": "2170-01-01", "through": "2170-01-01", "is_yearly": True}
+        if listed["id"] == ids[-1]:
+            dates = {"from": f"{year}-01-01", "through": f"{year + 2}-12-31"}
+        closure = adha | {"period": {"dates": dates}, "exempt_ids": []}
+        call("closures/update", id=listed["id"], change={"was": listed["closure"], "now": closure})
+    assert [it["status"] for it in timed("open_now/list")] == ["closed"] * 199
+    assert timed("open_now/one", id=chosen[0])["status"] == "closed"
 finally:
     server.terminate()
     server.wait()
