@@ -6,7 +6,7 @@ import ./schedule { YearOutcome }
 // `falls_on` is for when one end of Ramadan decides it alone.
 pub type Condition = falls_on(End, List<Day>) | adha_on(List<Day>) | one_of(List<YearOutcome>)
 
-spec fn Condition.holds(self, outcome: YearOutcome) -> Bool {
+pub spec fn Condition.holds(self, outcome: YearOutcome) -> Bool {
   match self {
     :falls_on(end, days) => days.has(outcome.ramadan.day(end))
     :adha_on(days) => days.has(outcome.adha)

@@ -19,6 +19,9 @@ pub proof fn empty_if_nothing_is_covered(spans: [Span]) {
 
 // The first minute that's covered, from this one on.
 pub fn first_covered(spans: [Span], from: Int) -> Int? {
+  claim if result is some(first) { first >= from and covers(spans, first) }
+  claim every minute in from..(result else minutes_in_day) { not covers(spans, minute) }
+
   spans.filter(span => span.until > from).map(span => max(span.from, from)).min()
 }
 

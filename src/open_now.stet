@@ -4,8 +4,10 @@ import server/backend { Now }
 import ../share/calendar { Day }
 import ../share/conditions { Condition }
 import ../share/ministry { HoursInForce }
+import ../share/schedule { YearOutcome }
 import ../share/spans { Span, covers, minutes_in_day }
 import ./openings
+import ./promises
 import ./state { State }
 
 // How many days after today to look for an opening.
@@ -32,61 +34,188 @@ pub data Line { key id: Text, today: Day, status: Status }
 
 // This leaves out the offices that have no published hours.
 export query list(db: State, now: Now) -> List<Line> by anyone {
-  db.hours.all().keys().filter_map(id => line(db, id, now))
+  // The directory and an office's page say the same thing.
+  claim if succeeds {
+    every it: Line { result.has(it) == (line(db, it.id, now) == it) }
+  }
+
+  db.hours.keys_in(:all).filter_map(id => line(db, id, now))
 }
 
-export query one(db: State, now: Now, id: Text) -> Line? by anyone { line(db, id, now) }
+export query one(db: State, now: Now, id: Text) -> Line? by anyone {
+  claim succeeds and result == line(db, id, now)
+
+  line(db, id, now)
+}
 
 fn line(db: State, id: Text, now: Moment) -> Line? {
-  hours = try openings.hours_in_force(db, id)
+  claim (result is none) == (db.hours.row(id) is none)
+  claim if result is some(it) {
+    it.id == id
+      and it.today == calendar.riyadh_day(now)
+      and it.status.fits(db, id, When { day: it.today, minute: calendar.riyadh_minute(now) })
+  }
+
+  office = Door { id, hours: try openings.hours_in_force(db, id) }
   today = calendar.riyadh_day(now)
   Line {
     id,
     today,
-    status: status(db, hours, When { day: today, minute: calendar.riyadh_minute(now) }),
+    status: office.status(db, When { day: today, minute: calendar.riyadh_minute(now) }),
   }
 }
 
-fn status(db: State, hours: HoursInForce, now: When) -> Status {
-  if Kind.certain.has(db, hours, now) {
-    until = Kind.not_certain.first(db, hours, now, now.day + 1) else return :open
-    if until.day > now.day and until.minute > now.minute { return :open }
-    return if Kind.possible.has(db, hours, until) {
-      :open_until_at_least(until)
-    } else {
-      :open_until(until)
+// Each case says when it's given, as well as what it promises. "Certain" and "depends" mean just
+// what they do in the planner.
+spec fn Status.fits(self, db: State, id: Text, now: When) -> Bool {
+  (start, end_of_search) = (now.count(), (now.day + 61) * minutes_in_day)
+  match self {
+    :open => is_open_between(db, id, start, start + 24 * 60 + 1)
+    :open_until(end) | :open_until_at_least(end) => start < end.count() <= start + 24 * 60
+      and is_open_between(db, id, start, end.count())
+      and not end.is_certain(db, id)
+      and end.is_shut(db, id) == (self is :open_until(_))
+    :closed => is_shut_between(db, id, start, end_of_search)
+    :opens(next) => start < next.count() < end_of_search
+      and is_shut_between(db, id, start, next.count())
+      and next.is_certain(db, id)
+    :opens_by(next) => next.count() < end_of_search
+      and next.is_certain(db, id)
+      and has_nothing_certain(db, id, start, next.count())
+      and any soonest: When {
+        start < soonest.count() < next.count()
+          and is_shut_between(db, id, start, soonest.count())
+          and soonest.depends(db, id)
+      }
+    :opening_unknown => any soonest: When {
+      start < soonest.count() < end_of_search
+        and is_shut_between(db, id, start, soonest.count())
+        and not soonest.is_shut(db, id)
+        and (not promises.may_work(db, [id], soonest.day, soonest.minute)
+          or has_nothing_certain(db, id, start, end_of_search))
     }
+    :open_if(condition) => now.depends(db, id) and every outcome: YearOutcome {
+      if promises.remains(db, now.day, outcome) {
+        condition.holds(outcome) == promises.are_open(db, [id], now.day, outcome, now.minute)
+      }
+    }
+    :unknown => not now.is_shut(db, id) and not promises.may_work(db, [id], now.day, now.minute)
+  }
+}
+
+// Minutes are counted from the start of day 0, and a stretch of them leaves out its end.
+spec fn When.count(self) -> Int { @day * minutes_in_day + @minute }
+
+spec fn When.is_certain(self, db: State, id: Text) -> Bool {
+  promises.is_certain(db, [id], @day, @minute)
+}
+
+spec fn When.depends(self, db: State, id: Text) -> Bool {
+  promises.depends(db, [id], @day, @minute)
+}
+
+spec fn When.is_shut(self, db: State, id: Text) -> Bool { promises.is_shut(db, id, @day, @minute) }
+
+spec fn is_open_between(db: State, id: Text, from: Int, until: Int) -> Bool {
+  every it: When {
+    if from <= it.count() < until { it.is_certain(db, id) }
+  }
+}
+
+spec fn is_shut_between(db: State, id: Text, from: Int, until: Int) -> Bool {
+  every it: When {
+    if from <= it.count() < until { it.is_shut(db, id) }
+  }
+}
+
+spec fn has_nothing_certain(db: State, id: Text, from: Int, until: Int) -> Bool {
+  every it: When {
+    if from <= it.count() < until { not it.is_certain(db, id) }
+  }
+}
+
+// An office with its hours, which are looked up once for all the days that are searched.
+data Door { id: Text, hours: HoursInForce }
+
+spec fn Door.is_from(self, db: State) -> Bool {
+  every day: Day {
+    every outcome: YearOutcome {
+      every minute: Int {
+        every counts_eve: Bool {
+          @hours.is_open(day, outcome, minute, counts_eve)
+            == promises.is_open(db, @id, day, outcome, minute, counts_eve)
+        }
+      }
+    }
+  }
+}
+
+fn Door.status(self, db: State, now: When) -> Status {
+  proved require @is_from(db)
+  claim result.fits(db, @id, now)
+
+  if @has(:certain, db, now) {
+    until = @first(:not_certain, db, now, now.day + 1) else return :open
+    if until.day > now.day and until.minute > now.minute { return :open }
+    return if @has(:possible, db, until) { :open_until_at_least(until) } else { :open_until(until) }
   }
 
   last_day = now.day + days_to_search
-  soonest = Kind.possible.first(db, hours, now, last_day) else return :closed
-  if Kind.certain.has(db, hours, soonest) { return :opens(soonest) }
+  soonest = @first(:possible, db, now, last_day) else return :closed
+  if @has(:certain, db, soonest) { return :opens(soonest) }
 
   // With no remaining date under which it's open then, nothing is promised for that time.
-  (remaining, counts_eve) = (openings.outcomes_for(db, soonest.day), promises_eve(db, soonest.day))
-  needed = remaining.filter(it => covers(hours.hours(soonest.day, it, counts_eve), soonest.minute))
+  needed = @dates_open(db, soonest)
   if needed.is_empty() {
     return if soonest == now { :unknown } else { :opening_unknown }
   }
 
-  if soonest == now { return :open_if(conditions.picking_out(needed, remaining)) }
-  :opens_by(Kind.certain.first(db, hours, now, last_day) else return :opening_unknown)
+  if soonest == now {
+    return :open_if(conditions.picking_out(needed, openings.outcomes_for(db, now.day)))
+  }
+
+  next = @first(:certain, db, now, last_day) else return :opening_unknown
+  prove now.count() < soonest.count() < next.count()
+    and is_shut_between(db, @id, now.count(), soonest.count())
+  :opens_by(next)
 }
 
 // An office's time is `possible` unless it's shut then under every date that remains or could be
 // entered.
 type Kind = certain | not_certain | possible
 
-fn Kind.has(self, db: State, hours: HoursInForce, when: When) -> Bool {
-  covers(@times(db, hours, when.day), when.minute)
+spec fn Kind.holds(self, db: State, id: Text, day: Day, minute: Int) -> Bool {
+  match self {
+    :certain => promises.is_certain(db, [id], day, minute)
+    :not_certain => not promises.is_certain(db, [id], day, minute)
+    :possible => not promises.is_shut(db, id, day, minute)
+  }
+}
+
+fn Door.has(self, kind: Kind, db: State, when: When) -> Bool {
+  proved require @is_from(db)
+  claim result == kind.holds(db, @id, when.day, when.minute)
+
+  covers(@times(kind, db, when.day), when.minute)
 }
 
 // The first minute of this kind that isn't before `from`, or after the last day.
-fn Kind.first(self, db: State, hours: HoursInForce, from: When, last_day: Int) -> When? {
+fn Door.first(self, kind: Kind, db: State, from: When, last_day: Int) -> When? {
+  proved require @is_from(db)
+  claim if result is some(it) {
+    it.count() >= from.count() and it.day <= last_day and kind.holds(db, @id, it.day, it.minute)
+  }
+
+  claim every it: When {
+    if from.count() <= it.count() < (result?.count() else (last_day + 1) * minutes_in_day) {
+      not kind.holds(db, @id, it.day, it.minute)
+    }
+  }
+
   for number in from.day..=last_day {
     day = try Day.of(number)
     passed = if day == from.day { from.minute } else { 0 }
-    if spans.first_covered(@times(db, hours, day), passed) is some(minute) {
+    if spans.first_covered(@times(kind, db, day), passed) is some(minute) {
       return When { day, minute }
     }
   }
@@ -94,17 +223,32 @@ fn Kind.first(self, db: State, hours: HoursInForce, from: When, last_day: Int) -
   none
 }
 
-fn Kind.times(self, db: State, hours: HoursInForce, day: Day) -> List<Span> {
-  match self {
-    :certain => certain_times(db, hours, day)
+fn Door.times(self, kind: Kind, db: State, day: Day) -> List<Span> {
+  proved require @is_from(db)
+  claim every minute in 0..minutes_in_day {
+    covers(result, minute) == kind.holds(db, @id, day, minute)
+  }
+
+  match kind {
+    :certain => @certain_times(db, day)
     :not_certain => {
-      certain = certain_times(db, hours, day)
+      certain = @certain_times(db, day)
       spans.spans_where(minute => not covers(certain, minute))
     }
     :possible => {
       outcomes = openings.conceivable(db, day)
       if outcomes.is_empty() { return [whole_day] }
-      outcomes.flat_map(outcome => hours.hours(day, outcome, true))
+      var possible = List<Span>()
+      for i, outcome in outcomes {
+        invariant every minute in 0..minutes_in_day {
+          covers(possible, minute)
+            == any it in outcomes[..i] { promises.is_open(db, @id, day, it, minute, true) }
+        }
+
+        possible.append(@hours.hours(day, outcome, true))
+      }
+
+      possible
     }
   }
 }
@@ -112,15 +256,51 @@ fn Kind.times(self, db: State, hours: HoursInForce, day: Day) -> List<Span> {
 const whole_day = Span { from: 0, until: minutes_in_day }
 
 // `openings.together` has these too, but it's too slow to call for 61 days of every office.
-fn certain_times(db: State, hours: HoursInForce, day: Day) -> List<Span> {
+fn Door.certain_times(self, db: State, day: Day) -> List<Span> {
+  proved require @is_from(db)
+  claim every minute in 0..minutes_in_day {
+    covers(result, minute) == promises.is_certain(db, [@id], day, minute)
+  }
+
   (outcomes, counts_eve) = (openings.outcomes_for(db, day), promises_eve(db, day))
   if outcomes.is_empty() { return [] }
   var certain: List<Span> = [whole_day]
-  for outcome in outcomes {
-    certain = spans.intersection(certain, hours.hours(day, outcome, counts_eve))
+  for i, outcome in outcomes {
+    invariant every minute in 0..minutes_in_day {
+      covers(certain, minute)
+        == every it in outcomes[..i] { promises.are_open(db, [@id], day, it, minute) }
+    }
+
+    certain = spans.intersection(certain, @hours.hours(day, outcome, counts_eve))
   }
 
   certain
+}
+
+// The remaining possible dates under which it's open then.
+fn Door.dates_open(self, db: State, when: When) -> List<YearOutcome> {
+  proved require @is_from(db)
+  claim every outcome: YearOutcome {
+    result.has(outcome)
+      == (promises.remains(db, when.day, outcome)
+        and promises.are_open(db, [@id], when.day, outcome, when.minute))
+  }
+
+  claim result.is_empty() == not promises.may_work(db, [@id], when.day, when.minute)
+
+  (outcomes, counts_eve) = (openings.outcomes_for(db, when.day), promises_eve(db, when.day))
+  var open = List<YearOutcome>()
+  for i, outcome in outcomes {
+    invariant every it: YearOutcome {
+      open.has(it)
+        == (outcomes[..i].has(it) and promises.are_open(db, [@id], when.day, it, when.minute))
+    }
+
+    if covers(@hours.hours(when.day, outcome, counts_eve), when.minute) { open.push(outcome) }
+  }
+
+  prove open.is_empty() or open.has(open[0])
+  open
 }
 
 fn promises_eve(db: State, day: Day) -> Bool {

@@ -49,6 +49,12 @@ pub fn outcomes_for(db: State, day: Day) -> List<YearOutcome> {
 
 // The remaining possible dates or, while those are missing, all that could be entered.
 pub fn conceivable(db: State, day: Day) -> List<YearOutcome> {
+  claim every outcome: YearOutcome {
+    result.has(outcome) == promises.is_conceivable(db, day, outcome)
+  }
+
+  claim result.is_empty() == not (calendar.earliest_day <= day <= calendar.latest_day)
+
   remaining = outcomes_for(db, day)
   if not remaining.is_empty() { return remaining }
   if calendar.adha_near(day) is some(year) {

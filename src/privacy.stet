@@ -10,6 +10,7 @@ import ./adha_dates
 import ./closures
 import ./dates
 import ./offices
+import ./open_now
 import ./state { Office, State }
 import ./visits
 
@@ -66,6 +67,24 @@ pub fn directory_keeps(secret: Secret, db: State, user: User?) -> ProofOnly<Bool
   other = changed(db, user, secret)
   before = reply(() => offices.list(user, db))
   after = reply(() => offices.list(user, other))
+  proof_only(identical(before, after))
+}
+
+pub fn line_keeps(secret: Secret, db: State, now: Now, id: Text) -> ProofOnly<Bool> fails nothing {
+  claim result
+
+  other = changed(db, none, secret)
+  before = reply(() => open_now.one(db, now, id))
+  after = reply(() => open_now.one(other, now, id))
+  proof_only(identical(before, after))
+}
+
+pub fn lines_keeps(secret: Secret, db: State, now: Now) -> ProofOnly<Bool> fails nothing {
+  claim result
+
+  other = changed(db, none, secret)
+  before = reply(() => open_now.list(db, now))
+  after = reply(() => open_now.list(other, now))
   proof_only(identical(before, after))
 }
 

@@ -1,5 +1,5 @@
-// What a visitor may be told, in terms of the saved rows. The claims in openings.stet, visits.stet
-// and dates.stet are written with these definitions, and nothing here ever runs.
+// What a visitor may be told, in terms of the saved rows. The claims in openings.stet, visits.stet,
+// open_now.stet and dates.stet are written with these definitions, and nothing here ever runs.
 import ../share/adha { Adha }
 import ../share/availability { Availability, offers }
 import ../share/calendar { Day }
@@ -81,6 +81,27 @@ pub spec fn is_certain(db: State, ids: [Text], day: Day, minute: Int) -> Bool {
 
 pub spec fn depends(db: State, ids: [Text], day: Day, minute: Int) -> Bool {
   may_work(db, ids, day, minute) and not is_certain(db, ids, day, minute)
+}
+
+// Whether this is a remaining possible date or, while those are missing, one that could be entered.
+pub spec fn is_conceivable(db: State, day: Day, outcome: YearOutcome) -> Bool {
+  if not promises_nothing(db, day) { return remains(db, day, outcome) }
+  if calendar.adha_near(day) is some(year) {
+    return (outcome.adha - calendar.calculated_adha(year)).abs() <= 3
+      and outcome.ramadan == stand_in(year).ramadan
+  }
+
+  calendar.year_ahead(day) is some(year)
+    and (outcome.ramadan.first - calendar.calculated_first_day(year)).abs() <= 3
+    and 28 <= outcome.ramadan.last - outcome.ramadan.first <= 29
+    and outcome.adha == stand_in(year).adha
+}
+
+// Whether the office is shut under all of those. This counts even a night that isn't promised.
+pub spec fn is_shut(db: State, id: Text, day: Day, minute: Int) -> Bool {
+  calendar.earliest_day <= day <= calendar.latest_day and every outcome: YearOutcome {
+    if is_conceivable(db, day, outcome) { not is_open(db, id, day, outcome, minute, true) }
+  }
 }
 
 // Whether this has just the certain times, and apart from them just the dependent ones, each with
@@ -170,6 +191,45 @@ pub proof fn no_wasted_trip(
     or (is_far_from(day, actual.ramadan) and is_far_from(day, like.ramadan))
   prove remains(db, day, like) and are_open(db, ids, day, like, minute)
   alike_years_give_the_same_times(db, day, like, actual, counts_eve)
+}
+
+// Nor is anyone told that an office is closed when it turns out to be open.
+pub proof fn nobody_is_turned_away(
+  db: State,
+  id: Text,
+  day: Day,
+  minute: Int,
+  dates: Ramadan,
+  adha: Adha,
+  actual: YearOutcome,
+) {
+  require db.is_valid() and is_shut(db, id, day, minute)
+  require db.ramadans.row(dates.year) is none or db.ramadans.row(dates.year) == dates
+  require db.adhas.row(adha.year) is none or db.adhas.row(adha.year) == adha
+  require dates.is_possible(actual.ramadan) and (day - actual.ramadan.first).abs() <= 183
+  require adha.is_possible(actual.adha) and (day - actual.adha).abs() <= 334
+  claim not is_open(db, id, day, actual, minute, true)
+
+  some_outcome = openings.conceivable(db, day)[0]
+  with_adha = YearOutcome { ..some_outcome, adha: actual.adha }
+  with_ramadan = YearOutcome { ..some_outcome, ramadan: actual.ramadan }
+  like = if is_conceivable(db, day, with_adha) and calendar.adha_near(day) is not none {
+    with_adha
+  } else if is_conceivable(db, day, with_ramadan) {
+    with_ramadan
+  } else {
+    some_outcome
+  }
+
+  prove is_conceivable(db, day, like) and not is_open(db, id, day, like, minute, true)
+  prove like.adha == actual.adha
+    or (is_far_from_adha(day, actual.adha)
+      and is_far_from_adha(day, like.adha)
+      and is_far_from_adha(day - 1, like.adha))
+  prove like.ramadan == actual.ramadan
+    or (is_far_from(day, actual.ramadan)
+      and is_far_from(day, like.ramadan)
+      and is_far_from(day - 1, like.ramadan))
 }
 
 // Nor is any time withheld that holds however they turn out, after midnight too. Only the dates
