@@ -28,3 +28,36 @@ README.md or NOTES.md names or allows each of these, but each could mislead a vi
 4. **One possible first day is treated as if it were confirmed.** With only 8 February entered, that day's Ramadan hours are called certain "whatever is announced". The coordinator is warned, and the visitor isn't.
 5. **A night that's saved as two rows can be promised after an evening when the office was shut.** With Ramadan rows of 21:00 to 00:00 and 00:00 to 01:00, and 8 February confirmed, the line reads "Open now, until 1:00 AM" on 8 February at 00:30. README.md says to enter it again as one row, but the two rows can still be saved.
 6. **A closure whose first date alone is typed in Hijri is accepted.** A closure of the ministry from 1448-09-23 through 2027-09-23 makes every office read "Closed now" from today. Only the last date is checked.
+
+## 9 January 2027, second review, at fa2448a
+Two more bugs: a canceled edit that comes back, and one of layout. I found no panic, no way to change what isn't one's own, and no time wrongly called certain for the hours that were saved. The code hasn't changed since the review above, and I didn't try its findings again.
+
+### What I tried
+- Upgrades from d68337d and b2bda1a, with a page and a draft left open, and going back. A data file cut short, emptied or removed, and two servers on one folder.
+- Accounts: repeated invitations, odd addresses, a mail relay that's down, ADMIN_EMAIL set to an editor, an invitee or a disabled coordinator, two editors on one computer, and a session that ends in the middle of a form.
+- Forms in Chromium: half-typed dates and times, a draft whose office someone else changes in eight ways, two people making the first save of hours or dates, and dialogs left open over another's change or Back.
+- The planner: typing a date on a slow connection, no network, odd addresses, its wording on 11 days around both ends of Ramadan, Arabic search, print styles and dark mode. Seven screens in both languages, at 12 widths, for broken words and overflow.
+- A crowd: with 200 ordinary offices, a confirmation reached 1,000 simulated planners in 1.2 s, and 2,000 in 5.2 s.
+- The dates that the forms suggest include the Umm al-Qura calendar's, in every year from 1440 to 1600.
+
+### Bugs
+**1. An edit that was canceled comes back in the hours form, and the next save publishes it.**
+- Input: load the sample ministry, and make Ann a second editor of Licensing, which closes through 5 Shawwal.
+  1. Ann changes "Through this day of Shawwal" to 1, and leaves the form without saving.
+  2. The coordinator turns off "The office closes for Eid al-Fitr", and saves.
+  3. Ann opens the form, which lists her 1 under "These couldn't be put back". She presses Cancel.
+  4. The coordinator turns the closure on again, from 25 Ramadan through 5 Shawwal, and saves.
+  5. Ann opens the form, changes the ordinary opening time to 08:00, and saves.
+- Right answer: her 1 is gone after step 3, and Licensing stays closed through 5 Shawwal. NOTES.md says that unsaved hours come back "until they're saved, discarded or canceled".
+- What it did: after Cancel, the form still listed the 1. At step 5 the 1 was back in its field, with only the usual "You typed this earlier" at the top, and it was saved with no conflict shown. With Ramadan confirmed as 8 February to 8 March, the plan for 10 March, which is 2 Shawwal, then said "Certainly open 8:00 AM – 2:30 PM".
+- It's the same if she presses "Save the hours" at step 3. "Discard" does remove it, and so does Cancel when nobody else has changed the office.
+
+**2. On the narrowest phones, the Arabic hours form breaks each weekday's name in two.** This is only cosmetic.
+- Input: as an editor, open an office's hours form in Arabic at 320 px wide.
+- Right answer: each weekday is one whole word, as it is in English, and in Arabic from 340 px.
+- What it did: all seven buttons put their last letter on a line of its own, so that الأحد is الأح above د. The planner's calendar also breaks الخميس at that width.
+
+### For the owner to decide
+1. **The planner goes by the visitor's own clock for what has passed.** On a device that's a day fast, today's plan says "This day has passed" and offers tomorrow, though the office has yet to open today. The "open now" line goes by the server's clock. Should the planner too?
+2. **With one possible first day, an announcement can come on an evening that isn't named.** README.md names this gap. Enter only 8 February, whose 29 Sha'ban is 6 or 7 February. On the evening of the 6th the coordinator gets no reminder, and confirming warns "no announcement is expected before the evening of Sun Feb 7". NOTES.md says that the page names each evening that it could be.
+3. **Search misses two common Arabic spellings.** In the directory and the planner, خدمه doesn't find خدمة المستفيدين, and الشئون doesn't find الشؤون القانونية. A hamza that's left out, or a stretched letter, is allowed for. No page says which spellings should match.
