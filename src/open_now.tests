@@ -189,7 +189,7 @@ test "nothing is said after the years that are covered" {
 // ## On the screen
 
 // Moving it lets no time pass, and the server shares a followed query's reply for up to a second.
-fn set_clock(time: Str) {
+pub fn set_clock(time: Str) {
   scenarios.move_clock(moment_of(at(time)) - Clock.now())
   wait(1100ms)
 }

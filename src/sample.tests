@@ -1,5 +1,5 @@
 import test_tabs { BrowserTab, css }
-import server/scenarios { anonymous }
+import server/scenarios { TestClient, anonymous }
 import ../share/ministry { Closure, adha_holiday, national_day }
 import ../share/schedule { AdhaClosure, night_desk }
 import ./account { signed_in }
@@ -8,11 +8,26 @@ import ./closures
 import ./dates { with_dates }
 import ./main { play }
 import ./management { named }
+import ./open_now { set_clock }
 import ./people { invited }
 import ./hours { saving }
 import ./offices { holiday }
 import ./roles { Role }
 import ./visits { times }
+
+// Returns the coordinator, who has loaded the sample and entered Ramadan's possible dates. It's noon
+// on Sunday 10 January.
+pub fn with_sample() -> TestClient {
+  set_clock("01-10 12:00")
+  coordinator = with_dates()
+  coordinator.send(Server.sample.load())
+  coordinator
+}
+
+pub fn office_named(name: Str) -> Text {
+  listings = anonymous().send(Server.offices.list())
+  copy (listings.first_where(it => it.profile.name.english == name) else panic("not listed")).id
+}
 
 test "only a coordinator can load the sample, and only into an empty directory"
     with scenarios, test_tabs {
