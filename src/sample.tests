@@ -15,8 +15,8 @@ import ./offices { holiday }
 import ./roles { Role }
 import ./visits { times }
 
-// Returns the coordinator, who has loaded the sample and entered Ramadan's possible dates. It's noon
-// on Sunday 10 January.
+// Returns the coordinator, who has loaded the sample and entered Ramadan's possible dates. It's
+// noon on Sunday 10 January.
 pub fn with_sample() -> TestClient {
   set_clock("01-10 12:00")
   coordinator = with_dates()

@@ -1,11 +1,11 @@
 // What becomes of an editor's unsaved changes. Ann is a second editor of Licensing and of Cashier.
 import test_tabs { BrowserTab, css }
-import server/scenarios { TestClient, wait }
+import server/scenarios { TestClient, kill, start, wait }
 import ../share/schedule { Schedule }
 import ./dates { confirming }
 import ./hours { saving, schedule_of }
 import ./main { play }
-import ./people { invited }
+import ./people { id_of, invited }
 import ./sample { office_named, with_sample }
 import ./visits { times }
 import ./management
@@ -52,7 +52,9 @@ fn opens() -> Text {
   css("#ordinary .form-row:nth-child(1) div:nth-of-type(1) input")
 }
 
-fn mentions_a_draft(tab: BrowserTab) -> Bool { tab.count(css(".draft")) > 0 }
+fn mentions_a_draft(tab: BrowserTab) -> Bool {
+  tab.texts(css(".draft")).any(it => not it.is_blank())
+}
 
 test "a change that couldn't be put back is gone after Cancel or Save, and another office's stays" {
   play(() => {
@@ -81,5 +83,168 @@ test "a change that couldn't be put back is gone after Cancel or Save, and anoth
 
     tab.visit("/offices/{it.cashier}/hours")
     expect tab.value(opens()) == "09:15"
+  })
+}
+
+test "leaving the form, a save that fails and undoing a change each keep the other changes" {
+  play(() => {
+    it = cast()
+    tab = it.with_stranded_change(:fitr)
+    tab.type(opens(), "09:00")
+    tab.type(opens(), "07:30")
+    tab.type(opens(), "08:00")
+    match each("leave", "refused", "offline", "lost") {
+      "leave" => tab.click("Offices")
+      "refused" => {
+        tab.type(Eid.adha.last_day, "99")
+        tab.click("Save the hours")
+      }
+      "offline" => fail_to_save(tab)
+      else => {
+        tab.set_network(:lost_request(1))
+        tab.click("Save the hours")
+      }
+    }
+
+    tab.visit("/offices/{it.licensing}/hours")
+    expect tab.value(opens()) == "08:00" and tab.is_visible("These couldn't be put back:")
+  })
+}
+
+fn fail_to_save(tab: BrowserTab) {
+  tab.set_network(:offline)
+  tab.click("Save the hours")
+  wait(40s)
+  tab.set_network(:ok)
+}
+
+// ## However the changes were left, and however they're ended
+
+type Step =
+  | change_opening
+  | change_closure(Eid)
+  | leave_and_return
+  | reload
+  | continue_here
+  | fail_to_save
+  | switch_closure(Eid)
+
+// Each is taken in one of two tabs.
+type Steps = List<(Step, Bool)> where 3 <= it.size <= 7
+
+type Ending = cancel | discard | save | cancel_unanswered_save | reload_during_save
+
+fn Cast.take_step(self, tab: BrowserTab, step: Step, number: Int) {
+  match step {
+    :change_opening => tab.type(opens(), "08:1{number}")
+    :change_closure(eid) => if tab.count(eid.last_day) > 0 { tab.type(eid.last_day, eid.mistake) }
+    :leave_and_return => {
+      tab.click("Offices")
+      tab.back()
+    }
+    :reload => tab.reload()
+    :continue_here => if tab.count("Continue here") == 1 { tab.click("Continue here") }
+    :fail_to_save => fail_to_save(tab)
+    :switch_closure(eid) => {
+      hours = schedule_of(@licensing)
+      @switch(eid, if eid is :fitr { hours?.eid is none } else { hours?.adha is none })
+    }
+  }
+
+  wait(3s)
+}
+
+// The reload leaves the form with no question of its own to ask before it saves.
+fn Cast.end_changes(self, tab: BrowserTab, ending: Ending) {
+  if ending is not :cancel {
+    tab.reload()
+    tab.type(opens(), "09:00")
+  }
+
+  match ending {
+    :cancel => tab.click("Cancel")
+    :discard => {
+      tab.reload()
+      tab.click(css(".draft > button:last-of-type"))
+    }
+    :save => tab.click("Save the hours")
+    :cancel_unanswered_save => {
+      kill()
+      tab.click("Save the hours")
+      wait(40s)
+      tab.click("Cancel")
+      start([])
+    }
+    :reload_during_save => {
+      tab.set_network(:lost_reply(1))
+      tab.click("Save the hours")
+      tab.reload()
+    }
+  }
+
+  wait(40s)
+}
+
+fn expect_all_ended(steps: [(Step, Bool)], ending: Ending) {
+  it = cast()
+  form: Text = "/offices/{it.licensing}/hours"
+  first = it.ann.open_tab("/offices/{it.cashier}/hours")
+  first.type(opens(), "09:15")
+  first.visit(form)
+  second = it.ann.open_tab(form)
+  for number, (step, is_first) in steps {
+    it.take_step(if is_first { first } else { second }, step, number)
+  }
+
+  it.end_changes(first, ending)
+  is_saved = ending is :save | :reload_during_save
+  expect schedule_of(it.licensing)?.ordinary[0].opens
+    == if is_saved { schedule.at(9, 0) } else { schedule.at(7, 30) }
+
+  // Whichever tab she saves in next, nothing changes, even once every field is there again.
+  for eid in Eid.all { it.switch(eid, true) }
+  published = schedule_of(it.licensing)
+  wait(3s)
+  first.visit(form)
+  for tab in [second, first] {
+    expect not mentions_a_draft(tab)
+    tab.click("Save the hours")
+    expect tab.address() == "/offices/{it.licensing}" and schedule_of(it.licensing) == published
+  }
+
+  first.visit("/offices/{it.cashier}/hours")
+  expect first.value(opens()) == "09:15"
+}
+
+test "canceling, discarding or saving ends every unsaved change to that office, and no other's" (
+  steps: Steps,
+  ending: Ending,
+) {
+  set_time_limit(3m)
+  play(() => expect_all_ended(steps, ending))
+}
+
+test "each way of ending takes a change that couldn't be put back, and one in another tab" {
+  steps: List<(Step, Bool)> = [
+    (:change_closure(:fitr), true),
+    (:switch_closure(:fitr), true),
+    (:reload, true),
+    (:change_opening, false),
+  ]
+
+  play(() => expect_all_ended(steps, Ending.all[each(0..5)]))
+}
+
+test "discarding ends all of them for an editor who has been taken off the office" {
+  play(() => {
+    it = cast()
+    tab = it.with_stranded_change(:fitr)
+    tab.type(opens(), "08:00")
+    ann_id = id_of(it.coordinator, "ann")
+    it.coordinator.send(Server.management.remove_editor(it.licensing, ann_id))
+    tab.reload()
+    expect tab.count("Discard") == 2
+    tab.click(css(".draft:first-of-type > button"))
+    expect not mentions_a_draft(tab)
   })
 }
