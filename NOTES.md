@@ -9,6 +9,7 @@ Who may do what:
 - Only a coordinator can enter the possible dates of Ramadan or Eid al-Adha, confirm one, or take a confirmation back.
 - Only a coordinator can add, change or remove a closure of the ministry, and none of that alters an office's saved hours.
 - Only an office's own editors can change its hours, which include its own Adha closure. That goes for a coordinator too. Becoming an existing office's editor is a change of its own, which has to come first. A new office may arrive with hours if whoever adds it is its editor.
+- Nothing that an editor canceled or discarded is published, unless they type it again.
 - Only a coordinator can add, rename or remove an office, choose its editors, or invite people.
 - Only a coordinator can see people's email addresses, or who edits an office.
 - Nobody joins by an invitation whose sender has since been disabled or demoted, apart from the older ones that README.md names.
@@ -53,7 +54,8 @@ The dates of Ramadan and of Eid al-Adha:
 - No two offices have the same name, as readers of either language see it. Case, spacing, invisible characters and stretched or shaped letters don't make a name different.
 - An office's name is refused if it shows nothing in either language, as when it's only direction marks, and so is a person's. One that was saved earlier stays, but that office has to be renamed before its location can change.
 - A long name wraps wherever it's shown, except that a user's own is cut short in the top bar.
-- An editor's unsaved hours stay on their device, and come back in the form until they're saved, discarded or canceled.
+- An editor's unsaved hours stay in their browser, and come back in the form. Leaving the form keeps them, and so does a save that fails.
+- Canceling, discarding or a successful save ends all of that editor's unsaved changes to that office, in every tab of that browser. That includes any that couldn't be put back, and a save that's only known to have worked after a reload.
 - A row of hours that closes earlier than it opens runs past midnight. All of it follows the day on which it opens: that day's weekday, and whether it's in Ramadan, under each possible date.
 - A closure of that day removes the whole row, and one of the next day removes the part after midnight.
 - The planner, its chart, the calendar and the next certain day count each time on the date where it falls. The chart's label, such as "Ramadan hours", is that date's.

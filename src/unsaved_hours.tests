@@ -90,8 +90,7 @@ test "leaving the form, a save that fails and undoing a change each keep the oth
   play(() => {
     it = cast()
     tab = it.with_stranded_change(:fitr)
-    tab.type(opens(), "09:00")
-    tab.type(opens(), "07:30")
+    for _ in 0..2 { tab.click(css("#ordinary input[value=friday]")) }
     tab.type(opens(), "08:00")
     match each("leave", "refused", "offline", "lost") {
       "leave" => tab.click("Offices")

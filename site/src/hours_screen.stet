@@ -17,6 +17,7 @@ import ./closure_list { MinistryClosures }
 import ./layout { Field, Shell }
 import ./sign_in { SignInForm }
 import ./timetable
+import ./unsaved_hours
 import ./words { local }
 
 table Say             | text: Literal? {
@@ -57,9 +58,10 @@ view HoursForm(id: Text, saved: Schedule?) {
   <form
     class="hours-form"
     edits={edit @draft}
-    key={id}
+    key={(id, unsaved_hours.times_ended(id))}
     on.submit={
       await Server.hours.save(id, form)
+      unsaved_hours.end(id)
       toasts.show(translate("The hours have been saved."), kind: :success)
       router.push("/offices/{id}")
     }
@@ -98,6 +100,7 @@ view HoursForm(id: Text, saved: Schedule?) {
         type="button"
         on.click={
           form.reset()
+          unsaved_hours.end(id)
           router.push("/offices/{id}")
         }
       >
