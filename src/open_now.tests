@@ -1,6 +1,6 @@
 // Every time here is Riyadh's, in 2027, and is written as in "01-10 07:59".
 import test_tabs { BrowserTab, css, open_blank_tab, open_tab }
-import server/scenarios { TestClient, wait }
+import server/scenarios { TestClient, kill, start, wait }
 import ../share/adha { in_may }
 import ../share/calendar { Weekday, on }
 import ../share/ministry { Closure, adha_holiday, dated }
@@ -14,6 +14,7 @@ import ./hours { saving }
 import ./main { play }
 import ./management { named, office_with_editor }
 import ./offices { holiday, published }
+import ./sample { office_named, with_sample }
 import ./state { Hours }
 
 fn permits() -> Schedule {
@@ -356,4 +357,36 @@ test "the line is in Arabic too" with scenarios, test_tabs {
       language: "ar",
     )
   )
+}
+
+// ## Out of touch with the server
+
+const out_of_date = "We can't say if it's open now, since this page is out of date"
+
+fn says_out_of_date(tab: BrowserTab, lines: Int, text: Str = out_of_date) -> Bool {
+  lines_in(tab) == List.filled(lines, Text(text)) and tab.count(css(".is-open")) == 0
+}
+
+test "with no network or no server, every line says that it's out of date, until that's back"
+    with scenarios, test_tabs {
+  play(() => {
+    _ = with_sample()
+    (directory, office) = (open_tab("/offices"), open_tab("/offices/{office_named("Licensing")}"))
+    (hours, is_offline) = (directory.texts(css(".week")), each(true, false))
+    if is_offline { directory.set_network(:offline) } else { kill() }
+    wait(100s)
+    expect lines_in(directory)[4] == "Open now, until 2:30 PM"
+    wait(18s)
+    expect says_out_of_date(directory, 6) and says_out_of_date(office, 1)
+
+    for tab in [directory, office] { tab.click("Dismiss") }
+    wait(5h + 58m)
+    expect says_out_of_date(directory, 6) and says_out_of_date(office, 1)
+    expect directory.texts(css(".week")) == hours
+
+    if is_offline { directory.set_network(:ok) } else { start([]) }
+    wait(59s)
+    expect lines_in(directory)[4] == "Closed now. Opens Mon Jan 11 at 7:30 AM"
+    expect lines_in(office) == ["Closed now. Opens Mon Jan 11 at 7:30 AM"]
+  })
 }
