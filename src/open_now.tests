@@ -369,6 +369,7 @@ fn says_out_of_date(tab: BrowserTab, lines: Int, text: Str = out_of_date) -> Boo
 
 test "with no network or no server, every line says that it's out of date, until that's back"
     with scenarios, test_tabs {
+  set_time_limit(2m)
   play(() => {
     _ = with_sample()
     (directory, office) = (open_tab("/offices"), open_tab("/offices/{office_named("Licensing")}"))
@@ -380,7 +381,8 @@ test "with no network or no server, every line says that it's out of date, until
     expect says_out_of_date(directory, 6) and says_out_of_date(office, 1)
 
     for tab in [directory, office] { tab.click("Dismiss") }
-    wait(5h + 58m)
+    wait(8m)
+    set_clock("01-10 18:00")
     expect says_out_of_date(directory, 6) and says_out_of_date(office, 1)
     expect directory.texts(css(".week")) == hours
 
@@ -389,4 +391,156 @@ test "with no network or no server, every line says that it's out of date, until
     expect lines_in(directory)[4] == "Closed now. Opens Mon Jan 11 at 7:30 AM"
     expect lines_in(office) == ["Closed now. Opens Mon Jan 11 at 7:30 AM"]
   })
+}
+
+test "the line says that it's out of date in Arabic too" with scenarios, test_tabs {
+  play(() => {
+    id = published("Permits", permits())
+    tab = open_tab("{if each(true, false) { "/offices" } else { "/offices/{id}" }}?lang=ar")
+    tab.set_network(:offline)
+    wait(2m)
+    expect says_out_of_date(
+      tab,
+      1,
+      text: "لا يمكننا تأكيد أنه مفتوح الآن، لأن هذه الصفحة غير محدّثة",
+    )
+  })
+}
+
+test "a page that's in touch keeps its line, though nothing changes" with scenarios, test_tabs {
+  set_time_limit(2m)
+  play(() => {
+    _ = with_sample()
+    tab = open_tab("/offices")
+    for time in ["01-10 12:00", "01-10 14:24"] {
+      set_clock(time)
+      wait(2s)
+      expect scenarios.consistently(5m, () => lines_in(tab)[4] == "Open now, until 2:30 PM")
+    }
+  })
+}
+
+type Seconds = Int where 1 <= it <= 150
+
+// A device that sleeps has its clock go on while its timers stand still.
+type Event = lose_network | stop_server | reconnect | hide | show | follow_link | back | sleep
+type Events = List<(Event, Seconds)> where 3 <= it.size <= 6
+
+// Each time is when that last began.
+data Visitor {
+  tab: BrowserTab,
+  is_offline: Bool = false,
+  is_server_stopped: Bool = false,
+  lost_at: Moment? = none,
+  regained_at: Moment? = none,
+  watching_since: Moment?,
+  links_followed: Int = 0,
+}
+
+fn Visitor.undergo(edit self, event: Event) {
+  match event {
+    :lose_network => {
+      @tab.set_network(:offline)
+      @is_offline = true
+    }
+    :stop_server => {
+      if not @is_server_stopped { kill() }
+      @is_server_stopped = true
+    }
+    :reconnect if @lost_at is not none => {
+      if @is_server_stopped { start([]) }
+      @tab.set_network(:ok)
+      (@is_offline, @is_server_stopped) = (false, false)
+      (@lost_at, @regained_at) = (none, Clock.now())
+    }
+    :hide => {
+      @tab.hide()
+      @watching_since = none
+    }
+    :show if @watching_since is none => {
+      @tab.show()
+      @watching_since = Clock.now()
+    }
+    :follow_link if @is_in_touch() and @watching_since is not none => {
+      @tab.click(if @tab.address() == "/offices" { "Permits" } else { "Offices" })
+      @links_followed += 1
+    }
+    :back if @links_followed > 0 and @watching_since is not none => {
+      @tab.back()
+      @links_followed -= 1
+      @watching_since = Clock.now()
+    }
+    :sleep => {
+      scenarios.move_clock(10m)
+      @regained_at = @regained_at.map(it => it + 10m)  // It can't reconnect in its sleep.
+      if @watching_since is not none { @watching_since = Clock.now() }
+
+      // The server's clock has jumped too, so a page that's in touch gets time for its next reply.
+      if @is_in_touch() {
+        expect scenarios.consistently(3s, () => not lines_in(@tab).has(out_of_date))
+      } else {
+        wait(if @lost_at is none { 3s } else { 1s })
+      }
+    }
+    else => {}
+  }
+
+  if @lost_at is none and (@is_offline or @is_server_stopped) { @lost_at = Clock.now() }
+}
+
+fn Visitor.is_in_touch(self) -> Bool { @lost_at is none and has_passed(1m, @regained_at) != false }
+
+fn has_passed(time: Duration, since: Moment?) -> Bool? { since.map(it => Clock.now() - it >= time) }
+
+fn Visitor.expect_a_true_line(self) {
+  if @watching_since is none { return }
+  (lines, has_settled) = (lines_in(@tab), has_passed(6s, @watching_since) == true)
+  if Clock.now() >= moment_of(at("01-10 14:02")) { expect @tab.count(css(".is-open")) == 0 }
+  if has_passed(2m, @lost_at) == true {
+    expect not lines.any(it => it.starts_with("Open") or it.starts_with("Closed"))
+    if has_settled { expect lines.all(it => it == out_of_date) }
+  }
+
+  if @is_in_touch() {
+    expect not lines.has(out_of_date)
+    if has_settled {
+      expect lines == ["Open now, until 2:00 PM"]
+        or lines == ["Closed now. Opens Mon Jan 11 at 8:00 AM"]
+    }
+  }
+}
+
+fn expect_true_lines(events: [(Event, Seconds)]) {
+  set_clock("01-10 13:57")
+  _ = published("Permits", permits())
+  var visitor = Visitor { tab: open_tab("/offices"), watching_since: Clock.now() }
+  for (event, seconds) in events {
+    visitor.undergo(event)
+    visitor.expect_a_true_line()
+    for _ in 0..seconds {
+      wait(1s)
+      visitor.expect_a_true_line()
+    }
+  }
+}
+
+test "a line is never two minutes old, and is only called out of date while the page is out of touch" (
+  events: Events,
+) with scenarios, test_tabs {
+  set_time_limit(3m)
+  play(() => expect_true_lines(events + [(:show, 125)]))
+}
+
+test "an old line doesn't count as new after Back, a hidden tab or sleep"
+    with scenarios, test_tabs {
+  set_time_limit(2m)
+  trouble = each(Event.reconnect, Event.lose_network, Event.stop_server)
+  stories: List<List<(Event, Seconds)>> = [
+    [(:follow_link, 130), (trouble, 1), (:back, 125)],
+    [(:follow_link, 1), (trouble, 125), (:back, 10)],
+    [(:hide, 1), (trouble, 150), (:show, 10)],
+    [(trouble, 1), (:sleep, 10), (:reconnect, 70)],
+  ]
+
+  play(() => expect_true_lines(stories[each(0..4)]))
 }
