@@ -21,6 +21,7 @@ What visitors are told:
 - A time that works under some of the remaining dates, and not all, is shown separately, with the dates that it needs.
 - Confirming a date never takes away a time that was certain.
 - The "open now" line only calls an office open, now or later, at a time that's certain. It only calls it closed if it is under every date that remains or could be entered.
+- No office is still shown as open now more than two minutes after its certain time ended, with or without a connection.
 - That line goes by Riyadh's clock, wherever the reader is, and says the same in the directory as on the office's page.
 - Nothing is promised for an office that has published no hours or is no longer listed, or around a Ramadan or an Eid al-Adha whose possible dates haven't been entered. Nor is anything promised of a row that opens on a day for which nothing is.
 
@@ -45,6 +46,8 @@ The dates of Ramadan and of Eid al-Adha:
 - When a day has no certain time left, the next day that has one is offered, if it's within 60 days. It's never in the past.
 - When a day has no certain time, the answer names each chosen office that a closure shuts or may shut. It gives the closures that are sure to or, if there are none, those that may. That includes a closure of the day before, if it takes a night that was the office's only time. While dates are missing, it goes by any that could be entered. Where it would give both an office's own Adha closure and the ministry's, it gives the ministry's alone.
 - Each office with published hours has a line under its name, in the directory and on its page, that says whether it's open now. It follows the server's clock and any change within a minute, without a reload. An open office is marked by more than color.
+- By the time a page has been unable to bring a line up to date for two minutes, whatever the cause, it reads "We can't say if it's open now, since this page is out of date", and isn't marked as open. That goes for a closed office too. The real line returns within a minute of the connection, without a reload.
+- A page that's in touch with the server never says that, even if the device's clock is wrong. If a line is that old because its tab was hidden, the device slept or the reader went Back, it reads "…" for up to 5 seconds while the page asks again.
 - An office is open at its opening minute, and closed at its closing minute. Rows that touch or overlap count as one, across midnight too.
 - The line gives the time when an open office next shuts, unless that's over 24 hours away, and when a closed one next opens, unless that's more than 60 days after today. A time on another day has its day, and tonight's midnight is just "midnight".
 - If when it shuts isn't certain, the line gives the end of its certain time, as "until at least 2:00 PM". If when it opens depends on an announcement, the line gives its next certain time, "or maybe sooner". If being open now does, the line says so, with the dates that it needs.

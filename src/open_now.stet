@@ -32,7 +32,25 @@ pub type Status =
 // The page words a time by this `today`, since the reader's clock may be wrong.
 pub data Line { key id: Text, today: Day, status: Status }
 
-// This leaves out the offices that have no published hours.
+// `as_of` differs in each reply, which is how a page can tell that these lines are still coming.
+pub data Report { as_of: Moment, lines: List<Line> }
+
+// What the screens show: every office's line, or just the given one's.
+export query report(db: State, now: Now, only: Text?) -> Report by anyone {
+  claim succeeds and result.as_of == now and every it: Line {
+    result.lines.has(it) == (line(db, it.id, now) == it and (only is none or only == it.id))
+  }
+
+  lines = match only {
+    none => list(db, now)
+    some(id) => if one(db, now, id) is some(it) { [it] } else { [] }
+  }
+
+  Report { as_of: now, lines }
+}
+
+// This and `one` are exported for pages that are still open from before there was a `report`. It
+// leaves out the offices that have no published hours.
 export query list(db: State, now: Now) -> List<Line> by anyone {
   // The directory and an office's page say the same thing.
   claim if succeeds {

@@ -88,6 +88,16 @@ pub fn lines_keeps(secret: Secret, db: State, now: Now) -> ProofOnly<Bool> fails
   proof_only(identical(before, after))
 }
 
+pub fn report_keeps(secret: Secret, db: State, now: Now, only: Text?) -> ProofOnly<Bool>
+    fails nothing {
+  claim result
+
+  other = changed(db, none, secret)
+  before = reply(() => open_now.report(db, now, only))
+  after = reply(() => open_now.report(other, now, only))
+  proof_only(identical(before, after))
+}
+
 pub fn year_keeps(secret: Secret, db: State, now: Now, year: HijriYear?) -> ProofOnly<Bool>
     fails nothing {
   claim result

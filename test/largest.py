@@ -70,7 +70,7 @@ try:
     lasts = {"earliest_last": "2027-03-05", "latest_last": "2027-03-12"}
     call("dates/enter", year=1448, change={"now": firsts | lasts})
 
-    assert len(timed("open_now/list")) == 200
+    assert len(timed("open_now/report")["lines"]) == 200
     plan = timed("visits/plan", date="2027-02-08", office_ids=chosen)
     hours = range(0, 21 * 60, 60)
     assert len(plan["outcomes"]) == 14 and len(plan["others"]) == 170
@@ -124,6 +124,8 @@ try:
         call("closures/update", id=listed["id"], change={"was": listed["closure"], "now": closure})
     assert [it["status"] for it in timed("open_now/list")] == ["closed"] * 199
     assert timed("open_now/one", id=chosen[0])["status"] == "closed"
+    assert timed("open_now/report")["lines"] == call("open_now/list")
+    assert timed("open_now/report", only=chosen[0])["lines"] == [call("open_now/one", id=chosen[0])]
 finally:
     server.terminate()
     server.wait()

@@ -360,6 +360,7 @@
   "text: Open now": "مفتوح الآن",
   "text: Closed now": "مغلق الآن",
   "text: Closed now. We can't say yet when it opens": "مغلق الآن. لا يمكننا تأكيد موعد فتحه بعد",
+  "text: We can't say if it's open now, since this page is out of date": "لا يمكننا تأكيد أنه مفتوح الآن، لأن هذه الصفحة غير محدّثة",
   "text: We can't say if it's open now, since some dates are missing": "لا يمكننا تأكيد أنه مفتوح الآن، لأن بعض التواريخ لم تُدخل",
   "text: midnight": "منتصف الليل",
   "text: Eid al-Adha has to be within 3 days of the calculated day. Check the month and the year.": "يجب ألا يبعد عيد الأضحى أكثر من 3 أيام عن التاريخ الحسابي. تحقق من الشهر والسنة.",
@@ -470,6 +471,7 @@
   "text: Continue here": "المتابعة هنا",
   "text: Discard all of your changes, including the ones that you've just made?": "هل تريد تجاهل كل تعديلاتك، ومنها ما أجريته الآن؟",
   "text: Keep them": "إبقاؤها",
+  "text: Your changes couldn't be saved on this device.": "تعذّر حفظ تعديلاتك على هذا الجهاز.",
   "text: Discard": "تجاهل",
   "text: Discard them all": "تجاهلها كلها",
   "text: Something that you sent earlier may not have been saved.": "ربما لم يُحفظ شيء أرسلته سابقًا.",

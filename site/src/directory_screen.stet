@@ -8,6 +8,7 @@ import ../../src/account
 import ../../src/offices { Listing }
 import ../../src/open_now { Line }
 import ../../src/sample
+import ./freshness { Freshness }
 import ./layout { Shell }
 import ./office_management { NewOfficeDialog }
 import ./open_line { OpenLine }
@@ -21,8 +22,9 @@ pub Row is fields.Fields
 
 view DirectoryScreen() at "/offices" in Shell {
   live listings = await Server.offices.list()
-  live lines = await Server.open_now.list()
+  live report = await Server.open_now.report(none)
   live me = await Server.account.me()
+  live watch = freshness.watch(@report.as_of)
   var is_adding = false
 
   fn load_sample() {
@@ -69,7 +71,7 @@ view DirectoryScreen() at "/offices" in Shell {
       }
     </div>
   } else {
-    <Directory listings={@listings} lines={@lines}/>
+    <Directory listings={@listings} lines={@report.lines} freshness={@watch.freshness}/>
   }
   if @is_adding { <NewOfficeDialog on.close={@is_adding = false}/> }
 }
@@ -104,7 +106,7 @@ fn row_of(listing: Listing) -> Row {
   }
 }
 
-view Directory(listings: List<Listing>, lines: List<Line>) {
+view Directory(listings: List<Listing>, lines: List<Line>, freshness: Freshness) {
   live columns = [
     data_table.column("name", translate("Office"), cell_class: "wrap", also_shows: [
       "location", "both_names",
@@ -126,18 +128,18 @@ view Directory(listings: List<Listing>, lines: List<Line>) {
   <data_table.Table table={@table} label={translate("Offices")} class="directory">
     view cell(row, field) {
       if listings.first_where(it => it.id == row.id) is some(listing) {
-        <Cell listing={listing} lines={lines} field={field}/>
+        <Cell listing={listing} lines={lines} freshness={freshness} field={field}/>
       }
     }
   </data_table.Table>
   if @table.page_count > 1 { <data_table.Footer table={@table}/> }
 }
 
-view Cell(listing: Listing, lines: [Line], field: Str) {
+view Cell(listing: Listing, lines: [Line], freshness: Freshness, field: Str) {
   if field == "name" {
     <div class="office-name">
       <a class="row-link" href="/offices/{listing.id}">{local(listing.profile.name)}</a>
-      if lines.first_where(it => it.id == listing.id) is some(line) { <OpenLine line={line}/> }
+      if lines.first_where(it => it.id == listing.id) is some(line) { <OpenLine line={line} freshness={freshness}/> }
       <small class="muted">{local(listing.profile.location)}</small>
     </div>
   } else if listing.schedule is some(schedule) {

@@ -12,6 +12,7 @@ import ../../src/offices
 import ../../src/open_now
 import ./clock
 import ./closure_list { MinistryClosures }
+import ./freshness
 import ./layout { Shell }
 import ./office_management { Management }
 import ./open_line { OpenLine }
@@ -26,17 +27,18 @@ Say is translated
 
 view OfficeScreen(id: Text) at "/offices/{id}" in Shell {
   live office = await Server.offices.one(id)
-  live line = await Server.open_now.one(id)
+  live report = await Server.open_now.report(id)
   live year = await Server.dates.of_year(none)
   live adha_year = await Server.adha_dates.of_year(none)
   live ministry = await Server.closures.list()
   live me = await Server.account.me()
+  live watch = freshness.watch(@report.as_of)
 
   <title>{local(@office.profile.name)}</title>
   <header>
     <hgroup>
       <h1>{local(@office.profile.name)}</h1>
-      if @line is some(line) { <OpenLine line={line}/> }
+      for line in @report.lines { <OpenLine line={line} freshness={@watch.freshness}/> }
       <p>{local(@office.profile.location)}</p>
     </hgroup>
     if @office.may_edit_hours {

@@ -5,6 +5,7 @@ import ../../share/calendar { Day }
 import ../../share/spans
 import ../../src/open_now { Line, When }
 import ./answer
+import ./freshness { Freshness }
 import ./words { day_text, minute_text }
 
 table Say                         | text: Literal? {
@@ -19,18 +20,35 @@ table Say                         | text: Literal? {
 
 Say is translated
 
-pub view OpenLine(line: Line) {
+pub view OpenLine(line: Line, freshness: Freshness) {
+  live out_of_date = translate("We can't say if it's open now, since this page is out of date")
   live is_open = line.status is :open | :open_until(_) | :open_until_at_least(_)
   live is_unsure = line.status is :open_if(_) | :unknown
 
-  <p class="open-line" class.is-open={@is_open} class.is-unsure={@is_unsure}>
-    if @is_open {
-      <span><Icon name={icons.circle_check}/></span>
-    } else if @is_unsure {
-      <span><Icon name={icons.moon}/></span>
+  match freshness {
+    :unwatched | :current => {
+      <p
+        class="open-line"
+        class.is-open={@is_open}
+        class.is-unsure={@is_unsure}
+        data-expired={if freshness is :unwatched { @out_of_date }}
+      >
+        if @is_open {
+          <span><Icon name={icons.circle_check}/></span>
+        } else if @is_unsure {
+          <span><Icon name={icons.moon}/></span>
+        }
+        <span>{line_text(line)}</span>
+      </p>
     }
-    <span>{line_text(line)}</span>
-  </p>
+    :rechecking => <p class="open-line">"…"</p>
+    :out_of_date => {
+      <p class="open-line is-unsure">
+        <span><Icon name={icons.cloud_off}/></span>
+        <span>{@out_of_date}</span>
+      </p>
+    }
+  }
 }
 
 fn line_text(line: Line) -> Text {
