@@ -6,7 +6,7 @@ import ../share/ministry { adha_holiday, dated, national_day }
 import ../share/schedule { AdhaClosure, Schedule }
 import ./account { signed_in }
 import ./adha_dates { with_adha }
-import ./hours { schedule_of }
+import ./hours { schedule_of, too_early }
 import ./main { at_once, go_to_ninth_of_january, play }
 import ./management { Removal, named }
 import ./offices { published }
@@ -14,6 +14,7 @@ import ./openings {
   adha_branches, all_its_times, help_desk_hours, permits_and_help_desk, permits_hours,
 }
 import ./people { invited }
+import ./sample { with_sample }
 import ./visits { plan_for, times }
 
 with scenarios
@@ -338,6 +339,28 @@ test "a mistake in a closure is explained in its form, and nothing is saved" wit
     tab.type("Through this day of Dhu al-Hijjah", "21")
     tab.click("Add")
     expect tab.has_text(css("dialog"), "from 10 to 20") and listed().is_empty()
+  })
+}
+
+test "a closure that begins before 2000 is refused, and its form keeps it" with test_tabs {
+  play(() => {
+    tab = with_sample().open_tab("/offices/closures")
+    tab.click("Add a closure")
+    tab.type("Reason", "National Day")
+    tab.type("When", "dates")
+    for (from, through) in [("1448-09-23", "2027-09-23"), ("1999-12-31", "2027-01-12")] {
+      tab.type("From", from)
+      tab.type("Through", through)
+      tab.click("Add")
+      expect listed().is_empty()
+      expect tab.value("From") == from and tab.value("Through") == through
+      expect tab.texts(css("dialog .field-error")) == [too_early(from, through)]
+    }
+
+    from = each("2000-01-01", "2027-01-05")
+    tab.type("From", from)
+    tab.click("Add")
+    expect all_closures().map(it => it.period) == [dated(from, "2027-01-12")]
   })
 }
 

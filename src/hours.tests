@@ -8,6 +8,7 @@ import ./main { at_once, go_back_to_january, play, return_to_march }
 import ./management { Removal, named, office_with_editor }
 import ./offices { holiday }
 import ./people { id_of }
+import ./sample { office_named, with_sample }
 import ./visits
 
 with scenarios
@@ -308,6 +309,34 @@ test "a closure that's typed in Hijri is pointed out in the form" with test_tabs
 
     expect schedule_of(permits)?.holidays.size == 1
   })
+}
+
+test "a closure that begins before 2000 is refused, and the form keeps it" with test_tabs {
+  play(() => {
+    (tab, cashier) = (with_sample().open_tab("/offices"), office_named("Cashier"))
+    saved = schedule_of(cashier)
+    tab.visit("/offices/{cashier}/hours")
+    tab.click("Add a closure")
+    row = "#holidays .form-row:nth-of-type(3) > div"
+    (first, last) = (css("{row}:nth-of-type(2) input"), css("{row}:nth-of-type(3) input"))
+    for (from, through) in [("1448-09-23", "2027-09-23"), ("1999-12-31", "2027-01-12")] {
+      tab.type(first, from)
+      tab.type(last, through)
+      tab.click("Save the hours")
+      expect schedule_of(cashier) == saved
+      expect tab.value(first) == from and tab.value(last) == through
+      expect tab.texts(css("{row}:nth-of-type(2) .field-error")) == [too_early(from, through)]
+    }
+
+    from = each("2000-01-01", "2027-01-05")
+    tab.type(first, from)
+    tab.click("Save the hours")
+    expect schedule_of(cashier)?.holidays.last().map(it => "{it.from}") == from
+  })
+}
+
+pub fn too_early(from: Str, through: Str) -> Text {
+  "The closure from {from} to {through} begins before the year 2000. Dates are Gregorian, not Hijri, so check the year."
 }
 
 test "someone else's editor gets no form, and a visitor is asked to sign in" with test_tabs {
