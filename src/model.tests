@@ -41,7 +41,14 @@ fn date_at(offset: Int) -> Date { calendar.date_of(day_at(offset)) }
 type Before = Int where 0 <= it <= 12
 type After = Int where 0 <= it <= 23
 data Opening { before: Before, after: After }
-data Closure { from: Offset, through: Offset }
+
+// With a `first_year`, it begins on that year's first day instead.
+type FirstYear = Int where 1999 <= it <= 2000
+data Closure { from: Offset, through: Offset, first_year: FirstYear? }
+
+fn Closure.has(self, day: Int) -> Bool {
+  (@first_year is not none or @from <= day) and day <= @through
+}
 
 // Each week begins on Sunday.
 data Sketch {
@@ -54,11 +61,15 @@ data Sketch {
 
 fn Sketch.schedule(self) -> Schedule {
   var holidays = List<Holiday>()
-  if @closure is some(it) and it.from <= it.through {
+  if @closure is some(it) and it.has(it.through) {
     holidays.push(Holiday {
       id: 0,
       reason: "",
-      from: date_at(it.from),
+      from: if it.first_year is some(year) {
+        Date { year, month: 1, day: 1 }
+      } else {
+        date_at(it.from)
+      },
       through: date_at(it.through),
     })
   }
@@ -189,9 +200,7 @@ fn doors(sketches: [Sketch?], orders: [Order]) -> List<Door> {
 fn Door.closures(self, year: Year, day: Int) -> List<(Text, Regime)> {
   var found = List<(Text, Regime)>()
   if @sketch is some(own) {
-    if own.closure is some(it) and it.from <= day <= it.through {
-      found.push(("holiday", :holiday))
-    }
+    if own.closure is some(it) and it.has(day) { found.push(("holiday", :holiday)) }
 
     if own.season(year.month, day) is :eid { found.push(("eid", :eid)) }
     if own.adha is some(it) and is_in(it, year, day) { found.push(("adha", :adha)) }
@@ -641,7 +650,8 @@ fn Ministry.apply(edit self, person: Person, action: Action) -> Bool {
     :remove_closure(pick) => _ = @orders.remove(Int(pick) % @orders.size)
     :publish(desk, sketch) => {
       if not @editors.has((desk, person)) { return false }
-      if sketch.closure is some(it) and it.from <= it.through < today { return false }
+      if sketch.closure is some(it) and it.has(it.through) and it.through < today { return false }
+      if sketch.closure?.first_year == 1999 { return false }
       @sketches[Int(desk)] = sketch
     }
     :set_editor(desk, other, is_editor) => {

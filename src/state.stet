@@ -1,4 +1,5 @@
 // What the server saves, and the rules that every change has to follow.
+import time { Date }
 import server/members
 import server/saved_state
 import server/store
@@ -93,12 +94,15 @@ pub State is saved_state.Stored {
     kept_hours = tx.keeps_rule("only an office's editors can change its hours", only_own_hours)
     proved require kept_hours
 
-    are_to_come = hours.all_changes(before.hours, (_, was, now) => {
+    have_fit_dates = hours.all_changes(before.hours, (_, was, now) => {
       saved = now else return true
-      adds_no_ended_closure(was?.schedule, saved.schedule, tx.now)
+      adds_no_mistyped_closure(was?.schedule, saved.schedule, tx.now)
     })
 
-    kept_closures = tx.keeps_rule("no closure is given dates that have already ended", are_to_come)
+    kept_closures = tx.keeps_rule(
+      "no closure is given dates that have ended, or that begin before 2000",
+      have_fit_dates,
+    )
     proved require kept_closures
 
     kept_dates = tx.keeps_rule(
@@ -180,8 +184,11 @@ pub State is saved_state.Stored {
     proved require kept_limit
 
     kept_periods = tx.keeps_rule(
-      "no closure of the ministry is given dates that have already ended",
-      closures.all_changes(before.closures, (_, was, now) => gets_no_ended_dates(was, now, tx.now)),
+      "no closure of the ministry is given dates that have ended, or that begin before 2000",
+      closures.all_changes(
+        before.closures,
+        (_, was, now) => gets_no_mistyped_dates(was, now, tx.now),
+      ),
     )
     proved require kept_periods
   }
@@ -229,10 +236,16 @@ pub spec fn State.is_valid(self) -> Bool {
 
 pub proof fn new_state_is_valid() { claim State {}.is_valid() }
 
-// Whether each closure still has a day to close in Riyadh, or was saved before with the same dates.
-pub fn adds_no_ended_closure(before: Schedule?, after: Schedule, now: Moment) -> Bool {
+// Whether a closure may be given these dates: it still has a day to close in Riyadh, and its first
+// year isn't one that could be Hijri.
+pub fn are_plausible(from: Date, through: Date, now: Moment) -> Bool {
+  from.year >= 2000 and through.day_number() >= calendar.riyadh_day(now)
+}
+
+// Whether each closure has such dates, or was saved before with the same ones.
+pub fn adds_no_mistyped_closure(before: Schedule?, after: Schedule, now: Moment) -> Bool {
   after.holidays.all(it => {
-    it.through.day_number() >= calendar.riyadh_day(now)
+    are_plausible(it.from, it.through, now)
       or (before is some(saved)
         and saved.holidays.any(
           was => (was.id, was.from, was.through) == (it.id, it.from, it.through)
@@ -241,9 +254,9 @@ pub fn adds_no_ended_closure(before: Schedule?, after: Schedule, now: Moment) ->
 }
 
 // The same for one of the ministry's. A yearly one goes by its first year.
-pub fn gets_no_ended_dates(before: Closure?, after: Closure?, now: Moment) -> Bool {
+pub fn gets_no_mistyped_dates(before: Closure?, after: Closure?, now: Moment) -> Bool {
   some(:dates(dates)) = after?.period else return true
-  dates.through.day_number() >= calendar.riyadh_day(now) or before?.period == after?.period
+  are_plausible(dates.from, dates.through, now) or before?.period == after?.period
 }
 
 // Whether the change enters the possible dates, makes one confirmation or takes one back, and does

@@ -55,10 +55,10 @@ fn fair_changes() -> List<(Ramadan, Event)> {
 }
 
 // Returns the rule that refuses this user's edit, if any. Only "coordinator" has that role.
-fn broken_by(user_id: Str, make_edit: fn(edit State)) -> Text? {
+fn broken_by(user_id: Str, make_edit: fn(edit State), now: Moment = Moment.epoch()) -> Text? {
   before = sample_state()
   role: Role = if user_id == "coordinator" { :coordinator } else { :editor }
-  var after = copy before, tx = saved_state.fake_tx(user_id, Moment.epoch(), role.rank())
+  var after = copy before, tx = saved_state.fake_tx(user_id, now, role.rank())
   make_edit(edit after)
   saved_state.run_rules(before, after, edit tx)
   tx.broken_rule.map(rule => Text(rule.text()))
@@ -114,16 +114,18 @@ test "a new office only comes with hours if whoever adds it is its editor" {
   expect is_added == (editor == "coordinator")
 }
 
-// The change is made on 1 January 1970.
-test "no closure is given dates that have already ended" {
-  (last, rule) = each(
-    ("1969-12-31", some("no closure is given dates that have already ended")),
-    ("1970-01-01", none),
-  )
+fn new_year() -> Moment { calendar.date_of(on("2027-01-01")).start_of_day() }
 
-  (from, through) = (calendar.date_of(on("1969-12-30")), calendar.date_of(on(last)))
+test "no closure is given dates that have ended, or that begin before 2000" {
+  (first, last) = (each("1448-09-23", "1999-12-31", "2000-01-01"), each("2026-12-31", "2027-01-01"))
+  (from, through) = (calendar.date_of(on(first)), calendar.date_of(on(last)))
   closed = Schedule { ..civil_service(), holidays: [Holiday { id: 1, reason: "", from, through }] }
-  expect broken_by("ann", db => db.hours.put("permits", hours_of(closed))) == rule
+  broken = broken_by("ann", db => db.hours.put("permits", hours_of(closed)), now: new_year())
+  if first == "2000-01-01" and last == "2027-01-01" {
+    expect broken is none
+  } else {
+    expect broken == "no closure is given dates that have ended, or that begin before 2000"
+  }
 }
 
 test "hours belong to an office that's listed" {
@@ -347,11 +349,17 @@ test "the ministry has up to 100 closures" {
   }) == rule
 }
 
-test "no closure of the ministry is given dates that have already ended" {
+fn may_put(id: Str, period: ministry.Period) -> Bool {
+  closure = Closure { reason: "Renamed", period }
+  broken_by("coordinator", db => db.closures.put(id, closure), now: new_year()) is none
+}
+
+test "no closure of the ministry is given dates that have ended, or that begin before 2000" {
   (id, last, is_yearly) = (each("past", "new"), each("1969-01-01", "1969-12-31"), each(true, false))
-  closure = Closure { reason: "Renamed", period: dated("1969-01-01", last, is_yearly: is_yearly) }
   is_kept = id == "past" and last == "1969-01-01" and not is_yearly
-  expect is_allowed("coordinator", db => db.closures.put(id, closure)) == is_kept
-  ending_today = Closure { ..closure, period: dated("1969-01-01", "1970-01-01") }
-  expect is_allowed("coordinator", db => db.closures.put(id, ending_today))
+  expect may_put(id, dated("1969-01-01", last, is_yearly: is_yearly)) == is_kept
+  expect not may_put(id, dated("2026-01-01", "2026-12-31", is_yearly: is_yearly))
+  for first in ["1448-09-23", "1969-01-01", "1999-12-31", "2000-01-01"] {
+    expect may_put(id, dated(first, "2027-01-01")) == (first == "2000-01-01")
+  }
 }

@@ -139,7 +139,9 @@ view Cell(listing: Listing, lines: [Line], freshness: Freshness, field: Str) {
   if field == "name" {
     <div class="office-name">
       <a class="row-link" href="/offices/{listing.id}">{local(listing.profile.name)}</a>
-      if lines.first_where(it => it.id == listing.id) is some(line) { <OpenLine line={line} freshness={freshness}/> }
+      if lines.first_where(it => it.id == listing.id) is some(line) {
+        <OpenLine line={line} freshness={freshness}/>
+      }
       <small class="muted">{local(listing.profile.location)}</small>
     </div>
   } else if listing.schedule is some(schedule) {

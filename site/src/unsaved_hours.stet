@@ -35,13 +35,10 @@ var before_press: List<Summary> = []
 // Stet's Discard takes no handler, so this looks for a press in its messages that leaves an office
 // with fewer drafts. It counts them, since "Continue here" gives one a new id.
 task end_at_discard {
-  document.on_click(
-    event => {
-      is_in_message = event.target?.as<Element>()?.closest(".draft") is not none
-      @before_press = if is_in_message { copy drafts.all } else { [] }
-    },
-    capture: true,
-  )
+  document.on_click(event => {
+    is_in_message = event.target?.as<Element>()?.closest(".draft") is not none
+    @before_press = if is_in_message { copy drafts.all } else { [] }
+  }, capture: true)
 
   document.on_click(_ => {
     for id in Set.of(@before_press.filter_map(office_of)) {
