@@ -64,7 +64,7 @@ The dates of Ramadan and of Eid al-Adha:
 - The planner, its chart, the calendar and the next certain day count each time on the date where it falls. The chart's label, such as "Ramadan hours", is that date's.
 - The form, the directory and an office's page show such a row whole, under the day on which it opens, and say that it ends the next day.
 - A row is refused if it runs into another of the same kind, Saturday night into Sunday included. A night may overlap a row of the other kind, and the office is then open for both. Equal times are refused, except 00:00 to 00:00, which is the whole day.
-- A closure of an office or the ministry that's new, or whose dates have changed, is refused if its last day is before today. The refusal gives its dates, and says that dates are Gregorian. A saved closure that has since ended never blocks a save.
+- A closure of an office or the ministry that's new, or whose dates have changed, is refused if its last day is before today, or its first is before the year 2000. The refusal gives its dates, and says that dates are Gregorian. One that's already saved with such dates stays, never blocks a save, and can be corrected or removed.
 - An office's Eid al-Fitr closure moves with the announcements, and ends by 15 Shawwal. Ordinary hours apply after it, and through that Eid for an office that has none.
 - An Adha closure runs from a day of Dhu al-Hijjah (1 to 10) through another (10 to 20), every year, and moves with the announcement. An office may have one. A new office's form starts with 5 through 15.
 - The ministry has up to 100 closures, counting those that have ended until they're removed. Each has a reason that shows something, and is dated, yearly or an Adha closure.

@@ -106,10 +106,8 @@ fn checked(db: State, typed: Closure, saved: Closure?, now: Moment) -> Closure {
 
   if profile.shows_nothing(typed.reason) { fail calls.invalid("Enter a reason.", field: "reason") }
 
-  if typed.period is :dates(dates)
-      and saved?.period != typed.period
-      and dates.through.day_number() < calendar.riyadh_day(now) {
-    fail hours.already_ended(dates.from, dates.through, "period.dates.through")
+  if typed.period is :dates(dates) and saved?.period != typed.period {
+    hours.check_dates(dates.from, dates.through, now, "period.dates")
   }
 
   Closure { ..typed, exempt_ids: db.offices.all().keys().filter(id => typed.exempt_ids.has(id)) }

@@ -137,6 +137,18 @@ test "a closure whose first dates have passed can be changed, except for its dat
   })
 }
 
+test "a closure that was saved with a Hijri first day can be changed, but for its last day alone" {
+  (db, now) = (State {}, calendar.date_of(calendar.on("2027-01-10")).start_of_day())
+  saved = Closure { reason: "National Day", period: dated("1448-09-23", "2027-09-23") }
+  for typed in [Closure { ..saved, reason: "Renamed" }, national_day()] {
+    expect checked(db, typed, saved, now) == typed
+  }
+
+  shorter = Closure { ..saved, period: dated("1448-09-23", "2027-09-22") }
+  expect checked(db, shorter, saved, now) fails e
+    and e.message == too_early("1448-09-23", "2027-09-22")
+}
+
 test "a change or a removal from a stale screen is refused" {
   play(() => {
     coordinator = signed_in("coordinator")

@@ -1,8 +1,8 @@
 // How an editor publishes their own office's hours.
-import calls { CallError, Edit }
+import calls { Edit }
 import time { Date }
 import server/backend { Tx }
-import ../share/calendar { Day }
+import ../share/calendar
 import ../share/schedule { Holiday, Schedule }
 import ./access
 import ./state { Hours, State }
@@ -26,27 +26,37 @@ export mutation save(edit db: State, edit tx: Tx, id: Text, change: Edit<Schedul
   access.check_editor(db, tx.user_id, id)
   saved = db.hours.get(id)?.schedule
   schedule = change.over(saved) else fail calls.invalid("Enter the hours.")
-  check_closures(schedule.holidays, saved?.holidays else [], calendar.riyadh_day(tx.now))
+  check_closures(schedule.holidays, saved?.holidays else [], tx.now)
   db.hours.put(id, Hours { schedule, saved_at: tx.now })
   schedule
 }
 
-// A closure that's typed in Hijri, or with last year's number, would close nothing.
-fn check_closures(typed: [Holiday], saved: [Holiday], today: Day) {
+fn check_closures(typed: [Holiday], saved: [Holiday], now: Moment) {
   for i, it in typed {
     is_kept =
       saved.any(was => was.id == it.id and was.from == it.from and was.through == it.through)
-    if not is_kept and it.through.day_number() < today {
-      fail already_ended(it.from, it.through, "holidays[{i}].through")
-    }
+    if not is_kept { check_dates(it.from, it.through, now, "holidays[{i}]") }
   }
 }
 
-pub fn already_ended(from: Date, through: Date, field: Str) -> CallError {
-  calls.invalid(
-    `The closure from {from} to {through} has already ended. Dates are Gregorian, not Hijri, so check the year.`,
-    field: field,
-  )
-    .with_value("from", "{from}")
-    .with_value("through", "{through}")
+// A closure that's typed in Hijri, or with last year's number, would close nothing. If only its
+// first day is in Hijri, it would close every day until its last. `part` names its fields' record.
+pub fn check_dates(from: Date, through: Date, now: Moment, part: Str) {
+  claim succeeds == state.are_plausible(from, through, now)
+
+  refusal = if through.day_number() < calendar.riyadh_day(now) {
+    calls.invalid(
+      `The closure from {from} to {through} has already ended. Dates are Gregorian, not Hijri, so check the year.`,
+      field: "{part}.through",
+    )
+  } else if from.year < 2000 {
+    calls.invalid(
+      `The closure from {from} to {through} begins before the year 2000. Dates are Gregorian, not Hijri, so check the year.`,
+      field: "{part}.from",
+    )
+  } else {
+    return
+  }
+
+  fail refusal.with_value("from", "{from}").with_value("through", "{through}")
 }

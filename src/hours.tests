@@ -1,14 +1,18 @@
 import calls { ExportCall, Seen }
 import test_tabs { css, open_tab }
+import server/saved_state
 import server/scenarios { anonymous, wait }
+import ../share/calendar { on }
 import ../share/schedule { AdhaClosure, EidClosure, Holiday, civil_service, service_desk, shift }
 import ./account { sign_in_by_form, signed_in }
 import ./adha_dates { confirming_adha, with_adha }
 import ./main { at_once, go_back_to_january, play, return_to_march }
 import ./management { Removal, named, office_with_editor }
 import ./offices { holiday }
+import ./open_now
 import ./people { id_of }
 import ./sample { office_named, with_sample }
+import ./state { Office }
 import ./visits
 
 with scenarios
@@ -161,6 +165,40 @@ test "a saved closure that has since ended blocks no save, unless its dates chan
     expect editor.send(saving(permits, closed_on([holiday(1, "", from, through)]))) fails e
       and e.kind is :invalid
   })
+}
+
+test "a closure that was saved with a Hijri first day stays, blocks no save, and can be put right" {
+  saved = closed_on([holiday(1, "", "1448-09-23", "2027-09-23")])
+  var db = State {}
+  db.offices.put("cashier", Office { profile: named("Cashier"), editor_ids: ["ann"] })
+  db.hours.put("cashier", Hours { schedule: saved, saved_at: Moment.epoch() })
+  noon = calendar.date_of(on("2027-01-10")).start_of_day() + 9h
+  expect open_now.one(db, noon, "cashier")?.status == :closed
+
+  beside = Schedule { ..saved, ordinary: [shift(1, "08:00", "14:00")] }
+  save_directly(edit db, beside, noon)
+  shorter = Schedule { ..beside, holidays: [holiday(1, "", "1448-09-23", "2027-09-22")] }
+  expect save_directly(edit db, shorter, noon) fails calls.CallError(e)
+    and e.message == too_early("1448-09-23", "2027-09-22")
+
+  holidays = [holiday(1, "", "2027-09-23", "2027-09-23")].filter(_ => each(true, false))
+  save_directly(edit db, Schedule { ..beside, holidays }, noon)
+  expect open_now.one(db, noon, "cashier")?.status
+    == :open_until(open_now.When { day: on("2027-01-10"), minute: 14 * 60 })
+}
+
+// No scene can have such a closure, so this calls the mutation and the rules as the server would.
+fn save_directly(edit db: State, schedule: Schedule, now: Moment) {
+  var tx = saved_state.fake_tx("ann", now)
+  before = copy db
+  _ = save(
+    edit db,
+    edit tx,
+    "cashier",
+    Edit.of(before.hours.get("cashier")?.schedule, some(schedule)),
+  )
+  saved_state.run_rules(before, db, edit tx)
+  expect tx.broken_rule is none
 }
 
 test "a closure has ended once its last day is over in Riyadh" {

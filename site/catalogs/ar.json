@@ -182,6 +182,7 @@
   "text: Enter a time to the minute.": "أدخل الوقت بالساعة والدقيقة فقط.",
   "text: A closure can't end before it begins.": "لا يمكن أن ينتهي الإغلاق قبل بدايته.",
   "text: The closure from {from} to {through} has already ended. Dates are Gregorian, not Hijri, so check the year.": "الإغلاق من {from} إلى {through} قد انتهى. التواريخ ميلادية لا هجرية، فتحقق من السنة.",
+  "text: The closure from {from} to {through} begins before the year 2000. Dates are Gregorian, not Hijri, so check the year.": "الإغلاق من {from} إلى {through} يبدأ قبل عام 2000. التواريخ ميلادية لا هجرية، فتحقق من السنة.",
   "text: Enter a day of Shawwal, from 1 to 15.": "أدخل يومًا من شوال، من 1 إلى 15.",
   "text: Enter a day of Ramadan, from 1 to 30.": "أدخل يومًا من رمضان، من 1 إلى 30.",
   "text: Your account": "حسابك",
