@@ -47,7 +47,7 @@ The dates of Ramadan and of Eid al-Adha:
 - When a day has no certain time, the answer names each chosen office that a closure shuts or may shut. It gives the closures that are sure to or, if there are none, those that may. That includes a closure of the day before, if it takes a night that was the office's only time. While dates are missing, it goes by any that could be entered. Where it would give both an office's own Adha closure and the ministry's, it gives the ministry's alone.
 - Each office with published hours has a line under its name, in the directory and on its page, that says whether it's open now. It follows the server's clock and any change within a minute, without a reload. An open office is marked by more than color.
 - By the time a page has been unable to bring a line up to date for two minutes, whatever the cause, it reads "We can't say if it's open now, since this page is out of date", and isn't marked as open. That goes for a closed office too. The real line returns within a minute of the connection, without a reload.
-- A page that's in touch with the server never says that, even if the device's clock is wrong. If a line is that old because its tab was hidden, the device slept or the reader went Back, it reads "…" for up to 5 seconds while the page asks again.
+- A page that's in touch with the server never says that, even if the device's clock is wrong. If a line is that old because its tab was hidden, the device slept or the reader went Back, it reads "…" for up to 10 seconds while the page asks again.
 - An office is open at its opening minute, and closed at its closing minute. Rows that touch or overlap count as one, across midnight too.
 - The line gives the time when an open office next shuts, unless that's over 24 hours away, and when a closed one next opens, unless that's more than 60 days after today. A time on another day has its day, and tonight's midnight is just "midnight".
 - If when it shuts isn't certain, the line gives the end of its certain time, as "until at least 2:00 PM". If when it opens depends on an announcement, the line gives its next certain time, "or maybe sooner". If being open now does, the line says so, with the dates that it needs.

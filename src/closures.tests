@@ -258,7 +258,9 @@ test "an office's page lists the ministry's closures that are still to close it"
   play(() => {
     ((permits, desk), coordinator) = (permits_and_help_desk(), signed_in("coordinator"))
     archive = coordinator.send(Server.management.add(named("Archive")))
-    expect not open_tab("/offices/{desk}").is_visible("The ministry's closures")
+    earlier = open_tab("/offices/{desk}")
+    expect not earlier.is_visible("The ministry's closures")
+    earlier.close()
     storm = Closure { reason: "Storm", period: dated("2027-01-10", "2027-01-11") }
     for closure in [adha_holiday(exempt_ids: [desk]), national_day(), storm] {
       _ = coordinator.send(Server.closures.add(closure))

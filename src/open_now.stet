@@ -32,12 +32,13 @@ pub type Status =
 // The page words a time by this `today`, since the reader's clock may be wrong.
 pub data Line { key id: Text, today: Day, status: Status }
 
-// `as_of` differs in each reply, which is how a page can tell that these lines are still coming.
+// `as_of` moves on every 5 seconds, which is how a page can tell that these lines are still coming.
+// Each move costs every such page a request, so it's no finer than that.
 pub data Report { as_of: Moment, lines: List<Line> }
 
 // What the screens show: every office's line, or just the given one's.
 export query report(db: State, now: Now, only: Text?) -> Report by anyone {
-  claim succeeds and result.as_of == now and every it: Line {
+  claim succeeds and every it: Line {
     result.lines.has(it) == (line(db, it.id, now) == it and (only is none or only == it.id))
   }
 
@@ -46,7 +47,7 @@ export query report(db: State, now: Now, only: Text?) -> Report by anyone {
     some(id) => if one(db, now, id) is some(it) { [it] } else { [] }
   }
 
-  Report { as_of: now, lines }
+  Report { as_of: now.round_down(5s), lines }
 }
 
 // This and `one` are exported for pages that are still open from before there was a `report`. It

@@ -494,7 +494,7 @@ fn has_passed(time: Duration, since: Moment?) -> Bool? { since.map(it => Clock.n
 
 fn Visitor.expect_a_true_line(self) {
   if @watching_since is none { return }
-  (lines, has_settled) = (lines_in(@tab), has_passed(6s, @watching_since) == true)
+  (lines, has_settled) = (lines_in(@tab), has_passed(11s, @watching_since) == true)
   if Clock.now() >= moment_of(at("01-10 14:02")) { expect @tab.count(css(".is-open")) == 0 }
   if has_passed(2m, @lost_at) == true {
     expect not lines.any(it => it.starts_with("Open") or it.starts_with("Closed"))
@@ -537,9 +537,9 @@ test "an old line doesn't count as new after Back, a hidden tab or sleep"
   trouble = each(Event.reconnect, Event.lose_network, Event.stop_server)
   stories: List<List<(Event, Seconds)>> = [
     [(:follow_link, 130), (trouble, 1), (:back, 125)],
-    [(:follow_link, 1), (trouble, 125), (:back, 10)],
-    [(:hide, 1), (trouble, 150), (:show, 10)],
-    [(trouble, 1), (:sleep, 10), (:reconnect, 70)],
+    [(:follow_link, 1), (trouble, 125), (:back, 15)],
+    [(:hide, 1), (trouble, 150), (:show, 15)],
+    [(trouble, 1), (:sleep, 15), (:reconnect, 70)],
   ]
 
   play(() => expect_true_lines(stories[each(0..4)]))

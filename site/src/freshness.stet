@@ -1,6 +1,6 @@
 // Whether a screen's "open now" lines are still up to date. Each reply says when the server worked
-// it out, so while they're followed a new one comes every 2 seconds. This goes by how long ago the
-// latest came, and never compares the device's clock with the server's.
+// it out, so while they're followed a new one comes about every 5 seconds. This goes by how long
+// ago the latest came, and never compares the device's clock with the server's.
 import tab
 
 pub type Freshness =
@@ -12,8 +12,9 @@ pub type Freshness =
 // This is under two minutes, since a reply takes a moment to come, and its age to be noticed.
 const lifetime = 115s
 
-// How long to wait for a reply after Back, or once the tab is shown or the device wakes.
-const seconds_to_recheck = 5
+// How long a reply may be awaited after Back, or once the tab is shown or the device wakes. It
+// counts from the last reply, so it has to be longer than the gap between two.
+const seconds_to_recheck = 10
 
 // The latest reply's time, and when it came by each of the device's clocks. The wall clock can be
 // put back, and the steady one may stop while the device sleeps.
