@@ -56,6 +56,7 @@ The dates of Ramadan and of Eid al-Adha:
 - One visit can have up to 30 offices. A 31st is refused, and the visit stays as it was.
 - No two offices have the same name, as readers of either language see it. Case, spacing, invisible characters and stretched or shaped letters don't make a name different.
 - An office's name is refused if it shows nothing in either language, as when it's only direction marks, and so is a person's. One that was saved earlier stays, but that office has to be renamed before its location can change.
+- From 320 px up, in both languages, every weekday and time in the directory is whole and readable, and each time is beside its days or under them.
 - A long name wraps wherever it's shown, except that a user's own is cut short in the top bar.
 - An editor's unsaved hours stay in their browser, and come back in the form. Leaving the form keeps them, and so does a save that fails.
 - Canceling, discarding or a successful save ends all of that editor's unsaved changes to that office, in every tab of that browser. That includes any that couldn't be put back, and a save that's only known to have worked after a reload.

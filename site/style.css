@@ -34,6 +34,9 @@ body { overflow-wrap: anywhere }
 .wide-form { max-width: none }
 .office-name { display: grid }
 @media (min-width: 48rem) { .directory td { padding-block: .625rem } }
+@media (48rem < width <= 72rem) {
+  .directory table :is(th, td.wrap) { min-width: 6.5rem; white-space: normal }
+}
 .hours-cards { --column-width: 24rem; align-items: stretch }
 .hours-cards .card { align-content: start }
 .card h2:has(> svg) { display: flex; align-items: center; gap: .5rem }
@@ -43,4 +46,7 @@ body { overflow-wrap: anywhere }
 
 /* On a phone each office is a card, and its hours need the card's whole width. */
 .directory td { grid-column: 1 / -1; flex-basis: 100% }
-@media (max-width: 24rem) { .directory td dl.week { grid-template-columns: minmax(4.25rem, auto) 1fr; column-gap: .25rem } }
+@media (width <= 30rem) {
+  .directory td.hours { padding-inline-start: 0; padding-block: .25rem }
+  .directory td.hours::before { position: static; float: none; width: auto; margin: 0; color: var(--foreground); font-weight: 500 }
+}

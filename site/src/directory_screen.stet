@@ -111,8 +111,13 @@ view Directory(listings: List<Listing>, lines: List<Line>, freshness: Freshness)
     data_table.column("name", translate("Office"), cell_class: "wrap", also_shows: [
       "location", "both_names",
     ]),
-    data_table.column("ordinary", translate("Ordinary hours"), has_data: false),
-    data_table.column("ramadan", translate("Ramadan hours"), has_data: false),
+    data_table.column(
+      "ordinary",
+      translate("Ordinary hours"),
+      cell_class: "hours",
+      has_data: false,
+    ),
+    data_table.column("ramadan", translate("Ramadan hours"), cell_class: "hours", has_data: false),
     data_table.column("eid", translate("Eid al-Fitr closure"), cell_class: "wrap", has_data: false),
     data_table.column(
       "adha",

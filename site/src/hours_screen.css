@@ -15,6 +15,7 @@
 .weekdays label:has(:focus-visible) { outline: 2px solid var(--ring); outline-offset: 2px }
 
 @media (max-width: 40rem) {
-  .weekdays { flex: 1 1 100%; flex-wrap: nowrap; gap: .125rem }
+  .weekdays { flex: 1 1 100%; gap: .125rem }
   .weekdays label { flex: 1 1 auto; min-width: 0; padding-inline: 0; font-size: .8125rem }
 }
+@media (width <= 22rem) { .weekdays label { flex: 0 1 24% } }

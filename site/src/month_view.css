@@ -1,7 +1,7 @@
 .month { display: grid; gap: .5rem; padding: .75rem }
 .heading { display: flex; align-items: center; justify-content: space-between }
 .weekdays, .days { display: grid; grid-template-columns: repeat(7, minmax(0, 1fr)); gap: 3px; text-align: center }
-.weekdays { color: var(--muted-foreground); font-size: .6875rem }
+.weekdays { color: var(--muted-foreground); font-size: .6875rem; overflow-wrap: normal }
 
 /* The room is kept while a month loads, so that nothing below it jumps. */
 .days { grid-template-rows: repeat(5, 2.5rem); grid-auto-rows: 2.5rem }
