@@ -69,6 +69,36 @@ test "the sample comes with just the national holidays that haven't passed" with
   })
 }
 
+fn load_at(riyadh: Str) {
+  scenarios.move_clock((time.parse("{riyadh}+03:00") else panic("not a time")) - Clock.now())
+  signed_in("coordinator").send(Server.sample.load())
+}
+
+fn expect_holidays(dates: [Text]) {
+  offices = anonymous().send(Server.offices.list())
+  expect offices.size == 6
+  for office in offices {
+    expect office.schedule?.holidays.map(it => "{it.from}") == dates
+  }
+}
+
+test "a sample that's loaded as the year begins in Riyadh has that year's holidays"
+    with scenarios, test_tabs {
+  play(() => {
+    load_at(each("2027-01-01T00:00:00", "2027-01-01T02:59:00"))
+    expect_holidays(["2027-02-22", "2027-09-23"])
+    tab = test_tabs.open_tab("/?date=2027-09-23&offices={office_named("Licensing")}")
+    expect tab.has_text(css(".answer"), "National Day") and tab.is_visible("No certain time")
+  })
+}
+
+test "a sample that's loaded as the year ends has no holidays" with scenarios {
+  play(() => {
+    load_at("2026-12-31T23:59:00")
+    expect_holidays([])
+  })
+}
+
 test "each of the sample's offices closes from 5 through 15 Dhu al-Hijjah" with scenarios {
   play(() => {
     coordinator = with_adha()
