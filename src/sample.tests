@@ -99,6 +99,20 @@ test "a sample that's loaded as the year ends has no holidays" with scenarios {
   })
 }
 
+type Year = Int where 2026 <= it <= 2100
+type Hour = Int where 0 <= it < 24
+
+test "the sample has the holidays that are left of Riyadh's year, at any hour of a day that matters" (
+  year: Year,
+  hour: Hour,
+) with scenarios {
+  day = each("01-01", "02-22", "02-23", "09-23", "09-24", "12-31")
+  play(() => {
+    load_at("{year}-{day}T{hour.zero_pad(2)}:30:00")
+    expect_holidays(["02-22", "09-23"].filter(it => it >= day).map(it => "{year}-{it}"))
+  })
+}
+
 test "each of the sample's offices closes from 5 through 15 Dhu al-Hijjah" with scenarios {
   play(() => {
     coordinator = with_adha()
