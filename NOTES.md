@@ -79,4 +79,4 @@ The dates of Ramadan and of Eid al-Adha:
 - Disabling or demoting a coordinator withdraws each invitation of theirs that hasn't been accepted, for good, and takes that person off People and their offices. An invitation that's sent again belongs to its latest sender.
 - A removed coordinator's other acts stay, such as a role that they gave to someone else's invitee.
 - Before the sample ministry is loaded, the page asks, and says that its offices are made up and that the public will see them. Canceling changes nothing.
-- The sample ministry only loads into an empty directory, and makes the coordinator its offices' editor. Each office has an Adha closure of 5 through 15, and this year's Founding Day and National Day, unless they've passed. It adds no closures of the ministry.
+- The sample ministry only loads into an empty directory, and makes the coordinator its offices' editor. Each office has an Adha closure of 5 through 15, and the Founding Day and National Day of Riyadh's current year, unless they've passed. It adds no closures of the ministry.

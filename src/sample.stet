@@ -23,8 +23,8 @@ export mutation load(_: Staff, edit db: State, edit tx: Tx) {
     fail calls.invalid("The sample can only go in an empty directory.")
   }
 
-  holidays = national_holidays(time.date(tx.now).year)
-    .filter(it => state.are_plausible(it.from, it.through, tx.now))
+  year = calendar.date_of(calendar.riyadh_day(tx.now)).year
+  holidays = national_holidays(year).filter(it => state.are_plausible(it.from, it.through, tx.now))
   adha = schedule.usual().adha
   for sample in Sample.all {
     id = tx.new_id()
