@@ -1,7 +1,7 @@
 # Notes
 
 ## Open questions
-- **Is this what the "open now" line should say while dates are unconfirmed or missing?** Its ticket only has confirmed dates. So that it promises nothing uncertain, it then says "until at least", "or maybe sooner", which dates it needs, or that we can't say. The rules below give each case.
+- **Should canceling, discarding or saving also end an editor's unsaved changes on their other devices?** Those are kept in each browser, so today it only reaches that browser's tabs. Reaching further would take a record on the server.
 
 ## Rules that always hold
 Who may do what:
