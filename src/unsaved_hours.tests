@@ -234,6 +234,11 @@ test "each way of ending takes a change that couldn't be put back, and one in an
   play(() => expect_all_ended(steps, Ending.all[each(0..5)]))
 }
 
+test "a save that's confirmed while the reloaded form is still finding its drafts ends them" {
+  steps: List<(Step, Bool)> = [(:change_opening, true), (:change_opening, false), (:reload, false)]
+  play(() => expect_all_ended(steps, :reload_during_save))
+}
+
 test "discarding ends all of them for an editor who has been taken off the office" {
   play(() => {
     it = cast()

@@ -1,4 +1,5 @@
 // Where an editor changes their office's hours.
+import browser
 import drafts
 import editing { Draft }
 import icons { Icon }
@@ -58,7 +59,8 @@ view HoursForm(id: Text, saved: Schedule?) {
   <form
     class="hours-form"
     edits={edit @draft}
-    key={(id, unsaved_hours.times_ended(id))}
+    key={id}
+    on.mount={await unsaved_hours.reset_at_each_end(element, id)}
     on.submit={
       await Server.hours.save(id, form)
       unsaved_hours.end(id)

@@ -18,8 +18,16 @@ pub fn end(office_id: Str) {
   @ended.change(all => all[office_id] = Ended { count, draft_ids })
 }
 
-// A form has to start over when this changes, or another tab's would keep what's in its fields.
-pub fn times_ended(office_id: Str) -> Int { @ended.value.get(office_id)?.count else 0 }
+fn times_ended(office_id: Str) -> Int { @ended.value.get(office_id)?.count else 0 }
+
+// Without this, a form in another tab would lose its draft and keep what's in its fields.
+pub fn reset_at_each_end(hours_form: HTMLFormElement, office_id: Str) {
+  loop {
+    count = times_ended(office_id)
+    await until times_ended(office_id) != count
+    await hours_form.reset()
+  }
+}
 
 // A draft can't be discarded while it's being sent, so this tries again whenever one changes.
 task discard_ended {
