@@ -136,7 +136,10 @@ type Ending = cancel | discard | save | cancel_unanswered_save | reload_during_s
 fn Cast.take_step(self, tab: BrowserTab, step: Step, number: Int) {
   match step {
     :change_opening => tab.type(opens(), "08:1{number}")
-    :change_closure(eid) => if tab.count(eid.last_day) > 0 { tab.type(eid.last_day, eid.mistake) }
+    :change_closure(eid) => {
+      card = if eid is :fitr { "#eid" } else { "#adha" }
+      if tab.count(css("{card} .form-row")) > 0 { tab.type(eid.last_day, eid.mistake) }
+    }
     :leave_and_return => {
       tab.click("Offices")
       tab.back()
