@@ -4,7 +4,8 @@ import server/scenarios { TestClient, anonymous, becomes_true, kill, start, wait
 import ../share/adha { in_may, may }
 import ./account { signed_in }
 import ./dates { confirming, entering, this_year, with_dates }
-import ./main { at_once, go_to_ninth_of_january, play }
+import ./helpers { set_clock }
+import ./main { at_once, play }
 import ./people { invited }
 
 with scenarios
@@ -38,7 +39,7 @@ pub fn with_adha() -> TestClient {
 
 test "a day is confirmed and corrected with no Ramadan, and a restart keeps it and its history" {
   play(() => {
-    go_to_ninth_of_january()
+    set_clock("2027-01-09 12:00")
     coordinator = with_adha()
     _ = coordinator.send(entering_adha(16, 17))  // Saving them as they are isn't a change.
     coordinator.send(confirming_adha(16))
@@ -197,8 +198,8 @@ test "a confirmation isn't made if another coordinator changes the days while it
   })
 }
 
-fn reminders_after(days: Int) -> List<Text> {
-  scenarios.move_clock(days * 24h)
+fn reminders_on(date: Str) -> List<Text> {
+  set_clock("2027-{date} 12:00")
   tab = signed_in("coordinator").open_tab("/offices")
   found = tab.texts(css("#adha-reminder")).map(text => Text(text.cut('.').0))
   tab.close()
@@ -207,16 +208,16 @@ fn reminders_after(days: Int) -> List<Text> {
 
 test "a coordinator is reminded of Eid al-Adha while visitors are waiting on them" with test_tabs {
   play(() => {
-    expect reminders_after(-14).is_empty()  // 15 February, which is 91 days before it
-    expect reminders_after(1)
+    expect reminders_on("02-15").is_empty()  // 91 days before it
+    expect reminders_on("02-16")
       == ["Visitors can't plan around Eid al-Adha 1448 until you enter its possible days"]
     expect invited("ann").0.open_tab("/").count(css("#adha-reminder")) == 0
     _ = with_adha()
-    expect reminders_after(78).is_empty()  // 5 May
-    expect reminders_after(1) == ["Eid al-Adha should be announced on the evening of Thu May 6"]
-    expect reminders_after(1)
+    expect reminders_on("05-05").is_empty()
+    expect reminders_on("05-06") == ["Eid al-Adha should be announced on the evening of Thu May 6"]
+    expect reminders_on("05-07")
       == ["Eid al-Adha should have been announced by now, but hasn't been confirmed here yet"]
     signed_in("coordinator").send(confirming_adha(16))
-    expect reminders_after(0).is_empty()
+    expect reminders_on("05-07").is_empty()
   })
 }

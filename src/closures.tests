@@ -6,8 +6,9 @@ import ../share/ministry { adha_holiday, dated, national_day }
 import ../share/schedule { AdhaClosure, Schedule }
 import ./account { signed_in }
 import ./adha_dates { with_adha }
+import ./helpers { set_clock, wait_until }
 import ./hours { schedule_of, too_early }
-import ./main { at_once, go_to_ninth_of_january, play }
+import ./main { at_once, play }
 import ./management { Removal, named }
 import ./offices { published }
 import ./openings {
@@ -70,7 +71,7 @@ test "neither an editor nor a visitor can add, change or remove a closure of the
 
 test "a closure that has ended or doesn't fit is refused, with the reason" {
   play(() => {
-    go_to_ninth_of_january()
+    set_clock("2027-01-09 12:00")
     coordinator = signed_in("coordinator")
     new_year = Closure { reason: "New Year", period: dated("2027-12-31", "2028-01-01") }
     spring = Closure {
@@ -119,7 +120,7 @@ test "a closure whose first dates have passed can be changed, except for its dat
   play(() => {
     (permits, desk) = permits_and_help_desk()
     id = signed_in("coordinator").send(Server.closures.add(national_day()))
-    scenarios.move_clock(265 * 24h)  // 1 October
+    set_clock("2027-10-01 12:00")
     coordinator = signed_in("coordinator")
     _ = coordinator.send(changing(id, Closure { ..national_day(), exempt_ids: [desk] }))
     expect saved_as(id).closure.exempt_ids == [desk]
@@ -271,7 +272,7 @@ test "an office's page lists the ministry's closures that are still to close it"
     expect tab.texts(rows) == national_row + ["Jan 10, 2027 – Jan 11, 2027", "Storm"]
     tab.close()
 
-    wait(3 * 24h)
+    wait_until("2027-01-12 12:00")
     for id in [permits, archive] {
       expect open_tab("/offices/{id}").texts(rows) == adha_row + national_row
     }

@@ -5,6 +5,7 @@ import ../share/calendar { on }
 import ../share/ramadan { begun, unconfirmed }
 import ./account { signed_in }
 import ./adha_dates { with_adha }
+import ./helpers { wait_until }
 import ./main { at_once, play }
 import ./people { invited }
 
@@ -309,7 +310,7 @@ test "an early confirmation is warned of, and a late one isn't made by the clock
     )
     tab.close()
 
-    wait(9 * 24h)
+    wait_until("2027-03-10 12:00")
     later = open_tab("/ramadan")
     expect later.has_text(css("#end-last"), "should have been announced by now")
     expect this_year().ramadan == begun("2027-02-08")
@@ -324,13 +325,13 @@ test "an announcement that may come on either of two evenings isn't overdue afte
     tab.close()
 
     // If the month begins on the 29th, the moon is looked for on the 27th, which is today.
-    wait(332 * 24h)
+    wait_until("2028-01-27 12:00")
     expect open_tab("/ramadan").texts(css(".announcement p")) == [
       "The first day of Ramadan should be announced on the evening of Wed Jan 26 or Thu Jan 27.",
       "The last day of Ramadan should be announced on the evening of Thu Feb 24, Fri Feb 25, or Sat Feb 26.",
     ]
 
-    wait(24h)
+    wait_until("2028-01-28 12:00")
     expect open_tab("/ramadan").has_text(css("#end-first"), "should have been announced by now")
   })
 }
@@ -359,7 +360,7 @@ test "a coordinator is reminded while visitors are waiting on them" with test_ta
     expect tab.count(css("#reminder")) == 0
     tab.close()
 
-    wait(7 * 24h)
+    wait_until("2027-03-08 12:00")
     expect signed_in("coordinator").open_tab("/").has_text(css("#reminder"), "evening of Mon Mar 8")
   })
 }
@@ -374,7 +375,7 @@ test "a reminder on Eid al-Adha's screen says that it's about Ramadan" with test
     tab.close()
 
     coordinator.send(confirming(:first, "2027-02-08"))
-    wait(9 * 24h)
+    wait_until("2027-03-10 12:00")
     expect signed_in("coordinator")
       .open_tab("/adha?lang=en")
       .has_text(css("#reminder"), "The last day of Ramadan should have been announced")

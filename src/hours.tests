@@ -6,7 +6,8 @@ import ../share/calendar { on }
 import ../share/schedule { AdhaClosure, EidClosure, Holiday, civil_service, service_desk, shift }
 import ./account { sign_in_by_form, signed_in }
 import ./adha_dates { confirming_adha, with_adha }
-import ./main { at_once, go_back_to_january, play, return_to_march }
+import ./helpers { in_riyadh, set_clock, wait_until }
+import ./main { at_once, play }
 import ./management { Removal, named, office_with_editor }
 import ./offices { holiday }
 import ./open_now
@@ -134,7 +135,7 @@ fn closed_on(holidays: List<Holiday>) -> Schedule { Schedule { ..civil_service()
 
 test "a new closure that has already ended is refused, and the saved hours stay" {
   play(() => {
-    go_back_to_january()
+    set_clock("2027-01-08 12:00")
     (ann, permits) = office_with_editor("Permits", "ann")
     founding = holiday(1, "Founding Day", "2027-02-22", "2027-02-22")
     _ = ann.send(saving(permits, closed_on([founding])))
@@ -149,13 +150,13 @@ test "a new closure that has already ended is refused, and the saved hours stay"
 
 test "a saved closure that has since ended blocks no save, unless its dates change" {
   play(() => {
-    go_back_to_january()
+    set_clock("2027-01-08 12:00")
     (ann, permits) = office_with_editor("Permits", "ann")
     founding = holiday(1, "Founding Day", "2027-02-22", "2027-02-22")
     saved = closed_on([founding, holiday(2, "", "2027-01-03", "2027-01-08")])
     _ = ann.send(saving(permits, saved))
 
-    return_to_march()
+    set_clock("2027-03-01 12:00")
     editor = signed_in("ann")
     changed = Schedule { ..saved, ordinary: [shift(1, "09:00", "13:00")] }
     _ = editor.send(saving(permits, changed))
@@ -172,7 +173,7 @@ test "a closure that was saved with a Hijri first day stays, blocks no save, and
   var db = State {}
   db.offices.put("cashier", Office { profile: named("Cashier"), editor_ids: ["ann"] })
   db.hours.put("cashier", Hours { schedule: saved, saved_at: Moment.epoch() })
-  noon = calendar.date_of(on("2027-01-10")).start_of_day() + 9h
+  noon = in_riyadh("2027-01-10 12:00")
   expect open_now.one(db, noon, "cashier")?.status == :closed
 
   beside = Schedule { ..saved, ordinary: [shift(1, "08:00", "14:00")] }
@@ -204,7 +205,7 @@ fn save_directly(edit db: State, schedule: Schedule, now: Moment) {
 test "a closure has ended once its last day is over in Riyadh" {
   play(() => {
     (ann, permits) = office_with_editor("Permits", "ann")
-    wait(11h + 58m)
+    wait_until("2027-03-01 23:58")
     _ = ann.send(saving(permits, closed_on([holiday(1, "", "2027-03-01", "2027-03-01")])))
     wait(3m)
     expect ann.send(saving(permits, closed_on([

@@ -20,11 +20,3 @@ pub fn play(scene: fn()) {
 pub fn at_once<T: Owned>(count: Size, call: fn(Int) -> T) -> List<T> {
   simulate(only: [], () => tasks.map_index(count, i => call(i)))
 }
-
-// Sets the server's date back to Friday 2027-01-08. Call it before anyone signs in.
-pub fn go_back_to_january() { scenarios.move_clock(-52 * 24h) }
-
-pub fn return_to_march() { scenarios.move_clock(52 * 24h) }
-
-// The same for Saturday 2027-01-09, on which the cases for Eid al-Adha and the ministry begin.
-pub fn go_to_ninth_of_january() { scenarios.move_clock(-51 * 24h) }

@@ -17,6 +17,7 @@ import ./account { signed_in }
 import ./adha_dates { confirming_adha, entering_adha, taking_adha_back, this_adha }
 import ./closures { changing, listed, removing }
 import ./dates { PossibleDates, entering, taking_back, this_year }
+import ./helpers { set_clock }
 import ./hours { saving }
 import ./main { play }
 import ./management { named }
@@ -738,7 +739,7 @@ test "the server agrees with the model, whoever tries what" (
 ) with scenarios {
   set_time_limit(2m)
   play(() => {
-    scenarios.move_clock((today - 21) * 24h)  // A scene starts on 1 March.
+    set_clock("{date_at(today)} 12:00")
     (coordinator, (ann, ann_id), (bo, bo_id)) =
       (signed_in("coordinator"), invited("ann"), invited("bo"))
     scene = Scene {

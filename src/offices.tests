@@ -4,8 +4,9 @@ import ../share/calendar { on }
 import ../share/schedule { EidClosure, Holiday, civil_service, service_desk, shift }
 import ./account { signed_in }
 import ./dates { confirming, with_dates }
+import ./helpers { set_clock }
 import ./hours { saving }
-import ./main { go_back_to_january, play, return_to_march }
+import ./main { play }
 import ./management { named, office_with_editor }
 
 with scenarios, test_tabs
@@ -62,9 +63,9 @@ test "an office's page groups its days, and lists the closures that are still to
       ],
     }
 
-    go_back_to_january()
+    set_clock("2027-01-08 12:00")
     permits = published("Permits", schedule)
-    return_to_march()
+    set_clock("2027-03-01 12:00")
     tab = open_tab("/offices/{permits}")
     expect tab.texts(css("#ordinary dt")) == ["Sun – Mon", "Tue – Thu", "Fri", "Sat"]
     expect tab.texts(css("#ordinary dd"))

@@ -1,4 +1,4 @@
-// Every time here is Riyadh's, in 2027, and is written as in "01-10 07:59".
+// Every time here is Riyadh's. One that's written as in "01-10 07:59" is in 2027.
 import test_tabs { BrowserTab, css, open_blank_tab, open_tab }
 import server/scenarios { TestClient, kill, start, wait }
 import ../share/adha { in_may }
@@ -10,6 +10,7 @@ import ../share/spans { clock }
 import ./account { signed_in }
 import ./closures { changing }
 import ./dates { confirming, with_dates }
+import ./helpers { set_clock }
 import ./hours { saving }
 import ./main { play }
 import ./management { named, office_with_editor }
@@ -189,12 +190,6 @@ test "nothing is said after the years that are covered" {
 
 // ## On the screen
 
-// Moving it lets no time pass, and the server shares a followed query's reply for up to a second.
-pub fn set_clock(time: Str) {
-  scenarios.move_clock(moment_of(at(time)) - Clock.now())
-  wait(1100ms)
-}
-
 fn confirm_ramadan() -> TestClient {
   coordinator = with_dates()
   coordinator.send(confirming(:first, "2027-02-08"))
@@ -216,10 +211,10 @@ fn read_line(id: Str, language: Str = "en") -> Text {
 
 // Each row has a time, and what the line reads then.
 fn expect_lines(schedule: Schedule, rows: [(Str, Str)], language: Str = "en") {
-  set_clock("01-09 12:00")
+  set_clock("2027-01-09 12:00")
   id = published("Office", schedule)
   for (time, text) in rows {
-    set_clock(time)
+    set_clock("2027-{time}")
     expect (time, read_line(id, language: language)) == (time, text)
   }
 }
@@ -227,9 +222,9 @@ fn expect_lines(schedule: Schedule, rows: [(Str, Str)], language: Str = "en") {
 test "a page that's left open follows Riyadh's clock, wherever the reader is"
     with scenarios, test_tabs {
   play(() => {
-    set_clock("01-09 12:00")
+    set_clock("2027-01-09 12:00")
     id = published("Permits", permits())
-    set_clock("01-10 07:59")
+    set_clock("2027-01-10 07:59")
     tab = open_blank_tab()
     tab.set_time_zone(each("Asia/Riyadh", "America/New_York"))
     tab.visit(if each(true, false) { "/offices" } else { "/offices/{id}" })
@@ -238,13 +233,13 @@ test "a page that's left open follows Riyadh's clock, wherever the reader is"
     wait(65s)
     expect lines_in(tab) == ["Open now, until 2:00 PM"] and tab.count(css(".is-open svg")) == 1
 
-    set_clock("01-10 13:59")
+    set_clock("2027-01-10 13:59")
     wait(55s)
     expect lines_in(tab) == ["Open now, until 2:00 PM"]
     wait(10s)
     expect lines_in(tab) == ["Closed now. Opens Mon Jan 11 at 8:00 AM"]
 
-    set_clock("01-10 23:59")
+    set_clock("2027-01-10 23:59")
     wait(65s)
     expect lines_in(tab) == ["Closed now. Opens at 8:00 AM"]
   })
@@ -253,7 +248,7 @@ test "a page that's left open follows Riyadh's clock, wherever the reader is"
 test "pages that are left open follow new hours, a closure and an exemption"
     with scenarios, test_tabs {
   play(() => {
-    set_clock("01-14 14:00")
+    set_clock("2027-01-14 14:00")
     ((editor, id), coordinator) = (office_with_editor("Permits", "ann"), signed_in("coordinator"))
     tabs = [open_tab("/offices"), open_tab("/offices/{id}")]
     expect tabs.all(tab => tab.is_visible("Permits") and lines_in(tab).is_empty())
@@ -272,7 +267,7 @@ test "pages that are left open follow new hours, a closure and an exemption"
 
 test "each office in the directory has its own line, under its name" with scenarios, test_tabs {
   play(() => {
-    set_clock("01-10 12:00")
+    set_clock("2027-01-10 12:00")
     _ = (published("Permits", permits()), published("Help Desk", help_desk()))
     _ = signed_in("coordinator").send(Server.management.add(named("Archive")))
     expect open_tab("/offices").texts(css(".row-link, .row-link + .open-line")) == [
@@ -287,15 +282,15 @@ test "each office in the directory has its own line, under its name" with scenar
 
 test "a time on another day has its day, apart from tonight's midnight" with scenarios, test_tabs {
   play(() => {
-    set_clock("01-10 22:00")
+    set_clock("2027-01-10 22:00")
     id = published("Help Desk", help_desk())
     expect read_line(id) == "Open now, until Mon Jan 11 at 1:00 AM"
-    set_clock("01-11 00:30")
+    set_clock("2027-01-11 00:30")
     expect read_line(id) == "Open now, until 1:00 AM"
 
     _ = signed_in("coordinator").send(Server.closures.add(closing("01-11")))
     expect read_line(id) == "Closed now. Opens Tue Jan 12 at 9:00 PM"
-    set_clock("01-10 22:00")
+    set_clock("2027-01-10 22:00")
     expect read_line(id) == "Open now, until midnight"
   })
 }
@@ -382,7 +377,7 @@ test "with no network or no server, every line says that it's out of date, until
 
     for tab in [directory, office] { tab.click("Dismiss") }
     wait(8m)
-    set_clock("01-10 18:00")
+    set_clock("2027-01-10 18:00")
     expect says_out_of_date(directory, 6) and says_out_of_date(office, 1)
     expect directory.texts(css(".week")) == hours
 
@@ -413,7 +408,7 @@ test "a page that's in touch keeps its line, though nothing changes" with scenar
     _ = with_sample()
     tab = open_tab("/offices")
     for time in ["01-10 12:00", "01-10 14:24"] {
-      set_clock(time)
+      set_clock("2027-{time}")
       wait(2s)
       expect scenarios.consistently(5m, () => lines_in(tab)[4] == "Open now, until 2:30 PM")
     }
@@ -511,7 +506,7 @@ fn Visitor.expect_a_true_line(self) {
 }
 
 fn expect_true_lines(events: [(Event, Seconds)]) {
-  set_clock("01-10 13:57")
+  set_clock("2027-01-10 13:57")
   _ = published("Permits", permits())
   var visitor = Visitor { tab: open_tab("/offices"), watching_since: Clock.now() }
   for (event, seconds) in events {

@@ -8,7 +8,8 @@ import ../share/spans { written }
 import ./account { signed_in }
 import ./adha_dates { confirming_adha, entering_adha, taking_adha_back, with_adha }
 import ./dates { confirming, entering, possible, taking_back, with_dates }
-import ./main { go_back_to_january, go_to_ninth_of_january, play }
+import ./helpers { set_clock }
+import ./main { play }
 import ./offices { holiday, published }
 import ./visits { plan_for, planner, times }
 
@@ -16,7 +17,7 @@ with scenarios
 
 // Returns a visit to the night desk alone, which is also closed on Monday 22 February.
 fn night_visit() -> List<Text> {
-  go_back_to_january()
+  set_clock("2027-01-08 12:00")
   holidays = [holiday(3, "Founding Day", "2027-02-22", "2027-02-22")]
   [published("Night", Schedule { ..night_desk(), holidays })]
 }
@@ -145,7 +146,7 @@ pub const all_its_times = "00:00-01:00 08:00-14:00 21:00-24:00"
 
 // Returns the ids of Permits and Help Desk, on 9 January.
 pub fn permits_and_help_desk() -> (Text, Text) {
-  go_to_ninth_of_january()
+  set_clock("2027-01-09 12:00")
   (published("Permits", permits_hours()), published("Help Desk", help_desk_hours()))
 }
 

@@ -6,9 +6,9 @@ import ./account { signed_in }
 import ./adha_dates { entering_adha, with_adha }
 import ./closures
 import ./dates { with_dates }
+import ./helpers { set_clock }
 import ./main { play }
 import ./management { named }
-import ./open_now { set_clock }
 import ./people { invited }
 import ./hours { saving }
 import ./offices { holiday }
@@ -18,7 +18,7 @@ import ./visits { times }
 // Returns the coordinator, who has loaded the sample and entered Ramadan's possible dates. It's
 // noon on Sunday 10 January.
 pub fn with_sample() -> TestClient {
-  set_clock("01-10 12:00")
+  set_clock("2027-01-10 12:00")
   coordinator = with_dates()
   coordinator.send(Server.sample.load())
   coordinator
@@ -69,11 +69,6 @@ test "the sample comes with just the national holidays that haven't passed" with
   })
 }
 
-fn load_at(riyadh: Str) {
-  scenarios.move_clock((time.parse("{riyadh}+03:00") else panic("not a time")) - Clock.now())
-  signed_in("coordinator").send(Server.sample.load())
-}
-
 fn expect_holidays(dates: [Text]) {
   offices = anonymous().send(Server.offices.list())
   expect offices.size == 6
@@ -85,7 +80,8 @@ fn expect_holidays(dates: [Text]) {
 test "a sample that's loaded as the year begins in Riyadh has that year's holidays"
     with scenarios, test_tabs {
   play(() => {
-    load_at(each("2027-01-01T00:00:00", "2027-01-01T02:59:00"))
+    set_clock(each("2027-01-01 00:00", "2027-01-01 02:59"))
+    signed_in("coordinator").send(Server.sample.load())
     expect_holidays(["2027-02-22", "2027-09-23"])
     tab = test_tabs.open_tab("/?date=2027-09-23&offices={office_named("Licensing")}")
     expect tab.has_text(css(".answer"), "National Day") and tab.is_visible("No certain time")
@@ -94,7 +90,8 @@ test "a sample that's loaded as the year begins in Riyadh has that year's holida
 
 test "a sample that's loaded as the year ends has no holidays" with scenarios {
   play(() => {
-    load_at("2026-12-31T23:59:00")
+    set_clock("2026-12-31 23:59")
+    signed_in("coordinator").send(Server.sample.load())
     expect_holidays([])
   })
 }
@@ -108,7 +105,8 @@ test "the sample has the holidays that are left of Riyadh's year, at any hour of
 ) with scenarios {
   day = each("01-01", "02-22", "02-23", "09-23", "09-24", "12-31")
   play(() => {
-    load_at("{year}-{day}T{hour.zero_pad(2)}:30:00")
+    set_clock("{year}-{day} {hour.zero_pad(2)}:30")
+    signed_in("coordinator").send(Server.sample.load())
     expect_holidays(["02-22", "09-23"].filter(it => it >= day).map(it => "{year}-{it}"))
   })
 }

@@ -6,6 +6,7 @@ import ../share/schedule { EidClosure, Schedule, civil_service, service_desk, sh
 import ../share/spans { written }
 import ./adha_dates { confirming_adha, with_adha }
 import ./dates { confirming, entering, possible, taking_back, with_dates }
+import ./helpers { wait_until }
 import ./main { play }
 import ./management { Removal, named }
 import ./offices { published }
@@ -91,14 +92,14 @@ test "the next certain day skips Eid and the days in doubt, and is never in the 
     (ids, _) = (two_offices(), with_dates())
     expect plan_for("2027-03-03", ids).next_certain_day == on("2027-03-16")
     expect plan_for("2027-02-10", ids).next_certain_day == on("2027-03-01")
-    wait(3h)  // Today's last certain minute has now passed.
+    wait_until("2027-03-01 15:00")  // Today's last certain minute has now passed.
     expect plan_for("2027-02-10", ids).next_certain_day == on("2027-03-02")
   })
 }
 
 test "today is Riyadh's" {
   play(() => {
-    wait(12h)
+    wait_until("2027-03-02 00:00")
     expect anonymous().send(Server.visits.plan(none, [])).day == on("2027-03-02")
   })
 }
@@ -411,7 +412,7 @@ test "a visit is planned from an office's page, and its link opens the same day 
     query = (tab.copied() else panic("nothing was copied")).cut('?').1 else ""
     tab.close()
 
-    wait(24h)
+    wait_until("2027-03-02 12:00")
     later = open_tab("/?{query}")
     expect later.value("Date") == "2027-03-01"
     expect later.texts(css("#certain b")) == ["11:00 AM – 3:00 PM"]
