@@ -6,6 +6,15 @@ pub fn shift(id: Int, opens: Str, closes: Str, days: List<Weekday> = workweek) -
   Shift { id, days, opens: clock(opens), closes: clock(closes) }
 }
 
+pub fn holiday(id: Int, reason: Str, from: Str, through: Str) -> Holiday {
+  Holiday { id, reason, from: calendar.date_of(on(from)), through: calendar.date_of(on(through)) }
+}
+
+// The same rows in Ramadan and out of it, with no closure.
+pub fn all_year(rows: List<Shift>) -> Schedule {
+  Schedule { ordinary: rows, ramadan: rows.map(it => Shift { ..it, id: it.id + 100 }), eid: none }
+}
+
 // It's closed from 25 Ramadan through 5 Shawwal.
 pub fn civil_service() -> Schedule {
   Schedule {
@@ -31,6 +40,29 @@ pub fn night_desk() -> Schedule {
     ramadan: [shift(2, "21:00", "01:00")],
     eid: EidClosure { through_shawwal_day: 3 },
   }
+}
+
+// Its ordinary day is two rows that touch.
+pub fn split_at_noon() -> Schedule {
+  Schedule {
+    ordinary: [shift(1, "08:00", "12:00"), shift(2, "12:00", "14:00")],
+    ramadan: [shift(3, "10:00", "15:00")],
+    eid: EidClosure { from_ramadan_day: 25, through_shawwal_day: 5 },
+  }
+}
+
+pub fn nights_only() -> Schedule { all_year([shift(1, "21:00", "01:00", days: Weekday.all)]) }
+
+// It's open on every day of the week, except in Ramadan.
+pub fn days_and_nights() -> Schedule {
+  days = Weekday.all
+  ordinary = [shift(1, "08:00", "14:00", days: days), shift(2, "21:00", "01:00", days: days)]
+  Schedule { ordinary, ramadan: [], eid: none }
+}
+
+pub fn closed_for_adha() -> Schedule {
+  adha = AdhaClosure { from_day: 9, through_day: 12 }
+  Schedule { ordinary: [shift(1, "08:00", "14:00")], ramadan: [], eid: none, adha }
 }
 
 // Ramadan runs for 29 days here, from Monday 8 February to Monday 8 March. Eid al-Adha is on Sunday

@@ -3,7 +3,7 @@ import test_tabs { css, open_tab, role }
 import server/scenarios { anonymous, becomes_true, kill, start, wait }
 import ../share/adha { may }
 import ../share/ministry { adha_holiday, dated, national_day }
-import ../share/schedule { AdhaClosure, Schedule }
+import ../share/schedule { AdhaClosure, Schedule, closed_for_adha, days_and_nights }
 import ./account { signed_in }
 import ./adha_dates { with_adha }
 import ./helpers { set_clock, wait_until }
@@ -11,9 +11,7 @@ import ./hours { schedule_of, too_early }
 import ./main { at_once, play }
 import ./management { Removal, named }
 import ./offices { published }
-import ./openings {
-  adha_branches, all_its_times, help_desk_hours, permits_and_help_desk, permits_hours,
-}
+import ./openings { adha_branches, all_its_times, permits_and_help_desk }
 import ./people { invited }
 import ./sample { with_sample }
 import ./visits { plan_for, times }
@@ -49,7 +47,7 @@ test "closures are added, changed and removed, and a restart keeps them" {
     expect all_closures() == [national_day(), adha_holiday(exempt_ids: [desk])]
     coordinator.send(removing(national))
     expect all_closures() == [adha_holiday(exempt_ids: [desk])]
-    expect schedule_of(permits) == permits_hours()
+    expect schedule_of(permits) == closed_for_adha()
   })
 }
 
@@ -233,7 +231,7 @@ test "a yearly closure shuts every office in each year from its first, until it'
   play(() => {
     ((permits, desk), coordinator) = (permits_and_help_desk(), with_adha())
     id = coordinator.send(Server.closures.add(national_day()))
-    later = published("Later", help_desk_hours())
+    later = published("Later", days_and_nights())
     for date in ["2027-09-23", "2029-09-23"] {
       for office in [permits, desk, later] { expect times(date, [office]) == ("", "") }
     }
@@ -290,7 +288,7 @@ test "an editor sees a new closure beside their open form, and can still save" w
     expect tab.count(css("#ministry input, #ministry button")) == 0
     tab.click("Save the hours")
     expect schedule_of(permits)
-      == Schedule { ..permits_hours(), adha: AdhaClosure { from_day: 9, through_day: 13 } }
+      == Schedule { ..closed_for_adha(), adha: AdhaClosure { from_day: 9, through_day: 13 } }
   })
 }
 

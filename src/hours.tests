@@ -3,18 +3,20 @@ import test_tabs { css, open_tab }
 import server/saved_state
 import server/scenarios { anonymous, wait }
 import ../share/calendar { on }
-import ../share/schedule { AdhaClosure, EidClosure, Holiday, civil_service, service_desk, shift }
+import ../share/schedule {
+  AdhaClosure, EidClosure, Holiday, civil_service, holiday, service_desk, shift,
+}
 import ./account { sign_in_by_form, signed_in }
 import ./adha_dates { confirming_adha, with_adha }
 import ./helpers { in_riyadh, set_clock, wait_until }
 import ./main { at_once, play }
 import ./management { Removal, named, office_with_editor }
-import ./offices { holiday }
 import ./open_now
 import ./people { id_of }
 import ./sample { office_named, with_sample }
 import ./state { Office }
 import ./visits
+import ./offices
 
 with scenarios
 

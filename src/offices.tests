@@ -1,7 +1,6 @@
 import test_tabs { css, open_tab }
 import server/scenarios
-import ../share/calendar { on }
-import ../share/schedule { EidClosure, Holiday, civil_service, service_desk, shift }
+import ../share/schedule { EidClosure, Holiday, civil_service, holiday, service_desk, shift }
 import ./account { signed_in }
 import ./dates { confirming, with_dates }
 import ./helpers { set_clock }
@@ -16,10 +15,6 @@ pub fn published(name: Str, schedule: Schedule) -> Text {
   (editor, id) = office_with_editor(name, name.lower_ascii().replace(" ", "-"))
   _ = editor.send(saving(id, schedule))
   id
-}
-
-pub fn holiday(id: Int, reason: Str, from: Str, through: Str) -> Holiday {
-  Holiday { id, reason, from: calendar.date_of(on(from)), through: calendar.date_of(on(through)) }
 }
 
 test "a visitor with no account finds a new directory empty" {

@@ -5,7 +5,9 @@ import ../share/adha { in_may }
 import ../share/calendar { Weekday, on }
 import ../share/ministry { Closure, adha_holiday, dated }
 import ../share/ramadan { Ramadan, begun, outcome, unconfirmed }
-import ../share/schedule { EidClosure, Schedule, Shift, shift }
+import ../share/schedule {
+  EidClosure, Schedule, Shift, all_year, holiday, nights_only, shift, split_at_noon,
+}
 import ../share/spans { clock }
 import ./account { signed_in }
 import ./closures { changing }
@@ -14,25 +16,13 @@ import ./helpers { set_clock }
 import ./hours { saving }
 import ./main { play }
 import ./management { named, office_with_editor }
-import ./offices { holiday, published }
+import ./offices { published }
 import ./sample { office_named, with_sample }
 import ./state { Hours }
 
-fn permits() -> Schedule {
-  Schedule {
-    ordinary: [shift(1, "08:00", "12:00"), shift(2, "12:00", "14:00")],
-    ramadan: [shift(3, "10:00", "15:00")],
-    eid: EidClosure { from_ramadan_day: 25, through_shawwal_day: 5 },
-  }
+fn whole_days(days: List<Weekday>) -> Schedule {
+  all_year([shift(1, "00:00", "00:00", days: days)])
 }
-
-fn help_desk() -> Schedule { all_year(shift(1, "21:00", "01:00", days: Weekday.all)) }
-
-fn all_year(row: Shift) -> Schedule {
-  Schedule { ordinary: [row], ramadan: [Shift { ..row, id: 0 }], eid: none }
-}
-
-fn whole_days(days: List<Weekday>) -> Schedule { all_year(shift(1, "00:00", "00:00", days: days)) }
 
 fn confirmed() -> Ramadan {
   Ramadan { ..unconfirmed(), confirmed: :both(outcome("2027-02-08", "2027-03-08")) }
@@ -64,14 +54,14 @@ fn status_at(db: State, time: Str) -> Status {
 }
 
 test "an office is open at its opening minute, through rows that touch, and not at its closing one" {
-  db = with_office(permits())
+  db = with_office(split_at_noon())
   expect status_at(db, "01-10 07:59") == :opens(at("01-10 08:00"))
   expect status_at(db, each("01-10 08:00", "01-10 13:59")) == :open_until(at("01-10 14:00"))
   expect status_at(db, "01-10 14:00") == :opens(at("01-11 08:00"))
 }
 
 test "a closure of the ministry puts the opening off, unless the office is exempt" {
-  var db = with_office(permits())
+  var db = with_office(split_at_noon())
   expect status_at(db, "01-14 14:00") == :opens(at("01-17 08:00"))
   db.closures.put("storm", closing("01-17"))
   expect status_at(db, "01-14 14:00") == :opens(at("01-18 08:00"))
@@ -80,7 +70,7 @@ test "a closure of the ministry puts the opening off, unless the office is exemp
 }
 
 test "a night runs past midnight, unless the next day is closed" {
-  var db = with_office(help_desk())
+  var db = with_office(nights_only())
   for time in ["01-10 22:00", "01-11 00:30"] {
     expect status_at(db, time) == :open_until(at("01-11 01:00"))
   }
@@ -91,20 +81,20 @@ test "a night runs past midnight, unless the next day is closed" {
 }
 
 test "Ramadan's hours count, and so does the closure for Eid al-Fitr" {
-  db = with_office(permits())
+  db = with_office(split_at_noon())
   expect status_at(db, "02-10 09:00") == :opens(at("02-10 10:00"))
   expect status_at(db, "02-10 14:30") == :open_until(at("02-10 15:00"))
   expect status_at(db, "03-03 15:00") == :opens(at("03-14 08:00"))
 }
 
 test "a night that overlaps a row of the other kind counts as one with it" {
-  db = with_office(Schedule { ..help_desk(), ramadan: [shift(2, "00:30", "03:00")] })
+  db = with_office(Schedule { ..nights_only(), ramadan: [shift(2, "00:30", "03:00")] })
   expect status_at(db, "02-07 22:00") == :open_until(at("02-08 03:00"))
 }
 
 test "an opening is given up to 60 days after today, even across dates that are missing" {
   holidays = [holiday(1, "Moving", "2027-01-10", "2027-03-31")]
-  db = with_office(Schedule { ..permits(), holidays }, dates: each(some(confirmed()), none))
+  db = with_office(Schedule { ..split_at_noon(), holidays }, dates: each(some(confirmed()), none))
   expect status_at(db, "01-30 23:59") == :closed
   expect status_at(db, "01-31 00:00") == :opens(at("04-01 08:00"))
 }
@@ -134,7 +124,7 @@ test "an office with no published hours has no line, and one with no rows is clo
 // ## While dates are unconfirmed or missing
 
 test "until Ramadan's first day is confirmed, only what holds either way is said outright" {
-  db = with_office(permits(), dates: unconfirmed())
+  db = with_office(split_at_noon(), dates: unconfirmed())
   for time in ["02-07 14:00", "02-08 07:59"] {
     expect status_at(db, time) == :opens_by(at("02-08 10:00"))
   }
@@ -146,7 +136,7 @@ test "until Ramadan's first day is confirmed, only what holds either way is said
 }
 
 test "the opening after either Eid waits on its announcement" {
-  var db = with_office(permits(), dates: begun("2027-02-08"))
+  var db = with_office(split_at_noon(), dates: begun("2027-02-08"))
   expect status_at(db, "03-03 15:00") == :opens_by(at("03-15 08:00"))
 
   db.adhas.put(1448, in_may())
@@ -169,7 +159,7 @@ test "no opening is given for an office whose only times depend on the announcem
 
 // With no dates, nothing is promised from 5 February to 27 March, or from 5 to 30 May.
 test "while dates are missing, an office is never open, and is closed only if it would be anyway" {
-  db = with_office(permits(), dates: none)
+  db = with_office(split_at_noon(), dates: none)
   expect status_at(db, "02-04 13:00") == :open_until(at("02-04 14:00"))
   expect status_at(db, each("02-04 14:00", "02-15 03:00", "05-04 14:00")) == :opening_unknown
   expect status_at(db, each("02-15 11:00", "05-17 11:00")) == :unknown
@@ -177,7 +167,7 @@ test "while dates are missing, an office is never open, and is closed only if it
 }
 
 test "a night that runs into or out of the days with missing dates isn't cut short or promised" {
-  db = with_office(help_desk(), dates: none)
+  db = with_office(nights_only(), dates: none)
   expect status_at(db, "02-04 22:00") == :open_until_at_least(at("02-05 00:00"))
   expect status_at(db, each("03-28 00:30", "05-31 00:30")) == :unknown
   expect status_at(db, "03-28 01:00") == :opens(at("03-28 21:00"))
@@ -185,7 +175,7 @@ test "a night that runs into or out of the days with missing dates isn't cut sho
 
 test "nothing is said after the years that are covered" {
   last = When { day: calendar.latest_day + 1, minute: 0 }
-  expect one(with_office(permits()), moment_of(last), "office")?.status == :unknown
+  expect one(with_office(split_at_noon()), moment_of(last), "office")?.status == :unknown
 }
 
 // ## On the screen
@@ -223,7 +213,7 @@ test "a page that's left open follows Riyadh's clock, wherever the reader is"
     with scenarios, test_tabs {
   play(() => {
     set_clock("2027-01-09 12:00")
-    id = published("Permits", permits())
+    id = published("Permits", split_at_noon())
     set_clock("2027-01-10 07:59")
     tab = open_blank_tab()
     tab.set_time_zone(each("Asia/Riyadh", "America/New_York"))
@@ -253,7 +243,7 @@ test "pages that are left open follow new hours, a closure and an exemption"
     tabs = [open_tab("/offices"), open_tab("/offices/{id}")]
     expect tabs.all(tab => tab.is_visible("Permits") and lines_in(tab).is_empty())
 
-    _ = editor.send(saving(id, permits()))
+    _ = editor.send(saving(id, split_at_noon()))
     wait(5s)
     expect tabs.all(tab => lines_in(tab) == ["Closed now. Opens Sun Jan 17 at 8:00 AM"])
     storm = coordinator.send(Server.closures.add(closing("01-17")))
@@ -268,7 +258,7 @@ test "pages that are left open follow new hours, a closure and an exemption"
 test "each office in the directory has its own line, under its name" with scenarios, test_tabs {
   play(() => {
     set_clock("2027-01-10 12:00")
-    _ = (published("Permits", permits()), published("Help Desk", help_desk()))
+    _ = (published("Permits", split_at_noon()), published("Help Desk", nights_only()))
     _ = signed_in("coordinator").send(Server.management.add(named("Archive")))
     expect open_tab("/offices").texts(css(".row-link, .row-link + .open-line")) == [
       "Archive",
@@ -283,7 +273,7 @@ test "each office in the directory has its own line, under its name" with scenar
 test "a time on another day has its day, apart from tonight's midnight" with scenarios, test_tabs {
   play(() => {
     set_clock("2027-01-10 22:00")
-    id = published("Help Desk", help_desk())
+    id = published("Help Desk", nights_only())
     expect read_line(id) == "Open now, until Mon Jan 11 at 1:00 AM"
     set_clock("2027-01-11 00:30")
     expect read_line(id) == "Open now, until 1:00 AM"
@@ -307,7 +297,7 @@ test "whole days begin and end at midnight" with scenarios, test_tabs {
 test "the line reads by Ramadan's hours once its dates are confirmed" with scenarios, test_tabs {
   play(() => {
     _ = confirm_ramadan()
-    expect_lines(permits(), [
+    expect_lines(split_at_noon(), [
       ("02-10 09:00", "Closed now. Opens at 10:00 AM"),
       ("02-10 14:30", "Open now, until 3:00 PM"),
       ("03-03 15:00", "Closed now. Opens Sun Mar 14 at 8:00 AM"),
@@ -319,7 +309,7 @@ test "an opening that's over 60 days away is left out" with scenarios, test_tabs
   play(() => {
     _ = confirm_ramadan()
     holidays = [holiday(1, "Moving", "2027-01-10", "2027-03-31")]
-    expect_lines(Schedule { ..permits(), holidays }, [
+    expect_lines(Schedule { ..split_at_noon(), holidays }, [
       ("01-30 12:00", "Closed now"),
       ("01-31 12:00", "Closed now. Opens Thu Apr 1 at 8:00 AM"),
     ])
@@ -330,7 +320,7 @@ test "the line says what isn't certain while dates are unconfirmed or missing"
     with scenarios, test_tabs {
   play(() => {
     _ = with_dates()
-    expect_lines(permits(), [
+    expect_lines(split_at_noon(), [
       ("02-07 14:00", "Closed now. Opens Mon Feb 8 at 10:00 AM, or maybe sooner"),
       ("02-08 09:00", "Not certain. If Ramadan begins on Tue Feb 9, it's open now"),
       ("02-08 11:00", "Open now, until at least 2:00 PM"),
@@ -343,7 +333,7 @@ test "the line says what isn't certain while dates are unconfirmed or missing"
 test "the line is in Arabic too" with scenarios, test_tabs {
   play(
     () => expect_lines(
-      permits(),
+      split_at_noon(),
       [
         ("01-10 07:59", "مغلق الآن. يفتح عند 8:00 ص"),
         ("01-10 08:00", "مفتوح الآن، حتى 2:00 م"),
@@ -390,7 +380,7 @@ test "with no network or no server, every line says that it's out of date, until
 
 test "the line says that it's out of date in Arabic too" with scenarios, test_tabs {
   play(() => {
-    id = published("Permits", permits())
+    id = published("Permits", split_at_noon())
     tab = open_tab("{if each(true, false) { "/offices" } else { "/offices/{id}" }}?lang=ar")
     tab.set_network(:offline)
     wait(2m)
@@ -507,7 +497,7 @@ fn Visitor.expect_a_true_line(self) {
 
 fn expect_true_lines(events: [(Event, Seconds)]) {
   set_clock("2027-01-10 13:57")
-  _ = published("Permits", permits())
+  _ = published("Permits", split_at_noon())
   var visitor = Visitor { tab: open_tab("/offices"), watching_since: Clock.now() }
   for (event, seconds) in events {
     visitor.undergo(event)

@@ -3,14 +3,16 @@ import test_tabs { css }
 import server/scenarios
 import ../share/adha { may }
 import ../share/calendar { on }
-import ../share/schedule { AdhaClosure, EidClosure, night_desk, shift }
+import ../share/schedule {
+  AdhaClosure, EidClosure, closed_for_adha, days_and_nights, holiday, night_desk, shift,
+}
 import ../share/spans { written }
 import ./account { signed_in }
 import ./adha_dates { confirming_adha, entering_adha, taking_adha_back, with_adha }
 import ./dates { confirming, entering, possible, taking_back, with_dates }
 import ./helpers { set_clock }
 import ./main { play }
-import ./offices { holiday, published }
+import ./offices { published }
 import ./visits { plan_for, planner, times }
 
 with scenarios
@@ -131,23 +133,12 @@ test "the planner, its chart and its calendar put each time on the date where it
 
 // ## Eid al-Adha
 
-pub fn permits_hours() -> Schedule {
-  adha = AdhaClosure { from_day: 9, through_day: 12 }
-  Schedule { ordinary: [shift(1, "08:00", "14:00")], ramadan: [], eid: none, adha }
-}
-
-pub fn help_desk_hours() -> Schedule {
-  days = calendar.Weekday.all
-  ordinary = [shift(1, "08:00", "14:00", days: days), shift(2, "21:00", "01:00", days: days)]
-  Schedule { ordinary, ramadan: [], eid: none }
-}
-
 pub const all_its_times = "00:00-01:00 08:00-14:00 21:00-24:00"
 
 // Returns the ids of Permits and Help Desk, on 9 January.
 pub fn permits_and_help_desk() -> (Text, Text) {
   set_clock("2027-01-09 12:00")
-  (published("Permits", permits_hours()), published("Help Desk", help_desk_hours()))
+  (published("Permits", closed_for_adha()), published("Help Desk", days_and_nights()))
 }
 
 // Each set of dependent times, with the days of Eid al-Adha that allow it.
@@ -201,7 +192,7 @@ test "until its days are entered, nothing is promised from 5 to 30 May" with tes
 test "the longest Adha closure can reach from 5 May into the night after 30 May" {
   play(() => {
     adha = AdhaClosure { from_day: 1, through_day: 20 }
-    desk = published("Desk", Schedule { ..help_desk_hours(), adha })
+    desk = published("Desk", Schedule { ..days_and_nights(), adha })
     _ = signed_in("coordinator").send(entering_adha(14, 20))
     expect times("2027-05-04", [desk]) == (all_its_times, "")
     expect adha_branches("2027-05-05", desk) == [(all_its_times, [15, 16, 17, 18, 19, 20].map(may))]

@@ -1,13 +1,13 @@
 import test_tabs { css }
 import server/scenarios
 import ../share/ministry { Closure, adha_holiday, dated, national_day }
-import ../share/schedule { AdhaClosure, civil_service, shift }
+import ../share/schedule { AdhaClosure, civil_service, holiday, shift }
 import ./account { signed_in }
 import ./adha_dates { confirming_adha, with_adha }
 import ./dates { with_dates }
 import ./main { play }
 import ./management { named }
-import ./offices { holiday, published }
+import ./offices { published }
 import ./openings { permits_and_help_desk }
 import ./visits { planner }
 import ./closures { changing }

@@ -1,7 +1,7 @@
 import test_tabs { BrowserTab, css }
 import server/scenarios { TestClient, anonymous }
 import ../share/ministry { Closure, adha_holiday, national_day }
-import ../share/schedule { AdhaClosure, night_desk }
+import ../share/schedule { AdhaClosure, holiday, night_desk }
 import ./account { signed_in }
 import ./adha_dates { entering_adha, with_adha }
 import ./closures
@@ -11,9 +11,9 @@ import ./main { play }
 import ./management { named }
 import ./people { invited }
 import ./hours { saving }
-import ./offices { holiday }
 import ./roles { Role }
 import ./visits { times }
+import ./offices
 
 // Returns the coordinator, who has loaded the sample and entered Ramadan's possible dates. It's
 // noon on Sunday 10 January.

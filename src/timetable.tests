@@ -2,7 +2,7 @@
 import test_tabs { BrowserTab, css, open_tab }
 import server/scenarios
 import ../share/calendar { Weekday }
-import ../share/schedule { Schedule, Shift, shift }
+import ../share/schedule { Schedule, Shift, all_year, nights_only, shift }
 import ./main { play }
 import ./offices { published }
 import ./sample { office_named, with_sample }
@@ -26,15 +26,11 @@ fn expect_readable_weeks(tab: BrowserTab, width: Int) {
   }
 }
 
-fn all_year(rows: List<Shift>) -> Schedule {
-  Schedule { ordinary: rows, ramadan: rows.map(it => Shift { ..it, id: it.id + 100 }), eid: none }
-}
-
 test "on a phone, no office's weekdays are printed over its times, or cut off" {
   set_time_limit(2m)
   play(() => {
     _ = with_sample()
-    _ = published("Help Desk", all_year([shift(1, "21:00", "01:00", days: Weekday.all)]))
+    _ = published("Help Desk", nights_only())
     tab = open_tab("/offices?lang={each("ar", "en")}")
     for width in [360, 320, 375] { expect_readable_weeks(tab, width) }
   })
