@@ -5,16 +5,17 @@ import server/scenarios { TestClient, anonymous }
 import server/two_worlds
 import ../share/ministry { adha_holiday, national_day }
 import ../share/schedule { civil_service }
-import ./account { signed_in }
-import ./adha_dates { confirming_adha, entering_adha, taking_adha_back }
 import ./closures { Listed }
-import ./dates { confirming, entering, taking_back }
-import ./hours { saving }
+import ./helpers {
+  confirming, confirming_adha, entering, entering_adha, invited, named, saving, signed_in,
+  taking_adha_back, taking_back,
+}
+import ./hours
 import ./main { play }
-import ./management { named }
-import ./people { invited }
-import ./visits
+import ./management
+import ./people
 import ./sample
+import ./visits
 
 // This fails if a user can see or change what's another's, or use what's only for coordinators. It
 // finds each export by itself.

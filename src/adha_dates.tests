@@ -2,40 +2,13 @@ import calls { ExportCall }
 import test_tabs { css, open_tab }
 import server/scenarios { TestClient, anonymous, becomes_true, kill, start, wait }
 import ../share/adha { in_may, may }
-import ./account { signed_in }
-import ./dates { confirming, entering, this_year, with_dates }
-import ./helpers { set_clock }
+import ./helpers {
+  confirming, confirming_adha, entering_adha, invited, set_clock, signed_in, taking_adha_back,
+  this_adha, this_year, with_adha, with_dates,
+}
 import ./main { at_once, play }
-import ./people { invited }
 
 with scenarios
-
-pub fn this_adha() -> AdhaYear { anonymous().send(Server.adha_dates.of_year(1448)) }
-
-// Each day here is one of May 2027.
-pub fn entering_adha(earliest: Int, latest: Int) -> ExportCall<PossibleDays?> {
-  days = PossibleDays {
-    earliest: calendar.date_of(may(earliest)),
-    latest: calendar.date_of(may(latest)),
-  }
-
-  Server.adha_dates.enter(1448, Edit.of(this_adha().possible, some(days)))
-}
-
-pub fn confirming_adha(day: Int) -> ExportCall<()> {
-  Server.adha_dates.confirm(Seen.of(this_adha().revision), may(day))
-}
-
-pub fn taking_adha_back() -> ExportCall<()> {
-  Server.adha_dates.take_back(Seen.of(this_adha().revision))
-}
-
-// Returns the coordinator, who has entered 16 or 17 May.
-pub fn with_adha() -> TestClient {
-  coordinator = signed_in("coordinator")
-  _ = coordinator.send(entering_adha(16, 17))
-  coordinator
-}
 
 test "a day is confirmed and corrected with no Ramadan, and a restart keeps it and its history" {
   play(() => {

@@ -4,33 +4,17 @@ import server/scenarios { anonymous, becomes_true, kill, start, wait }
 import ../share/adha { may }
 import ../share/ministry { adha_holiday, dated, national_day }
 import ../share/schedule { AdhaClosure, Schedule, closed_for_adha, days_and_nights }
-import ./account { signed_in }
-import ./adha_dates { with_adha }
-import ./helpers { set_clock, wait_until }
-import ./hours { schedule_of, too_early }
+import ./helpers {
+  adha_branches, all_its_times, changing, invited, listed, named, permits_and_help_desk, plan_for,
+  published, removing, saved_as, schedule_of, set_clock, signed_in, times, too_early, wait_until,
+  with_adha, with_sample,
+}
 import ./main { at_once, play }
-import ./management { Removal, named }
-import ./offices { published }
-import ./openings { adha_branches, all_its_times, permits_and_help_desk }
-import ./people { invited }
-import ./sample { with_sample }
-import ./visits { plan_for, times }
+import ./management { Removal }
 
 with scenarios
 
-pub fn listed() -> List<Listed> { anonymous().send(Server.closures.list()) }
-
 fn all_closures() -> List<Closure> { listed().map(it => copy it.closure) }
-
-fn saved_as(id: Str) -> Listed {
-  copy (listed().first_where(it => it.id == id) else panic("not listed"))
-}
-
-pub fn changing(id: Str, closure: Closure) -> ExportCall<Closure> {
-  Server.closures.update(id, Edit.of(saved_as(id).closure, closure))
-}
-
-pub fn removing(id: Str) -> ExportCall<()> { Server.closures.remove(Seen.of(saved_as(id))) }
 
 fn removing_office(id: Str, name: Str) -> ExportCall<()> {
   Server.management.remove(Seen.of(Removal { id, name: named(name).name }))

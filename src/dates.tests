@@ -3,44 +3,13 @@ import test_tabs { css, open_tab }
 import server/scenarios { TestClient, anonymous, becomes_true, kill, start, wait }
 import ../share/calendar { on }
 import ../share/ramadan { begun, unconfirmed }
-import ./account { signed_in }
-import ./adha_dates { with_adha }
-import ./helpers { wait_until }
+import ./helpers {
+  confirming, entering, invited, possible, signed_in, taking_back, this_year, wait_until, with_adha,
+  with_dates,
+}
 import ./main { at_once, play }
-import ./people { invited }
 
 with scenarios
-
-// Each pair is an earliest and a latest date, in 2027.
-pub fn possible(first: (Str, Str), last: (Str, Str)) -> PossibleDates {
-  PossibleDates {
-    earliest_first: calendar.date_of(on("2027-{first.0}")),
-    latest_first: calendar.date_of(on("2027-{first.1}")),
-    earliest_last: calendar.date_of(on("2027-{last.0}")),
-    latest_last: calendar.date_of(on("2027-{last.1}")),
-  }
-}
-
-fn usual_dates() -> PossibleDates { possible(("02-08", "02-09"), ("03-08", "03-10")) }
-
-pub fn this_year() -> Year { anonymous().send(Server.dates.of_year(none)) }
-
-pub fn entering(dates: PossibleDates = usual_dates()) -> ExportCall<PossibleDates?> {
-  Server.dates.enter(1448, Edit.of(this_year().possible, some(dates)))
-}
-
-pub fn confirming(end: End, date: Str) -> ExportCall<()> {
-  Server.dates.confirm(Seen.of(this_year().revision), end, on(date))
-}
-
-pub fn taking_back() -> ExportCall<()> { Server.dates.take_back(Seen.of(this_year().revision)) }
-
-// Returns the coordinator, who has entered the dates that `unconfirmed` has.
-pub fn with_dates() -> TestClient {
-  coordinator = signed_in("coordinator")
-  _ = coordinator.send(entering())
-  coordinator
-}
 
 test "dates are entered, confirmed and corrected, and a restart keeps them and their history" {
   play(() => {

@@ -6,25 +6,18 @@ import ../share/calendar { on }
 import ../share/schedule {
   AdhaClosure, EidClosure, Holiday, civil_service, holiday, service_desk, shift,
 }
-import ./account { sign_in_by_form, signed_in }
-import ./adha_dates { confirming_adha, with_adha }
-import ./helpers { in_riyadh, set_clock, wait_until }
+import ./helpers {
+  confirming_adha, id_of, in_riyadh, named, office_named, office_with_editor, saving, schedule_of,
+  set_clock, sign_in_by_form, signed_in, too_early, wait_until, with_adha, with_sample,
+}
 import ./main { at_once, play }
-import ./management { Removal, named, office_with_editor }
+import ./management { Removal }
+import ./offices
 import ./open_now
-import ./people { id_of }
-import ./sample { office_named, with_sample }
 import ./state { Office }
 import ./visits
-import ./offices
 
 with scenarios
-
-pub fn schedule_of(id: Str) -> Schedule? { anonymous().send(Server.offices.one(id)).schedule }
-
-pub fn saving(id: Str, schedule: Schedule) -> ExportCall<Schedule?> {
-  Server.hours.save(id, Edit.of(schedule_of(id), some(schedule)))
-}
 
 test "an office's hours can be changed by its editor, and by nobody else" {
   play(() => {
@@ -374,10 +367,6 @@ test "a closure that begins before 2000 is refused, and the form keeps it" with 
     tab.click("Save the hours")
     expect schedule_of(cashier)?.holidays.last().map(it => "{it.from}") == from
   })
-}
-
-pub fn too_early(from: Str, through: Str) -> Text {
-  "The closure from {from} to {through} begins before the year 2000. Dates are Gregorian, not Hijri, so check the year."
 }
 
 test "someone else's editor gets no form, and a visitor is asked to sign in" with test_tabs {

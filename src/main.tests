@@ -1,7 +1,7 @@
 // Scenes run the real main on a simulated network, disk and clock.
 import tasks
 import server/scenarios
-import ./account { signed_in }  // so that stet eval has it
+import ./helpers { signed_in }  // so that stet eval has it
 
 // Starts the server and runs a scene. It starts on Monday 2027-03-01, at noon in Riyadh.
 pub fn play(scene: fn()) {

@@ -1,23 +1,11 @@
 import test_tabs { css, open_tab }
 import server/scenarios { TestClient, anonymous }
-import ./account { signed_in }
+import ./helpers { id_of, invited, named, office_with_editor, signed_in }
 import ./main { at_once, play }
 import ./offices
-import ./people { id_of, invited }
+import ./people
 
 with scenarios
-
-pub fn named(english: Str, arabic: Str = "") -> Profile {
-  Profile { name: Bilingual { english, arabic }, location: Bilingual {} }
-}
-
-// Lists an office, and invites its editor. Returns them and the office's id.
-pub fn office_with_editor(name: Str, editor_name: Str) -> (TestClient, Text) {
-  (coordinator, (editor, editor_id)) = (signed_in("coordinator"), invited(editor_name))
-  id = coordinator.send(Server.management.add(named(name)))
-  coordinator.send(Server.management.add_editor(id, editor_id))
-  (editor, id)
-}
 
 test "an editor can't add, rename or remove an office, or choose its editors" {
   play(() => {

@@ -13,16 +13,15 @@ import ../share/schedule {
   AdhaClosure, EidClosure, Holiday, Regime, Schedule, Shift, YearOutcome, at,
 }
 import ../share/spans { Span }
-import ./account { signed_in }
-import ./adha_dates { confirming_adha, entering_adha, taking_adha_back, this_adha }
-import ./closures { changing, listed, removing }
-import ./dates { PossibleDates, entering, taking_back, this_year }
-import ./helpers { set_clock }
-import ./hours { saving }
+import ./closures
+import ./dates { PossibleDates }
+import ./helpers {
+  changing, confirming_adha, entering, entering_adha, id_of, invited, listed, named, removing,
+  saving, set_clock, signed_in, taking_adha_back, taking_back, this_adha, this_year,
+}
 import ./main { play }
-import ./management { named }
+import ./management
 import ./open_now { Status }
-import ./people { id_of, invited }
 import ./reasons { Cause }
 import ./state { AdhaEvent, Event, Hours, Office, State }
 import ./visits { Plan }

@@ -1,21 +1,11 @@
 import test_tabs { css, open_tab }
 import server/scenarios
 import ../share/schedule { EidClosure, Holiday, civil_service, holiday, service_desk, shift }
-import ./account { signed_in }
-import ./dates { confirming, with_dates }
-import ./helpers { set_clock }
-import ./hours { saving }
+import ./helpers { confirming, named, published, set_clock, signed_in, with_dates }
 import ./main { play }
-import ./management { named, office_with_editor }
+import ./management
 
 with scenarios, test_tabs
-
-// Lists an office, publishes its hours, and returns its id.
-pub fn published(name: Str, schedule: Schedule) -> Text {
-  (editor, id) = office_with_editor(name, name.lower_ascii().replace(" ", "-"))
-  _ = editor.send(saving(id, schedule))
-  id
-}
 
 test "a visitor with no account finds a new directory empty" {
   play(() => {

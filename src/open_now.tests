@@ -9,15 +9,13 @@ import ../share/schedule {
   EidClosure, Schedule, Shift, all_year, holiday, nights_only, shift, split_at_noon,
 }
 import ../share/spans { clock }
-import ./account { signed_in }
-import ./closures { changing }
-import ./dates { confirming, with_dates }
-import ./helpers { set_clock }
-import ./hours { saving }
+import ./closures
+import ./helpers {
+  changing, confirming, named, office_named, office_with_editor, published, saving, set_clock,
+  signed_in, with_dates, with_sample,
+}
 import ./main { play }
-import ./management { named, office_with_editor }
-import ./offices { published }
-import ./sample { office_named, with_sample }
+import ./management
 import ./state { Hours }
 
 fn whole_days(days: List<Weekday>) -> Schedule {

@@ -7,13 +7,12 @@ import ../share/schedule {
   AdhaClosure, EidClosure, closed_for_adha, days_and_nights, holiday, night_desk, shift,
 }
 import ../share/spans { written }
-import ./account { signed_in }
-import ./adha_dates { confirming_adha, entering_adha, taking_adha_back, with_adha }
-import ./dates { confirming, entering, possible, taking_back, with_dates }
-import ./helpers { set_clock }
+import ./helpers {
+  adha_branches, all_its_times, confirming, confirming_adha, entering, entering_adha,
+  permits_and_help_desk, plan_for, planner, possible, published, set_clock, signed_in,
+  taking_adha_back, taking_back, times, with_adha, with_dates,
+}
 import ./main { play }
-import ./offices { published }
-import ./visits { plan_for, planner, times }
 
 with scenarios
 
@@ -132,20 +131,6 @@ test "the planner, its chart and its calendar put each time on the date where it
 }
 
 // ## Eid al-Adha
-
-pub const all_its_times = "00:00-01:00 08:00-14:00 21:00-24:00"
-
-// Returns the ids of Permits and Help Desk, on 9 January.
-pub fn permits_and_help_desk() -> (Text, Text) {
-  set_clock("2027-01-09 12:00")
-  (published("Permits", closed_for_adha()), published("Help Desk", days_and_nights()))
-}
-
-// Each set of dependent times, with the days of Eid al-Adha that allow it.
-pub fn adha_branches(date: Str, id: Text) -> List<(Text, List<Day>)> {
-  plan_for(date, [id]).together.branches
-    .map(it => (written(it.spans), it.outcomes.map(year => year.adha)))
-}
 
 test "an office's Adha closure moves with the announcement" {
   play(() => {

@@ -2,15 +2,13 @@ import test_tabs { css }
 import server/scenarios
 import ../share/ministry { Closure, adha_holiday, dated, national_day }
 import ../share/schedule { AdhaClosure, civil_service, holiday, shift }
-import ./account { signed_in }
-import ./adha_dates { confirming_adha, with_adha }
-import ./dates { with_dates }
+import ./closures
+import ./helpers {
+  changing, confirming_adha, named, permits_and_help_desk, planner, published, signed_in, with_adha,
+  with_dates,
+}
 import ./main { play }
-import ./management { named }
-import ./offices { published }
-import ./openings { permits_and_help_desk }
-import ./visits { planner }
-import ./closures { changing }
+import ./management
 
 with scenarios, test_tabs
 

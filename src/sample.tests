@@ -2,32 +2,16 @@ import test_tabs { BrowserTab, css }
 import server/scenarios { TestClient, anonymous }
 import ../share/ministry { Closure, adha_holiday, national_day }
 import ../share/schedule { AdhaClosure, holiday, night_desk }
-import ./account { signed_in }
-import ./adha_dates { entering_adha, with_adha }
 import ./closures
-import ./dates { with_dates }
-import ./helpers { set_clock }
+import ./helpers {
+  entering_adha, invited, named, office_named, saving, set_clock, signed_in, times, with_adha,
+  with_dates,
+}
 import ./main { play }
-import ./management { named }
-import ./people { invited }
-import ./hours { saving }
-import ./roles { Role }
-import ./visits { times }
+import ./management
 import ./offices
-
-// Returns the coordinator, who has loaded the sample and entered Ramadan's possible dates. It's
-// noon on Sunday 10 January.
-pub fn with_sample() -> TestClient {
-  set_clock("2027-01-10 12:00")
-  coordinator = with_dates()
-  coordinator.send(Server.sample.load())
-  coordinator
-}
-
-pub fn office_named(name: Str) -> Text {
-  listings = anonymous().send(Server.offices.list())
-  copy (listings.first_where(it => it.profile.name.english == name) else panic("not listed")).id
-}
+import ./people
+import ./roles { Role }
 
 test "only a coordinator can load the sample, and only into an empty directory"
     with scenarios, test_tabs {

@@ -3,9 +3,8 @@ import test_tabs { BrowserTab, css, open_tab }
 import server/scenarios
 import ../share/calendar { Weekday }
 import ../share/schedule { Schedule, Shift, all_year, nights_only, shift }
+import ./helpers { office_named, published, with_sample }
 import ./main { play }
-import ./offices { published }
-import ./sample { office_named, with_sample }
 
 with scenarios, test_tabs
 

@@ -2,12 +2,10 @@
 import test_tabs { BrowserTab, css }
 import server/scenarios { TestClient, kill, start, wait }
 import ../share/schedule { Schedule }
-import ./dates { confirming }
-import ./hours { saving, schedule_of }
+import ./helpers {
+  confirming, id_of, invited, office_named, saving, schedule_of, times, with_sample,
+}
 import ./main { play }
-import ./people { id_of, invited }
-import ./sample { office_named, with_sample }
-import ./visits { times }
 import ./management
 
 with scenarios, test_tabs

@@ -3,29 +3,18 @@ import test_tabs { BrowserTab, css, open_tab, role }
 import server/scenarios { anonymous, becomes_true, wait }
 import ../share/calendar { on }
 import ../share/schedule { EidClosure, Schedule, civil_service, service_desk, shift }
-import ../share/spans { written }
-import ./adha_dates { confirming_adha, with_adha }
-import ./dates { confirming, entering, possible, taking_back, with_dates }
-import ./helpers { wait_until }
+import ./helpers {
+  confirming, confirming_adha, entering, named, plan_for, planner, possible, published, taking_back,
+  times, wait_until, with_adha, with_dates,
+}
 import ./main { play }
-import ./management { Removal, named }
-import ./offices { published }
+import ./management { Removal }
 
 with scenarios
 
 // Returns the ids of an office with the civil service's hours, and of one with the service desk's.
-pub fn two_offices() -> List<Text> {
+fn two_offices() -> List<Text> {
   [published("Permits", civil_service()), published("Desk", service_desk())]
-}
-
-pub fn plan_for(date: Str, ids: List<Text>) -> Plan {
-  anonymous().send(Server.visits.plan(calendar.date_of(on(date)), ids))
-}
-
-// Returns the certain times, and then the rest.
-pub fn times(date: Str, ids: List<Text>) -> (Text, Text) {
-  together = plan_for(date, ids).together
-  (written(together.certain), written(together.uncertain))
 }
 
 test "what's certain follows each confirmation, and each one that's taken back" {
@@ -105,10 +94,6 @@ test "today is Riyadh's" {
 }
 
 // ## Through the page
-
-pub fn planner(date: Str, ids: [Text]) -> BrowserTab {
-  open_tab("/?date={date}&offices={ids.join(",")}")
-}
 
 test "a visitor chooses a date and offices, and sees the two kinds of time apart" with test_tabs {
   play(() => {
