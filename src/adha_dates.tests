@@ -1,6 +1,6 @@
-import calls { ExportCall }
+import calls
 import test_tabs { css, open_tab }
-import server/scenarios { TestClient, anonymous, becomes_true, kill, start, wait }
+import server/scenarios { anonymous, becomes_true, kill, start, wait }
 import ../share/adha { in_may, may }
 import ./helpers {
   confirming, confirming_adha, entering_adha, invited, set_clock, signed_in, taking_adha_back,

@@ -1,4 +1,4 @@
-import calls { ExportCall, Seen }
+import calls { Seen }
 import test_tabs { css, open_tab }
 import server/saved_state
 import server/scenarios { anonymous, wait }
@@ -8,7 +8,7 @@ import ../share/schedule {
 }
 import ./helpers {
   confirming_adha, id_of, in_riyadh, named, office_named, office_with_editor, saving, schedule_of,
-  set_clock, sign_in_by_form, signed_in, too_early, wait_until, with_adha, with_sample,
+  set_clock, signed_in, too_early, wait_until, with_adha, with_sample,
 }
 import ./main { at_once, play }
 import ./management { Removal }
@@ -397,56 +397,5 @@ test "a save from an older screen keeps what was changed meanwhile" with test_ta
     eid = EidClosure { from_ramadan_day: 25, through_shawwal_day: 7 }
     expect schedule_of(permits) == Schedule { ..civil_service(), ramadan: [], eid }
     expect tab.address() == "/offices/{permits}"
-  })
-}
-
-test "unsaved hours come back whole after a look at another screen, or a reload" with test_tabs {
-  play(() => {
-    (ann, permits) = office_with_editor("Permits", "ann")
-    if each(true, false) { _ = ann.send(saving(permits, civil_service())) }
-    tab = ann.open_tab("/offices/{permits}/hours")
-    tab.click(css("#ramadan button[aria-label='Remove this row']"))
-    tab.type("Through this day of Shawwal", "7")
-    tab.click("Add a closure")
-    tab.type("From", "2027-09-23")
-    tab.type("Through", "2027-09-23")
-    if each(true, false) {
-      tab.click("Ramadan dates")
-      tab.back()
-    } else {
-      tab.reload()
-    }
-
-    tab.click("Save the hours")
-    saved = schedule_of(permits) else panic("nothing was saved")
-    expect saved.ramadan.is_empty() and saved.eid?.through_shawwal_day == 7
-    expect saved.holidays.map(it => "{it.from} {it.through}") == ["2027-09-23 2027-09-23"]
-  })
-}
-
-test "hours that were canceled or saved don't come back as a draft" with test_tabs {
-  play(() => {
-    (ann, permits) = office_with_editor("Permits", "ann")
-    _ = ann.send(saving(permits, service_desk()))
-    tab = ann.open_tab("/offices/{permits}/hours")
-    tab.type("Through this day of Shawwal", "7")
-    tab.click(each("Cancel", "Save the hours"))
-    _ = ann.send(saving(permits, civil_service()))
-    tab.click("Change the hours")
-    expect tab.value("Through this day of Shawwal") == "5"
-  })
-}
-
-test "an editor whose session ends signs in again, and saves what they had typed" with test_tabs {
-  play(() => {
-    (ann, permits) = office_with_editor("Permits", "ann")
-    tab = ann.open_tab("/offices/{permits}/hours")
-    tab.type("Through this day of Shawwal", "7")
-    expect ann.post("/_calls/sign_out", "").status() == 204
-    wait(1m)
-    expect tab.is_visible("Your session has ended.")
-    sign_in_by_form(tab, "ann", "a-password")
-    tab.click("Save the hours")
-    expect schedule_of(permits)?.eid?.through_shawwal_day == 7
   })
 }

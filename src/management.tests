@@ -1,5 +1,5 @@
 import test_tabs { css, open_tab }
-import server/scenarios { TestClient, anonymous }
+import server/scenarios { anonymous }
 import ./helpers { id_of, invited, named, office_with_editor, signed_in }
 import ./main { at_once, play }
 import ./offices

@@ -1,6 +1,6 @@
 // Compares the server with a plain model. Every claim trusts the same definitions of "open" and
 // "possible", so this works those out afresh from SPEC.md and NOTES.md, a whole hour at a time.
-import calls { Edit, Seen }
+import calls { Seen }
 import time { Date }
 import server/scenarios { TestClient, anonymous, kill, start }
 import ../share/adha { Adha }

@@ -1,6 +1,6 @@
 import test_tabs { css, open_tab }
 import server/scenarios
-import ../share/schedule { EidClosure, Holiday, civil_service, holiday, service_desk, shift }
+import ../share/schedule { civil_service, holiday, service_desk, shift }
 import ./helpers { confirming, named, published, set_clock, signed_in, with_dates }
 import ./main { play }
 import ./management

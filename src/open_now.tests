@@ -5,9 +5,7 @@ import ../share/adha { in_may }
 import ../share/calendar { Weekday, on }
 import ../share/ministry { Closure, adha_holiday, dated }
 import ../share/ramadan { Ramadan, begun, outcome, unconfirmed }
-import ../share/schedule {
-  EidClosure, Schedule, Shift, all_year, holiday, nights_only, shift, split_at_noon,
-}
+import ../share/schedule { Schedule, all_year, holiday, nights_only, shift, split_at_noon }
 import ../share/spans { clock }
 import ./closures
 import ./helpers {

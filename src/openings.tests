@@ -3,9 +3,7 @@ import test_tabs { css }
 import server/scenarios
 import ../share/adha { may }
 import ../share/calendar { on }
-import ../share/schedule {
-  AdhaClosure, EidClosure, closed_for_adha, days_and_nights, holiday, night_desk, shift,
-}
+import ../share/schedule { AdhaClosure, EidClosure, days_and_nights, holiday, night_desk, shift }
 import ../share/spans { written }
 import ./helpers {
   adha_branches, all_its_times, confirming, confirming_adha, entering, entering_adha,

@@ -1,15 +1,70 @@
-// What becomes of an editor's unsaved changes. Ann is a second editor of Licensing and of Cashier.
+// What becomes of an editor's unsaved changes.
 import test_tabs { BrowserTab, css }
 import server/scenarios { TestClient, kill, start, wait }
-import ../share/schedule { Schedule }
+import ../share/schedule { civil_service, service_desk }
 import ./helpers {
-  confirming, id_of, invited, office_named, saving, schedule_of, times, with_sample,
+  confirming, id_of, invited, office_named, office_with_editor, saving, schedule_of,
+  sign_in_by_form, times, with_sample,
 }
 import ./main { play }
 import ./management
 
 with scenarios, test_tabs
 
+test "unsaved hours come back whole after a look at another screen, or a reload" {
+  play(() => {
+    (ann, permits) = office_with_editor("Permits", "ann")
+    if each(true, false) { _ = ann.send(saving(permits, civil_service())) }
+    tab = ann.open_tab("/offices/{permits}/hours")
+    tab.click(css("#ramadan button[aria-label='Remove this row']"))
+    tab.type("Through this day of Shawwal", "7")
+    tab.click("Add a closure")
+    tab.type("From", "2027-09-23")
+    tab.type("Through", "2027-09-23")
+    if each(true, false) {
+      tab.click("Ramadan dates")
+      tab.back()
+    } else {
+      tab.reload()
+    }
+
+    tab.click("Save the hours")
+    saved = schedule_of(permits) else panic("nothing was saved")
+    expect saved.ramadan.is_empty() and saved.eid?.through_shawwal_day == 7
+    expect saved.holidays.map(it => "{it.from} {it.through}") == ["2027-09-23 2027-09-23"]
+  })
+}
+
+test "hours that were canceled or saved don't come back as a draft" {
+  play(() => {
+    (ann, permits) = office_with_editor("Permits", "ann")
+    _ = ann.send(saving(permits, service_desk()))
+    tab = ann.open_tab("/offices/{permits}/hours")
+    tab.type("Through this day of Shawwal", "7")
+    tab.click(each("Cancel", "Save the hours"))
+    _ = ann.send(saving(permits, civil_service()))
+    tab.click("Change the hours")
+    expect tab.value("Through this day of Shawwal") == "5"
+  })
+}
+
+test "an editor whose session ends signs in again, and saves what they had typed" {
+  play(() => {
+    (ann, permits) = office_with_editor("Permits", "ann")
+    tab = ann.open_tab("/offices/{permits}/hours")
+    tab.type("Through this day of Shawwal", "7")
+    expect ann.post("/_calls/sign_out", "").status() == 204
+    wait(1m)
+    expect tab.is_visible("Your session has ended.")
+    sign_in_by_form(tab, "ann", "a-password")
+    tab.click("Save the hours")
+    expect schedule_of(permits)?.eid?.through_shawwal_day == 7
+  })
+}
+
+// ## Ending them all at once
+
+// Ann is a second editor of Licensing and of Cashier.
 data Cast { coordinator: TestClient, ann: TestClient, licensing: Text, cashier: Text }
 
 fn cast() -> Cast {
