@@ -5,7 +5,7 @@ import ../share/calendar { on }
 import ../share/ramadan { begun, unconfirmed }
 import ./helpers {
   confirming, entering, invited, possible, signed_in, taking_back, this_year, wait_until, with_adha,
-  with_dates,
+  with_dates, with_sample,
 }
 import ./main { at_once, play }
 
@@ -229,6 +229,33 @@ test "the coordinator enters and confirms the dates, and a visitor's open page f
       "First day confirmed: Tue Feb 9.",
       "Possible dates entered. First day: Mon Feb 8 or Tue Feb 9. Last day: Mon Mar 8, Tue Mar 9, or Wed Mar 10.",
     ]
+  })
+}
+
+test "both days are confirmed and then taken back, the last one first" with test_tabs {
+  play(() => {
+    tab = with_sample().open_tab("/ramadan")
+    for day in ["Mon Feb 8", "Mon Mar 8"] {
+      expect tab.texts(css(".outcomes h2")) == ["How the month could still turn out"]
+      tab.click("Confirm {day}")
+      tab.click("Yes, confirm it")
+    }
+
+    expect tab.texts(css(".outcomes h2")) == ["The month as announced"]
+    for _ in 0..2 {
+      tab.click("Take back")
+      tab.click("Take it back")
+      expect tab.texts(css(".outcomes h2")) == ["How the month could still turn out"]
+    }
+
+    history = tab.texts(css(".history span"))
+    expect history.size == 5
+      and history[..4] == [
+        "The first day's confirmation was taken back.",
+        "The last day's confirmation was taken back.",
+        "Last day confirmed: Mon Mar 8.",
+        "First day confirmed: Mon Feb 8.",
+      ]
   })
 }
 

@@ -1,14 +1,18 @@
 // Hours that run past midnight, and the days near Eid al-Adha, as visitors are told of them.
-import test_tabs { css }
+import test_tabs { css, open_tab }
 import server/scenarios
 import ../share/adha { may }
 import ../share/calendar { on }
-import ../share/schedule { AdhaClosure, EidClosure, days_and_nights, holiday, night_desk, shift }
+import ../share/ministry { Closure, dated }
+import ../share/schedule {
+  AdhaClosure, EidClosure, all_year, days_and_nights, holiday, night_desk, shift,
+}
 import ../share/spans { written }
+import ./closures
 import ./helpers {
-  adha_branches, all_its_times, confirming, confirming_adha, entering, entering_adha,
-  permits_and_help_desk, plan_for, planner, possible, published, set_clock, signed_in,
-  taking_adha_back, taking_back, times, with_adha, with_dates,
+  adha_branches, all_its_times, confirming, confirming_adha, entering, entering_adha, office_named,
+  permits_and_help_desk, plan_for, planner, possible, published, saving, set_clock, signed_in,
+  taking_adha_back, taking_back, times, with_adha, with_dates, with_sample,
 }
 import ./main { play }
 
@@ -109,6 +113,45 @@ test "the night after the latest possible Eid closure still depends on the annou
   })
 }
 
+test "the summary keeps a Ramadan through that night, and then moves on" with test_tabs {
+  play(() => {
+    set_clock("2027-01-10 12:00")
+    hours = all_year([shift(1, "22:00", "02:00", days: calendar.Weekday.all)])
+    id = published("Night", Schedule { ..hours, eid: EidClosure { through_shawwal_day: 15 } })
+    coordinator = signed_in("coordinator")
+    _ = coordinator.send(entering(possible(("02-11", "02-11"), ("03-11", "03-12"))))
+    form = coordinator.open_tab("/ramadan?year=1449")
+    form.click("Save the dates")
+    form.close()
+
+    set_clock("2027-03-28 01:00")
+    expect open_tab("/offices/{id}").texts(css(".open-line"))
+      == ["Not certain. If Eid al-Fitr is on Fri Mar 12, it's open now"]
+    expect planner("2027-03-28", [id]).has_text(css(".summary"), "First day of Ramadan 1448")
+    tab = planner("2027-03-29", [id])
+    expect tab.has_text(css(".summary"), "First day of Ramadan 1449")
+    expect tab.texts(css("#certain b")) == ["12:00 AM – 2:00 AM", "10:00 PM – midnight"]
+
+    // Ramadan's own screen goes by the calendar alone.
+    expect open_tab("/ramadan").texts(css("h1")) == ["Ramadan 1449"]
+  })
+}
+
+test "a closure of the ministry takes the night that begins on its day, and no other"
+    with test_tabs {
+  play(() => {
+    coordinator = with_sample()
+    id = published("Night", all_year([shift(1, "21:00", "01:00")]))
+    storm = Closure { reason: "Storm", period: dated("2027-01-14", "2027-01-14") }
+    _ = coordinator.send(Server.closures.add(storm))
+    set_clock("2027-01-15 00:30")
+    expect open_tab("/offices/{id}").texts(css(".open-line"))
+      == ["Closed now. Opens Sun Jan 17 at 9:00 PM"]
+    expect planner("2027-01-15", [id]).is_visible("The office is closed on this day.")
+    expect planner("2027-01-22", [id]).texts(css("#certain b")) == ["12:00 AM – 1:00 AM"]
+  })
+}
+
 test "the planner, its chart and its calendar put each time on the date where it falls"
     with test_tabs {
   play(() => {
@@ -201,5 +244,35 @@ test "a dependent time names the days of Eid al-Adha, and when they'll be announ
     expect tab.texts(css(".days .outlook-closed")).join(" ") == "1 7 8 14 15 16 17 18 21 22 28 29"
     tab.click("العربية")
     expect tab.has_text(css("#depends"), "إذا كان عيد الأضحى يوم")
+  })
+}
+
+test "a day has a Hijri date from the first that could be in Dhu al-Hijjah" with test_tabs {
+  play(() => {
+    _ = (with_sample(), with_adha())
+    expect planner("2027-05-07", []).texts(css("#hijri"))
+      == ["The end of Dhu al-Qa'dah or 1 Dhu al-Hijjah"]
+    expect planner("2027-05-06", []).count(css("#hijri")) == 0
+  })
+}
+
+test "a closure of just the day of Eid al-Adha leaves either possible day in doubt" with test_tabs {
+  play(() => {
+    ((coordinator, _), id) = ((with_sample(), with_adha()), office_named("Licensing"))
+    (eid, adha) =
+      (EidClosure { through_shawwal_day: 1 }, AdhaClosure { from_day: 10, through_day: 10 })
+    _ = coordinator.send(saving(id, Schedule { ..schedule.usual(), eid, adha }))
+    expect open_tab("/offices/{id}").texts(css("#eid p, #adha p"))
+      == ["The day of Eid al-Fitr", "10 Dhu al-Hijjah"]
+
+    for (date, other) in [("2027-05-16", "Mon May 17"), ("2027-05-17", "Sun May 16")] {
+      tab = planner(date, [id])
+      expect tab.texts(css("#certain h3, #certain li"))
+        == ["No certain time", "Licensing may be closed for Eid al-Adha."]
+      expect tab.texts(css("#depends dt, #depends b"))
+        == ["If Eid al-Adha is on {other}", "7:30 AM – 2:30 PM"]
+    }
+
+    expect planner("2027-05-18", [id]).texts(css("#certain b")) == ["7:30 AM – 2:30 PM"]
   })
 }

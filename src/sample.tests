@@ -1,7 +1,11 @@
-import test_tabs { css }
+import test_tabs { css, open_tab }
 import server/scenarios { anonymous }
+import ../share/ramadan { unconfirmed }
 import ../share/schedule { AdhaClosure }
-import ./helpers { invited, office_named, set_clock, signed_in, times, with_adha, with_dates }
+import ./helpers {
+  invited, office_named, set_clock, sign_in_by_form, signed_in, this_year, times, with_adha,
+  with_dates,
+}
 import ./main { play }
 import ./offices
 
@@ -59,7 +63,7 @@ test "a sample that's loaded as the year begins in Riyadh has that year's holida
     set_clock(each("2027-01-01 00:00", "2027-01-01 02:59"))
     signed_in("coordinator").send(Server.sample.load())
     expect_holidays(["2027-02-22", "2027-09-23"])
-    tab = test_tabs.open_tab("/?date=2027-09-23&offices={office_named("Licensing")}")
+    tab = open_tab("/?date=2027-09-23&offices={office_named("Licensing")}")
     expect tab.has_text(css(".answer"), "National Day") and tab.is_visible("No certain time")
   })
 }
@@ -107,5 +111,31 @@ test "clicking and typing at random breaks no screen" with scenarios, test_tabs 
     coordinator.open_tab(
       each("/?offices={id}", "/ramadan", "/offices/{id}/hours", "/adha", "/offices/closures")
     ).run_random_steps(40)
+  })
+}
+
+// The example in README.md, step for step.
+test "a new coordinator gets from an empty directory to a plan" with scenarios, test_tabs {
+  play(() => {
+    set_clock("2027-01-10 12:00")
+    tab = open_tab("/?lang=en")
+    tab.click("Staff sign-in")
+    sign_in_by_form(tab, "coordinator", "a-password")
+    for label in ["Offices", "Load a sample ministry", "Load the sample"] { tab.click(label) }
+    tab.visit("/ramadan?year=1448")
+    tab.type("Earliest first day", "2027-02-08")
+    tab.type("Earliest last day", "2027-03-08")
+    tab.click("Save the dates")
+    expect this_year().ramadan == unconfirmed()
+
+    visitor = open_tab("/?date=2027-02-08", browser: "visitor")
+    for name in ["Licensing", "Cashier"] { visitor.click("Add {name} to my visit") }
+    expect visitor.texts(css("#certain h3, #certain b")) == ["Certainly open", "10:00 AM – 2:00 PM"]
+    expect visitor.texts(css("#depends dt, #depends b")) == [
+      "If Ramadan begins on Mon Feb 8",
+      "2:00 PM – 3:00 PM",
+      "If Ramadan begins on Tue Feb 9",
+      "8:00 AM – 10:00 AM",
+    ]
   })
 }
