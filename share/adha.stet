@@ -1,7 +1,7 @@
 // What's known about one Eid al-Adha: its possible days, and the one that's confirmed.
 import json { Json }
-import ./calendar { Day, HijriYear }
-import ./ramadan { Range }
+import ./calendar { Day, HijriYear, Range }
+import ./ramadan
 
 pub data Adha { year: HijriYear, possible: Range, confirmed: Day? = none }
   where is_near_calculated(year, possible)

@@ -7,6 +7,17 @@ pub type Day = time.DayNumber
 // The calculated calendar drifts from the moon over the centuries, so it's only trusted for these.
 pub type HijriYear = Int where 1400 <= it <= 1600
 
+// A run of possible days, which includes both of its ends.
+pub data Range { earliest: Day, latest: Day }
+
+pub fn Range.has(self, day: Int) -> Bool { @earliest <= day <= @latest }
+
+pub fn Range.days(self) -> List<Day> {
+  var days = List<Day>()
+  for day in @earliest..=@latest { days.push(day) }
+  days
+}
+
 pub type Weekday = sunday | monday | tuesday | wednesday | thursday | friday | saturday
 
 pub const workweek: List<Weekday> = [:sunday, :monday, :tuesday, :wednesday, :thursday]

@@ -1,9 +1,6 @@
 // What's known about one Ramadan: its possible first and last days, and those that are confirmed.
 import json { Json }
-import ./calendar { Day, HijriYear }
-
-// A run of possible days, which includes both of its ends.
-pub data Range { earliest: Day, latest: Day }
+import ./calendar { Day, HijriYear, Range }
 
 // One way in which the month could turn out.
 pub data Outcome { first: Day, last: Day }
@@ -17,14 +14,6 @@ pub data Ramadan { year: HijriYear, first: Range, last: Range, confirmed: Confir
 
 // All of it is public, so the page is sent the saved row.
 pub Ramadan is Json
-
-pub fn Range.has(self, day: Int) -> Bool { @earliest <= day <= @latest }
-
-pub fn Range.days(self) -> List<Day> {
-  var days = List<Day>()
-  for day in @earliest..=@latest { days.push(day) }
-  days
-}
 
 pub fn is_near_calculated(year: HijriYear, first: Range) -> Bool {
   calculated = calendar.calculated_first_day(year)

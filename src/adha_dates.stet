@@ -3,23 +3,20 @@ import calls { Edit, Seen }
 import time { Date }
 import server/backend { Now, Staff, Tx }
 import ../share/adha { Adha }
-import ../share/calendar { Day, HijriYear }
-import ../share/ramadan { Range }
-import ./dates { Revision, range }
+import ../share/calendar { Day, HijriYear, Range }
+import ../share/ramadan
+import ./date_changes { Change, Revision, range, refusal, unchanged_since }
 import ./promises { is_certain }
 import ./state { AdhaEntry, AdhaEvent, State }
 
 // What the coordinator's form edits.
 pub data PossibleDays { earliest: Date, latest: Date }
 
-// The public history doesn't say which coordinator made a change.
-pub data AdhaChange { at: Moment, event: AdhaEvent }
-
 pub data AdhaYear {
   revision: Revision,
   adha: Adha?,
   possible: PossibleDays?,
-  newest_first: List<AdhaChange>,
+  newest_first: List<Change<AdhaEvent>>,
 }
 
 // With no year, this gives the Eid al-Adha that's under way, or else the next one.
@@ -36,7 +33,7 @@ export query of_year(db: State, now: Now, year: HijriYear?) -> AdhaYear by anyon
     revision: revision_of(db, shown),
     possible: saved.map(it => possible_days(it)),
     adha: saved,
-    newest_first: entries.map(entry => AdhaChange { at: entry.at, event: entry.event }),
+    newest_first: entries.map(entry => Change { at: entry.at, event: entry.event }),
   }
 }
 
@@ -62,8 +59,7 @@ export mutation enter(
   }
 
   saved = db.adhas.get(year)
-  typed = change.over(saved.map(it => possible_days(it)))
-    else fail calls.invalid("Enter the possible dates.")
+  typed = change.over(saved.map(it => possible_days(it))) else fail refusal(:blank_form)
   entered = checked(year, typed, saved?.confirmed)
   if saved?.possible != entered.possible {
     save(edit db, edit tx, year, entered, :entered(entered.possible))
@@ -97,16 +93,13 @@ export mutation confirm(_: Staff, edit db: State, edit tx: Tx, seen: Seen<Revisi
       and was.confirmed is none
       and was.is_possible(day))
 
-  saved = unchanged_since(db, seen)
-  if saved.confirmed is not none {
-    fail calls.invalid("That has been confirmed already. To correct it, take it back first.")
-  }
+  year = seen.value.year
+  saved = unchanged_since(seen, revision_of(db, year), db.adhas.get(year))
+  if saved.confirmed is not none { fail refusal(:already_confirmed) }
 
-  if not saved.possible.has(day) {
-    fail calls.invalid("That isn't one of the remaining possible dates.")
-  }
+  if not saved.possible.has(day) { fail refusal(:not_remaining) }
 
-  save(edit db, edit tx, seen.value.year, Adha { ..saved, confirmed: day }, :confirmed(day))
+  save(edit db, edit tx, year, Adha { ..saved, confirmed: day }, :confirmed(day))
   proof promises.narrowing_keeps_certain_times(old db, db)
 }
 
@@ -123,9 +116,10 @@ export mutation take_back(_: Staff, edit db: State, edit tx: Tx, seen: Seen<Revi
       and changes_only(db, old db, year)
   }
 
-  saved = unchanged_since(db, seen)
-  if saved.confirmed is none { fail calls.invalid("Nothing has been confirmed yet.") }
-  save(edit db, edit tx, seen.value.year, Adha { ..saved, confirmed: none }, :taken_back)
+  year = seen.value.year
+  saved = unchanged_since(seen, revision_of(db, year), db.adhas.get(year))
+  if saved.confirmed is none { fail refusal(:nothing_confirmed) }
+  save(edit db, edit tx, year, Adha { ..saved, confirmed: none }, :taken_back)
 }
 
 // Whether the other years are as they were, and Ramadan's dates too.
@@ -141,9 +135,7 @@ fn checked(year: HijriYear, typed: PossibleDays, confirmed: Day?) -> Adha {
     )
   }
 
-  if not adha.is_listed(confirmed, possible) {
-    fail calls.invalid("These leave out a confirmed date. Take that confirmation back first.")
-  }
+  if not adha.is_listed(confirmed, possible) { fail refusal(:leaves_out_confirmed) }
 
   Adha { year, possible, confirmed }
 }
@@ -157,16 +149,6 @@ fn possible_days(saved: Adha) -> PossibleDays {
 
 fn revision_of(db: State, year: HijriYear) -> Revision {
   Revision { year, changes: db.adha_history.count_under(year) }
-}
-
-fn unchanged_since(db: State, seen: Seen<Revision>) -> Adha {
-  year = seen.value.year
-  seen.check_unchanged(
-    revision_of(db, year),
-    message: "The dates have changed since you saw them. Check them, and try again.",
-  )
-
-  db.adhas.get(year) else fail calls.invalid("Enter the possible dates first.")
 }
 
 fn save(edit db: State, edit tx: Tx, year: HijriYear, dates: Adha, event: AdhaEvent) {

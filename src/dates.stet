@@ -2,8 +2,9 @@
 import calls { Edit, Seen }
 import time { Date }
 import server/backend { Now, Staff, Tx }
-import ../share/calendar { Day, HijriYear }
-import ../share/ramadan { End, Outcome, Ramadan, Range }
+import ../share/calendar { Day, HijriYear, Range }
+import ../share/ramadan { End, Outcome, Ramadan }
+import ./date_changes { Change, Revision, range, refusal, unchanged_since }
 import ./promises { is_certain }
 import ./state { Entry, Event, State }
 
@@ -15,18 +16,11 @@ pub data PossibleDates {
   latest_last: Date,
 }
 
-// A confirmation may be made and taken back, so a decision goes by how many changes there have
-// been.
-pub data Revision { year: HijriYear, changes: Int }
-
-// The public history doesn't say which coordinator made a change.
-pub data Change { at: Moment, event: Event }
-
 pub data Year {
   revision: Revision,
   ramadan: Ramadan?,
   possible: PossibleDates?,
-  newest_first: List<Change>,
+  newest_first: List<Change<Event>>,
 }
 
 // With no year, this gives the Ramadan that's under way, or else the next one.
@@ -75,8 +69,7 @@ export mutation enter(
   }
 
   saved = db.ramadans.get(year)
-  typed = change.over(saved.map(it => possible_dates(it)))
-    else fail calls.invalid("Enter the possible dates.")
+  typed = change.over(saved.map(it => possible_dates(it))) else fail refusal(:blank_form)
   entered = checked(year, typed, saved?.confirmed else :neither)
   if saved != entered {
     save(edit db, edit tx, year, entered, :entered(entered.first, entered.last))
@@ -122,15 +115,13 @@ export mutation confirm(
       and was.awaited() == end
       and any outcome: Outcome { was.is_possible(outcome) and outcome.day(end) == day })
 
-  saved = unchanged_since(db, seen)
-  if saved.confirmed_day(end) is not none {
-    fail calls.invalid("That has been confirmed already. To correct it, take it back first.")
-  }
+  year = seen.value.year
+  saved = unchanged_since(seen, revision_of(db, year), db.ramadans.get(year))
+  if saved.confirmed_day(end) is not none { fail refusal(:already_confirmed) }
 
   if saved.awaited() != end { fail calls.invalid("Confirm the first day before the last.") }
-  confirmed = saved.confirming(end, day)
-    else fail calls.invalid("That isn't one of the remaining possible dates.")
-  save(edit db, edit tx, seen.value.year, confirmed, :confirmed(end, day))
+  confirmed = saved.confirming(end, day) else fail refusal(:not_remaining)
+  save(edit db, edit tx, year, confirmed, :confirmed(end, day))
   proof promises.narrowing_keeps_certain_times(old db, db)
 }
 
@@ -147,14 +138,15 @@ export mutation take_back(_: Staff, edit db: State, edit tx: Tx, seen: Seen<Revi
       and db.ramadans.differs_only_at((old db).ramadans, year)
   }
 
-  saved = unchanged_since(db, seen)
+  year = seen.value.year
+  saved = unchanged_since(seen, revision_of(db, year), db.ramadans.get(year))
   end: End = match saved.confirmed {
-    :neither => fail calls.invalid("Nothing has been confirmed yet.")
+    :neither => fail refusal(:nothing_confirmed)
     :first(_) => :first
     :both(_) => :last
   }
 
-  save(edit db, edit tx, seen.value.year, saved.reopened(), :taken_back(end))
+  save(edit db, edit tx, year, saved.reopened(), :taken_back(end))
 }
 
 fn checked(year: HijriYear, typed: PossibleDates, confirmed: ramadan.Confirmed) -> Ramadan {
@@ -172,19 +164,9 @@ fn checked(year: HijriYear, typed: PossibleDates, confirmed: ramadan.Confirmed) 
     )
   }
 
-  if not ramadan.is_listed(confirmed, first, last) {
-    fail calls.invalid("These leave out a confirmed date. Take that confirmation back first.")
-  }
+  if not ramadan.is_listed(confirmed, first, last) { fail refusal(:leaves_out_confirmed) }
 
   Ramadan { year, first, last, confirmed }
-}
-
-pub fn range(earliest: Date, latest: Date, field: Str) -> Range {
-  if latest < earliest {
-    fail calls.invalid("This is before the earliest date.", field: field)
-  }
-
-  Range { earliest: earliest.day_number(), latest: latest.day_number() }
 }
 
 fn possible_dates(saved: Ramadan) -> PossibleDates {
@@ -198,16 +180,6 @@ fn possible_dates(saved: Ramadan) -> PossibleDates {
 
 fn revision_of(db: State, year: HijriYear) -> Revision {
   Revision { year, changes: db.history.count_under(year) }
-}
-
-fn unchanged_since(db: State, seen: Seen<Revision>) -> Ramadan {
-  year = seen.value.year
-  seen.check_unchanged(
-    revision_of(db, year),
-    message: "The dates have changed since you saw them. Check them, and try again.",
-  )
-
-  db.ramadans.get(year) else fail calls.invalid("Enter the possible dates first.")
 }
 
 fn save(edit db: State, edit tx: Tx, year: HijriYear, dates: Ramadan, event: Event) {

@@ -4,11 +4,11 @@ import calls { Seen }
 import time { Date }
 import server/scenarios { TestClient, anonymous, kill, start }
 import ../share/adha { Adha }
-import ../share/calendar { Weekday, on }
+import ../share/calendar { Range, Weekday, on }
 import ../share/conditions
 import ../share/ministry { Dates, Period }
 import ../share/profile { Bilingual, Profile }
-import ../share/ramadan { Confirmed, End, Outcome, Ramadan, Range }
+import ../share/ramadan { Confirmed, End, Outcome, Ramadan }
 import ../share/schedule {
   AdhaClosure, EidClosure, Holiday, Regime, Schedule, Shift, YearOutcome, at,
 }

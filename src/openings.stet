@@ -2,9 +2,9 @@
 import server/store
 import ../share/adha { Adha }
 import ../share/availability { Availability }
-import ../share/calendar { Day, HijriYear }
+import ../share/calendar { Day, HijriYear, Range }
 import ../share/ministry { HoursInForce, Period }
-import ../share/ramadan { Outcome, Ramadan, Range }
+import ../share/ramadan { Outcome, Ramadan }
 import ../share/schedule { Schedule, YearOutcome }
 import ../share/spans { covers, minutes_in_day }
 import ./promises { are_open, remains }

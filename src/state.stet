@@ -4,10 +4,10 @@ import server/members
 import server/saved_state
 import server/store
 import ../share/adha { Adha }
-import ../share/calendar { Day }
+import ../share/calendar { Day, Range }
 import ../share/ministry { Closure, most_closures }
 import ../share/profile { Profile }
-import ../share/ramadan { Confirmed, End, Outcome, Ramadan, Range }
+import ../share/ramadan { Confirmed, End, Outcome, Ramadan }
 import ../share/schedule { Schedule }
 import ./roles { Role }
 
@@ -18,6 +18,7 @@ pub data Office { profile: Profile, editor_ids: List<Text> = [] }
 pub data Hours { schedule: Schedule, saved_at: Moment }
 
 pub type Event = entered(first: Range, last: Range) | confirmed(End, Day) | taken_back(End)
+
 pub data Entry { at: Moment, author_id: Text, event: Event }
 
 pub type AdhaEvent = entered(Range) | confirmed(Day) | taken_back

@@ -175,6 +175,7 @@ test "a change takes the dates one step, and never confirms and widens them at o
   expect is_one_step(none, after) == (now == 0)
 
   more_firsts = Ramadan { ..after, first: Range { ..after.first, latest: on("2027-02-10") } }
+
   fewer_lasts = Ramadan { ..after, last: Range { ..after.last, latest: on("2027-03-09") } }
   expect is_one_step(before, more_firsts) == (was == now)
   expect is_one_step(before, fewer_lasts) == (was == now)

@@ -2,7 +2,8 @@
 import messages { translate }
 import ../../share/calendar { HijriYear }
 import ../../src/account
-import ../../src/adha_dates { AdhaChange }
+import ../../src/adha_dates
+import ../../src/state { AdhaEvent }
 import ./announcement { AdhaCard }
 import ./dates_form { AdhaForm }
 import ./layout { Shell }
@@ -41,12 +42,12 @@ view AdhaScreen(year: HijriYear? = none) at "/adha" in Shell {
     <AdhaForm key={@number} year={@number} saved={@shown.possible}/>
   }
   if @shown.adha is not none {
-    <History changes={@shown.newest_first.map(it => (change_text(it), it.at))}/>
+    <History changes={@shown.newest_first.map(it => (event_text(it.event), it.at))}/>
   }
 }
 
-fn change_text(change: AdhaChange) -> Text {
-  match change.event {
+fn event_text(event: AdhaEvent) -> Text {
+  match event {
     :entered(possible) => say(:entered(either_day_text(possible.days())))
     :confirmed(day) => say(:confirmed(day_text(day)))
     :taken_back => translate("The confirmation was taken back.")

@@ -5,10 +5,11 @@ import icons { Icon }
 import messages { translate }
 import widgets/dialog
 import ../../share/adha { Adha }
-import ../../share/calendar { Day }
-import ../../share/ramadan { End, Ramadan, Range }
+import ../../share/calendar { Day, Range }
+import ../../share/ramadan { End, Ramadan }
 import ../../src/adha_dates
-import ../../src/dates { Revision }
+import ../../src/date_changes { Revision }
+import ../../src/dates
 import ./clock
 import ./words { day_text, either_day_text, full_day_text }
 

@@ -2,9 +2,10 @@
 import icons { Icon }
 import messages { translate }
 import ../../share/calendar { HijriYear }
-import ../../share/ramadan { End, Ramadan, Range }
+import ../../share/ramadan { End, Ramadan }
 import ../../src/account
-import ../../src/dates { Change }
+import ../../src/dates
+import ../../src/state { Event }
 import ./announcement { AnnouncementCard }
 import ./dates_form { DatesForm }
 import ./layout { Shell }
@@ -59,7 +60,7 @@ view RamadanScreen(year: HijriYear? = none) at "/ramadan" in Shell {
   if @shown.ramadan is some(dates) {
     <div class="columns">
       <Outcomes dates={dates}/>
-      <History changes={@shown.newest_first.map(it => (change_text(it), it.at))}/>
+      <History changes={@shown.newest_first.map(it => (event_text(it.event), it.at))}/>
     </div>
   }
 }
@@ -117,8 +118,8 @@ pub view History(changes: [(Text, Moment)]) {
   </section>
 }
 
-fn change_text(change: Change) -> Text {
-  match change.event {
+fn event_text(event: Event) -> Text {
+  match event {
     :entered(first, last) =>
       say(:entered(either_day_text(first.days()), either_day_text(last.days())))
     :confirmed(end, day) => say(:confirmed(end, day_text(day)))
