@@ -83,11 +83,11 @@
   "site/src/ramadan_screen.Say.entered: Possible dates entered. First day: {first}. Last day: {last}.": "أُدخلت التواريخ المحتملة. أول يوم: {first}. آخر يوم: {last}.",
   "site/src/ramadan_screen.Say.confirmed: {end, select, first {First day confirmed: {day}.} other {Last day confirmed: {day}.}}": "{end, select, first {اعتُمد أول يوم: {day}.} other {اعتُمد آخر يوم: {day}.}}",
   "site/src/ramadan_screen.Say.taken_back: {end, select, first {The first day's confirmation was taken back.} other {The last day's confirmation was taken back.}}": "{end, select, first {أُلغي اعتماد أول يوم.} other {أُلغي اعتماد آخر يوم.}}",
-  "site/src/ramadan_summary.Say.begins: First day of Ramadan {year}": "أول أيام رمضان {year}",
-  "site/src/ramadan_summary.Say.plan_for: Plan for {day}": "خطّط ليوم {day}",
-  "site/src/ramadan_summary.Say.enter_dates: Visitors can't plan for Ramadan {year} until you enter its possible dates.": "لن يتمكن المراجعون من التخطيط لرمضان {year} حتى تُدخل تواريخه المحتملة.",
-  "site/src/ramadan_summary.Say.enter_adha: Visitors can't plan around Eid al-Adha {year} until you enter its possible days.": "لن يتمكن المراجعون من التخطيط للأيام القريبة من عيد الأضحى {year} حتى تُدخل أيامه المحتملة.",
-  "site/src/ramadan_summary.Say.adha: Eid al-Adha {year}": "عيد الأضحى {year}",
+  "site/src/summary.Say.begins: First day of Ramadan {year}": "أول أيام رمضان {year}",
+  "site/src/summary.Say.plan_for: Plan for {day}": "خطّط ليوم {day}",
+  "site/src/reminders.Say.enter_ramadan: Visitors can't plan for Ramadan {year} until you enter its possible dates.": "لن يتمكن المراجعون من التخطيط لرمضان {year} حتى تُدخل تواريخه المحتملة.",
+  "site/src/reminders.Say.enter_adha: Visitors can't plan around Eid al-Adha {year} until you enter its possible days.": "لن يتمكن المراجعون من التخطيط للأيام القريبة من عيد الأضحى {year} حتى تُدخل أيامه المحتملة.",
+  "site/src/summary.Say.adha: Eid al-Adha {year}": "عيد الأضحى {year}",
   "site/src/timeline.Say.add: Add {office} to my visit": "إضافة {office} إلى زيارتي",
   "site/src/timeline.Say.drop: Take {office} off my visit": "إزالة {office} من زيارتي",
   "site/src/timeline.Say.certain: Open {times}": "مفتوح {times}",

@@ -4,7 +4,7 @@ import ../../share/calendar { HijriYear }
 import ../../src/account
 import ../../src/adha_dates
 import ../../src/state { AdhaEvent }
-import ./announcement { AdhaCard }
+import ./announcement { AnnouncementCard }
 import ./dates_form { AdhaForm }
 import ./layout { Shell }
 import ./ramadan_screen { History, YearLinks }
@@ -34,7 +34,12 @@ view AdhaScreen(year: HijriYear? = none) at "/adha" in Shell {
     <YearLinks year={@number}/>
   </header>
   if @shown.adha is some(dates) {
-    <AdhaCard key={@number} dates={dates} revision={@shown.revision} may_confirm={@is_coordinator}/>
+    <AnnouncementCard
+      key={@number}
+      shown={announcement.of_adha(dates)}
+      revision={@shown.revision}
+      may_confirm={@is_coordinator}
+    />
   } else {
     <p class="empty">{say(:not_entered(words.full_day_text(calendar.calculated_adha(@number))))}</p>
   }

@@ -205,11 +205,11 @@ view DependentTimes(plan: Plan) {
 // Says when to expect the announcement that will settle all of these conditions.
 fn expectation_text(plan: Plan, needs: [Condition], today: Day) -> Text? {
   if needs.any(it => it is :adha_on(_)) {
-    return announcement.adha_expectation_text(try plan.adha, today)
+    return announcement.of_adha(try plan.adha).expectation_text(today)
   }
 
   end: End = if needs.all(it => it is :falls_on(:first, _)) { :first } else { :last }
-  announcement.expectation_text(try plan.ramadan, end, today)
+  announcement.of_ramadan(try plan.ramadan, end).expectation_text(today)
 }
 
 view Times(day: Day, spans: [Span]) {

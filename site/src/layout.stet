@@ -7,7 +7,7 @@ import router
 import widgets/dialog
 import widgets/toasts
 import ../../src/account
-import ./ramadan_summary { AdhaReminder, Reminder }
+import ./reminders { AdhaReminder, RamadanReminder }
 import ./sign_in { SignInAgain }
 
 pub view Layout(children: view()) {
@@ -59,7 +59,7 @@ pub view Shell(children: view()) in Layout {
     </header>
     <main class="flow">
       if @me?.is_coordinator == true {
-        if router.segments().first() != "ramadan" { <Reminder/> }
+        if router.segments().first() != "ramadan" { <RamadanReminder/> }
         if router.segments().first() != "adha" { <AdhaReminder/> }
       }
       <drafts.UnsavedDrafts/>

@@ -7,10 +7,11 @@ import widgets/toasts
 import ../../share/availability { most_offices }
 import ../../share/calendar
 import ../../src/visits { OfficeDay, Plan }
+import ./announcement
 import ./answer { Answer }
 import ./layout { Shell }
 import ./month_view { MonthView }
-import ./ramadan_summary { Summary }
+import ./summary { Summary }
 import ./timeline { Timeline }
 import ./words { office_name }
 
@@ -43,7 +44,10 @@ view PlannerScreen(edit date: Date? = none, edit offices: Text = "") at "/" in S
       </p>
     </hgroup>
     if @plan.ramadan is not none or @plan.adha is not none {
-      <Summary dates={@plan.ramadan} adha={@plan.adha} on.pick={@date = calendar.date_of(value)}/>
+      <Summary
+        announcements={announcement.all_of(@plan.ramadan, @plan.adha)}
+        on.pick={@date = calendar.date_of(value)}
+      />
     }
   </div>
   <div class="planner">

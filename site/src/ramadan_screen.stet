@@ -42,8 +42,7 @@ view RamadanScreen(year: HijriYear? = none) at "/ramadan" in Shell {
       for end in End.all {
         <AnnouncementCard
           key={@number}
-          dates={dates}
-          end={end}
+          shown={announcement.of_ramadan(dates, end)}
           revision={@shown.revision}
           may_confirm={@is_coordinator}
         />
