@@ -49,6 +49,16 @@ test "Cancel closes the form, and what was typed doesn't come back" {
   })
 }
 
+test "the first save of a year's dates says that it worked, and closes the form" {
+  play(() => {
+    tab = signed_in("coordinator").open_tab(each(Screen.ramadan, Screen.adha).path)
+    expect not tab.is_visible("Cancel")
+    tab.click("Save the dates")
+    expect tab.is_visible("The possible dates have been saved.")
+      and tab.count(css("main form")) == 0
+  })
+}
+
 test "a save whose reply is lost is made once, and then closes the form" {
   play(() => {
     screen = each(Screen.ramadan, Screen.adha)

@@ -5,10 +5,10 @@ import ../../src/account
 import ../../src/adha_dates
 import ../../src/state { AdhaEvent }
 import ./announcement { AnnouncementCard }
-import ./dates_form { AdhaForm }
+import ./dates_form { DatesForm }
 import ./layout { Shell }
-import ./ramadan_screen { History, YearLinks }
 import ./words { day_text, either_day_text }
+import ./year_parts { History, YearHeader }
 
 table Say                | text: Literal? {
   title(year: Int)       | `Eid al-Adha {year}`
@@ -25,14 +25,11 @@ view AdhaScreen(year: HijriYear? = none) at "/adha" in Shell {
   live is_coordinator = @me?.is_coordinator == true
   live number = @shown.revision.year
 
-  <title>{say(:title(@number))}</title>
-  <header>
-    <hgroup>
-      <h1>{say(:title(@number))}</h1>
-      <p>{translate("Its day is known once the new moon of Dhu al-Hijjah is announced.")}</p>
-    </hgroup>
-    <YearLinks year={@number}/>
-  </header>
+  <YearHeader
+    year={@number}
+    title={say(:title(@number))}
+    subtitle={translate("Its day is known once the new moon of Dhu al-Hijjah is announced.")}
+  />
   if @shown.adha is some(dates) {
     <AnnouncementCard
       key={@number}
@@ -44,7 +41,7 @@ view AdhaScreen(year: HijriYear? = none) at "/adha" in Shell {
     <p class="empty">{say(:not_entered(words.full_day_text(calendar.calculated_adha(@number))))}</p>
   }
   if @is_coordinator {
-    <AdhaForm key={@number} year={@number} saved={@shown.possible}/>
+    <DatesForm key={@number} year={@number} saved={:adha(@shown.possible)}/>
   }
   if @shown.adha is not none {
     <History changes={@shown.newest_first.map(it => (event_text(it.event), it.at))}/>

@@ -1,4 +1,4 @@
-// Where the coordinator enters the possible dates.
+// Where the coordinator enters the possible dates of Ramadan, or of Eid al-Adha.
 import editing { Draft }
 import messages { translate }
 import widgets/toasts
@@ -14,92 +14,27 @@ table Say                                      | text: Literal? {
 
 Say is translated
 
-pub view DatesForm(year: HijriYear, saved: PossibleDates?) {
-  var is_editing = false
+// Each is none until that year's dates have been entered.
+pub type Saved = ramadan(PossibleDates?) | adha(PossibleDays?)
 
-  if saved is none or @is_editing {
-    <Editor year={year} saved={saved} on.close={@is_editing = false}/>
-  } else {
+pub view DatesForm(year: HijriYear, saved: Saved) {
+  var is_editing = false
+  live is_entered = saved is :ramadan(some(_)) | :adha(some(_))
+
+  if @is_entered and not @is_editing {
     <div>
       <button on.click={@is_editing = true}>{translate("Change the possible dates")}</button>
     </div>
-  }
-}
-
-view Editor(year: HijriYear, saved: PossibleDates?, on.close) {
-  var draft = Draft.of(saved).preset((edit new) => if saved is none { new.set(suggestion(year)) })
-
-  <form
-    class="card wide-form"
-    edits={edit @draft}
-    key={year}
-    on.submit={
-      await Server.dates.enter(year, form)
-      toasts.show(translate("The possible dates have been saved."), kind: :success)
-      await on.close()
-    }
-  >
-    <Introduction/>
-    <div class="columns date-fields">
-      <Field
-        label={translate("Earliest first day")}
-        type="date"
-        value={edit @draft.earliest_first}
-      />
-      <Field label={translate("Latest first day")} type="date" value={edit @draft.latest_first}/>
-      <Field label={translate("Earliest last day")} type="date" value={edit @draft.earliest_last}/>
-      <Field label={translate("Latest last day")} type="date" value={edit @draft.latest_last}/>
-    </div>
-    if @draft.value() is some(typed) {
-      for warning in omissions(typed) { <p class="alert warning">{warning}</p> }
-    }
-    <Buttons may_cancel={saved is not none} on.cancel={on.close()}/>
-  </form>
-}
-
-pub view AdhaForm(year: HijriYear, saved: PossibleDays?) {
-  var is_editing = false
-
-  if saved is none or @is_editing {
-    <AdhaEditor year={year} saved={saved} on.close={@is_editing = false}/>
   } else {
-    <div>
-      <button on.click={@is_editing = true}>{translate("Change the possible dates")}</button>
-    </div>
+    match saved {
+      :ramadan(dates) => <RamadanEditor year={year} saved={dates} on.close={@is_editing = false}/>
+      :adha(dates) => <AdhaEditor year={year} saved={dates} on.close={@is_editing = false}/>
+    }
   }
 }
 
-view AdhaEditor(year: HijriYear, saved: PossibleDays?, on.close) {
-  var draft =
-    Draft.of(saved).preset((edit new) => if saved is none { new.set(adha_suggestion(year)) })
-
-  <form
-    class="card wide-form"
-    edits={edit @draft}
-    key={year}
-    on.submit={
-      await Server.adha_dates.enter(year, form)
-      toasts.show(translate("The possible dates have been saved."), kind: :success)
-      await on.close()
-    }
-  >
-    <Introduction/>
-    <div class="columns date-fields">
-      <Field label={translate("Earliest day")} type="date" value={edit @draft.earliest}/>
-      <Field label={translate("Latest day")} type="date" value={edit @draft.latest}/>
-    </div>
-    if @draft.value() is some(typed) and typed.earliest == typed.latest {
-      <p class="alert warning">
-        {translate(
-          "There's only one day, so visitors will be promised times as if it were confirmed. Unless no other can be announced, include more."
-        )}
-      </p>
-    }
-    <Buttons may_cancel={saved is not none} on.cancel={on.close()}/>
-  </form>
-}
-
-view Introduction() {
+// A draft can't be generic, so each kind of dates has an editor with its own fields inside this.
+view Contents(children: view(), warnings: [Text], may_cancel: Bool, on.cancel) {
   <hgroup>
     <h2>{translate("Possible dates")}</h2>
     <p>
@@ -108,9 +43,8 @@ view Introduction() {
       )}
     </p>
   </hgroup>
-}
-
-view Buttons(may_cancel: Bool, on.cancel) {
+  <div class="columns date-fields">children()</div>
+  for warning in warnings { <p class="alert warning">{warning}</p> }
   <footer>
     <button class="primary">{translate("Save the dates")}</button>
     if may_cancel {
@@ -119,17 +53,42 @@ view Buttons(may_cancel: Bool, on.cancel) {
   </footer>
 }
 
-// The calculated day and those on either side of it.
-fn adha_suggestion(year: HijriYear) -> PossibleDays {
-  calculated = calendar.calculated_adha(year)
-  PossibleDays {
-    earliest: calendar.date_of(calculated - 1),
-    latest: calendar.date_of(calculated + 1),
-  }
+fn say_it_was_saved() {
+  toasts.show(translate("The possible dates have been saved."), kind: :success)
+}
+
+// ## Ramadan
+
+view RamadanEditor(year: HijriYear, saved: PossibleDates?, on.close) {
+  var draft =
+    Draft.of(saved).preset((edit new) => if saved is none { new.set(ramadan_suggestion(year)) })
+  live warnings = if @draft.value() is some(typed) { ramadan_warnings(typed) } else { [] }
+
+  <form
+    class="card wide-form"
+    edits={edit @draft}
+    key={year}
+    on.submit={
+      await Server.dates.enter(year, form)
+      say_it_was_saved()
+      await on.close()
+    }
+  >
+    <Contents warnings={@warnings} may_cancel={saved is not none} on.cancel={on.close()}>
+      <Field
+        label={translate("Earliest first day")}
+        type="date"
+        value={edit @draft.earliest_first}
+      />
+      <Field label={translate("Latest first day")} type="date" value={edit @draft.latest_first}/>
+      <Field label={translate("Earliest last day")} type="date" value={edit @draft.earliest_last}/>
+      <Field label={translate("Latest last day")} type="date" value={edit @draft.latest_last}/>
+    </Contents>
+  </form>
 }
 
 // The calculated first day and those on either side of it, with every last day that they allow.
-fn suggestion(year: HijriYear) -> PossibleDates {
+fn ramadan_suggestion(year: HijriYear) -> PossibleDates {
   calculated = calendar.calculated_first_day(year)
   PossibleDates {
     earliest_first: calendar.date_of(calculated - 1),
@@ -140,7 +99,7 @@ fn suggestion(year: HijriYear) -> PossibleDates {
 }
 
 // Leaving out a day that could happen would make a time look certain that isn't.
-fn omissions(typed: PossibleDates) -> List<Text> {
+fn ramadan_warnings(typed: PossibleDates) -> List<Text> {
   var warnings = List<Text>()
   if typed.earliest_first == typed.latest_first {
     warnings.push(
@@ -164,4 +123,46 @@ fn omissions(typed: PossibleDates) -> List<Text> {
 
 fn omission(first: Day, days: Int) -> Text {
   say(:left_out(day_text(first), days, day_text(first + days - 1)))
+}
+
+// ## Eid al-Adha
+
+view AdhaEditor(year: HijriYear, saved: PossibleDays?, on.close) {
+  var draft =
+    Draft.of(saved).preset((edit new) => if saved is none { new.set(adha_suggestion(year)) })
+  live warnings = if @draft.value() is some(typed) { adha_warnings(typed) } else { [] }
+
+  <form
+    class="card wide-form"
+    edits={edit @draft}
+    key={year}
+    on.submit={
+      await Server.adha_dates.enter(year, form)
+      say_it_was_saved()
+      await on.close()
+    }
+  >
+    <Contents warnings={@warnings} may_cancel={saved is not none} on.cancel={on.close()}>
+      <Field label={translate("Earliest day")} type="date" value={edit @draft.earliest}/>
+      <Field label={translate("Latest day")} type="date" value={edit @draft.latest}/>
+    </Contents>
+  </form>
+}
+
+// The calculated day and those on either side of it.
+fn adha_suggestion(year: HijriYear) -> PossibleDays {
+  calculated = calendar.calculated_adha(year)
+  PossibleDays {
+    earliest: calendar.date_of(calculated - 1),
+    latest: calendar.date_of(calculated + 1),
+  }
+}
+
+fn adha_warnings(typed: PossibleDays) -> List<Text> {
+  if typed.earliest != typed.latest { return [] }
+  [
+    translate(
+      "There's only one day, so visitors will be promised times as if it were confirmed. Unless no other can be announced, include more."
+    ),
+  ]
 }

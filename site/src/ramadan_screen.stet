@@ -1,5 +1,4 @@
 // One year's Ramadan: its possible dates, what has been confirmed, and the history of both.
-import icons { Icon }
 import messages { translate }
 import ../../share/calendar { HijriYear }
 import ../../share/ramadan { End, Ramadan }
@@ -10,6 +9,7 @@ import ./announcement { AnnouncementCard }
 import ./dates_form { DatesForm }
 import ./layout { Shell }
 import ./words { day_text, either_day_text }
+import ./year_parts { History, YearHeader }
 
 table Say                          | text: Literal? {
   title(year: Int)                 | `Ramadan {year}`
@@ -29,14 +29,11 @@ view RamadanScreen(year: HijriYear? = none) at "/ramadan" in Shell {
   live is_coordinator = @me?.is_coordinator == true
   live number = @shown.revision.year
 
-  <title>{say(:title(@number))}</title>
-  <header>
-    <hgroup>
-      <h1>{say(:title(@number))}</h1>
-      <p>{translate("The month begins and ends when the new moon is announced.")}</p>
-    </hgroup>
-    <YearLinks year={@number}/>
-  </header>
+  <YearHeader
+    year={@number}
+    title={say(:title(@number))}
+    subtitle={translate("The month begins and ends when the new moon is announced.")}
+  />
   if @shown.ramadan is some(dates) {
     <div class="columns">
       for end in End.all {
@@ -54,7 +51,7 @@ view RamadanScreen(year: HijriYear? = none) at "/ramadan" in Shell {
     </p>
   }
   if @is_coordinator {
-    <DatesForm key={@number} year={@number} saved={@shown.possible}/>
+    <DatesForm key={@number} year={@number} saved={:ramadan(@shown.possible)}/>
   }
   if @shown.ramadan is some(dates) {
     <div class="columns">
@@ -62,23 +59,6 @@ view RamadanScreen(year: HijriYear? = none) at "/ramadan" in Shell {
       <History changes={@shown.newest_first.map(it => (event_text(it.event), it.at))}/>
     </div>
   }
-}
-
-pub view YearLinks(year: HijriYear) {
-  <nav class="row" aria-label={translate("Other years")}>
-    if HijriYear.of(year - 1) is some(earlier) {
-      <a class="button ghost" href="?year={earlier}">
-        <Icon name={icons.chevron_left} class="mirrored"/>
-        "{earlier}"
-      </a>
-    }
-    if HijriYear.of(year + 1) is some(later) {
-      <a class="button ghost" href="?year={later}">
-        "{later}"
-        <Icon name={icons.chevron_right} class="mirrored"/>
-      </a>
-    }
-  </nav>
 }
 
 view Outcomes(dates: Ramadan) {
@@ -97,20 +77,6 @@ view Outcomes(dates: Ramadan) {
             <span>{say(:month(day_text(outcome.first), day_text(outcome.last)))}</span>
             <small>{say(:length(outcome.length(), day_text(outcome.last + 1)))}</small>
           </div>
-        </li>
-      }
-    </ul>
-  </section>
-}
-
-// Each change has its description and its time.
-pub view History(changes: [(Text, Moment)]) {
-  <section class="history">
-    <h2>{translate("History")}</h2>
-    <ul class="list">
-      for i, (text, at) in changes key i {
-        <li>
-          <div><span>{text}</span><small>{words.moment_text(at)}</small></div>
         </li>
       }
     </ul>
