@@ -1,7 +1,7 @@
 import time { TimeOfDay }
 import ./calendar { Weekday, on }
 import ./ramadan { begun, outcome, unconfirmed }
-import ./schedule { EidClosure, Schedule, Shift, civil_service, service_desk }
+import ./schedule { FitrClosure, Schedule, Shift, civil_service, service_desk }
 import ./spans { written }
 
 pub fn outcomes_of(dates: Ramadan) -> List<YearOutcome> { with_adha_on(on("2027-05-17"), dates) }
@@ -62,7 +62,7 @@ test "nothing is promised with no offices, no hours or no dates" {
 type Hour = Int where 0 <= it <= 23
 type Offset = Int where -3 <= it <= 40
 
-data Sketch { ordinary: (Hour, Hour), ramadan: (Hour, Hour), eid: EidClosure? }
+data Sketch { ordinary: (Hour, Hour), ramadan: (Hour, Hour), eid: FitrClosure? }
 
 fn daily(id: Int, hours: (Hour, Hour)) -> List<Shift> {
   if hours.0 == hours.1 { return [] }

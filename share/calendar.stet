@@ -26,7 +26,7 @@ pub const workweek: List<Weekday> = [:sunday, :monday, :tuesday, :wednesday, :th
 pub const sighting_margin = 3
 
 // The latest day of Shawwal on which an Eid al-Fitr closure may end.
-pub const longest_eid = 15
+pub const longest_fitr = 15
 
 // The latest day of Dhu al-Hijjah on which an Adha closure may end.
 pub const longest_adha = 20
@@ -61,11 +61,11 @@ pub fn calculated_first_day(year: HijriYear) -> Day {
 }
 
 // Whether that year's Ramadan or its Eid could fall on this day, whatever is announced.
-pub fn may_affect(year: HijriYear, day: Int) -> Bool {
+pub fn ramadan_may_affect(year: HijriYear, day: Int) -> Bool {
   claim result == (-3 <= day - calculated_first_day(year) <= 47)
 
   first = calculated_first_day(year)
-  first - sighting_margin <= day < first + sighting_margin + 30 + longest_eid
+  first - sighting_margin <= day < first + sighting_margin + 30 + longest_fitr
 }
 
 // 1 Muharram 1400, and the last day that an Eid closure of 1600 could have.
@@ -73,9 +73,9 @@ pub const earliest_day: Day = time.Date { year: 1979, month: 11, day: 21 }.day_n
 pub const latest_day: Day = time.Date { year: 2174, month: 9, day: 15 }.day_number()
 
 // The year of the Ramadan that this day may belong to, or else of the next one.
-pub fn year_ahead(day: Day) -> HijriYear? {
+pub fn ramadan_ahead(day: Day) -> HijriYear? {
   claim every year: HijriYear {
-    if may_affect(year, day) { result == year }
+    if ramadan_may_affect(year, day) { result == year }
   }
 
   claim (result is not none) == (earliest_day <= day <= latest_day)
@@ -84,7 +84,7 @@ pub fn year_ahead(day: Day) -> HijriYear? {
   }
 
   if day < earliest_day { return none }
-  earliest_first = day - sighting_margin - 30 - longest_eid + 1
+  earliest_first = day - sighting_margin - 30 - longest_fitr + 1
   HijriYear.of((30 * (earliest_first - ramadan_of_year_zero) - 3).ceil_div(days_in_cycle))
 }
 
@@ -110,7 +110,7 @@ pub fn adha_ahead(day: Day) -> HijriYear? {
     every year: HijriYear { (year >= ahead) == (day <= calculated_adha(year) + 14) }
   }
 
-  ahead = try year_ahead(day)
+  ahead = try ramadan_ahead(day)
   earlier = HijriYear.of(ahead - 1) else return ahead
   if day - 1 <= calculated_adha(earlier) + sighting_margin + longest_adha - 10 {
     earlier

@@ -28,15 +28,15 @@ test "the calculated first day is within a day of those that Saudi Arabia has an
 
 test "the year ahead moves on once the longest Eid is over" {
   expect calculated_first_day(1448) == on("2027-02-08")
-  expect year_ahead(on(each("2026-06-01", "2027-01-08", "2027-02-08", "2027-03-27"))) == 1448
-  expect year_ahead(on("2027-03-28")) == 1449
-  expect year_ahead(on(each("0000-01-01", "9999-12-31"))) is none
+  expect ramadan_ahead(on(each("2026-06-01", "2027-01-08", "2027-02-08", "2027-03-27"))) == 1448
+  expect ramadan_ahead(on("2027-03-28")) == 1449
+  expect ramadan_ahead(on(each("0000-01-01", "9999-12-31"))) is none
 }
 
 test "only days from the start of 1400 through the longest Eid of 1600 have a year" {
-  expect year_ahead(on("1979-11-20")) is none and year_ahead(on("1979-11-21")) == 1400
-  expect year_ahead(calculated_first_day(1600) + 47) == 1600
-  expect year_ahead(calculated_first_day(1600) + 48) is none
+  expect ramadan_ahead(on("1979-11-20")) is none and ramadan_ahead(on("1979-11-21")) == 1400
+  expect ramadan_ahead(calculated_first_day(1600) + 47) == 1600
+  expect ramadan_ahead(calculated_first_day(1600) + 48) is none
 }
 
 test "the calculated Eid al-Adha is within a day of those that Saudi Arabia has announced" {

@@ -21,10 +21,10 @@ pub data Shift { key id: Int, days: List<Weekday>, opens: ClockTime, closes: Clo
 pub type RamadanDay = Int where 1 <= it <= 30, "Enter a day of Ramadan, from 1 to 30."
 
 pub type ShawwalDay = Int
-  where 1 <= it <= calendar.longest_eid, "Enter a day of Shawwal, from 1 to 15."
+  where 1 <= it <= calendar.longest_fitr, "Enter a day of Shawwal, from 1 to 15."
 
-// For Eid al-Fitr. With no day of Ramadan, or with a 30th that never comes, it begins on that Eid.
-pub data EidClosure { from_ramadan_day: RamadanDay? = none, through_shawwal_day: ShawwalDay = 3 }
+// With no day of Ramadan, or with a 30th that never comes, it begins on Eid al-Fitr.
+pub data FitrClosure { from_ramadan_day: RamadanDay? = none, through_shawwal_day: ShawwalDay = 3 }
 
 pub type AdhaStart = Int where 1 <= it <= 10, "Enter a day of Dhu al-Hijjah, from 1 to 10."
 
@@ -38,10 +38,11 @@ pub data AdhaClosure { from_day: AdhaStart = 5, through_day: AdhaEnd = 15 }
 pub data Holiday { key id: Int, reason: Phrase, from: Date, through: Date }
   where from <= through, "A closure can't end before it begins."
 
+// Saved rows and open pages know Eid al-Fitr as `eid`, here and in the cases of that name.
 pub data Schedule {
   ordinary: List<Shift>,
   ramadan: List<Shift>,
-  eid: EidClosure?,
+  eid: FitrClosure?,
   holidays: List<Holiday> = [],
   adha: AdhaClosure? = none,
 }
@@ -60,7 +61,7 @@ pub fn usual() -> Schedule {
   Schedule {
     ordinary: [Shift { id: 1, days, opens: at(7, 30), closes: at(14, 30) }],
     ramadan: [Shift { id: 2, days, opens: at(10, 0), closes: at(15, 0) }],
-    eid: EidClosure { from_ramadan_day: 25, through_shawwal_day: 5 },
+    eid: FitrClosure { from_ramadan_day: 25, through_shawwal_day: 5 },
     adha: AdhaClosure { from_day: 5, through_day: 15 },
   }
 }
@@ -124,7 +125,7 @@ fn Shift.runs_into(self, other: Shift) -> Bool {
 pub fn Holiday.has(self, day: Day) -> Bool { @from.day_number() <= day <= @through.day_number() }
 
 // The first and the last day that are closed.
-pub fn EidClosure.days(self, outcome: Outcome) -> (Int, Int) {
+pub fn FitrClosure.days(self, outcome: Outcome) -> (Int, Int) {
   eid = outcome.last + 1
   from = if @from_ramadan_day is some(number) { min(outcome.first + number - 1, eid) } else { eid }
   (from, outcome.last + @through_shawwal_day)

@@ -20,7 +20,7 @@ pub fn civil_service() -> Schedule {
   Schedule {
     ordinary: [shift(1, "07:30", "14:30")],
     ramadan: [shift(2, "10:00", "15:00")],
-    eid: EidClosure { from_ramadan_day: 25, through_shawwal_day: 5 },
+    eid: FitrClosure { from_ramadan_day: 25, through_shawwal_day: 5 },
   }
 }
 
@@ -29,7 +29,7 @@ pub fn service_desk() -> Schedule {
   Schedule {
     ordinary: [shift(1, "08:00", "12:00"), shift(2, "13:00", "16:00")],
     ramadan: [shift(3, "11:00", "16:00"), shift(4, "21:00", "00:00")],
-    eid: EidClosure { through_shawwal_day: 3 },
+    eid: FitrClosure { through_shawwal_day: 3 },
   }
 }
 
@@ -38,7 +38,7 @@ pub fn night_desk() -> Schedule {
   Schedule {
     ordinary: [shift(1, "08:00", "14:00")],
     ramadan: [shift(2, "21:00", "01:00")],
-    eid: EidClosure { through_shawwal_day: 3 },
+    eid: FitrClosure { through_shawwal_day: 3 },
   }
 }
 
@@ -47,7 +47,7 @@ pub fn split_at_noon() -> Schedule {
   Schedule {
     ordinary: [shift(1, "08:00", "12:00"), shift(2, "12:00", "14:00")],
     ramadan: [shift(3, "10:00", "15:00")],
-    eid: EidClosure { from_ramadan_day: 25, through_shawwal_day: 5 },
+    eid: FitrClosure { from_ramadan_day: 25, through_shawwal_day: 5 },
   }
 }
 
@@ -85,13 +85,13 @@ test "the Eid closure includes both of its ends" {
   expect hours_of(civil_service(), "2027-03-04") == ""
   expect hours_of(service_desk(), each("2027-03-09", "2027-03-11")) == ""
 
-  two_days = Schedule { ..civil_service(), eid: EidClosure { through_shawwal_day: 2 } }
+  two_days = Schedule { ..civil_service(), eid: FitrClosure { through_shawwal_day: 2 } }
   expect hours_of(two_days, "2027-03-10") == ""
     and hours_of(two_days, "2027-03-11") == "07:30-14:30"
 }
 
 test "a closure from 30 Ramadan begins at Eid if the month has 29 days" {
-  schedule = Schedule { ..civil_service(), eid: EidClosure { from_ramadan_day: 30 } }
+  schedule = Schedule { ..civil_service(), eid: FitrClosure { from_ramadan_day: 30 } }
   expect hours_of(schedule, "2027-03-08") == "10:00-15:00"
     and hours_of(schedule, "2027-03-09") == ""
 }

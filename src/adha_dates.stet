@@ -10,12 +10,12 @@ import ./promises { is_certain }
 import ./state { AdhaEntry, AdhaEvent, State }
 
 // What the coordinator's form edits.
-pub data PossibleDays { earliest: Date, latest: Date }
+pub data AdhaDates { earliest: Date, latest: Date }
 
 pub data AdhaYear {
   revision: Revision,
   adha: Adha?,
-  possible: PossibleDays?,
+  possible: AdhaDates?,
   newest_first: List<Change<AdhaEvent>>,
 }
 
@@ -31,7 +31,7 @@ export query of_year(db: State, now: Now, year: HijriYear?) -> AdhaYear by anyon
   entries = db.adha_history.all().under(shown).reversed().values()
   AdhaYear {
     revision: revision_of(db, shown),
-    possible: saved.map(it => possible_days(it)),
+    possible: saved.map(it => possible_dates(it)),
     adha: saved,
     newest_first: entries.map(entry => Change { at: entry.at, event: entry.event }),
   }
@@ -42,11 +42,11 @@ export mutation enter(
   edit db: State,
   edit tx: Tx,
   year: HijriYear,
-  change: Edit<PossibleDays?>,
-) -> PossibleDays? {
+  change: Edit<AdhaDates?>,
+) -> AdhaDates? {
   // What's saved is what was typed, and a confirmation is neither made nor lost.
   claim if succeeds {
-    result == change.over((old db).adhas.row(year).map(it => possible_days(it)))
+    result == change.over((old db).adhas.row(year).map(it => possible_dates(it)))
   }
 
   claim if succeeds {
@@ -59,7 +59,7 @@ export mutation enter(
   }
 
   saved = db.adhas.get(year)
-  typed = change.over(saved.map(it => possible_days(it))) else fail refusal(:blank_form)
+  typed = change.over(saved.map(it => possible_dates(it))) else fail refusal(:blank_form)
   entered = checked(year, typed, saved?.confirmed)
   if saved?.possible != entered.possible {
     save(edit db, edit tx, year, entered, :entered(entered.possible))
@@ -127,7 +127,7 @@ spec fn changes_only(after: State, before: State, year: HijriYear) -> Bool {
   after.adhas.differs_only_at(before.adhas, year) and identical(after.ramadans, before.ramadans)
 }
 
-fn checked(year: HijriYear, typed: PossibleDays, confirmed: Day?) -> Adha {
+fn checked(year: HijriYear, typed: AdhaDates, confirmed: Day?) -> Adha {
   possible = range(typed.earliest, typed.latest, "latest")
   if not adha.is_near_calculated(year, possible) {
     fail calls.invalid(
@@ -140,8 +140,8 @@ fn checked(year: HijriYear, typed: PossibleDays, confirmed: Day?) -> Adha {
   Adha { year, possible, confirmed }
 }
 
-fn possible_days(saved: Adha) -> PossibleDays {
-  PossibleDays {
+fn possible_dates(saved: Adha) -> AdhaDates {
+  AdhaDates {
     earliest: calendar.date_of(saved.possible.earliest),
     latest: calendar.date_of(saved.possible.latest),
   }

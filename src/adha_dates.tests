@@ -44,7 +44,7 @@ test "a change to Ramadan's dates or to Eid al-Adha's doesn't make the other's s
 test "possible days are accepted just when they're in order, and within 3 days of 17 May" {
   for earliest in 12..=22 {
     for latest in 12..=22 {
-      typed = PossibleDays {
+      typed = AdhaDates {
         earliest: calendar.date_of(may(earliest)),
         latest: calendar.date_of(may(latest)),
       }

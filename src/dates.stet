@@ -1,4 +1,5 @@
-// Ramadan's dates. Anyone can read them, and a coordinator enters and confirms them.
+// Ramadan's dates. Anyone can read them, and a coordinator enters and confirms them. This
+// file's name is in each call's address, so open pages would stop working if it were changed.
 import calls { Edit, Seen }
 import time { Date }
 import server/backend { Now, Staff, Tx }
@@ -6,34 +7,34 @@ import ../share/calendar { Day, HijriYear, Range }
 import ../share/ramadan { End, Outcome, Ramadan }
 import ./date_changes { Change, Revision, range, refusal, unchanged_since }
 import ./promises { is_certain }
-import ./state { Entry, Event, State }
+import ./state { RamadanEntry, RamadanEvent, State }
 
 // What the coordinator's form edits.
-pub data PossibleDates {
+pub data RamadanDates {
   earliest_first: Date,
   latest_first: Date,
   earliest_last: Date,
   latest_last: Date,
 }
 
-pub data Year {
+pub data RamadanYear {
   revision: Revision,
   ramadan: Ramadan?,
-  possible: PossibleDates?,
-  newest_first: List<Change<Event>>,
+  possible: RamadanDates?,
+  newest_first: List<Change<RamadanEvent>>,
 }
 
 // With no year, this gives the Ramadan that's under way, or else the next one.
-export query of_year(db: State, now: Now, year: HijriYear?) -> Year by anyone {
+export query of_year(db: State, now: Now, year: HijriYear?) -> RamadanYear by anyone {
   claim if succeeds {
     result.revision.year == (year else result.revision.year)
       and result.ramadan == db.ramadans.row(result.revision.year)
   }
 
-  shown = year else calendar.year_ahead(calendar.riyadh_day(now)) else fail calls.not_found()
+  shown = year else calendar.ramadan_ahead(calendar.riyadh_day(now)) else fail calls.not_found()
   saved = db.ramadans.get(shown)
   entries = db.history.all().under(shown).reversed().values()
-  Year {
+  RamadanYear {
     revision: revision_of(db, shown),
     possible: saved.map(it => possible_dates(it)),
     ramadan: saved,
@@ -46,8 +47,8 @@ export mutation enter(
   edit db: State,
   edit tx: Tx,
   year: HijriYear,
-  change: Edit<PossibleDates?>,
-) -> PossibleDates? {
+  change: Edit<RamadanDates?>,
+) -> RamadanDates? {
   // What's saved is what was typed, and a confirmation is neither made nor lost.
   claim if succeeds {
     result == change.over((old db).ramadans.row(year).map(it => possible_dates(it)))
@@ -149,7 +150,7 @@ export mutation take_back(_: Staff, edit db: State, edit tx: Tx, seen: Seen<Revi
   save(edit db, edit tx, year, saved.reopened(), :taken_back(end))
 }
 
-fn checked(year: HijriYear, typed: PossibleDates, confirmed: ramadan.Confirmed) -> Ramadan {
+fn checked(year: HijriYear, typed: RamadanDates, confirmed: ramadan.Confirmed) -> Ramadan {
   first = range(typed.earliest_first, typed.latest_first, "latest_first")
   last = range(typed.earliest_last, typed.latest_last, "latest_last")
   if not ramadan.is_near_calculated(year, first) {
@@ -169,8 +170,8 @@ fn checked(year: HijriYear, typed: PossibleDates, confirmed: ramadan.Confirmed) 
   Ramadan { year, first, last, confirmed }
 }
 
-fn possible_dates(saved: Ramadan) -> PossibleDates {
-  PossibleDates {
+fn possible_dates(saved: Ramadan) -> RamadanDates {
+  RamadanDates {
     earliest_first: calendar.date_of(saved.first.earliest),
     latest_first: calendar.date_of(saved.first.latest),
     earliest_last: calendar.date_of(saved.last.earliest),
@@ -182,7 +183,7 @@ fn revision_of(db: State, year: HijriYear) -> Revision {
   Revision { year, changes: db.history.count_under(year) }
 }
 
-fn save(edit db: State, edit tx: Tx, year: HijriYear, dates: Ramadan, event: Event) {
+fn save(edit db: State, edit tx: Tx, year: HijriYear, dates: Ramadan, event: RamadanEvent) {
   db.ramadans.put(year, dates)
-  db.history.insert((year, tx.new_id()), Entry { at: tx.now, author_id: tx.user_id, event })
+  db.history.insert((year, tx.new_id()), RamadanEntry { at: tx.now, author_id: tx.user_id, event })
 }

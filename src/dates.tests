@@ -35,7 +35,7 @@ test "each year has its own history, which says when each change was made" {
   play(() => {
     (began, coordinator) = (Clock.now(), with_dates())
     wait(10m)
-    next = PossibleDates {
+    next = RamadanDates {
       earliest_first: calendar.date_of(on("2028-01-28")),
       latest_first: calendar.date_of(on("2028-01-28")),
       earliest_last: calendar.date_of(on("2028-02-25")),
@@ -98,7 +98,7 @@ test "possible dates are accepted just when they're near the calculated ones and
       is_fit = first.all(day => (day - calculated).abs() <= 3)
         and first.all(day => last.any(other => other - day + 1 is 29 | 30))
         and last.all(other => first.any(day => other - day + 1 is 29 | 30))
-      typed = PossibleDates {
+      typed = RamadanDates {
         earliest_first: calendar.date_of(first[0]),
         latest_first: calendar.date_of(first[first.size - 1]),
         earliest_last: calendar.date_of(last[0]),

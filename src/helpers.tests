@@ -13,9 +13,9 @@ import ../share/ramadan { End }
 import ../share/schedule { Schedule, closed_for_adha, days_and_nights }
 import ../share/spans { written }
 import ./account
-import ./adha_dates { AdhaYear, PossibleDays }
+import ./adha_dates { AdhaYear, AdhaDates }
 import ./closures { Listed }
-import ./dates { PossibleDates, Year }
+import ./dates { RamadanDates, RamadanYear }
 import ./hours
 import ./management
 import ./offices
@@ -130,8 +130,8 @@ pub fn office_named(name: Str) -> Text {
 // ## Ramadan
 
 // Each pair is an earliest and a latest date, in 2027.
-pub fn possible(first: (Str, Str), last: (Str, Str)) -> PossibleDates {
-  PossibleDates {
+pub fn possible(first: (Str, Str), last: (Str, Str)) -> RamadanDates {
+  RamadanDates {
     earliest_first: calendar.date_of(on("2027-{first.0}")),
     latest_first: calendar.date_of(on("2027-{first.1}")),
     earliest_last: calendar.date_of(on("2027-{last.0}")),
@@ -139,11 +139,11 @@ pub fn possible(first: (Str, Str), last: (Str, Str)) -> PossibleDates {
   }
 }
 
-fn usual_dates() -> PossibleDates { possible(("02-08", "02-09"), ("03-08", "03-10")) }
+fn usual_dates() -> RamadanDates { possible(("02-08", "02-09"), ("03-08", "03-10")) }
 
-pub fn this_year() -> Year { anonymous().send(Server.dates.of_year(none)) }
+pub fn this_year() -> RamadanYear { anonymous().send(Server.dates.of_year(none)) }
 
-pub fn entering(dates: PossibleDates = usual_dates()) -> ExportCall<PossibleDates?> {
+pub fn entering(dates: RamadanDates = usual_dates()) -> ExportCall<RamadanDates?> {
   Server.dates.enter(1448, Edit.of(this_year().possible, some(dates)))
 }
 
@@ -165,8 +165,8 @@ pub fn with_dates() -> TestClient {
 pub fn this_adha() -> AdhaYear { anonymous().send(Server.adha_dates.of_year(1448)) }
 
 // Each day here is one of May 2027.
-pub fn entering_adha(earliest: Int, latest: Int) -> ExportCall<PossibleDays?> {
-  days = PossibleDays {
+pub fn entering_adha(earliest: Int, latest: Int) -> ExportCall<AdhaDates?> {
+  days = AdhaDates {
     earliest: calendar.date_of(may(earliest)),
     latest: calendar.date_of(may(latest)),
   }

@@ -4,7 +4,7 @@ import server/saved_state
 import server/scenarios { anonymous, wait }
 import ../share/calendar { on }
 import ../share/schedule {
-  AdhaClosure, EidClosure, Holiday, civil_service, holiday, service_desk, shift,
+  AdhaClosure, FitrClosure, Holiday, civil_service, holiday, service_desk, shift,
 }
 import ./helpers {
   confirming_adha, id_of, in_riyadh, named, office_named, office_with_editor, saving, schedule_of,
@@ -394,7 +394,7 @@ test "a save from an older screen keeps what was changed meanwhile" with test_ta
     tab.set_network(:lost_reply(1))
     tab.click("Save the hours")
     wait(45s)
-    eid = EidClosure { from_ramadan_day: 25, through_shawwal_day: 7 }
+    eid = FitrClosure { from_ramadan_day: 25, through_shawwal_day: 7 }
     expect schedule_of(permits) == Schedule { ..civil_service(), ramadan: [], eid }
     expect tab.address() == "/offices/{permits}"
   })

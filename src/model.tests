@@ -10,11 +10,11 @@ import ../share/ministry { Dates, Period }
 import ../share/profile { Bilingual, Profile }
 import ../share/ramadan { Confirmed, End, Outcome, Ramadan }
 import ../share/schedule {
-  AdhaClosure, EidClosure, Holiday, Regime, Schedule, Shift, YearOutcome, at,
+  AdhaClosure, FitrClosure, Holiday, Regime, Schedule, Shift, YearOutcome, at,
 }
 import ../share/spans { Span }
 import ./closures
-import ./dates { PossibleDates }
+import ./dates { RamadanDates }
 import ./helpers {
   changing, confirming_adha, entering, entering_adha, id_of, invited, listed, named, removing,
   saving, set_clock, signed_in, taking_adha_back, taking_back, this_adha, this_year,
@@ -23,7 +23,7 @@ import ./main { play }
 import ./management
 import ./open_now { Status }
 import ./reasons { Cause }
-import ./state { AdhaEvent, Event, Hours, Office, State }
+import ./state { AdhaEvent, Hours, Office, RamadanEvent, State }
 import ./visits { Plan }
 
 // Days are counted from Monday 8 February 2027, which is the calculated 1 Ramadan 1448.
@@ -54,7 +54,7 @@ fn Closure.has(self, day: Int) -> Bool {
 data Sketch {
   ordinary: [Opening; 7],
   ramadan: [Opening; 7],
-  eid: EidClosure?,
+  eid: FitrClosure?,
   adha: AdhaClosure?,
   closure: Closure?,
 }
@@ -575,7 +575,7 @@ type Actions = List<Action> where 10 <= it.size <= 20
 data Ministry {
   possible: Possible? = none,
   announced: List<Int> = [],
-  history: List<Event> = [],
+  history: List<RamadanEvent> = [],
   possible_adha: PossibleAdha? = none,
   announced_adha: Int? = none,
   adha_history: List<AdhaEvent> = [],
@@ -672,7 +672,7 @@ fn Scene.send(self, person: Person, action: Action, model: Ministry) {
   client = @clients[Int(person)]
   match action {
     :enter(possible) => {
-      _ = client.send(entering(PossibleDates {
+      _ = client.send(entering(RamadanDates {
         earliest_first: date_at(possible.first().0),
         latest_first: date_at(possible.first().1),
         earliest_last: date_at(possible.last().0),

@@ -14,10 +14,10 @@ import ./state { State }
 // Eid closure can remove a row that runs into the day after it, when the next year is already
 // ahead.
 pub fn year_for(db: State, day: Day) -> HijriYear? {
-  ahead = try calendar.year_ahead(day)
-  eves_year = calendar.year_ahead(day - 1) else return ahead
+  ahead = try calendar.ramadan_ahead(day)
+  eves_year = calendar.ramadan_ahead(day - 1) else return ahead
   dates = db.ramadans.get(eves_year) else return ahead
-  if day - 1 <= dates.last.latest + calendar.longest_eid { eves_year } else { ahead }
+  if day - 1 <= dates.last.latest + calendar.longest_fitr { eves_year } else { ahead }
 }
 
 // This is none until that year's dates have been entered.
@@ -44,7 +44,7 @@ pub fn outcomes_for(db: State, day: Day) -> List<YearOutcome> {
     return availability.with_adha_on(stand_in(year).adha, dates)
   }
 
-  if calendar.may_affect(year, day) { [] } else { [stand_in(year)] }
+  if calendar.ramadan_may_affect(year, day) { [] } else { [stand_in(year)] }
 }
 
 // The remaining possible dates or, while those are missing, all that could be entered.
@@ -62,7 +62,7 @@ pub fn conceivable(db: State, day: Day) -> List<YearOutcome> {
     return availability.with_ramadan_as(stand_in(year).ramadan, Adha { year, possible })
   }
 
-  year = calendar.year_ahead(day) else return []
+  year = calendar.ramadan_ahead(day) else return []
   first = around(calendar.calculated_first_day(year))
   last = Range { earliest: first.earliest + 28, latest: first.latest + 29 }
   availability.with_adha_on(stand_in(year).adha, Ramadan { year, first, last })
@@ -86,8 +86,8 @@ pub proof fn far_days_need_no_dates(
   outcome: YearOutcome,
   counts_eve: Bool,
 ) {
-  require dates.is_possible(outcome.ramadan) and not calendar.may_affect(dates.year, day)
-  require not (counts_eve and calendar.may_affect(dates.year, day - 1))
+  require dates.is_possible(outcome.ramadan) and not calendar.ramadan_may_affect(dates.year, day)
+  require not (counts_eve and calendar.ramadan_may_affect(dates.year, day - 1))
   claim every minute: Int {
     schedule.is_open(day, outcome, minute, counts_eve) == schedule.is_open(
       day,
@@ -158,7 +158,7 @@ pub fn together(db: State, office_ids: [Text], day: Day) -> Availability {
 
   // Nobody is sent to the ministry on a day that may be in a Ramadan whose dates are missing.
   claim every year: HijriYear {
-    if calendar.may_affect(year, day) and db.ramadans.row(year) is none {
+    if calendar.ramadan_may_affect(year, day) and db.ramadans.row(year) is none {
       every minute in 0..minutes_in_day { not covers(result.certain, minute) }
     }
   }
@@ -174,7 +174,7 @@ pub fn together(db: State, office_ids: [Text], day: Day) -> Availability {
   claim if calendar.adha_near(day) is none
       and year_for(db, day) is some(year)
       and db.ramadans.row(year) is none
-      and not calendar.may_affect(year, day) {
+      and not calendar.ramadan_may_affect(year, day) {
     every minute in 0..minutes_in_day {
       covers(result.certain, minute) == are_open(db, office_ids, day, stand_in(year), minute)
     }

@@ -5,7 +5,7 @@ import ../share/adha { may }
 import ../share/calendar { on }
 import ../share/ministry { Closure, dated }
 import ../share/schedule {
-  AdhaClosure, EidClosure, all_year, days_and_nights, holiday, night_desk, shift,
+  AdhaClosure, FitrClosure, all_year, days_and_nights, holiday, night_desk, shift,
 }
 import ../share/spans { written }
 import ./closures
@@ -79,7 +79,7 @@ fn every_night() -> Schedule {
   Schedule {
     ordinary: [shift(1, "22:00", "02:00", days: days)],
     ramadan: [shift(2, "21:00", "01:00", days: days)],
-    eid: EidClosure { through_shawwal_day: 15 },
+    eid: FitrClosure { through_shawwal_day: 15 },
   }
 }
 
@@ -117,7 +117,7 @@ test "the summary keeps a Ramadan through that night, and then moves on" with te
   play(() => {
     set_clock("2027-01-10 12:00")
     hours = all_year([shift(1, "22:00", "02:00", days: calendar.Weekday.all)])
-    id = published("Night", Schedule { ..hours, eid: EidClosure { through_shawwal_day: 15 } })
+    id = published("Night", Schedule { ..hours, eid: FitrClosure { through_shawwal_day: 15 } })
     coordinator = signed_in("coordinator")
     _ = coordinator.send(entering(possible(("02-11", "02-11"), ("03-11", "03-12"))))
     form = coordinator.open_tab("/ramadan?year=1449")
@@ -260,7 +260,7 @@ test "a closure of just the day of Eid al-Adha leaves either possible day in dou
   play(() => {
     ((coordinator, _), id) = ((with_sample(), with_adha()), office_named("Licensing"))
     (eid, adha) =
-      (EidClosure { through_shawwal_day: 1 }, AdhaClosure { from_day: 10, through_day: 10 })
+      (FitrClosure { through_shawwal_day: 1 }, AdhaClosure { from_day: 10, through_day: 10 })
     _ = coordinator.send(saving(id, Schedule { ..schedule.usual(), eid, adha }))
     expect open_tab("/offices/{id}").texts(css("#eid p, #adha p"))
       == ["The day of Eid al-Fitr", "10 Dhu al-Hijjah"]

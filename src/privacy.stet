@@ -98,7 +98,7 @@ pub fn report_keeps(secret: Secret, db: State, now: Now, only: Text?) -> ProofOn
   proof_only(identical(before, after))
 }
 
-pub fn year_keeps(secret: Secret, db: State, now: Now, year: HijriYear?) -> ProofOnly<Bool>
+pub fn ramadan_keeps(secret: Secret, db: State, now: Now, year: HijriYear?) -> ProofOnly<Bool>
     fails nothing {
   claim result
 

@@ -22,7 +22,7 @@ pub spec fn remains(db: State, day: Day, outcome: YearOutcome) -> Bool {
 
   openings.year_for(db, day) is some(year) and match db.ramadans.row(year) {
     some(dates) => dates.is_possible(outcome.ramadan) and outcome.adha == stand_in(year).adha
-    none => not calendar.may_affect(year, day) and outcome == stand_in(year)
+    none => not calendar.ramadan_may_affect(year, day) and outcome == stand_in(year)
   }
 }
 
@@ -33,8 +33,8 @@ pub spec fn promises_nothing(db: State, day: Day) -> Bool {
     return db.adhas.row(year) is none and calendar.adha_may_affect(year, day)
   }
 
-  year = calendar.year_ahead(day) else return true
-  db.ramadans.row(year) is none and calendar.may_affect(year, day)
+  year = calendar.ramadan_ahead(day) else return true
+  db.ramadans.row(year) is none and calendar.ramadan_may_affect(year, day)
 }
 
 // `adha` is the day of Eid al-Adha.
@@ -91,7 +91,7 @@ pub spec fn is_conceivable(db: State, day: Day, outcome: YearOutcome) -> Bool {
       and outcome.ramadan == stand_in(year).ramadan
   }
 
-  calendar.year_ahead(day) is some(year)
+  calendar.ramadan_ahead(day) is some(year)
     and (outcome.ramadan.first - calendar.calculated_first_day(year)).abs() <= 3
     and 28 <= outcome.ramadan.last - outcome.ramadan.first <= 29
     and outcome.adha == stand_in(year).adha
@@ -244,7 +244,8 @@ pub proof fn no_time_is_withheld(
 ) {
   require db.is_valid() and not ids.is_empty()
   require db.ramadans.row(dates.year) == dates
-    or not (calendar.may_affect(dates.year, day) or calendar.may_affect(dates.year, day - 1))
+    or not (calendar.ramadan_may_affect(dates.year, day)
+      or calendar.ramadan_may_affect(dates.year, day - 1))
   require db.adhas.row(adha.year) == adha
     or not (calendar.adha_may_affect(adha.year, day)
       or calendar.adha_may_affect(adha.year, day - 1))
@@ -308,7 +309,7 @@ pub proof fn nothing_is_guessed(db: State, ids: [Text], day: Day, minute: Int) {
   }
 
   claim every year: calendar.HijriYear {
-    if calendar.may_affect(year, day) { db.ramadans.row(year) is not none }
+    if calendar.ramadan_may_affect(year, day) { db.ramadans.row(year) is not none }
   }
 
   claim every year: calendar.HijriYear {

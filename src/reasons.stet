@@ -2,13 +2,13 @@
 import ../share/calendar { Day }
 import ../share/ministry { HoursInForce, Period }
 import ../share/profile { Phrase }
-import ../share/schedule { AdhaClosure, EidClosure, Holiday, Schedule, YearOutcome }
+import ../share/schedule { AdhaClosure, FitrClosure, Holiday, Schedule, YearOutcome }
 import ./openings
 import ./state { State }
 
 // One of an office's closures. All but the last are its own.
 pub type Cause =
-  | eid(EidClosure)
+  | eid(FitrClosure)
   | adha(AdhaClosure)
   | holiday(Holiday)
   | ministry(reason: Phrase, period: Period)

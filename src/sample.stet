@@ -4,7 +4,7 @@ import time { Date }
 import server/backend { Staff, Tx }
 import ../share/calendar { Weekday, workweek }
 import ../share/profile { Bilingual, Profile }
-import ../share/schedule { EidClosure, Holiday, Schedule, Shift, at }
+import ../share/schedule { FitrClosure, Holiday, Schedule, Shift, at }
 import ./state { Hours, Office, State }
 
 table Sample | english: Str           | arabic: Str          | place: Str                 | arabic_place: Str {
@@ -47,18 +47,18 @@ fn Sample.schedule(self) -> Schedule {
     :service => Schedule {
       ordinary: [shift(1, 8, 17), shift(2, 9, 13, days: [:saturday])],
       ramadan: [shift(3, 10, 16), shift(4, 21, 0)],
-      eid: EidClosure { through_shawwal_day: 3 },
+      eid: FitrClosure { through_shawwal_day: 3 },
     }
     :licensing => usual
     :documents => Schedule {
       ordinary: [shift(1, 8, 12), shift(2, 13, 15)],
       ramadan: [shift(3, 11, 16)],
-      eid: EidClosure { from_ramadan_day: 29, through_shawwal_day: 4 },
+      eid: FitrClosure { from_ramadan_day: 29, through_shawwal_day: 4 },
     }
     :cashier => Schedule {
       ordinary: [shift(1, 8, 14)],
       ramadan: [shift(2, 10, 15), shift(3, 21, 23, days: [:sunday, :tuesday])],
-      eid: EidClosure { through_shawwal_day: 4 },
+      eid: FitrClosure { through_shawwal_day: 4 },
     }
     :legal => Schedule { ..usual, ordinary: [shift(1, 9, 13)], ramadan: [shift(2, 12, 15)] }
     :records => Schedule {

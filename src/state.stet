@@ -17,19 +17,21 @@ pub type UserName = Text
 pub data Office { profile: Profile, editor_ids: List<Text> = [] }
 pub data Hours { schedule: Schedule, saved_at: Moment }
 
-pub type Event = entered(first: Range, last: Range) | confirmed(End, Day) | taken_back(End)
+pub type RamadanEvent = entered(first: Range, last: Range) | confirmed(End, Day) | taken_back(End)
 
-pub data Entry { at: Moment, author_id: Text, event: Event }
+pub data RamadanEntry { at: Moment, author_id: Text, event: RamadanEvent }
 
 pub type AdhaEvent = entered(Range) | confirmed(Day) | taken_back
 pub data AdhaEntry { at: Moment, author_id: Text, event: AdhaEvent }
 
 pub type State {
-  pub names: store.Table<Text, UserName> = store.Table(),        // by user id
-  pub offices: store.Table<Text, Office> = store.Table(),        // by id
-  pub hours: store.Table<Text, Hours> = store.Table(),           // by office id
-  pub ramadans: store.Table<Int, Ramadan> = store.Table(),       // by Hijri year
-  pub history: store.Table<(Int, Text), Entry> = store.Table(),  // by Hijri year, and then id
+  pub names: store.Table<Text, UserName> = store.Table(),   // by user id
+  pub offices: store.Table<Text, Office> = store.Table(),   // by id
+  pub hours: store.Table<Text, Hours> = store.Table(),      // by office id
+  pub ramadans: store.Table<Int, Ramadan> = store.Table(),  // by Hijri year
+
+  // Ramadan's, by Hijri year and then id.
+  pub history: store.Table<(Int, Text), RamadanEntry> = store.Table(),
 
   // The id of whoever last sent someone's invitation, by the id of the person who was invited.
   pub senders: store.Table<Text, Text> = store.Table(),
@@ -280,7 +282,7 @@ fn adds_one(fewer: Confirmed, more: Confirmed) -> Bool {
 }
 
 // Whether this is what happened to the dates. No event describes dates that haven't changed.
-fn Event.describes(self, was: Ramadan?, now: Ramadan?) -> Bool {
+fn RamadanEvent.describes(self, was: Ramadan?, now: Ramadan?) -> Bool {
   after = now else return false
   before = was?.confirmed else :neither
   match self {

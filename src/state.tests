@@ -31,17 +31,17 @@ fn sample_state() -> State {
   sample
 }
 
-fn save_dates(edit db: State, dates: Ramadan, event: Event, entry_id: Str = "second") {
+fn save_dates(edit db: State, dates: Ramadan, event: RamadanEvent, entry_id: Str = "second") {
   db.ramadans.put(dates.year, dates)
   db.history.put((dates.year, entry_id), entry_of(event))
 }
 
-fn entry_of(event: Event) -> Entry {
-  Entry { at: Moment.epoch(), author_id: "coordinator", event }
+fn entry_of(event: RamadanEvent) -> RamadanEntry {
+  RamadanEntry { at: Moment.epoch(), author_id: "coordinator", event }
 }
 
 // The sample's dates, after each kind of change that they can have next.
-fn fair_changes() -> List<(Ramadan, Event)> {
+fn fair_changes() -> List<(Ramadan, RamadanEvent)> {
   (saved, last) = (begun("2027-02-08"), on("2027-03-09"))
   narrowed = Ramadan { ..saved, last: Range { ..saved.last, latest: last } }
   [
@@ -203,7 +203,7 @@ const truthful = "a history entry says what changed, when and by whom"
 
 test "a history entry can't name another day, another end or another kind of change" {
   (dates, event) = fair_changes()[each(0..3)]
-  near_misses: List<Event> = [
+  near_misses: List<RamadanEvent> = [
     :confirmed(:last, on("2027-03-08")),
     :confirmed(:first, on("2027-02-08")),
     :confirmed(:first, on("2027-03-09")),
@@ -221,14 +221,16 @@ test "a history entry can't name another day, another end or another kind of cha
 test "the first day's confirmation and the last day's taking back are described too" {
   (saved, (ended, _)) = (begun("2027-02-08"), fair_changes()[0])
   day = on(each("2027-02-08", "2027-02-09"))
-  expect Event.confirmed(:first, day).describes(unconfirmed(), saved) == (day == on("2027-02-08"))
-  expect Event.taken_back(:last).describes(ended, saved)
-  expect not Event.taken_back(each(:first, :last)).describes(ended, unconfirmed())
+  expect RamadanEvent.confirmed(:first, day).describes(unconfirmed(), saved)
+    == (day == on("2027-02-08"))
+  expect RamadanEvent.taken_back(:last).describes(ended, saved)
+  expect not RamadanEvent.taken_back(each(:first, :last)).describes(ended, unconfirmed())
 }
 
 test "a history entry can't have another time or author, or be added when nothing has changed" {
   fair = entry_of(:taken_back(:first))
-  forged = each(Entry { ..fair, author_id: "bo" }, Entry { ..fair, at: Moment.epoch() + 1s })
+  forged =
+    each(RamadanEntry { ..fair, author_id: "bo" }, RamadanEntry { ..fair, at: Moment.epoch() + 1s })
   broken = broken_by("coordinator", db => {
     db.ramadans.put(1448, unconfirmed())
     db.history.put((1448, "second"), forged)
@@ -237,7 +239,7 @@ test "a history entry can't have another time or author, or be added when nothin
   expect broken == truthful
   for user in ["ann", "coordinator"] {
     for event in [fair.event, :entered(unconfirmed().first, unconfirmed().last)] {
-      idle = Entry { ..fair, author_id: user, event }
+      idle = RamadanEntry { ..fair, author_id: user, event }
       expect broken_by(user, db => db.history.put((1448, "second"), idle)) == truthful
     }
   }

@@ -182,7 +182,7 @@ spec fn is_landmark(db: State, day: Day, landmark: Landmark?) -> Bool {
     }
   }
 
-  year = calendar.year_ahead(day) else return landmark is none
+  year = calendar.ramadan_ahead(day) else return landmark is none
   dates = db.ramadans.row(year) else return landmark is none
   may_begin = any outcome: Outcome { dates.is_possible(outcome) and outcome.first == day }
   may_be_eid = any outcome: Outcome { dates.is_possible(outcome) and outcome.last + 1 == day }

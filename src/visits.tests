@@ -2,7 +2,7 @@ import calls { Seen }
 import test_tabs { BrowserTab, css, open_tab, role }
 import server/scenarios { anonymous, becomes_true, wait }
 import ../share/calendar { on }
-import ../share/schedule { EidClosure, Schedule, civil_service, service_desk, shift }
+import ../share/schedule { FitrClosure, Schedule, civil_service, service_desk, shift }
 import ./helpers {
   confirming, confirming_adha, entering, named, plan_for, planner, possible, published, taking_back,
   times, wait_until, with_adha, with_dates,
@@ -454,7 +454,7 @@ test "a time that only an early Eid would free says so" with test_tabs {
     _ = with_dates()
     from_30th = Schedule {
       ..civil_service(),
-      eid: EidClosure { from_ramadan_day: 30, through_shawwal_day: 1 },
+      eid: FitrClosure { from_ramadan_day: 30, through_shawwal_day: 1 },
     }
 
     tab = planner("2027-03-10", [published("Permits", from_30th)])
@@ -468,7 +468,7 @@ test "a time that only an early Eid would free says so" with test_tabs {
 test "a time that no one announcement decides lists the months that allow it" with test_tabs {
   play(() => {
     _ = with_dates().send(entering(possible(("02-07", "02-09"), ("03-07", "03-10"))))
-    eid = EidClosure { from_ramadan_day: 30, through_shawwal_day: 1 }
+    eid = FitrClosure { from_ramadan_day: 30, through_shawwal_day: 1 }
     same_all_year = Schedule {
       ordinary: [shift(1, "09:00", "12:00")],
       ramadan: [shift(2, "09:00", "12:00")],

@@ -90,7 +90,7 @@ view CopyLink(plan: Plan) {
 
 // Says why there's no answer, if there isn't one.
 fn obstacle(plan: Plan) -> Text? {
-  if calendar.year_ahead(plan.day) is none {
+  if calendar.ramadan_ahead(plan.day) is none {
     (first, last) = (calendar.date_of(calendar.earliest_day), calendar.date_of(calendar.latest_day))
     return say(:not_covered(locale.date(first), locale.date(last)))
   }
@@ -251,7 +251,7 @@ fn hijri_text(plan: Plan) -> Text? {
   }
 
   months = plan.outcomes.map(it => it.ramadan)
-  is_near = months.any(it => it.first <= plan.day <= it.last + calendar.longest_eid)
+  is_near = months.any(it => it.first <= plan.day <= it.last + calendar.longest_fitr)
   if not is_near { return none }
   latest_first =
     months.sorted_by(it => if plan.day > it.last { (1, -it.last) } else { (0, -it.first) })

@@ -3,8 +3,8 @@ import editing { Draft }
 import messages { translate }
 import widgets/toasts
 import ../../share/calendar { Day, HijriYear }
-import ../../src/adha_dates { PossibleDays }
-import ../../src/dates { PossibleDates }
+import ../../src/adha_dates { AdhaDates }
+import ../../src/dates { RamadanDates }
 import ./layout { Field }
 import ./words { day_text }
 
@@ -15,7 +15,7 @@ table Say                                      | text: Literal? {
 Say is translated
 
 // Each is none until that year's dates have been entered.
-pub type Saved = ramadan(PossibleDates?) | adha(PossibleDays?)
+pub type Saved = ramadan(RamadanDates?) | adha(AdhaDates?)
 
 pub view DatesForm(year: HijriYear, saved: Saved) {
   var is_editing = false
@@ -59,7 +59,7 @@ fn say_it_was_saved() {
 
 // ## Ramadan
 
-view RamadanEditor(year: HijriYear, saved: PossibleDates?, on.close) {
+view RamadanEditor(year: HijriYear, saved: RamadanDates?, on.close) {
   var draft =
     Draft.of(saved).preset((edit new) => if saved is none { new.set(ramadan_suggestion(year)) })
   live warnings = if @draft.value() is some(typed) { ramadan_warnings(typed) } else { [] }
@@ -88,9 +88,9 @@ view RamadanEditor(year: HijriYear, saved: PossibleDates?, on.close) {
 }
 
 // The calculated first day and those on either side of it, with every last day that they allow.
-fn ramadan_suggestion(year: HijriYear) -> PossibleDates {
+fn ramadan_suggestion(year: HijriYear) -> RamadanDates {
   calculated = calendar.calculated_first_day(year)
-  PossibleDates {
+  RamadanDates {
     earliest_first: calendar.date_of(calculated - 1),
     latest_first: calendar.date_of(calculated + 1),
     earliest_last: calendar.date_of(calculated - 1 + 28),
@@ -99,7 +99,7 @@ fn ramadan_suggestion(year: HijriYear) -> PossibleDates {
 }
 
 // Leaving out a day that could happen would make a time look certain that isn't.
-fn ramadan_warnings(typed: PossibleDates) -> List<Text> {
+fn ramadan_warnings(typed: RamadanDates) -> List<Text> {
   var warnings = List<Text>()
   if typed.earliest_first == typed.latest_first {
     warnings.push(
@@ -127,7 +127,7 @@ fn omission(first: Day, days: Int) -> Text {
 
 // ## Eid al-Adha
 
-view AdhaEditor(year: HijriYear, saved: PossibleDays?, on.close) {
+view AdhaEditor(year: HijriYear, saved: AdhaDates?, on.close) {
   var draft =
     Draft.of(saved).preset((edit new) => if saved is none { new.set(adha_suggestion(year)) })
   live warnings = if @draft.value() is some(typed) { adha_warnings(typed) } else { [] }
@@ -150,15 +150,12 @@ view AdhaEditor(year: HijriYear, saved: PossibleDays?, on.close) {
 }
 
 // The calculated day and those on either side of it.
-fn adha_suggestion(year: HijriYear) -> PossibleDays {
+fn adha_suggestion(year: HijriYear) -> AdhaDates {
   calculated = calendar.calculated_adha(year)
-  PossibleDays {
-    earliest: calendar.date_of(calculated - 1),
-    latest: calendar.date_of(calculated + 1),
-  }
+  AdhaDates { earliest: calendar.date_of(calculated - 1), latest: calendar.date_of(calculated + 1) }
 }
 
-fn adha_warnings(typed: PossibleDays) -> List<Text> {
+fn adha_warnings(typed: AdhaDates) -> List<Text> {
   if typed.earliest != typed.latest { return [] }
   [
     translate(

@@ -154,7 +154,7 @@ view Cell(listing: Listing, lines: [Line], freshness: Freshness, field: Str) {
       "ordinary" => <Week shifts={schedule.ordinary} lists_closed_days={false}/>
       "ramadan" => <Week shifts={schedule.ramadan} lists_closed_days={false}/>
       "adha" => "{timetable.adha_text(schedule.adha)}"
-      else => "{timetable.closure_text(schedule.eid)}"
+      else => "{timetable.fitr_text(schedule.eid)}"
     }
   } else {
     <span class="muted">{translate("Not published")}</span>

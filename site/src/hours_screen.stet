@@ -8,7 +8,7 @@ import router
 import widgets/toasts
 import ../../share/calendar { Weekday }
 import ../../share/schedule {
-  AdhaClosure, AdhaEnd, AdhaStart, EidClosure, Holiday, Schedule, Shift,
+  AdhaClosure, AdhaEnd, AdhaStart, FitrClosure, Holiday, Schedule, Shift,
 }
 import ../../src/account
 import ../../src/closures
@@ -86,7 +86,7 @@ view HoursForm(id: Text, saved: Schedule?) {
     </div>
     <div class="card stack" id="eid">
       <h2><Icon name={icons.sparkles}/>{translate("Eid al-Fitr closure")}</h2>
-      <EidFields closure={edit @draft.eid}/>
+      <FitrFields closure={edit @draft.eid}/>
     </div>
     <div class="card stack" id="adha">
       <h2><Icon name={icons.sparkles}/>{translate("Eid al-Adha closure")}</h2>
@@ -159,7 +159,7 @@ view ShiftRows(edit shifts: Draft<List<Shift>>) {
   </div>
 }
 
-view EidFields(edit closure: Draft<EidClosure?>) {
+view FitrFields(edit closure: Draft<FitrClosure?>) {
   <label>
     <input type="checkbox" role="switch" checked={edit @closure}/>
     {translate("The office closes for Eid al-Fitr")}

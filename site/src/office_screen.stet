@@ -76,7 +76,7 @@ view Hours(schedule: Schedule, dates: Ramadan?, adha: Adha?) {
     </div>
     <div class="card stack" id="eid">
       <h2><Icon name={icons.sparkles}/>{translate("Eid al-Fitr closure")}</h2>
-      <p>{timetable.closure_text(schedule.eid)}</p>
+      <p>{timetable.fitr_text(schedule.eid)}</p>
       if schedule.eid is some(closure) and dates is some(entered) {
         <ClosureDates
           year={entered.year}

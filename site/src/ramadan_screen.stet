@@ -4,7 +4,7 @@ import ../../share/calendar { HijriYear }
 import ../../share/ramadan { End, Ramadan }
 import ../../src/account
 import ../../src/dates
-import ../../src/state { Event }
+import ../../src/state { RamadanEvent }
 import ./announcement { AnnouncementCard }
 import ./dates_form { DatesForm }
 import ./layout { Shell }
@@ -83,7 +83,7 @@ view Outcomes(dates: Ramadan) {
   </section>
 }
 
-fn event_text(event: Event) -> Text {
+fn event_text(event: RamadanEvent) -> Text {
   match event {
     :entered(first, last) =>
       say(:entered(either_day_text(first.days()), either_day_text(last.days())))

@@ -2,7 +2,7 @@
 import locale
 import messages { translate }
 import ../../share/calendar { Weekday }
-import ../../share/schedule { AdhaClosure, EidClosure, Holiday, Shift }
+import ../../share/schedule { AdhaClosure, FitrClosure, Holiday, Shift }
 import ../../share/spans { Span }
 import ./words { day_text, range_text, span_text }
 
@@ -64,7 +64,7 @@ pub view Week(shifts: [Shift], lists_closed_days: Bool = true) {
 }
 
 // An office with none isn't said to be open, since the ministry may close it.
-pub fn closure_text(closure: EidClosure?) -> Text {
+pub fn fitr_text(closure: FitrClosure?) -> Text {
   some(closed) = closure else return translate("None of its own")
   match closed.from_ramadan_day {
     some(from) => say(:from_ramadan(from, closed.through_shawwal_day))
