@@ -7,8 +7,8 @@ import ../share/ministry { adha_holiday, national_day }
 import ../share/schedule { civil_service }
 import ./closures { Listed }
 import ./helpers {
-  confirming, confirming_adha, entering, entering_adha, invited, named, saving, signed_in,
-  taking_adha_back, taking_back,
+  confirming_adha, confirming_ramadan, entering_adha, entering_ramadan, invited, named, saving,
+  signed_in, taking_adha_back, taking_ramadan_back,
 }
 import ./hours
 import ./main { play }
@@ -66,9 +66,9 @@ fn try_the_rest(editor: TestClient, office_id: Str) {
     _ = outsider.post_call(Server.visits.month(march, [office_id]))
     _ = outsider.post_call(Server.hours.save(office_id, Edit.of(none, some(civil_service()))))
     _ = outsider.post_call(Server.sample.load())
-    _ = outsider.post_call(entering())
-    _ = outsider.post_call(confirming(:first, "2027-02-08"))
-    _ = outsider.post_call(taking_back())
+    _ = outsider.post_call(entering_ramadan())
+    _ = outsider.post_call(confirming_ramadan(:first, "2027-02-08"))
+    _ = outsider.post_call(taking_ramadan_back())
     _ = outsider.post_call(entering_adha(16, 17))
     _ = outsider.post_call(confirming_adha(16))
     _ = outsider.post_call(taking_adha_back())

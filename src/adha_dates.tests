@@ -3,8 +3,8 @@ import test_tabs { css, open_tab }
 import server/scenarios { anonymous, becomes_true, kill, start, wait }
 import ../share/adha { in_may, may }
 import ./helpers {
-  confirming, confirming_adha, entering_adha, invited, set_clock, signed_in, taking_adha_back,
-  this_adha, this_year, with_adha, with_dates,
+  confirming_adha, confirming_ramadan, entering_adha, invited, set_clock, signed_in,
+  taking_adha_back, this_adha, this_ramadan, with_adha, with_ramadan,
 }
 import ./main { at_once, play }
 
@@ -25,19 +25,19 @@ test "a day is confirmed and corrected with no Ramadan, and a restart keeps it a
     expect this_adha().adha == Adha { ..in_may(), confirmed: may(17) }
     expect this_adha().newest_first.map(change => change.event)
       == [:confirmed(may(17)), :taken_back, :confirmed(may(16)), :entered(in_may().possible)]
-    expect this_year().ramadan is none and this_year().newest_first.is_empty()
+    expect this_ramadan().ramadan is none and this_ramadan().newest_first.is_empty()
     expect anonymous().send(Server.adha_dates.of_year(1449)).newest_first.is_empty()
   })
 }
 
 test "a change to Ramadan's dates or to Eid al-Adha's doesn't make the other's screen stale" {
   play(() => {
-    (coordinator, _) = (with_dates(), with_adha())
-    attempts = [confirming(:first, "2027-02-08"), confirming_adha(16)]
+    (coordinator, _) = (with_ramadan(), with_adha())
+    attempts = [confirming_ramadan(:first, "2027-02-08"), confirming_adha(16)]
     first = each(0, 1)
     coordinator.send(attempts[first])
     coordinator.send(attempts[1 - first])
-    expect this_year().newest_first.size == 2 and this_adha().newest_first.size == 2
+    expect this_ramadan().newest_first.size == 2 and this_adha().newest_first.size == 2
   })
 }
 

@@ -1,7 +1,9 @@
 // What the screens for Ramadan and for Eid al-Adha have in common, tried on both.
 import test_tabs { BrowserTab, css, open_tab }
 import server/scenarios { wait }
-import ./helpers { entering, entering_adha, possible, set_clock, signed_in, with_adha, with_sample }
+import ./helpers {
+  entering_adha, entering_ramadan, possible, set_clock, signed_in, with_adha, with_sample,
+}
 import ./main { play }
 
 with scenarios, test_tabs
@@ -76,7 +78,7 @@ test "a save from an older screen is stopped once, and then keeps both coordinat
   play(() => {
     screen = each(Screen.ramadan, Screen.adha)
     (tab, coordinator) = (screen.with_change_typed(), signed_in("coordinator"))
-    _ = coordinator.send(entering(possible(("02-07", "02-09"), ("03-08", "03-10"))))
+    _ = coordinator.send(entering_ramadan(possible(("02-07", "02-09"), ("03-08", "03-10"))))
     _ = coordinator.send(entering_adha(15, 17))
     if each(true, false) { wait(15s) }  // The page may not have heard of it yet.
     tab.click("Save the dates")

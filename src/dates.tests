@@ -4,8 +4,8 @@ import server/scenarios { TestClient, anonymous, becomes_true, kill, start, wait
 import ../share/calendar { on }
 import ../share/ramadan { begun, unconfirmed }
 import ./helpers {
-  confirming, entering, invited, possible, signed_in, taking_back, this_year, wait_until, with_adha,
-  with_dates, with_sample,
+  confirming_ramadan, entering_ramadan, invited, possible, signed_in, taking_ramadan_back,
+  this_ramadan, wait_until, with_adha, with_ramadan, with_sample,
 }
 import ./main { at_once, play }
 
@@ -13,16 +13,16 @@ with scenarios
 
 test "dates are entered, confirmed and corrected, and a restart keeps them and their history" {
   play(() => {
-    coordinator = with_dates()
-    expect this_year().ramadan == unconfirmed()
-    _ = coordinator.send(entering())  // Saving them as they are isn't a change.
-    coordinator.send(confirming(:first, "2027-02-09"))
-    coordinator.send(taking_back())
-    coordinator.send(confirming(:first, "2027-02-08"))
+    coordinator = with_ramadan()
+    expect this_ramadan().ramadan == unconfirmed()
+    _ = coordinator.send(entering_ramadan())  // Saving them as they are isn't a change.
+    coordinator.send(confirming_ramadan(:first, "2027-02-09"))
+    coordinator.send(taking_ramadan_back())
+    coordinator.send(confirming_ramadan(:first, "2027-02-08"))
     kill()
     start([])
-    expect this_year().ramadan == begun("2027-02-08")
-    expect this_year().newest_first.map(change => change.event) == [
+    expect this_ramadan().ramadan == begun("2027-02-08")
+    expect this_ramadan().newest_first.map(change => change.event) == [
       :confirmed(:first, on("2027-02-08")),
       :taken_back(:first),
       :confirmed(:first, on("2027-02-09")),
@@ -33,7 +33,7 @@ test "dates are entered, confirmed and corrected, and a restart keeps them and t
 
 test "each year has its own history, which says when each change was made" {
   play(() => {
-    (began, coordinator) = (Clock.now(), with_dates())
+    (began, coordinator) = (Clock.now(), with_ramadan())
     wait(10m)
     next = RamadanDates {
       earliest_first: calendar.date_of(on("2028-01-28")),
@@ -44,7 +44,7 @@ test "each year has its own history, which says when each change was made" {
 
     _ = coordinator.send(Server.dates.enter(1449, Edit.of(none, some(next))))
     wait(10m)
-    coordinator.send(confirming(:first, "2027-02-08"))
+    coordinator.send(confirming_ramadan(:first, "2027-02-08"))
     wait(10m)
     expected: List<(HijriYear, List<Int>)> = [(1448, [20, 0]), (1449, [10]), (1450, [])]
     for (year, minutes) in expected {
@@ -56,24 +56,24 @@ test "each year has its own history, which says when each change was made" {
 
 test "neither an editor nor a visitor can enter, confirm or take back a date" {
   play(() => {
-    with_dates().send(confirming(:first, "2027-02-08"))
+    with_ramadan().send(confirming_ramadan(:first, "2027-02-08"))
     (caller, kind) = if each(true, false) {
       (invited("ann").0, calls.CallErrorKind.forbidden)
     } else {
       (anonymous(), calls.CallErrorKind.signed_out)
     }
 
-    expect caller.send(entering()) fails e and e.kind == kind
-    expect caller.send(confirming(:last, "2027-03-09")) fails e and e.kind == kind
-    expect caller.send(taking_back()) fails e and e.kind == kind
-    expect this_year().ramadan == begun("2027-02-08")
+    expect caller.send(entering_ramadan()) fails e and e.kind == kind
+    expect caller.send(confirming_ramadan(:last, "2027-03-09")) fails e and e.kind == kind
+    expect caller.send(taking_ramadan_back()) fails e and e.kind == kind
+    expect this_ramadan().ramadan == begun("2027-02-08")
   })
 }
 
 test "dates that can't be Ramadan's are refused, with the reason" {
   play(() => {
-    coordinator = with_dates()
-    coordinator.send(confirming(:first, "2027-02-09"))
+    coordinator = with_ramadan()
+    coordinator.send(confirming_ramadan(:first, "2027-02-09"))
     for (dates, reason) in [
       (possible(("02-09", "02-08"), ("03-08", "03-10")), "before the earliest"),
       (possible(("02-08", "02-09"), ("03-10", "03-08")), "before the earliest"),
@@ -82,10 +82,10 @@ test "dates that can't be Ramadan's are refused, with the reason" {
       (possible(("02-07", "02-09"), ("03-09", "03-10")), "29 or 30 days"),
       (possible(("02-07", "02-08"), ("03-07", "03-09")), "leave out a confirmed date"),
     ] {
-      expect coordinator.send(entering(dates)) fails e and e.message.contains(reason)
+      expect coordinator.send(entering_ramadan(dates)) fails e and e.message.contains(reason)
     }
 
-    expect this_year().ramadan == begun("2027-02-09")
+    expect this_ramadan().ramadan == begun("2027-02-09")
   })
 }
 
@@ -123,14 +123,30 @@ fn runs_of(days: [Day]) -> List<List<Day>> {
 test "a confirmation that's out of turn or impossible is refused, with the reason" {
   play(() => {
     coordinator = signed_in("coordinator")
-    expect is_refused(coordinator, confirming(:first, "2027-02-08"), "Enter the possible dates")
-    _ = coordinator.send(entering())
-    expect is_refused(coordinator, taking_back(), "Nothing has been confirmed")
-    expect is_refused(coordinator, confirming(:last, "2027-03-09"), "the first day before the last")
-    expect is_refused(coordinator, confirming(:first, "2027-02-10"), "remaining possible dates")
-    coordinator.send(confirming(:first, "2027-02-09"))
-    expect is_refused(coordinator, confirming(:first, "2027-02-08"), "confirmed already")
-    expect is_refused(coordinator, confirming(:last, "2027-03-08"), "remaining possible dates")
+    expect is_refused(
+      coordinator,
+      confirming_ramadan(:first, "2027-02-08"),
+      "Enter the possible dates",
+    )
+    _ = coordinator.send(entering_ramadan())
+    expect is_refused(coordinator, taking_ramadan_back(), "Nothing has been confirmed")
+    expect is_refused(
+      coordinator,
+      confirming_ramadan(:last, "2027-03-09"),
+      "the first day before the last",
+    )
+    expect is_refused(
+      coordinator,
+      confirming_ramadan(:first, "2027-02-10"),
+      "remaining possible dates",
+    )
+    coordinator.send(confirming_ramadan(:first, "2027-02-09"))
+    expect is_refused(coordinator, confirming_ramadan(:first, "2027-02-08"), "confirmed already")
+    expect is_refused(
+      coordinator,
+      confirming_ramadan(:last, "2027-03-08"),
+      "remaining possible dates",
+    )
   })
 }
 
@@ -140,55 +156,55 @@ fn is_refused(caller: TestClient, call: ExportCall<()>, reason: Str) -> Bool {
 
 test "a late confirmation doesn't undo a newer correction" {
   play(() => {
-    coordinator = with_dates()
-    late = confirming(:first, "2027-02-09")
-    coordinator.send(confirming(:first, "2027-02-09"))
-    coordinator.send(taking_back())
+    coordinator = with_ramadan()
+    late = confirming_ramadan(:first, "2027-02-09")
+    coordinator.send(confirming_ramadan(:first, "2027-02-09"))
+    coordinator.send(taking_ramadan_back())
     expect is_refused(coordinator, late, "have changed since you saw them")
   })
 }
 
 test "of two coordinators who confirm different days at once, exactly one succeeds" {
   play(() => {
-    callers = [with_dates(), invited("bo", :coordinator).0]
+    callers = [with_ramadan(), invited("bo", :coordinator).0]
     days = ["2027-02-08", "2027-02-09"]
-    attempts = days.map(day => confirming(:first, day))
+    attempts = days.map(day => confirming_ramadan(:first, day))
     statuses = at_once(2, i => callers[i].post_call(attempts[i]).status())
     expect statuses.count(status => status == 200) == 1
     winner = if statuses[0] == 200 { 0 } else { 1 }
-    expect this_year().ramadan == begun(days[winner])
+    expect this_ramadan().ramadan == begun(days[winner])
   })
 }
 
 test "a day isn't both confirmed and dropped from the possible ones by two coordinators at once" {
   play(() => {
-    (first, second) = (with_dates(), invited("bo", :coordinator).0)
-    confirm_9th = confirming(:first, "2027-02-09")
-    drop_9th = entering(possible(("02-08", "02-08"), ("03-08", "03-09")))
+    (first, second) = (with_ramadan(), invited("bo", :coordinator).0)
+    confirm_9th = confirming_ramadan(:first, "2027-02-09")
+    drop_9th = entering_ramadan(possible(("02-08", "02-08"), ("03-08", "03-09")))
     replies = at_once(2, i => if i == 0 {
       first.post_call(confirm_9th)
     } else {
       second.post_call(drop_9th)
     })
 
-    expect this_year().newest_first.size == 2
+    expect this_ramadan().newest_first.size == 2
     if replies[0].status() == 200 {
       expect replies[1].contains("leave out a confirmed date")
-      expect this_year().ramadan == begun("2027-02-09")
+      expect this_ramadan().ramadan == begun("2027-02-09")
     } else {
       expect replies[0].contains("have changed since you saw them") and replies[1].status() == 200
-      expect this_year().ramadan?.confirmed == :neither
+      expect this_ramadan().ramadan?.confirmed == :neither
     }
   })
 }
 
 test "a confirmation is saved once, even if the server crashes or its disk fails" {
   play(() => {
-    same_call = with_dates().with_header("idempotency-key", "first-day")
-    attempt = confirming(:first, "2027-02-08")
+    same_call = with_ramadan().with_header("idempotency-key", "first-day")
+    attempt = confirming_ramadan(:first, "2027-02-08")
     _ = simulate(() => same_call.post_call(attempt))
     same_call.send(attempt)
-    expect this_year().ramadan == begun("2027-02-08") and this_year().newest_first.size == 2
+    expect this_ramadan().ramadan == begun("2027-02-08") and this_ramadan().newest_first.size == 2
   })
 }
 
@@ -262,7 +278,7 @@ test "both days are confirmed and then taken back, the last one first" with test
 test "the form warns of a last day that's left out, and explains a refusal" with test_tabs {
   play(() => {
     _ = with_adha()  // so that there's no reminder
-    tab = with_dates().open_tab("/ramadan")
+    tab = with_ramadan().open_tab("/ramadan")
     tab.click("Change the possible dates")
     expect tab.count(css(".alert")) == 0
     tab.type("Earliest last day", "2027-03-09")
@@ -275,7 +291,7 @@ test "the form warns of a last day that's left out, and explains a refusal" with
     tab.type("Latest last day", "2027-03-12")
     tab.click("Save the dates")
     expect tab.has_text(css("form"), "Ramadan has 29 or 30 days.")
-    expect this_year().ramadan == unconfirmed()
+    expect this_ramadan().ramadan == unconfirmed()
   })
 }
 
@@ -290,14 +306,14 @@ test "the form warns of only one first day, which can still be saved" with test_
     expect tab.texts(css("form .alert")).map(text => Text(text.cut('.').0))
       == ["There's only one first day, so visitors will be promised times as if it were confirmed"]
     tab.click("Save the dates")
-    expect this_year().possible == possible(("02-08", "02-08"), ("03-08", "03-09"))
+    expect this_ramadan().possible == possible(("02-08", "02-08"), ("03-08", "03-09"))
   })
 }
 
 test "an early confirmation is warned of, and a late one isn't made by the clock" with test_tabs {
   play(() => {
-    coordinator = with_dates()
-    coordinator.send(confirming(:first, "2027-02-08"))
+    coordinator = with_ramadan()
+    coordinator.send(confirming_ramadan(:first, "2027-02-08"))
     tab = coordinator.open_tab("/ramadan")
     tab.click("Confirm Tue Mar 9")
     expect tab.has_text(
@@ -309,7 +325,7 @@ test "an early confirmation is warned of, and a late one isn't made by the clock
     wait_until("2027-03-10 12:00")
     later = open_tab("/ramadan")
     expect later.has_text(css("#end-last"), "should have been announced by now")
-    expect this_year().ramadan == begun("2027-02-08")
+    expect this_ramadan().ramadan == begun("2027-02-08")
   })
 }
 
@@ -334,12 +350,12 @@ test "an announcement that may come on either of two evenings isn't overdue afte
 
 test "a confirmation whose reply is lost is recorded once" with test_tabs {
   play(() => {
-    tab = with_dates().open_tab("/ramadan")
+    tab = with_ramadan().open_tab("/ramadan")
     tab.click("Confirm Mon Feb 8")
     tab.set_network(each(:lost_request(1), :lost_reply(1)))
     tab.click("Yes, confirm it")
     wait(45s)
-    expect tab.texts(css(".confirmed b")) == ["Mon Feb 8"] and this_year().newest_first.size == 2
+    expect tab.texts(css(".confirmed b")) == ["Mon Feb 8"] and this_ramadan().newest_first.size == 2
   })
 }
 
@@ -349,9 +365,9 @@ test "a coordinator is reminded while visitors are waiting on them" with test_ta
     expect coordinator.open_tab("/")
       .has_text(css("#reminder"), "until you enter its possible dates")
     expect invited("ann").0.open_tab("/").count(css("#reminder")) == 0
-    _ = coordinator.send(entering())
+    _ = coordinator.send(entering_ramadan())
     expect coordinator.open_tab("/").has_text(css("#reminder"), "should have been announced by now")
-    coordinator.send(confirming(:first, "2027-02-08"))
+    coordinator.send(confirming_ramadan(:first, "2027-02-08"))
     tab = coordinator.open_tab("/")
     expect tab.count(css("#reminder")) == 0
     tab.close()
@@ -363,14 +379,14 @@ test "a coordinator is reminded while visitors are waiting on them" with test_ta
 
 test "a reminder on Eid al-Adha's screen says that it's about Ramadan" with test_tabs {
   play(() => {
-    coordinator = with_dates()
+    coordinator = with_ramadan()
     tab = coordinator.open_tab("/adha")
     expect tab.has_text(css("#reminder"), "The first day of Ramadan should have been announced")
     tab.click("العربية")
     expect tab.has_text(css("#reminder"), "حان موعد إعلان أول أيام رمضان")
     tab.close()
 
-    coordinator.send(confirming(:first, "2027-02-08"))
+    coordinator.send(confirming_ramadan(:first, "2027-02-08"))
     wait_until("2027-03-10 12:00")
     expect signed_in("coordinator")
       .open_tab("/adha?lang=en")
@@ -380,13 +396,13 @@ test "a reminder on Eid al-Adha's screen says that it's about Ramadan" with test
 
 test "next year's dates are entered apart from this year's" with test_tabs {
   play(() => {
-    tab = with_dates().open_tab("/ramadan")
+    tab = with_ramadan().open_tab("/ramadan")
     tab.click("1449")
     tab.click("Save the dates")
     expect tab.texts(css("#end-first b")) == ["Thu Jan 27", "Fri Jan 28", "Sat Jan 29"]
     expect tab.is_visible(
       "The first day of Ramadan should be announced on the evening of Wed Jan 26 or Thu Jan 27."
     )
-    expect this_year().ramadan == unconfirmed()
+    expect this_ramadan().ramadan == unconfirmed()
   })
 }

@@ -117,7 +117,7 @@ pub const all_its_times = "00:00-01:00 08:00-14:00 21:00-24:00"
 // noon on Sunday 10 January.
 pub fn with_sample() -> TestClient {
   set_clock("2027-01-10 12:00")
-  coordinator = with_dates()
+  coordinator = with_ramadan()
   coordinator.send(Server.sample.load())
   coordinator
 }
@@ -141,22 +141,24 @@ pub fn possible(first: (Str, Str), last: (Str, Str)) -> RamadanDates {
 
 fn usual_dates() -> RamadanDates { possible(("02-08", "02-09"), ("03-08", "03-10")) }
 
-pub fn this_year() -> RamadanYear { anonymous().send(Server.dates.of_year(none)) }
+pub fn this_ramadan() -> RamadanYear { anonymous().send(Server.dates.of_year(none)) }
 
-pub fn entering(dates: RamadanDates = usual_dates()) -> ExportCall<RamadanDates?> {
-  Server.dates.enter(1448, Edit.of(this_year().possible, some(dates)))
+pub fn entering_ramadan(dates: RamadanDates = usual_dates()) -> ExportCall<RamadanDates?> {
+  Server.dates.enter(1448, Edit.of(this_ramadan().possible, some(dates)))
 }
 
-pub fn confirming(end: End, date: Str) -> ExportCall<()> {
-  Server.dates.confirm(Seen.of(this_year().revision), end, on(date))
+pub fn confirming_ramadan(end: End, date: Str) -> ExportCall<()> {
+  Server.dates.confirm(Seen.of(this_ramadan().revision), end, on(date))
 }
 
-pub fn taking_back() -> ExportCall<()> { Server.dates.take_back(Seen.of(this_year().revision)) }
+pub fn taking_ramadan_back() -> ExportCall<()> {
+  Server.dates.take_back(Seen.of(this_ramadan().revision))
+}
 
 // Returns the coordinator, who has entered the dates that `unconfirmed` has.
-pub fn with_dates() -> TestClient {
+pub fn with_ramadan() -> TestClient {
   coordinator = signed_in("coordinator")
-  _ = coordinator.send(entering())
+  _ = coordinator.send(entering_ramadan())
   coordinator
 }
 

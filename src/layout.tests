@@ -7,7 +7,7 @@ import ../share/profile { Bilingual, Profile }
 import ../share/schedule { Schedule, Shift, all_year, holiday, night_desk, nights_only, shift }
 import ./closures
 import ./helpers {
-  entering_adha, invited, named, office_named, published, saving, signed_in, with_dates,
+  entering_adha, invited, named, office_named, published, saving, signed_in, with_ramadan,
   with_sample,
 }
 import ./main { play }
@@ -24,7 +24,7 @@ with scenarios, test_tabs
 test "every screen fits a phone, in both languages" {
   set_time_limit(2m)
   play(() => {
-    coordinator = with_dates()
+    coordinator = with_ramadan()
     _ = coordinator.send(entering_adha(14, 20))
     coordinator.send(Server.sample.load())
     for closure in [national_day(), adha_holiday()] {
@@ -79,7 +79,7 @@ test "the links in the top bar fit at every width" {
 
 test "an unbroken name wraps where the planner says that it has no hours" {
   play(() => {
-    coordinator = with_dates()
+    coordinator = with_ramadan()
     id = coordinator.send(Server.management.add(named("W".repeat(100))))
     tab = coordinator.open_tab("/?offices={id}")
     tab.resize(360, 800)
@@ -100,7 +100,7 @@ fn overflows(tab: BrowserTab) -> Bool {
 test "the longest unbroken names wrap on every screen of a phone, in both languages" {
   set_time_limit(2m)
   play(() => {
-    (first, long) = (with_dates(), "W".repeat(100))
+    (first, long) = (with_ramadan(), "W".repeat(100))
     words = Bilingual { english: long, arabic: "ش".repeat(100) }
     open = first.send(Server.management.add(Profile { name: words, location: words }))
     silent = first.send(Server.management.add(named("M".repeat(100))))

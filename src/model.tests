@@ -16,8 +16,9 @@ import ../share/spans { Span }
 import ./closures
 import ./dates { RamadanDates }
 import ./helpers {
-  changing, confirming_adha, entering, entering_adha, id_of, invited, listed, named, removing,
-  saving, set_clock, signed_in, taking_adha_back, taking_back, this_adha, this_year,
+  changing, confirming_adha, entering_adha, entering_ramadan, id_of, invited, listed, named,
+  removing, saving, set_clock, signed_in, taking_adha_back, taking_ramadan_back, this_adha,
+  this_ramadan,
 }
 import ./main { play }
 import ./management
@@ -672,7 +673,7 @@ fn Scene.send(self, person: Person, action: Action, model: Ministry) {
   client = @clients[Int(person)]
   match action {
     :enter(possible) => {
-      _ = client.send(entering(RamadanDates {
+      _ = client.send(entering_ramadan(RamadanDates {
         earliest_first: date_at(possible.first().0),
         latest_first: date_at(possible.first().1),
         earliest_last: date_at(possible.last().0),
@@ -681,9 +682,9 @@ fn Scene.send(self, person: Person, action: Action, model: Ministry) {
     }
     :confirm(end, pick) => {
       day = day_at(model.listed_day(end, pick))
-      client.send(Server.dates.confirm(Seen.of(this_year().revision), end, day))
+      client.send(Server.dates.confirm(Seen.of(this_ramadan().revision), end, day))
     }
-    :take_back => client.send(taking_back())
+    :take_back => client.send(taking_ramadan_back())
     :enter_adha(possible) => {
       _ = client.send(
         entering_adha(date_at(possible.range().0).day, date_at(possible.range().1).day)
@@ -781,7 +782,7 @@ test "the server agrees with the model, whoever tries what" (
       }
 
       expect this_adha().newest_first.map(change => change.event) == model.adha_history.reversed()
-      expect this_year().newest_first.map(change => change.event) == model.history.reversed()
+      expect this_ramadan().newest_first.map(change => change.event) == model.history.reversed()
     }
   })
 }

@@ -1,7 +1,7 @@
 import test_tabs { css, open_tab }
 import server/scenarios
 import ../share/schedule { civil_service, holiday, service_desk, shift }
-import ./helpers { confirming, named, published, set_clock, signed_in, with_dates }
+import ./helpers { confirming_ramadan, named, published, set_clock, signed_in, with_ramadan }
 import ./main { play }
 import ./management
 
@@ -63,12 +63,12 @@ test "an office's page groups its days, and lists the closures that are still to
 
 test "an Eid closure's dates narrow as the announcements come" {
   play(() => {
-    coordinator = with_dates()
+    coordinator = with_ramadan()
     tab = open_tab("/offices/{published("Permits", civil_service())}")
     expect tab.texts(css("#eid dd"))
       == ["Thu Mar 4 or Fri Mar 5", "Sat Mar 13, Sun Mar 14, or Mon Mar 15"]
-    coordinator.send(confirming(:first, "2027-02-08"))
-    coordinator.send(confirming(:last, "2027-03-09"))
+    coordinator.send(confirming_ramadan(:first, "2027-02-08"))
+    coordinator.send(confirming_ramadan(:last, "2027-03-09"))
     tab.reload()
     expect tab.texts(css("#eid dd")) == ["Thu Mar 4", "Sun Mar 14"]
   })

@@ -9,8 +9,8 @@ import ../share/schedule { Schedule, all_year, holiday, nights_only, shift, spli
 import ../share/spans { clock }
 import ./closures
 import ./helpers {
-  changing, confirming, named, office_named, office_with_editor, published, saving, set_clock,
-  signed_in, with_dates, with_sample,
+  changing, confirming_ramadan, named, office_named, office_with_editor, published, saving,
+  set_clock, signed_in, with_ramadan, with_sample,
 }
 import ./main { play }
 import ./management
@@ -177,9 +177,9 @@ test "nothing is said after the years that are covered" {
 // ## On the screen
 
 fn confirm_ramadan() -> TestClient {
-  coordinator = with_dates()
-  coordinator.send(confirming(:first, "2027-02-08"))
-  coordinator.send(confirming(:last, "2027-03-08"))
+  coordinator = with_ramadan()
+  coordinator.send(confirming_ramadan(:first, "2027-02-08"))
+  coordinator.send(confirming_ramadan(:last, "2027-03-08"))
   coordinator
 }
 
@@ -315,7 +315,7 @@ test "an opening that's over 60 days away is left out" with scenarios, test_tabs
 test "the line says what isn't certain while dates are unconfirmed or missing"
     with scenarios, test_tabs {
   play(() => {
-    _ = with_dates()
+    _ = with_ramadan()
     expect_lines(split_at_noon(), [
       ("02-07 14:00", "Closed now. Opens Mon Feb 8 at 10:00 AM, or maybe sooner"),
       ("02-08 09:00", "Not certain. If Ramadan begins on Tue Feb 9, it's open now"),

@@ -10,9 +10,10 @@ import ../share/schedule {
 import ../share/spans { written }
 import ./closures
 import ./helpers {
-  adha_branches, all_its_times, confirming, confirming_adha, entering, entering_adha, office_named,
-  permits_and_help_desk, plan_for, planner, possible, published, saving, set_clock, signed_in,
-  taking_adha_back, taking_back, times, with_adha, with_dates, with_sample,
+  adha_branches, all_its_times, confirming_adha, confirming_ramadan, entering_adha,
+  entering_ramadan, office_named, permits_and_help_desk, plan_for, planner, possible, published,
+  saving, set_clock, signed_in, taking_adha_back, taking_ramadan_back, times, with_adha,
+  with_ramadan, with_sample,
 }
 import ./main { play }
 
@@ -37,22 +38,22 @@ fn months_ending(lasts: [Str]) -> List<Outcome> {
 
 test "an hour after midnight needs the evening before to be in Ramadan" {
   play(() => {
-    (ids, coordinator) = (night_visit(), with_dates())
+    (ids, coordinator) = (night_visit(), with_ramadan())
     expect times("2027-02-08", ids) == ("", "08:00-14:00 21:00-24:00")
     expect times("2027-02-09", ids) == ("21:00-24:00", "00:00-01:00")
     expect branches("2027-02-09", ids) == [("00:00-01:00", ramadan.begun("2027-02-08").outcomes())]
 
-    coordinator.send(confirming(:first, "2027-02-08"))
+    coordinator.send(confirming_ramadan(:first, "2027-02-08"))
     expect times("2027-02-09", ids) == ("00:00-01:00 21:00-24:00", "")
-    coordinator.send(taking_back())
-    coordinator.send(confirming(:first, "2027-02-09"))
+    coordinator.send(taking_ramadan_back())
+    coordinator.send(confirming_ramadan(:first, "2027-02-09"))
     expect times("2027-02-09", ids) == ("21:00-24:00", "")
   })
 }
 
 test "a night follows the weekday that it opens on, and a closure of either day" {
   play(() => {
-    (ids, _) = (night_visit(), with_dates())
+    (ids, _) = (night_visit(), with_ramadan())
     expect times("2027-02-12", ids) == ("00:00-01:00", "")  // Friday
     expect times("2027-02-14", ids) == ("21:00-24:00", "")  // Sunday
     expect times("2027-02-22", ids) == ("", "")
@@ -62,7 +63,7 @@ test "a night follows the weekday that it opens on, and a closure of either day"
 
 test "Ramadan's last night runs into Eid, unless the office closes for it" {
   play(() => {
-    (ids, _) = (night_visit(), with_dates())
+    (ids, _) = (night_visit(), with_ramadan())
     late = months_ending(["2027-03-09", "2027-03-10"])
     expect times("2027-03-09", ids).0 == ""
     expect branches("2027-03-09", ids) == [("00:00-01:00 21:00-24:00", late)]
@@ -93,7 +94,7 @@ test "nothing is promised of a night that opens on a day for which nothing is pr
       expect times(date, ids) == ("00:00-02:00 22:00-24:00", "")
     }
 
-    _ = with_dates()
+    _ = with_ramadan()
     expect times("2027-03-28", ids) == ("00:00-02:00 22:00-24:00", "")
   })
 }
@@ -101,14 +102,14 @@ test "nothing is promised of a night that opens on a day for which nothing is pr
 test "the night after the latest possible Eid closure still depends on the announcement" {
   play(() => {
     (ids, coordinator) = ([published("Night", every_night())], signed_in("coordinator"))
-    _ = coordinator.send(entering(possible(("02-11", "02-11"), ("03-11", "03-12"))))
+    _ = coordinator.send(entering_ramadan(possible(("02-11", "02-11"), ("03-11", "03-12"))))
 
     // 27 March is 15 Shawwal if Ramadan has 30 days, and no closure can end later.
     expect times("2027-03-28", ids) == ("22:00-24:00", "00:00-02:00")
     expect branches("2027-03-28", ids)
       == [("00:00-02:00", [ramadan.outcome("2027-02-11", "2027-03-11")])]
-    coordinator.send(confirming(:first, "2027-02-11"))
-    coordinator.send(confirming(:last, "2027-03-12"))
+    coordinator.send(confirming_ramadan(:first, "2027-02-11"))
+    coordinator.send(confirming_ramadan(:last, "2027-03-12"))
     expect times("2027-03-28", ids) == ("22:00-24:00", "")
   })
 }
@@ -119,7 +120,7 @@ test "the summary keeps a Ramadan through that night, and then moves on" with te
     hours = all_year([shift(1, "22:00", "02:00", days: calendar.Weekday.all)])
     id = published("Night", Schedule { ..hours, eid: FitrClosure { through_shawwal_day: 15 } })
     coordinator = signed_in("coordinator")
-    _ = coordinator.send(entering(possible(("02-11", "02-11"), ("03-11", "03-12"))))
+    _ = coordinator.send(entering_ramadan(possible(("02-11", "02-11"), ("03-11", "03-12"))))
     form = coordinator.open_tab("/ramadan?year=1449")
     form.click("Save the dates")
     form.close()
@@ -155,7 +156,7 @@ test "a closure of the ministry takes the night that begins on its day, and no o
 test "the planner, its chart and its calendar put each time on the date where it falls"
     with test_tabs {
   play(() => {
-    (ids, _) = (night_visit(), with_dates())
+    (ids, _) = (night_visit(), with_ramadan())
     tab = planner("2027-02-09", ids)
     expect tab.texts(css("#certain b")) == ["9:00 PM – midnight"]
     expect tab.texts(css("#depends dt, #depends b"))

@@ -5,7 +5,7 @@ import ../share/schedule { AdhaClosure, civil_service, holiday, shift }
 import ./closures
 import ./helpers {
   changing, confirming_adha, named, permits_and_help_desk, planner, published, signed_in, with_adha,
-  with_dates,
+  with_ramadan,
 }
 import ./main { play }
 import ./management
@@ -93,7 +93,7 @@ test "an office's own closures are named too, whether or not Ramadan's dates are
     ]
     ids = [published("Permits", Schedule { ..civil_service(), holidays })]
     expect named_as_shut("2027-03-02", ids) == ["Permits is closed for Moving."]
-    _ = with_dates()
+    _ = with_ramadan()
     expect named_as_shut("2027-03-02", ids) == ["Permits is closed for Moving."]
     expect named_as_shut("2027-03-04", ids) == ["Permits may be closed for Eid al-Fitr."]
     expect named_as_shut("2027-03-10", ids) == ["Permits is closed for Eid al-Fitr."]

@@ -3,8 +3,8 @@ import server/scenarios { anonymous }
 import ../share/ramadan { unconfirmed }
 import ../share/schedule { AdhaClosure }
 import ./helpers {
-  invited, office_named, set_clock, sign_in_by_form, signed_in, this_year, times, with_adha,
-  with_dates,
+  invited, office_named, set_clock, sign_in_by_form, signed_in, this_ramadan, times, with_adha,
+  with_ramadan,
 }
 import ./main { play }
 import ./offices
@@ -105,7 +105,7 @@ test "each of the sample's offices closes from 5 through 15 Dhu al-Hijjah" with 
 test "clicking and typing at random breaks no screen" with scenarios, test_tabs {
   set_time_limit(3m)
   play(() => {
-    coordinator = with_dates()
+    coordinator = with_ramadan()
     coordinator.send(Server.sample.load())
     id = coordinator.send(Server.offices.list())[0].id
     coordinator.open_tab(
@@ -126,7 +126,7 @@ test "a new coordinator gets from an empty directory to a plan" with scenarios, 
     tab.type("Earliest first day", "2027-02-08")
     tab.type("Earliest last day", "2027-03-08")
     tab.click("Save the dates")
-    expect this_year().ramadan == unconfirmed()
+    expect this_ramadan().ramadan == unconfirmed()
 
     visitor = open_tab("/?date=2027-02-08", browser: "visitor")
     for name in ["Licensing", "Cashier"] { visitor.click("Add {name} to my visit") }

@@ -21,7 +21,7 @@ fn sample_state() -> State {
   sample.offices.insert("permits", office_of("ann"))
   sample.offices.insert("archive", office_of("bo"))
   sample.hours.insert("permits", hours_of(civil_service()))
-  save_dates(edit sample, begun("2027-02-08"), :confirmed(:first, on("2027-02-08")), "first")
+  save_ramadan(edit sample, begun("2027-02-08"), :confirmed(:first, on("2027-02-08")), "first")
   save_adha(edit sample, on_the_16th(), :confirmed(may(16)), "first")
   sample.closures.insert("past", Closure {
     reason: "Past",
@@ -31,12 +31,12 @@ fn sample_state() -> State {
   sample
 }
 
-fn save_dates(edit db: State, dates: Ramadan, event: RamadanEvent, entry_id: Str = "second") {
+fn save_ramadan(edit db: State, dates: Ramadan, event: RamadanEvent, entry_id: Str = "second") {
   db.ramadans.put(dates.year, dates)
-  db.history.put((dates.year, entry_id), entry_of(event))
+  db.history.put((dates.year, entry_id), ramadan_entry(event))
 }
 
-fn entry_of(event: RamadanEvent) -> RamadanEntry {
+fn ramadan_entry(event: RamadanEvent) -> RamadanEntry {
   RamadanEntry { at: Moment.epoch(), author_id: "coordinator", event }
 }
 
@@ -139,18 +139,18 @@ test "hours belong to an office that's listed" {
 
 test "only a coordinator can enter or confirm Ramadan's dates" {
   (dates, event) = fair_changes()[each(0..3)]
-  expect is_allowed("coordinator", db => save_dates(edit db, dates, event))
-  expect broken_by(each("ann", ""), db => save_dates(edit db, dates, event))
+  expect is_allowed("coordinator", db => save_ramadan(edit db, dates, event))
+  expect broken_by(each("ann", ""), db => save_ramadan(edit db, dates, event))
     == "only a coordinator can enter or confirm Ramadan's dates"
 }
 
 test "a confirmed date stays until it's taken back" {
   replacing = broken_by("coordinator", db => {
-    save_dates(edit db, begun("2027-02-09"), :confirmed(:first, on("2027-02-09")))
+    save_ramadan(edit db, begun("2027-02-09"), :confirmed(:first, on("2027-02-09")))
   })
 
   removing = broken_by("coordinator", db => {
-    save_dates(edit db, unconfirmed(), :taken_back(:first))
+    save_ramadan(edit db, unconfirmed(), :taken_back(:first))
     db.ramadans.remove(1448)
   })
 
@@ -185,7 +185,7 @@ test "each change to the dates adds one history entry" {
   broken = broken_by("coordinator", db => {
     db.ramadans.put(1448, unconfirmed())
     for id in 0..each(0, 2) {
-      db.history.put((1448, "{id}"), entry_of(:taken_back(:first)))
+      db.history.put((1448, "{id}"), ramadan_entry(:taken_back(:first)))
     }
   })
 
@@ -195,7 +195,7 @@ test "each change to the dates adds one history entry" {
 test "nobody can alter the history" {
   (user, rule) = (each("ann", "coordinator"), "nobody can alter the history")
   expect broken_by(user, db => db.history.remove((1448, "first"))) == rule
-  expect broken_by(user, db => db.history.put((1448, "first"), entry_of(:taken_back(:first))))
+  expect broken_by(user, db => db.history.put((1448, "first"), ramadan_entry(:taken_back(:first))))
     == rule
 }
 
@@ -214,7 +214,7 @@ test "a history entry can't name another day, another end or another kind of cha
 
   for other in near_misses + fair_changes().map(change => change.1) {
     if other == event { continue }
-    expect broken_by("coordinator", db => save_dates(edit db, dates, other)) == truthful
+    expect broken_by("coordinator", db => save_ramadan(edit db, dates, other)) == truthful
   }
 }
 
@@ -228,7 +228,7 @@ test "the first day's confirmation and the last day's taking back are described 
 }
 
 test "a history entry can't have another time or author, or be added when nothing has changed" {
-  fair = entry_of(:taken_back(:first))
+  fair = ramadan_entry(:taken_back(:first))
   forged =
     each(RamadanEntry { ..fair, author_id: "bo" }, RamadanEntry { ..fair, at: Moment.epoch() + 1s })
   broken = broken_by("coordinator", db => {
@@ -248,7 +248,10 @@ test "a history entry can't have another time or author, or be added when nothin
 test "a Ramadan is saved under its own year" {
   broken = broken_by("coordinator", db => {
     db.ramadans.put(1449, unconfirmed())
-    db.history.put((1449, "first"), entry_of(:entered(unconfirmed().first, unconfirmed().last)))
+    db.history.put(
+      (1449, "first"),
+      ramadan_entry(:entered(unconfirmed().first, unconfirmed().last)),
+    )
   })
 
   expect broken == "a Ramadan is saved under its own year"

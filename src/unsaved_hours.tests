@@ -3,7 +3,7 @@ import test_tabs { BrowserTab, css }
 import server/scenarios { TestClient, kill, start, wait }
 import ../share/schedule { civil_service, service_desk }
 import ./helpers {
-  confirming, id_of, invited, office_named, office_with_editor, saving, schedule_of,
+  confirming_ramadan, id_of, invited, office_named, office_with_editor, saving, schedule_of,
   sign_in_by_form, times, with_sample,
 }
 import ./main { play }
@@ -128,8 +128,8 @@ test "a change that couldn't be put back is gone after Cancel or Save, and anoth
     expect tab.value(eid.last_day) == eid.saved
     tab.type(opens(), "08:00")
     tab.click("Save the hours")
-    it.coordinator.send(confirming(:first, "2027-02-08"))
-    it.coordinator.send(confirming(:last, "2027-03-08"))
+    it.coordinator.send(confirming_ramadan(:first, "2027-02-08"))
+    it.coordinator.send(confirming_ramadan(:last, "2027-03-08"))
     expect times("2027-03-10", [it.licensing]) == ("", "")
     expect times("2027-03-14", [it.licensing]) == ("08:00-14:30", "")
     expect schedule_of(it.licensing)?.adha == schedule.usual().adha

@@ -4,8 +4,8 @@ import server/scenarios { anonymous, becomes_true, wait }
 import ../share/calendar { on }
 import ../share/schedule { FitrClosure, Schedule, civil_service, service_desk, shift }
 import ./helpers {
-  confirming, confirming_adha, entering, named, plan_for, planner, possible, published, taking_back,
-  times, wait_until, with_adha, with_dates,
+  confirming_adha, confirming_ramadan, entering_ramadan, named, plan_for, planner, possible,
+  published, taking_ramadan_back, times, wait_until, with_adha, with_ramadan,
 }
 import ./main { play }
 import ./management { Removal }
@@ -19,20 +19,20 @@ fn two_offices() -> List<Text> {
 
 test "what's certain follows each confirmation, and each one that's taken back" {
   play(() => {
-    (ids, coordinator) = (two_offices(), with_dates())
+    (ids, coordinator) = (two_offices(), with_ramadan())
 
     // 4 March is 25 Ramadan, when the permits office closes, or else the day before.
     expect times("2027-03-04", ids) == ("", "11:00-15:00")
-    coordinator.send(confirming(:first, "2027-02-08"))
+    coordinator.send(confirming_ramadan(:first, "2027-02-08"))
     expect times("2027-03-04", ids) == ("", "")
-    coordinator.send(taking_back())
+    coordinator.send(taking_ramadan_back())
     expect times("2027-03-04", ids) == ("", "11:00-15:00")
-    coordinator.send(confirming(:first, "2027-02-09"))
+    coordinator.send(confirming_ramadan(:first, "2027-02-09"))
     expect times("2027-03-04", ids) == ("11:00-15:00", "")
 
     // 15 March is 5 Shawwal, its last closed day, or else the day after.
     expect times("2027-03-15", ids) == ("", "08:00-12:00 13:00-14:30")
-    coordinator.send(confirming(:last, "2027-03-09"))
+    coordinator.send(confirming_ramadan(:last, "2027-03-09"))
     expect times("2027-03-15", ids) == ("08:00-12:00 13:00-14:30", "")
   })
 }
@@ -44,7 +44,7 @@ test "with no dates entered, nothing is promised near Ramadan, and other days ar
       expect times(date, ids) == ("", "") and plan_for(date, ids).outcomes.is_empty()
     }
 
-    _ = with_dates()
+    _ = with_ramadan()
     expect times("2028-02-07", ids) == ("", "")  // Next year's are still missing.
     for date in ["2027-02-04", "2027-03-28", "2027-12-01"] {
       expect times(date, ids) == ("08:00-12:00 13:00-14:30", "")
@@ -54,7 +54,7 @@ test "with no dates entered, nothing is promised near Ramadan, and other days ar
 
 test "an office with no hours, or one that has been removed, leaves nothing certain" {
   play(() => {
-    (ids, coordinator) = (two_offices(), with_dates())
+    (ids, coordinator) = (two_offices(), with_ramadan())
     archive = coordinator.send(Server.management.add(named("Archive")))
     expect times("2027-03-02", ids) == ("11:00-15:00", "")
     expect times("2027-03-02", ids + [archive]) == ("", "")
@@ -78,7 +78,7 @@ test "an office that's named twice counts once, and too many are refused" {
 
 test "the next certain day skips Eid and the days in doubt, and is never in the past" {
   play(() => {
-    (ids, _) = (two_offices(), with_dates())
+    (ids, _) = (two_offices(), with_ramadan())
     expect plan_for("2027-03-03", ids).next_certain_day == on("2027-03-16")
     expect plan_for("2027-02-10", ids).next_certain_day == on("2027-03-01")
     wait_until("2027-03-01 15:00")  // Today's last certain minute has now passed.
@@ -97,7 +97,7 @@ test "today is Riyadh's" {
 
 test "a visitor chooses a date and offices, and sees the two kinds of time apart" with test_tabs {
   play(() => {
-    _ = (two_offices(), with_dates())
+    _ = (two_offices(), with_ramadan())
     tab = open_tab("/")
     expect tab.value("Date") == "2027-03-01"
       and tab.has_text(css("#obstacle"), "Choose the offices")
@@ -131,7 +131,7 @@ fn pick_by_name(tab: BrowserTab, name: Str) {
 
 test "an office stays chosen if the next is picked before the plan has come" with test_tabs {
   play(() => {
-    _ = (two_offices(), with_dates())
+    _ = (two_offices(), with_ramadan())
     tab = planner("2027-03-02", [])
     tab.set_network(:late_reply(1500ms), only: "/_calls/visits/plan")
     pick_by_name(tab, "Permits")
@@ -146,7 +146,7 @@ fn unlisted(count: Size) -> List<Text> { List.filled_by(count, i => "gone-{i}") 
 
 test "a 31st office is refused, and the planner goes on working" with test_tabs {
   play(() => {
-    _ = (two_offices(), with_dates())
+    _ = (two_offices(), with_ramadan())
     tab = planner("2027-03-02", unlisted(30))
     tab.click("Add Desk to my visit")
     expect tab.has_text(css("body"), "Choose up to 30 offices for one visit.")
@@ -172,7 +172,7 @@ test "a visit has the offices that were asked for, however far behind the screen
 ) with test_tabs {
   set_time_limit(2m)
   play(() => {
-    coordinator = with_dates()
+    coordinator = with_ramadan()
     for stop in Stop.all {
       _ = coordinator.send(Server.management.add(named(stop.name)))
     }
@@ -212,7 +212,7 @@ test "a visit has the offices that were asked for, however far behind the screen
 
 test "an open plan turns certain when the coordinator confirms Eid" with test_tabs {
   play(() => {
-    (ids, coordinator) = (two_offices(), with_dates())
+    (ids, coordinator) = (two_offices(), with_ramadan())
     tab = planner("2027-03-09", [copy ids[1]])
     expect tab.is_visible("No certain time") and tab.count(css("#certain b")) == 0
     expect tab.texts(css("#hijri")) == ["29 Ramadan, 30 Ramadan, or 1 Shawwal"]
@@ -223,8 +223,8 @@ test "an open plan turns certain when the coordinator confirms Eid" with test_ta
       "The last day of Ramadan should be announced on the evening of Mon Mar 8 or Tue Mar 9.",
     ]
 
-    coordinator.send(confirming(:first, "2027-02-08"))
-    coordinator.send(confirming(:last, "2027-03-09"))
+    coordinator.send(confirming_ramadan(:first, "2027-02-08"))
+    coordinator.send(confirming_ramadan(:last, "2027-03-09"))
     expect becomes_true(15s, () => tab.count(css("#depends")) == 0)
     expect tab.texts(css("#certain b")) == ["11:00 AM – 4:00 PM", "9:00 PM – midnight"]
     expect tab.texts(css("#hijri")) == ["30 Ramadan"]
@@ -233,7 +233,7 @@ test "an open plan turns certain when the coordinator confirms Eid" with test_ta
 
 test "once today's times are over, the visitor is offered the next certain day" with test_tabs {
   play(() => {
-    (ids, _) = (two_offices(), with_dates())
+    (ids, _) = (two_offices(), with_ramadan())
     wait(178m)
     tab = planner("2027-03-01", ids)
     offer = "Next day with a certain time: Tue Mar 2"
@@ -250,7 +250,7 @@ test "the page says why it has no times to offer" with test_tabs {
     expect open_tab("/").is_visible("No offices have been listed yet.")
     ids = two_offices()
     expect planner("2027-03-02", ids).has_text(css("#obstacle"), "haven't been entered yet")
-    archive = with_dates().send(Server.management.add(named("Archive")))
+    archive = with_ramadan().send(Server.management.add(named("Archive")))
     expect planner("2027-03-02", ids + [archive])
       .has_text(css("#obstacle"), "no hours for Archive,")
     expect planner("2027-03-02", ids + [archive]).is_visible("Wed Mar 3. Not known yet")
@@ -302,7 +302,7 @@ fn whole_percent(share: F64) -> Int { (share * 100.0).round().to_int_clamped(-10
 
 test "the chart draws each office's times, and the ones that they share" with test_tabs {
   play(() => {
-    _ = (two_offices(), with_dates())
+    _ = (two_offices(), with_ramadan())
     tab = planner("2027-03-15", [])
     tab.click("Add Permits to my visit")
     tab.click("Add Desk to my visit")
@@ -330,7 +330,7 @@ test "the chart draws each office's times, and the ones that they share" with te
 
 test "the calendar shows which days would do, and a click on one plans it" with test_tabs {
   play(() => {
-    (ids, _) = (two_offices(), with_dates())
+    (ids, _) = (two_offices(), with_ramadan())
     tab = planner("2027-03-01", ids)
     expect tab.texts(css(".days .outlook-depends")) == ["4", "14", "15"]
     expect tab.texts(css(".days .outlook-certain")).join(" ")
@@ -347,7 +347,7 @@ test "the calendar shows which days would do, and a click on one plans it" with 
 
 test "the summary has the remaining dates, and a click on one plans it" with test_tabs {
   play(() => {
-    with_dates().send(confirming(:first, "2027-02-09"))
+    with_ramadan().send(confirming_ramadan(:first, "2027-02-09"))
     tab = open_tab("/")
     expect tab.texts(css(".summary a")) == ["Confirmed", "Not confirmed"]
     expect tab.texts(css(".summary button")) == ["Tue Feb 9", "Wed Mar 10", "Thu Mar 11"]
@@ -358,9 +358,9 @@ test "the summary has the remaining dates, and a click on one plans it" with tes
 
 test "the calendar stops saying may once a day is confirmed" with test_tabs {
   play(() => {
-    coordinator = with_dates()
-    coordinator.send(confirming(:first, "2027-02-08"))
-    coordinator.send(confirming(:last, "2027-03-09"))
+    coordinator = with_ramadan()
+    coordinator.send(confirming_ramadan(:first, "2027-02-08"))
+    coordinator.send(confirming_ramadan(:last, "2027-03-09"))
     tab = open_tab("/")
     expect tab.name_of(css(".days button:has(svg)")) == "Wed Mar 10. Eid al-Fitr"
     tab.click("Previous month")
@@ -389,7 +389,7 @@ test "the summary and the calendar mark Eid al-Adha, and stop saying may once it
 test "a visit is planned from an office's page, and its link opens the same day later"
     with test_tabs {
   play(() => {
-    (ids, _) = (two_offices(), with_dates())
+    (ids, _) = (two_offices(), with_ramadan())
     tab = open_tab("/offices/{ids[0]}")
     tab.click("Plan a visit here")
     tab.click("Add Desk to my visit")
@@ -406,7 +406,7 @@ test "a visit is planned from an office's page, and its link opens the same day 
 
 test "a visitor switches to Arabic, and keeps their plan" with test_tabs {
   play(() => {
-    (ids, _) = (two_offices(), with_dates())
+    (ids, _) = (two_offices(), with_ramadan())
     tab = planner("2027-03-04", ids)
     tab.click("العربية")
     expect tab.is_visible("متى يمكنني المراجعة؟") and tab.attribute(css("html"), "dir") == "rtl"
@@ -418,7 +418,7 @@ test "a visitor switches to Arabic, and keeps their plan" with test_tabs {
 
 test "a cleared date or one at the calendar's edge doesn't break the planner" with test_tabs {
   play(() => {
-    (ids, _) = (two_offices(), with_dates())
+    (ids, _) = (two_offices(), with_ramadan())
     tab = planner("2027-03-02", ids)
     tab.type("Date", "")
     tab.press("enter")
@@ -437,12 +437,12 @@ test "a cleared date or one at the calendar's edge doesn't break the planner" wi
 
 test "a plan that was offline during a correction catches up" with test_tabs {
   play(() => {
-    (ids, coordinator) = (two_offices(), with_dates())
-    coordinator.send(confirming(:first, "2027-02-09"))
+    (ids, coordinator) = (two_offices(), with_ramadan())
+    coordinator.send(confirming_ramadan(:first, "2027-02-09"))
     tab = planner("2027-03-04", ids)
     expect tab.is_visible("Certainly open")
     tab.set_network(:offline)
-    coordinator.send(taking_back())
+    coordinator.send(taking_ramadan_back())
     expect becomes_true(2m, () => tab.has_text(css("body"), "couldn't be brought up to date"))
     tab.set_network(:ok)
     expect becomes_true(2m, () => tab.is_visible("No certain time"))
@@ -451,7 +451,7 @@ test "a plan that was offline during a correction catches up" with test_tabs {
 
 test "a time that only an early Eid would free says so" with test_tabs {
   play(() => {
-    _ = with_dates()
+    _ = with_ramadan()
     from_30th = Schedule {
       ..civil_service(),
       eid: FitrClosure { from_ramadan_day: 30, through_shawwal_day: 1 },
@@ -467,7 +467,7 @@ test "a time that only an early Eid would free says so" with test_tabs {
 
 test "a time that no one announcement decides lists the months that allow it" with test_tabs {
   play(() => {
-    _ = with_dates().send(entering(possible(("02-07", "02-09"), ("03-07", "03-10"))))
+    _ = with_ramadan().send(entering_ramadan(possible(("02-07", "02-09"), ("03-07", "03-10"))))
     eid = FitrClosure { from_ramadan_day: 30, through_shawwal_day: 1 }
     same_all_year = Schedule {
       ordinary: [shift(1, "09:00", "12:00")],
@@ -485,7 +485,7 @@ test "a time that no one announcement decides lists the months that allow it" wi
 
 test "today's chart marks the present time" with test_tabs {
   play(() => {
-    _ = (published("Permits", civil_service()), with_dates())
+    _ = (published("Permits", civil_service()), with_ramadan())
     tab = open_tab("/")
     (track, now) = (tab.bounding_box(css(".track")), tab.bounding_box(css(".now")))
     expect whole_percent((now.x - track.x) / track.width) == 50  // Noon is halfway from 8 to 16.
