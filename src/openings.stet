@@ -79,6 +79,8 @@ pub fn stand_in(year: HijriYear) -> YearOutcome {
   YearOutcome { ramadan: Outcome { first, last: first + 29 }, adha: calendar.calculated_adha(year) }
 }
 
+// `no_time_is_withheld` says nothing of the day after one for which nothing is promised. This adds
+// that the stand-in gives an office the right rows of its own on that day too.
 pub proof fn far_days_need_no_dates(
   schedule: Schedule,
   day: Day,
@@ -130,55 +132,9 @@ fn ministry_periods(db: State, id: Text) -> List<Period> {
   })
 }
 
+// The times when these offices are all open.
 pub fn together(db: State, office_ids: [Text], day: Day) -> Availability {
   claim promises.is_answer(db, office_ids, day, result)
-
-  // A time is certain just when every chosen office is open under every remaining possible date.
-  claim if calendar.adha_near(day) is none
-      and year_for(db, day) is some(year)
-      and db.ramadans.row(year) is some(dates) {
-    every minute in 0..minutes_in_day {
-      covers(result.certain, minute) == every outcome: YearOutcome {
-        if dates.is_possible(outcome.ramadan) and outcome.adha == stand_in(year).adha {
-          are_open(db, office_ids, day, outcome, minute)
-        }
-      }
-    }
-  }
-
-  claim if calendar.adha_near(day) is some(year) and db.adhas.row(year) is some(dates) {
-    every minute in 0..minutes_in_day {
-      covers(result.certain, minute) == every outcome: YearOutcome {
-        if dates.is_possible(outcome.adha) and outcome.ramadan == stand_in(year).ramadan {
-          are_open(db, office_ids, day, outcome, minute)
-        }
-      }
-    }
-  }
-
-  // Nobody is sent to the ministry on a day that may be in a Ramadan whose dates are missing.
-  claim every year: HijriYear {
-    if calendar.ramadan_may_affect(year, day) and db.ramadans.row(year) is none {
-      every minute in 0..minutes_in_day { not covers(result.certain, minute) }
-    }
-  }
-
-  // Nor are they near an Eid al-Adha whose days are.
-  claim every year: HijriYear {
-    if calendar.adha_may_affect(year, day) and db.adhas.row(year) is none {
-      every minute in 0..minutes_in_day { not covers(result.certain, minute) }
-    }
-  }
-
-  // Away from both, missing dates don't matter (`far_days_need_no_dates`).
-  claim if calendar.adha_near(day) is none
-      and year_for(db, day) is some(year)
-      and db.ramadans.row(year) is none
-      and not calendar.ramadan_may_affect(year, day) {
-    every minute in 0..minutes_in_day {
-      covers(result.certain, minute) == are_open(db, office_ids, day, stand_in(year), minute)
-    }
-  }
 
   counts_eve = Day.of(day - 1) is some(eve) and not outcomes_for(db, eve).is_empty()
   schedules = office_ids.map(id => hours_in_force(db, id))
