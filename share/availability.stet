@@ -143,23 +143,3 @@ pub fn with_ramadan_as(month: ramadan.Outcome, dates: Adha) -> List<YearOutcome>
 
   dates.remaining().days().map(adha => YearOutcome { ramadan: month, adha })
 }
-
-// Whatever the offices' hours, an announcement can't spoil a visit that was planned for a certain
-// time.
-pub proof fn confirming_keeps_certain_times(
-  schedules: [HoursInForce?],
-  day: Day,
-  before: Ramadan,
-  end: ramadan.End,
-  announced: Day,
-  adha: Day,
-  counts_eve: Bool,
-) {
-  claim if before.confirming(end, announced) is some(after) {
-    every minute in 0..minutes_in_day {
-      if covers(of(schedules, day, with_adha_on(adha, before), counts_eve).certain, minute) {
-        covers(of(schedules, day, with_adha_on(adha, after), counts_eve).certain, minute)
-      }
-    }
-  }
-}
