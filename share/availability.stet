@@ -15,16 +15,36 @@ pub data Branch { outcomes: List<YearOutcome>, spans: List<Span> }
 // `uncertain` has the times that are in any of the branches.
 pub data Availability { certain: List<Span>, uncertain: List<Span>, branches: List<Branch> }
 
+// What's known for one day. With no outcomes, nothing is promised for it.
+pub data Prospect { day: Day, outcomes: List<YearOutcome>, is_eve_promised: Bool }
+
+// The office's times that may be promised. A row that opened on the day before is left out if
+// nothing is promised for that day.
+pub fn Prospect.hours(self, office: HoursInForce, outcome: YearOutcome) -> List<Span> {
+  claim every minute: Int { covers(result, minute) == @promises(office, outcome, minute) }
+
+  if @is_eve_promised { office.hours(@day, outcome) } else { office.same_day_hours(@day, outcome) }
+}
+
+pub spec fn Prospect.promises(
+  self,
+  office: HoursInForce,
+  outcome: YearOutcome,
+  minute: Int,
+) -> Bool {
+  office.is_open_same_day(@day, outcome, minute)
+    or (@is_eve_promised and office.is_open(@day, outcome, minute))
+}
+
 // A schedule is none for an office whose hours aren't known, which is never counted as open.
 pub spec fn all_open(
   schedules: [HoursInForce?],
-  day: Day,
+  prospect: Prospect,
   outcome: YearOutcome,
   minute: Int,
-  counts_eve: Bool,
 ) -> Bool {
   not schedules.is_empty() and every schedule in schedules {
-    schedule is some(known) and known.is_open(day, outcome, minute, counts_eve)
+    schedule is some(known) and prospect.promises(known, outcome, minute)
   }
 }
 
@@ -35,24 +55,17 @@ pub spec fn offers(branches: [Branch], outcome: YearOutcome, minute: Int) -> Boo
   }
 }
 
-// With no outcomes, nothing is known about the day, and so nothing is promised. Nor is a row that
-// opened on the day before, unless `counts_eve`.
-pub fn of(
-  schedules: [HoursInForce?],
-  day: Day,
-  outcomes: [YearOutcome],
-  counts_eve: Bool,
-) -> Availability {
+pub fn of(schedules: [HoursInForce?], prospect: Prospect) -> Availability {
   claim every minute in 0..minutes_in_day {
     covers(result.certain, minute)
-      == (not outcomes.is_empty()
-        and every outcome in outcomes { all_open(schedules, day, outcome, minute, counts_eve) })
+      == (not prospect.outcomes.is_empty()
+        and every outcome in prospect.outcomes { all_open(schedules, prospect, outcome, minute) })
   }
 
   claim every minute in 0..minutes_in_day {
     covers(result.uncertain, minute)
       == (not covers(result.certain, minute)
-        and any outcome in outcomes { all_open(schedules, day, outcome, minute, counts_eve) })
+        and any outcome in prospect.outcomes { all_open(schedules, prospect, outcome, minute) })
   }
 
   // A branch never offers a time at which one of its own outcomes would close an office.
@@ -60,8 +73,7 @@ pub fn of(
     every outcome in branch.outcomes {
       every minute in 0..minutes_in_day {
         covers(branch.spans, minute)
-          == (all_open(schedules, day, outcome, minute, counts_eve)
-            and not covers(result.certain, minute))
+          == (all_open(schedules, prospect, outcome, minute) and not covers(result.certain, minute))
       }
     }
   }
@@ -70,8 +82,8 @@ pub fn of(
   claim every outcome: YearOutcome {
     every minute in 0..minutes_in_day {
       offers(result.branches, outcome, minute)
-        == (outcomes.has(outcome)
-          and all_open(schedules, day, outcome, minute, counts_eve)
+        == (prospect.outcomes.has(outcome)
+          and all_open(schedules, prospect, outcome, minute)
           and not covers(result.certain, minute))
     }
   }
@@ -80,13 +92,13 @@ pub fn of(
     not branch.outcomes.is_empty() and not branch.spans.is_empty()
   }
 
-  open = outcomes.map(outcome => open_together(schedules, day, outcome, counts_eve))
+  open = prospect.outcomes.map(outcome => open_together(schedules, prospect, outcome))
   certain = spans_where(minute => not open.is_empty() and open.all(it => covers(it, minute)))
   uncertain =
     spans_where(minute => not covers(certain, minute) and open.any(it => covers(it, minute)))
 
   var branches = List<Branch>()
-  for i, outcome in outcomes {
+  for i, outcome in prospect.outcomes {
     added = spans_where(minute => covers(open[i], minute) and not covers(certain, minute))
     if not added.is_empty() { add_to_branch(edit branches, outcome, added) }
   }
@@ -96,19 +108,18 @@ pub fn of(
 
 fn open_together(
   schedules: [HoursInForce?],
-  day: Day,
+  prospect: Prospect,
   outcome: YearOutcome,
-  counts_eve: Bool,
 ) -> List<Span> {
   claim every minute in 0..minutes_in_day {
-    covers(result, minute) == all_open(schedules, day, outcome, minute, counts_eve)
+    covers(result, minute) == all_open(schedules, prospect, outcome, minute)
   }
 
   if schedules.is_empty() { return [] }
   var shared: List<Span> = [Span { from: 0, until: minutes_in_day }]
   for schedule in schedules {
     some(known) = schedule else return []
-    shared = spans.intersection(shared, known.hours(day, outcome, counts_eve))
+    shared = spans.intersection(shared, prospect.hours(known, outcome))
   }
 
   shared

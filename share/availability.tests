@@ -8,8 +8,12 @@ pub fn outcomes_of(dates: Ramadan) -> List<YearOutcome> { with_adha_on(on("2027-
 
 fn known(own: Schedule) -> HoursInForce? { HoursInForce { own } }
 
+fn on_day(day: Day, outcomes: List<YearOutcome>) -> Prospect {
+  Prospect { day, outcomes, is_eve_promised: true }
+}
+
 fn both_offices(date: Str, dates: Ramadan) -> Availability {
-  of([known(civil_service()), known(service_desk())], on(date), outcomes_of(dates), true)
+  of([known(civil_service()), known(service_desk())], on_day(on(date), outcomes_of(dates)))
 }
 
 test "on a day that may be the first, only what both timetables share is certain" {
@@ -33,7 +37,7 @@ test "a day in the middle of the month is certain before any announcement" {
 }
 
 test "a day that may be Eid has no certain time" {
-  found = of([known(service_desk())], on("2027-03-10"), outcomes_of(unconfirmed()), true)
+  found = of([known(service_desk())], on_day(on("2027-03-10"), outcomes_of(unconfirmed())))
   expect found.certain.is_empty() and written(found.uncertain) == "11:00-16:00 21:00-24:00"
   expect found.branches.map(it => it.outcomes.map(year => year.ramadan))
     == [[outcome("2027-02-09", "2027-03-10")]]
@@ -44,9 +48,7 @@ test "offices that are each open under a different outcome are never open togeth
   never_ramadan = Schedule { ..civil_service(), ramadan: [] }
   found = of(
     [known(only_ramadan), known(never_ramadan)],
-    on("2027-02-08"),
-    outcomes_of(unconfirmed()),
-    true,
+    on_day(on("2027-02-08"), outcomes_of(unconfirmed())),
   )
   expect found.certain.is_empty() and found.uncertain.is_empty()
 }
@@ -54,9 +56,9 @@ test "offices that are each open under a different outcome are never open togeth
 test "nothing is promised with no offices, no hours or no dates" {
   (day, outcomes) = (on("2027-02-17"), outcomes_of(unconfirmed()))
   nothing = Availability { certain: [], uncertain: [], branches: [] }
-  expect of([], day, outcomes, true) == nothing
-  expect of([known(civil_service()), none], day, outcomes, true) == nothing
-  expect of([known(civil_service())], day, [], true) == nothing
+  expect of([], on_day(day, outcomes)) == nothing
+  expect of([known(civil_service()), none], on_day(day, outcomes)) == nothing
+  expect of([known(civil_service())], on_day(day, [])) == nothing
 }
 
 type Hour = Int where 0 <= it <= 23
@@ -81,9 +83,9 @@ test "each outcome that adds a time is in exactly one branch" (
   })
 
   (day, outcomes) = (on("2027-02-08") + offset, outcomes_of(unconfirmed()))
-  found = of(schedules, day, outcomes, true)
+  found = of(schedules, on_day(day, outcomes))
   for outcome in outcomes {
-    adds_time = of(schedules, day, [outcome], true).certain != found.certain
+    adds_time = of(schedules, on_day(day, [outcome])).certain != found.certain
     expect found.branches.count(it => it.outcomes.has(outcome)) == if adds_time { 1 } else { 0 }
   }
 }

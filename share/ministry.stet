@@ -63,26 +63,46 @@ pub spec fn Period.closes(self, day: Day, adha: Day) -> Bool {
 pub data HoursInForce { own: Schedule, closed: List<Period> = [] }
 
 // As with the office's own closures, one of the day before removes a row that opened then.
-pub spec fn HoursInForce.is_open(
+pub spec fn HoursInForce.is_open(self, day: Day, outcome: YearOutcome, minute: Int) -> Bool {
+  @is_open_same_day(day, outcome, minute)
+    or (Day.of(day - 1) is some(eve)
+      and not @closed.any(it => it.closes(eve, outcome.adha))
+      and not @closed.any(it => it.closes(day, outcome.adha))
+      and @own.is_open(day, outcome, minute))
+}
+
+pub spec fn HoursInForce.is_open_same_day(
   self,
   day: Day,
   outcome: YearOutcome,
   minute: Int,
-  counts_eve: Bool,
 ) -> Bool {
-  has_eve = Day.of(day - 1) is some(eve) and not @closed.any(it => it.closes(eve, outcome.adha))
   not @closed.any(it => it.closes(day, outcome.adha))
-    and @own.is_open(day, outcome, minute, counts_eve and has_eve)
+    and @own.is_open_same_day(day, outcome, minute)
 }
 
-pub fn HoursInForce.hours(self, day: Day, outcome: YearOutcome, counts_eve: Bool) -> List<Span> {
+// These are the real hours. For those that a visitor may be told, see `Prospect.hours`.
+pub fn HoursInForce.hours(self, day: Day, outcome: YearOutcome) -> List<Span> {
+  claim every minute: Int { covers(result, minute) == @is_open(day, outcome, minute) }
+
+  if @ministry_closes(day, outcome) { return [] }
+  if Day.of(day - 1) is some(eve) and not @ministry_closes(eve, outcome) {
+    @own.hours(day, outcome)
+  } else {
+    @own.same_day_hours(day, outcome)
+  }
+}
+
+pub fn HoursInForce.same_day_hours(self, day: Day, outcome: YearOutcome) -> List<Span> {
   claim every minute: Int {
-    covers(result, minute) == @is_open(day, outcome, minute, counts_eve)
+    covers(result, minute) == @is_open_same_day(day, outcome, minute)
   }
 
-  if @closed.any(it => it.has(day, outcome.adha)) { return [] }
-  has_eve = Day.of(day - 1) is some(eve) and not @closed.any(it => it.has(eve, outcome.adha))
-  @own.hours(day, outcome, counts_eve and has_eve)
+  if @ministry_closes(day, outcome) { [] } else { @own.same_day_hours(day, outcome) }
+}
+
+fn HoursInForce.ministry_closes(self, day: Day, outcome: YearOutcome) -> Bool {
+  @closed.any(it => it.has(day, outcome.adha))
 }
 
 pub fn HoursInForce.regime(self, day: Day, outcome: YearOutcome) -> Regime {

@@ -153,20 +153,26 @@ pub fn hours_on(shifts: [Shift], weekday: Weekday) -> List<Span> {
   shifts.filter(shift => shift.days.has(weekday)).map(shift => shift.span())
 }
 
-// The times that fall on this day. Unless `counts_eve`, that leaves out any row that opened on the
-// day before.
-pub fn Schedule.hours(self, day: Day, outcome: YearOutcome, counts_eve: Bool) -> List<Span> {
-  claim every minute: Int {
-    covers(result, minute) == @is_open(day, outcome, minute, counts_eve)
-  }
+// The times that fall on this day, from its own rows and from the night before's.
+pub fn Schedule.hours(self, day: Day, outcome: YearOutcome) -> List<Span> {
+  claim every minute: Int { covers(result, minute) == @is_open(day, outcome, minute) }
 
   own = hours_on(@shifts(day, outcome) else return [], calendar.weekday(day))
-  until = if counts_eve and Day.of(day - 1) is some(eve) { @night_end(eve, outcome) } else { 0 }
+  until = if Day.of(day - 1) is some(eve) { @night_end(eve, outcome) } else { 0 }
   if until == 0 { return own }
 
   // A night can overlap a row of the other kind. Spans that overlapped would double in number with
   // each office in a visit.
   [Span { from: 0, until }] + spans.intersection(own, [Span { from: until, until: minutes_in_day }])
+}
+
+// Just those from rows that open on this day.
+pub fn Schedule.same_day_hours(self, day: Day, outcome: YearOutcome) -> List<Span> {
+  claim every minute: Int {
+    covers(result, minute) == @is_open_same_day(day, outcome, minute)
+  }
+
+  hours_on(@shifts(day, outcome) else return [], calendar.weekday(day))
 }
 
 // The week's rows that apply to this day, or none if a closure covers it.
@@ -195,20 +201,19 @@ fn Schedule.night_end(self, day: Day, outcome: YearOutcome) -> Minute {
   until
 }
 
-// This defines "open" for the claims, with the three functions below.
-pub spec fn Schedule.is_open(
-  self,
-  day: Day,
-  outcome: YearOutcome,
-  minute: Int,
-  counts_eve: Bool,
-) -> Bool {
-  if minute < 0 or minute >= minutes_in_day or @is_closed(day, outcome) { return false }
-  @has_row(day, outcome, minute)
-    or (counts_eve
+// This defines "open" for the claims, with the four functions below.
+pub spec fn Schedule.is_open(self, day: Day, outcome: YearOutcome, minute: Int) -> Bool {
+  @is_open_same_day(day, outcome, minute)
+    or (0 <= minute < minutes_in_day
+      and not @is_closed(day, outcome)
       and Day.of(day - 1) is some(eve)
       and not @is_closed(eve, outcome)
       and @has_row(eve, outcome, minute + minutes_in_day))
+}
+
+// Whether it's open by a row that opens on this day.
+pub spec fn Schedule.is_open_same_day(self, day: Day, outcome: YearOutcome, minute: Int) -> Bool {
+  0 <= minute < minutes_in_day and not @is_closed(day, outcome) and @has_row(day, outcome, minute)
 }
 
 // This counts in days of the Hijri months, as an editor would.

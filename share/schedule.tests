@@ -69,7 +69,7 @@ pub fn closed_for_adha() -> Schedule {
 // 16 May.
 fn hours_of(schedule: Schedule, date: Str) -> Text {
   year = YearOutcome { ramadan: outcome("2027-02-08", "2027-03-08"), adha: on("2027-05-16") }
-  written(schedule.hours(on(date), year, true))
+  written(schedule.hours(on(date), year))
 }
 
 test "Ramadan hours run from its first day through its last" {

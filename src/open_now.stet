@@ -156,18 +156,7 @@ spec fn has_nothing_certain(db: State, id: Text, from: Int, until: Int) -> Bool 
 // An office with its hours, which are looked up once for all the days that are searched.
 data Door { id: Text, hours: HoursInForce }
 
-spec fn Door.is_from(self, db: State) -> Bool {
-  every day: Day {
-    every outcome: YearOutcome {
-      every minute: Int {
-        every counts_eve: Bool {
-          @hours.is_open(day, outcome, minute, counts_eve)
-            == promises.is_open(db, @id, day, outcome, minute, counts_eve)
-        }
-      }
-    }
-  }
-}
+spec fn Door.is_from(self, db: State) -> Bool { promises.are_hours_of(db, @id, @hours) }
 
 fn Door.status(self, db: State, now: When) -> Status {
   proved require @is_from(db)
@@ -261,10 +250,10 @@ fn Door.times(self, kind: Kind, db: State, day: Day) -> List<Span> {
       for i, outcome in outcomes {
         invariant every minute in 0..minutes_in_day {
           covers(possible, minute)
-            == any it in outcomes[..i] { promises.is_open(db, @id, day, it, minute, true) }
+            == any it in outcomes[..i] { promises.is_open(db, @id, day, it, minute) }
         }
 
-        possible.append(@hours.hours(day, outcome, true))
+        possible.append(@hours.hours(day, outcome))
       }
 
       possible
@@ -281,16 +270,16 @@ fn Door.certain_times(self, db: State, day: Day) -> List<Span> {
     covers(result, minute) == promises.is_certain(db, [@id], day, minute)
   }
 
-  (outcomes, counts_eve) = (openings.outcomes_for(db, day), promises_eve(db, day))
-  if outcomes.is_empty() { return [] }
+  prospect = openings.prospect_for(db, day)
+  if prospect.outcomes.is_empty() { return [] }
   var certain: List<Span> = [whole_day]
-  for i, outcome in outcomes {
+  for i, outcome in prospect.outcomes {
     invariant every minute in 0..minutes_in_day {
       covers(certain, minute)
-        == every it in outcomes[..i] { promises.are_open(db, [@id], day, it, minute) }
+        == every it in prospect.outcomes[..i] { promises.are_open(db, [@id], day, it, minute) }
     }
 
-    certain = spans.intersection(certain, @hours.hours(day, outcome, counts_eve))
+    certain = spans.intersection(certain, prospect.hours(@hours, outcome))
   }
 
   certain
@@ -307,21 +296,18 @@ fn Door.dates_open(self, db: State, when: When) -> List<YearOutcome> {
 
   claim result.is_empty() == not promises.may_work(db, [@id], when.day, when.minute)
 
-  (outcomes, counts_eve) = (openings.outcomes_for(db, when.day), promises_eve(db, when.day))
+  prospect = openings.prospect_for(db, when.day)
   var open = List<YearOutcome>()
-  for i, outcome in outcomes {
+  for i, outcome in prospect.outcomes {
     invariant every it: YearOutcome {
       open.has(it)
-        == (outcomes[..i].has(it) and promises.are_open(db, [@id], when.day, it, when.minute))
+        == (prospect.outcomes[..i].has(it)
+          and promises.are_open(db, [@id], when.day, it, when.minute))
     }
 
-    if covers(@hours.hours(when.day, outcome, counts_eve), when.minute) { open.push(outcome) }
+    if covers(prospect.hours(@hours, outcome), when.minute) { open.push(outcome) }
   }
 
   prove open.is_empty() or open.has(open[0])
   open
-}
-
-fn promises_eve(db: State, day: Day) -> Bool {
-  Day.of(day - 1) is some(eve) and not openings.outcomes_for(db, eve).is_empty()
 }

@@ -1,7 +1,7 @@
 // Applies the rule in share/availability.stet to what's saved.
 import server/store
 import ../share/adha { Adha }
-import ../share/availability { Availability }
+import ../share/availability { Availability, Prospect }
 import ../share/calendar { Day, HijriYear, Range }
 import ../share/ministry { HoursInForce, Period }
 import ../share/ramadan { Outcome, Ramadan }
@@ -47,6 +47,14 @@ pub fn outcomes_for(db: State, day: Day) -> List<YearOutcome> {
   if calendar.ramadan_may_affect(year, day) { [] } else { [stand_in(year)] }
 }
 
+pub fn prospect_for(db: State, day: Day) -> Prospect {
+  Prospect {
+    day,
+    outcomes: outcomes_for(db, day),
+    is_eve_promised: Day.of(day - 1) is some(eve) and not outcomes_for(db, eve).is_empty(),
+  }
+}
+
 // The remaining possible dates or, while those are missing, all that could be entered.
 pub fn conceivable(db: State, day: Day) -> List<YearOutcome> {
   claim every outcome: YearOutcome {
@@ -86,32 +94,25 @@ pub proof fn far_days_need_no_dates(
   day: Day,
   dates: Ramadan,
   outcome: YearOutcome,
-  counts_eve: Bool,
 ) {
   require dates.is_possible(outcome.ramadan) and not calendar.ramadan_may_affect(dates.year, day)
-  require not (counts_eve and calendar.ramadan_may_affect(dates.year, day - 1))
+
+  spec stood_in = YearOutcome { ..outcome, ramadan: stand_in(dates.year).ramadan }
   claim every minute: Int {
-    schedule.is_open(day, outcome, minute, counts_eve) == schedule.is_open(
-      day,
-      YearOutcome { ..outcome, ramadan: stand_in(dates.year).ramadan },
-      minute,
-      counts_eve,
-    )
+    schedule.is_open_same_day(day, outcome, minute)
+      == schedule.is_open_same_day(day, stood_in, minute)
+  }
+
+  claim if not calendar.ramadan_may_affect(dates.year, day - 1) {
+    every minute: Int {
+      schedule.is_open(day, outcome, minute) == schedule.is_open(day, stood_in, minute)
+    }
   }
 }
 
 // This is none until the office has published its hours.
 pub fn hours_in_force(db: State, id: Text) -> HoursInForce? {
-  claim every day: Day {
-    every outcome: YearOutcome {
-      every minute: Int {
-        every counts_eve: Bool {
-          (result is some(it) and it.is_open(day, outcome, minute, counts_eve))
-            == promises.is_open(db, id, day, outcome, minute, counts_eve)
-        }
-      }
-    }
-  }
+  claim promises.are_hours_of(db, id, result)
 
   hours = try db.hours.get(id)
   HoursInForce { own: hours.schedule, closed: ministry_periods(db, id) }
@@ -136,21 +137,20 @@ fn ministry_periods(db: State, id: Text) -> List<Period> {
 pub fn together(db: State, office_ids: [Text], day: Day) -> Availability {
   claim promises.is_answer(db, office_ids, day, result)
 
-  counts_eve = Day.of(day - 1) is some(eve) and not outcomes_for(db, eve).is_empty()
+  prospect = prospect_for(db, day)
   schedules = office_ids.map(id => hours_in_force(db, id))
+  open = availability.of(schedules, prospect)
   prove every outcome: YearOutcome {
     every minute in 0..minutes_in_day {
-      availability.all_open(schedules, day, outcome, minute, counts_eve)
+      availability.all_open(schedules, prospect, outcome, minute)
         == are_open(db, office_ids, day, outcome, minute)
     }
   }
 
   // These steps aren't needed, but without them the proof only passes after a long search.
-  outcomes = outcomes_for(db, day)
-  open = availability.of(schedules, day, outcomes, counts_eve)
   prove every minute in 0..minutes_in_day {
     promises.may_work(db, office_ids, day, minute)
-      == any outcome in outcomes { are_open(db, office_ids, day, outcome, minute) }
+      == any outcome in prospect.outcomes { are_open(db, office_ids, day, outcome, minute) }
   }
 
   prove every minute in 0..minutes_in_day {

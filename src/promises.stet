@@ -3,6 +3,7 @@
 import ../share/adha { Adha }
 import ../share/availability { Availability, offers }
 import ../share/calendar { Day }
+import ../share/ministry { HoursInForce }
 import ../share/ramadan { Outcome, Ramadan }
 import ../share/schedule { YearOutcome }
 import ../share/spans { covers, minutes_in_day }
@@ -46,24 +47,52 @@ pub spec fn ministry_closes(db: State, id: Text, day: Day, adha: Day) -> Bool {
 
 // Whether the office is open by its saved hours, and the ministry has closed neither this day nor
 // the one on which that row opened.
-pub spec fn is_open(
+pub spec fn is_open(db: State, id: Text, day: Day, outcome: YearOutcome, minute: Int) -> Bool {
+  is_open_same_day(db, id, day, outcome, minute)
+    or (Day.of(day - 1) is some(eve)
+      and not ministry_closes(db, id, eve, outcome.adha)
+      and not ministry_closes(db, id, day, outcome.adha)
+      and db.hours.row(id) is some(hours)
+      and hours.schedule.is_open(day, outcome, minute))
+}
+
+// The same, by just the rows that open on this day.
+pub spec fn is_open_same_day(
   db: State,
   id: Text,
   day: Day,
   outcome: YearOutcome,
   minute: Int,
-  counts_eve: Bool,
 ) -> Bool {
-  has_eve = Day.of(day - 1) is some(eve) and not ministry_closes(db, id, eve, outcome.adha)
   not ministry_closes(db, id, day, outcome.adha)
     and db.hours.row(id) is some(hours)
-    and hours.schedule.is_open(day, outcome, minute, counts_eve and has_eve)
+    and hours.schedule.is_open_same_day(day, outcome, minute)
+}
+
+// Whether these hours say just what's saved for the office. With none, it's never open.
+pub spec fn are_hours_of(db: State, id: Text, hours: HoursInForce?) -> Bool {
+  every day: Day {
+    every outcome: YearOutcome {
+      every minute: Int {
+        (hours is some(it) and it.is_open(day, outcome, minute))
+            == is_open(db, id, day, outcome, minute)
+          and (hours is some(it) and it.is_open_same_day(day, outcome, minute))
+            == is_open_same_day(db, id, day, outcome, minute)
+      }
+    }
+  }
+}
+
+pub spec fn is_eve_promised(db: State, day: Day) -> Bool {
+  Day.of(day - 1) is some(eve) and not promises_nothing(db, eve)
 }
 
 // This leaves out a row that opened on a day for which nothing is promised.
 pub spec fn are_open(db: State, ids: [Text], day: Day, outcome: YearOutcome, minute: Int) -> Bool {
-  counts_eve = Day.of(day - 1) is some(eve) and not promises_nothing(db, eve)
-  not ids.is_empty() and every id in ids { is_open(db, id, day, outcome, minute, counts_eve) }
+  not ids.is_empty() and every id in ids {
+    is_open_same_day(db, id, day, outcome, minute)
+      or (is_eve_promised(db, day) and is_open(db, id, day, outcome, minute))
+  }
 }
 
 // Whether the offices are all open under some remaining date.
@@ -100,7 +129,7 @@ pub spec fn is_conceivable(db: State, day: Day, outcome: YearOutcome) -> Bool {
 // Whether the office is shut under all of those. This counts even a night that isn't promised.
 pub spec fn is_shut(db: State, id: Text, day: Day, minute: Int) -> Bool {
   calendar.earliest_day <= day <= calendar.latest_day and every outcome: YearOutcome {
-    if is_conceivable(db, day, outcome) { not is_open(db, id, day, outcome, minute, true) }
+    if is_conceivable(db, day, outcome) { not is_open(db, id, day, outcome, minute) }
   }
 }
 
@@ -139,14 +168,19 @@ proof fn alike_years_give_the_same_times(
   day: Day,
   one: YearOutcome,
   other: YearOutcome,
-  counts_eve: Bool,
 ) {
   require are_alike(day, one, other)
-  require if counts_eve and Day.of(day - 1) is some(eve) { are_alike(eve, one, other) }
   claim every id: Text {
     every minute: Int {
-      is_open(db, id, day, one, minute, counts_eve)
-        == is_open(db, id, day, other, minute, counts_eve)
+      is_open_same_day(db, id, day, one, minute) == is_open_same_day(db, id, day, other, minute)
+    }
+  }
+
+  claim if Day.of(day - 1) is some(eve) and are_alike(eve, one, other) {
+    every id: Text {
+      every minute: Int {
+        is_open(db, id, day, one, minute) == is_open(db, id, day, other, minute)
+      }
     }
   }
 }
@@ -169,11 +203,10 @@ pub proof fn no_wasted_trip(
   require dates.is_possible(actual.ramadan) and (day - actual.ramadan.first).abs() <= 183
   require adha.is_possible(actual.adha) and (day - actual.adha).abs() <= 334
   claim every id in ids {
-    db.offices.row(id) is not none and is_open(db, id, day, actual, minute, true)
+    db.offices.row(id) is not none and is_open(db, id, day, actual, minute)
   }
 
   // What actually happens is like one of the remaining outcomes.
-  counts_eve = Day.of(day - 1) is some(eve) and not promises_nothing(db, eve)
   some_outcome = openings.outcomes_for(db, day)[0]
   like = if calendar.adha_near(day) == adha.year and db.adhas.row(adha.year) is not none {
     YearOutcome { ..some_outcome, adha: actual.adha }
@@ -190,7 +223,7 @@ pub proof fn no_wasted_trip(
   prove like.ramadan == actual.ramadan
     or (is_far_from(day, actual.ramadan) and is_far_from(day, like.ramadan))
   prove remains(db, day, like) and are_open(db, ids, day, like, minute)
-  alike_years_give_the_same_times(db, day, like, actual, counts_eve)
+  alike_years_give_the_same_times(db, day, like, actual)
 }
 
 // Nor is anyone told that an office is closed when it turns out to be open.
@@ -208,7 +241,7 @@ pub proof fn nobody_is_turned_away(
   require db.adhas.row(adha.year) is none or db.adhas.row(adha.year) == adha
   require dates.is_possible(actual.ramadan) and (day - actual.ramadan.first).abs() <= 183
   require adha.is_possible(actual.adha) and (day - actual.adha).abs() <= 334
-  claim not is_open(db, id, day, actual, minute, true)
+  claim not is_open(db, id, day, actual, minute)
 
   some_outcome = openings.conceivable(db, day)[0]
   with_adha = YearOutcome { ..some_outcome, adha: actual.adha }
@@ -221,7 +254,7 @@ pub proof fn nobody_is_turned_away(
     some_outcome
   }
 
-  prove is_conceivable(db, day, like) and not is_open(db, id, day, like, minute, true)
+  prove is_conceivable(db, day, like) and not is_open(db, id, day, like, minute)
   prove like.adha == actual.adha
     or (is_far_from_adha(day, actual.adha)
       and is_far_from_adha(day, like.adha)
@@ -253,7 +286,7 @@ pub proof fn no_time_is_withheld(
   require (day - dates.first.earliest).abs() <= 183 and (day - adha.possible.earliest).abs() <= 334
   require every actual: YearOutcome {
     if dates.is_possible(actual.ramadan) and adha.is_possible(actual.adha) {
-      every id in ids { is_open(db, id, day, actual, minute, true) }
+      every id in ids { is_open(db, id, day, actual, minute) }
     }
   }
 
@@ -274,8 +307,8 @@ pub proof fn no_time_is_withheld(
     }
 
     prove not promises_nothing(db, day - 1)
-    prove every id in ids { is_open(db, id, day, like, minute, true) }
-    alike_years_give_the_same_times(db, day, like, outcome, true)
+    prove every id in ids { is_open(db, id, day, like, minute) }
+    alike_years_give_the_same_times(db, day, like, outcome)
   }
 }
 

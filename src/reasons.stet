@@ -77,8 +77,8 @@ fn shutting_under(
   some(known) = hours else return []
   eve = Day.of(day - 1) else return []
   never_closed = Schedule { ..known.own, eid: none, adha: none, holidays: [] }
-  has_lost_night = known.hours(day, outcome, true).is_empty()
-    and not never_closed.hours(day, outcome, true).is_empty()
+  has_lost_night =
+    known.hours(day, outcome).is_empty() and not never_closed.hours(day, outcome).is_empty()
 
   if has_lost_night { causes.filter(cause => cause.has(eve, outcome)) } else { [] }
 }
