@@ -72,7 +72,8 @@ pub fn ramadan_may_affect(year: HijriYear, day: Int) -> Bool {
 pub const earliest_day: Day = time.Date { year: 1979, month: 11, day: 21 }.day_number()
 pub const latest_day: Day = time.Date { year: 2174, month: 9, day: 15 }.day_number()
 
-// The year of the Ramadan that this day may belong to, or else of the next one.
+// The year of the Ramadan that this day may belong to, or else of the next one. This goes by
+// the calendar alone. For the years that a day's times go by, call `seasons.of` in src/.
 pub fn ramadan_ahead(day: Day) -> HijriYear? {
   claim every year: HijriYear {
     if ramadan_may_affect(year, day) { result == year }
@@ -102,30 +103,18 @@ pub fn adha_may_affect(year: HijriYear, day: Int) -> Bool {
 // Counts from 1 Dhu al-Hijjah, given the day of Eid al-Adha.
 pub fn dhu_al_hijjah_day(day: Int, adha: Day) -> Int { day - adha + 10 }
 
-// The year of the Eid al-Adha that could decide any of this day's times, or else of the next one.
-// A closure also removes a row that runs into the day after it.
+// The same as `ramadan_ahead`, for Eid al-Adha.
 pub fn adha_ahead(day: Day) -> HijriYear? {
   claim (result is not none) == (earliest_day <= day <= latest_day)
   claim if result is some(ahead) {
-    every year: HijriYear { (year >= ahead) == (day <= calculated_adha(year) + 14) }
+    every year: HijriYear { (year >= ahead) == (day <= calculated_adha(year) + 13) }
   }
 
   ahead = try ramadan_ahead(day)
   earlier = HijriYear.of(ahead - 1) else return ahead
-  if day - 1 <= calculated_adha(earlier) + sighting_margin + longest_adha - 10 {
+  if day <= calculated_adha(earlier) + sighting_margin + longest_adha - 10 {
     earlier
   } else {
     ahead
   }
-}
-
-// The same year, if that Eid al-Adha could decide any of this day's times.
-pub fn adha_near(day: Day) -> HijriYear? {
-  claim every year: HijriYear {
-    (result == year)
-      == (day <= latest_day and (adha_may_affect(year, day) or adha_may_affect(year, day - 1)))
-  }
-
-  year = try adha_ahead(day)
-  if adha_may_affect(year, day) or adha_may_affect(year, day - 1) { year } else { none }
 }

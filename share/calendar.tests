@@ -26,7 +26,7 @@ test "the calculated first day is within a day of those that Saudi Arabia has an
   expect (calculated_first_day(year) - on(announced)).abs() <= 1
 }
 
-test "the year ahead moves on once the longest Eid is over" {
+test "the Ramadan ahead moves on once the longest Eid is over" {
   expect calculated_first_day(1448) == on("2027-02-08")
   expect ramadan_ahead(on(each("2026-06-01", "2027-01-08", "2027-02-08", "2027-03-27"))) == 1448
   expect ramadan_ahead(on("2027-03-28")) == 1449
@@ -52,9 +52,9 @@ test "the calculated Eid al-Adha is within a day of those that Saudi Arabia has 
   expect (calculated_adha(year) - on(announced)).abs() <= 1
 }
 
-test "the Eid al-Adha ahead moves on once the night after its longest closure is over" {
+test "the Eid al-Adha ahead moves on once its longest closure is over" {
   expect calculated_adha(1448) == on("2027-05-17")
-  expect adha_ahead(on(each("2027-01-09", "2027-03-28", "2027-05-17", "2027-05-31"))) == 1448
-  expect adha_ahead(on("2027-06-01")) == 1449 and adha_ahead(earliest_day) == 1400
+  expect adha_ahead(on(each("2027-01-09", "2027-03-28", "2027-05-17", "2027-05-30"))) == 1448
+  expect adha_ahead(on("2027-05-31")) == 1449 and adha_ahead(earliest_day) == 1400
   expect adha_ahead(each(earliest_day - 1, latest_day + 1)) is none
 }

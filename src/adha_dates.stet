@@ -7,6 +7,7 @@ import ../share/calendar { Day, HijriYear, Range }
 import ../share/ramadan
 import ./date_changes { Change, Revision, range, refusal, unchanged_since }
 import ./promises { is_certain }
+import ./seasons
 import ./state { AdhaEntry, AdhaEvent, State }
 
 // What the coordinator's form edits.
@@ -26,7 +27,7 @@ export query of_year(db: State, now: Now, year: HijriYear?) -> AdhaYear by anyon
       and result.adha == db.adhas.row(result.revision.year)
   }
 
-  shown = year else calendar.adha_ahead(calendar.riyadh_day(now)) else fail calls.not_found()
+  shown = year else seasons.of(db, calendar.riyadh_day(now))?.adha_year else fail calls.not_found()
   saved = db.adhas.get(shown)
   entries = db.adha_history.all().under(shown).reversed().values()
   AdhaYear {

@@ -8,30 +8,24 @@ import ../share/ramadan { Outcome, Ramadan }
 import ../share/schedule { Schedule, YearOutcome }
 import ../share/spans { covers, minutes_in_day }
 import ./promises { are_open, remains }
+import ./seasons
 import ./state { State }
 
-// The year of the Ramadan that could decide this day's times. That's the year ahead, except that an
-// Eid closure can remove a row that runs into the day after it, when the next year is already
-// ahead.
-pub fn year_for(db: State, day: Day) -> HijriYear? {
-  ahead = try calendar.ramadan_ahead(day)
-  eves_year = calendar.ramadan_ahead(day - 1) else return ahead
-  dates = db.ramadans.get(eves_year) else return ahead
-  if day - 1 <= dates.last.latest + calendar.longest_fitr { eves_year } else { ahead }
+// Each of these is none until that year's dates have been entered.
+pub fn ramadan_for(db: State, day: Day) -> Ramadan? {
+  db.ramadans.get((try seasons.of(db, day)).ramadan_year)
 }
 
-// This is none until that year's dates have been entered.
-pub fn ramadan_for(db: State, day: Day) -> Ramadan? { db.ramadans.get(try year_for(db, day)) }
-
-// The same for the Eid al-Adha that's near this day, or else the next one.
-pub fn adha_for(db: State, day: Day) -> Adha? { db.adhas.get(try calendar.adha_ahead(day)) }
+pub fn adha_for(db: State, day: Day) -> Adha? { db.adhas.get((try seasons.of(db, day)).adha_year) }
 
 // This is empty if the day may be in a Ramadan or near an Eid whose dates nobody has entered.
 pub fn outcomes_for(db: State, day: Day) -> List<YearOutcome> {
   claim every outcome: YearOutcome { result.has(outcome) == remains(db, day, outcome) }
   claim result.is_empty() == promises.promises_nothing(db, day)
 
-  if calendar.adha_near(day) is some(year) {
+  season = seasons.of(db, day) else return []
+  if season.is_near_adha {
+    year = season.adha_year
     if db.adhas.get(year) is some(dates) {
       return availability.with_ramadan_as(stand_in(year).ramadan, dates)
     }
@@ -39,7 +33,7 @@ pub fn outcomes_for(db: State, day: Day) -> List<YearOutcome> {
     return if calendar.adha_may_affect(year, day) { [] } else { [stand_in(year)] }
   }
 
-  year = year_for(db, day) else return []
+  year = season.ramadan_year
   if db.ramadans.get(year) is some(dates) {
     return availability.with_adha_on(stand_in(year).adha, dates)
   }
@@ -65,12 +59,14 @@ pub fn conceivable(db: State, day: Day) -> List<YearOutcome> {
 
   remaining = outcomes_for(db, day)
   if not remaining.is_empty() { return remaining }
-  if calendar.adha_near(day) is some(year) {
+  season = seasons.of(db, day) else return []
+  if season.is_near_adha {
+    year = season.adha_year
     possible = around(calendar.calculated_adha(year))
     return availability.with_ramadan_as(stand_in(year).ramadan, Adha { year, possible })
   }
 
-  year = calendar.ramadan_ahead(day) else return []
+  year = season.ramadan_year
   first = around(calendar.calculated_first_day(year))
   last = Range { earliest: first.earliest + 28, latest: first.latest + 29 }
   availability.with_adha_on(stand_in(year).adha, Ramadan { year, first, last })

@@ -8,20 +8,24 @@ import ../share/ramadan { Outcome, Ramadan }
 import ../share/schedule { YearOutcome }
 import ../share/spans { covers, minutes_in_day }
 import ./openings { stand_in }
+import ./seasons
 import ./state { State }
 
 // Whether this is a remaining possible date, for the Eid al-Adha or the Ramadan that decides the
 // day's times. If its dates are missing there's none, unless the day is too far from it for them to
 // matter. No day is near both, so a stand-in does for the other (`no_wasted_trip`).
 pub spec fn remains(db: State, day: Day, outcome: YearOutcome) -> Bool {
-  if calendar.adha_near(day) is some(year) {
+  season = seasons.of(db, day) else return false
+  if season.is_near_adha {
+    year = season.adha_year
     return match db.adhas.row(year) {
       some(dates) => dates.is_possible(outcome.adha) and outcome.ramadan == stand_in(year).ramadan
       none => not calendar.adha_may_affect(year, day) and outcome == stand_in(year)
     }
   }
 
-  openings.year_for(db, day) is some(year) and match db.ramadans.row(year) {
+  year = season.ramadan_year
+  match db.ramadans.row(year) {
     some(dates) => dates.is_possible(outcome.ramadan) and outcome.adha == stand_in(year).adha
     none => not calendar.ramadan_may_affect(year, day) and outcome == stand_in(year)
   }
@@ -30,12 +34,10 @@ pub spec fn remains(db: State, day: Day, outcome: YearOutcome) -> Bool {
 // Whether the day is outside the years covered, or may be in a Ramadan or near an Eid with no
 // dates.
 pub spec fn promises_nothing(db: State, day: Day) -> Bool {
-  if calendar.adha_near(day) is some(year) {
-    return db.adhas.row(year) is none and calendar.adha_may_affect(year, day)
-  }
-
-  year = calendar.ramadan_ahead(day) else return true
-  db.ramadans.row(year) is none and calendar.ramadan_may_affect(year, day)
+  ramadan_year = calendar.ramadan_ahead(day) else return true
+  adha_year = calendar.adha_ahead(day) else return true
+  (db.ramadans.row(ramadan_year) is none and calendar.ramadan_may_affect(ramadan_year, day))
+    or (db.adhas.row(adha_year) is none and calendar.adha_may_affect(adha_year, day))
 }
 
 // `adha` is the day of Eid al-Adha.
@@ -115,7 +117,7 @@ pub spec fn depends(db: State, ids: [Text], day: Day, minute: Int) -> Bool {
 // Whether this is a remaining possible date or, while those are missing, one that could be entered.
 pub spec fn is_conceivable(db: State, day: Day, outcome: YearOutcome) -> Bool {
   if not promises_nothing(db, day) { return remains(db, day, outcome) }
-  if calendar.adha_near(day) is some(year) {
+  if calendar.adha_ahead(day) is some(year) and calendar.adha_may_affect(year, day) {
     return (outcome.adha - calendar.calculated_adha(year)).abs() <= 3
       and outcome.ramadan == stand_in(year).ramadan
   }
@@ -208,10 +210,13 @@ pub proof fn no_wasted_trip(
 
   // What actually happens is like one of the remaining outcomes.
   some_outcome = openings.outcomes_for(db, day)[0]
-  like = if calendar.adha_near(day) == adha.year and db.adhas.row(adha.year) is not none {
+  season = seasons.of(db, day) else return
+  like = if season.is_near_adha
+      and season.adha_year == adha.year
+      and db.adhas.row(adha.year) is not none {
     YearOutcome { ..some_outcome, adha: actual.adha }
-  } else if calendar.adha_near(day) is none
-      and openings.year_for(db, day) == dates.year
+  } else if not season.is_near_adha
+      and season.ramadan_year == dates.year
       and db.ramadans.row(dates.year) is not none {
     YearOutcome { ..some_outcome, ramadan: actual.ramadan }
   } else {
@@ -246,7 +251,7 @@ pub proof fn nobody_is_turned_away(
   some_outcome = openings.conceivable(db, day)[0]
   with_adha = YearOutcome { ..some_outcome, adha: actual.adha }
   with_ramadan = YearOutcome { ..some_outcome, ramadan: actual.ramadan }
-  like = if is_conceivable(db, day, with_adha) and calendar.adha_near(day) is not none {
+  like = if is_conceivable(db, day, with_adha) and seasons.of(db, day)?.is_near_adha == true {
     with_adha
   } else if is_conceivable(db, day, with_ramadan) {
     with_ramadan

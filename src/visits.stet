@@ -13,6 +13,7 @@ import ../share/spans { covers, minutes_in_day }
 import ./openings
 import ./promises { depends, is_answer, is_certain, remains }
 import ./reasons { Shut }
+import ./seasons
 import ./state { State }
 
 // How many days ahead to look for another day with a certain time.
@@ -56,12 +57,9 @@ export query plan(db: State, now: Now, date: Date?, office_ids: List<Text>) -> P
     }
   }
 
-  claim if succeeds and openings.year_for(db, result.day) is some(year) {
-    result.ramadan == db.ramadans.row(year)
-  }
-
-  claim if succeeds and calendar.adha_ahead(result.day) is some(year) {
-    result.adha == db.adhas.row(year)
+  claim if succeeds and seasons.of(db, result.day) is some(season) {
+    result.ramadan == db.ramadans.row(season.ramadan_year)
+      and result.adha == db.adhas.row(season.adha_year)
   }
 
   // The chart has a row for each chosen office and for each other one, with that office's times.
@@ -173,7 +171,9 @@ spec fn Outlook.fits(self, db: State, ids: [Text], day: Day) -> Bool {
 
 // A day is only marked without a "may" if the coordinator has confirmed it.
 spec fn is_landmark(db: State, day: Day, landmark: Landmark?) -> Bool {
-  if calendar.adha_near(day) is some(near) and db.adhas.row(near) is some(adha) {
+  if seasons.of(db, day) is some(season)
+      and season.is_near_adha
+      and db.adhas.row(season.adha_year) is some(adha) {
     if not adha.is_possible(day) { return landmark is none }
     return if adha.confirmed is none {
       landmark is some(:possible_adha)
@@ -285,12 +285,13 @@ fn calendar_day(db: State, chosen: [Text], day: Day) -> CalendarDay {
 fn landmark(db: State, day: Day) -> Landmark? {
   claim is_landmark(db, day, result)
 
-  if calendar.adha_near(day) is some(year) and db.adhas.get(year) is some(adha) {
+  season = try seasons.of(db, day)
+  if season.is_near_adha and db.adhas.get(season.adha_year) is some(adha) {
     if adha.confirmed == day { return :adha }
     return if adha.remaining().has(day) { :possible_adha } else { none }
   }
 
-  dates = try openings.ramadan_for(db, day)
+  dates = try db.ramadans.get(season.ramadan_year)
   proof ramadan.an_outcome_always_remains(dates)
   if dates.confirmed_day(:first) == day { return :first }
   if dates.confirmed_day(:last) is some(last) and last + 1 == day { return :eid }

@@ -100,7 +100,10 @@ fn obstacle(plan: Plan) -> Text? {
   }
 
   if plan.outcomes.is_empty() {
-    if calendar.adha_near(plan.day) is some(year) { return say(:no_adha(year)) }
+    if calendar.adha_ahead(plan.day) is some(year) and calendar.adha_may_affect(year, plan.day) {
+      return say(:no_adha(year))
+    }
+
     return translate(
       "This day may be in Ramadan or Eid al-Fitr, and that year's possible dates haven't been entered yet. So we can't promise any time."
     )
