@@ -32,7 +32,7 @@ export mutation add(_: Staff, edit db: State, edit tx: Tx, closure: Closure) -> 
   claim succeeds
     == ((old db).closures.count_in(:all) < 100
       and not profile.shows_nothing(closure.reason)
-      and state.gets_no_mistyped_dates(none, closure, (old tx).now))
+      and state.adds_no_mistyped_ministry_closure(none, closure, (old tx).now))
 
   // It never adds a time when an office is open, however the announcements go.
   claim every ids: List<Text> {
@@ -101,7 +101,8 @@ spec fn is_as_typed(db: State, saved: Closure, typed: Closure) -> Bool {
 // Leaves out any exempt office that has been removed since the form was opened.
 fn checked(db: State, typed: Closure, saved: Closure?, now: Moment) -> Closure {
   claim succeeds
-    == (not profile.shows_nothing(typed.reason) and state.gets_no_mistyped_dates(saved, typed, now))
+    == (not profile.shows_nothing(typed.reason)
+      and state.adds_no_mistyped_ministry_closure(saved, typed, now))
   claim if succeeds { is_as_typed(db, result, typed) }
 
   if profile.shows_nothing(typed.reason) { fail calls.invalid("Enter a reason.", field: "reason") }

@@ -16,7 +16,7 @@ export mutation save(edit db: State, edit tx: Tx, id: Text, change: Edit<Schedul
   claim succeeds
     == (is_editor
       and typed is some(it)
-      and state.adds_no_mistyped_closure((old db).hours.row(id)?.schedule, it, (old tx).now))
+      and state.adds_no_mistyped_office_closure((old db).hours.row(id)?.schedule, it, (old tx).now))
 
   // What's published is what was typed, for this office and no other.
   claim if succeeds {

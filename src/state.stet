@@ -1,7 +1,7 @@
 // What the server saves, and the rules that every change has to follow.
 import time { Date }
 import server/members
-import server/saved_state
+import server/saved_state { Tx }
 import server/store
 import ../share/adha { Adha }
 import ../share/calendar { Day, Range }
@@ -64,136 +64,40 @@ pub State is saved_state.Stored {
 
   // This runs after every change, whichever mutation made it. If a rule is broken, nothing is
   // saved. Each `proved require` shows that no mutation tries to.
-  fn rules(before: State, after: State, edit tx: saved_state.Tx) {
-    State { names, offices, hours, ramadans, history, senders, adhas, adha_history, closures } =
-      after
-    is_coordinator = tx.role >= Role.coordinator.rank()
+  fn rules(before: State, after: State, edit tx: Tx) {
+    // A new table won't compile until it's listed here, so give it its rules then.
+    State {
+      names,
+      senders,
+      offices: _,
+      hours: _,
+      closures: _,
+      ramadans: _,
+      history: _,
+      adhas: _,
+      adha_history: _,
+    } = after
 
-    only_own_name = names.all_changes(before.names, (member_id, _, _) => member_id == tx.user_id)
-    tx.guard_rule("only a coordinator can set someone else's name", only_own_name or is_coordinator)
+    // The rules for people stay here, since the groups below can only leave their proofs to each
+    // mutation if this function has a `proved require` of its own.
+    only_own_name = names.all_changes(before.names, (id, _, _) => id == tx.user_id)
+    tx.guard_rule(
+      "only a coordinator can set someone else's name",
+      only_own_name or is_coordinator(tx),
+    )
 
-    only_own_invitations = senders.all_changes(before.senders, (_, _, now) => {
-      is_coordinator and (now is none or now == tx.user_id)
-    })
-
-    kept_senders =
-      tx.keeps_rule("an invitation belongs to the coordinator who sends it", only_own_invitations)
+    kept_senders = tx.keeps_rule(
+      "an invitation belongs to the coordinator who sends it",
+      senders.all_changes(before.senders, (_, _, now) => {
+        is_coordinator(tx) and (now is none or now == tx.user_id)
+      }),
+    )
     proved require kept_senders
 
-    kept_offices = tx.keeps_rule(
-      "only a coordinator can change the offices or their editors",
-      offices.all_changes(before.offices, (_, _, _) => is_coordinator),
-    )
-    proved require kept_offices
-
-    // The editors are those from before the change, unless it adds the office. Hours are also
-    // removed along with their office.
-    only_own_hours = hours.all_changes(before.hours, (id, _, now) => {
-      office = before.offices.get(id) else offices.get(id)
-      is_editor = office is some(it) and it.editor_ids.has(tx.user_id)
-      is_editor or (now is none and not offices.has(id))
-    })
-
-    kept_hours = tx.keeps_rule("only an office's editors can change its hours", only_own_hours)
-    proved require kept_hours
-
-    have_fit_dates = hours.all_changes(before.hours, (_, was, now) => {
-      saved = now else return true
-      adds_no_mistyped_closure(was?.schedule, saved.schedule, tx.now)
-    })
-
-    kept_closures = tx.keeps_rule(
-      "no closure is given dates that have ended, or that begin before 2000",
-      have_fit_dates,
-    )
-    proved require kept_closures
-
-    kept_dates = tx.keeps_rule(
-      "only a coordinator can enter or confirm Ramadan's dates",
-      ramadans.all_changes(before.ramadans, (_, _, _) => is_coordinator),
-    )
-    proved require kept_dates
-
-    kept_confirmations = tx.keeps_rule(
-      "dates are confirmed or taken back one at a time, and not while the possible ones change",
-      ramadans.all_changes(before.ramadans, (_, was, now) => is_one_step(was, now)),
-    )
-    proved require kept_confirmations
-
-    is_recorded = ramadans.all_changes(before.ramadans, (year, _, _) => {
-      history.count_under(year) == before.history.count_under(year) + 1
-    })
-
-    kept_record = tx.keeps_rule("each change to the dates adds one history entry", is_recorded)
-    proved require kept_record
-
-    kept_history = tx.keeps_rule(
-      "nobody can alter the history",
-      history.all_changes(before.history, (_, was, _) => was is none),
-    )
-    proved require kept_history
-
-    is_truthful = history.all_changes(before.history, ((year, _), _, now) => {
-      now is some(entry)
-        and (entry.at == tx.now and entry.author_id == tx.user_id)
-        and entry.event.describes(before.ramadans.get(year), ramadans.get(year))
-    })
-
-    kept_truth = tx.keeps_rule("a history entry says what changed, when and by whom", is_truthful)
-    proved require kept_truth
-
-    kept_adhas = tx.keeps_rule(
-      "only a coordinator can enter or confirm Eid al-Adha's day",
-      adhas.all_changes(before.adhas, (_, _, _) => is_coordinator),
-    )
-    proved require kept_adhas
-
-    is_adha_recorded = adhas.all_changes(before.adhas, (year, _, _) => {
-      adha_history.count_under(year) == before.adha_history.count_under(year) + 1
-    })
-
-    kept_adha_record =
-      tx.keeps_rule("each change to Eid al-Adha's days adds one history entry", is_adha_recorded)
-    proved require kept_adha_record
-
-    kept_adha_history = tx.keeps_rule(
-      "nobody can alter Eid al-Adha's history",
-      adha_history.all_changes(before.adha_history, (_, was, _) => was is none),
-    )
-    proved require kept_adha_history
-
-    is_adha_truthful = adha_history.all_changes(before.adha_history, ((year, _), _, now) => {
-      now is some(entry)
-        and (entry.at == tx.now and entry.author_id == tx.user_id)
-        and entry.event.is_all_that_changed(before.adhas.get(year), adhas.get(year))
-    })
-
-    kept_adha_truth = tx.keeps_rule(
-      "Eid al-Adha's days change one step at a time, and the history says how, when and by whom",
-      is_adha_truthful,
-    )
-    proved require kept_adha_truth
-
-    kept_ministry = tx.keeps_rule(
-      "only a coordinator can change the ministry's closures",
-      closures.all_changes(before.closures, (_, _, _) => is_coordinator),
-    )
-    proved require kept_ministry
-
-    kept_limit = tx.keeps_rule(
-      "the ministry has up to 100 closures",
-      closures.size() <= max(most_closures, before.closures.size()),
-    )
-    proved require kept_limit
-
-    kept_periods = tx.keeps_rule(
-      "no closure of the ministry is given dates that have ended, or that begin before 2000",
-      closures.all_changes(
-        before.closures,
-        (_, was, now) => gets_no_mistyped_dates(was, now, tx.now),
-      ),
-    )
-    proved require kept_periods
+    rules_for_offices(before, after, edit tx)
+    rules_for_closures(before, after, edit tx)
+    rules_for_ramadan(before, after, edit tx)
+    rules_for_adha(before, after, edit tx)
   }
 
   // These hold of all the rows, and a release tests them on the rows that it starts with.
@@ -239,14 +143,72 @@ pub spec fn State.is_valid(self) -> Bool {
 
 pub proof fn new_state_is_valid() { claim State {}.is_valid() }
 
+fn is_coordinator(tx: Tx) -> Bool { tx.role >= Role.coordinator.rank() }
+
+// ## Offices
+
+fn rules_for_offices(before: State, after: State, edit tx: Tx) {
+  kept_coordinator = tx.keeps_rule(
+    "only a coordinator can change the offices or their editors",
+    after.offices.all_changes(before.offices, (_, _, _) => is_coordinator(tx)),
+  )
+  proved require kept_coordinator
+
+  // The editors are those from before the change, unless it adds the office. Hours are also
+  // removed along with their office.
+  kept_editors = tx.keeps_rule(
+    "only an office's editors can change its hours",
+    after.hours.all_changes(before.hours, (id, _, now) => {
+      office = before.offices.get(id) else after.offices.get(id)
+      is_editor = office is some(it) and it.editor_ids.has(tx.user_id)
+      is_editor or (now is none and not after.offices.has(id))
+    }),
+  )
+  proved require kept_editors
+}
+
+// ## Closures
+
+// The table `closures` has the ministry's. An office's own are part of its hours.
+fn rules_for_closures(before: State, after: State, edit tx: Tx) {
+  kept_coordinator = tx.keeps_rule(
+    "only a coordinator can change the ministry's closures",
+    after.closures.all_changes(before.closures, (_, _, _) => is_coordinator(tx)),
+  )
+  proved require kept_coordinator
+
+  kept_limit = tx.keeps_rule(
+    "the ministry has up to 100 closures",
+    after.closures.size() <= max(most_closures, before.closures.size()),
+  )
+  proved require kept_limit
+
+  kept_ministry_dates = tx.keeps_rule(
+    "no closure of the ministry is given dates that have ended, or that begin before 2000",
+    after.closures.all_changes(before.closures, (_, was, now) => {
+      adds_no_mistyped_ministry_closure(was, now, tx.now)
+    }),
+  )
+  proved require kept_ministry_dates
+
+  kept_office_dates = tx.keeps_rule(
+    "no closure is given dates that have ended, or that begin before 2000",
+    after.hours.all_changes(before.hours, (_, was, now) => {
+      saved = now else return true
+      adds_no_mistyped_office_closure(was?.schedule, saved.schedule, tx.now)
+    }),
+  )
+  proved require kept_office_dates
+}
+
 // Whether a closure may be given these dates: it still has a day to close in Riyadh, and its first
 // year isn't one that could be Hijri.
 pub fn are_plausible(from: Date, through: Date, now: Moment) -> Bool {
   from.year >= 2000 and through.day_number() >= calendar.riyadh_day(now)
 }
 
-// Whether each closure has such dates, or was saved before with the same ones.
-pub fn adds_no_mistyped_closure(before: Schedule?, after: Schedule, now: Moment) -> Bool {
+// Whether each of an office's closures has such dates, or was saved before with the same ones.
+pub fn adds_no_mistyped_office_closure(before: Schedule?, after: Schedule, now: Moment) -> Bool {
   after.holidays.all(it => {
     are_plausible(it.from, it.through, now)
       or (before is some(saved)
@@ -257,9 +219,49 @@ pub fn adds_no_mistyped_closure(before: Schedule?, after: Schedule, now: Moment)
 }
 
 // The same for one of the ministry's. A yearly one goes by its first year.
-pub fn gets_no_mistyped_dates(before: Closure?, after: Closure?, now: Moment) -> Bool {
+pub fn adds_no_mistyped_ministry_closure(before: Closure?, after: Closure?, now: Moment) -> Bool {
   some(:dates(dates)) = after?.period else return true
   are_plausible(dates.from, dates.through, now) or before?.period == after?.period
+}
+
+// ## Ramadan
+
+fn rules_for_ramadan(before: State, after: State, edit tx: Tx) {
+  kept_coordinator = tx.keeps_rule(
+    "only a coordinator can enter or confirm Ramadan's dates",
+    after.ramadans.all_changes(before.ramadans, (_, _, _) => is_coordinator(tx)),
+  )
+  proved require kept_coordinator
+
+  kept_one_step = tx.keeps_rule(
+    "dates are confirmed or taken back one at a time, and not while the possible ones change",
+    after.ramadans.all_changes(before.ramadans, (_, was, now) => is_one_step(was, now)),
+  )
+  proved require kept_one_step
+
+  kept_record = tx.keeps_rule(
+    "each change to the dates adds one history entry",
+    after.ramadans.all_changes(before.ramadans, (year, _, _) => {
+      after.history.count_under(year) == before.history.count_under(year) + 1
+    }),
+  )
+  proved require kept_record
+
+  kept_history = tx.keeps_rule(
+    "nobody can alter the history",
+    after.history.all_changes(before.history, (_, was, _) => was is none),
+  )
+  proved require kept_history
+
+  kept_truth = tx.keeps_rule(
+    "a history entry says what changed, when and by whom",
+    after.history.all_changes(before.history, ((year, _), _, now) => {
+      now is some(entry)
+        and (entry.at == tx.now and entry.author_id == tx.user_id)
+        and entry.event.describes(before.ramadans.get(year), after.ramadans.get(year))
+    }),
+  )
+  proved require kept_truth
 }
 
 // Whether the change enters the possible dates, makes one confirmation or takes one back, and does
@@ -298,8 +300,42 @@ fn RamadanEvent.describes(self, was: Ramadan?, now: Ramadan?) -> Bool {
   }
 }
 
-// Whether this happened to the days, and nothing else did.
-fn AdhaEvent.is_all_that_changed(self, was: Adha?, now: Adha?) -> Bool {
+// ## Eid al-Adha
+
+fn rules_for_adha(before: State, after: State, edit tx: Tx) {
+  kept_coordinator = tx.keeps_rule(
+    "only a coordinator can enter or confirm Eid al-Adha's day",
+    after.adhas.all_changes(before.adhas, (_, _, _) => is_coordinator(tx)),
+  )
+  proved require kept_coordinator
+
+  kept_record = tx.keeps_rule(
+    "each change to Eid al-Adha's days adds one history entry",
+    after.adhas.all_changes(before.adhas, (year, _, _) => {
+      after.adha_history.count_under(year) == before.adha_history.count_under(year) + 1
+    }),
+  )
+  proved require kept_record
+
+  kept_history = tx.keeps_rule(
+    "nobody can alter Eid al-Adha's history",
+    after.adha_history.all_changes(before.adha_history, (_, was, _) => was is none),
+  )
+  proved require kept_history
+
+  kept_truth = tx.keeps_rule(
+    "Eid al-Adha's days change one step at a time, and the history says how, when and by whom",
+    after.adha_history.all_changes(before.adha_history, ((year, _), _, now) => {
+      now is some(entry)
+        and (entry.at == tx.now and entry.author_id == tx.user_id)
+        and entry.event.describes(before.adhas.get(year), after.adhas.get(year))
+    }),
+  )
+  proved require kept_truth
+}
+
+// Whether this happened to the days, and nothing else did. So they need no `is_one_step`.
+fn AdhaEvent.describes(self, was: Adha?, now: Adha?) -> Bool {
   after = now else return false
   (confirmed, has_same_days) = (was?.confirmed, was?.possible == after.possible)
   match self {

@@ -308,7 +308,7 @@ test "Eid al-Adha's days take one step at a time, which its entry describes" {
   for was in 0..6 {
     for now in 0..6 {
       for (_, _, event) in steps {
-        expect event.is_all_that_changed(stages[was], stages[now]) == steps.has((was, now, event))
+        expect event.describes(stages[was], stages[now]) == steps.has((was, now, event))
       }
     }
   }
