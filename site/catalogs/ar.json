@@ -40,24 +40,24 @@
   "site/src/announcement.Say.too_early: Careful: no announcement is expected before the evening of {day}.": "تنبيه: لا يُتوقع أي إعلان قبل مساء {day}.",
   "site/src/announcement.Say.adha_expected: Eid al-Adha should be announced on the evening of {day}.": "يُتوقع إعلان موعد عيد الأضحى مساء {day}.",
   "site/src/announcement.Say.is_it_adha: Is Eid al-Adha on {day}?": "هل عيد الأضحى يوم {day}؟",
-  "site/src/answer.Say.ramadan_day: {number} Ramadan": "{number} رمضان",
-  "site/src/answer.Say.shawwal_day: {number} Shawwal": "{number} شوال",
+  "site/src/hijri_words.Say.ramadan_day: {number} Ramadan": "{number} رمضان",
+  "site/src/hijri_words.Say.shawwal_day: {number} Shawwal": "{number} شوال",
   "site/src/answer.Say.all_open: {count, plural, one {The office is open} =2 {Both offices are open} other {All # offices are open}} at these times, whatever is announced.": "{count, plural, one {المكتب مفتوح} two {المكتبان مفتوحان} other {المكاتب كلها (#) مفتوحة}} في هذه الأوقات، أيًّا كان الإعلان.",
   "site/src/answer.Say.no_hours: We have no hours for {offices}, so we can't promise any time.": "لم تُنشر أوقات دوام {offices}، فلا يمكننا تأكيد أي وقت.",
   "site/src/answer.Say.not_covered: This day is outside the years that we cover, so we can't promise any time. They are the Hijri years 1400 to 1600, from {first} to {last}.": "هذا اليوم خارج الأعوام التي نغطيها، فلا يمكننا تأكيد أي وقت. وهي الأعوام الهجرية من 1400 إلى 1600، أي من {first} إلى {last}.",
-  "site/src/answer.Say.if_begins: If Ramadan begins on {days}": "إذا بدأ رمضان يوم {days}",
-  "site/src/answer.Say.if_eid: If Eid al-Fitr is on {days}": "إذا كان عيد الفطر يوم {days}",
-  "site/src/answer.Say.if_runs: If Ramadan runs {months}": "إذا كان رمضان {months}",
-  "site/src/answer.Say.runs: from {first} to {last}": "من {first} إلى {last}",
+  "site/src/condition_words.Say.if_begins: If Ramadan begins on {days}": "إذا بدأ رمضان يوم {days}",
+  "site/src/condition_words.Say.if_eid: If Eid al-Fitr is on {days}": "إذا كان عيد الفطر يوم {days}",
+  "site/src/condition_words.Say.if_runs: If Ramadan runs {months}": "إذا كان رمضان {months}",
+  "site/src/condition_words.Say.runs: from {first} to {last}": "من {first} إلى {last}",
   "site/src/answer.Say.next_day: Next day with a certain time: {day}": "أقرب يوم فيه وقت مؤكد: {day}",
-  "site/src/answer.Say.dhu_al_hijjah_day: {number} Dhu al-Hijjah": "{number} ذو الحجة",
+  "site/src/hijri_words.Say.dhu_al_hijjah_day: {number} Dhu al-Hijjah": "{number} ذو الحجة",
   "site/src/answer.Say.no_adha: This day is near Eid al-Adha {year}, whose possible days haven't been entered yet. So we can't promise any time.": "هذا اليوم قريب من عيد الأضحى {year}، ولم تُدخل أيامه المحتملة بعد، فلا يمكننا تأكيد أي وقت.",
-  "site/src/answer.Say.if_adha: If Eid al-Adha is on {days}": "إذا كان عيد الأضحى يوم {days}",
-  "site/src/answer.Say.closed_for: {office} is closed for {reasons}.": "{office}: مغلق بسبب {reasons}.",
-  "site/src/answer.Say.may_close_for: {office} may be closed for {reasons}.": "{office}: قد يكون مغلقًا بسبب {reasons}.",
-  "site/src/answer.Say.by_ministry: {reason} (a ministry closure)": "{reason} (من إغلاقات الوزارة)",
-  "site/src/answer.Say.by_ministry_for_adha: {reason} (the ministry's Eid al-Adha closure)": "{reason} (إغلاق الوزارة لعيد الأضحى)",
-  "site/src/answer.Say.of_eve: {reason}, which cancels its hours after midnight": "{reason}، إذ يُلغى دوامه بعد منتصف الليل",
+  "site/src/condition_words.Say.if_adha: If Eid al-Adha is on {days}": "إذا كان عيد الأضحى يوم {days}",
+  "site/src/reason_words.Say.closed_for: {office} is closed for {reasons}.": "{office}: مغلق بسبب {reasons}.",
+  "site/src/reason_words.Say.may_close_for: {office} may be closed for {reasons}.": "{office}: قد يكون مغلقًا بسبب {reasons}.",
+  "site/src/reason_words.Say.by_ministry: {reason} (a ministry closure)": "{reason} (من إغلاقات الوزارة)",
+  "site/src/reason_words.Say.by_ministry_for_adha: {reason} (the ministry's Eid al-Adha closure)": "{reason} (إغلاق الوزارة لعيد الأضحى)",
+  "site/src/reason_words.Say.of_eve: {reason}, which cancels its hours after midnight": "{reason}، إذ يُلغى دوامه بعد منتصف الليل",
   "site/src/dates_form.Say.left_out: A month of {days} days from {first} would end on {last}, which these dates leave out. Unless that can't happen, include it.": "إذا بدأ الشهر يوم {first} وكان {days} يومًا فسينتهي يوم {last}، وهو ليس ضمن هذه التواريخ. أضفه ما لم يكن مستحيلًا.",
   "site/src/hours_screen.Say.title: Hours of {office}": "أوقات دوام {office}",
   "site/src/ramadan_screen.Say.title: Ramadan {year}": "رمضان {year}",

@@ -1,4 +1,4 @@
-// The answer in words: the certain times, and apart from them, those that depend on the moon.
+// The planner's answer: the certain times, and apart from them, those that depend on the moon.
 import browser { window }
 import icons { Icon }
 import locale
@@ -6,34 +6,22 @@ import messages { translate }
 import widgets/toasts
 import ../../share/calendar { Day }
 import ../../share/conditions { Condition }
-import ../../share/profile
-import ../../share/ramadan { End, Outcome }
+import ../../share/ramadan { End }
 import ../../share/spans { Span }
-import ../../src/reasons { Cause, Shut }
 import ../../src/visits { Plan }
 import ./announcement
 import ./clock
-import ./words { day_text, either_day_text }
+import ./condition_words { condition_text }
+import ./hijri_words { hijri_text }
+import ./reason_words { shut_text }
+import ./words { day_text }
 
-table Say                                    | text: Literal? {
-  ramadan_day(number: Int)                   | `{number} Ramadan`
-  shawwal_day(number: Int)                   | `{number} Shawwal`
-  dhu_al_hijjah_day(number: Int)             | `{number} Dhu al-Hijjah`
-  all_open(count: Int)                       | `{count, plural, one {The office is open} =2 {Both offices are open} other {All # offices are open}} at these times, whatever is announced.`
-  no_hours(offices: Text)                    | `We have no hours for {offices}, so we can't promise any time.`
-  not_covered(first: Text, last: Text)       | `This day is outside the years that we cover, so we can't promise any time. They are the Hijri years 1400 to 1600, from {first} to {last}.`
-  no_adha(year: Int)                         | `This day is near Eid al-Adha {year}, whose possible days haven't been entered yet. So we can't promise any time.`
-  closed_for(office: Text, reasons: Text)    | `{office} is closed for {reasons}.`
-  may_close_for(office: Text, reasons: Text) | `{office} may be closed for {reasons}.`
-  by_ministry(reason: Text)                  | `{reason} (a ministry closure)`
-  by_ministry_for_adha(reason: Text)         | `{reason} (the ministry's Eid al-Adha closure)`
-  of_eve(reason: Text)                       | `{reason}, which cancels its hours after midnight`
-  if_begins(days: Text)                      | `If Ramadan begins on {days}`
-  if_eid(days: Text)                         | `If Eid al-Fitr is on {days}`
-  if_adha(days: Text)                        | `If Eid al-Adha is on {days}`
-  if_runs(months: Text)                      | `If Ramadan runs {months}`
-  runs(first: Text, last: Text)              | `from {first} to {last}`
-  next_day(day: Text)                        | `Next day with a certain time: {day}`
+table Say                              | text: Literal? {
+  all_open(count: Int)                 | `{count, plural, one {The office is open} =2 {Both offices are open} other {All # offices are open}} at these times, whatever is announced.`
+  no_hours(offices: Text)              | `We have no hours for {offices}, so we can't promise any time.`
+  not_covered(first: Text, last: Text) | `This day is outside the years that we cover, so we can't promise any time. They are the Hijri years 1400 to 1600, from {first} to {last}.`
+  no_adha(year: Int)                   | `This day is near Eid al-Adha {year}, whose possible days haven't been entered yet. So we can't promise any time.`
+  next_day(day: Text)                  | `Next day with a certain time: {day}`
 }
 
 Say is translated
@@ -157,38 +145,6 @@ view ShutOffices(plan: Plan) {
   }
 }
 
-// If a closure is sure to shut it, those that only may are left out. So is its own Adha closure, if
-// the ministry's is given.
-fn shut_text(name: Text, office: Shut) -> Text {
-  sure = office.reasons.filter(it => it.is_sure)
-  given = if sure.is_empty() { office.reasons } else { sure }
-  has_ministrys_adha = given.any(it => it.cause is :ministry(_, :adha(_)))
-  var texts = List<Text>()
-  for reason in given {
-    if has_ministrys_adha and reason.cause is :adha(_) { continue }
-    var text = cause_text(reason.cause)
-    if reason.is_of_eve { text = say(:of_eve(text)) }
-    if not texts.has(text) { texts.push(text) }
-  }
-
-  reasons = locale.list(texts)
-  say(if office.is_sure { :closed_for(name, reasons) } else { :may_close_for(name, reasons) })
-}
-
-fn cause_text(cause: Cause) -> Text {
-  match cause {
-    :eid(_) => translate("Eid al-Fitr")
-    :adha(_) => translate("Eid al-Adha")
-    :holiday(it) => if profile.shows_nothing(it.reason) {
-      translate("a holiday")
-    } else {
-      it.reason
-    }
-    :ministry(reason, :dates(_)) => say(:by_ministry(reason))
-    :ministry(reason, :adha(_)) => say(:by_ministry_for_adha(reason))
-  }
-}
-
 view DependentTimes(plan: Plan) {
   live branches = plan.together.branches
   live needs = @branches.map(branch => conditions.picking_out(branch.outcomes, plan.outcomes))
@@ -229,44 +185,4 @@ view Times(day: Day, spans: [Span]) {
 
 fn has_passed(day: Day, span: Span) -> Bool {
   (day, Int(span.until)) <= (clock.today, clock.minute)
-}
-
-// Visitors think of the month's end as the day of Eid, which follows its last day.
-pub fn condition_text(condition: Condition) -> Text {
-  match condition {
-    :falls_on(:first, days) => say(:if_begins(either_day_text(days)))
-    :falls_on(:last, days) => {
-      say(:if_eid(locale.list(days.map(last => day_text(last + 1)), :disjunction)))
-    }
-    :adha_on(days) => say(:if_adha(either_day_text(days)))
-    :one_of(outcomes) => {
-      months = outcomes.map(it => say(:runs(day_text(it.ramadan.first), day_text(it.ramadan.last))))
-      say(:if_runs(locale.list(months, :disjunction)))
-    }
-  }
-}
-
-// The Hijri dates that this day could have, if it may be in Ramadan or near either Eid.
-fn hijri_text(plan: Plan) -> Text? {
-  numbers = plan.outcomes.map(it => calendar.dhu_al_hijjah_day(plan.day, it.adha)).sorted()
-  if numbers.any(number => 1 <= number <= calendar.longest_adha) {
-    return words.either(numbers.map(number => dhu_al_hijjah_date(number)))
-  }
-
-  months = plan.outcomes.map(it => it.ramadan)
-  is_near = months.any(it => it.first <= plan.day <= it.last + calendar.longest_fitr)
-  if not is_near { return none }
-  latest_first =
-    months.sorted_by(it => if plan.day > it.last { (1, -it.last) } else { (0, -it.first) })
-  words.either(latest_first.map(outcome => hijri_date(plan.day, outcome)))
-}
-
-fn hijri_date(day: Day, outcome: Outcome) -> Text {
-  if day < outcome.first { return translate("The end of Sha'ban") }
-  if day <= outcome.last { return say(:ramadan_day(day - outcome.first + 1)) }
-  say(:shawwal_day(day - outcome.last))
-}
-
-fn dhu_al_hijjah_date(number: Int) -> Text {
-  if number < 1 { translate("The end of Dhu al-Qa'dah") } else { say(:dhu_al_hijjah_day(number)) }
 }

@@ -4,7 +4,7 @@ import messages { translate }
 import ../../share/calendar { Day }
 import ../../share/spans
 import ../../src/open_now { Line, When }
-import ./answer
+import ./condition_words { condition_text }
 import ./freshness { Freshness }
 import ./words { day_text, minute_text }
 
@@ -60,7 +60,7 @@ fn line_text(line: Line) -> Text {
     :opens(when) => say(:opens(opening_text(when, line.today)))
     :opens_by(when) => say(:opens_by(opening_text(when, line.today)))
     :opening_unknown => translate("Closed now. We can't say yet when it opens")
-    :open_if(condition) => say(:open_if(answer.condition_text(condition)))
+    :open_if(condition) => say(:open_if(condition_text(condition)))
     :unknown => translate("We can't say if it's open now, since some dates are missing")
   }
 }
