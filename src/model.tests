@@ -188,17 +188,17 @@ fn Order.closure(self, ids: [Text]) -> ministry.Closure {
 }
 
 // An office with its hours, if it has any, and the ministry's closures from which it isn't exempt.
-data Door { sketch: Sketch?, ordered: List<When> }
+data ModelOffice { sketch: Sketch?, ordered: List<When> }
 
-fn doors(sketches: [Sketch?], orders: [Order]) -> List<Door> {
-  List.filled_by(sketches.size, i => Door {
+fn model_offices(sketches: [Sketch?], orders: [Order]) -> List<ModelOffice> {
+  List.filled_by(sketches.size, i => ModelOffice {
     sketch: sketches[i],
     ordered: orders.filter(order => not order.exempt[i]).map(order => order.when),
   })
 }
 
 // Each closure that covers the day, with the chart's label for it.
-fn Door.closures(self, year: Year, day: Int) -> List<(Text, Regime)> {
+fn ModelOffice.closures(self, year: Year, day: Int) -> List<(Text, Regime)> {
   var found = List<(Text, Regime)>()
   if @sketch is some(own) {
     if own.closure is some(it) and it.has(day) { found.push(("holiday", :holiday)) }
@@ -217,28 +217,28 @@ fn Door.closures(self, year: Year, day: Int) -> List<(Text, Regime)> {
 }
 
 // A dated closure's label comes first.
-fn Door.regime(self, year: Year, day: Int) -> Regime? {
+fn ModelOffice.regime(self, year: Year, day: Int) -> Regime? {
   labels = @closures(year, day).map(it => it.1)
   season = (try @sketch).season(year.month, day)
   if labels.has(:holiday) { :holiday } else { labels.first() else season }
 }
 
 // The hours of this day for which a row that opened on the given one would run, closures aside.
-fn Door.row_hours(self, year: Year, opened: Int, day: Int) -> List<Int> {
+fn ModelOffice.row_hours(self, year: Year, opened: Int, day: Int) -> List<Int> {
   own = @sketch else return []
   week = if year.month.first <= opened <= year.month.last() { own.ramadan } else { own.ordinary }
   (from, until) = row(week, (opened + 1).floor_mod(7))
   whole_hours.filter(hour => opened * 24 + from <= day * 24 + hour < opened * 24 + until)
 }
 
-fn Door.open_hours(self, year: Year, day: Int) -> List<Int> {
+fn ModelOffice.open_hours(self, year: Year, day: Int) -> List<Int> {
   if not @closures(year, day).is_empty() { return [] }
   night = if @closures(year, day - 1).is_empty() { @row_hours(year, day - 1, day) } else { [] }
   night + @row_hours(year, day, day)
 }
 
 // The closures that leave it with no time on this day.
-fn Door.shut_by(self, year: Year, day: Int) -> List<Text> {
+fn ModelOffice.shut_by(self, year: Year, day: Int) -> List<Text> {
   has_only_night =
     @row_hours(year, day, day).is_empty() and not @row_hours(year, day - 1, day).is_empty()
   is_eves = has_only_night and @closures(year, day).is_empty()
@@ -331,7 +331,7 @@ fn hours_in(spans: [Span]) -> List<Int> {
   found
 }
 
-fn expect_plan(plan: Plan, offices: [Door], years: [Year], day: Int) {
+fn expect_plan(plan: Plan, offices: [ModelOffice], years: [Year], day: Int) {
   open = years.map(year => {
     each_open = offices.map(office => office.open_hours(year, day))
     whole_hours.filter(hour => each_open.all(it => it.has(hour)))
@@ -361,7 +361,7 @@ fn expect_plan(plan: Plan, offices: [Door], years: [Year], day: Int) {
   }
 }
 
-fn expect_reasons(plan: Plan, offices: [Door], years: [Year], day: Int) {
+fn expect_reasons(plan: Plan, offices: [ModelOffice], years: [Year], day: Int) {
   for i, office in offices {
     shut_by = years.map(year => office.shut_by(year, day))
     named = plan.shut.first_where(it => it.id == plan.chosen[i].id)
@@ -403,7 +403,7 @@ test "a plan agrees with the model, whatever the hours, the dates and the announ
   }
 
   for i, order in orders { db.closures.put("{i}", order.closure(ids)) }
-  chosen = doors(offices.map(it => some(copy it)), orders)
+  chosen = model_offices(offices.map(it => some(copy it)), orders)
   (all, all_adhas) = (possible.months([]), possible_adha.days(none))
   (actual, actual_adha) = (all[Int(pick) % all.size], all_adhas[Int(pick) % all_adhas.size])
   stages: List<Confirmed> = [:neither, :first(actual.outcome().first), :both(actual.outcome())]
@@ -446,7 +446,7 @@ fn Known.years(self, day: Int) -> List<Year> {
 
 type Chance = open | shut | depends | unpromised
 
-fn Door.chances(self, known: Known, day: Int) -> List<Chance> {
+fn ModelOffice.chances(self, known: Known, day: Int) -> List<Chance> {
   years = known.years(day)
   open = years.map(year => @open_hours(year, day))
   whole_hours.map(hour => {
@@ -466,7 +466,7 @@ fn hour_at(day: Int, hours: Int) -> open_now.When {
 }
 
 // This writes out every hour of today and the next 60 days, and reads the line off them.
-fn Door.expect_status(self, status: Status, known: Known, day: Int, minute: Int) {
+fn ModelOffice.expect_status(self, status: Status, known: Known, day: Int, minute: Int) {
   var hours = List<Chance>()
   for later in day..=day + 60 { hours.append(@chances(known, later)) }
   now = minute / 60
@@ -546,7 +546,7 @@ test "the line agrees with the model, whether dates are missing, entered or conf
     now = date_at(day).start_of_day() - 3h + 1m * minute + 59s
     line = open_now.one(db, now, "0") else panic("no line")
     expect line.today == day_at(day) and open_now.list(db, now) == [copy line]
-    doors([sketch], orders)[0].expect_status(line.status, known, day, minute)
+    model_offices([sketch], orders)[0].expect_status(line.status, known, day, minute)
   }
 }
 
@@ -769,7 +769,7 @@ test "the server agrees with the model, whoever tries what" (
         scene.try_as_everyone(action, edit model)
       }
 
-      offices = doors(model.sketches, model.orders)
+      offices = model_offices(model.sketches, model.orders)
       for day in [Int(days.0), Int(days.1)] {
         plan = anonymous().send(Server.visits.plan(date_at(day), scene.office_ids))
         years = years_for(day, model.months(), model.adhas())

@@ -50,8 +50,8 @@ export query report(db: State, now: Now, only: Text?) -> Report by anyone {
   Report { as_of: now.round_down(5s), lines }
 }
 
-// This and `one` are exported for pages that are still open from before there was a `report`. It
-// leaves out the offices that have no published hours.
+// The line of each office that has published hours. `report` is built on this and on `one`. They're
+// exported too, for pages that are still open from before there was a `report`.
 export query list(db: State, now: Now) -> List<Line> by anyone {
   // The directory and an office's page say the same thing.
   claim if succeeds {
@@ -75,7 +75,7 @@ fn line(db: State, id: Text, now: Moment) -> Line? {
       and it.status.fits(db, id, When { day: it.today, minute: calendar.riyadh_minute(now) })
   }
 
-  office = Door { id, hours: try openings.hours_in_force(db, id) }
+  office = OfficeHours { id, hours: try openings.hours_in_force(db, id) }
   today = calendar.riyadh_day(now)
   Line {
     id,
@@ -153,12 +153,13 @@ spec fn has_nothing_certain(db: State, id: Text, from: Int, until: Int) -> Bool 
   }
 }
 
-// An office with its hours, which are looked up once for all the days that are searched.
-data Door { id: Text, hours: HoursInForce }
+// An office's id and its hours in force, which are looked up once for all the days that are
+// searched.
+data OfficeHours { id: Text, hours: HoursInForce }
 
-spec fn Door.is_from(self, db: State) -> Bool { promises.are_hours_of(db, @id, @hours) }
+spec fn OfficeHours.is_from(self, db: State) -> Bool { promises.are_hours_of(db, @id, @hours) }
 
-fn Door.status(self, db: State, now: When) -> Status {
+fn OfficeHours.status(self, db: State, now: When) -> Status {
   proved require @is_from(db)
   claim result.fits(db, @id, now)
 
@@ -200,7 +201,7 @@ spec fn Kind.holds(self, db: State, id: Text, day: Day, minute: Int) -> Bool {
   }
 }
 
-fn Door.has(self, kind: Kind, db: State, when: When) -> Bool {
+fn OfficeHours.has(self, kind: Kind, db: State, when: When) -> Bool {
   proved require @is_from(db)
   claim result == kind.holds(db, @id, when.day, when.minute)
 
@@ -208,7 +209,7 @@ fn Door.has(self, kind: Kind, db: State, when: When) -> Bool {
 }
 
 // The first minute of this kind that isn't before `from`, or after the last day.
-fn Door.first(self, kind: Kind, db: State, from: When, last_day: Int) -> When? {
+fn OfficeHours.first(self, kind: Kind, db: State, from: When, last_day: Int) -> When? {
   proved require @is_from(db)
   claim if result is some(it) {
     it.count() >= from.count() and it.day <= last_day and kind.holds(db, @id, it.day, it.minute)
@@ -231,7 +232,7 @@ fn Door.first(self, kind: Kind, db: State, from: When, last_day: Int) -> When? {
   none
 }
 
-fn Door.times(self, kind: Kind, db: State, day: Day) -> List<Span> {
+fn OfficeHours.times(self, kind: Kind, db: State, day: Day) -> List<Span> {
   proved require @is_from(db)
   claim every minute in 0..minutes_in_day {
     covers(result, minute) == kind.holds(db, @id, day, minute)
@@ -264,7 +265,7 @@ fn Door.times(self, kind: Kind, db: State, day: Day) -> List<Span> {
 const whole_day = Span { from: 0, until: minutes_in_day }
 
 // `openings.together` has these too, but it's too slow to call for 61 days of every office.
-fn Door.certain_times(self, db: State, day: Day) -> List<Span> {
+fn OfficeHours.certain_times(self, db: State, day: Day) -> List<Span> {
   proved require @is_from(db)
   claim every minute in 0..minutes_in_day {
     covers(result, minute) == promises.is_certain(db, [@id], day, minute)
@@ -286,7 +287,7 @@ fn Door.certain_times(self, db: State, day: Day) -> List<Span> {
 }
 
 // The remaining possible dates under which it's open then.
-fn Door.dates_open(self, db: State, when: When) -> List<YearOutcome> {
+fn OfficeHours.dates_open(self, db: State, when: When) -> List<YearOutcome> {
   proved require @is_from(db)
   claim every outcome: YearOutcome {
     result.has(outcome)

@@ -55,19 +55,26 @@ task end_at_discard {
   })
 }
 
-var at_start = copy drafts.all
-var unsettled: List<Summary> = []
+// The drafts that were in storage when the page opened, as Stet first listed them. It lists each as
+// `:editing` until it has looked at it, whether or not the draft had been sent.
+var stored_at_load = copy drafts.all
 
-// If a page closes before its save is answered, the next one asks the server, and drops the draft
-// if it was saved. That may be before it has said anything new of the draft.
+// The drafts that an earlier page may have sent, as of the last change to `drafts.all`.
+var maybe_sent: List<Summary> = []
+
+// If a page closes before its save is answered, the next one asks the server, and Stet drops the
+// draft if it was saved. So when one of `maybe_sent` disappears, that counts as a save. The answer
+// can come before the draft is ever listed as `:checking`, so one that's still listed just as it
+// was at load is watched too.
 task end_after_unanswered_save {
   restart on drafts.all
 
-  for draft in copy @unsettled {
+  for draft in copy @maybe_sent {
     if not drafts.all.any(it => it.id == draft.id) and office_of(draft) is some(id) { end(id) }
   }
 
-  @unsettled = drafts.all.filter(it => @at_start.has(it) or it.status is :checking | :may_be_saved)
+  @maybe_sent =
+    drafts.all.filter(it => @stored_at_load.has(it) or it.status is :checking | :may_be_saved)
 }
 
 fn ids_in(all: [Summary], office_id: Str) -> List<Text> {
