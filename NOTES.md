@@ -33,7 +33,7 @@ Hours:
 
 Closures:
 - An office's Eid al-Fitr closure ends by 15 Shawwal. An Adha closure runs from a day of Dhu al-Hijjah (1 to 10) through another (10 to 20), and a new office's form starts with 5 through 15. An office with no closure for an Eid isn't said to be open through it, since the ministry may close it.
-- Each of the ministry's closures has a reason that shows something, and is dated, yearly or an Adha closure. It closes every office, including later ones, except those that it names as exempt, and an office's page and form show those that apply and haven't ended. They may overlap, and one that has ended counts toward the 100 until it's removed.
+- Each of the ministry's closures has a reason that shows something, and is dated, yearly or an Adha closure. It closes every office, including later ones, except those that it names as exempt, and an office's page and form show those that apply and haven't ended. An exemption goes when its office is removed. Closures may overlap, and one that has ended counts toward the 100 until it's removed.
 - A yearly closure repeats its Gregorian dates from its first year on. It lies within one year, and can't begin or end on 29 February, though it closes one that falls inside it.
 - Only a closure that's new or has other dates is refused for having ended or beginning before 2000, so a saved one never blocks a save. A yearly one goes by its first year, and making it yearly or not counts as other dates. The refusal gives the dates, and says that they're Gregorian.
 
